@@ -1,0 +1,109 @@
+// The requests that staff have recorded, and who has lifted which.
+import json { Json }
+import time
+import unicode
+import ./names { Name, Names }
+
+pub type Label = Text where not it.is_blank(), "can't be blank"
+pub type Lifters = List<Name> where it.size > 0, "is needed"
+
+pub data Scope {
+  works: List<Label> = [],     // ids in the catalog
+  portraits: List<Name> = [],  // people who mustn't be shown
+  names: List<Name> = [],      // names that mustn't appear
+}
+
+// Everyone includes audiences whose folders are made later.
+pub type Audiences = everyone | only(List<Label>)
+
+// What was asked for. It never changes once it's recorded.
+pub data Terms {
+  scope: Scope,
+  audiences: Audiences,
+  lifters: Lifters,
+  recorded: time.Date,
+  review: time.Date? = none,
+}
+
+pub data Lifting { by: Name, on: time.Date }
+
+pub data Request { terms: Terms, lifting: Lifting? = none }
+
+pub fn Request.is_in_force(self) -> Bool { @lifting is none }
+
+pub fn is_same_name(first: Str, second: Str) -> Bool {
+  unicode.name_key(first) == unicode.name_key(second)
+}
+
+pub fn Request.may_be_lifted_by(self, person: Str) -> Bool {
+  @terms.lifters.any(lifter => is_same_name(lifter, person))
+}
+
+// Staff number the requests from 1, in the order of this list.
+pub type Register { pub readonly requests: List<Request> = [] }
+  // No request is dropped or reworded, and none stops being in force except by `lift`.
+  claim every method { keeps_terms(old self, self) }
+  claim every method except [lift] { lifts_nothing(old self, self) }
+
+pub Register is Json { is_saved = true }
+
+spec fn keeps_terms(was: Register, now: Register) -> Bool {
+  was.requests.size <= now.requests.size
+    and every index, request in was.requests { now.requests[index].terms == request.terms }
+}
+
+spec fn lifts_nothing(was: Register, now: Register) -> Bool {
+  was.requests.size <= now.requests.size
+    and every index, request in was.requests { now.requests[index].lifting == request.lifting }
+}
+
+pub fn Register.new() -> Register { Register {} }
+
+// Returns the new request's number.
+pub fn Register.record(edit self, take terms: Terms) -> Int {
+  claim result == @requests.size and result == (old @requests).size + 1
+  claim @requests[result - 1].terms == old terms and @requests[result - 1].is_in_force()
+
+  @requests.push(Request { terms })
+  @requests.size
+}
+
+pub table LiftRefusal | reason: Str {
+  no_such_request     | "there's no such request"
+  already_lifted      | "it has already been lifted"
+  not_permitted       | "that person isn't one of those who may lift it"
+}
+
+pub fn Register.lift(edit self, number: Int, lifting: Lifting) {
+  claim succeeds
+    == (1 <= number <= (old @requests).size
+      and (old @requests)[number - 1].is_in_force()
+      and (old @requests)[number - 1].may_be_lifted_by(lifting.by))
+  claim if succeeds { @requests[number - 1].lifting == lifting }
+  claim @requests.size == (old @requests).size
+  claim every index, request in old @requests {
+    if fails or index != number - 1 { @requests[index] == request }
+  }
+
+  if not (1 <= number <= @requests.size) { fail LiftRefusal.no_such_request }
+  edit request = @requests[number - 1]
+  if not request.is_in_force() { fail LiftRefusal.already_lifted }
+  if not request.may_be_lifted_by(lifting.by) { fail LiftRefusal.not_permitted }
+  request.lifting = lifting
+}
+
+// The names in every request that's in force, whichever audiences it affects.
+pub fn Register.withheld_names(self) -> List<Name> {
+  claim every request in @requests {
+    if request.is_in_force() {
+      every name in request.terms.scope.names { result.has(name) }
+    }
+  }
+
+  var withheld = List<Name>()
+  for request in @requests {
+    if request.is_in_force() { withheld.extend(request.terms.scope.names) }
+  }
+
+  withheld
+}

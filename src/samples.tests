@@ -1,0 +1,12 @@
+// Values that several modules' tests use.
+import time
+import ./names { Name }
+import ./requests { Audiences, Lifting, Scope, Terms }
+
+pub fn day(text: Str) -> time.Date { time.Date.read(text) else panic("that's a date") }
+
+pub fn terms(scope: Scope, audiences: Audiences = :everyone) -> Terms {
+  Terms { scope, audiences, lifters: ["Ruby Lane", "Tom Reed"], recorded: day("2027-01-07") }
+}
+
+pub fn lifted_by(person: Name) -> Lifting { Lifting { by: person, on: day("2027-06-01") } }
