@@ -1,0 +1,56 @@
+// A center's folder, and the register that's saved in it.
+import io
+import json
+import ./requests { Register }
+import ./screen { refusal }
+
+pub const shared_folder = "shared"
+pub const store_folder = "private/store"
+pub const catalog_file = "catalog.csv"
+
+const private_folder = "private"
+const register_file = "private/requests.json"
+
+// Other runs wait for as long as this is open.
+pub type Center { pub readonly folder: io.Folder, pub readonly register: Register, lock: io.Lock }
+
+// Adds what's missing, and leaves any shared folders as they are.
+pub fn set_up(path: Path) {
+  folder = io.Folder.open_or_create(path)
+  _lock = folder.lock()
+  if folder.exists(register_file) { fail refusal("this center is already set up") }
+  folder.make_folders(shared_folder)
+  folder.make_folders(private_folder, mode: 0o700)
+  folder.make_folders(store_folder)
+  folder.save_new(register_file, encode(Register.new()))
+}
+
+// Until the register is read, nobody knows which names to mask. So these refusals quote nothing.
+pub fn Center.open(path: Path) -> Center {
+  {
+    folder = io.Folder.open_to_edit(path)
+    lock = folder.lock()
+    register = json.decode_saved<Register>(folder.read(register_file))
+    Center { folder, register, lock }
+  } catch e {
+    fail match e {
+      io.Error { reason: :missing, .. } =>
+        refusal("there's no {register_file} there. For a new center, run init")
+      io.Error(error) => refusal("can't read {register_file}: {error.reason}")
+      json.Error(_) => refusal("{register_file} is damaged. Restore it from a backup")
+    }
+  }
+}
+
+pub fn Center.change_register<T: Owned, E>(edit self, change: fn(edit Register) -> T fails E) -> T {
+  answer = change(edit @register)
+  @folder.save(register_file, encode(@register))
+  answer
+}
+
+fn encode(register: Register) -> Text { json.pretty(json.encode(register)) + "\n" }
+
+// Each folder in the shared folder is an audience's.
+pub fn Center.audiences(self) -> List<Text> {
+  @folder.list(shared_folder).filter(entry => entry.stat.kind is :folder).map(entry => entry.name)
+}

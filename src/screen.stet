@@ -1,0 +1,28 @@
+// All that a command prints goes through here, so that withheld names are masked in one place.
+import io
+import printf
+import ./names { Names }
+
+pub fn print(lines: [Text], withheld: Names) {
+  claim before Console.print(line) { not withheld.appear_in(line) }
+
+  for line in lines {
+    Console.print(withheld.mask(printf.replace_control_chars(line)))
+  }
+}
+
+pub fn print_errors(lines: [Text], withheld: Names) {
+  claim before io.print_error(line) { not withheld.appear_in(line) }
+
+  for line in lines {
+    io.print_error(withheld.mask(printf.replace_control_chars("artkeep: {line}")))
+  }
+}
+
+// Why a command stopped, in words for its user.
+pub data Refusal { lines: List<Text> }
+
+pub fn refusal(line: Str) -> Refusal { Refusal { lines: [line] } }
+
+// An Error's own text escapes its path, which could disguise a name so that it isn't masked.
+pub fn describe(error: io.Error) -> Text { "{error.path}: {error.reason}" }
