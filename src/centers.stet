@@ -1,20 +1,21 @@
 // A center's folder, and the register that's saved in it.
 import io
 import json
+import ./catalogs { Catalog }
 import ./requests { Register }
 import ./screen { refusal }
 
 pub const shared_folder = "shared"
 pub const store_folder = "private/store"
-pub const catalog_file = "catalog.csv"
 
+const catalog_file = "catalog.csv"
 const private_folder = "private"
 const register_file = "private/requests.json"
 
 // Other runs wait for as long as this is open.
 pub type Center { pub readonly folder: io.Folder, pub readonly register: Register, lock: io.Lock }
 
-// Adds what's missing, and leaves any shared folders as they are.
+// Adds what's missing, and leaves any catalog and shared folders as they are.
 pub fn set_up(path: Path) {
   folder = io.Folder.open_or_create(path)
   _lock = folder.lock()
@@ -22,6 +23,10 @@ pub fn set_up(path: Path) {
   folder.make_folders(shared_folder)
   folder.make_folders(private_folder, mode: 0o700)
   folder.make_folders(store_folder)
+  if not folder.exists(catalog_file) {
+    folder.save_new(catalog_file, catalogs.columns.join(",") + "\n")
+  }
+
   folder.save_new(register_file, encode(Register.new()))
 }
 
@@ -54,3 +59,5 @@ fn encode(register: Register) -> Text { json.pretty(json.encode(register)) + "\n
 pub fn Center.audiences(self) -> List<Text> {
   @folder.list(shared_folder).filter(entry => entry.stat.kind is :folder).map(entry => entry.name)
 }
+
+pub fn Center.catalog(self) -> Catalog { Catalog.parse(@folder.read_text(catalog_file)) }

@@ -67,6 +67,14 @@ fn record(take center: Center, options: RecordOptions) -> List<Text> {
     }
   }
 
+  // A request about a person can be recorded even while the catalog needs mending.
+  if not options.works.is_empty() {
+    catalog = center.catalog()
+    for work in options.works {
+      if not catalog.has(work) { fail refusal("no row of catalog.csv has the id {work}") }
+    }
+  }
+
   terms = Terms {
     scope: Scope { works: options.works, portraits: options.portraits, names: options.names },
     audiences: if options.everyone { :everyone } else { :only(options.audiences) },
@@ -100,7 +108,7 @@ fn run(path: Path, command: Command, edit withheld: List<Name>) -> List<Text> {
   match command {
     :init => {
       centers.set_up(path)
-      ["The center is set up. Make a folder in shared/ for each audience."]
+      ["Done. Make a folder in shared/ for each audience, and fill in catalog.csv."]
     }
     :record(options) => {
       withheld.extend(options.names)

@@ -1,7 +1,15 @@
 // These tests run the real main on a simulated machine.
 import server/scenarios { CommandResult, day, move_clock, read_file, run_command, write_file }
 
+const catalog = """
+  id,title,artist,shows,crop_of,contains,files
+  W1,River,Ann Hill,,,,public/river.jpg
+  W2,Hills,Joe West,,,,members/hills.jpg
+
+  """
+
 const files: List<(Text, Text)> = [
+  ("catalog.csv", catalog),
   ("shared/public/river.jpg", "river"),
   ("shared/members/hills.jpg", "hills"),
 ]
@@ -91,5 +99,21 @@ test "a register that's missing or damaged is never taken for an empty one" with
       == refused("private/requests.json is damaged. Restore it from a backup")
     expect run_command("c init") == refused("this center is already set up")
     expect read_file("c/private/requests.json") == `{"Mary Napa": 1}`
+  })
+}
+
+test "a work has to be in the catalog" with scenarios {
+  with_center(() => {
+    expect run_command("c record --work W1 --work W9 --everyone --lifter Tom")
+      == refused("no row of catalog.csv has the id W9")
+    expect succeed("record --work w1 --everyone --lifter Tom").starts_with("Recorded request 1.")
+  })
+}
+
+test "init starts a catalog only where there's none" with scenarios {
+  with_center(() => {
+    expect read_file("c/catalog.csv") == catalog
+    expect run_command("new init").exit_code == 0
+    expect read_file("new/catalog.csv") == "id,title,artist,shows,crop_of,contains,files\n"
   })
 }
