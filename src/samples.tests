@@ -1,5 +1,6 @@
 // Values that several modules' tests use.
 import time
+import ./files { File }
 import ./names { Name }
 import ./requests { Audiences, Lifting, Scope, Terms }
 
@@ -10,3 +11,8 @@ pub fn terms(scope: Scope, audiences: Audiences = :everyone) -> Terms {
 }
 
 pub fn lifted_by(person: Name) -> Lifting { Lifting { by: person, on: day("2027-06-01") } }
+
+// A file's contents stand in for its digest.
+pub fn file(path: Str, contents: Str, batch: Int? = none) -> File {
+  File { path, batch, size: contents.size, digest: contents }
+}
