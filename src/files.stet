@@ -3,7 +3,24 @@ import unicode
 
 // `path` is below the shared folder, such as public/river.jpg. For a file in the store, it's where
 // the file came from, and `batch` is the folder of the store that it's in now.
-pub data File { path: Text, batch: Int? = none, size: Int, digest: Text? = none }
+pub type File {
+  pub readonly path: Text,
+  pub readonly place: Text,  // the path's key
+  pub readonly batch: Int?,
+  pub readonly size: Int,
+  pub digest: Text? = none,
+}
+
+pub fn File.new(path: Str, size: Int, batch: Int? = none) -> File {
+  File { path, place: place_key(path), batch, size }
+}
+
+// What's in the shared folder and the store.
+pub data Inventory {
+  files: List<File> = [],      // shared ones first, and then the store's, from the newest batch
+  folders: Set<Text> = Set(),  // in the shared folder
+  links: Set<Text> = Set(),    // all else there that's neither a file nor a folder
+}
 
 // What identical files have in common.
 pub data Content { size: Int, digest: Text }
@@ -21,6 +38,19 @@ pub fn File.audience(self) -> Str? {
   (top, rest) = @path.cut('/')
   if rest is none { none } else { top }
 }
+
+// The folders above a path, from the nearest. The shared folder itself isn't among them.
+pub fn folders_above(path: Str) -> List<Text> {
+  var folders = List<Text>(), rest = path
+  while rest.cut_last('/') is (parent, some(_)) {
+    folders.push(parent)
+    rest = parent
+  }
+
+  folders
+}
+
+expect folders_above("a/b/c.jpg") == ["a/b", "a"] and folders_above("c.jpg") == []
 
 // A path in the form that's compared. People type the catalog's paths, and disks differ over case,
 // accents and slashes.

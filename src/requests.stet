@@ -2,7 +2,8 @@
 import json { Json }
 import time
 import unicode
-import ./names { Name, Names }
+import ./files { Content, File }
+import ./names { Name }
 
 pub type Label = Text where not it.is_blank(), "can't be blank"
 pub type Lifters = List<Name> where it.size > 0, "is needed"
@@ -27,7 +28,11 @@ pub data Terms {
 
 pub data Lifting { by: Name, on: time.Date }
 
-pub data Request { terms: Terms, lifting: Lifting? = none }
+// The files that a request has covered. It goes on covering them if the catalog changes, or else
+// deleting a row would return a file that nobody had agreed to.
+pub data Held { places: Set<Text> = Set(), contents: Set<Content> = Set() }
+
+pub data Request { terms: Terms, lifting: Lifting? = none, held: Held = Held {} }
 
 pub fn Request.is_in_force(self) -> Bool { @lifting is none }
 
@@ -38,6 +43,14 @@ pub fn is_same_name(first: Str, second: Str) -> Bool {
 pub fn Request.may_be_lifted_by(self, person: Str) -> Bool {
   @terms.lifters.any(lifter => is_same_name(lifter, person))
 }
+
+pub fn Request.affects(self, audience: Str?) -> Bool {
+  :only(listed) = @terms.audiences else return true
+  folder = audience else return true
+  listed.any(name => is_same_name(name, folder))
+}
+
+pub fn Request.has_held(self, file: File) -> Bool { @held.places.has(file.place) }
 
 // Staff number the requests from 1, in the order of this list.
 pub type Register { pub readonly requests: List<Request> = [] }
@@ -66,6 +79,15 @@ pub fn Register.record(edit self, take terms: Terms) -> Int {
 
   @requests.push(Request { terms })
   @requests.size
+}
+
+pub fn Register.remember(edit self, index: Size, file: File) {
+  require index < @requests.size
+  claim @requests[index].has_held(file)
+
+  edit held = @requests[index].held
+  held.places.add(file.place)
+  if file.content() is some(content) { held.contents.add(content) }
 }
 
 pub table LiftRefusal | reason: Str {

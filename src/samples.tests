@@ -14,5 +14,7 @@ pub fn lifted_by(person: Name) -> Lifting { Lifting { by: person, on: day("2027-
 
 // A file's contents stand in for its digest.
 pub fn file(path: Str, contents: Str, batch: Int? = none) -> File {
-  File { path, batch, size: contents.size, digest: contents }
+  var made = File(path, contents.size, batch)
+  made.digest = contents
+  made
 }

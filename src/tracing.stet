@@ -40,7 +40,7 @@ fn Links.of(catalog: Catalog, files: [File]) -> Links {
 
   for file in files {
     if file.content() is some(content) {
-      links.add_both_ways(place_node(file.path), :content(content))
+      links.add_both_ways(:place(file.place), :content(content))
     }
   }
 
@@ -67,7 +67,7 @@ pub fn Captions.of(catalog: Catalog, files: [File]) -> Captions {
   }
 
   for file in files {
-    all.push(Caption { node: place_node(file.path), text: Searchable(file.path) })
+    all.push(Caption { node: :place(file.place), text: Searchable(file.path) })
   }
 
   Captions { all }
@@ -80,6 +80,8 @@ pub fn starts_of(request: Request, captions: Captions) -> List<Node> {
   sitters = Names.of(scope.portraits)
   withheld = Names.of(scope.names)
   var starts = scope.works.map(work => item_node(work))
+  for place in request.held.places { starts.push(:place(place)) }
+  for content in request.held.contents { starts.push(:content(content)) }
   for caption in captions.all {
     if withheld.are_in(caption.text) or (caption.is_sitter and sitters.are_in(caption.text)) {
       starts.push(caption.node)

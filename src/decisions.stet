@@ -1,0 +1,92 @@
+// Decides what happens to each file. No date comes into it.
+import ./files { File, Inventory, folders_above }
+import ./requests { Request }
+import ./tracing { Trace }
+
+// Why a file stays in the store though no request in force covers it.
+pub table Obstacle | reason: Str {
+  unexplained      | "no request is known to have put it there"
+  place_taken      | "something else is now in its place"
+  audience_gone    | "its audience's folder is gone"
+}
+
+pub type Action =
+  | leave  // it stays shared
+  | withdraw
+  | keep  // it stays in the store
+  | restore
+  | drop_spare  // it may return, and the same bytes are already in its place
+  | stuck(Obstacle)
+
+// `holders` has the indexes of the requests that cover the file.
+pub data Decision { file: File, holders: List<Size>, action: Action }
+
+pub fn Action.leaves_store(self) -> Bool { self is :restore | :drop_spare }
+
+pub fn covers(request: Request, trace: Trace, file: File) -> Bool {
+  request.is_in_force()
+    and (request.has_held(file) or trace.has(:place(file.place)))
+    and request.affects(file.audience())
+}
+
+fn holders_of(file: File, requests: [Request], traces: [Trace]) -> List<Size> {
+  var holders = List<Size>()
+  for index, request in requests {
+    if covers(request, traces[index], file) { holders.push(index) }
+  }
+
+  holders
+}
+
+// `occupants` has the files that are shared, or that are about to be, by their paths.
+fn way_back(file: File, inventory: Inventory, occupants: Map<Text, File>) -> Action {
+  if occupants.get(file.path) is some(occupant) {
+    is_same = file.digest is not none and occupant.digest == file.digest
+    return if is_same { :drop_spare } else { :stuck(:place_taken) }
+  }
+
+  // The folder may have been renamed or unmounted, and a new one could have other readers.
+  if file.audience() is some(top) and not inventory.folders.has(top) {
+    return :stuck(:audience_gone)
+  }
+
+  is_blocked = inventory.folders.has(file.path)
+    or inventory.links.has(file.path)
+    or folders_above(file.path).any(folder => occupants.has(folder) or inventory.links.has(folder))
+  if is_blocked { :stuck(:place_taken) } else { :restore }
+}
+
+fn decide_one(
+  file: File,
+  requests: [Request],
+  traces: [Trace],
+  inventory: Inventory,
+  occupants: Map<Text, File>,
+) -> Decision {
+  holders = holders_of(file, requests, traces)
+  action: Action = if not file.is_stored() {
+    if holders.is_empty() { :leave } else { :withdraw }
+  } else if not holders.is_empty() {
+    :keep
+  } else if requests.any(request => not request.is_in_force() and request.has_held(file)) {
+    way_back(file, inventory, occupants)
+  } else {
+    :stuck(:unexplained)
+  }
+
+  Decision { file, holders, action }
+}
+
+// Returns a decision for each file, given a trace for each request.
+pub fn decide(requests: [Request], traces: [Trace], inventory: Inventory) -> List<Decision> {
+  require traces.size == requests.size
+
+  var decisions = List<Decision>(), occupants = Map<Text, File>()
+  for file in inventory.files {
+    decision = decide_one(file, requests, traces, inventory, occupants)
+    if decision.action is :leave | :restore { occupants[file.path] = file }
+    decisions.push(decision)
+  }
+
+  decisions
+}
