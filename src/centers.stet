@@ -2,11 +2,9 @@
 import io
 import json
 import ./catalogs { Catalog }
+import ./files { shared_folder, store_folder }
 import ./requests { Register }
 import ./screen { refusal }
-
-pub const shared_folder = "shared"
-pub const store_folder = "private/store"
 
 const catalog_file = "catalog.csv"
 const private_folder = "private"

@@ -1,6 +1,9 @@
 // The files in a center's shared folder and its store, as plain values.
 import unicode
 
+pub const shared_folder = "shared"
+pub const store_folder = "private/store"
+
 // `path` is below the shared folder, such as public/river.jpg. For a file in the store, it's where
 // the file came from, and `batch` is the folder of the store that it's in now.
 pub type File {
@@ -20,6 +23,7 @@ pub data Inventory {
   files: List<File> = [],      // shared ones first, and then the store's, from the newest batch
   folders: Set<Text> = Set(),  // in the shared folder
   links: Set<Text> = Set(),    // all else there that's neither a file nor a folder
+  strays: List<Text> = [],     // what's in the store, but isn't a file in a batch
 }
 
 // What identical files have in common.
@@ -32,6 +36,12 @@ pub fn File.content(self) -> Content? {
 }
 
 pub fn File.is_stored(self) -> Bool { @batch is not none }
+
+// Where it is in the center's folder.
+pub fn File.location(self) -> Text {
+  batch = @batch else return "{shared_folder}/{@path}"
+  "{store_folder}/{batch}/{@path}"
+}
 
 // A file that's in no audience's folder may be seen by any of them.
 pub fn File.audience(self) -> Str? {

@@ -9,9 +9,11 @@ import time
 import zone
 import ./centers { Center }
 import ./names { Name, Names }
-import ./reports
+import ./plans
+import ./reports { Report }
 import ./requests { Label, LiftRefusal, Lifters, Lifting, Scope, Terms }
 import ./screen { Refusal, refusal }
+import ./survey
 
 // Withdraws images at a community's request, and returns them when every request is lifted.
 data Options {
@@ -22,6 +24,7 @@ data Options {
 type Command =
   | init                             // set up the center's folder
   | record(RecordOptions)            // record a request
+  | preview                          // show what would be withdrawn and returned
   | lift(request: Int, LiftOptions)  // record that a request has been lifted
   | requests                         // list the requests, for staff
 
@@ -59,7 +62,7 @@ fn today() -> time.Date {
   local.to_local(Clock.now()).date
 }
 
-fn record(take center: Center, options: RecordOptions) -> List<Text> {
+fn record(take center: Center, options: RecordOptions) -> Report {
   known = center.audiences()
   for audience in options.audiences {
     if not known.any(folder => requests.is_same_name(folder, audience)) {
@@ -85,16 +88,23 @@ fn record(take center: Center, options: RecordOptions) -> List<Text> {
 
   number = center.change_register((edit register) => register.record(terms))
 
-  ["Recorded request {number}. Nothing has moved yet: run preview."]
+  reports.message("Recorded request {number}. Nothing has moved yet: run preview.")
 }
 
-fn lift(take center: Center, number: Int, person: Name) -> List<Text> {
+fn lift(take center: Center, number: Int, person: Name) -> Report {
   lifting = Lifting { by: person, on: today() }
   center.change_register((edit register) => register.lift(number, lifting)) catch LiftRefusal(why) {
     fail refusal("can't lift request {number}: {why.reason}")
   }
 
-  ["Lifted request {number}. Nothing has moved yet: run preview."]
+  reports.message("Lifted request {number}. Nothing has moved yet: run preview.")
+}
+
+fn make_plan(center: Center) -> plans.Plan {
+  catalog = center.catalog()
+  var inventory = survey.take_inventory(center)
+  for edit file in inventory.files { file.digest = survey.digest_of(center, file) }
+  plans.Plan(center.register, catalog, inventory)
 }
 
 fn open(path: Path, edit withheld: List<Name>) -> Center {
@@ -104,16 +114,17 @@ fn open(path: Path, edit withheld: List<Name>) -> Center {
 }
 
 // Adds to `withheld` as soon as it learns of a name, so that a failure is masked too.
-fn run(path: Path, command: Command, edit withheld: List<Name>) -> List<Text> {
+fn run(path: Path, command: Command, edit withheld: List<Name>) -> Report {
   match command {
     :init => {
       centers.set_up(path)
-      ["Done. Make a folder in shared/ for each audience, and fill in catalog.csv."]
+      reports.message("Done. Make a folder in shared/ for each audience, and fill in catalog.csv.")
     }
     :record(options) => {
       withheld.extend(options.names)
       record(open(path, edit withheld), options)
     }
+    :preview => reports.preview(make_plan(open(path, edit withheld)))
     :lift(number, options) => lift(open(path, edit withheld), number, options.by)
     :requests => reports.list_requests(open(path, edit withheld).register, today())
   }
@@ -122,16 +133,16 @@ fn run(path: Path, command: Command, edit withheld: List<Name>) -> List<Text> {
 fn main() -> u8 {
   options = cli.read<Options>("artkeep", reject_repeats: true) catch e { return cli.report(e) }
   var withheld = List<Name>()
-  lines = run(options.center.path(), options.command, edit withheld) catch e {
+  report = run(options.center.path(), options.command, edit withheld) catch e {
     reasons = match e {
       Refusal(refused) => refused.lines
       io.Error(error) => [screen.describe(error)]
     }
 
     screen.print_errors(reasons, Names.of(withheld))
-    return 1
+    return reports.Outcome.failed.exit_code
   }
 
-  screen.print(lines, Names.of(withheld))
-  0
+  screen.print(report.lines, Names.of(withheld))
+  report.outcome.exit_code
 }

@@ -1,17 +1,27 @@
 // These tests run the real main on a simulated machine.
-import server/scenarios { CommandResult, day, move_clock, read_file, run_command, write_file }
+import file_details
+import server/scenarios {
+  CommandResult, day, main_host, move_clock, read_file, remove_file, run_command, write_file,
+}
 
 const catalog = """
   id,title,artist,shows,crop_of,contains,files
   W1,River,Ann Hill,,,,public/river.jpg
   W2,Hills,Joe West,,,,members/hills.jpg
+  C1,River (detail),,,W1,,public/web/detail.jpg
+  F1,At the opening,,Mary Napa,,,public/MaryNapa/opening.jpg
+  P1,Poster,,,,C1;W2;F1,public/poster.pdf
 
   """
 
 const files: List<(Text, Text)> = [
   ("catalog.csv", catalog),
-  ("shared/public/river.jpg", "river"),
+  ("shared/members/IMG_1.jpg", "river"),
   ("shared/members/hills.jpg", "hills"),
+  ("shared/public/MaryNapa/opening.jpg", "opening"),
+  ("shared/public/poster.pdf", "poster"),
+  ("shared/public/river.jpg", "river"),
+  ("shared/public/web/detail.jpg", "detail"),
 ]
 
 fn with_center(scene: fn()) {
@@ -115,5 +125,71 @@ test "init starts a catalog only where there's none" with scenarios {
     expect read_file("c/catalog.csv") == catalog
     expect run_command("new init").exit_code == 0
     expect read_file("new/catalog.csv") == "id,title,artist,shows,crop_of,contains,files\n"
+  })
+}
+
+test "a preview lists the moves, with names masked, and makes none" with scenarios {
+  with_center(() => {
+    _ = succeed("record --work W1 --everyone --lifter Tom")
+    _ = succeed("record --name 'Mary Napa' --audience public --lifter Ruby")
+    _ = succeed("record --portrait Nobody --everyone --lifter Ruby")
+    before = main_host().edit_disk(disk => copy disk.files)
+    expect succeed("preview") == """
+      Request 1 covers 4 files.
+      Request 2 covers 2 files.
+      Request 3 covers 0 files.
+      withdraw  members/IMG_1.jpg  (request 1)
+      withdraw  public/******/opening.jpg  (request 2)
+      withdraw  public/poster.pdf  (requests 1, 2)
+      withdraw  public/river.jpg  (request 1)
+      withdraw  public/web/detail.jpg  (request 1)
+
+      """
+    expect main_host().edit_disk(disk => copy disk.files) == before
+  })
+}
+
+fn concerns() -> List<Text> {
+  result = run_command("c preview")
+  expect result.exit_code == 3
+  result.stdout.lines().filter_map(line => line.strip_prefix("attention: ").map(rest => copy rest))
+}
+
+test "what can't be accounted for is pointed out" with scenarios {
+  with_center(() => {
+    write_file("c/shared/press/a.jpg", "a")
+    _ = succeed("record --work W1 --audience press --lifter Tom")
+    remove_file("c/shared/public/web/detail.jpg")
+    write_file("c/private/store/1/public/b.jpg", "b")
+    write_file("c/private/store/old/c.jpg", "c")
+    main_host().run_function(() => {
+      io.remove_tree("c/shared/press")
+      file_details.make_symlink("../members", "c/shared/public/more")
+    })
+
+    expect concerns() == [
+      "C1 is restricted, but its file public/web/detail.jpg wasn't found",
+      "request 1 affects press, which has no folder in shared/",
+      "public/more is a link or a special file, so what it shows wasn't checked",
+      "private/store/old/c.jpg doesn't belong in the store",
+      "private/store/1/public/b.jpg can't return: no request is known to have put it there",
+    ]
+  })
+}
+
+test "nothing is planned while a restricted work is missing from the catalog" with scenarios {
+  with_center(() => {
+    _ = succeed("record --work W1 --everyone --lifter Tom")
+    write_file("c/catalog.csv", catalog.replace("W1", "W5"))
+    expect run_command("c preview")
+      == refused("request 1 covers W1, so catalog.csv needs a row with that id")
+  })
+}
+
+test "a file that can't be read stops the preview, and its name is masked" with scenarios {
+  with_center(() => {
+    _ = succeed("record --name 'Mary Napa' --everyone --lifter Tom")
+    main_host().edit_disk(disk => disk.denied = ["c/shared/public/MaryNapa/opening.jpg"])
+    expect run_command("c preview") == refused("c/shared/public/******: access is denied")
   })
 }

@@ -1,9 +1,22 @@
 // The wording of what the commands print.
 import time
+import ./decisions { Decision }
+import ./plans { Plan }
 import ./requests { Audiences, Register, Request }
 
-pub fn list_requests(register: Register, today: time.Date) -> List<Text> {
-  if register.requests.is_empty() { return ["No requests have been recorded."] }
+// A wrong command line exits with 2.
+pub table Outcome | exit_code: u8 {
+  done            | 0
+  failed          | 1
+  needs_attention | 3
+}
+
+pub data Report { lines: List<Text>, outcome: Outcome = :done }
+
+pub fn message(line: Str) -> Report { Report { lines: [line] } }
+
+pub fn list_requests(register: Register, today: time.Date) -> Report {
+  if register.requests.is_empty() { return message("No requests have been recorded.") }
   var lines = List<Text>()
   for index, request in register.requests {
     terms = request.terms
@@ -16,7 +29,7 @@ pub fn list_requests(register: Register, today: time.Date) -> List<Text> {
     for lifter in terms.lifters { lines.push("  may be lifted by: {lifter}") }
   }
 
-  lines
+  Report { lines }
 }
 
 fn standing(request: Request, today: time.Date) -> Text {
@@ -34,4 +47,37 @@ fn describe_audiences(audiences: Audiences) -> Text {
     :everyone => "everyone"
     :only(listed) => listed.join(", ")
   }
+}
+
+pub fn preview(plan: Plan) -> Report {
+  var lines = List<Text>()
+  for index, request in plan.register.requests {
+    if not request.is_in_force() { continue }
+    count = plan.decisions.count(decision => decision.holders.has(index))
+    lines.push("Request {index + 1} covers {count.with_noun("file", "files")}.")
+  }
+
+  lines.append(plan.decisions.filter_map(decision => describe_decision(decision)))
+  with_concerns(lines, plan)
+}
+
+fn describe_decision(decision: Decision) -> Text? {
+  path = decision.file.path
+  match decision.action {
+    :leave | :stuck(_) => none
+    :withdraw => "withdraw  {path}  ({describe_holders(decision.holders)})"
+    :keep => "keep      {path}  ({describe_holders(decision.holders)})"
+    :restore => "return    {path}"
+    :drop_spare => "return    {path}  (an identical file is there, so only one is kept)"
+  }
+}
+
+fn describe_holders(holders: [Size]) -> Text {
+  noun = if holders.size == 1 { "request" } else { "requests" }
+  "{noun} {holders.map(index => "{index + 1}").join(", ")}"
+}
+
+fn with_concerns(take lines: List<Text>, plan: Plan) -> Report {
+  for concern in plan.concerns { lines.push("attention: {concern}") }
+  Report { lines, outcome: if plan.concerns.is_empty() { :done } else { :needs_attention } }
 }

@@ -1,0 +1,90 @@
+// All that has to change for the folders to agree with the requests, and what staff should look at.
+import ./catalogs { Catalog }
+import ./decisions { Decision, decide }
+import ./files { Inventory, place_key }
+import ./requests { Register, is_same_name }
+import ./screen { Refusal }
+import ./tracing { Captions, Trace, item_node }
+
+pub type Plan {
+  pub readonly register: Register,
+  pub readonly decisions: List<Decision>,
+  pub readonly concerns: List<Text>,
+}
+
+pub fn Plan.new(register: Register, catalog: Catalog, inventory: Inventory) -> Plan {
+  check_works(register, catalog)
+  captions = Captions.of(catalog, inventory.files)
+  starts = register.requests.map(request => tracing.starts_of(request, captions))
+  traces = tracing.trace(starts, catalog, inventory.files)
+  decisions = decide(register.requests, traces, inventory)
+  concerns = missing_files(catalog, traces, inventory)
+    + missing_audiences(register, inventory)
+    + unchecked_links(register, inventory)
+    + left_in_store(decisions, inventory)
+  Plan { register, decisions, concerns }
+}
+
+// Without a work's row there's no telling what its request covers, so nothing is safe to return.
+fn check_works(register: Register, catalog: Catalog) {
+  var lines = List<Text>()
+  for index, request in register.requests {
+    if not request.is_in_force() { continue }
+    for work in request.terms.scope.works {
+      if not catalog.has(work) {
+        lines.push("request {index + 1} covers {work}, so catalog.csv needs a row with that id")
+      }
+    }
+  }
+
+  if not lines.is_empty() { fail Refusal { lines } }
+}
+
+// A restricted file that isn't where the catalog says may still be on show under another name.
+fn missing_files(catalog: Catalog, traces: [Trace], inventory: Inventory) -> List<Text> {
+  places = Set.of(inventory.files.map(file => file.place))
+  var concerns = List<Text>()
+  for item in catalog.items {
+    node = item_node(item.id)
+    if not traces.any(trace => trace.has(node)) { continue }
+    for path in item.files {
+      if not places.has(place_key(path)) {
+        concerns.push("{item.id} is restricted, but its file {path} wasn't found")
+      }
+    }
+  }
+
+  concerns
+}
+
+fn missing_audiences(register: Register, inventory: Inventory) -> List<Text> {
+  tops = inventory.folders.filter(folder => not folder.has('/'))
+  var concerns = List<Text>()
+  for index, request in register.requests {
+    if request.is_in_force() and request.terms.audiences is :only(listed) {
+      for audience in listed {
+        if not tops.any(folder => is_same_name(folder, audience)) {
+          concerns.push("request {index + 1} affects {audience}, which has no folder in shared/")
+        }
+      }
+    }
+  }
+
+  concerns
+}
+
+fn unchecked_links(register: Register, inventory: Inventory) -> List<Text> {
+  if not register.requests.any(request => request.is_in_force()) { return [] }
+  inventory.links.map(path => "{path} is a link or a special file, so what it shows wasn't checked")
+}
+
+fn left_in_store(decisions: [Decision], inventory: Inventory) -> List<Text> {
+  var concerns = inventory.strays.map(path => "{path} doesn't belong in the store")
+  for decision in decisions {
+    if decision.action is :stuck(obstacle) {
+      concerns.push("{decision.file.location()} can't return: {obstacle.reason}")
+    }
+  }
+
+  concerns
+}

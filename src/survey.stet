@@ -1,0 +1,47 @@
+// Reads what's in a center's shared folder and its store.
+//
+// The store has a numbered folder for each batch of withdrawals, in which files keep their shared
+// paths. So a file's location says where it belongs, and no index can fall out of step with it.
+import codec
+import sha256
+import ./centers { Center }
+import ./files { File, Inventory, shared_folder, store_folder }
+
+// A folder that can't be read fails the survey, since it might hold a restricted image.
+pub fn take_inventory(center: Center) -> Inventory {
+  var inventory = Inventory {}
+  for entry in center.folder.walk(shared_folder, _ => true) {
+    match entry.stat.kind {
+      :file => inventory.files.push(File(entry.name, entry.stat.size))
+      :folder => { inventory.folders.add(entry.name) }
+      else => { inventory.links.add(entry.name) }
+    }
+  }
+
+  var stored = List<File>()
+  for entry in center.folder.walk(store_folder, _ => true) {
+    if entry.stat.kind is :folder { continue }
+    if entry.stat.kind is :file
+        and entry.name.cut('/') is (top, some(path))
+        and batch_number(top) is some(batch) {
+      stored.push(File(path, entry.stat.size, batch))
+    } else {
+      inventory.strays.push("{store_folder}/{entry.name}")
+    }
+  }
+
+  stored.sort_by(file => file.batch.map(batch => -batch) else panic("a stored file has a batch"))
+  inventory.files.append(stored)
+  inventory
+}
+
+pub fn batch_number(folder_name: Str) -> Int? {
+  number = try u32.of(try folder_name.to_int())
+  if "{number}" == folder_name { Int(number) } else { none }
+}
+
+pub fn digest_of(center: Center, file: File) -> Text {
+  var hash = sha256.Sha256.new()
+  center.folder.open(file.location()).read_with(chunk => hash.add(chunk))
+  codec.hex(hash.digest())
+}
