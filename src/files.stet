@@ -37,11 +37,14 @@ pub fn File.content(self) -> Content? {
 
 pub fn File.is_stored(self) -> Bool { @batch is not none }
 
-// Where it is in the center's folder.
-pub fn File.location(self) -> Text {
-  batch = @batch else return "{shared_folder}/{@path}"
-  "{store_folder}/{batch}/{@path}"
+// The folder that its path is below now.
+pub fn File.root(self) -> Text {
+  batch = @batch else return shared_folder
+  "{store_folder}/{batch}"
 }
+
+// Where it is in the center's folder.
+pub fn File.location(self) -> Text { "{@root()}/{@path}" }
 
 // A file that's in no audience's folder may be seen by any of them.
 pub fn File.audience(self) -> Str? {

@@ -8,6 +8,7 @@ import system
 import time
 import zone
 import ./centers { Center }
+import ./moves
 import ./names { Name, Names }
 import ./plans
 import ./reports { Report }
@@ -25,6 +26,7 @@ type Command =
   | init                             // set up the center's folder
   | record(RecordOptions)            // record a request
   | preview                          // show what would be withdrawn and returned
+  | apply(code: Text)                // do what the preview with this code showed
   | lift(request: Int, LiftOptions)  // record that a request has been lifted
   | requests                         // list the requests, for staff
 
@@ -107,6 +109,15 @@ fn make_plan(center: Center) -> plans.Plan {
   plans.Plan(center.register, catalog, inventory)
 }
 
+fn apply(take center: Center, code: Str) -> Report {
+  plan = make_plan(center)
+  if plan.code() != code {
+    fail refusal("that isn't the code of a preview as things stand now. Run preview again")
+  }
+
+  reports.applied(plan, moves.carry_out(center, plan))
+}
+
 fn open(path: Path, edit withheld: List<Name>) -> Center {
   center = Center.open(path)
   withheld.extend(center.register.withheld_names())
@@ -125,6 +136,7 @@ fn run(path: Path, command: Command, edit withheld: List<Name>) -> Report {
       record(open(path, edit withheld), options)
     }
     :preview => reports.preview(make_plan(open(path, edit withheld)))
+    :apply(code) => apply(open(path, edit withheld), code)
     :lift(number, options) => lift(open(path, edit withheld), number, options.by)
     :requests => reports.list_requests(open(path, edit withheld).register, today())
   }

@@ -38,6 +38,29 @@ fn succeed(arguments: Str) -> Text {
   result.stdout
 }
 
+fn without_code(preview: Str) -> Str { preview.trim().cut_last(' ').0 }
+
+fn previewed_code() -> Text {
+  run_command("c preview").stdout.cut_text("run: apply ").1?.trim()
+    else panic("the preview has a code")
+}
+
+fn apply_preview() -> Text { succeed("apply {previewed_code()}") }
+
+// The files below one of the center's folders, with their contents.
+fn files_in(folder: Str) -> Map<Text, Text> {
+  main_host().edit_disk(disk => {
+    var found = Map<Text, Text>()
+    for path, contents in disk.files {
+      if path.strip_prefix("c/{folder}/") is some(below) { found[below] = contents.utf8_lossy() }
+    }
+
+    found
+  })
+}
+
+fn stored_paths() -> List<Text> { files_in("private/store").keys().sorted() }
+
 fn refused(message: Str) -> CommandResult {
   CommandResult { exit_code: 1, stderr: "artkeep: {message}\n" }
 }
@@ -134,7 +157,7 @@ test "a preview lists the moves, with names masked, and makes none" with scenari
     _ = succeed("record --name 'Mary Napa' --audience public --lifter Ruby")
     _ = succeed("record --portrait Nobody --everyone --lifter Ruby")
     before = main_host().edit_disk(disk => copy disk.files)
-    expect succeed("preview") == """
+    expect without_code(succeed("preview")) == """
       Request 1 covers 4 files.
       Request 2 covers 2 files.
       Request 3 covers 0 files.
@@ -143,7 +166,7 @@ test "a preview lists the moves, with names masked, and makes none" with scenari
       withdraw  public/poster.pdf  (requests 1, 2)
       withdraw  public/river.jpg  (request 1)
       withdraw  public/web/detail.jpg  (request 1)
-
+      To do this, run: apply
       """
     expect main_host().edit_disk(disk => copy disk.files) == before
   })
@@ -191,5 +214,92 @@ test "a file that can't be read stops the preview, and its name is masked" with 
     _ = succeed("record --name 'Mary Napa' --everyone --lifter Tom")
     main_host().edit_disk(disk => disk.denied = ["c/shared/public/MaryNapa/opening.jpg"])
     expect run_command("c preview") == refused("c/shared/public/******: access is denied")
+  })
+}
+
+test "a poster returns only when both of its requests are lifted" with scenarios {
+  with_center(() => {
+    if each(false, true) { main_host().edit_disk(disk => disk.mount("c/shared/public")) }
+    before = files_in("shared")
+    _ = succeed("record --work W1 --everyone --lifter Tom --review 2027-04-01")
+    expect apply_preview() == "Withdrew 4 files, and returned 0.\n"
+    _ = succeed("record --portrait 'Mary Napa' --audience public --lifter Ruby")
+    expect apply_preview() == "Withdrew 1 file, and returned 0.\n"
+
+    move_clock(day * 3650)
+    expect succeed("preview").ends_with("There's nothing to apply.\n")
+
+    _ = succeed("lift 1 --by Tom")
+    expect apply_preview() == "Withdrew 0 files, and returned 3.\n"
+    expect stored_paths() == ["1/public/poster.pdf", "2/public/MaryNapa/opening.jpg"]
+    _ = succeed("lift 2 --by Ruby")
+    expect apply_preview() == "Withdrew 0 files, and returned 2.\n"
+    expect files_in("shared") == before
+    expect main_host().run_function(() => io.list_names("c/private/store")) == []
+  })
+}
+
+test "editing the catalog returns nothing, and a new copy is still caught" with scenarios {
+  with_center(() => {
+    _ = succeed("record --portrait 'Mary Napa' --everyone --lifter Ruby")
+    _ = apply_preview()
+    _ = succeed("record --work P1 --everyone --lifter Tom")
+    expect apply_preview() == "Withdrew 0 files, and returned 0.\n"
+    _ = succeed("lift 2 --by Tom")
+    write_file("c/catalog.csv", catalog.lines()[0])
+    write_file("c/shared/members/new.pdf", "poster")
+    expect apply_preview() == "Withdrew 1 file, and returned 0.\n"
+    expect stored_paths()
+      == ["1/public/MaryNapa/opening.jpg", "1/public/poster.pdf", "2/members/new.pdf"]
+  })
+}
+
+test "nothing moves that the preview didn't show" with scenarios {
+  with_center(() => {
+    _ = succeed("record --work W1 --everyone --lifter Tom")
+    code = previewed_code()
+    write_file("c/shared/public/copy.jpg", "river")
+    expect run_command("c apply {code}")
+      == refused("that isn't the code of a preview as things stand now. Run preview again")
+    expect stored_paths() == []
+  })
+}
+
+test "a file that's put back early is withdrawn again, and returns once" with scenarios {
+  with_center(() => {
+    before = files_in("shared")
+    _ = succeed("record --work P1 --everyone --lifter Tom")
+    _ = apply_preview()
+    write_file("c/shared/public/poster.pdf", "poster")
+    _ = apply_preview()
+    expect stored_paths() == ["1/public/poster.pdf", "2/public/poster.pdf"]
+    _ = succeed("lift 1 --by Tom")
+    _ = apply_preview()
+    expect files_in("shared") == before and stored_paths() == []
+  })
+}
+
+test "a newer file in its place isn't overwritten" with scenarios {
+  with_center(() => {
+    _ = succeed("record --work P1 --everyone --lifter Tom")
+    _ = apply_preview()
+    _ = succeed("lift 1 --by Tom")
+    write_file("c/shared/public/poster.pdf", "newer")
+    expect concerns()
+      == ["private/store/1/public/poster.pdf can't return: something else is now in its place"]
+    remove_file("c/shared/public/poster.pdf")
+    expect apply_preview() == "Withdrew 0 files, and returned 1.\n"
+  })
+}
+
+test "a file that won't move is reported, and the others are withdrawn" with scenarios {
+  with_center(() => {
+    _ = succeed("record --work W1 --everyone --lifter Tom")
+    main_host().run_function(() => file_details.chmod("c/shared/members", 0o555))
+    result = run_command("c apply {previewed_code()}")
+    expect result.exit_code == 1
+    expect result.stdout.starts_with(
+      "Withdrew 3 files, and returned 0.\ncouldn't withdraw members/IMG_1.jpg: "
+    )
   })
 }

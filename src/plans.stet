@@ -1,4 +1,5 @@
 // All that has to change for the folders to agree with the requests, and what staff should look at.
+import sha256
 import ./catalogs { Catalog }
 import ./decisions { Decision, decide }
 import ./files { Inventory, place_key }
@@ -23,6 +24,31 @@ pub fn Plan.new(register: Register, catalog: Catalog, inventory: Inventory) -> P
     + unchecked_links(register, inventory)
     + left_in_store(decisions, inventory)
   Plan { register, decisions, concerns }
+}
+
+pub fn Plan.remember_holds(self, edit register: Register) {
+  for decision in @decisions {
+    for holder in decision.holders { register.remember(holder, decision.file) }
+  }
+}
+
+pub fn Plan.has_work(self) -> Bool {
+  var remembered = copy @register
+  @remember_holds(edit remembered)
+  remembered != @register
+    or @decisions.any(decision => decision.action is :withdraw or decision.action.leaves_store())
+}
+
+// A number that stands for what a preview showed. It has no letters, so that it's never masked.
+pub fn Plan.code(self) -> Text {
+  var hash = sha256.Sha256.new()
+  for decision in @decisions {
+    if decision.action is :leave { continue }
+    file = decision.file
+    hash.add("{decision.action} {decision.holders} {file.digest else ""} {file.location()}\0")
+  }
+
+  (Int(hash.digest().be32(0) else panic("a digest has 32 bytes")) % 100_000_000).zero_pad(8)
 }
 
 // Without a work's row there's no telling what its request covers, so nothing is safe to return.

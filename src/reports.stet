@@ -1,6 +1,7 @@
 // The wording of what the commands print.
 import time
 import ./decisions { Decision }
+import ./moves { Progress }
 import ./plans { Plan }
 import ./requests { Audiences, Register, Request }
 
@@ -58,7 +59,23 @@ pub fn preview(plan: Plan) -> Report {
   }
 
   lines.append(plan.decisions.filter_map(decision => describe_decision(decision)))
-  with_concerns(lines, plan)
+  var report = with_concerns(lines, plan)
+  report.lines.push(
+    if plan.has_work() {
+      "To do this, run: apply {plan.code()}"
+    } else {
+      "There's nothing to apply."
+    }
+  )
+  report
+}
+
+pub fn applied(plan: Plan, progress: Progress) -> Report {
+  summary =
+    "Withdrew {progress.withdrawn.with_noun("file", "files")}, and returned {progress.returned}."
+  var report = with_concerns([summary] + progress.failures, plan)
+  if not progress.failures.is_empty() { report.outcome = :failed }
+  report
 }
 
 fn describe_decision(decision: Decision) -> Text? {

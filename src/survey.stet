@@ -35,7 +35,11 @@ pub fn take_inventory(center: Center) -> Inventory {
   inventory
 }
 
-pub fn batch_number(folder_name: Str) -> Int? {
+pub fn next_batch(center: Center) -> Int {
+  1 + (center.folder.list_names(store_folder).filter_map(name => batch_number(name)).max() else 0)
+}
+
+fn batch_number(folder_name: Str) -> Int? {
   number = try u32.of(try folder_name.to_int())
   if "{number}" == folder_name { Int(number) } else { none }
 }

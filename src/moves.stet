@@ -1,0 +1,96 @@
+// Carries out a plan. After a crash each file is in its old place or its new one, or in both if it
+// was crossing to another disk, and the next plan finishes the job.
+import file_details
+import io
+import ./centers { Center }
+import ./files { File, folders_above, shared_folder, store_folder }
+import ./plans { Plan }
+import ./screen
+import ./survey
+
+pub data Progress { withdrawn: Int = 0, returned: Int = 0, failures: List<Text> = [] }
+
+// Returns whether the step worked. A file that won't move mustn't leave the others on show.
+fn Progress.attempt(edit self, task: Str, step: fn() fails io.Error) -> Bool {
+  step() catch e {
+    @failures.push("couldn't {task}: {screen.describe(e)}")
+    return false
+  }
+
+  true
+}
+
+pub fn carry_out(take center: Center, plan: Plan) -> Progress {
+  // The register says what holds a file before that file goes into the store.
+  center.change_register((edit register) => plan.remember_holds(edit register))
+
+  var progress = Progress {}
+  batch = "{store_folder}/{survey.next_batch(center)}"
+  for decision in plan.decisions {
+    if decision.action is not :withdraw { continue }
+    file = decision.file
+    if progress.attempt("withdraw {file.path}", () => move(center, file, batch)) {
+      progress.withdrawn += 1
+    }
+  }
+
+  for decision in plan.decisions {
+    if not decision.action.leaves_store() { continue }
+    file = decision.file
+    is_back = progress.attempt("return {file.path}", () => {
+      if decision.action is :drop_spare {
+        drop_spare(center, file)
+      } else {
+        move(center, file, shared_folder)
+      }
+    })
+
+    if is_back { progress.returned += 1 }
+  }
+
+  _ = progress.attempt("tidy the store", () => remove_empty_store_folders(center))
+  progress
+}
+
+// Moves a file to its path below `root`, and never replaces one that's there.
+fn move(center: Center, file: File, root: Str) {
+  make_folders_for(center, file, root)
+  from = file.location()
+  to = "{root}/{file.path}"
+  center.folder.rename_new(from, to) catch io.Error { reason: :cross_device, .. } {
+    center.folder.open(from)
+      .fail_if_changed(() => file_details.copy_new(center.path_of(from), center.path_of(to)))
+    center.folder.remove(from)
+  }
+}
+
+// A new folder takes the mode of the one that the file is in, so that a file never comes back into
+// a folder that more people can read.
+fn make_folders_for(center: Center, file: File, root: Str) {
+  for folder in reverse folders_above(file.path) {
+    if center.folder.exists("{root}/{folder}") { continue }
+    source = "{file.root()}/{folder}"
+    details = file_details.metadata_in(center.folder, source)
+      else fail center.folder.error(source, :missing)
+    center.folder.make_folders("{root}/{folder}", mode: (details.mode & 0o777) | 0o700)
+  }
+}
+
+// This is the only way that an artwork's file is deleted, so it looks again at the one that stays.
+fn drop_spare(center: Center, spare: File) {
+  kept = File(spare.path, spare.size)
+  if survey.digest_of(center, kept) != spare.digest {
+    fail center.folder.error(kept.location(), :changed)
+  }
+
+  center.folder.sync_all([kept.location()] + folders_above(kept.location()))
+  center.folder.remove(spare.location())
+}
+
+fn remove_empty_store_folders(center: Center) {
+  for entry in reverse center.folder.walk(store_folder, _ => true) {
+    if entry.stat.kind is :folder {
+      _ = center.folder.remove_folder_if_empty("{store_folder}/{entry.name}", durable: false)
+    }
+  }
+}
