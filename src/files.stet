@@ -20,10 +20,11 @@ pub fn File.new(path: Str, size: Int, batch: Int? = none) -> File {
 
 // What's in the shared folder and the store.
 pub data Inventory {
-  files: List<File> = [],      // shared ones first, and then the store's, from the newest batch
+  files: List<File> = [],  // shared ones first, and then the store's, from the newest batch
   folders: Set<Text> = Set(),  // in the shared folder
-  links: Set<Text> = Set(),    // all else there that's neither a file nor a folder
-  strays: List<Text> = [],     // what's in the store, but isn't a file in a batch
+  placeholders: Set<Text> = Set(),  // these aren't among the files
+  links: Set<Text> = Set(),  // all else there that's neither a file nor a folder
+  strays: List<Text> = [],  // what's in the store, but isn't a file in a batch
 }
 
 // What identical files have in common.
@@ -46,9 +47,11 @@ pub fn File.root(self) -> Text {
 // Where it is in the center's folder.
 pub fn File.location(self) -> Text { "{@root()}/{@path}" }
 
+pub fn File.audience(self) -> Str? { audience_of(@path) }
+
 // A file that's in no audience's folder may be seen by any of them.
-pub fn File.audience(self) -> Str? {
-  (top, rest) = @path.cut('/')
+pub fn audience_of(path: Str) -> Str? {
+  (top, rest) = path.cut('/')
   if rest is none { none } else { top }
 }
 

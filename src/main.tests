@@ -1,5 +1,6 @@
 // These tests run the real main on a simulated machine.
 import file_details
+import ./placeholders
 import server/scenarios {
   CommandResult, day, main_host, move_clock, read_file, remove_file, run_command, write_file,
 }
@@ -166,6 +167,10 @@ test "a preview lists the moves, with names masked, and makes none" with scenari
       withdraw  public/poster.pdf  (requests 1, 2)
       withdraw  public/river.jpg  (request 1)
       withdraw  public/web/detail.jpg  (request 1)
+      add       members/WITHHELD.txt
+      add       public/WITHHELD.txt
+      add       public/web/WITHHELD.txt
+      remove    public/******/
       To do this, run: apply
       """
     expect main_host().edit_disk(disk => copy disk.files) == before
@@ -301,5 +306,64 @@ test "a file that won't move is reported, and the others are withdrawn" with sce
     expect result.stdout.starts_with(
       "Withdrew 3 files, and returned 0.\ncouldn't withdraw members/IMG_1.jpg: "
     )
+  })
+}
+
+fn placeholder_paths() -> List<Text> {
+  files_in("shared")
+    .filter_map((path, contents) => if contents == placeholders.notice { copy path } else { none })
+    .sorted()
+}
+
+test "a placeholder leaves a folder whose name comes to be withheld" with scenarios {
+  with_center(() => {
+    folder: Path = "c/shared/public/MaryNapa"
+    main_host().run_function(() => file_details.chmod(folder, 0o750))
+    _ = succeed("record --work F1 --everyone --lifter Tom")
+    _ = apply_preview()
+    expect placeholder_paths() == ["public/MaryNapa/WITHHELD.txt", "public/WITHHELD.txt"]
+
+    _ = succeed("record --name 'Mary Napa' --everyone --lifter Ruby")
+    _ = apply_preview()
+    expect placeholder_paths() == ["public/WITHHELD.txt"]
+    expect not main_host().run_function(() => io.exists(folder))
+
+    _ = succeed("lift 1 --by Tom")
+    _ = succeed("lift 2 --by Ruby")
+    _ = apply_preview()
+    expect placeholder_paths() == []
+    expect main_host().run_function(() => file_details.metadata(folder, follow: false))?.mode
+      == 0o750
+  })
+}
+
+test "someone's own WITHHELD.txt is left alone" with scenarios {
+  with_center(() => {
+    write_file("c/shared/public/WITHHELD.txt", "our own words")
+    before = files_in("shared")
+    _ = succeed("record --work P1 --everyone --lifter Tom")
+    _ = apply_preview()
+    _ = succeed("lift 1 --by Tom")
+    _ = apply_preview()
+    expect files_in("shared") == before
+  })
+}
+
+test "there's no placeholder if its own words are a withheld name" with scenarios {
+  with_center(() => {
+    _ = succeed("record --work P1 --name {each("Request", "Withheld")} --everyone --lifter Tom")
+    _ = apply_preview()
+    expect stored_paths() == ["1/public/poster.pdf"] and placeholder_paths() == []
+  })
+}
+
+test "an audience's folder that has a withheld name is pointed out" with scenarios {
+  with_center(() => {
+    write_file("c/shared/napa-family/a.jpg", "a")
+    _ = succeed("record --name Napa --audience napa-family --lifter Tom")
+    expect concerns()
+      == ["the audience's folder ***-family has a withheld name, so stop sharing it"]
+    expect run_command("c apply {previewed_code()}").exit_code == 3
+    expect stored_paths() == ["1/napa-family/a.jpg"] and placeholder_paths() == []
   })
 }

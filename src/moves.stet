@@ -4,6 +4,7 @@ import file_details
 import io
 import ./centers { Center }
 import ./files { File, folders_above, shared_folder, store_folder }
+import ./placeholders
 import ./plans { Plan }
 import ./screen
 import ./survey
@@ -34,6 +35,17 @@ pub fn carry_out(take center: Center, plan: Plan) -> Progress {
     }
   }
 
+  for path in plan.placeholders.to_remove {
+    _ = progress.attempt("remove {path}", () => center.folder.remove("{shared_folder}/{path}"))
+  }
+
+  for folder in plan.placeholders.folders_to_remove {
+    _ = progress.attempt(
+      "remove {folder}/",
+      () => remove_empty_folder(center, "{shared_folder}/{folder}"),
+    )
+  }
+
   for decision in plan.decisions {
     if not decision.action.leaves_store() { continue }
     file = decision.file
@@ -46,6 +58,13 @@ pub fn carry_out(take center: Center, plan: Plan) -> Progress {
     })
 
     if is_back { progress.returned += 1 }
+  }
+
+  for path in plan.placeholders.to_add {
+    _ = progress.attempt(
+      "add {path}",
+      () => center.folder.save_new("{shared_folder}/{path}", placeholders.notice),
+    )
   }
 
   _ = progress.attempt("tidy the store", () => remove_empty_store_folders(center))
@@ -85,6 +104,12 @@ fn drop_spare(center: Center, spare: File) {
 
   center.folder.sync_all([kept.location()] + folders_above(kept.location()))
   center.folder.remove(spare.location())
+}
+
+fn remove_empty_folder(center: Center, folder: Str) {
+  if not center.folder.remove_folder_if_empty(folder) {
+    fail center.folder.error(folder, :not_empty)
+  }
 }
 
 fn remove_empty_store_folders(center: Center) {

@@ -3,6 +3,7 @@ import sha256
 import ./catalogs { Catalog }
 import ./decisions { Decision, decide }
 import ./files { Inventory, place_key }
+import ./placeholders
 import ./requests { Register, is_same_name }
 import ./screen { Refusal }
 import ./tracing { Captions, Trace, item_node }
@@ -10,6 +11,7 @@ import ./tracing { Captions, Trace, item_node }
 pub type Plan {
   pub readonly register: Register,
   pub readonly decisions: List<Decision>,
+  pub readonly placeholders: placeholders.Changes,
   pub readonly concerns: List<Text>,
 }
 
@@ -21,9 +23,15 @@ pub fn Plan.new(register: Register, catalog: Catalog, inventory: Inventory) -> P
   decisions = decide(register.requests, traces, inventory)
   concerns = missing_files(catalog, traces, inventory)
     + missing_audiences(register, inventory)
+    + named_audiences(register, inventory)
     + unchecked_links(register, inventory)
     + left_in_store(decisions, inventory)
-  Plan { register, decisions, concerns }
+  Plan {
+    register,
+    decisions,
+    placeholders: placeholders.plan(register, decisions, inventory),
+    concerns,
+  }
 }
 
 pub fn Plan.remember_holds(self, edit register: Register) {
@@ -36,12 +44,14 @@ pub fn Plan.has_work(self) -> Bool {
   var remembered = copy @register
   @remember_holds(edit remembered)
   remembered != @register
+    or not @placeholders.is_empty()
     or @decisions.any(decision => decision.action is :withdraw or decision.action.leaves_store())
 }
 
 // A number that stands for what a preview showed. It has no letters, so that it's never masked.
 pub fn Plan.code(self) -> Text {
   var hash = sha256.Sha256.new()
+  hash.add("{@placeholders}")
   for decision in @decisions {
     if decision.action is :leave { continue }
     file = decision.file
@@ -97,6 +107,12 @@ fn missing_audiences(register: Register, inventory: Inventory) -> List<Text> {
   }
 
   concerns
+}
+
+fn named_audiences(register: Register, inventory: Inventory) -> List<Text> {
+  placeholders.named_folders(register, inventory)
+    .filter(folder => not folder.has('/'))
+    .map(folder => "the audience's folder {folder} has a withheld name, so stop sharing it")
 }
 
 fn unchecked_links(register: Register, inventory: Inventory) -> List<Text> {

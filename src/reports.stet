@@ -59,6 +59,9 @@ pub fn preview(plan: Plan) -> Report {
   }
 
   lines.append(plan.decisions.filter_map(decision => describe_decision(decision)))
+  for path in plan.placeholders.to_add { lines.push("add       {path}") }
+  for path in plan.placeholders.to_remove { lines.push("remove    {path}") }
+  for folder in plan.placeholders.folders_to_remove { lines.push("remove    {folder}/") }
   var report = with_concerns(lines, plan)
   report.lines.push(
     if plan.has_work() {

@@ -3,15 +3,18 @@
 // The store has a numbered folder for each batch of withdrawals, in which files keep their shared
 // paths. So a file's location says where it belongs, and no index can fall out of step with it.
 import codec
+import io
 import sha256
 import ./centers { Center }
 import ./files { File, Inventory, shared_folder, store_folder }
+import ./placeholders
 
 // A folder that can't be read fails the survey, since it might hold a restricted image.
 pub fn take_inventory(center: Center) -> Inventory {
   var inventory = Inventory {}
   for entry in center.folder.walk(shared_folder, _ => true) {
     match entry.stat.kind {
+      :file if is_placeholder(center, entry) => { inventory.placeholders.add(entry.name) }
       :file => inventory.files.push(File(entry.name, entry.stat.size))
       :folder => { inventory.folders.add(entry.name) }
       else => { inventory.links.add(entry.name) }
@@ -33,6 +36,13 @@ pub fn take_inventory(center: Center) -> Inventory {
   stored.sort_by(file => file.batch.map(batch => -batch) else panic("a stored file has a batch"))
   inventory.files.append(stored)
   inventory
+}
+
+// Someone's own file of the same name is an ordinary file, so it's never replaced or removed.
+fn is_placeholder(center: Center, entry: io.Entry) -> Bool {
+  "/{entry.name}".ends_with("/{placeholders.file_name}")
+    and entry.stat.size == placeholders.notice.size
+    and center.folder.read("{shared_folder}/{entry.name}") == placeholders.notice.bytes
 }
 
 pub fn next_batch(center: Center) -> Int {
