@@ -29,6 +29,7 @@ type Command =
   | apply(code: Text)                // do what the preview with this code showed
   | lift(request: Int, LiftOptions)  // record that a request has been lifted
   | requests                         // list the requests, for staff
+  | report                           // print a summary that can be made public
 
 data RecordOptions {
   works: List<Label>,      // withdraw the catalog item with this id
@@ -138,6 +139,10 @@ fn run(path: Path, command: Command, edit withheld: List<Name>) -> Report {
     :preview => reports.preview(make_plan(open(path, edit withheld)))
     :apply(code) => apply(open(path, edit withheld), code)
     :lift(number, options) => lift(open(path, edit withheld), number, options.by)
+    :report => {
+      center = open(path, edit withheld)
+      reports.public_report(center.register, survey.take_inventory(center), today())
+    }
     :requests => reports.list_requests(open(path, edit withheld).register, today())
   }
 }

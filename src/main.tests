@@ -367,3 +367,22 @@ test "an audience's folder that has a withheld name is pointed out" with scenari
     expect stored_paths() == ["1/napa-family/a.jpg"] and placeholder_paths() == []
   })
 }
+
+test "the public report has only counts" with scenarios {
+  with_center(() => {
+    write_file("c/shared/mary-napa-family/a.jpg", "a")
+    _ = succeed("record --work W1 --name 'Mary Napa' --everyone --lifter Tom")
+    _ = succeed("record --work W2 --everyone --lifter Tom")
+    _ = succeed("lift 2 --by Tom")
+    _ = run_command("c apply {previewed_code()}")
+    expect succeed("report") == """
+      Community requests as of 2027-03-01
+      In force: 1
+      Lifted: 1
+      Withdrawn from ***-***-family: 1 file
+      Withdrawn from members: 1 file
+      Withdrawn from public: 4 files
+
+      """
+  })
+}

@@ -1,6 +1,7 @@
 // The wording of what the commands print.
 import time
 import ./decisions { Decision }
+import ./files { Inventory }
 import ./moves { Progress }
 import ./plans { Plan }
 import ./requests { Audiences, Register, Request }
@@ -48,6 +49,27 @@ fn describe_audiences(audiences: Audiences) -> Text {
     :everyone => "everyone"
     :only(listed) => listed.join(", ")
   }
+}
+
+// Counts only, so that it says nothing about what's withheld, who asked or who may lift it.
+pub fn public_report(register: Register, inventory: Inventory, today: time.Date) -> Report {
+  var paths = Map<Text, Set<Text>>()
+  for file in inventory.files {
+    if file.is_stored() {
+      paths.get_or_insert(file.audience() else "all audiences", Set()).add(file.path)
+    }
+  }
+
+  var lines: List<Text> = [
+    "Community requests as of {today}",
+    "In force: {register.requests.count(request => request.is_in_force())}",
+    "Lifted: {register.requests.count(request => not request.is_in_force())}",
+  ]
+  for audience in paths.keys().sorted() {
+    lines.push("Withdrawn from {audience}: {paths[audience].size.with_noun("file", "files")}")
+  }
+
+  Report { lines }
 }
 
 pub fn preview(plan: Plan) -> Report {
