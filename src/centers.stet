@@ -11,12 +11,7 @@ const private_folder = "private"
 const register_file = "private/requests.json"
 
 // Other runs wait for as long as this is open.
-pub type Center {
-  pub readonly folder: io.Folder,
-  pub readonly register: Register,
-  path: Path,
-  lock: io.Lock,
-}
+pub type Center { pub readonly folder: io.Folder, pub readonly register: Register, lock: io.Lock }
 
 // Adds what's missing, and leaves any catalog and shared folders as they are.
 pub fn set_up(path: Path) {
@@ -39,7 +34,7 @@ pub fn Center.open(path: Path) -> Center {
     folder = io.Folder.open_to_edit(path)
     lock = folder.lock()
     register = json.decode_saved<Register>(folder.read(register_file))
-    Center { folder, register, path, lock }
+    Center { folder, register, lock }
   } catch e {
     fail match e {
       io.Error { reason: :missing, .. } =>
@@ -64,7 +59,3 @@ pub fn Center.audiences(self) -> List<Text> {
 }
 
 pub fn Center.catalog(self) -> Catalog { Catalog.parse(@folder.read_text(catalog_file)) }
-
-pub fn Center.path_of(self, location: Str) -> Path {
-  @path.inside(location) else panic("a location is made of listed names")
-}

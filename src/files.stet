@@ -4,6 +4,12 @@ import unicode
 pub const shared_folder = "shared"
 pub const store_folder = "private/store"
 
+// This exists from the start of an apply until all of its steps have reached the disk.
+pub const unfinished_marker = "private/unfinished"
+
+// A new file has this name until it's whole.
+pub const draft_name = ".artkeep-draft"
+
 // `path` is below the shared folder, such as public/river.jpg. For a file in the store, it's where
 // the file came from, and `batch` is the folder of the store that it's in now.
 pub type File {
@@ -25,6 +31,8 @@ pub data Inventory {
   placeholders: Set<Text> = Set(),  // these aren't among the files
   links: Set<Text> = Set(),  // all else there that's neither a file nor a folder
   strays: List<Text> = [],  // what's in the store, but isn't a file in a batch
+  drafts: List<Text> = [],  // where a crash has left them, in the center's folder
+  has_unfinished_apply: Bool = false,
 }
 
 // What identical files have in common.
@@ -65,6 +73,8 @@ pub fn folders_above(path: Str) -> List<Text> {
 
   folders
 }
+
+pub fn file_name_of(path: Str) -> Str { path.cut_last('/').1 else path }
 
 expect folders_above("a/b/c.jpg") == ["a/b", "a"] and folders_above("c.jpg") == []
 

@@ -2,7 +2,8 @@
 import file_details
 import ./placeholders
 import server/scenarios {
-  CommandResult, day, main_host, move_clock, read_file, remove_file, run_command, write_file,
+  check_all_or_nothing, check_concurrent, power_loss, CommandResult, day, main_host, move_clock,
+  read_file, remove_file, run_command, write_file,
 }
 
 const catalog = """
@@ -384,5 +385,77 @@ test "the public report has only counts" with scenarios {
       Withdrawn from public: 4 files
 
       """
+  })
+}
+
+test "recording and lifting happen wholly or not at all" with scenarios {
+  with_center(() => {
+    _ = succeed("record --work W1 --everyone --lifter Tom")
+    command = each("c record --name Joe --everyone --lifter Tom", "c lift 1 --by Tom")
+    check_all_or_nothing(command, reads: ["c requests"])
+  })
+}
+
+test "two commands at once act as if one ran after the other" with scenarios {
+  set_time_limit(120s)
+  with_center(() => {
+    _ = succeed("record --work P1 --everyone --lifter Tom")
+    _ = apply_preview()
+    _ = succeed("record --work W2 --everyone --lifter Ruby")
+    _ = succeed("lift 1 --by Tom")
+    commands: List<Text> = [
+      "c apply {previewed_code()}",
+      "c record --name Joe --everyone --lifter Tom",
+      "c lift 2 --by Ruby",
+    ]
+    check_concurrent(commands[each(0..3)], commands[each(0..3)], reads: ["c requests", "c preview"])
+  })
+}
+
+// Finishes an apply that was cut short, as staff would.
+fn finish() {
+  if not succeed("preview").ends_with("There's nothing to apply.\n") { _ = apply_preview() }
+}
+
+fn has_no_copy_of(contents: Str) -> Bool { files_in("shared").all((_, found) => found != contents) }
+
+test "whatever fails during a move, nothing is lost or returned early" with scenarios {
+  set_time_limit(120s)
+  with_center(() => {
+    if each(false, true) { main_host().edit_disk(disk => disk.mount("c/shared")) }
+    before = files_in("shared")
+    _ = succeed("record --work W2 --everyone --lifter Tom")
+    _ = apply_preview()
+    _ = succeed("record --name 'Mary Napa' --everyone --lifter Ruby")
+    _ = succeed("lift 1 --by Tom")
+
+    // This returns the hills, withdraws the opening, and keeps the poster that has both.
+    code = previewed_code()
+    simulate(() => { _ = run_command("c apply {code}") })
+    expect has_no_copy_of("poster")
+    finish()
+    power_loss()
+    expect has_no_copy_of("poster") and has_no_copy_of("opening")
+    expect files_in("shared").get("members/hills.jpg") == "hills"
+
+    _ = succeed("lift 2 --by Ruby")
+    finish()
+    expect files_in("shared") == before and stored_paths() == []
+  })
+}
+
+test "a read-only file keeps its mode and time on another disk" with scenarios {
+  with_center(() => {
+    poster: Path = "c/shared/public/poster.pdf"
+    main_host().edit_disk(disk => disk.mount("c/shared"))
+    main_host().run_function(() => file_details.chmod(poster, 0o440))
+    before = main_host().run_function(() => io.stat(poster))
+    move_clock(day)
+    _ = succeed("record --work P1 --everyone --lifter Tom")
+    _ = apply_preview()
+    _ = succeed("lift 1 --by Tom")
+    _ = apply_preview()
+    after = main_host().run_function(() => file_details.metadata(poster, follow: false))
+    expect after?.mode == 0o440 and after?.modified == before?.modified
   })
 }

@@ -3,7 +3,7 @@
 import file_details
 import io
 import ./centers { Center }
-import ./files { File, folders_above, shared_folder, store_folder }
+import ./files { File, draft_name, folders_above, shared_folder, store_folder, unfinished_marker }
 import ./placeholders
 import ./plans { Plan }
 import ./screen
@@ -24,8 +24,13 @@ fn Progress.attempt(edit self, task: Str, step: fn() fails io.Error) -> Bool {
 pub fn carry_out(take center: Center, plan: Plan) -> Progress {
   // The register says what holds a file before that file goes into the store.
   center.change_register((edit register) => plan.remember_holds(edit register))
+  center.folder.save(unfinished_marker, "")
 
   var progress = Progress {}
+  for draft in plan.drafts {
+    _ = progress.attempt("remove {draft}", () => center.folder.remove(draft))
+  }
+
   batch = "{store_folder}/{survey.next_batch(center)}"
   for decision in plan.decisions {
     if decision.action is not :withdraw { continue }
@@ -63,11 +68,17 @@ pub fn carry_out(take center: Center, plan: Plan) -> Progress {
   for path in plan.placeholders.to_add {
     _ = progress.attempt(
       "add {path}",
-      () => center.folder.save_new("{shared_folder}/{path}", placeholders.notice),
+      () => write_new(
+        center,
+        "{shared_folder}/{path}",
+        original: none,
+        draft => draft.add(placeholders.notice),
+      ),
     )
   }
 
   _ = progress.attempt("tidy the store", () => remove_empty_store_folders(center))
+  if progress.failures.is_empty() { center.folder.remove(unfinished_marker) }
   progress
 }
 
@@ -77,10 +88,31 @@ fn move(center: Center, file: File, root: Str) {
   from = file.location()
   to = "{root}/{file.path}"
   center.folder.rename_new(from, to) catch io.Error { reason: :cross_device, .. } {
-    center.folder.open(from)
-      .fail_if_changed(() => file_details.copy_new(center.path_of(from), center.path_of(to)))
+    write_new(center, to, original: from, draft => copy_into(draft, center.folder.open(from)))
     center.folder.remove(from)
   }
+}
+
+// Unlike io's own saves, this uses a draft whose name the next survey knows. Otherwise a crash
+// could leave part of an image in a shared folder for good. The file gets the permissions of
+// `original`.
+fn write_new(center: Center, location: Str, original: Str?, fill: fn(io.File) fails io.Error) {
+  draft_location = "{location.cut_last('/').0}/{draft_name}"
+  center.folder.remove(draft_location, durable: false)
+  draft = center.folder.create_new(draft_location, replacing: original)
+  fill(draft)
+  draft.sync()
+  center.folder.rename_new(draft_location, location)
+}
+
+fn copy_into(draft: io.File, original: io.File) {
+  original.fail_if_changed(() => original.read_with(chunk => draft.add(chunk)))
+
+  // Some network disks don't let anyone set a file's time.
+  file_details.set_metadata(draft, modified: original.stat().modified) catch io.Error {
+    reason: :denied | :unsupported,
+    ..,
+  } {}
 }
 
 // A new folder takes the mode of the one that the file is in, so that a file never comes back into

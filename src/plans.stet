@@ -13,6 +13,8 @@ pub type Plan {
   pub readonly decisions: List<Decision>,
   pub readonly placeholders: placeholders.Changes,
   pub readonly concerns: List<Text>,
+  pub readonly drafts: List<Text>,
+  pub readonly has_unfinished_apply: Bool,
 }
 
 pub fn Plan.new(register: Register, catalog: Catalog, inventory: Inventory) -> Plan {
@@ -31,6 +33,8 @@ pub fn Plan.new(register: Register, catalog: Catalog, inventory: Inventory) -> P
     decisions,
     placeholders: placeholders.plan(register, decisions, inventory),
     concerns,
+    drafts: inventory.drafts,
+    has_unfinished_apply: inventory.has_unfinished_apply or not inventory.drafts.is_empty(),
   }
 }
 
@@ -44,6 +48,7 @@ pub fn Plan.has_work(self) -> Bool {
   var remembered = copy @register
   @remember_holds(edit remembered)
   remembered != @register
+    or @has_unfinished_apply
     or not @placeholders.is_empty()
     or @decisions.any(decision => decision.action is :withdraw or decision.action.leaves_store())
 }

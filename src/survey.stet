@@ -6,14 +6,18 @@ import codec
 import io
 import sha256
 import ./centers { Center }
-import ./files { File, Inventory, shared_folder, store_folder }
+import ./files {
+  File, Inventory, draft_name, file_name_of, shared_folder, store_folder, unfinished_marker,
+}
 import ./placeholders
 
 // A folder that can't be read fails the survey, since it might hold a restricted image.
 pub fn take_inventory(center: Center) -> Inventory {
-  var inventory = Inventory {}
+  var inventory = Inventory { has_unfinished_apply: center.folder.exists(unfinished_marker) }
+  if inventory.has_unfinished_apply { sync_folders(center) }
   for entry in center.folder.walk(shared_folder, _ => true) {
     match entry.stat.kind {
+      :file if is_draft(entry) => inventory.drafts.push("{shared_folder}/{entry.name}")
       :file if is_placeholder(center, entry) => { inventory.placeholders.add(entry.name) }
       :file => inventory.files.push(File(entry.name, entry.stat.size))
       :folder => { inventory.folders.add(entry.name) }
@@ -24,7 +28,9 @@ pub fn take_inventory(center: Center) -> Inventory {
   var stored = List<File>()
   for entry in center.folder.walk(store_folder, _ => true) {
     if entry.stat.kind is :folder { continue }
-    if entry.stat.kind is :file
+    if is_draft(entry) {
+      inventory.drafts.push("{store_folder}/{entry.name}")
+    } else if entry.stat.kind is :file
         and entry.name.cut('/') is (top, some(path))
         and batch_number(top) is some(batch) {
       stored.push(File(path, entry.stat.size, batch))
@@ -38,9 +44,21 @@ pub fn take_inventory(center: Center) -> Inventory {
   inventory
 }
 
+// A run that was killed may have made a move that can be seen, but that a power cut would undo.
+fn sync_folders(center: Center) {
+  for root in [store_folder, shared_folder] {
+    below = center.folder.walk(root, _ => true).filter(entry => entry.stat.kind is :folder)
+    center.folder.sync_all(below.map(entry => "{root}/{entry.name}") + [root])
+  }
+}
+
+fn is_draft(entry: io.Entry) -> Bool {
+  entry.stat.kind is :file and file_name_of(entry.name) == draft_name
+}
+
 // Someone's own file of the same name is an ordinary file, so it's never replaced or removed.
 fn is_placeholder(center: Center, entry: io.Entry) -> Bool {
-  "/{entry.name}".ends_with("/{placeholders.file_name}")
+  file_name_of(entry.name) == placeholders.file_name
     and entry.stat.size == placeholders.notice.size
     and center.folder.read("{shared_folder}/{entry.name}") == placeholders.notice.bytes
 }
