@@ -104,10 +104,12 @@ fn lift(take center: Center, number: Int, person: Name) -> Report {
 }
 
 fn make_plan(center: Center) -> plans.Plan {
-  catalog = center.catalog()
-  var inventory = survey.take_inventory(center)
-  for edit file in inventory.files { file.digest = survey.digest_of(center, file) }
-  plans.Plan(center.register, catalog, inventory)
+  plans.Plan(
+    center.register,
+    center.catalog(),
+    survey.take_inventory(center),
+    file => survey.digest_of(center, file),
+  )
 }
 
 fn apply(take center: Center, code: Str) -> Report {

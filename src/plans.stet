@@ -2,7 +2,7 @@
 import sha256
 import ./catalogs { Catalog }
 import ./decisions { Decision, decide }
-import ./files { Inventory, place_key }
+import ./files { File, Inventory, place_key }
 import ./placeholders
 import ./requests { Register, is_same_name }
 import ./screen { Refusal }
@@ -17,11 +17,16 @@ pub type Plan {
   pub readonly has_unfinished_apply: Bool,
 }
 
-pub fn Plan.new(register: Register, catalog: Catalog, inventory: Inventory) -> Plan {
+pub fn Plan.new<E>(
+  register: Register,
+  catalog: Catalog,
+  take inventory: Inventory,
+  digest_of: fn(File) -> Text fails E,
+) -> Plan {
   check_works(register, catalog)
   captions = Captions.of(catalog, inventory.files)
   starts = register.requests.map(request => tracing.starts_of(request, captions))
-  traces = tracing.trace(starts, catalog, inventory.files)
+  traces = tracing.trace_and_read(starts, catalog, edit inventory.files, digest_of)
   decisions = decide(register.requests, traces, inventory)
   concerns = missing_files(catalog, traces, inventory)
     + missing_audiences(register, inventory)

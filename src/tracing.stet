@@ -92,7 +92,45 @@ pub fn starts_of(request: Request, captions: Captions) -> List<Node> {
 }
 
 // Returns a trace for each list of starts.
-pub fn trace(starts: [List<Node>], catalog: Catalog, files: [File]) -> List<Trace> {
+fn trace(starts: [List<Node>], catalog: Catalog, files: [File]) -> List<Trace> {
   links = Links.of(catalog, files)
   starts.map(nodes => graph.reachable(nodes, node => links.from(node)))
+}
+
+// Like `trace`, but it also fills in the digests that matter. An archive is too large to read for
+// every preview, and a file can only be a copy of one that has the same size.
+pub fn trace_and_read<E>(
+  starts: [List<Node>],
+  catalog: Catalog,
+  edit files: List<File>,
+  digest_of: fn(File) -> Text fails E,
+) -> List<Trace> {
+  loop {
+    traces = trace(starts, catalog, files)
+    sizes = sizes_to_read(traces, files)
+    if files.all(file => file.digest is not none or not sizes.has(file.size)) { return traces }
+    for edit file in files {
+      if file.digest is none and sizes.has(file.size) { file.digest = digest_of(file) }
+    }
+  }
+}
+
+// A stored file's size is among them, to tell whether the same bytes are already in its place.
+fn sizes_to_read(traces: [Trace], files: [File]) -> Set<Int> {
+  var sizes = Set<Int>(), places = Set<Text>()
+  for reached in traces {
+    for node in reached {
+      match node {
+        :item(_) => {}
+        :place(place) => { places.add(place) }
+        :content(content) => { sizes.add(content.size) }
+      }
+    }
+  }
+
+  for file in files {
+    if file.is_stored() or places.has(file.place) { sizes.add(file.size) }
+  }
+
+  sizes
 }

@@ -75,3 +75,21 @@ test "links that go round in a circle are followed once" {
 
   expect trace([[item_node("a")]], circle, [])[0].size == 2
 }
+
+test "only files that could be copies are read" {
+  contents = Map.of_pairs<Text, Text>([
+    ("public/river.jpg", "river"),
+    ("public/same-size.jpg", "hills"),
+    ("public/other.jpg", "another size"),
+    ("members/scan.jpg", "river"),
+    ("members/card.pdf", "card"),
+    ("members/card-copy.pdf", "card"),
+  ])
+  var files = contents.map((path, bytes) => File(path, bytes.size))
+  traces =
+    trace_and_read([[item_node("river")]], catalog, edit files, unread => contents[unread.path])
+  expect files.filter(found => found.digest is none).map(found => found.path)
+    == ["public/other.jpg"]
+  expect traces[0].has(place_node("members/card-copy.pdf"))
+  expect not traces[0].has(place_node("public/same-size.jpg"))
+}
