@@ -1,5 +1,6 @@
 // These tests run the real main on a simulated machine.
 import file_details
+import ./model { Link, Model, Picture, Reach, Subject }
 import ./placeholders
 import server/scenarios {
   check_all_or_nothing, check_concurrent, power_loss, CommandResult, day, main_host, move_clock,
@@ -457,5 +458,65 @@ test "a read-only file keeps its mode and time on another disk" with scenarios {
     _ = apply_preview()
     after = main_host().run_function(() => file_details.metadata(poster, follow: false))
     expect after?.mode == 0o440 and after?.modified == before?.modified
+  })
+}
+
+type Step =
+  | record(Subject, Reach)
+  | lift(index: Early, is_permitted: Bool)
+  | link(Link)
+  | unlink_all
+  | apply
+
+type Early = Int where 0 <= it <= 3
+type Steps = List<Step> where it.size <= 24
+
+fn take_step(step: Step, edit center: Model) {
+  match step {
+    :record(subject, reach) => {
+      center.record(subject, reach)
+      _ = succeed("record {subject.option} {reach.option} --lifter Ruby --review 2020-01-01")
+    }
+    :lift(index, is_permitted) => {
+      result = run_command("c lift {index + 1} --by {if is_permitted { "Ruby" } else { "Tom" }}")
+      expect result.exit_code == if is_permitted and center.lift(index) { 0 } else { 1 }
+    }
+    :link(link) => center.links.push(link)
+    :unlink_all => center.links.clear()
+    :apply => {
+      write_file("c/catalog.csv", center.catalog())
+      center.apply()
+      finish()
+      printed = succeed("preview") + succeed("requests") + succeed("report")
+      expect printed.contains("There's nothing to apply.")
+      if center.withholds_name() {
+        expect not printed.contains("Napa")
+          and not placeholder_paths().any(path => path.contains("Napa"))
+      }
+    }
+  }
+
+  shown = files_in("shared").map((path, contents) => (copy path, copy contents))
+  expect shown.filter(((_, contents)) => contents != placeholders.notice).sorted()
+    == center.files(is_stored: false)
+  stored =
+    files_in("private/store").map((path, contents) => (copy path.cut('/').1 else "", copy contents))
+  expect stored.sorted() == center.files(is_stored: true)
+}
+
+test "the folders match a model after every step" (links: [Link; 3], steps: Steps) with scenarios {
+  set_time_limit(120s)
+  scenarios.run(main, autostart: false, () => {
+    var center = Model.new()
+    center.links.extend(links)
+    for picture in Picture.all { write_file("c/shared/{picture.path}", picture.content) }
+    write_file("c/catalog.csv", center.catalog())
+    _ = succeed("init")
+    for step in steps + [:apply] { take_step(step, edit center) }
+
+    // Each request in turn is then lifted, so that every run tries the returns.
+    for index in 0..=3 {
+      for step in [Step.lift(index, true), Step.apply] { take_step(step, edit center) }
+    }
   })
 }
