@@ -23,13 +23,44 @@ pub data Decision { file: File, holders: List<Size>, action: Action }
 
 pub fn Action.leaves_store(self) -> Bool { self is :restore | :drop_spare }
 
-pub fn covers(request: Request, trace: Trace, file: File) -> Bool {
+fn covers(request: Request, trace: Trace, file: File) -> Bool {
   request.is_in_force()
     and (request.has_held(file) or trace.has(:place(file.place)))
     and request.affects(file.audience())
 }
 
+// Some request that nobody has lifted reaches the file, and affects its audience.
+spec fn is_covered(file: File, requests: [Request], traces: [Trace]) -> Bool {
+  traces.size == requests.size and any index, request in requests {
+    request.lifting is none
+      and (request.held.places.has(file.place) or traces[index].has(:place(file.place)))
+      and request.affects(file.audience())
+  }
+}
+
+spec fn follows_requests(decision: Decision, requests: [Request], traces: [Trace]) -> Bool {
+  is_restricted = is_covered(decision.file, requests, traces)
+  match decision.action {
+    :leave => not decision.file.is_stored() and not is_restricted
+    :withdraw => not decision.file.is_stored() and is_restricted
+    :keep => decision.file.is_stored() and is_restricted
+    :restore | :drop_spare | :stuck(_) => decision.file.is_stored() and not is_restricted
+  }
+}
+
+// Whatever the catalog says, somebody has lifted a request that held the file, and so has somebody
+// for every other request that held it from its audience.
+spec fn has_consent(file: File, requests: [Request]) -> Bool {
+  (any request in requests { request.has_held(file) and request.lifting is not none })
+    and every request in requests {
+      if request.has_held(file) and request.affects(file.audience()) { request.lifting is not none }
+    }
+}
+
 fn holders_of(file: File, requests: [Request], traces: [Trace]) -> List<Size> {
+  require traces.size == requests.size
+  claim result.is_empty() == not is_covered(file, requests, traces)
+
   var holders = List<Size>()
   for index, request in requests {
     if covers(request, traces[index], file) { holders.push(index) }
@@ -63,6 +94,10 @@ fn decide_one(
   inventory: Inventory,
   occupants: Map<Text, File>,
 ) -> Decision {
+  require traces.size == requests.size
+  claim result.file == file and follows_requests(result, requests, traces)
+  claim if result.action.leaves_store() { has_consent(file, requests) }
+
   holders = holders_of(file, requests, traces)
   action: Action = if not file.is_stored() {
     if holders.is_empty() { :leave } else { :withdraw }
@@ -80,6 +115,12 @@ fn decide_one(
 // Returns a decision for each file, given a trace for each request.
 pub fn decide(requests: [Request], traces: [Trace], inventory: Inventory) -> List<Decision> {
   require traces.size == requests.size
+  claim result.size == inventory.files.size
+  claim every index, decision in result { decision.file == inventory.files[index] }
+  claim every decision in result { follows_requests(decision, requests, traces) }
+  claim every decision in result {
+    if decision.action.leaves_store() { has_consent(decision.file, requests) }
+  }
 
   var decisions = List<Decision>(), occupants = Map<Text, File>()
   for file in inventory.files {

@@ -12,9 +12,17 @@ import ./moves
 import ./names { Name, Names }
 import ./plans
 import ./reports { Report }
-import ./requests { Label, LiftRefusal, Lifters, Lifting, Scope, Terms }
+import ./requests { Label, LiftRefusal, Lifters, Lifting, Register, Scope, Terms }
 import ./screen { Refusal, refusal }
 import ./survey
+
+// Only the command lift ends a request.
+claim never uses Register.lift except [lift]
+
+// Apart from the help and mistakes in the command line, all output is masked.
+claim never uses Console except [screen.print, cli.read, cli.report]
+claim never uses Stdout except [screen.print, cli.read, cli.report]
+claim never uses Stderr except [screen.print_errors, cli.read, cli.report]
 
 // Withdraws images at a community's request, and returns them when every request is lifted.
 data Options {
