@@ -14,37 +14,90 @@ pub fn place_node(path: Str) -> Node { :place(place_key(path)) }
 // All that one request restricts, whichever audience has it.
 pub type Trace = Set<Node>
 
-// For each node, the others that are restricted if it is.
-type Links { next: Map<Node, List<Node>> = Map() }
-
-fn Links.add(edit self, from: Node, to: Node) { @next.get_or_insert(from, []).push(to) }
-
-fn Links.add_both_ways(edit self, first: Node, second: Node) {
-  @add(first, second)
-  @add(second, first)
+// The rule that a trace has to keep: nothing that has a restricted image in it is left out.
+pub spec fn is_complete(reached: Trace, catalog: Catalog, files: [File]) -> Bool {
+  (every item in catalog.items { is_complete_for_item(reached, item) })
+    and every file in files { is_complete_for_file(reached, file) }
 }
 
-fn Links.from(self, node: Node) -> List<Node> { @next.get(node) else [] }
+spec fn is_complete_for_item(reached: Trace, item: Item) -> Bool {
+  is_restricted = reached.has(item_node(item.id))
+  (every part in item.contains {
+    if reached.has(item_node(part)) { is_restricted }
+  })
+    and (every source in item.crop_of { reached.has(item_node(source)) == is_restricted })
+    and every path in item.files { reached.has(place_node(path)) == is_restricted }
+}
 
-fn Links.of(catalog: Catalog, files: [File]) -> Links {
-  var links = Links {}
-  for item in catalog.items {
-    node = item_node(item.id)
+spec fn is_complete_for_file(reached: Trace, file: File) -> Bool {
+  if file.content() is some(content) {
+    reached.has(:content(content)) == reached.has(:place(file.place))
+  } else {
+    true
+  }
+}
 
-    // A restricted poster says nothing about the other images in it, but a crop's source has the
-    // whole crop in it.
-    for part in item.contains { links.add(item_node(part), node) }
-    for source in item.crop_of { links.add_both_ways(item_node(source), node) }
-    for path in item.files { links.add_both_ways(place_node(path), node) }
+// If `from` is restricted, then so is `to`.
+data Link { from: Node, to: Node }
+
+spec fn follows(reached: Trace, links: [Link]) -> Bool {
+  every link in links {
+    if reached.has(link.from) { reached.has(link.to) }
+  }
+}
+
+fn both_ways(first: Node, second: Node) -> List<Link> {
+  [Link { from: first, to: second }, Link { from: second, to: first }]
+}
+
+// A restricted poster says nothing about the other images in it, but a crop's source has the whole
+// crop in it.
+fn links_of_item(item: Item) -> List<Link> {
+  claim every reached: Trace {
+    if follows(reached, result) { is_complete_for_item(reached, item) }
   }
 
-  for file in files {
-    if file.content() is some(content) {
-      links.add_both_ways(:place(file.place), :content(content))
-    }
+  node = item_node(item.id)
+  item.contains.map(part => Link { from: item_node(part), to: node })
+    + item.crop_of.flat_map(source => both_ways(item_node(source), node))
+    + item.files.flat_map(path => both_ways(place_node(path), node))
+}
+
+fn links_of_file(file: File) -> List<Link> {
+  claim every reached: Trace {
+    if follows(reached, result) { is_complete_for_file(reached, file) }
   }
 
-  links
+  both_ways(:place(file.place), :content(file.content() else return []))
+}
+
+fn links_of(catalog: Catalog, files: [File]) -> List<Link> {
+  claim every reached: Trace {
+    if follows(reached, result) { is_complete(reached, catalog, files) }
+  }
+
+  catalog.items.flat_map(item => links_of_item(item)) + files.flat_map(file => links_of_file(file))
+}
+
+type Successors = Map<Node, List<Node>>
+
+fn successors_in(next: Successors, node: Node) -> List<Node> { next.get(node) else [] }
+
+fn successors_of(links: [Link]) -> Successors {
+  claim every link in links { successors_in(result, link.from).has(link.to) }
+
+  var next = Successors()
+  for link in links { next.get_or_insert(link.from, []).push(link.to) }
+  next
+}
+
+fn spread(starts: [Node], next: Successors) -> Trace {
+  claim every start in starts { result.has(start) }
+  claim every node in result {
+    every to in successors_in(next, node) { result.has(to) }
+  }
+
+  graph.reachable(starts, node => successors_in(next, node))
 }
 
 // A text that may mention someone, and the node that it's about.
@@ -75,6 +128,10 @@ pub fn Captions.of(catalog: Catalog, files: [File]) -> Captions {
 
 // What a request restricts before any link is followed. A lifted one restricts nothing.
 pub fn starts_of(request: Request, captions: Captions) -> List<Node> {
+  claim if request.is_in_force() {
+    every work in request.terms.scope.works { result.has(item_node(work)) }
+  }
+
   if not request.is_in_force() { return [] }
   scope = request.terms.scope
   sitters = Names.of(scope.portraits)
@@ -91,10 +148,23 @@ pub fn starts_of(request: Request, captions: Captions) -> List<Node> {
   starts
 }
 
+pub spec fn are_traces_of(
+  traces: [Trace],
+  starts: [List<Node>],
+  catalog: Catalog,
+  files: [File],
+) -> Bool {
+  traces.size == starts.size and every index, reached in traces {
+    is_complete(reached, catalog, files) and every start in starts[index] { reached.has(start) }
+  }
+}
+
 // Returns a trace for each list of starts.
 fn trace(starts: [List<Node>], catalog: Catalog, files: [File]) -> List<Trace> {
-  links = Links.of(catalog, files)
-  starts.map(nodes => graph.reachable(nodes, node => links.from(node)))
+  claim are_traces_of(result, starts, catalog, files)
+
+  next = successors_of(links_of(catalog, files))
+  starts.map(nodes => spread(nodes, next))
 }
 
 // Like `trace`, but it also fills in the digests that matter. An archive is too large to read for
@@ -105,6 +175,8 @@ pub fn trace_and_read<E>(
   edit files: List<File>,
   digest_of: fn(File) -> Text fails E,
 ) -> List<Trace> {
+  claim if succeeds { are_traces_of(result, starts, catalog, files) }
+
   loop {
     traces = trace(starts, catalog, files)
     sizes = sizes_to_read(traces, files)
