@@ -64,14 +64,15 @@ fn Letters.of(text: Str) -> Letters {
   Letters { folded, words }
 }
 
-// Where neighboring words spell exactly `part`, as "O'Brien" and "OBRIEN" both spell "obrien".
+// Where neighboring words spell `part`, as "O'Brien" and "OBRIEN" both spell "obrien". An s
+// may follow, since file names drop the apostrophe of a possessive.
 fn Letters.spellings(self, part: Str) -> List<Span> {
   var found = List<Span>()
   for index, first in @words {
     if not @folded.bytes[first.folded.start..].starts_with(part) { continue }
     end = first.folded.start + part.size
     if @words[index..].first_where(word => word.folded.end >= end) is some(last)
-        and last.folded.end == end {
+        and @folded[end..last.folded.end] is "" | "s" {
       found.push(Span { start: first.source.start, end: last.source.end })
     }
   }

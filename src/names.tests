@@ -11,6 +11,7 @@ test "a name is found however a file name or a catalog writes it" {
     "IMGMaryNapa2.jpg",
     "marynapaportrait.jpg",
     "napamary.tif",
+    "mary-napas-portrait.jpg",
     "Mary%20Napa.png",
     "Máry Na\u{301}pa",
     "Ma\u{200b}ry Ｎａｐａ",
