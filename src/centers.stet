@@ -2,12 +2,11 @@
 import io
 import json
 import ./catalogs { Catalog }
-import ./files { shared_folder, store_folder }
+import ./files { private_folder, shared_folder, store_folder }
 import ./requests { Register }
 import ./screen { refusal }
 
 const catalog_file = "catalog.csv"
-const private_folder = "private"
 const register_file = "private/requests.json"
 
 // Other runs wait for as long as this is open.

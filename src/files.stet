@@ -2,6 +2,7 @@
 import unicode
 
 pub const shared_folder = "shared"
+pub const private_folder = "private"
 pub const store_folder = "private/store"
 
 // This exists from the start of an apply until all of its steps have reached the disk.
@@ -33,6 +34,7 @@ pub data Inventory {
   strays: List<Text> = [],  // what's in the store, but isn't a file in a batch
   drafts: List<Text> = [],  // where a crash has left them, in the center's folder
   has_unfinished_apply: Bool = false,
+  is_store_exposed: Bool = false,
 }
 
 // What identical files have in common.

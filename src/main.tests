@@ -195,6 +195,7 @@ test "what can't be accounted for is pointed out" with scenarios {
     main_host().run_function(() => {
       io.remove_tree("c/shared/press")
       file_details.make_symlink("../members", "c/shared/public/more")
+      file_details.chmod("c/private", 0o755)
     })
 
     expect concerns() == [
@@ -202,6 +203,7 @@ test "what can't be accounted for is pointed out" with scenarios {
       "request 1 affects press, which has no folder in shared/",
       "public/more is a link or a special file, so what it shows wasn't checked",
       "private/store/old/c.jpg doesn't belong in the store",
+      "private/ is open to every user of this machine",
       "private/store/1/public/b.jpg can't return: no request is known to have put it there",
     ]
   })

@@ -32,7 +32,7 @@ pub fn Plan.new<E>(
     + missing_audiences(register, inventory)
     + named_audiences(register, inventory)
     + unchecked_links(register, inventory)
-    + left_in_store(decisions, inventory)
+    + store_concerns(decisions, inventory)
   Plan {
     register,
     decisions,
@@ -130,8 +130,12 @@ fn unchecked_links(register: Register, inventory: Inventory) -> List<Text> {
   inventory.links.map(path => "{path} is a link or a special file, so what it shows wasn't checked")
 }
 
-fn left_in_store(decisions: [Decision], inventory: Inventory) -> List<Text> {
+fn store_concerns(decisions: [Decision], inventory: Inventory) -> List<Text> {
   var concerns = inventory.strays.map(path => "{path} doesn't belong in the store")
+  if inventory.is_store_exposed {
+    concerns.push("private/ is open to every user of this machine")
+  }
+
   for decision in decisions {
     if decision.action is :stuck(obstacle) {
       concerns.push("{decision.file.location()} can't return: {obstacle.reason}")

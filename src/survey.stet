@@ -3,17 +3,23 @@
 // The store has a numbered folder for each batch of withdrawals, in which files keep their shared
 // paths. So a file's location says where it belongs, and no index can fall out of step with it.
 import codec
+import file_details
 import io
 import sha256
 import ./centers { Center }
 import ./files {
-  File, Inventory, draft_name, file_name_of, shared_folder, store_folder, unfinished_marker,
+  File, Inventory, draft_name, file_name_of, private_folder, shared_folder, store_folder,
+  unfinished_marker,
 }
 import ./placeholders
 
 // A folder that can't be read fails the survey, since it might hold a restricted image.
 pub fn take_inventory(center: Center) -> Inventory {
-  var inventory = Inventory { has_unfinished_apply: center.folder.exists(unfinished_marker) }
+  var inventory = Inventory {
+    has_unfinished_apply: center.folder.exists(unfinished_marker),
+    is_store_exposed: is_store_exposed(center),
+  }
+
   if inventory.has_unfinished_apply { sync_folders(center) }
   for entry in center.folder.walk(shared_folder, _ => true) {
     match entry.stat.kind {
@@ -42,6 +48,13 @@ pub fn take_inventory(center: Center) -> Inventory {
   stored.sort_by(file => file.batch.map(batch => -batch) else panic("a stored file has a batch"))
   inventory.files.append(stored)
   inventory
+}
+
+// Staff may share the private folder through its group, but nobody else should get in.
+fn is_store_exposed(center: Center) -> Bool {
+  details = file_details.metadata_in(center.folder, private_folder)
+    else fail center.folder.error(private_folder, :missing)
+  (details.mode & 0o007) != 0
 }
 
 // A run that was killed may have made a move that can be seen, but that a power cut would undo.
