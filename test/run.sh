@@ -24,6 +24,31 @@ expect_text out usage
 expect_exit 0 "$PROGRAM" center init
 [ "$(ls -ld center/private | cut -c1-10)" = drwx------ ]
 
+# Applies the preview that's in the file out.
+apply_preview() {
+  expect_exit 0 "$PROGRAM" center apply "$(sed -n 's/^To do this, run: apply //p' out)"
+}
+
+# The copies have awkward names, and one is a hard link.
+mkdir -p center/shared/public/Mary_Napa center/shared/members
+echo portrait > center/shared/public/Mary_Napa/1.jpg
+echo portrait > "center/shared/public/$(printf 'mary\nnapa.jpg')"
+echo portrait > "center/shared/members/$(printf 'caf\351.jpg')"
+ln center/shared/public/Mary_Napa/1.jpg center/shared/members/-linked.jpg
+echo river > center/shared/public/river.jpg
+cp -R center/shared before
+
 expect_exit 0 "$PROGRAM" center record --name 'Mary Napa' --everyone --lifter 'Ruby Lane'
+expect_exit 0 "$PROGRAM" center preview
+if grep -qi napa out; then echo "a withheld name was printed: $(cat out)"; exit 1; fi
+apply_preview
+expect_text out 'Withdrew 4 files, and returned 0.'
+(cd center/shared && ls -A members public) > listing
+printf 'members:\nWITHHELD.txt\n\npublic:\nWITHHELD.txt\nriver.jpg\n' | diff - listing
+
 expect_exit 1 "$PROGRAM" center lift 1 --by 'Tom Reed'
 expect_exit 0 "$PROGRAM" center lift 1 --by 'Ruby Lane'
+expect_exit 0 "$PROGRAM" center preview
+apply_preview
+diff -r before center/shared
+[ -z "$(ls -A center/private/store)" ]

@@ -1,0 +1,67 @@
+#!/usr/bin/env python3
+# Runs every command of the built program, $PROGRAM, on a large archive. An argument sets how many
+# works it has. Each work has an original, a crop and an uncataloged copy, and ten share a poster.
+import os
+import subprocess
+import sys
+import time
+from pathlib import Path
+
+WORKS = int(sys.argv[1]) if len(sys.argv) > 1 else 10_000
+REQUESTS = 40
+SHARED = Path("center/shared")
+
+
+def run(*arguments):
+    started = time.monotonic()
+    command = [os.environ["PROGRAM"], "center", *arguments]
+    output = subprocess.run(command, check=True, stdout=subprocess.PIPE, text=True).stdout
+    if arguments[0] not in ("record", "lift"):
+        print(f"{arguments[0]}: {time.monotonic() - started:.1f} s")
+    return output
+
+
+def apply_preview():
+    return run("apply", run("preview").split()[-1])
+
+
+def write(path, contents):
+    (SHARED / path).parent.mkdir(parents=True, exist_ok=True)
+    (SHARED / path).write_text(contents)
+    return path
+
+
+def artist(work):
+    return "Artist Name" + "".join("abcdefghij"[int(digit)] for digit in f"{work // 5:06}")
+
+
+def shared_files():
+    return {path: path.read_text() for path in SHARED.rglob("*") if path.is_file()}
+
+
+run("init")
+rows = ["id,title,artist,shows,crop_of,contains,files"]
+for work in range(WORKS):
+    original = write(f"members/works/{work // 100}/{work}.tif", f"work {work}")
+    crop = write(f"public/crops/{work // 100}/{work}.jpg", f"crop {work}")
+    write(f"public/uploads/IMG_{work}.tif", f"work {work}")
+    rows.append(f"W{work},Untitled painting,{artist(work)},,,,{original}")
+    rows.append(f"C{work},Detail,,,W{work},,{crop}")
+for first in range(0, WORKS, 10):
+    poster = write(f"public/posters/{first}.pdf", f"poster {first}")
+    parts = ";".join(f"C{work}" for work in range(first, first + 10))
+    rows.append(f"P{first},Poster,,,,{parts},{poster}")
+Path("center/catalog.csv").write_text("\n".join(rows) + "\n")
+before = shared_files()
+
+# An artist has five works, so a request covers fifteen files and a poster.
+for request in range(REQUESTS):
+    run("record", "--name", artist(request * 10), "--everyone", "--lifter", "Ruby Lane")
+assert apply_preview() == f"Withdrew {REQUESTS * 16} files, and returned 0.\n"
+assert f"Withdrawn from members: {REQUESTS * 5} files" in run("report")
+assert "Name" not in run("requests")
+
+for request in range(REQUESTS):
+    run("lift", str(request + 1), "--by", "Ruby Lane")
+assert apply_preview() == f"Withdrew 0 files, and returned {REQUESTS * 16}.\n"
+assert shared_files() == before
