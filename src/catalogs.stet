@@ -20,9 +20,11 @@ pub fn id_key(id: Str) -> Text { unicode.name_key(id) }
 
 pub data Catalog { items: List<Item> }
 
-pub fn Catalog.has(self, id: Str) -> Bool {
-  key = id_key(id)
-  @items.any(item => id_key(item.id) == key)
+// Returns the ids that no row has.
+pub fn Catalog.unknown(self, ids: [Text]) -> List<Text> {
+  if ids.is_empty() { return [] }
+  known = Set.of(@items.map(item => id_key(item.id)))
+  ids.filter(id => not known.has(id_key(id)))
 }
 
 // A mistyped column or link would hide a copy, so a catalog that has one is refused.

@@ -22,7 +22,7 @@ test "a spreadsheet's export is read, with its own columns and blank rows" {
     },
     Item { id: "W1", title: "River", artists: ["Ann"] },
   ]
-  expect catalog.has("p1") and not catalog.has("P2")
+  expect catalog.unknown(["p1", "P2"]) == ["P2"]
 }
 
 test "every broken link and id is reported" {

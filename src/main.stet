@@ -82,11 +82,9 @@ fn record(take center: Center, options: RecordOptions) -> Report {
   }
 
   // A request about a person can be recorded even while the catalog needs mending.
-  if not options.works.is_empty() {
-    catalog = center.catalog()
-    for work in options.works {
-      if not catalog.has(work) { fail refusal("no row of catalog.csv has the id {work}") }
-    }
+  if not options.works.is_empty()
+      and center.catalog().unknown(options.works).first() is some(work) {
+    fail refusal("no row of catalog.csv has the id {work}")
   }
 
   terms = Terms {

@@ -214,7 +214,7 @@ test "nothing is planned while a restricted work is missing from the catalog" wi
     _ = succeed("record --work W1 --everyone --lifter Tom")
     write_file("c/catalog.csv", catalog.replace("W1", "W5"))
     expect run_command("c preview")
-      == refused("request 1 covers W1, so catalog.csv needs a row with that id")
+      == refused("a request covers W1, so catalog.csv needs a row with that id")
   })
 }
 

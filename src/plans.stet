@@ -73,16 +73,11 @@ pub fn Plan.code(self) -> Text {
 
 // Without a work's row there's no telling what its request covers, so nothing is safe to return.
 fn check_works(register: Register, catalog: Catalog) {
-  var lines = List<Text>()
-  for index, request in register.requests {
-    if not request.is_in_force() { continue }
-    for work in request.terms.scope.works {
-      if not catalog.has(work) {
-        lines.push("request {index + 1} covers {work}, so catalog.csv needs a row with that id")
-      }
-    }
-  }
-
+  works = register.requests
+    .filter(request => request.is_in_force())
+    .flat_map(request => copy request.terms.scope.works)
+  lines = catalog.unknown(works)
+    .map(work => "a request covers {work}, so catalog.csv needs a row with that id")
   if not lines.is_empty() { fail Refusal { lines } }
 }
 
