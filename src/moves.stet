@@ -45,10 +45,7 @@ pub fn carry_out(take center: Center, plan: Plan) -> Progress {
   }
 
   for folder in plan.placeholders.folders_to_remove {
-    _ = progress.attempt(
-      "remove {folder}/",
-      () => remove_empty_folder(center, "{shared_folder}/{folder}"),
-    )
+    _ = progress.attempt("remove {folder}/", () => remove_empty_folder(center, folder))
   }
 
   for decision in plan.decisions {
@@ -66,15 +63,7 @@ pub fn carry_out(take center: Center, plan: Plan) -> Progress {
   }
 
   for path in plan.placeholders.to_add {
-    _ = progress.attempt(
-      "add {path}",
-      () => write_new(
-        center,
-        "{shared_folder}/{path}",
-        original: none,
-        draft => draft.add(placeholders.notice),
-      ),
-    )
+    _ = progress.attempt("add {path}", () => add_placeholder(center, path))
   }
 
   _ = progress.attempt("tidy the store", () => remove_empty_store_folders(center))
@@ -138,7 +127,13 @@ fn drop_spare(center: Center, spare: File) {
   center.folder.remove(spare.location())
 }
 
-fn remove_empty_folder(center: Center, folder: Str) {
+fn add_placeholder(center: Center, path: Str) {
+  location = "{shared_folder}/{path}"
+  write_new(center, location, original: none, draft => draft.add(placeholders.notice))
+}
+
+fn remove_empty_folder(center: Center, path: Str) {
+  folder = "{shared_folder}/{path}"
   if not center.folder.remove_folder_if_empty(folder) {
     fail center.folder.error(folder, :not_empty)
   }

@@ -97,8 +97,7 @@ pub fn preview(plan: Plan) -> Report {
 }
 
 pub fn applied(plan: Plan, progress: Progress) -> Report {
-  summary =
-    "Withdrew {progress.withdrawn.with_noun("file", "files")}, and returned {progress.returned}."
+  summary = "Withdrew {progress.withdrawn.with_noun("file", "files")}, and returned {progress.returned.with_commas()}."
   var report = with_concerns([summary] + progress.failures, plan)
   if not progress.failures.is_empty() { report.outcome = :failed }
   report

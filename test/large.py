@@ -57,11 +57,11 @@ before = shared_files()
 # An artist has five works, so a request covers fifteen files and a poster.
 for request in range(REQUESTS):
     run("record", "--name", artist(request * 10), "--everyone", "--lifter", "Ruby Lane")
-assert apply_preview() == f"Withdrew {REQUESTS * 16} files, and returned 0.\n"
+assert apply_preview() == f"Withdrew {REQUESTS * 16:,} files, and returned 0.\n"
 assert f"Withdrawn from members: {REQUESTS * 5} files" in run("report")
 assert "Name" not in run("requests")
 
 for request in range(REQUESTS):
     run("lift", str(request + 1), "--by", "Ruby Lane")
-assert apply_preview() == f"Withdrew 0 files, and returned {REQUESTS * 16}.\n"
+assert apply_preview() == f"Withdrew 0 files, and returned {REQUESTS * 16:,}.\n"
 assert shared_files() == before
