@@ -12,3 +12,21 @@
 4. A withheld name never appears in a placeholder, or in anything that the command prints.
 5. No artwork is ever lost or overwritten, even if the power fails during a move.
 6. Nothing moves unless it was in a preview.
+
+## Other rules
+- A text mentions a name if it has all of the name's words, in any order, or has them run together. Case, accents, punctuation and a trailing s don't matter. A one-word name has to be a whole word.
+- A first name, a surname or a nickname isn't withheld by itself unless it's recorded with its own `--name`.
+- `--portrait` covers the items whose `shows` has that person. It doesn't withhold the name.
+- A restricted poster doesn't restrict the other images in it. A crop of that poster is restricted.
+- From the first `apply` that covers a file, the request covers that path and those bytes until it's lifted. That includes a new file at the same path. To undo a mistake, lift the request and record another.
+- A request can't be edited or deleted, and a lift can't be undone.
+- Ids, paths, audiences and lifters are compared without regard to case.
+- `--everyone` includes audiences that are added later. A file that's directly in shared/ counts as seen by every audience.
+- Empty files aren't copies of each other.
+- A catalog with a broken link or a repeated id, a restricted work with no row, or a folder that can't be read stops `preview` and `apply`.
+- Symbolic links are neither followed nor moved. They're pointed out while any request is in force.
+- A file stays in the store if something else has taken its place, or its audience's folder is gone. If the same bytes are already in its place, the stored copy is deleted. Of two stored versions of one path, the later returns.
+- Each folder that has lost files gets one WITHHELD.txt, or the nearest folder above it does if its path has a withheld name. There's none if the notice's own words are a withheld name.
+- A folder below an audience's is removed if it has a name that's withheld from that audience. It comes back with its files, and with its old mode less the umask, but not its old owner or group.
+- If one file won't move, `apply` reports it, moves the others and exits with 1.
+- A mistake in the command line may be quoted back unmasked, since the requests haven't been read yet.
