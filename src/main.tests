@@ -248,6 +248,60 @@ test "a poster returns only when both of its requests are lifted" with scenarios
   })
 }
 
+test "a file that's directly in shared/ is withdrawn and returned" with scenarios {
+  scenarios.run(main, autostart: false, () => {
+    write_file("c/shared/poster.pdf", "poster\n")
+    write_file("c/shared/public/hills.jpg", "hills\n")
+    write_file(
+      "c/catalog.csv",
+      """
+        id,title,artist,shows,crop_of,contains,files
+        W1,River,Ann Hill,,,,
+        W2,Hills,Joe West,,,,public/hills.jpg
+        P1,Spring show,,,,W1;W2,poster.pdf
+
+        """,
+    )
+    before = files_in("shared")
+    expect succeed("init")
+      == "Done. Make a folder in shared/ for each audience, and fill in catalog.csv.\n"
+    expect succeed("record --work W1 --audience public --lifter 'Ann Hill'")
+      == "Recorded request 1. Nothing has moved yet: run preview.\n"
+    expect succeed("preview") == """
+      Request 1 covers 1 file.
+      withdraw  poster.pdf  (request 1)
+      add       WITHHELD.txt
+      To do this, run: apply 19304309
+
+      """
+    expect succeed("apply 19304309") == "Withdrew 1 file, and returned 0.\n"
+    expect stored_paths() == ["1/poster.pdf"] and not files_in("shared").has("poster.pdf")
+    expect succeed("preview")
+      == "Request 1 covers 1 file.\nkeep      poster.pdf  (request 1)\nThere's nothing to apply.\n"
+
+    expect succeed("lift 1 --by 'Ann Hill'")
+      == "Lifted request 1. Nothing has moved yet: run preview.\n"
+    expect succeed("preview")
+      == "return    poster.pdf\nremove    WITHHELD.txt\nTo do this, run: apply 67602033\n"
+    expect succeed("apply 67602033") == "Withdrew 0 files, and returned 1.\n"
+    expect files_in("shared") == before and stored_paths() == []
+  })
+}
+
+test "an unfinished apply that left a copy directly in shared/ is finished" with scenarios {
+  with_center(() => {
+    _ = succeed("record --work P1 --everyone --lifter Tom")
+    _ = apply_preview()
+    write_file("c/shared/copy.pdf", "poster")
+    write_file("c/shared/WITHHELD.txt", placeholders.notice)
+    write_file("c/private/unfinished", "")
+    expect succeed("preview").starts_with("The last apply didn't finish.\n")
+    expect apply_preview() == "Withdrew 1 file, and returned 0.\n"
+    expect stored_paths() == ["1/public/poster.pdf", "2/copy.pdf"]
+    expect succeed("preview").ends_with("There's nothing to apply.\n")
+  })
+}
+
 test "editing the catalog returns nothing, and a new copy is still caught" with scenarios {
   with_center(() => {
     _ = succeed("record --portrait 'Mary Napa' --everyone --lifter Ruby")
