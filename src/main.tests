@@ -576,3 +576,130 @@ test "the folders match a model after every step" (links: [Link; 3], steps: Step
     }
   })
 }
+
+table FolderName | word: Str {
+  public         | "public"
+  number         | "1"
+  withheld       | "Napa"
+}
+
+table FileName | word: Str {
+  early        | "0.jpg"
+  late         | "z.jpg"
+  withheld     | "Napa.jpg"
+  notice       | "WITHHELD.txt"
+}
+
+type Folders = List<FolderName> where it.size <= 2
+data Upload { folders: Folders, name: FileName, contents: Early, is_restricted: Bool }
+type Uploads = List<Upload> where it.size <= 4
+
+// Staff add files, record a request for some of them, and may lift the requests before it.
+data Round { uploads: Uploads, withholds_name: Bool, lifts_earlier: Bool }
+type Rounds = List<Round> where it.size <= 3
+
+fn Upload.path(self) -> Text {
+  (@folders.map(folder => folder.word) + [@name.word]).join("/")
+}
+
+fn shown_artworks() -> Map<Text, Text> {
+  var shown = files_in("shared")
+  shown.retain((_, contents) => contents != placeholders.notice)
+  shown
+}
+
+fn without_batch(stored_path: Str) -> Text { stored_path.cut('/').1 else panic("it's in a batch") }
+
+// Each artwork's path and contents, whether it's shared or stored.
+fn artworks() -> Set<(Text, Text)> {
+  Set.of(
+    shown_artworks().map((path, contents) => (copy path, copy contents))
+      + files_in("private/store").map((path, contents) => (without_batch(path), copy contents))
+  )
+}
+
+fn shared_folders() -> List<Text> {
+  main_host()
+    .run_function(() => io.walk("c/shared", _ => true))
+    .filter(entry => entry.stat.kind is :folder)
+    .map(entry => "{entry.name}/")
+}
+
+// A preview's lines for the paths that are only in `these`.
+fn lines_for(verb: Str, these: [Text], those: [Text]) -> List<Text> {
+  these.filter(path => not those.has(path)).map(path => "{verb.pad_end(10)}{path}")
+}
+
+// Runs `work`, and describes what it did to the disk in a preview's words.
+fn changes_made_by(work: fn()) -> List<Text> {
+  shown = shown_artworks().keys()
+  stored = stored_paths()
+  notices = placeholder_paths()
+  folders = shared_folders()
+  work()
+  still_stored = stored_paths()
+  returned = stored.filter(path => not still_stored.has(path)).map(path => without_batch(path))
+  lines_for("withdraw", shown, shown_artworks().keys())
+    + lines_for("return", returned, [])
+    + lines_for("add", placeholder_paths(), notices)
+    + lines_for("remove", notices, placeholder_paths())
+    + lines_for("remove", folders, shared_folders())
+}
+
+fn masked_and_sorted(lines: [Text]) -> List<Text> {
+  lines.map(line => line.replace("Napa", "***")).sorted()
+}
+
+fn expect_apply_to_match_preview() {
+  preview = run_command("c preview")
+  expect preview.stderr == ""
+  code = preview.stdout.cut_text("run: apply ").1?.trim() else return
+  promised = preview.stdout.lines()
+    .filter(line => line.cut(' ').0 is "withdraw" | "return" | "add" | "remove")
+    .map(line => copy line.cut_text("  (").0)
+
+  before = artworks()
+  made = changes_made_by(() => {
+    expect run_command("c apply {code}").exit_code == preview.exit_code
+  })
+
+  expect masked_and_sorted(made) == masked_and_sorted(promised)
+  expect artworks() == before
+  expect run_command("c preview").stdout.ends_with("There's nothing to apply.\n")
+}
+
+fn lift_requests(first: Int, last: Int) {
+  for number in first..=last { _ = succeed("lift {number} --by Tom") }
+}
+
+test "apply does all that was previewed, wherever the files are" (
+  rounds: Rounds,
+  is_on_another_disk: Bool,
+) with scenarios {
+  set_time_limit(120s)
+  scenarios.run(main, autostart: false, () => {
+    _ = succeed("init")
+    if is_on_another_disk { main_host().edit_disk(disk => disk.mount("c/shared")) }
+    var rows = "id,title,artist,shows,crop_of,contains,files\n", lifted = 0
+    for index, round in rounds {
+      for upload in round.uploads {
+        write_file("c/shared/{upload.path()}", "x".repeat(upload.contents))
+      }
+
+      paths = round.uploads.filter(upload => upload.is_restricted).map(upload => upload.path())
+      rows.add("W{index},,,,,,{paths.join(";")}\n")
+      write_file("c/catalog.csv", rows)
+      name = if round.withholds_name { "--name Napa" } else { "" }
+      _ = succeed("record --work W{index} {name} --everyone --lifter Tom")
+      if round.lifts_earlier {
+        lift_requests(lifted + 1, index)
+        lifted = index
+      }
+
+      expect_apply_to_match_preview()
+    }
+
+    lift_requests(lifted + 1, rounds.size)
+    expect_apply_to_match_preview()
+  })
+}

@@ -9,12 +9,15 @@ pub table Picture | id: Str? | path: Str                 | content: Str | shows:
   rescan          | "E"      | "members/rescan.jpg"      | "1"          | ""
   named           | none     | "public/MaryNapa/1.jpg"   | "2"          | ""
   loose           | none     | "members/loose.pdf"       | "4"          | ""
+  flyer           | "F"      | "flyer.pdf"               | "5"          | ""
+  unfiled         | none     | "unfiled.jpg"             | "3"          | ""
 }
 
 pub table Subject | option: Str {
   river           | "--work A"
   hills           | "--work B"
   poster          | "--work D"
+  flyer           | "--work F"
   portrait        | "--portrait 'Joe West'"
   named           | "--name 'Mary Napa'"
 }
@@ -79,6 +82,7 @@ table picture_of(subject: Subject) -> Picture {
   :river    => :river
   :hills    => :hills
   :poster   => :poster
+  :flyer    => :flyer
   :portrait => :sitting
   :named    => :named
 }
@@ -95,7 +99,9 @@ pub fn Model.apply(edit self) {
     }
 
     ask.covered = restricted.filter(
-      picture => ask.reach is :everyone or picture.path.starts_with(ask.reach.name)
+      picture => ask.reach is :everyone
+        or picture.path.starts_with(ask.reach.name)
+        or not picture.path.has('/')
     )
     @withdrawn.extend(ask.covered)
   }
