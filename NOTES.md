@@ -12,6 +12,7 @@
 4. A withheld name never appears in a placeholder, or in anything that the command prints.
 5. No artwork is ever lost or overwritten, even if the power fails during a move.
 6. Nothing moves unless it was in a preview.
+7. When the disk is sound and nothing has changed since the preview, `apply` makes every move that the preview showed, wherever in shared/ the file is, and leaves nothing to apply.
 
 ## Other rules
 - A text mentions a name if it has all of the name's words, in any order, or has them run together. Case, accents, punctuation and a trailing s don't matter. A one-word name has to be a whole word.

@@ -501,6 +501,25 @@ test "whatever fails during a move, nothing is lost or returned early" with scen
   })
 }
 
+test "whatever fails, a file that's directly in shared/ isn't lost" with scenarios {
+  set_time_limit(120s)
+  with_center(() => {
+    if each(false, true) { main_host().edit_disk(disk => disk.mount("c/shared")) }
+    write_file("c/shared/Napa.jpg", "photo")
+    before = files_in("shared")
+    _ = succeed("record --name Napa --audience members --lifter Tom")
+    code = previewed_code()
+    simulate(() => { _ = run_command("c apply {code}") })
+    finish()
+    power_loss()
+    expect has_no_copy_of("photo")
+
+    _ = succeed("lift 1 --by Tom")
+    finish()
+    expect files_in("shared") == before and stored_paths() == []
+  })
+}
+
 test "a read-only file keeps its mode and time on another disk" with scenarios {
   with_center(() => {
     poster: Path = "c/shared/public/poster.pdf"

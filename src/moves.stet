@@ -107,13 +107,17 @@ fn copy_into(draft: io.File, original: io.File) {
 // A new folder takes the mode of the one that the file is in, so that a file never comes back into
 // a folder that more people can read.
 fn make_folders_for(center: Center, file: File, root: Str) {
+  make_folder_like(center, root, source: file.root())
   for folder in reverse folders_above(file.path) {
-    if center.folder.exists("{root}/{folder}") { continue }
-    source = "{file.root()}/{folder}"
-    details = file_details.metadata_in(center.folder, source)
-      else fail center.folder.error(source, :missing)
-    center.folder.make_folders("{root}/{folder}", mode: (details.mode & 0o777) | 0o700)
+    make_folder_like(center, "{root}/{folder}", source: "{file.root()}/{folder}")
   }
+}
+
+fn make_folder_like(center: Center, folder: Str, source: Str) {
+  if center.folder.exists(folder) { return }
+  details =
+    file_details.metadata_in(center.folder, source) else fail center.folder.error(source, :missing)
+  center.folder.make_folders(folder, mode: (details.mode & 0o777) | 0o700)
 }
 
 // This is the only way that an artwork's file is deleted, so it looks again at the one that stays.
