@@ -355,6 +355,42 @@ test "a newer file in its place isn't overwritten" with scenarios {
   })
 }
 
+fn remove_folder(path: Str) {
+  main_host().run_function(() => io.Folder.open_to_edit("c/shared").remove_tree(path))
+}
+
+test "a file doesn't return to where another return makes a folder" with scenarios {
+  with_center(() => {
+    _ = succeed("record --work P1 --everyone --lifter Tom")
+    _ = apply_preview()
+    write_file("c/shared/public/poster.pdf/page.pdf", "poster")
+    _ = apply_preview()
+    remove_folder("public/poster.pdf")
+    _ = succeed("lift 1 --by Tom")
+    result = run_command("c apply {previewed_code()}")
+    expect result.exit_code == 3
+    expect result.stdout == """
+      Withdrew 0 files, and returned 1.
+      attention: private/store/1/public/poster.pdf can't return: something else is now in its place
+
+      """
+  })
+}
+
+test "no placeholder goes where a return makes a folder" with scenarios {
+  with_center(() => {
+    write_file("c/shared/public/WITHHELD.txt/copy.pdf", "poster")
+    _ = succeed("record --work P1 --everyone --lifter Tom")
+    _ = apply_preview()
+    remove_folder("public/WITHHELD.txt")
+    _ = succeed("lift 1 --by Tom")
+    write_file("c/shared/public/Zed.jpg", "photo")
+    _ = succeed("record --name Zed --audience public --lifter Tom")
+    expect apply_preview() == "Withdrew 1 file, and returned 2.\n"
+    expect placeholder_paths() == []
+  })
+}
+
 test "a file that won't move is reported, and the others are withdrawn" with scenarios {
   with_center(() => {
     _ = succeed("record --work W1 --everyone --lifter Tom")
