@@ -632,29 +632,41 @@ test "the folders match a model after every step" (links: [Link; 3], steps: Step
   })
 }
 
-table FolderName | word: Str {
-  public         | "public"
-  number         | "1"
-  withheld       | "Napa"
-}
-
-table FileName | word: Str {
-  early        | "0.jpg"
-  late         | "z.jpg"
-  withheld     | "Napa.jpg"
+// Any of these may be a file's name or a folder's.
+table PathPart | word: Str {
+  public       | "public"
+  number       | "1"
+  withheld     | "Napa"
   notice       | "WITHHELD.txt"
 }
 
-type Folders = List<FolderName> where it.size <= 2
-data Upload { folders: Folders, name: FileName, contents: Early, is_restricted: Bool }
+type PathParts = List<PathPart> where 1 <= it.size <= 3
+data Upload { parts: PathParts, contents: Early = 1, is_restricted: Bool = true }
 type Uploads = List<Upload> where it.size <= 4
 
-// Staff add files, record a request for some of them, and may lift the requests before it.
-data Round { uploads: Uploads, withholds_name: Bool, lifts_earlier: Bool }
+// Staff add files, record a request for some of them, and may lift the requests before it. After
+// the apply, they may delete the folders inside each audience's.
+data Round {
+  uploads: Uploads,
+  withholds_name: Bool = false,
+  lifts_earlier: Bool = false,
+  clears_folders: Bool = true,
+}
+
 type Rounds = List<Round> where it.size <= 3
 
-fn Upload.path(self) -> Text {
-  (@folders.map(folder => folder.word) + [@name.word]).join("/")
+fn Upload.path(self) -> Text { @parts.map(part => part.word).join("/") }
+
+// An upload replaces whatever is in its way.
+fn Upload.put(self) {
+  if shared_folders().has("{@path()}/") { remove_folder(@path()) }
+  var location = "c/shared"
+  for part in @parts {
+    location.add("/{part.word}")
+    remove_file(location)
+  }
+
+  write_file(location, "x".repeat(@contents))
 }
 
 fn shown_artworks() -> Map<Text, Text> {
@@ -727,20 +739,13 @@ fn lift_requests(first: Int, last: Int) {
   for number in first..=last { _ = succeed("lift {number} --by Tom") }
 }
 
-test "apply does all that was previewed, wherever the files are" (
-  rounds: Rounds,
-  is_on_another_disk: Bool,
-) with scenarios {
-  set_time_limit(120s)
+fn play(rounds: [Round], is_on_another_disk: Bool) {
   scenarios.run(main, autostart: false, () => {
     _ = succeed("init")
     if is_on_another_disk { main_host().edit_disk(disk => disk.mount("c/shared")) }
     var rows = "id,title,artist,shows,crop_of,contains,files\n", lifted = 0
     for index, round in rounds {
-      for upload in round.uploads {
-        write_file("c/shared/{upload.path()}", "x".repeat(upload.contents))
-      }
-
+      for upload in round.uploads { upload.put() }
       paths = round.uploads.filter(upload => upload.is_restricted).map(upload => upload.path())
       rows.add("W{index},,,,,,{paths.join(";")}\n")
       write_file("c/catalog.csv", rows)
@@ -752,9 +757,41 @@ test "apply does all that was previewed, wherever the files are" (
       }
 
       expect_apply_to_match_preview()
+      for folder in shared_folders() {
+        if round.clears_folders and folder.count("/") == 2 {
+          remove_folder(folder.trim_suffix("/"))
+        }
+      }
     }
 
     lift_requests(lifted + 1, rounds.size)
     expect_apply_to_match_preview()
   })
+}
+
+test "apply does all that was previewed, wherever the files are" (
+  rounds: Rounds,
+  is_on_another_disk: Bool,
+) with scenarios {
+  set_time_limit(120s)
+  play(rounds, is_on_another_disk)
+}
+
+// Drawn paths seldom meet, so this tries every pair of some that do.
+test "apply does all that was previewed, however two paths overlap" with scenarios {
+  set_time_limit(120s)
+  paths: List<PathParts> = [
+    [:public],
+    [:public, :number],
+    [:public, :number, :number],
+    [:public, :notice],
+    [:public, :notice, :number],
+  ]
+  first = Round { uploads: [Upload { parts: each(paths) }] }
+  second = Round {
+    uploads: [Upload { parts: each(paths), contents: 2 }],
+    lifts_earlier: each(false, true),
+  }
+
+  play([first, second], is_on_another_disk: false)
 }
