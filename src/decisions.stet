@@ -69,9 +69,12 @@ fn holders_of(file: File, requests: [Request], traces: [Trace]) -> List<Size> {
   holders
 }
 
-// `occupants` has the files that are shared, or that are about to be, by their paths.
-fn way_back(file: File, inventory: Inventory, occupants: Map<Text, File>) -> Action {
-  if occupants.get(file.path) is some(occupant) {
+// The files that stay shared or are about to return, by their paths, and the folders that those
+// returns need.
+data Occupants { files: Map<Text, File> = Map(), folders: Set<Text> = Set() }
+
+fn way_back(file: File, inventory: Inventory, occupants: Occupants) -> Action {
+  if occupants.files.get(file.path) is some(occupant) {
     is_same = file.digest is not none and occupant.digest == file.digest
     return if is_same { :drop_spare } else { :stuck(:place_taken) }
   }
@@ -82,8 +85,10 @@ fn way_back(file: File, inventory: Inventory, occupants: Map<Text, File>) -> Act
   }
 
   is_blocked = inventory.folders.has(file.path)
+    or occupants.folders.has(file.path)
     or inventory.links.has(file.path)
-    or folders_above(file.path).any(folder => occupants.has(folder) or inventory.links.has(folder))
+    or folders_above(file.path)
+      .any(folder => occupants.files.has(folder) or inventory.links.has(folder))
   if is_blocked { :stuck(:place_taken) } else { :restore }
 }
 
@@ -92,7 +97,7 @@ fn decide_one(
   requests: [Request],
   traces: [Trace],
   inventory: Inventory,
-  occupants: Map<Text, File>,
+  occupants: Occupants,
 ) -> Decision {
   require traces.size == requests.size
   claim result.file == file and follows_requests(result, requests, traces)
@@ -122,10 +127,11 @@ pub fn decide(requests: [Request], traces: [Trace], inventory: Inventory) -> Lis
     if decision.action.leaves_store() { has_consent(decision.file, requests) }
   }
 
-  var decisions = List<Decision>(), occupants = Map<Text, File>()
+  var decisions = List<Decision>(), occupants = Occupants {}
   for file in inventory.files {
     decision = decide_one(file, requests, traces, inventory, occupants)
-    if decision.action is :leave | :restore { occupants[file.path] = file }
+    if decision.action is :leave | :restore { occupants.files[file.path] = file }
+    if decision.action is :restore { occupants.folders.extend(folders_above(file.path)) }
     decisions.push(decision)
   }
 

@@ -49,12 +49,13 @@ fn wanted_paths(decisions: [Decision], inventory: Inventory, withheld: Names) ->
   var wanted = Set<Text>()
   if withheld.appear_in(notice) { return wanted }
 
-  var folders = copy inventory.folders, taken = inventory.folders.union(inventory.links)
+  var folders = copy inventory.folders, taken = copy inventory.links
   for decision in decisions {
     taken.add(decision.file.path)
     if decision.action is :restore { folders.extend(folders_above(decision.file.path)) }
   }
 
+  taken.add_all(folders)
   for decision in decisions {
     if decision.holders.is_empty() { continue }
     for path in candidates(decision.file.path, folders) {
