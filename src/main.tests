@@ -443,6 +443,20 @@ test "someone's own WITHHELD.txt is left alone" with scenarios {
   })
 }
 
+test "someone's own .artkeep-draft is withdrawn and returned like any file" with scenarios {
+  with_center(() => {
+    if each(false, true) { main_host().edit_disk(disk => disk.mount("c/shared")) }
+    write_file("c/shared/.artkeep-draft", "poster")
+    write_file("c/shared/public/.artkeep-draft", "our own sketch")
+    before = files_in("shared")
+    _ = succeed("record --work P1 --everyone --lifter Tom")
+    expect apply_preview() == "Withdrew 2 files, and returned 0.\n"
+    _ = succeed("lift 1 --by Tom")
+    _ = apply_preview()
+    expect files_in("shared") == before
+  })
+}
+
 test "there's no placeholder if its own words are a withheld name" with scenarios {
   with_center(() => {
     _ = succeed("record --work P1 --name {each("Request", "Withheld")} --everyone --lifter Tom")
