@@ -652,6 +652,7 @@ table PathPart | word: Str {
   number       | "1"
   withheld     | "Napa"
   notice       | "WITHHELD.txt"
+  draft        | ".artkeep-draft"
 }
 
 type PathParts = List<PathPart> where 1 <= it.size <= 3
