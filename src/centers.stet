@@ -2,7 +2,7 @@
 import io
 import json
 import ./catalogs { Catalog }
-import ./files { private_folder, shared_folder, store_folder }
+import ./files { private_folder, shared_folder, store_folder, unfinished_marker }
 import ./requests { Register }
 import ./screen { refusal }
 
@@ -51,6 +51,9 @@ pub fn Center.change_register<T: Owned, E>(edit self, change: fn(edit Register) 
 }
 
 fn encode(register: Register) -> Text { json.pretty(json.encode(register)) + "\n" }
+
+// The name that the unfinished apply gives to a new file until it's whole.
+pub fn Center.draft_name(self) -> Text { ".artkeep-draft{@folder.read_text(unfinished_marker)}" }
 
 // Each folder in the shared folder is an audience's.
 pub fn Center.audiences(self) -> List<Text> {

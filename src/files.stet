@@ -5,11 +5,9 @@ pub const shared_folder = "shared"
 pub const private_folder = "private"
 pub const store_folder = "private/store"
 
-// This exists from the start of an apply until all of its steps have reached the disk.
+// This exists from the start of an apply until all of its steps have reached the disk. It holds the
+// ending of that apply's draft name.
 pub const unfinished_marker = "private/unfinished"
-
-// A new file has this name until it's whole.
-pub const draft_name = ".artkeep-draft"
 
 // `path` is below the shared folder, such as public/river.jpg. For a file in the store, it's where
 // the file came from, and `batch` is the folder of the store that it's in now.

@@ -457,6 +457,17 @@ test "someone's own .artkeep-draft is withdrawn and returned like any file" with
   })
 }
 
+test "a draft is removed if the unfinished apply gave its name no ending" with scenarios {
+  with_center(() => {
+    before = files_in("shared")
+    write_file("c/private/unfinished", "")
+    write_file("c/shared/.artkeep-draft", "pos")
+    write_file("c/private/store/1/public/.artkeep-draft", "riv")
+    expect apply_preview() == "Withdrew 0 files, and returned 0.\n"
+    expect files_in("shared") == before and stored_paths() == []
+  })
+}
+
 test "there's no placeholder if its own words are a withheld name" with scenarios {
   with_center(() => {
     _ = succeed("record --work P1 --name {each("Request", "Withheld")} --everyone --lifter Tom")

@@ -1,9 +1,10 @@
 // Carries out a plan. After a crash each file is in its old place or its new one, or in both if it
 // was crossing to another disk, and the next plan finishes the job.
+import codec
 import file_details
 import io
 import ./centers { Center }
-import ./files { File, draft_name, folders_above, shared_folder, store_folder, unfinished_marker }
+import ./files { File, folders_above, shared_folder, store_folder, unfinished_marker }
 import ./placeholders
 import ./plans { Plan }
 import ./screen
@@ -24,7 +25,12 @@ fn Progress.attempt(edit self, task: Str, step: fn() fails io.Error) -> Bool {
 pub fn carry_out(take center: Center, plan: Plan) -> Progress {
   // The register says what holds a file before that file goes into the store.
   center.change_register((edit register) => plan.remember_holds(edit register))
-  center.folder.save(unfinished_marker, "")
+
+  // Drafts get a random name, so that nobody's file is taken for one. While a crash's drafts are
+  // still there, the marker has to keep theirs.
+  if plan.drafts.is_empty() {
+    center.folder.save(unfinished_marker, "-{codec.hex(Random.bytes(16))}")
+  }
 
   var progress = Progress {}
   for draft in plan.drafts {
@@ -86,7 +92,7 @@ fn move(center: Center, file: File, root: Str) {
 // could leave part of an image in a shared folder for good. The file gets the permissions of
 // `original`.
 fn write_new(center: Center, location: Str, original: Str?, fill: fn(io.File) fails io.Error) {
-  draft_location = "{location.cut_last('/').0}/{draft_name}"
+  draft_location = "{location.cut_last('/').0}/{center.draft_name()}"
   center.folder.remove(draft_location, durable: false)
   draft = center.folder.create_new(draft_location, replacing: original)
   fill(draft)

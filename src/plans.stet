@@ -39,7 +39,7 @@ pub fn Plan.new<E>(
     placeholders: placeholders.plan(register, decisions, inventory),
     concerns,
     drafts: inventory.drafts,
-    has_unfinished_apply: inventory.has_unfinished_apply or not inventory.drafts.is_empty(),
+    has_unfinished_apply: inventory.has_unfinished_apply,
   }
 }
 

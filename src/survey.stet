@@ -8,8 +8,7 @@ import io
 import sha256
 import ./centers { Center }
 import ./files {
-  File, Inventory, draft_name, file_name_of, private_folder, shared_folder, store_folder,
-  unfinished_marker,
+  File, Inventory, file_name_of, private_folder, shared_folder, store_folder, unfinished_marker,
 }
 import ./placeholders
 
@@ -21,9 +20,10 @@ pub fn take_inventory(center: Center) -> Inventory {
   }
 
   if inventory.has_unfinished_apply { sync_folders(center) }
+  draft_name = if inventory.has_unfinished_apply { center.draft_name() } else { none }
   for entry in center.folder.walk(shared_folder, _ => true) {
     match entry.stat.kind {
-      :file if is_draft(entry) => inventory.drafts.push("{shared_folder}/{entry.name}")
+      :file if is_draft(entry, draft_name) => inventory.drafts.push("{shared_folder}/{entry.name}")
       :file if is_placeholder(center, entry) => { inventory.placeholders.add(entry.name) }
       :file => inventory.files.push(File(entry.name, entry.stat.size))
       :folder => { inventory.folders.add(entry.name) }
@@ -34,7 +34,7 @@ pub fn take_inventory(center: Center) -> Inventory {
   var stored = List<File>()
   for entry in center.folder.walk(store_folder, _ => true) {
     if entry.stat.kind is :folder { continue }
-    if is_draft(entry) {
+    if is_draft(entry, draft_name) {
       inventory.drafts.push("{store_folder}/{entry.name}")
     } else if entry.stat.kind is :file
         and entry.name.cut('/') is (top, some(path))
@@ -65,7 +65,7 @@ fn sync_folders(center: Center) {
   }
 }
 
-fn is_draft(entry: io.Entry) -> Bool {
+fn is_draft(entry: io.Entry, draft_name: Str?) -> Bool {
   entry.stat.kind is :file and file_name_of(entry.name) == draft_name
 }
 
