@@ -487,6 +487,23 @@ test "an audience's folder that has a withheld name is pointed out" with scenari
   })
 }
 
+test "a folder with a withheld name is pointed out if a link keeps it there" with scenarios {
+  with_center(() => {
+    main_host().run_function(() => file_details.make_symlink("..", "c/shared/public/MaryNapa/up"))
+    _ = succeed("record --name 'Mary Napa' --everyone --lifter Ruby")
+    expect run_command("c apply {previewed_code()}").exit_code == 3
+    expect run_command("c preview").stdout.ends_with("There's nothing to apply.\n")
+    expect concerns() == [
+      "the folder public/****** has a withheld name, but a link or a special file keeps it there",
+      "public/******/up is a link or a special file, so what it shows wasn't checked",
+    ]
+
+    main_host().run_function(() => io.remove("c/shared/public/MaryNapa/up"))
+    _ = apply_preview()
+    expect not main_host().run_function(() => io.exists("c/shared/public/MaryNapa"))
+  })
+}
+
 test "the public report has only counts" with scenarios {
   with_center(() => {
     write_file("c/shared/mary-napa-family/a.jpg", "a")
