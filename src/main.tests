@@ -355,7 +355,7 @@ test "a newer file in its place isn't overwritten" with scenarios {
   })
 }
 
-fn remove_folder(path: Str) {
+fn remove_shared(path: Str) {
   main_host().run_function(() => io.Folder.open_to_edit("c/shared").remove_tree(path))
 }
 
@@ -365,7 +365,7 @@ test "a file doesn't return to where another return makes a folder" with scenari
     _ = apply_preview()
     write_file("c/shared/public/poster.pdf/page.pdf", "poster")
     _ = apply_preview()
-    remove_folder("public/poster.pdf")
+    remove_shared("public/poster.pdf")
     _ = succeed("lift 1 --by Tom")
     result = run_command("c apply {previewed_code()}")
     expect result.exit_code == 3
@@ -382,7 +382,7 @@ test "no placeholder goes where a return makes a folder" with scenarios {
     write_file("c/shared/public/WITHHELD.txt/copy.pdf", "poster")
     _ = succeed("record --work P1 --everyone --lifter Tom")
     _ = apply_preview()
-    remove_folder("public/WITHHELD.txt")
+    remove_shared("public/WITHHELD.txt")
     _ = succeed("lift 1 --by Tom")
     write_file("c/shared/public/Zed.jpg", "photo")
     _ = succeed("record --name Zed --audience public --lifter Tom")
@@ -684,7 +684,14 @@ table PathPart | word: Str {
 }
 
 type PathParts = List<PathPart> where 1 <= it.size <= 3
-data Upload { parts: PathParts, contents: Early = 1, is_restricted: Bool = true }
+
+data Upload {
+  parts: PathParts,
+  contents: Early = 1,
+  is_link: Bool = false,
+  is_restricted: Bool = true,
+}
+
 type Uploads = List<Upload> where it.size <= 4
 
 // Staff add files, record a request for some of them, and may lift the requests before it. After
@@ -698,18 +705,23 @@ data Round {
 
 type Rounds = List<Round> where it.size <= 3
 
-fn Upload.path(self) -> Text { @parts.map(part => part.word).join("/") }
+fn path_of(parts: [PathPart]) -> Text { parts.map(part => part.word).join("/") }
+fn Upload.path(self) -> Text { path_of(@parts) }
 
 // An upload replaces whatever is in its way.
 fn Upload.put(self) {
-  if shared_folders().has("{@path()}/") { remove_folder(@path()) }
-  var location = "c/shared"
-  for part in @parts {
-    location.add("/{part.word}")
-    remove_file(location)
+  for depth in 1..=@parts.size {
+    above = path_of(@parts[..depth])
+    if depth == @parts.size or not shared_folders().has("{above}/") { remove_shared(above) }
   }
 
-  write_file(location, "x".repeat(@contents))
+  write_file("c/shared/{@path()}", "x".repeat(@contents))
+  if @is_link {
+    remove_shared(@path())
+    shared: Path = "c/shared"
+    location = shared.inside(@path()) else panic("it's below shared/")
+    main_host().run_function(() => file_details.make_symlink("nowhere", location))
+  }
 }
 
 fn shown_artworks() -> Map<Text, Text> {
@@ -802,7 +814,7 @@ fn play(rounds: [Round], is_on_another_disk: Bool) {
       expect_apply_to_match_preview()
       for folder in shared_folders() {
         if round.clears_folders and folder.count("/") == 2 {
-          remove_folder(folder.trim_suffix("/"))
+          remove_shared(folder.trim_suffix("/"))
         }
       }
     }
@@ -825,14 +837,15 @@ test "apply does all that was previewed, however two paths overlap" with scenari
   set_time_limit(120s)
   paths: List<PathParts> = [
     [:public],
-    [:public, :number],
-    [:public, :number, :number],
+    [:public, :withheld],
+    [:public, :withheld, :number],
     [:public, :notice],
     [:public, :notice, :number],
   ]
   first = Round { uploads: [Upload { parts: each(paths) }] }
   second = Round {
-    uploads: [Upload { parts: each(paths), contents: 2 }],
+    uploads: [Upload { parts: each(paths), contents: 2, is_link: each(false, true) }],
+    withholds_name: each(false, true),
     lifts_earlier: each(false, true),
   }
 
