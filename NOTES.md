@@ -28,6 +28,6 @@
 - Symbolic links are neither followed nor moved. They're pointed out while any request is in force.
 - A file stays in the store if something else has taken its place, or its audience's folder is gone. If the same bytes are already in its place, the stored copy is deleted. Of two stored versions of one path, the later returns.
 - Each folder that has lost files gets one WITHHELD.txt, or the nearest folder above it does if its path has a withheld name. There's none if the notice's own words are a withheld name.
-- A folder below an audience's is removed if it has a name that's withheld from that audience. It comes back with its files, and with its old mode less the umask, but not its old owner or group.
+- A folder below an audience's is removed if it has a name that's withheld from that audience. It comes back with its files, and with its old mode less the umask, but not its old owner or group. If a link or a special file is in it, it stays and is pointed out.
 - If one file won't move, `apply` reports it, moves the others and exits with 1.
 - A mistake in the command line may be quoted back unmasked, since the requests haven't been read yet.

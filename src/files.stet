@@ -35,6 +35,11 @@ pub data Inventory {
   is_store_exposed: Bool = false,
 }
 
+// Links are never moved, so these folders can't be emptied.
+pub fn Inventory.folders_with_links(self) -> Set<Text> {
+  Set.of(@links.keys().flat_map(link => folders_above(link)))
+}
+
 // What identical files have in common.
 pub data Content { size: Int, digest: Text }
 

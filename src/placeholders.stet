@@ -16,12 +16,13 @@ pub fn Changes.is_empty(self) -> Bool {
 
 pub fn plan(register: Register, decisions: [Decision], inventory: Inventory) -> Changes {
   wanted = wanted_paths(decisions, inventory, Names.of(register.withheld_names()))
+  with_links = inventory.folders_with_links()
   Changes {
     to_add: wanted.keys().filter(path => not inventory.placeholders.has(path)),
     to_remove: inventory.placeholders.keys().filter(path => not wanted.has(path)),
     // An audience's own folder stays, since a return never makes one.
     folders_to_remove: named_folders(register, inventory)
-      .filter(folder => folder.has('/'))
+      .filter(folder => folder.has('/') and not with_links.has(folder))
       .reversed(),
   }
 }

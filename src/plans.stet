@@ -30,7 +30,7 @@ pub fn Plan.new<E>(
   decisions = decide(register.requests, traces, inventory)
   concerns = missing_files(catalog, traces, inventory)
     + missing_audiences(register, inventory)
-    + named_audiences(register, inventory)
+    + lasting_named_folders(register, inventory)
     + unchecked_links(register, inventory)
     + store_concerns(decisions, inventory)
   Plan {
@@ -114,10 +114,20 @@ fn missing_audiences(register: Register, inventory: Inventory) -> List<Text> {
   concerns
 }
 
-fn named_audiences(register: Register, inventory: Inventory) -> List<Text> {
-  placeholders.named_folders(register, inventory)
-    .filter(folder => not folder.has('/'))
-    .map(folder => "the audience's folder {folder} has a withheld name, so stop sharing it")
+fn lasting_named_folders(register: Register, inventory: Inventory) -> List<Text> {
+  with_links = inventory.folders_with_links()
+  var concerns = List<Text>()
+  for folder in placeholders.named_folders(register, inventory) {
+    if not folder.has('/') {
+      concerns.push("the audience's folder {folder} has a withheld name, so stop sharing it")
+    } else if with_links.has(folder) {
+      concerns.push(
+        "the folder {folder} has a withheld name, but a link or a special file keeps it there"
+      )
+    }
+  }
+
+  concerns
 }
 
 fn unchecked_links(register: Register, inventory: Inventory) -> List<Text> {
