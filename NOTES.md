@@ -1,9 +1,6 @@
 # Notes
 ## Open questions about the spec
-- **Does withholding a name also withdraw that person's artworks?** Here it does, since works are signed and captioned: a name covers every item whose catalog row mentions it, and every file whose path does.
-- **If several people may lift a request, do they all have to agree?** Here any one of them may. Where two families each have to agree, record a request for each.
-- **Is the picture that a restricted crop was cut from restricted too?** Here it is, since it contains the crop. So are its other crops, since the catalog doesn't say whether they overlap.
-- **Does "public placeholders or reports" include the reports for staff?** Here it does. A withheld name is masked in all that the command prints, whichever audiences its request affects.
+None.
 
 ## Rules that must always hold
 1. A file comes back only when every request that covers it has been lifted, whatever has happened to the catalog since.
@@ -15,6 +12,10 @@
 7. When the disk is sound and nothing has changed since the preview, `apply` makes every move that the preview showed, wherever in shared/ the file is, and leaves nothing to apply.
 
 ## Other rules
+- A withheld name also withdraws that person's artworks. It covers every item whose catalog row mentions it, and every file whose path does.
+- Any one of a request's listed people may lift it. Where two families each have to agree, record a request for each.
+- A restricted crop restricts its source, and that source's other crops.
+- Withheld names are masked in the staff's output too, whichever audiences their requests affect.
 - A text mentions a name if it has all of the name's words, in any order, or has them run together. Case, accents, punctuation and a trailing s don't matter. A one-word name has to be a whole word.
 - A first name, a surname or a nickname isn't withheld by itself unless it's recorded with its own `--name`.
 - `--portrait` covers the items whose `shows` has that person. It doesn't withhold the name.
@@ -27,7 +28,8 @@
 - A catalog with a broken link or a repeated id, a restricted work with no row, or a folder that can't be read stops `preview` and `apply`.
 - Symbolic links are neither followed nor moved. They're pointed out while any request is in force.
 - A file stays in the store if something else has taken its place, or its audience's folder is gone. If the same bytes are already in its place, the stored copy is deleted. Of two stored versions of one path, the later returns.
-- Each folder that has lost files gets one WITHHELD.txt, or the nearest folder above it does if its path has a withheld name. There's none if the notice's own words are a withheld name.
+- Each folder that has lost files gets one WITHHELD.txt, or the nearest folder above it does if its path has a withheld name. There's none if the notice's own words are a withheld name. shared/ itself gets one only for a file that was directly in it.
 - A folder below an audience's is removed if it has a name that's withheld from that audience. It comes back with its files, and with its old mode less the umask, but not its old owner or group. If a link or a special file is in it, it stays and is pointed out.
 - If one file won't move, `apply` reports it, moves the others and exits with 1.
+- The only leftovers that `apply` deletes are an unfinished apply's own drafts. Their name is .artkeep-draft and then the text in private/unfinished, which is random, or empty if an older version wrote it.
 - A mistake in the command line may be quoted back unmasked, since the requests haven't been read yet.

@@ -80,4 +80,4 @@ The exit code is 0 when all is well, 1 if something was refused or failed, 2 for
 ## What's only tested
 - Recognizing a name, comparing names and audiences, and passing the right names to the mask.
 - Reading the catalog and the folders, finding the portraits and names that tracing starts from, choosing which files to checksum, handing the traces to the planner, and recording what a request holds.
-- That `apply` does what was planned, and loses nothing. Whole histories are compared with a model, and simulations try crashes, power cuts, failing disks and two commands at once.
+- That `apply` makes every move that the preview showed, leaves nothing to apply, and loses nothing. Its changes are compared with the preview on generated folders, whole histories are compared with a model, and simulations try crashes, power cuts, failing disks and two commands at once.
