@@ -52,3 +52,21 @@ expect_exit 0 "$PROGRAM" center preview
 apply_preview
 diff -r before center/shared
 [ -z "$(ls -A center/private/store)" ]
+
+# Files that are directly in shared/ make up a whole batch, and have awkward names too.
+for name in 1 WITHHELD.txt .artkeep-draft 'a\b' "$(printf 'caf\351')" "$(printf '%0255d' 0)"; do
+  echo flyer > "center/shared/$name"
+done
+echo 'F1,Flyer,,,,,1' >> center/catalog.csv
+cp -R center/shared with_flyers
+
+expect_exit 0 "$PROGRAM" center record --work F1 --audience public --lifter 'Ruby Lane'
+expect_exit 0 "$PROGRAM" center preview
+apply_preview
+expect_text out 'Withdrew 6 files, and returned 0.'
+diff -r before center/shared
+
+expect_exit 0 "$PROGRAM" center lift 2 --by 'Ruby Lane'
+expect_exit 0 "$PROGRAM" center preview
+apply_preview
+diff -r with_flyers center/shared
