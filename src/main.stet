@@ -118,6 +118,19 @@ fn make_plan(center: Center) -> plans.Plan {
   )
 }
 
+// Saves which requests cover each stored file, so that no later edit of the catalog can return it.
+fn hold_stored_files(edit center: Center, plan: plans.Plan) {
+  if plan.has_new_holds_in_store() {
+    center.change_register((edit register) => plan.remember_holds(edit register, :stored_files))
+  }
+}
+
+fn preview(take center: Center) -> Report {
+  plan = make_plan(center)
+  hold_stored_files(edit center, plan)
+  reports.preview(plan)
+}
+
 fn apply(take center: Center, code: Str) -> Report {
   plan = make_plan(center)
   if plan.code() != code {
@@ -144,7 +157,7 @@ fn run(path: Path, command: Command, edit withheld: List<Name>) -> Report {
       withheld.extend(options.names)
       record(open(path, edit withheld), options)
     }
-    :preview => reports.preview(make_plan(open(path, edit withheld)))
+    :preview => preview(open(path, edit withheld))
     :apply(code) => apply(open(path, edit withheld), code)
     :lift(number, options) => lift(open(path, edit withheld), number, options.by)
     :report => {

@@ -307,13 +307,55 @@ test "editing the catalog returns nothing, and a new copy is still caught" with 
     _ = succeed("record --portrait 'Mary Napa' --everyone --lifter Ruby")
     _ = apply_preview()
     _ = succeed("record --work P1 --everyone --lifter Tom")
-    expect apply_preview() == "Withdrew 0 files, and returned 0.\n"
+    expect succeed("preview").ends_with("There's nothing to apply.\n")
     _ = succeed("lift 2 --by Tom")
     write_file("c/catalog.csv", catalog.lines()[0])
     write_file("c/shared/members/new.pdf", "poster")
     expect apply_preview() == "Withdrew 1 file, and returned 0.\n"
     expect stored_paths()
       == ["1/public/MaryNapa/opening.jpg", "1/public/poster.pdf", "2/members/new.pdf"]
+  })
+}
+
+fn set_poster_parts(parts: Str) {
+  write_file("c/catalog.csv", catalog.replace("C1;W2;F1", parts))
+}
+
+fn store_poster_for_the_river() {
+  _ = succeed("record --work W1 --everyone --lifter Tom")
+  _ = apply_preview()
+}
+
+// The poster's row loses the hills, and the river's request is lifted.
+fn expect_poster_to_wait_for_the_hills() {
+  set_poster_parts("C1")
+  _ = succeed("lift 1 --by Tom")
+  expect succeed("preview").contains("keep      public/poster.pdf  (request 2)\n")
+  _ = apply_preview()
+  expect stored_paths() == ["1/public/poster.pdf", "2/members/hills.jpg"]
+  _ = succeed("lift 2 --by Ruby")
+  expect apply_preview() == "Withdrew 0 files, and returned 2.\n"
+}
+
+test "a stored file that a preview kept for a request waits for that request" with scenarios {
+  with_center(() => {
+    set_poster_parts(each("C1;W2", "C1"))
+    store_poster_for_the_river()
+    _ = succeed("record --work W2 --everyone --lifter Ruby")
+    set_poster_parts("C1;W2")
+    expect succeed("preview").contains("keep      public/poster.pdf  (requests 1, 2)\n")
+    power_loss()
+    expect_poster_to_wait_for_the_hills()
+  })
+}
+
+test "a mistake in the catalog can be mended after a preview, before a file moves" with scenarios {
+  with_center(() => {
+    _ = succeed("record --work W2 --everyone --lifter Ruby")
+    expect succeed("preview").contains("withdraw  public/poster.pdf")
+    set_poster_parts("C1")
+    _ = apply_preview()
+    expect stored_paths() == ["1/members/hills.jpg"]
   })
 }
 

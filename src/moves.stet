@@ -24,7 +24,7 @@ fn Progress.attempt(edit self, task: Str, step: fn() fails io.Error) -> Bool {
 
 pub fn carry_out(take center: Center, plan: Plan) -> Progress {
   // The register says what holds a file before that file goes into the store.
-  center.change_register((edit register) => plan.remember_holds(edit register))
+  center.change_register((edit register) => plan.remember_holds(edit register, :all_files))
 
   // Drafts get a random name, so that nobody's file is taken for one. While a crash's drafts are
   // still there, the marker has to keep theirs.

@@ -43,17 +43,25 @@ pub fn Plan.new<E>(
   }
 }
 
-pub fn Plan.remember_holds(self, edit register: Register) {
+// A stored file is held as soon as it's seen to be covered. A shared one isn't held until it's
+// withdrawn, so that staff can still mend a mistake that a preview shows them.
+pub type Holding = stored_files | all_files
+
+pub fn Plan.remember_holds(self, edit register: Register, holding: Holding) {
   for decision in @decisions {
+    if holding is :stored_files and not decision.file.is_stored() { continue }
     for holder in decision.holders { register.remember(holder, decision.file) }
   }
 }
 
-pub fn Plan.has_work(self) -> Bool {
+pub fn Plan.has_new_holds_in_store(self) -> Bool {
   var remembered = copy @register
-  @remember_holds(edit remembered)
+  @remember_holds(edit remembered, :stored_files)
   remembered != @register
-    or @has_unfinished_apply
+}
+
+pub fn Plan.has_work(self) -> Bool {
+  @has_unfinished_apply
     or not @placeholders.is_empty()
     or @decisions.any(decision => decision.action is :withdraw or decision.action.leaves_store())
 }
