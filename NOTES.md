@@ -20,7 +20,8 @@ None.
 - A first name, a surname or a nickname isn't withheld by itself unless it's recorded with its own `--name`.
 - `--portrait` covers the items whose `shows` has that person. It doesn't withhold the name.
 - A restricted poster doesn't restrict the other images in it. A crop of that poster is restricted.
-- A request holds a shared file from the `apply` that withdraws it, and a file that's already in the store from the first `preview` or `apply` that finds it covered. It then covers that path and those bytes until it's lifted. That includes a new file at the same path. To undo a mistake, lift the request and record another.
+- A request holds a shared file from the `apply` that withdraws it, and a file that's already in the store from the first `record`, `preview` or `apply` that finds it covered. It then covers that path and those bytes until it's lifted. That includes a new file at the same path. To undo a mistake, lift the request and record another.
+- A request is recorded even if no preview could be made, as when the catalog needs mending. If the store has files, `record` then says that it holds none of them yet.
 - A request can't be edited or deleted, and a lift can't be undone.
 - Ids, paths, audiences and lifters are compared without regard to case.
 - `--everyone` includes audiences that are added later. A file that's directly in shared/ counts as seen by every audience.

@@ -50,6 +50,10 @@ pub fn Center.change_register<T: Owned, E>(edit self, change: fn(edit Register) 
   answer
 }
 
+// A run that was cut short may have made a change that can be seen, but that a power cut would
+// undo.
+pub fn Center.sync_register(self) { @folder.sync(private_folder) }
+
 fn encode(register: Register) -> Text { json.pretty(json.encode(register)) + "\n" }
 
 // The name that the unfinished apply gives to a new file until it's whole.

@@ -96,8 +96,16 @@ fn record(take center: Center, options: RecordOptions) -> Report {
   }
 
   number = center.change_register((edit register) => register.record(terms))
+  var report = reports.message("Recorded request {number}. Nothing has moved yet: run preview.")
 
-  reports.message("Recorded request {number}. Nothing has moved yet: run preview.")
+  // The request stands even if no plan can be made. The preview will say what's wrong.
+  {
+    if not survey.is_store_empty(center) { hold_stored_files(edit center, make_plan(center)) }
+  } catch _ {
+    report.lines.push("It holds no file in the store until a preview succeeds.")
+  }
+
+  report
 }
 
 fn lift(take center: Center, number: Int, person: Name) -> Report {
@@ -122,6 +130,8 @@ fn make_plan(center: Center) -> plans.Plan {
 fn hold_stored_files(edit center: Center, plan: plans.Plan) {
   if plan.has_new_holds_in_store() {
     center.change_register((edit register) => plan.remember_holds(edit register, :stored_files))
+  } else {
+    center.sync_register()
   }
 }
 

@@ -349,6 +349,43 @@ test "a stored file that a preview kept for a request waits for that request" wi
   })
 }
 
+test "a stored file waits for a request that has only been recorded" with scenarios {
+  with_center(() => {
+    store_poster_for_the_river()
+    _ = succeed("record --work W2 --everyone --lifter Ruby")
+    power_loss()
+    expect_poster_to_wait_for_the_hills()
+  })
+}
+
+test "a request is recorded while the catalog needs mending, and says what's left" with scenarios {
+  with_center(() => {
+    store_poster_for_the_river()
+    set_poster_parts("C1;W2;W9")
+    expect succeed("record --name 'Joe West' --everyone --lifter Ruby") == """
+      Recorded request 2. Nothing has moved yet: run preview.
+      It holds no file in the store until a preview succeeds.
+
+      """
+    set_poster_parts("C1;W2")
+    _ = succeed("preview")
+    expect_poster_to_wait_for_the_hills()
+  })
+}
+
+test "whatever fails, a preview that says it keeps a file has saved that" with scenarios {
+  with_center(() => {
+    set_poster_parts("C1")
+    store_poster_for_the_river()
+    _ = succeed("record --work W2 --everyone --lifter Ruby")
+    set_poster_parts("C1;W2")
+    var printed = ""
+    simulate(() => { printed = run_command("c preview").stdout })
+    if not printed.contains("(requests 1, 2)") { _ = succeed("preview") }
+    expect_poster_to_wait_for_the_hills()
+  })
+}
+
 test "a mistake in the catalog can be mended after a preview, before a file moves" with scenarios {
   with_center(() => {
     _ = succeed("record --work W2 --everyone --lifter Ruby")
@@ -566,8 +603,10 @@ test "the public report has only counts" with scenarios {
 }
 
 test "recording and lifting happen wholly or not at all" with scenarios {
+  set_time_limit(120s)
   with_center(() => {
     _ = succeed("record --work W1 --everyone --lifter Tom")
+    if each(false, true) { _ = apply_preview() }
     command = each("c record --name Joe --everyone --lifter Tom", "c lift 1 --by Tom")
     check_all_or_nothing(command, reads: ["c requests"])
   })
@@ -679,7 +718,6 @@ fn take_step(step: Step, edit center: Model) {
     :link(link) => center.links.push(link)
     :unlink_all => center.links.clear()
     :apply => {
-      write_file("c/catalog.csv", center.catalog())
       center.apply()
       finish()
       printed = succeed("preview") + succeed("requests") + succeed("report")
@@ -691,6 +729,7 @@ fn take_step(step: Step, edit center: Model) {
     }
   }
 
+  write_file("c/catalog.csv", center.catalog())
   shown = files_in("shared").map((path, contents) => (copy path, copy contents))
   expect shown.filter(((_, contents)) => contents != placeholders.notice).sorted()
     == center.files(is_stored: false)

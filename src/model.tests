@@ -56,6 +56,10 @@ pub fn Model.catalog(self) -> Text {
 
 pub fn Model.record(edit self, subject: Subject, reach: Reach) {
   @asks.push(Ask { subject, reach })
+  for edit ask in @asks {
+    if ask.is_lifted { continue }
+    ask.covered = covered_by(ask, @links).filter(picture => @withdrawn.has(picture))
+  }
 }
 
 // Returns whether there was such a request to lift.
@@ -87,22 +91,26 @@ table picture_of(subject: Subject) -> Picture {
   :named    => :named
 }
 
+fn covered_by(ask: Ask, links: [Link]) -> List<Picture> {
+  var restricted = ask.covered + [picture_of(ask.subject)]
+  for _ in Picture.all {
+    for to in Picture.all {
+      if restricted.any(from => spreads(links, from, to)) { restricted.push_unique(to) }
+    }
+  }
+
+  restricted.filter(
+    picture => ask.reach is :everyone
+      or picture.path.starts_with(ask.reach.name)
+      or not picture.path.has('/')
+  )
+}
+
 pub fn Model.apply(edit self) {
   @withdrawn = []
   for edit ask in @asks {
     if ask.is_lifted { continue }
-    var restricted = ask.covered + [picture_of(ask.subject)]
-    for _ in Picture.all {
-      for to in Picture.all {
-        if restricted.any(from => spreads(@links, from, to)) { restricted.push_unique(to) }
-      }
-    }
-
-    ask.covered = restricted.filter(
-      picture => ask.reach is :everyone
-        or picture.path.starts_with(ask.reach.name)
-        or not picture.path.has('/')
-    )
+    ask.covered = covered_by(ask, @links)
     @withdrawn.extend(ask.covered)
   }
 }

@@ -76,6 +76,8 @@ fn is_placeholder(center: Center, entry: io.Entry) -> Bool {
     and center.folder.read("{shared_folder}/{entry.name}") == placeholders.notice.bytes
 }
 
+pub fn is_store_empty(center: Center) -> Bool { center.folder.list_names(store_folder).is_empty() }
+
 pub fn next_batch(center: Center) -> Int {
   1 + (center.folder.list_names(store_folder).filter_map(name => batch_number(name)).max() else 0)
 }
