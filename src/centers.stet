@@ -12,8 +12,15 @@ const register_file = "private/requests.json"
 // Other runs wait for as long as this is open.
 pub type Center { pub readonly folder: io.Folder, pub readonly register: Register, lock: io.Lock }
 
-// Adds what's missing, and leaves any catalog and shared folders as they are.
+// Adds what's missing, and leaves any catalog and shared folders as they are. It never reads the
+// register, so its refusals quote nothing.
 pub fn set_up(path: Path) {
+  make_center(path) catch io.Error(error) {
+    fail refusal("can't set up the center: {error.reason}")
+  }
+}
+
+fn make_center(path: Path) {
   folder = io.Folder.open_or_create(path)
   _lock = folder.lock()
   if folder.exists(register_file) { fail refusal("this center is already set up") }

@@ -178,8 +178,22 @@ fn run(path: Path, command: Command, edit withheld: List<Name>) -> Report {
   }
 }
 
+// With a wrong command line there's no telling which center's names to mask. These are the two
+// mistakes that cli would quote.
+fn without_quotes(take mistake: cli.Error) -> cli.Error {
+  place = if mistake.position is some(index) { " in argument {index + 1}" } else { "" }
+  match mistake.reason {
+    :unknown_command => cli.invalid("artkeep", "unknown command{system.unquoted_line(place)}")
+    :unknown_option => cli.invalid("artkeep", "unknown option{system.unquoted_line(place)}")
+    else => mistake
+  }
+}
+
 fn main() -> u8 {
-  options = cli.read<Options>("artkeep", reject_repeats: true) catch e { return cli.report(e) }
+  options = cli.read<Options>("artkeep", reject_repeats: true) catch e {
+    return cli.report(without_quotes(e))
+  }
+
   var withheld = List<Name>()
   report = run(options.center.path(), options.command, edit withheld) catch e {
     reasons = match e {

@@ -126,6 +126,53 @@ test "a refusal masks the name that was about to be withheld" with scenarios {
   })
 }
 
+test "a wrong command line isn't quoted back" with scenarios {
+  with_center(() => {
+    _ = succeed("record --name 'Mary Napa' --everyone --lifter Ruby")
+    expect run_command("c 'Mary Napa'") == CommandResult {
+      exit_code: 2,
+      stderr: "artkeep: unknown command in argument 2 (see --help)\n",
+    }
+
+    expect run_command("c lift 1 --Mary-Napa") == CommandResult {
+      exit_code: 2,
+      stderr: "artkeep: unknown option in argument 4 (see --help)\n",
+    }
+  })
+}
+
+test "a withheld name isn't printed, wherever it's typed" with scenarios {
+  with_center(() => {
+    _ = succeed("record --name 'Mary Napa' --everyone --lifter Ruby")
+    command = each(
+      "c help preview",
+      "c init",
+      "c apply 1",
+      "c lift 1 --by Tom",
+      "c record --work W1 --audience public --lifter Tom --review 2028-01-01",
+    )
+    name = each("'Mary Napa'", "-MaryNapa", "--mary-napa", "--everyone=MaryNapa", "c/MaryNapa")
+
+    // The name goes in before one word, or takes its place.
+    words = command.words().map(word => copy word)
+    for at in 0..=words.size {
+      for rest in at..=min(at + 1, words.size) {
+        result = run_command((words[..at] + [copy name] + words[rest..]).join(" "))
+        expect not (result.stdout + result.stderr).lower_ascii().contains("napa")
+      }
+    }
+  })
+}
+
+test "init doesn't quote a path, since it doesn't know the withheld names" with scenarios {
+  with_center(() => {
+    _ = succeed("record --name 'Mary Napa' --everyone --lifter Ruby")
+    main_host().run_function(() => io.rename("c", "MaryNapa"))
+    main_host().edit_disk(disk => disk.denied = ["MaryNapa/private"])
+    expect run_command("MaryNapa init") == refused("can't set up the center: access is denied")
+  })
+}
+
 test "a register that's missing or damaged is never taken for an empty one" with scenarios {
   with_center(() => {
     expect run_command("elsewhere requests")
