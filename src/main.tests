@@ -443,14 +443,59 @@ test "a mistake in the catalog can be mended after a preview, before a file move
   })
 }
 
+// Each of these changes one thing that an apply would do.
+type Surprise =
+  | new_copy
+  | other_bytes
+  | second_holder
+  | lifted
+  | place_taken
+  | spare
+  | placeholder_to_add
+  | placeholder_to_remove
+  | named_folder
+  | draft
+
+fn spring(surprise: Surprise) {
+  match surprise {
+    :new_copy => write_file("c/shared/public/copy.jpg", "river")
+    :other_bytes => write_file("c/shared/public/web/detail.jpg", "DETAIL")
+    :second_holder => { _ = succeed("record --work C1 --everyone --lifter Tom") }
+    :lifted => { _ = succeed("lift 2 --by Tom") }
+    :place_taken => write_file("c/shared/members/hills.jpg", "newer")
+    :spare => write_file("c/shared/members/hills.jpg", "hills")
+    :placeholder_to_add => remove_file("c/shared/public/WITHHELD.txt")
+    :placeholder_to_remove => write_file("c/shared/WITHHELD.txt", placeholders.notice)
+    :named_folder => main_host().run_function(() => io.make_folders("c/shared/public/Zed"))
+    :draft => {
+      write_file("c/private/unfinished", "")
+      write_file("c/shared/public/.artkeep-draft", "riv")
+    }
+  }
+}
+
 test "nothing moves that the preview didn't show" with scenarios {
+  with_center(() => {
+    _ = succeed("record --work W2 --everyone --lifter Tom")
+    _ = apply_preview()
+    _ = succeed("record --work W1 --name Zed --everyone --lifter Tom")
+    _ = succeed("lift 1 --by Tom")
+    code = previewed_code()
+    spring(each(Surprise.all))
+    before = main_host().edit_disk(disk => copy disk.files)
+    expect run_command("c apply {code}")
+      == refused("that isn't the code of a preview as things stand now. Run preview again")
+    expect main_host().edit_disk(disk => copy disk.files) == before
+  })
+}
+
+test "a code outlasts changes that give apply nothing more to do" with scenarios {
   with_center(() => {
     _ = succeed("record --work W1 --everyone --lifter Tom")
     code = previewed_code()
-    write_file("c/shared/public/copy.jpg", "river")
-    expect run_command("c apply {code}")
-      == refused("that isn't the code of a preview as things stand now. Run preview again")
-    expect stored_paths() == []
+    write_file("c/shared/public/other.jpg", "other")
+    move_clock(day)
+    expect succeed("apply {code}") == "Withdrew 4 files, and returned 0.\n"
   })
 }
 
@@ -589,6 +634,12 @@ test "a draft is removed if the unfinished apply gave its name no ending" with s
     write_file("c/private/unfinished", "")
     write_file("c/shared/.artkeep-draft", "pos")
     write_file("c/private/store/1/public/.artkeep-draft", "riv")
+    expect without_code(succeed("preview")) == """
+      The last apply didn't finish.
+      discard   shared/.artkeep-draft
+      discard   private/store/1/public/.artkeep-draft
+      To do this, run: apply
+      """
     expect apply_preview() == "Withdrew 0 files, and returned 0.\n"
     expect files_in("shared") == before and stored_paths() == []
   })

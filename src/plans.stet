@@ -68,16 +68,28 @@ pub fn Plan.has_work(self) -> Bool {
 
 // A number that stands for what a preview showed. It has no letters, so that it's never masked.
 pub fn Plan.code(self) -> Text {
-  var hash = sha256.Sha256.new()
-  hash.add("{@placeholders}")
-  for decision in @decisions {
-    if decision.action is :leave { continue }
-    file = decision.file
-    hash.add("{decision.action} {decision.holders} {file.digest else ""} {file.location()}\0")
+  digest = sha256.sha256(agenda(@decisions, @placeholders, @drafts).join(""))
+  (Int(digest.be32(0) else panic("a digest has 32 bytes")) % 100_000_000).zero_pad(8)
+}
+
+// Spells out all that an apply would do.
+fn agenda(decisions: [Decision], changes: placeholders.Changes, drafts: [Text]) -> List<Text> {
+  var entries: List<Text> = ["{changes}"]
+  for decision in decisions {
+    if decision.action is not :leave { entries.push(decision_entry(decision)) }
   }
 
-  (Int(hash.digest().be32(0) else panic("a digest has 32 bytes")) % 100_000_000).zero_pad(8)
+  for draft in drafts { entries.push(draft_entry(draft)) }
+  entries
 }
+
+// No path has a NUL in it, so entries can't run together.
+fn decision_entry(decision: Decision) -> Text {
+  file = decision.file
+  "{decision.action} {decision.holders} {file.digest else ""} {file.location()}\0"
+}
+
+fn draft_entry(draft: Str) -> Text { "discard {draft}\0" }
 
 // Without a work's row there's no telling what its request covers, so nothing is safe to return.
 fn check_works(register: Register, catalog: Catalog) {

@@ -75,6 +75,7 @@ pub fn public_report(register: Register, inventory: Inventory, today: time.Date)
 pub fn preview(plan: Plan) -> Report {
   var lines = List<Text>()
   if plan.has_unfinished_apply { lines.push("The last apply didn't finish.") }
+  for draft in plan.drafts { lines.push("discard   {draft}") }
   for index, request in plan.register.requests {
     if not request.is_in_force() { continue }
     count = plan.decisions.count(decision => decision.holders.has(index))
