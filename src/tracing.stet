@@ -114,7 +114,7 @@ pub fn Captions.of(catalog: Catalog, files: [File]) -> Captions {
       all.push(Caption { node, text: Searchable(person), is_sitter: true })
     }
 
-    for text in [item.id, item.title] + item.artists {
+    for text in [item.id, item.title] + item.artists + item.files {
       all.push(Caption { node, text: Searchable(text) })
     }
   }

@@ -61,6 +61,15 @@ test "a name is traced from artists, titles, sitters and paths" {
     == ["hills.jpg", "poster.pdf", "opening.jpg", "joe_west.txt"]
 }
 
+test "a row mentions a name in a file's path, even if that file is gone" {
+  row = Item { id: "a", files: ["public/mary-napa.tif", "public/1.jpg"] }
+  remaining = [file("public/1.jpg", "photo")]
+  request = Request { terms: terms(Scope { names: ["Mary Napa"] }) }
+  one_row = Catalog { items: [row] }
+  traces = trace([starts_of(request, Captions.of(one_row, remaining))], one_row, remaining)
+  expect traces[0].has(place_node("public/1.jpg"))
+}
+
 test "a lifted request restricts nothing" {
   expect reached_by(Request {
     terms: terms(Scope { works: ["river"] }),
