@@ -1,6 +1,6 @@
 // These tests run the real main on a simulated machine.
 import file_details
-import ./model { Link, Model, Picture, Reach, Subject }
+import ./model { Contents, Link, Model, Picture, Reach, Subject, Version, paths_and_contents }
 import ./placeholders
 import server/scenarios {
   check_all_or_nothing, check_concurrent, power_loss, CommandResult, day, main_host, move_clock,
@@ -798,10 +798,50 @@ type Step =
   | lift(index: Early, is_permitted: Bool)
   | link(Link)
   | unlink_all
+  | put(Version)  // adds a file, or changes one
+  | delete(Picture)
+  | change_stored(index: Early, Contents)  // puts a file at the path of one that's in the store
+  | put_back(index: Early, keeps_stored_copy: Bool)
+  | preview
   | apply
 
 type Early = Int where 0 <= it <= 3
 type Steps = List<Step> where it.size <= 24
+
+fn put(file: Version, edit center: Model) {
+  center.put(file)
+  write_file("c/shared/{file.picture.path}", file.contents.text)
+}
+
+// The newest stored version of some picture, if the store has any.
+fn pick_stored(center: Model, index: Early) -> Version? {
+  if center.stored.is_empty() { return none }
+  picture = center.stored[index % center.stored.size].picture
+  center.stored.first_where(file => file.picture == picture)
+}
+
+fn unstore(picture: Picture, edit center: Model) {
+  center.unstore(picture)
+  newest = stored_paths()
+      .filter(path => without_batch(path) == picture.path)
+      .max_by(path => path.cut('/').0.to_int() else panic("a batch has a number"))
+      .map(path => copy path)
+    else panic("it's stored")
+  remove_file("c/private/store/{newest}")
+}
+
+fn apply_and_look(edit center: Model) {
+  center.apply()
+  expect_apply_to_match_preview()
+  after = run_command("c preview")
+  expect after.exit_code == if center.needs_attention() { 3 } else { 0 }
+  printed = after.stdout + succeed("requests") + succeed("report")
+  expect printed.contains("There's nothing to apply.")
+  if center.withholds_name() {
+    expect not printed.contains("Napa")
+      and not placeholder_paths().any(path => path.contains("Napa"))
+  }
+}
 
 fn take_step(step: Step, edit center: Model) {
   match step {
@@ -815,33 +855,37 @@ fn take_step(step: Step, edit center: Model) {
     }
     :link(link) => center.links.push(link)
     :unlink_all => center.links.clear()
-    :apply => {
-      center.apply()
-      finish()
-      printed = succeed("preview") + succeed("requests") + succeed("report")
-      expect printed.contains("There's nothing to apply.")
-      if center.withholds_name() {
-        expect not printed.contains("Napa")
-          and not placeholder_paths().any(path => path.contains("Napa"))
-      }
+    :put(file) => put(file, edit center)
+    :delete(picture) => {
+      center.delete(picture)
+      remove_file("c/shared/{picture.path}")
     }
+    :change_stored(index, contents) => if pick_stored(center, index) is some(file) {
+      put(Version { ..file, contents }, edit center)
+    }
+    :put_back(index, keeps_stored_copy) => if pick_stored(center, index) is some(file) {
+      put(file, edit center)
+      if not keeps_stored_copy { unstore(file.picture, edit center) }
+    }
+    :preview => {
+      center.preview()
+      expect run_command("c preview").stderr == ""
+    }
+    :apply => apply_and_look(edit center)
   }
 
   write_file("c/catalog.csv", center.catalog())
-  shown = files_in("shared").map((path, contents) => (copy path, copy contents))
-  expect shown.filter(((_, contents)) => contents != placeholders.notice).sorted()
-    == center.files(is_stored: false)
-  stored =
-    files_in("private/store").map((path, contents) => (copy path.cut('/').1 else "", copy contents))
-  expect stored.sorted() == center.files(is_stored: true)
+  shown = shown_artworks().map((path, contents) => (copy path, copy contents))
+  expect shown.sorted() == paths_and_contents(center.shown)
+  stored = files_in("private/store").map((path, contents) => (without_batch(path), copy contents))
+  expect stored.sorted() == paths_and_contents(center.stored)
 }
 
-test "the folders match a model after every step" (links: [Link; 3], steps: Steps) with scenarios {
-  set_time_limit(120s)
+fn follow_history(links: [Link], steps: [Step]) {
   scenarios.run(main, autostart: false, () => {
     var center = Model.new()
     center.links.extend(links)
-    for picture in Picture.all { write_file("c/shared/{picture.path}", picture.content) }
+    for picture in Picture.all { write_file("c/shared/{picture.path}", picture.at_first.text) }
     write_file("c/catalog.csv", center.catalog())
     _ = succeed("init")
     for step in steps + [:apply] { take_step(step, edit center) }
@@ -851,6 +895,22 @@ test "the folders match a model after every step" (links: [Link; 3], steps: Step
       for step in [Step.lift(index, true), Step.apply] { take_step(step, edit center) }
     }
   })
+}
+
+test "the folders match a model after every step" (links: [Link; 3], steps: Steps) with scenarios {
+  set_time_limit(120s)
+  follow_history(links, steps)
+}
+
+// Most drawn histories store little, so these begin with a withdrawal.
+test "the folders match a model once files are in the store" (
+  links: [Link; 3],
+  subject: Subject,
+  reach: Reach,
+  steps: [Step; 10],
+) with scenarios {
+  set_time_limit(120s)
+  follow_history(links, [Step.record(subject, reach), :apply] + steps)
 }
 
 // Any of these may be a file's name or a folder's.
@@ -948,7 +1008,7 @@ fn changes_made_by(work: fn()) -> List<Text> {
 }
 
 fn masked_and_sorted(lines: [Text]) -> List<Text> {
-  lines.map(line => line.replace("Napa", "***")).sorted()
+  lines.map(line => line.replace("MaryNapa", "******").replace("Napa", "***")).sorted()
 }
 
 fn expect_apply_to_match_preview() {

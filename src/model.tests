@@ -1,16 +1,27 @@
 // A slow model of a small center, written from SPEC.md and NOTES.md. It calls none of the program.
 
-// A picture that isn't in the catalog has no id. `content` is what its file holds.
-pub table Picture | id: Str? | path: Str                 | content: Str | shows: Str {
-  river           | "A"      | "public/river.jpg"        | "1"          | ""
-  hills           | "B"      | "members/hills.jpg"       | "2"          | ""
-  sitting         | "C"      | "public/sitting.jpg"      | "3"          | "Joe West"
-  poster          | "D"      | "public/print/poster.pdf" | "4"          | ""
-  rescan          | "E"      | "members/rescan.jpg"      | "1"          | ""
-  named           | none     | "public/MaryNapa/1.jpg"   | "2"          | ""
-  loose           | none     | "members/loose.pdf"       | "4"          | ""
-  flyer           | "F"      | "flyer.pdf"               | "5"          | ""
-  unfiled         | none     | "unfiled.jpg"             | "3"          | ""
+// Some have the same size, and some don't, since sizes decide which files are read.
+pub table Contents | text: Str {
+  empty            | ""
+  one              | "1"
+  two              | "2"
+  three            | "33"
+  four             | "44"
+  five             | "555"
+  six              | "6"
+}
+
+// A path in shared/. One that isn't in the catalog has no id.
+pub table Picture | id: Str? | path: Str                 | at_first: Contents | shows: Str {
+  river           | "A"      | "public/river.jpg"        | :one               | ""
+  hills           | "B"      | "members/hills.jpg"       | :two               | ""
+  sitting         | "C"      | "public/sitting.jpg"      | :three             | "Joe West"
+  poster          | "D"      | "public/print/poster.pdf" | :four              | ""
+  rescan          | "E"      | "members/rescan.jpg"      | :one               | ""
+  named           | none     | "public/MaryNapa/1.jpg"   | :two               | ""
+  loose           | none     | "members/loose.pdf"       | :four              | ""
+  flyer           | "F"      | "flyer.pdf"               | :five              | ""
+  unfiled         | none     | "unfiled.jpg"             | :three             | ""
 }
 
 pub table Subject | option: Str {
@@ -31,11 +42,20 @@ pub table Reach | option: Str {
 pub type Relation = crop_of | contains
 pub data Link { made: Picture, relation: Relation, source: Picture }
 
-data Ask { subject: Subject, reach: Reach, is_lifted: Bool = false, covered: List<Picture> = [] }
+pub data Version { picture: Picture, contents: Contents }
 
-pub type Model { pub links: List<Link> = [], asks: List<Ask> = [], withdrawn: List<Picture> = [] }
+data Ask { subject: Subject, reach: Reach, is_lifted: Bool = false, held: List<Version> = [] }
 
-pub fn Model.new() -> Model { Model {} }
+pub type Model {
+  pub links: List<Link> = [],
+  asks: List<Ask> = [],
+  pub readonly shown: List<Version>,
+  pub readonly stored: List<Version> = [],  // from the newest
+}
+
+pub fn Model.new() -> Model {
+  Model { shown: Picture.all.map(picture => Version { picture, contents: picture.at_first }) }
+}
 
 pub fn Model.catalog(self) -> Text {
   var text = "id,title,artist,shows,crop_of,contains,files\n"
@@ -54,12 +74,21 @@ pub fn Model.catalog(self) -> Text {
   text
 }
 
+pub fn Model.delete(edit self, picture: Picture) { @shown.retain(file => file.picture != picture) }
+
+pub fn Model.put(edit self, file: Version) {
+  @delete(file.picture)
+  @shown.push(file)
+}
+
+// Someone takes a picture's newest version out of the store by hand.
+pub fn Model.unstore(edit self, picture: Picture) {
+  @stored.remove(@stored.find_where(file => file.picture == picture) else panic("it's stored"))
+}
+
 pub fn Model.record(edit self, subject: Subject, reach: Reach) {
   @asks.push(Ask { subject, reach })
-  for edit ask in @asks {
-    if ask.is_lifted { continue }
-    ask.covered = covered_by(ask, @links).filter(picture => @withdrawn.has(picture))
-  }
+  @preview()
 }
 
 // Returns whether there was such a request to lift.
@@ -73,8 +102,7 @@ pub fn Model.withholds_name(self) -> Bool {
   @asks.any(ask => ask.subject is :named and not ask.is_lifted)
 }
 
-fn spreads(links: [Link], from: Picture, to: Picture) -> Bool {
-  if from.content == to.content { return true }
+fn is_linked(links: [Link], from: Picture, to: Picture) -> Bool {
   if from.id is none or to.id is none { return false }
   links.any(
     link => (link.source, link.made) == (from, to)
@@ -91,34 +119,72 @@ table picture_of(subject: Subject) -> Picture {
   :named    => :named
 }
 
-fn covered_by(ask: Ask, links: [Link]) -> List<Picture> {
-  var restricted = ask.covered + [picture_of(ask.subject)]
+// The pictures that a request restricts, whichever audience has them.
+fn Model.restricted(self, ask: Ask) -> List<Picture> {
+  if ask.is_lifted { return [] }
+  files = @shown + @stored + ask.held
+  var restricted = ask.held.map(file => file.picture) + [picture_of(ask.subject)]
   for _ in Picture.all {
+    contents = files.filter(file => restricted.has(file.picture)).map(file => file.contents)
+    for file in files {
+      if file.contents is not :empty and contents.has(file.contents) {
+        restricted.push_unique(file.picture)
+      }
+    }
+
     for to in Picture.all {
-      if restricted.any(from => spreads(links, from, to)) { restricted.push_unique(to) }
+      if restricted.any(from => is_linked(@links, from, to)) { restricted.push_unique(to) }
     }
   }
 
-  restricted.filter(
+  restricted
+}
+
+fn Model.covered(self, ask: Ask) -> List<Picture> {
+  @restricted(ask).filter(
     picture => ask.reach is :everyone
       or picture.path.starts_with(ask.reach.name)
       or not picture.path.has('/')
   )
 }
 
-pub fn Model.apply(edit self) {
-  @withdrawn = []
-  for edit ask in @asks {
-    if ask.is_lifted { continue }
-    ask.covered = covered_by(ask, @links)
-    @withdrawn.extend(ask.covered)
+fn Model.hold(edit self, files: [Version]) {
+  for index in 0..@asks.size {
+    covered = @covered(@asks[index])
+    for file in files {
+      if covered.has(file.picture) { @asks[index].held.push_unique(file) }
+    }
   }
 }
 
-// The paths and contents of the pictures that are in the store, or of those that aren't.
-pub fn Model.files(self, is_stored: Bool) -> List<(Text, Text)> {
-  Picture.all
-    .filter(picture => @withdrawn.has(picture) == is_stored)
-    .map(picture => (copy picture.path, copy picture.content))
-    .sorted()
+pub fn Model.preview(edit self) { @hold(@stored) }
+
+pub fn Model.apply(edit self) {
+  covered = @asks.flat_map(ask => @covered(ask))
+  @hold(@shown + @stored)
+  var stored = @shown.filter(file => covered.has(file.picture))
+  @shown.retain(file => not covered.has(file.picture))
+  for file in @stored {
+    if @shown.has(file) { continue }
+    if covered.has(file.picture) or @shown.any(other => other.picture == file.picture) {
+      stored.push(file)
+    } else {
+      @shown.push(file)
+    }
+  }
+
+  @stored = stored
+}
+
+// After an apply: whether a restricted item's file is nowhere, or a stored file can't return.
+pub fn Model.needs_attention(self) -> Bool {
+  present = (@shown + @stored).map(file => file.picture)
+  restricted = @asks.flat_map(ask => @restricted(ask))
+  covered = @asks.flat_map(ask => @covered(ask))
+  restricted.any(picture => picture.id is not none and not present.has(picture))
+    or @stored.any(file => not covered.has(file.picture))
+}
+
+pub fn paths_and_contents(files: [Version]) -> List<(Text, Text)> {
+  files.map(file => (copy file.picture.path, copy file.contents.text)).sorted()
 }
