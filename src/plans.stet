@@ -6,7 +6,7 @@ import ./files { File, Inventory, place_key }
 import ./placeholders
 import ./requests { Register, is_same_name }
 import ./screen { Refusal }
-import ./tracing { Captions, Trace, item_node }
+import ./tracing { Trace, item_node }
 
 pub type Plan {
   pub readonly register: Register,
@@ -24,9 +24,7 @@ pub fn Plan.new<E>(
   digest_of: fn(File) -> Text fails E,
 ) -> Plan {
   check_works(register, catalog)
-  captions = Captions.of(catalog, inventory.files)
-  starts = register.requests.map(request => tracing.starts_of(request, captions))
-  traces = tracing.trace_and_read(starts, catalog, edit inventory.files, digest_of)
+  traces = tracing.trace_requests(register.requests, catalog, edit inventory.files, digest_of)
   decisions = decide(register.requests, traces, inventory)
   concerns = missing_files(catalog, traces, inventory)
     + missing_audiences(register, inventory)

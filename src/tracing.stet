@@ -2,8 +2,8 @@
 import graph
 import ./catalogs { Catalog, Item, id_key }
 import ./files { Content, File, place_key }
-import ./names { Names, Searchable }
-import ./requests { Request }
+import ./names { Name, Names, Searchable }
+import ./requests { Request, Scope }
 
 // What a restriction can reach: a row of the catalog, a path, or some bytes under any name.
 pub type Node = item(Text) | place(Text) | content(Content)
@@ -104,32 +104,66 @@ fn spread(starts: [Node], next: Successors) -> Trace {
 data Caption { node: Node, text: Searchable, is_sitter: Bool = false }
 
 // Captions are the same for every request, and slow to make.
-pub type Captions { all: List<Caption> }
+type Captions { all: List<Caption> }
 
-pub fn Captions.of(catalog: Catalog, files: [File]) -> Captions {
+fn Captions.of(catalog: Catalog, files: [File]) -> Captions {
+  claim every item in catalog.items { describe_item(result.all, item) }
+  claim every file in files {
+    has_caption(result.all, :place(file.place), file.path, false)
+  }
+
   var all = List<Caption>()
-  for item in catalog.items {
-    node = item_node(item.id)
-    for person in item.shows {
-      all.push(Caption { node, text: Searchable(person), is_sitter: true })
-    }
+  for done, item in catalog.items {
+    invariant every earlier in catalog.items[..done] { describe_item(all, earlier) }
 
-    for text in [item.id, item.title] + item.artists + item.files {
-      all.push(Caption { node, text: Searchable(text) })
-    }
+    all.append(captions_of(item))
   }
 
-  for file in files {
-    all.push(Caption { node: :place(file.place), text: Searchable(file.path) })
-  }
-
+  all.append(files.map(file => Caption { node: :place(file.place), text: Searchable(file.path) }))
   Captions { all }
 }
 
+fn captions_of(item: Item) -> List<Caption> {
+  claim describe_item(result, item)
+
+  node = item_node(item.id)
+  texts = [item.id, item.title] + item.artists + item.files
+  item.shows.map(person => Caption { node, text: Searchable(person), is_sitter: true })
+    + texts.map(text => Caption { node, text: Searchable(text) })
+}
+
+spec fn has_caption(captions: [Caption], node: Node, text: Str, is_sitter: Bool) -> Bool {
+  any caption in captions {
+    caption.node == node
+      and caption.is_sitter == is_sitter
+      and identical(caption.text, Searchable(text))
+  }
+}
+
+spec fn describe_item(captions: [Caption], item: Item) -> Bool {
+  node = item_node(item.id)
+  has_caption(captions, node, item.id, false)
+    and has_caption(captions, node, item.title, false)
+    and (every artist in item.artists { has_caption(captions, node, artist, false) })
+    and (every path in item.files { has_caption(captions, node, path, false) })
+    and every person in item.shows { has_caption(captions, node, person, true) }
+}
+
 // What a request restricts before any link is followed. A lifted one restricts nothing.
-pub fn starts_of(request: Request, captions: Captions) -> List<Node> {
+fn starts_of(request: Request, captions: Captions) -> List<Node> {
   claim if request.is_in_force() {
-    every work in request.terms.scope.works { result.has(item_node(work)) }
+    (every work in request.terms.scope.works { result.has(item_node(work)) })
+      and (every place in request.held.places { result.has(:place(place)) })
+      and every content in request.held.contents { result.has(:content(content)) }
+  }
+
+  claim if request.is_in_force() {
+    every caption in captions.all {
+      if Names.of(request.terms.scope.names).are_in(caption.text)
+          or (caption.is_sitter and Names.of(request.terms.scope.portraits).are_in(caption.text)) {
+        result.has(caption.node)
+      }
+    }
   }
 
   if not request.is_in_force() { return [] }
@@ -148,7 +182,7 @@ pub fn starts_of(request: Request, captions: Captions) -> List<Node> {
   starts
 }
 
-pub spec fn are_traces_of(
+spec fn are_traces_of(
   traces: [Trace],
   starts: [List<Node>],
   catalog: Catalog,
@@ -167,15 +201,40 @@ fn trace(starts: [List<Node>], catalog: Catalog, files: [File]) -> List<Trace> {
   starts.map(nodes => spread(nodes, next))
 }
 
+// Only their digests may differ.
+pub spec fn are_same_files(was: [File], now: [File]) -> Bool {
+  was.size == now.size and every index, file in now {
+    file.path == was[index].path
+      and file.place == was[index].place
+      and file.batch == was[index].batch
+      and file.size == was[index].size
+  }
+}
+
+// No file was left unread if it's restricted, or is the size of some restricted bytes.
+spec fn has_read_enough(reached: Trace, files: [File]) -> Bool {
+  every file in files {
+    if file.digest is none {
+      not reached.has(:place(file.place)) and every node in reached {
+        if node is :content(content) { content.size != file.size }
+      }
+    }
+  }
+}
+
 // Like `trace`, but it also fills in the digests that matter. An archive is too large to read for
 // every preview, and a file can only be a copy of one that has the same size.
-pub fn trace_and_read<E>(
+fn trace_and_read<E>(
   starts: [List<Node>],
   catalog: Catalog,
   edit files: List<File>,
   digest_of: fn(File) -> Text fails E,
 ) -> List<Trace> {
   claim if succeeds { are_traces_of(result, starts, catalog, files) }
+  claim are_same_files(old files, files)
+  claim if succeeds {
+    every reached in result { has_read_enough(reached, files) }
+  }
 
   loop {
     traces = trace(starts, catalog, files)
@@ -187,10 +246,34 @@ pub fn trace_and_read<E>(
   }
 }
 
+spec fn is_noted(node: Node, places: Set<Text>, sizes: Set<Int>) -> Bool {
+  match node {
+    :item(_) => true
+    :place(place) => places.has(place)
+    :content(content) => sizes.has(content.size)
+  }
+}
+
 // A stored file's size is among them, to tell whether the same bytes are already in its place.
 fn sizes_to_read(traces: [Trace], files: [File]) -> Set<Int> {
+  claim every reached in traces {
+    every file in files {
+      if reached.has(:place(file.place)) { result.has(file.size) }
+    }
+  }
+
+  claim every reached in traces {
+    every node in reached {
+      if node is :content(content) { result.has(content.size) }
+    }
+  }
+
   var sizes = Set<Int>(), places = Set<Text>()
-  for reached in traces {
+  for done, reached in traces {
+    invariant every earlier in traces[..done] {
+      every node in earlier { is_noted(node, places, sizes) }
+    }
+
     for node in reached {
       match node {
         :item(_) => {}
@@ -205,4 +288,51 @@ fn sizes_to_read(traces: [Trace], files: [File]) -> Set<Int> {
   }
 
   sizes
+}
+
+spec fn mentions(text: Str, names: [Name]) -> Bool { Names.of(names).appear_in(text) }
+
+spec fn is_about(item: Item, scope: Scope) -> Bool {
+  mentions(item.id, scope.names)
+    or mentions(item.title, scope.names)
+    or (any artist in item.artists { mentions(artist, scope.names) })
+    or (any path in item.files { mentions(path, scope.names) })
+    or any person in item.shows {
+      mentions(person, scope.names) or mentions(person, scope.portraits)
+    }
+}
+
+// The trace has all that the request asks for or holds, and all that has one of those images in it.
+pub spec fn is_trace_of(reached: Trace, request: Request, catalog: Catalog, files: [File]) -> Bool {
+  scope = request.terms.scope
+  (every work in scope.works { reached.has(item_node(work)) })
+    and (every place in request.held.places { reached.has(:place(place)) })
+    and (every content in request.held.contents { reached.has(:content(content)) })
+    and (every item in catalog.items {
+      if is_about(item, scope) { reached.has(item_node(item.id)) }
+    })
+    and (every file in files {
+      if mentions(file.path, scope.names) { reached.has(:place(file.place)) }
+    })
+    and is_complete(reached, catalog, files)
+    and has_read_enough(reached, files)
+}
+
+// Returns a trace for each request, and fills in the digests that matter.
+pub fn trace_requests<E>(
+  requests: [Request],
+  catalog: Catalog,
+  edit files: List<File>,
+  digest_of: fn(File) -> Text fails E,
+) -> List<Trace> {
+  claim are_same_files(old files, files)
+  claim if succeeds {
+    result.size == requests.size and every index, request in requests {
+      if request.is_in_force() { is_trace_of(result[index], request, catalog, files) }
+    }
+  }
+
+  captions = Captions.of(catalog, files)
+  starts = requests.map(request => starts_of(request, captions))
+  trace_and_read(starts, catalog, edit files, digest_of)
 }

@@ -1,4 +1,3 @@
-import ./requests { Scope }
 import ./samples { file, lifted_by, terms }
 
 const catalog = Catalog {
