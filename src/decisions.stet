@@ -29,16 +29,27 @@ fn covers(request: Request, trace: Trace, file: File) -> Bool {
     and request.affects(file.audience())
 }
 
-// Some request that nobody has lifted reaches the file, and affects its audience.
-spec fn is_covered(file: File, requests: [Request], traces: [Trace]) -> Bool {
-  traces.size == requests.size and any index, request in requests {
-    request.lifting is none
-      and (request.held.places.has(file.place) or traces[index].has(:place(file.place)))
-      and request.affects(file.audience())
-  }
+// Nobody has lifted the request, and it reaches the file and affects its audience.
+spec fn is_covered_by(file: File, request: Request, trace: Trace) -> Bool {
+  request.lifting is none
+    and (request.held.places.has(file.place) or trace.has(:place(file.place)))
+    and request.affects(file.audience())
 }
 
-spec fn follows_requests(decision: Decision, requests: [Request], traces: [Trace]) -> Bool {
+spec fn is_covered(file: File, requests: [Request], traces: [Trace]) -> Bool {
+  traces.size == requests.size
+    and any index, request in requests { is_covered_by(file, request, traces[index]) }
+}
+
+pub spec fn are_holders(holders: [Size], file: File, requests: [Request], traces: [Trace]) -> Bool {
+  traces.size == requests.size
+    and (every holder in holders { holder < requests.size })
+    and every index, request in requests {
+      holders.has(index) == is_covered_by(file, request, traces[index])
+    }
+}
+
+pub spec fn follows_requests(decision: Decision, requests: [Request], traces: [Trace]) -> Bool {
   is_restricted = is_covered(decision.file, requests, traces)
   match decision.action {
     :leave => not decision.file.is_stored() and not is_restricted
@@ -50,7 +61,7 @@ spec fn follows_requests(decision: Decision, requests: [Request], traces: [Trace
 
 // Whatever the catalog says, somebody has lifted a request that held the file, and so has somebody
 // for every other request that held it from its audience.
-spec fn has_consent(file: File, requests: [Request]) -> Bool {
+pub spec fn has_consent(file: File, requests: [Request]) -> Bool {
   (any request in requests { request.has_held(file) and request.lifting is not none })
     and every request in requests {
       if request.has_held(file) and request.affects(file.audience()) { request.lifting is not none }
@@ -60,6 +71,7 @@ spec fn has_consent(file: File, requests: [Request]) -> Bool {
 fn holders_of(file: File, requests: [Request], traces: [Trace]) -> List<Size> {
   require traces.size == requests.size
   claim result.is_empty() == not is_covered(file, requests, traces)
+  claim are_holders(result, file, requests, traces)
 
   var holders = List<Size>()
   for index, request in requests {
@@ -101,6 +113,7 @@ fn decide_one(
 ) -> Decision {
   require traces.size == requests.size
   claim result.file == file and follows_requests(result, requests, traces)
+  claim are_holders(result.holders, file, requests, traces)
   claim if result.action.leaves_store() { has_consent(file, requests) }
 
   holders = holders_of(file, requests, traces)
@@ -123,6 +136,10 @@ pub fn decide(requests: [Request], traces: [Trace], inventory: Inventory) -> Lis
   claim result.size == inventory.files.size
   claim every index, decision in result { decision.file == inventory.files[index] }
   claim every decision in result { follows_requests(decision, requests, traces) }
+  claim every decision in result {
+    are_holders(decision.holders, decision.file, requests, traces)
+  }
+
   claim every decision in result {
     if decision.action.leaves_store() { has_consent(decision.file, requests) }
   }

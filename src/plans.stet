@@ -1,12 +1,14 @@
 // All that has to change for the folders to agree with the requests, and what staff should look at.
+part harms
+
 import sha256
 import ./catalogs { Catalog }
-import ./decisions { Decision, decide }
+import ./decisions { Decision, are_holders, decide, follows_requests, has_consent }
 import ./files { File, Inventory, place_key }
 import ./placeholders
-import ./requests { Register, is_same_name }
+import ./requests { Label, Register, is_same_name }
 import ./screen { Refusal }
-import ./tracing { Trace, item_node }
+import ./tracing { Trace, are_same_files, is_trace_of, item_node }
 
 pub type Plan {
   pub readonly register: Register,
@@ -15,6 +17,24 @@ pub type Plan {
   pub readonly concerns: List<Text>,
   pub readonly drafts: List<Text>,
   pub readonly has_unfinished_apply: Bool,
+  pub readonly traces: ProofOnly<List<Trace>>,
+}
+  claim @traces.size == @register.requests.size
+  claim every decision in @decisions {
+    follows_requests(decision, @register.requests, @traces)
+      and are_holders(decision.holders, decision.file, @register.requests, @traces)
+  }
+  claim every decision in @decisions {
+    if decision.action.leaves_store() { has_consent(decision.file, @register.requests) }
+  }
+
+pub spec fn Plan.files(self) -> [File] { @decisions.map(decision => decision.file) }
+
+// Each request in force has a trace of its own terms.
+pub spec fn Plan.is_traced_in(self, catalog: Catalog) -> Bool {
+  @traces.size == @register.requests.size and every index, request in @register.requests {
+    if request.is_in_force() { is_trace_of(@traces[index], request, catalog, @files()) }
+  }
 }
 
 pub fn Plan.new<E>(
@@ -23,6 +43,12 @@ pub fn Plan.new<E>(
   take inventory: Inventory,
   digest_of: fn(File) -> Text fails E,
 ) -> Plan {
+  claim if succeeds {
+    identical(result.register, register) and result.is_traced_in(catalog)
+  }
+
+  claim if succeeds { are_same_files((old inventory).files, result.files()) }
+
   check_works(register, catalog)
   traces = tracing.trace_requests(register.requests, catalog, edit inventory.files, digest_of)
   decisions = decide(register.requests, traces, inventory)
@@ -38,6 +64,7 @@ pub fn Plan.new<E>(
     concerns,
     drafts: inventory.drafts,
     has_unfinished_apply: inventory.has_unfinished_apply,
+    traces: proof_only(traces),
   }
 }
 
