@@ -52,6 +52,12 @@ pub fn Center.open(path: Path) -> Center {
 }
 
 pub fn Center.change_register<T: Owned, E>(edit self, change: fn(edit Register) -> T fails E) -> T {
+  claim if succeeds {
+    any encode(register) returned text {
+      identical(register, @register) and io.Folder.save(_, register_file, text.bytes) returned _
+    }
+  }
+
   answer = change(edit @register)
   @folder.save(register_file, encode(@register))
   answer

@@ -118,6 +118,8 @@ fn lift(take center: Center, number: Int, person: Name) -> Report {
 }
 
 fn make_plan(center: Center) -> plans.Plan {
+  claim if succeeds { identical(result.register, center.register) }
+
   plans.Plan(
     center.register,
     center.catalog(),
@@ -128,6 +130,11 @@ fn make_plan(center: Center) -> plans.Plan {
 
 // Saves which requests cover each stored file, so that no later edit of the catalog can return it.
 fn hold_stored_files(edit center: Center, plan: plans.Plan) {
+  proved require identical(plan.register, center.register)
+  claim if succeeds {
+    plans.are_held(plan.decisions, :stored_files, center.register)
+  }
+
   if plan.has_new_holds_in_store() {
     center.change_register((edit register) => plan.remember_holds(edit register, :stored_files))
   } else {
@@ -136,6 +143,11 @@ fn hold_stored_files(edit center: Center, plan: plans.Plan) {
 }
 
 fn preview(take center: Center) -> Report {
+  // What it says that it keeps is held first.
+  claim before reports.preview(shown) {
+    any hold_stored_files(_, plan) returned _ { identical(plan, shown) }
+  }
+
   plan = make_plan(center)
   hold_stored_files(edit center, plan)
   reports.preview(plan)

@@ -6,7 +6,7 @@ import ./catalogs { Catalog }
 import ./decisions { Decision, are_holders, decide, follows_requests, has_consent }
 import ./files { File, Inventory, place_key }
 import ./placeholders
-import ./requests { Label, Register, is_same_name }
+import ./requests { Label, Register, is_same_name, only_adds_holds }
 import ./screen { Refusal }
 import ./tracing { Trace, are_same_files, is_trace_of, item_node }
 
@@ -72,14 +72,38 @@ pub fn Plan.new<E>(
 // withdrawn, so that staff can still mend a mistake that a preview shows them.
 pub type Holding = stored_files | all_files
 
+pub spec fn are_held(decisions: [Decision], holding: Holding, register: Register) -> Bool {
+  every decision in decisions {
+    if holding is :all_files or decision.file.is_stored() {
+      every holder in decision.holders { register.holds(holder, decision.file) }
+    }
+  }
+}
+
 pub fn Plan.remember_holds(self, edit register: Register, holding: Holding) {
-  for decision in @decisions {
+  claim are_held(@decisions, holding, register)
+  claim only_adds_holds(old register, register)
+
+  for done, decision in @decisions {
+    invariant are_held(@decisions[..done], holding, register)
+    invariant only_adds_holds(old register, register)
+
     if holding is :stored_files and not decision.file.is_stored() { continue }
-    for holder in decision.holders { register.remember(holder, decision.file) }
+    for noted, holder in decision.holders {
+      invariant are_held(@decisions[..done], holding, register)
+      invariant only_adds_holds(old register, register)
+      invariant every earlier in decision.holders[..noted] {
+        register.holds(earlier, decision.file)
+      }
+
+      register.remember(holder, decision.file)
+    }
   }
 }
 
 pub fn Plan.has_new_holds_in_store(self) -> Bool {
+  claim result or are_held(@decisions, :stored_files, @register)
+
   var remembered = copy @register
   @remember_holds(edit remembered, :stored_files)
   remembered != @register

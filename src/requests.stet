@@ -57,17 +57,38 @@ pub type Register { pub readonly requests: List<Request> = [] }
   // No request is dropped or reworded, and none stops being in force except by `lift`.
   claim every method { keeps_terms(old self, self) }
   claim every method except [lift] { lifts_nothing(old self, self) }
+  // No request ever lets go of a file.
+  claim every method { keeps_holds(old self, self) }
 
 pub Register is Json { is_saved = true }
 
-spec fn keeps_terms(was: Register, now: Register) -> Bool {
+pub spec fn keeps_terms(was: Register, now: Register) -> Bool {
   was.requests.size <= now.requests.size
     and every index, request in was.requests { now.requests[index].terms == request.terms }
 }
 
-spec fn lifts_nothing(was: Register, now: Register) -> Bool {
+pub spec fn lifts_nothing(was: Register, now: Register) -> Bool {
   was.requests.size <= now.requests.size
     and every index, request in was.requests { now.requests[index].lifting == request.lifting }
+}
+
+pub spec fn keeps_holds(was: Register, now: Register) -> Bool {
+  was.requests.size <= now.requests.size and every index, request in was.requests {
+    held = now.requests[index].held
+    (every place in request.held.places { held.places.has(place) })
+      and every content in request.held.contents { held.contents.has(content) }
+  }
+}
+
+pub spec fn only_adds_holds(was: Register, now: Register) -> Bool {
+  keeps_terms(was, now) and lifts_nothing(was, now) and keeps_holds(was, now)
+}
+
+// The request at `index` holds both the file's path and its bytes.
+pub spec fn Register.holds(self, index: Int, file: File) -> Bool {
+  0 <= index < @requests.size
+    and @requests[index].held.places.has(file.place)
+    and if file.content() is some(content) { @requests[index].held.contents.has(content) }
 }
 
 pub fn Register.new() -> Register { Register {} }
@@ -83,7 +104,7 @@ pub fn Register.record(edit self, take terms: Terms) -> Int {
 
 pub fn Register.remember(edit self, index: Size, file: File) {
   require index < @requests.size
-  claim @requests[index].has_held(file)
+  claim @holds(index, file) and @requests.size == (old @requests).size
 
   edit held = @requests[index].held
   held.places.add(file.place)
