@@ -19,6 +19,17 @@ import ./survey
 // Only the command lift ends a request.
 claim never uses Register.lift except [lift]
 
+// Nothing else is written, and only a plan moves or deletes a file.
+claim never uses files except [
+  files.read,
+  centers.set_up,
+  Center.open,
+  Center.change_register,
+  Center.sync_register,
+  survey.sync_folders,
+  moves.carry_out,
+]
+
 // Apart from the help and mistakes in the command line, all output is masked.
 claim never uses Console except [screen.print, cli.read, cli.report]
 claim never uses Stdout except [screen.print, cli.read, cli.report]

@@ -4,6 +4,7 @@ import codec
 import file_details
 import io
 import ./centers { Center }
+import ./decisions { Action, Decision, has_consent }
 import ./files { File, folders_above, shared_folder, store_folder, unfinished_marker }
 import ./placeholders
 import ./plans { Plan }
@@ -22,42 +23,129 @@ fn Progress.attempt(edit self, task: Str, step: fn() fails io.Error) -> Bool {
   true
 }
 
+spec fn is_planned(plan: Plan, file: File, action: Action) -> Bool {
+  any decision in plan.decisions { decision.file == file and decision.action == action }
+}
+
+spec fn has_tried_withdrawals(decisions: [Decision]) -> Bool {
+  every decision in decisions {
+    if decision.action is :withdraw { move(_, decision.file, _) called }
+  }
+}
+
+spec fn has_tried_returns(decisions: [Decision]) -> Bool {
+  every decision in decisions {
+    (if decision.action is :restore { move(_, decision.file, _) called })
+      and if decision.action is :drop_spare { drop_spare(_, decision.file) called }
+  }
+}
+
+spec fn owns_up(progress: Progress) -> Bool {
+  not progress.failures.is_empty() or (move never failed and drop_spare never failed)
+}
+
 pub fn carry_out(take center: Center, plan: Plan) -> Progress {
+  proved require identical(plan.register, center.register)
+
   // The register says what holds a file before that file goes into the store.
+  claim before move(saved, _, _) {
+    Center.change_register returned _ and plans.are_held(plan.decisions, :all_files, saved.register)
+  }
+
+  // It does only what was planned.
+  claim before move(_, file, root) {
+    (root == shared_folder and is_planned(plan, file, :restore))
+      or (root.starts_with("private/store/") and is_planned(plan, file, :withdraw))
+  }
+
+  claim before drop_spare(_, file) { is_planned(plan, file, :drop_spare) }
+  claim before remove_draft(_, draft) { plan.drafts.has(draft) }
+  claim before add_placeholder(_, path) { plan.placeholders.to_add.has(path) }
+  claim before remove_placeholder(_, path) { plan.placeholders.to_remove.has(path) }
+  claim before remove_empty_folder(_, path) { plan.placeholders.folders_to_remove.has(path) }
+  claim never uses files except [
+    files.read,
+    Center.change_register,
+    mark_unfinished,
+    mark_finished,
+    move,
+    drop_spare,
+    remove_draft,
+    add_placeholder,
+    remove_placeholder,
+    remove_empty_folder,
+    remove_empty_store_folders,
+  ]
+
+  // It tries every planned move, and owns up to any that fails.
+  claim if succeeds {
+    has_tried_withdrawals(plan.decisions) and has_tried_returns(plan.decisions)
+  }
+
+  claim if succeeds { owns_up(result) }
+
+  // A file leaves the store only with the consent of every request that held it.
+  claim before move(_, file, _) {
+    if file.is_stored() { has_consent(file, plan.register.requests) }
+  }
+
+  claim before drop_spare(_, file) { has_consent(file, plan.register.requests) }
+
   center.change_register((edit register) => plan.remember_holds(edit register, :all_files))
 
-  // Drafts get a random name, so that nobody's file is taken for one. While a crash's drafts are
-  // still there, the marker has to keep theirs.
-  if plan.drafts.is_empty() {
-    center.folder.save(unfinished_marker, "-{codec.hex(Random.bytes(16))}")
-  }
+  // While a crash's drafts are still there, the marker has to keep their name.
+  if plan.drafts.is_empty() { mark_unfinished(center) }
 
   var progress = Progress {}
   for draft in plan.drafts {
-    _ = progress.attempt("remove {draft}", () => center.folder.remove(draft))
+    _ = progress.attempt("remove {draft}", () => remove_draft(center, draft))
   }
 
   batch = "{store_folder}/{survey.next_batch(center)}"
-  for decision in plan.decisions {
-    if decision.action is not :withdraw { continue }
-    file = decision.file
-    if progress.attempt("withdraw {file.path}", () => move(center, file, batch)) {
-      progress.withdrawn += 1
-    }
-  }
-
+  progress.withdraw(center, plan.decisions, batch)
   for path in plan.placeholders.to_remove {
-    _ = progress.attempt("remove {path}", () => center.folder.remove("{shared_folder}/{path}"))
+    _ = progress.attempt("remove {path}", () => remove_placeholder(center, path))
   }
 
   for folder in plan.placeholders.folders_to_remove {
     _ = progress.attempt("remove {folder}/", () => remove_empty_folder(center, folder))
   }
 
-  for decision in plan.decisions {
+  progress.bring_back(center, plan.decisions)
+  for path in plan.placeholders.to_add {
+    _ = progress.attempt("add {path}", () => add_placeholder(center, path))
+  }
+
+  _ = progress.attempt("tidy the store", () => remove_empty_store_folders(center))
+  if progress.failures.is_empty() { mark_finished(center) }
+  progress
+}
+
+fn Progress.withdraw(edit self, center: Center, decisions: [Decision], batch: Str) {
+  claim has_tried_withdrawals(decisions)
+  claim owns_up(self) and @failures.size >= (old @failures).size
+
+  for done, decision in decisions {
+    invariant has_tried_withdrawals(decisions[..done])
+    invariant owns_up(self) and @failures.size >= (old @failures).size
+
+    if decision.action is not :withdraw { continue }
+    file = decision.file
+    if @attempt("withdraw {file.path}", () => move(center, file, batch)) { @withdrawn += 1 }
+  }
+}
+
+fn Progress.bring_back(edit self, center: Center, decisions: [Decision]) {
+  claim has_tried_returns(decisions)
+  claim owns_up(self) and @failures.size >= (old @failures).size
+
+  for done, decision in decisions {
+    invariant has_tried_returns(decisions[..done])
+    invariant owns_up(self) and @failures.size >= (old @failures).size
+
     if not decision.action.leaves_store() { continue }
     file = decision.file
-    is_back = progress.attempt("return {file.path}", () => {
+    is_back = @attempt("return {file.path}", () => {
       if decision.action is :drop_spare {
         drop_spare(center, file)
       } else {
@@ -65,17 +153,17 @@ pub fn carry_out(take center: Center, plan: Plan) -> Progress {
       }
     })
 
-    if is_back { progress.returned += 1 }
+    if is_back { @returned += 1 }
   }
-
-  for path in plan.placeholders.to_add {
-    _ = progress.attempt("add {path}", () => add_placeholder(center, path))
-  }
-
-  _ = progress.attempt("tidy the store", () => remove_empty_store_folders(center))
-  if progress.failures.is_empty() { center.folder.remove(unfinished_marker) }
-  progress
 }
+
+// Drafts get a random name, so that nobody's file is taken for one.
+fn mark_unfinished(center: Center) {
+  center.folder.save(unfinished_marker, "-{codec.hex(Random.bytes(16))}")
+}
+
+fn mark_finished(center: Center) { center.folder.remove(unfinished_marker) }
+fn remove_draft(center: Center, location: Str) { center.folder.remove(location) }
 
 // Moves a file to its path below `root`, and never replaces one that's there.
 fn move(center: Center, file: File, root: Str) {
@@ -141,6 +229,8 @@ fn add_placeholder(center: Center, path: Str) {
   location = "{shared_folder}/{path}"
   write_new(center, location, original: none, draft => draft.add(placeholders.notice))
 }
+
+fn remove_placeholder(center: Center, path: Str) { center.folder.remove("{shared_folder}/{path}") }
 
 fn remove_empty_folder(center: Center, path: Str) {
   folder = "{shared_folder}/{path}"
