@@ -18,6 +18,7 @@ pub type File {
   pub readonly size: Int,
   pub digest: Text? = none,
 }
+  claim @place == place_key(@path)
 
 pub fn File.new(path: Str, size: Int, batch: Int? = none) -> File {
   File { path, place: place_key(path), batch, size }
@@ -58,7 +59,8 @@ pub fn File.root(self) -> Text {
 }
 
 // Where it is in the center's folder.
-pub fn File.location(self) -> Text { "{@root()}/{@path}" }
+pub fn File.location(self) -> Text { @location_in(@root()) }
+pub fn File.location_in(self, root: Str) -> Text { "{root}/{@path}" }
 
 pub fn File.audience(self) -> Str? { audience_of(@path) }
 

@@ -167,9 +167,31 @@ fn remove_draft(center: Center, location: Str) { center.folder.remove(location) 
 
 // Moves a file to its path below `root`, and never replaces one that's there.
 fn move(center: Center, file: File, root: Str) {
+  claim never uses files except [
+    files.read,
+    make_folders_for,
+    io.Folder.rename_new,
+    io.Folder.remove,
+    write_new,
+    copy_into,
+  ]
+  claim before io.Folder.rename_new(_, from, to) {
+    to == file.location_in(root) and (from == file.location() or is_own_draft(from))
+  }
+
+  claim if succeeds { io.Folder.rename_new(to: file.location_in(root)) returned _ }
+
+  // On the way to another disk, the original goes only once its copy is whole and in place.
+  claim before io.Folder.remove(_, path) {
+    is_own_draft(path)
+      or (path == file.location()
+        and copy_into returned _
+        and write_new(_, file.location_in(root)) returned _)
+  }
+
   make_folders_for(center, file, root)
   from = file.location()
-  to = "{root}/{file.path}"
+  to = file.location_in(root)
   center.folder.rename_new(from, to) catch io.Error { reason: :cross_device, .. } {
     write_new(center, to, original: from, draft => copy_into(draft, center.folder.open(from)))
     center.folder.remove(from)
@@ -180,12 +202,33 @@ fn move(center: Center, file: File, root: Str) {
 // could leave part of an image in a shared folder for good. The file gets the permissions of
 // `original`.
 fn write_new(center: Center, location: Str, original: Str?, fill: fn(io.File) fails io.Error) {
-  draft_location = "{location.cut_last('/').0}/{center.draft_name()}"
+  claim never uses files except [
+    files.read,
+    fill,
+    io.Folder.remove,
+    io.Folder.create_new,
+    io.File.sync,
+    io.Folder.rename_new,
+  ]
+  claim before io.Folder.remove(_, path) { is_own_draft(path) }
+  claim before io.Folder.rename_new(_, from, to) {
+    to == location and io.Folder.create_new(_, from) returned _ and io.File.sync returned _
+  }
+
+  draft_location = draft_beside(center, location)
   center.folder.remove(draft_location, durable: false)
   draft = center.folder.create_new(draft_location, replacing: original)
   fill(draft)
   draft.sync()
   center.folder.rename_new(draft_location, location)
+}
+
+fn draft_beside(center: Center, location: Str) -> Text {
+  "{location.cut_last('/').0}/{center.draft_name()}"
+}
+
+spec fn is_own_draft(location: Str) -> Bool {
+  any draft_beside returned draft { draft == location }
 }
 
 fn copy_into(draft: io.File, original: io.File) {
@@ -216,6 +259,15 @@ fn make_folder_like(center: Center, folder: Str, source: Str) {
 
 // This is the only way that an artwork's file is deleted, so it looks again at the one that stays.
 fn drop_spare(center: Center, spare: File) {
+  claim never uses files except [files.read, io.Folder.sync_all, io.Folder.remove]
+  claim before io.Folder.remove(_, path) {
+    path == spare.location()
+      and io.Folder.sync_all returned _
+      and any survey.digest_of(_, kept) returned digest {
+        kept.path == spare.path and not kept.is_stored() and spare.digest == digest
+      }
+  }
+
   kept = File(spare.path, spare.size)
   if survey.digest_of(center, kept) != spare.digest {
     fail center.folder.error(kept.location(), :changed)
