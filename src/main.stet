@@ -30,6 +30,11 @@ claim never uses files except [
   moves.carry_out,
 ]
 
+// A plan is carried out only if its own code was typed.
+claim before moves.carry_out(_, plan) {
+  any cli.read<Options> returned options { options.command is :apply(code) and plan.code() == code }
+}
+
 // Apart from the help and mistakes in the command line, all output is masked.
 claim never uses Console except [screen.print, cli.read, cli.report]
 claim never uses Stdout except [screen.print, cli.read, cli.report]

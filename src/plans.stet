@@ -117,13 +117,37 @@ pub fn Plan.has_work(self) -> Bool {
 
 // A number that stands for what a preview showed. It has no letters, so that it's never masked.
 pub fn Plan.code(self) -> Text {
-  digest = sha256.sha256(agenda(@decisions, @placeholders, @drafts).join(""))
+  claim any code_of(entries) returned code {
+    code == result and spells_out(entries, @decisions, @placeholders, @drafts)
+  }
+
+  code_of(agenda(@decisions, @placeholders, @drafts))
+}
+
+fn code_of(entries: [Text]) -> Text {
+  digest = sha256.sha256(entries.join(""))
   (Int(digest.be32(0) else panic("a digest has 32 bytes")) % 100_000_000).zero_pad(8)
 }
 
-// Spells out all that an apply would do.
+// `carry_out` claims to do nothing but what's in these.
+spec fn spells_out(
+  entries: [Text],
+  decisions: [Decision],
+  changes: placeholders.Changes,
+  drafts: [Text],
+) -> Bool {
+  entries.has(changes_entry(changes))
+    and (every decision in decisions {
+      decision.action is :leave or entries.has(decision_entry(decision))
+    })
+    and every draft in drafts { entries.has(draft_entry(draft)) }
+}
+
+// All that an apply would do.
 fn agenda(decisions: [Decision], changes: placeholders.Changes, drafts: [Text]) -> List<Text> {
-  var entries: List<Text> = ["{changes}"]
+  claim spells_out(result, decisions, changes, drafts)
+
+  var entries: List<Text> = [changes_entry(changes)]
   for decision in decisions {
     if decision.action is not :leave { entries.push(decision_entry(decision)) }
   }
@@ -131,6 +155,8 @@ fn agenda(decisions: [Decision], changes: placeholders.Changes, drafts: [Text]) 
   for draft in drafts { entries.push(draft_entry(draft)) }
   entries
 }
+
+fn changes_entry(changes: placeholders.Changes) -> Text { "{changes}" }
 
 // No path has a NUL in it, so entries can't run together.
 fn decision_entry(decision: Decision) -> Text {

@@ -73,6 +73,13 @@ pub fn public_report(register: Register, inventory: Inventory, today: time.Date)
 }
 
 pub fn preview(plan: Plan) -> Report {
+  // Every move that apply would make has a line.
+  claim every decision in plan.decisions {
+    if decision.action is :withdraw | :restore | :drop_spare {
+      describe_decision(decision) is some(line) and result.lines.has(line)
+    }
+  }
+
   var lines = List<Text>()
   if plan.has_unfinished_apply { lines.push("The last apply didn't finish.") }
   for draft in plan.drafts { lines.push("discard   {draft}") }
@@ -105,6 +112,14 @@ pub fn applied(plan: Plan, progress: Progress) -> Report {
 }
 
 fn describe_decision(decision: Decision) -> Text? {
+  claim if decision.action is :withdraw {
+    result is some(line) and line.starts_with("withdraw  {decision.file.path}")
+  }
+
+  claim if decision.action is :restore | :drop_spare {
+    result is some(line) and line.starts_with("return    {decision.file.path}")
+  }
+
   path = decision.file.path
   match decision.action {
     :leave | :stuck(_) => none
