@@ -33,4 +33,4 @@ None.
 - A folder below an audience's is removed if it has a name that's withheld from that audience. It comes back with its files, and with its old mode less the umask, but not its old owner or group. If a link or a special file is in it, it stays and is pointed out.
 - If one file won't move, `apply` reports it, moves the others and exits with 1.
 - The only leftovers that `apply` deletes are an unfinished apply's own drafts, which the preview lists as `discard`. Their name is .artkeep-draft and then the text in private/unfinished, which is random, or empty if an older version wrote it.
-- The help, a mistake in the command line, `init` and a register that can't be read get the program's own fixed words, unmasked, since the requests haven't been read. They quote nothing that was typed or found, so an unknown command or option is pointed out by its position.
+- The help, a mistake in the command line, `init`, a register that can't be read and a wait of over 10 seconds for another command get the program's own fixed words, unmasked, since the requests haven't been read. They quote nothing that was typed or found, so an unknown command or option is pointed out by its position.

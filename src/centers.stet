@@ -12,6 +12,18 @@ const register_file = "private/requests.json"
 // Other runs wait for as long as this is open.
 pub type Center { pub readonly folder: io.Folder, pub readonly register: Register, lock: io.Lock }
 
+// If it were told to wait forever, io would log the center's path, which can't be masked yet.
+fn take_turn(folder: io.Folder) -> io.Lock {
+  var has_said_so = false
+  loop {
+    return folder.lock(wait: 10s) catch io.Error { reason: :busy, .. } {
+      if not has_said_so { Log.line("artkeep: waiting for another command to finish") }
+      has_said_so = true
+      continue
+    }
+  }
+}
+
 // Adds what's missing, and leaves any catalog and shared folders as they are. It never reads the
 // register, so its refusals quote nothing.
 pub fn set_up(path: Path) {
@@ -22,7 +34,7 @@ pub fn set_up(path: Path) {
 
 fn make_center(path: Path) {
   folder = io.Folder.open_or_create(path)
-  _lock = folder.lock()
+  _lock = take_turn(folder)
   if folder.exists(register_file) { fail refusal("this center is already set up") }
   folder.make_folders(shared_folder)
   folder.make_folders(private_folder, mode: 0o700)
@@ -38,7 +50,7 @@ fn make_center(path: Path) {
 pub fn Center.open(path: Path) -> Center {
   {
     folder = io.Folder.open_to_edit(path)
-    lock = folder.lock()
+    lock = take_turn(folder)
     register = json.decode_saved<Register>(folder.read(register_file))
     Center { folder, register, lock }
   } catch e {

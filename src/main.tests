@@ -1,5 +1,6 @@
 // These tests run the real main on a simulated machine.
 import file_details
+import tasks
 import ./model { Contents, Link, Model, Picture, Reach, Subject, Version, paths_and_contents }
 import ./placeholders
 import server/scenarios {
@@ -170,6 +171,25 @@ test "init doesn't quote a path, since it doesn't know the withheld names" with 
     main_host().run_function(() => io.rename("c", "MaryNapa"))
     main_host().edit_disk(disk => disk.denied = ["MaryNapa/private"])
     expect run_command("MaryNapa init") == refused("can't set up the center: access is denied")
+  })
+}
+
+test "a command that waits for another doesn't quote the center's path" with scenarios {
+  with_center(() => {
+    _ = succeed("record --name 'Mary Napa' --everyone --lifter Ruby")
+    main_host().run_function(() => io.rename("c", "MaryNapa"))
+    (_, result) = tasks.all(
+      () => main_host().run_function(() => {
+        _lock = io.lock("MaryNapa/")
+        _ = tasks.sleep(25s)
+      }),
+      () => {
+        _ = tasks.sleep(1s)
+        run_command("MaryNapa report")
+      },
+    )
+    expect result.exit_code == 0
+    expect result.stderr == "artkeep: waiting for another command to finish\n"
   })
 }
 
