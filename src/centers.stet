@@ -14,11 +14,13 @@ pub type Center { pub readonly folder: io.Folder, pub readonly register: Registe
 
 // If it were told to wait forever, io would log the center's path, which can't be masked yet.
 fn take_turn(folder: io.Folder) -> io.Lock {
-  var has_said_so = false
+  claim before io.Folder.lock(_, limit) { limit != forever }
+
+  var wait = 10s
   loop {
-    return folder.lock(wait: 10s) catch io.Error { reason: :busy, .. } {
-      if not has_said_so { Log.line("artkeep: waiting for another command to finish") }
-      has_said_so = true
+    return folder.lock(wait) catch io.Error { reason: :busy, .. } {
+      Log.line("artkeep: waiting for another command to finish")
+      wait = 24h
       continue
     }
   }

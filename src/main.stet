@@ -9,7 +9,7 @@ import time
 import zone
 import ./centers { Center }
 import ./moves
-import ./names { Name, Names }
+import ./names { Name }
 import ./plans
 import ./reports { Report }
 import ./requests { Label, LiftRefusal, Lifters, Lifting, Register, Scope, Terms }
@@ -39,6 +39,29 @@ claim before moves.carry_out(_, plan) {
 claim never uses Console except [screen.print, cli.read, cli.report]
 claim never uses Stdout except [screen.print, cli.read, cli.report]
 claim never uses Stderr except [screen.print_errors, cli.read, cli.report]
+claim never uses Log except [screen.print_errors, cli.report, centers.take_turn]
+
+// The mask gets every name in the register, and those that are about to be recorded.
+claim before screen.print(_, withheld) { has_every_name(withheld) }
+claim before screen.print_errors(_, withheld) { has_every_name(withheld) }
+
+// These are the mistakes in which cli would quote what was typed.
+claim before cli.report(mistake) { mistake.reason is not :unknown_command | :unknown_option }
+
+spec fn has_every_name(withheld: [Name]) -> Bool {
+  (every Center.open returned center {
+    every request in center.register.requests {
+      if request.is_in_force() {
+        every name in request.terms.scope.names { withheld.has(name) }
+      }
+    }
+  })
+    and every cli.read<Options> returned options {
+      if options.command is :record(asked) {
+        every name in asked.names { withheld.has(name) }
+      }
+    }
+}
 
 // Withdraws images at a community's request, and returns them when every request is lifted.
 data Options {
@@ -229,10 +252,10 @@ fn main() -> u8 {
       io.Error(error) => [screen.describe(error)]
     }
 
-    screen.print_errors(reasons, Names.of(withheld))
+    screen.print_errors(reasons, withheld)
     return reports.Outcome.failed.exit_code
   }
 
-  screen.print(report.lines, Names.of(withheld))
+  screen.print(report.lines, withheld)
   report.outcome.exit_code
 }

@@ -120,7 +120,12 @@ pub fn Searchable.new(text: Str) -> Searchable { Searchable { letters: Letters.o
 // Some names to look for.
 pub type Names { patterns: List<Pattern> }
 
-pub fn Names.of(names: [Name]) -> Names { Names { patterns: names.map(name => Pattern.of(name)) } }
+pub fn Names.of(names: [Name]) -> Names {
+  claim result.patterns.size == names.size
+  claim every index, name in names { result.patterns[index] == Pattern.of(name) }
+
+  Names { patterns: names.map(name => Pattern.of(name)) }
+}
 
 pub fn Names.are_in(self, text: Searchable) -> Bool {
   @patterns.any(pattern => not pattern.find(text.letters).is_empty())

@@ -49,3 +49,8 @@ test "any name is found among any other words" (name: Name, before: Text, after:
   expect mentions(text, name)
   expect not mentions(Names.of([name]).mask(text), name)
 }
+
+test "every one of several names is masked" (names: List<Name>, between: Text) {
+  masked = Names.of(names).mask(names.join(" {between} "))
+  for name in names { expect not mentions(masked, name) }
+}

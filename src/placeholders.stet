@@ -15,6 +15,17 @@ pub fn Changes.is_empty(self) -> Bool {
 }
 
 pub fn plan(register: Register, decisions: [Decision], inventory: Inventory) -> Changes {
+  // No placeholder is added or left where its path or its words have a withheld name.
+  claim every path in result.to_add {
+    withheld = Names.of(register.withheld_names())
+    not withheld.appear_in(path) and not withheld.appear_in(notice)
+  }
+
+  claim every path in inventory.placeholders {
+    withheld = Names.of(register.withheld_names())
+    if withheld.appear_in(path) or withheld.appear_in(notice) { result.to_remove.has(path) }
+  }
+
   wanted = wanted_paths(decisions, inventory, Names.of(register.withheld_names()))
   with_links = inventory.folders_with_links()
   Changes {

@@ -5,6 +5,7 @@ import sha256
 import ./catalogs { Catalog }
 import ./decisions { Decision, are_holders, decide, follows_requests, has_consent }
 import ./files { File, Inventory, place_key }
+import ./names { Names }
 import ./placeholders
 import ./requests { Label, Register, is_same_name, only_adds_holds }
 import ./screen { Refusal }
@@ -48,6 +49,11 @@ pub fn Plan.new<E>(
   }
 
   claim if succeeds { are_same_files((old inventory).files, result.files()) }
+  claim if succeeds {
+    every path in result.placeholders.to_add {
+      not Names.of(register.withheld_names()).appear_in(path)
+    }
+  }
 
   check_works(register, catalog)
   traces = tracing.trace_requests(register.requests, catalog, edit inventory.files, digest_of)

@@ -1,21 +1,23 @@
 // All that a command prints goes through here, so that withheld names are masked in one place.
 import io
 import printf
-import ./names { Names }
+import ./names { Name, Names }
 
-pub fn print(lines: [Text], withheld: Names) {
-  claim before Console.print(line) { not withheld.appear_in(line) }
+pub fn print(lines: [Text], withheld: [Name]) {
+  claim before Console.print(line) { not Names.of(withheld).appear_in(line) }
 
+  names = Names.of(withheld)
   for line in lines {
-    Console.print(withheld.mask(printf.replace_control_chars(line)))
+    Console.print(names.mask(printf.replace_control_chars(line)))
   }
 }
 
-pub fn print_errors(lines: [Text], withheld: Names) {
-  claim before io.print_error(line) { not withheld.appear_in(line) }
+pub fn print_errors(lines: [Text], withheld: [Name]) {
+  claim before io.print_error(line) { not Names.of(withheld).appear_in(line) }
 
+  names = Names.of(withheld)
   for line in lines {
-    io.print_error(withheld.mask(printf.replace_control_chars("artkeep: {line}")))
+    io.print_error(names.mask(printf.replace_control_chars("artkeep: {line}")))
   }
 }
 
