@@ -72,6 +72,8 @@ pub fn Center.change_register<T: Owned, E>(edit self, change: fn(edit Register) 
     }
   }
 
+  claim never uses files except [io.Folder.save, change]
+
   answer = change(edit @register)
   @folder.save(register_file, encode(@register))
   answer

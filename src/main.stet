@@ -12,12 +12,33 @@ import ./moves
 import ./names { Name }
 import ./plans
 import ./reports { Report }
-import ./requests { Label, LiftRefusal, Lifters, Lifting, Register, Scope, Terms }
+import ./requests {
+  Label, LiftRefusal, Lifters, Lifting, Register, Request, Scope, Terms, keeps_holds, keeps_terms,
+}
 import ./screen { Refusal, refusal }
 import ./survey
 
 // Only the command lift ends a request.
 claim never uses Register.lift except [lift]
+
+// Whatever a command saves keeps every request that it read, and all that they hold. One ends only
+// if the command line lifts it by number, in the name of a person whom it lists.
+claim before centers.encode(now) {
+  every Center.open returned center {
+    was = center.register
+    keeps_terms(was, now) and keeps_holds(was, now) and every index, request in was.requests {
+      now.requests[index].lifting == request.lifting or is_lifted_as_typed(index + 1, request)
+    }
+  }
+}
+
+spec fn is_lifted_as_typed(number: Int, request: Request) -> Bool {
+  request.is_in_force() and any cli.read<Options> returned options {
+    options.command is :lift(typed, asked)
+      and typed == number
+      and request.may_be_lifted_by(asked.by)
+  }
+}
 
 // Nothing else is written, and only a plan moves or deletes a file.
 claim never uses files except [
@@ -112,7 +133,20 @@ fn today() -> time.Date {
   local.to_local(Clock.now()).date
 }
 
+spec fn is_as_asked(terms: Terms, options: RecordOptions) -> Bool {
+  terms.scope.works == options.works
+    and terms.scope.portraits == options.portraits
+    and terms.scope.names == options.names
+    and terms.lifters == options.lifters
+    and match terms.audiences {
+      :everyone => options.everyone
+      :only(listed) => not options.everyone and listed == options.audiences
+    }
+}
+
 fn record(take center: Center, options: RecordOptions) -> Report {
+  claim before Register.record(_, terms) { is_as_asked(terms, options) }
+
   known = center.audiences()
   for audience in options.audiences {
     if not known.any(folder => requests.is_same_name(folder, audience)) {

@@ -45,6 +45,11 @@ pub fn Request.may_be_lifted_by(self, person: Str) -> Bool {
 }
 
 pub fn Request.affects(self, audience: Str?) -> Bool {
+  claim if @terms.audiences is :everyone or audience is none { result }
+  claim if @terms.audiences is :only(listed) and audience is some(folder) {
+    result == any name in listed { is_same_name(name, folder) }
+  }
+
   :only(listed) = @terms.audiences else return true
   folder = audience else return true
   listed.any(name => is_same_name(name, folder))
