@@ -1,5 +1,6 @@
 // These tests run the real main on a simulated machine.
 import file_details
+import sim
 import tasks
 import ./model { Contents, Link, Model, Picture, Reach, Subject, Version, paths_and_contents }
 import ./placeholders
@@ -624,7 +625,8 @@ test "a placeholder leaves a folder whose name comes to be withheld" with scenar
 
 test "someone's own WITHHELD.txt is left alone" with scenarios {
   with_center(() => {
-    write_file("c/shared/public/WITHHELD.txt", "our own words")
+    own_words = each("our own words", placeholders.notice.replace("Some", "Many"))
+    write_file("c/shared/public/WITHHELD.txt", own_words)
     before = files_in("shared")
     _ = succeed("record --work P1 --everyone --lifter Tom")
     _ = apply_preview()
@@ -795,6 +797,62 @@ test "whatever fails, a file that's directly in shared/ isn't lost" with scenari
     finish()
     expect files_in("shared") == before and stored_paths() == []
   })
+}
+
+// Someone saves a new poster just before one of apply's file operations. Returns none if apply
+// had no such operation.
+fn save_poster_during_apply(operation: Int) -> CommandResult? {
+  code = previewed_code()
+  (result, saved) = sim.pause_at_file_operation(
+    operation,
+    1m,
+    () => run_command("c apply {code}"),
+    _ => write_file("c/shared/public/poster.pdf", "POSTER"),
+  )
+  if saved is none { none } else { result }
+}
+
+// Runs a scene for the first operation, the second and so on, until it returns false.
+fn at_each_operation(scene: fn(Int) -> Bool) {
+  var operation = 0, has_more = true
+  while has_more {
+    operation += 1
+    with_center(() => { has_more = scene(operation) })
+  }
+}
+
+test "a file that's saved over while it's withdrawn isn't lost" with scenarios {
+  set_time_limit(120s)
+  is_on_another_disk = each(false, true)
+  var losses = 0
+  at_each_operation(operation => {
+    if is_on_another_disk { main_host().edit_disk(disk => disk.mount("c/shared")) }
+    _ = succeed("record --work P1 --everyone --lifter Tom")
+    _ = save_poster_during_apply(operation) else return false
+    if not artworks().has(("public/poster.pdf", "POSTER")) { losses += 1 }
+    true
+  })
+
+  // No call removes a file only if it's unchanged. That leaves the two operations of the removal
+  // that ends a move to another disk.
+  expect losses == if is_on_another_disk { 2 } else { 0 }
+}
+
+test "a spare stays, and apply says so, if its twin has been saved over" with scenarios {
+  set_time_limit(120s)
+  var times_noticed = 0
+  at_each_operation(operation => {
+    _ = succeed("record --work P1 --everyone --lifter Tom")
+    _ = apply_preview()
+    _ = succeed("lift 1 --by Tom")
+    write_file("c/shared/public/poster.pdf", "poster")
+    result = save_poster_during_apply(operation) else return false
+    expect result.exit_code == if stored_paths().is_empty() { 0 } else { 1 }
+    if result.stdout.contains("couldn't return public/poster.pdf") { times_noticed += 1 }
+    true
+  })
+
+  expect times_noticed > 0
 }
 
 test "a read-only file keeps its mode and time on another disk" with scenarios {

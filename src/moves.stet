@@ -193,7 +193,11 @@ fn move(center: Center, file: File, root: Str) {
   from = file.location()
   to = file.location_in(root)
   center.folder.rename_new(from, to) catch io.Error { reason: :cross_device, .. } {
+    as_copied = center.folder.stat(from)
     write_new(center, to, original: from, draft => copy_into(draft, center.folder.open(from)))
+
+    // Syncing a large copy takes long enough for someone to save over the original.
+    if center.folder.stat(from) != as_copied { fail center.folder.error(from, :changed) }
     center.folder.remove(from)
   }
 }
