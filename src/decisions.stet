@@ -78,6 +78,9 @@ fn holders_of(file: File, requests: [Request], traces: [Trace]) -> List<Size> {
     if covers(request, traces[index], file) { holders.push(index) }
   }
 
+  // The first claim follows from the second, and is slow to prove without it.
+  prove are_holders(holders, file, requests, traces)
+  prove if holders.size > 0 { holders.has(holders[0]) }
   holders
 }
 

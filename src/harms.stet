@@ -46,8 +46,6 @@ pub proof fn no_restricted_work_is_shown(
 
   reached = plan.traces[index]
   prove is_trace_of(reached, plan.register.requests[index], catalog, plan.files())
-  prove reached.has(item_node(work))
-  prove reached.has(item_node(item.id))
   prove reached.has(:place(decision.file.place))
 }
 

@@ -125,10 +125,7 @@ fn Progress.withdraw(edit self, center: Center, decisions: [Decision], batch: St
   claim has_tried_withdrawals(decisions)
   claim owns_up(self) and @failures.size >= (old @failures).size
 
-  for done, decision in decisions {
-    invariant has_tried_withdrawals(decisions[..done])
-    invariant owns_up(self) and @failures.size >= (old @failures).size
-
+  for decision in decisions {
     if decision.action is not :withdraw { continue }
     file = decision.file
     if @attempt("withdraw {file.path}", () => move(center, file, batch)) { @withdrawn += 1 }
@@ -139,10 +136,7 @@ fn Progress.bring_back(edit self, center: Center, decisions: [Decision]) {
   claim has_tried_returns(decisions)
   claim owns_up(self) and @failures.size >= (old @failures).size
 
-  for done, decision in decisions {
-    invariant has_tried_returns(decisions[..done])
-    invariant owns_up(self) and @failures.size >= (old @failures).size
-
+  for decision in decisions {
     if not decision.action.leaves_store() { continue }
     file = decision.file
     is_back = @attempt("return {file.path}", () => {

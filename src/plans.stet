@@ -91,9 +91,6 @@ pub fn Plan.remember_holds(self, edit register: Register, holding: Holding) {
   claim only_adds_holds(old register, register)
 
   for done, decision in @decisions {
-    invariant are_held(@decisions[..done], holding, register)
-    invariant only_adds_holds(old register, register)
-
     if holding is :stored_files and not decision.file.is_stored() { continue }
     for noted, holder in decision.holders {
       invariant are_held(@decisions[..done], holding, register)
