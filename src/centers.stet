@@ -35,6 +35,14 @@ pub fn set_up(path: Path) {
 }
 
 fn make_center(path: Path) {
+  claim never uses files except [
+    files.read,
+    io.Folder.open_or_create,
+    take_turn,
+    io.Folder.make_folders,
+    io.Folder.save_new,
+  ]
+
   folder = io.Folder.open_or_create(path)
   _lock = take_turn(folder)
   if folder.exists(register_file) { fail refusal("this center is already set up") }
@@ -50,6 +58,8 @@ fn make_center(path: Path) {
 
 // Until the register is read, nobody knows which names to mask. So these refusals quote nothing.
 pub fn Center.open(path: Path) -> Center {
+  claim never uses files except [files.read, io.Folder.open_to_edit, take_turn]
+
   {
     folder = io.Folder.open_to_edit(path)
     lock = take_turn(folder)
@@ -70,6 +80,10 @@ pub fn Center.change_register<T: Owned, E>(edit self, change: fn(edit Register) 
     any encode(register) returned text {
       identical(register, @register) and io.Folder.save(_, register_file, text.bytes) returned _
     }
+  }
+
+  claim before io.Folder.save(_, path, bytes) {
+    path == register_file and any encode returned text { bytes == text.bytes }
   }
 
   claim never uses files except [io.Folder.save, change]

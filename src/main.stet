@@ -56,7 +56,7 @@ claim before moves.carry_out(_, plan) {
   any cli.read<Options> returned options { options.command is :apply(code) and plan.code() == code }
 }
 
-// Apart from the help and mistakes in the command line, all output is masked.
+// Apart from the help, mistakes in the command line and a note of waiting, all output is masked.
 claim never uses Console except [screen.print, cli.read, cli.report]
 claim never uses Stdout except [screen.print, cli.read, cli.report]
 claim never uses Stderr except [screen.print_errors, cli.read, cli.report]

@@ -242,6 +242,8 @@ fn copy_into(draft: io.File, original: io.File) {
 // A new folder takes the mode of the one that the file is in, so that a file never comes back into
 // a folder that more people can read.
 fn make_folders_for(center: Center, file: File, root: Str) {
+  claim never uses files except [files.read, io.Folder.make_folders]
+
   make_folder_like(center, root, source: file.root())
   for folder in reverse folders_above(file.path) {
     make_folder_like(center, "{root}/{folder}", source: "{file.root()}/{folder}")
@@ -283,6 +285,8 @@ fn add_placeholder(center: Center, path: Str) {
 fn remove_placeholder(center: Center, path: Str) { center.folder.remove("{shared_folder}/{path}") }
 
 fn remove_empty_folder(center: Center, path: Str) {
+  claim never uses files except [files.read, io.Folder.remove_folder_if_empty]
+
   folder = "{shared_folder}/{path}"
   if not center.folder.remove_folder_if_empty(folder) {
     fail center.folder.error(folder, :not_empty)
@@ -290,6 +294,8 @@ fn remove_empty_folder(center: Center, path: Str) {
 }
 
 fn remove_empty_store_folders(center: Center) {
+  claim never uses files except [files.read, io.Folder.remove_folder_if_empty]
+
   for entry in reverse center.folder.walk(store_folder, _ => true) {
     if entry.stat.kind is :folder {
       _ = center.folder.remove_folder_if_empty("{store_folder}/{entry.name}", durable: false)

@@ -59,6 +59,8 @@ fn is_store_exposed(center: Center) -> Bool {
 
 // A run that was killed may have made a move that can be seen, but that a power cut would undo.
 fn sync_folders(center: Center) {
+  claim never uses files except [files.read, io.Folder.sync_all]
+
   for root in [store_folder, shared_folder] {
     below = center.folder.walk(root, _ => true).filter(entry => entry.stat.kind is :folder)
     center.folder.sync_all(below.map(entry => "{root}/{entry.name}") + [root])
