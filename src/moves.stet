@@ -175,7 +175,11 @@ fn move(center: Center, file: File, root: Str) {
 
   claim if succeeds { io.Folder.rename_new(to: file.location_in(root)) returned _ }
 
-  // On the way to another disk, the original goes only once its copy is whole and in place.
+  // On the way to another disk, the original goes only once its copy is synced and in place.
+  claim before io.Folder.rename_new(_, _, _) {
+    after copy_into(_, _) returned _ { io.File.sync returned _ }
+  }
+
   claim before io.Folder.remove(_, path) {
     is_own_draft(path)
       or (path == file.location()

@@ -72,13 +72,17 @@ pub fn public_report(register: Register, inventory: Inventory, today: time.Date)
   Report { lines }
 }
 
-pub fn preview(plan: Plan) -> Report {
-  // Every move that apply would make has a line.
-  claim every decision in plan.decisions {
+// Every move that apply would make has a line.
+spec fn lists_moves(lines: [Text], decisions: [Decision]) -> Bool {
+  every decision in decisions {
     if decision.action is :withdraw | :restore | :drop_spare {
-      describe_decision(decision) is some(line) and result.lines.has(line)
+      describe_decision(decision) is some(line) and lines.has(line)
     }
   }
+}
+
+pub fn preview(plan: Plan) -> Report {
+  claim lists_moves(result.lines, plan.decisions)
 
   var lines = List<Text>()
   if plan.has_unfinished_apply { lines.push("The last apply didn't finish.") }
@@ -90,6 +94,7 @@ pub fn preview(plan: Plan) -> Report {
   }
 
   lines.append(plan.decisions.filter_map(decision => describe_decision(decision)))
+  prove lists_moves(lines, plan.decisions)  // This keeps the proof quick.
   for path in plan.placeholders.to_add { lines.push("add       {path}") }
   for path in plan.placeholders.to_remove { lines.push("remove    {path}") }
   for folder in plan.placeholders.folders_to_remove { lines.push("remove    {folder}/") }
@@ -136,6 +141,8 @@ fn describe_holders(holders: [Size]) -> Text {
 }
 
 fn with_concerns(take lines: List<Text>, plan: Plan) -> Report {
+  claim every line in old lines { result.lines.has(line) }
+
   for concern in plan.concerns { lines.push("attention: {concern}") }
   Report { lines, outcome: if plan.concerns.is_empty() { :done } else { :needs_attention } }
 }
