@@ -1,6 +1,6 @@
 # Notes
 ## Open questions about the spec
-None.
+- Should a request hold a file that's still shared as soon as a preview shows it? For now it doesn't, so that staff can mend a wrong link that the preview shows them. So if the link is taken out before the `apply`, that request never covers the file, even if another one withdraws it. The preview that's applied shows this.
 
 ## Rules that must always hold
 1. A file comes back only when every request that covers it has been lifted, whatever has happened to the catalog since.
