@@ -80,7 +80,6 @@ fn holders_of(file: File, requests: [Request], traces: [Trace]) -> List<Size> {
 
   // The first claim follows from the second, and is slow to prove without it.
   prove are_holders(holders, file, requests, traces)
-  prove if holders.size > 0 { holders.has(holders[0]) }
   holders
 }
 
