@@ -703,6 +703,24 @@ test "a folder with a withheld name is pointed out if a link keeps it there" wit
   })
 }
 
+// Only the file's path says whom it's about.
+fn expect_name_to_withdraw(name: Str, file_name: Str, as_shown: Str) {
+  with_center(() => {
+    write_file("c/shared/members/{file_name}", "photo")
+    _ = succeed("record --name '{name}' --audience members --lifter Tom")
+    expect succeed("preview").contains("withdraw  members/{as_shown}  (request 1)\n")
+    _ = apply_preview()
+    expect stored_paths() == ["1/members/{file_name}"]
+  })
+}
+
+test "a name is withheld though a path breaks it into other words" with scenarios {
+  expect_name_to_withdraw("Mary Anne Napa", "maryanne_napa.jpg", "***_***.jpg")
+  expect_name_to_withdraw("Napa, Mary Anne", "maryannenapa.jpg", "***.jpg")
+  expect_name_to_withdraw("Mary Napa-Jones", "Jones, Mary Napa.jpg", "***, *** ***.jpg")
+  expect_name_to_withdraw("Mary Napa", "MARYNAPAportrait.jpg", "******.jpg")
+}
+
 test "the public report has only counts" with scenarios {
   with_center(() => {
     write_file("c/shared/mary-napa-family/a.jpg", "a")
