@@ -54,3 +54,83 @@ test "every one of several names is masked" (names: List<Name>, between: Text) {
   masked = Names.of(names).mask(names.join(" {between} "))
   for name in names { expect not mentions(masked, name) }
 }
+
+const names_in_words: List<List<Text>> = [
+  ["mary", "napa"],
+  ["mary", "anne", "napa"],
+  ["pat", "o", "brien"],
+  ["jo", "s", "mc", "donald"],
+]
+
+table Gap    | text: Str {
+  nothing    | ""
+  space      | " "
+  hyphen     | "-"
+  underscore | "_"
+  apostrophe | "'"
+  comma      | ", "
+}
+
+type Casing = lower | upper | capital
+
+// One way to write up to four words: which comes first, each one's case, and what comes before it.
+data Writing { first: u8, casings: [Casing; 4], gaps: [Gap; 4] }
+
+fn cased(word: Str, casing: Casing) -> Text {
+  match casing {
+    :lower => word
+    :upper => word.upper_ascii()
+    :capital => word[..1].upper_ascii() + word[1..]
+  }
+}
+
+fn Writing.of(self, words: [Text]) -> Text {
+  var text = ""
+  for index in 0..words.size {
+    if index > 0 { text.add(@gaps[index].text) }
+    text.add(cased(words[(Int(@first) + index) % words.size], @casings[index]))
+  }
+
+  text
+}
+
+// Staff type a name's words apart, with a space somewhere in it.
+fn as_recorded(words: [Text], writing: Writing) -> Name {
+  var spaced = writing
+  spaced.gaps[1] = :space
+  for edit gap in spaced.gaps {
+    if gap is :nothing { gap = :space }
+  }
+
+  spaced.of(words)
+}
+
+fn letters_of(text: Str) -> Text {
+  text.lower_ascii().bytes.filter(byte => byte.is_letter()).utf8_lossy()
+}
+
+test "case and punctuation never hide a name" (recorded: Writing, written: Writing) {
+  words = each(names_in_words)
+  name = as_recorded(words, recorded)
+  expect letters_of(Names.of([name]).mask("web/{written.of(words)}-2.jpg")) == "webjpg"
+}
+
+test "a name that's run together is found among other letters, in any case" (
+  recorded: Writing,
+  written: Writing,
+  around: [Casing; 2],
+) {
+  words = each(names_in_words)
+  name = as_recorded(words, recorded)
+  joined = Writing { ..written, gaps: [:nothing; 4] }.of(words)
+  masked = Names.of([name]).mask("web/{cased("qq", around[0])}{joined}{cased("zz", around[1])}.jpg")
+  expect letters_of(masked).replace("q", "").replace("z", "") == "webjpg"
+}
+
+test "a text that lacks one of a name's words doesn't mention it" (
+  recorded: Writing,
+  written: Writing,
+) {
+  words = each(names_in_words)
+  expect not mentions(written.of(words[..words.size - 1]), as_recorded(words, recorded))
+}
