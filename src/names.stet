@@ -64,52 +64,92 @@ fn Letters.of(text: Str) -> Letters {
   Letters { folded, words }
 }
 
-// Where neighboring words spell `part`, as "O'Brien" and "OBRIEN" both spell "obrien". An s
-// may follow, since file names drop the apostrophe of a possessive.
-fn Letters.spellings(self, part: Str) -> List<Span> {
+// Words that touch, so that only their case tells them apart.
+fn Letters.runs(self) -> List<List<Word>> {
+  var runs = List<List<Word>>()
+  for index, word in @words {
+    if index == 0 or @words[index - 1].source.end != word.source.start { runs.push([]) }
+    runs[runs.size - 1].push(word)
+  }
+
+  runs
+}
+
+// A name's folded parts, which are taken as a ring, since a surname may come first or last. If it
+// has several, `run_together` has them all joined, starting from each in turn.
+type Pattern { parts: List<Text>, run_together: List<Text> }
+
+fn Pattern.of(name: Str) -> Pattern {
+  letters = Letters.of(name)
+  spaced = unicode.split_where(name, c => c.is_space() or c == ',').filter(part => has_letter(part))
+  if spaced.size < 2 { return Pattern { parts: [letters.folded], run_together: [] } }
+
+  parts = letters.words
+    .map(word => copy letters.folded[word.folded.start..word.folded.end])
+    .filter(part => not part.is_empty())
+  run_together = List.filled_by(parts.size, first => (parts[first..] + parts[..first]).join(""))
+  Pattern { parts, run_together }
+}
+
+// Where some of a name's parts are in a text, and their indexes.
+data Spelling { source: Span, parts: List<Size> }
+
+// Reads the parts in turn from `first_part`, until one ends where a word does. So "O'Brien" and
+// "OBRIEN" both spell "obrien", and "maryanne" spells "mary" and "anne". An s may follow, since
+// file names drop the apostrophe of a possessive.
+fn Pattern.spellings(self, text: Letters, first_word: Size, first_part: Size) -> List<Spelling> {
+  words = text.words[first_word..]
+  var found = List<Spelling>(), parts = List<Size>(), end = words[0].folded.start
+  for step in 0..@parts.size {
+    index = (first_part + step) % @parts.size
+    if not text.folded[end..].starts_with(@parts[index]) { break }
+    parts.push(index)
+    end += @parts[index].size
+    last = words.first_where(word => word.folded.end >= end) else panic("each letter is in a word")
+    rest = text.folded[end..last.folded.end]
+    if rest is "" | "s" {
+      source = Span { start: words[0].source.start, end: last.source.end }
+      found.push(Spelling { source, parts })
+    }
+
+    if rest == "" { break }
+  }
+
+  found
+}
+
+// Finds the name if whole words spell all of its parts, in any order.
+fn Pattern.find_as_words(self, text: Letters) -> List<Span> {
+  var found = List<Spelling>()
+  for word in 0..text.words.size {
+    for part in 0..@parts.size { found.append(@spellings(text, word, part)) }
+  }
+
+  spelled = Set.of(found.flat_map(spelling => copy spelling.parts))
+  if spelled.size == @parts.size { found.map(spelling => spelling.source) } else { [] }
+}
+
+// Finds the name with nothing between its parts, whatever letters are around it.
+fn Pattern.find_run_together(self, text: Letters) -> List<Span> {
   var found = List<Span>()
-  for index, first in @words {
-    if not @folded.bytes[first.folded.start..].starts_with(part) { continue }
-    end = first.folded.start + part.size
-    if @words[index..].first_where(word => word.folded.end >= end) is some(last)
-        and @folded[end..last.folded.end] is "" | "s" {
-      found.push(Span { start: first.source.start, end: last.source.end })
+  for run in text.runs() {
+    run_end = run[run.size - 1].folded.end
+    for start in run[0].folded.start..run_end {
+      letters = text.folded.bytes[start..run_end]
+      joined = @run_together.first_where(each_way => letters.starts_with(each_way)) else continue
+      end = start + joined.size
+      for word in run {
+        if word.folded.start < end and start < word.folded.end { found.push(word.source) }
+      }
     }
   }
 
   found
 }
 
-// A name's folded parts. If it has several, `run_together` has them joined as they're given, and
-// with the last one first.
-type Pattern { parts: List<Text>, run_together: List<Text> }
-
-fn Pattern.of(name: Str) -> Pattern {
-  parts = unicode
-    .split_where(name, c => c.is_space() or c == ',')
-    .map(part => Letters.of(part).folded)
-    .filter(part => not part.is_empty())
-  if parts.size < 2 { return Pattern { parts, run_together: [] } }
-  last = parts.size - 1
-  Pattern { parts, run_together: [parts.join(""), parts[last] + parts[..last].join("")] }
-}
-
-// A text mentions a name if it has all of its parts as words, in any order, or has them run
-// together inside a word.
 fn Pattern.find(self, text: Letters) -> List<Span> {
   if not @parts.all(part => text.folded.contains(part)) { return [] }
-  spellings = @parts.map(part => text.spellings(part))
-  var found = List<Span>()
-  if spellings.all(spans => not spans.is_empty()) {
-    found = spellings.flat_map(spans => copy spans)
-  }
-
-  for word in text.words {
-    letters = text.folded.bytes[word.folded.start..word.folded.end]
-    if @run_together.any(joined => letters.contains(joined)) { found.push(word.source) }
-  }
-
-  found
+  @find_as_words(text) + @find_run_together(text)
 }
 
 // A text that's ready to be searched for many names.
