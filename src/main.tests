@@ -721,6 +721,12 @@ test "a name is withheld though a path breaks it into other words" with scenario
   expect_name_to_withdraw("Mary Napa", "MARYNAPAportrait.jpg", "******.jpg")
 }
 
+test "a name is withheld though a path spells it in plain letters" with scenarios {
+  expect_name_to_withdraw("Mary Wanapiŋu", "mary-wanapingu.jpg", "***-***.jpg")
+  expect_name_to_withdraw("Mary Wanapingu", "MARY_WANAPIŊU.jpg", "***_***.jpg")
+  expect_name_to_withdraw("Søren Wałek", "soren_walek.jpg", "***_***.jpg")
+}
+
 test "the public report has only counts" with scenarios {
   with_center(() => {
     write_file("c/shared/mary-napa-family/a.jpg", "a")
