@@ -27,6 +27,21 @@ test "punctuation and underlined letters in a name are optional" {
   expect mentions("tjanpi-kunmanara.jpg", "Kunmaṉara")
 }
 
+fn expect_a_plain_spelling(letter: Char) {
+  name: Name = "Wa{letter}u"
+  plain: Name = Letters.of(name).folded
+  expect plain.is_ascii() and plain.size > 3
+  expect mentions(plain, name) and mentions(name, plain)
+}
+
+// These are Latin-1, Latin Extended-A, and the block with Aboriginal languages' underlined letters.
+test "a name with any common Latin letter is found in plain letters, and the other way round" {
+  (start, end) = each((0xc0, 0x180), (0x1e00, 0x1e96))
+  for code in start..end {
+    if Char.of(u32(code)) is some(letter) and is_letter(letter) { expect_a_plain_spelling(letter) }
+  }
+}
+
 test "other people and ordinary words aren't mistaken for a name" {
   expect not mentions(each("Mary Smith", "Tom Napa", "Rosemary Napaljarri", ""), "Mary Napa")
   expect not mentions("annual-banner.jpg", "Ann")
