@@ -16,7 +16,7 @@
 - Any one of a request's listed people may lift it. Where two families each have to agree, record a request for each.
 - A restricted crop restricts its source, and that source's other crops.
 - Withheld names are masked in the staff's output too, whichever audiences their requests affect.
-- A text mentions a name if it has all of the name's words, in any order. Words that are next to each other in the name may be run together, and so may its last and first. If they all are, other letters may touch them. Case, accents and punctuation don't matter, and an s may follow a word. A name with no space or comma in it has to be a whole word.
+- A text mentions a name if it has all of the name's words, in any order. Words that are next to each other in the name may be run together, and so may its last and first. If they all are, other letters may touch them. Case, accents and punctuation don't matter, ŋ is the same as ng, and an s may follow a word. A name with no space or comma in it has to be a whole word.
 - A first name, a surname or a nickname isn't withheld by itself unless it's recorded with its own `--name`.
 - `--portrait` covers the items whose `shows` has that person. It doesn't withhold the name.
 - A restricted poster doesn't restrict the other images in it. A crop of that poster is restricted.

@@ -1,4 +1,5 @@
 // Finds a person's name in a text, however it's written there, and masks it.
+import text_search
 import unicode
 
 pub type Name = Text where has_letter(it), "has to have a letter in it"
@@ -26,10 +27,20 @@ fn is_silent(c: Char) -> Bool {
 // Some apostrophes are classed as modifier letters.
 fn is_letter(c: Char) -> Bool { unicode.is_letter(c) and c is not '\u{2b9}'..='\u{2bf}' }
 
+// A letter as it's typed on a plain keyboard. text_search would make an n of Yolŋu's ŋ.
+fn plain_spelling(letter: Char) -> Text {
+  claim not result.is_empty()  // Otherwise a name in a saved register could stop being one.
+
+  if letter == 'ŋ' { return "ng" }
+  if letter == 'þ' { return "th" }
+  plain = text_search.fold("{letter}")
+  if plain.is_empty() { "{letter}" } else { plain }
+}
+
 fn add_folded(edit folded: Text, c: Char) {
   if Int(c) < 128 { return folded.push_char(c.lower_ascii()) }
   for part in unicode.fold_full(unicode.nfkd("{c}")).chars {
-    if is_letter(part) { folded.push_char(part) }
+    if is_letter(part) { folded.add(plain_spelling(part)) }
   }
 }
 
