@@ -727,6 +727,10 @@ test "a name is withheld though a path spells it in plain letters" with scenario
   expect_name_to_withdraw("Søren Wałek", "soren_walek.jpg", "***_***.jpg")
 }
 
+test "a name with a direction mark in it is masked" with scenarios {
+  expect_name_to_withdraw("Mary Napa", "mary\u{200e}napaportrait.jpg", "***.jpg")
+}
+
 test "the public report has only counts" with scenarios {
   with_center(() => {
     write_file("c/shared/mary-napa-family/a.jpg", "a")
