@@ -5,6 +5,7 @@ import ./names { Name, Names }
 
 pub fn print(lines: [Text], withheld: [Name]) {
   claim before Console.print(line) { not Names.of(withheld).appear_in(line) }
+  claim before printf.replace_control_chars(line) { not Names.of(withheld).appear_in(line) }
 
   names = Names.of(withheld)
   for line in lines {
@@ -14,6 +15,7 @@ pub fn print(lines: [Text], withheld: [Name]) {
 
 pub fn print_errors(lines: [Text], withheld: [Name]) {
   claim before io.print_error(line) { not Names.of(withheld).appear_in(line) }
+  claim before printf.replace_control_chars(line) { not Names.of(withheld).appear_in(line) }
 
   names = Names.of(withheld)
   for line in lines {
