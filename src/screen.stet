@@ -5,22 +5,23 @@ import ./names { Name, Names }
 
 pub fn print(lines: [Text], withheld: [Name]) {
   claim before Console.print(line) { not Names.of(withheld).appear_in(line) }
-  claim before printf.replace_control_chars(line) { not Names.of(withheld).appear_in(line) }
 
   names = Names.of(withheld)
-  for line in lines {
-    Console.print(names.mask(printf.replace_control_chars(line)))
-  }
+  for line in lines { Console.print(safe_to_show(line, names)) }
 }
 
 pub fn print_errors(lines: [Text], withheld: [Name]) {
   claim before io.print_error(line) { not Names.of(withheld).appear_in(line) }
-  claim before printf.replace_control_chars(line) { not Names.of(withheld).appear_in(line) }
 
   names = Names.of(withheld)
-  for line in lines {
-    io.print_error(names.mask(printf.replace_control_chars("artkeep: {line}")))
-  }
+  for line in lines { io.print_error(safe_to_show("artkeep: {line}", names)) }
+}
+
+// Making an invisible character visible splits a word, which can disguise a name or bring one out.
+fn safe_to_show(line: Str, names: Names) -> Text {
+  claim before printf.replace_control_chars(text) { not names.appear_in(text) }
+
+  names.mask(printf.replace_control_chars(names.mask(line)))
 }
 
 // Why a command stopped, in words for its user.
