@@ -206,6 +206,24 @@ test "a register that's missing or damaged is never taken for an empty one" with
   })
 }
 
+test "init doesn't start an empty register while files are withdrawn" with scenarios {
+  with_center(() => {
+    _ = succeed("record --name 'Mary Napa' --everyone --lifter Ruby")
+    _ = apply_preview()
+    remove_file("c/private/requests.json")
+    expect run_command("c init")
+      == refused("the store is in use, so restore private/requests.json from a backup")
+    expect read_file("c/private/requests.json") is none
+  })
+}
+
+test "init accepts a store that's a new disk" with scenarios {
+  with_center(() => {
+    main_host().run_function(() => io.make_folders("new/private/store/lost+found"))
+    expect run_command("new init").exit_code == 0
+  })
+}
+
 test "a work has to be in the catalog" with scenarios {
   with_center(() => {
     expect run_command("c record --work W1 --work W9 --everyone --lifter Tom")
