@@ -2,7 +2,7 @@
 import io
 import json
 import ./catalogs { Catalog }
-import ./files { private_folder, shared_folder, store_folder, unfinished_marker }
+import ./files { batch_number, private_folder, shared_folder, store_folder, unfinished_marker }
 import ./requests { Register }
 import ./screen { refusal }
 
@@ -42,6 +42,13 @@ fn make_center(path: Path) {
     io.Folder.make_folders,
     io.Folder.save_new,
   ]
+
+  // An empty register would forget the requests behind any withdrawal.
+  claim before io.Folder.save_new(_, _, _) {
+    any io.Folder.list_names(_, listed) returned names {
+      listed == store_folder and every name in names { batch_number(name) is none }
+    }
+  }
 
   folder = io.Folder.open_or_create(path)
   _lock = take_turn(folder)

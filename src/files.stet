@@ -9,6 +9,12 @@ pub const store_folder = "private/store"
 // ending of that apply's draft name.
 pub const unfinished_marker = "private/unfinished"
 
+// The store has a numbered folder for each batch of withdrawals.
+pub fn batch_number(folder_name: Str) -> Int? {
+  number = try u32.of(try folder_name.to_int())
+  if "{number}" == folder_name { Int(number) } else { none }
+}
+
 // `path` is below the shared folder, such as public/river.jpg. For a file in the store, it's where
 // the file came from, and `batch` is the folder of the store that it's in now.
 pub type File {

@@ -8,7 +8,8 @@ import io
 import sha256
 import ./centers { Center }
 import ./files {
-  File, Inventory, file_name_of, private_folder, shared_folder, store_folder, unfinished_marker,
+  File, Inventory, batch_number, file_name_of, private_folder, shared_folder, store_folder,
+  unfinished_marker,
 }
 import ./placeholders
 
@@ -82,11 +83,6 @@ pub fn is_store_empty(center: Center) -> Bool { center.folder.list_names(store_f
 
 pub fn next_batch(center: Center) -> Int {
   1 + (center.folder.list_names(store_folder).filter_map(name => batch_number(name)).max() else 0)
-}
-
-fn batch_number(folder_name: Str) -> Int? {
-  number = try u32.of(try folder_name.to_int())
-  if "{number}" == folder_name { Int(number) } else { none }
 }
 
 pub fn digest_of(center: Center, file: File) -> Text {
