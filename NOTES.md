@@ -22,6 +22,7 @@
 - A restricted poster doesn't restrict the other images in it. A crop of that poster is restricted.
 - A request holds a shared file from the `apply` that withdraws it, and a file that's already in the store from the first `record`, `preview` or `apply` that finds it covered. It then covers that path and those bytes until it's lifted. That includes a new file at the same path. To undo a mistake, lift the request and record another.
 - A request is recorded even if no preview could be made, as when the catalog needs mending. If the store has files, `record` then says that it holds none of them yet.
+- If private/requests.json is lost while files are withdrawn, `init` refuses to start a new one. With no backup, move private/store somewhere private, run `init` and record every request again before putting it back. Each file then stays there until a request has covered it and been lifted.
 - A request can't be edited or deleted, and a lift can't be undone.
 - Ids, paths, audiences and lifters are compared without regard to case.
 - `--everyone` includes audiences that are added later. A file that's directly in shared/ counts as seen by every audience.

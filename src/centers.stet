@@ -56,6 +56,10 @@ fn make_center(path: Path) {
   folder.make_folders(shared_folder)
   folder.make_folders(private_folder, mode: 0o700)
   folder.make_folders(store_folder)
+  if folder.list_names(store_folder).any(name => batch_number(name) is not none) {
+    fail refusal("the store is in use, so restore {register_file} from a backup")
+  }
+
   if not folder.exists(catalog_file) {
     folder.save_new(catalog_file, catalogs.columns.join(",") + "\n")
   }
