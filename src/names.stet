@@ -95,11 +95,12 @@ fn Pattern.of(name: Str) -> Pattern {
   spaced = unicode.split_where(name, c => c.is_space() or c == ',').filter(part => has_letter(part))
   if spaced.size < 2 { return Pattern { parts: [letters.folded], run_together: [] } }
 
-  parts = letters.words
-    .map(word => copy letters.folded[word.folded.start..word.folded.end])
-    .filter(part => not part.is_empty())
-  run_together = List.filled_by(parts.size, first => (parts[first..] + parts[..first]).join(""))
-  Pattern { parts, run_together }
+  folded = letters.folded
+  spans = letters.words.map(word => word.folded).filter(span => span.start < span.end)
+  Pattern {
+    parts: spans.map(span => copy folded[span.start..span.end]),
+    run_together: spans.map(span => "{folded[span.start..]}{folded[..span.start]}"),
+  }
 }
 
 // Where some of a name's parts are in a text, and their indexes.
