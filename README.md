@@ -69,19 +69,19 @@ Only `apply` moves files, and it refuses a code if what the preview showed has c
 
 The exit code is 0 when all is well, 1 if something was refused or failed, 2 for a wrong command line, and 3 if a line beginning `attention:` needs someone to look.
 
-**It doesn't look inside pictures or documents.** A resized or edited copy is found only through the catalog, and a name only in the catalog or a path. It takes staff's word for who lifted a request.
+**It doesn't look inside pictures or documents.** A resized or edited copy is found only through the catalog, and a name only in the columns above or a path. A name is found only if all of its words are there, so record each form of it, such as with and without a middle name. It takes staff's word for who lifted a request.
 
 ## What's proved
 The proofs start from the register, the catalog and the list of files as they were read, and end at the calls that write or print. They cover runs that don't panic or hang.
 
 **What's restricted**
-- Each request in force is traced from its own works, the rows and paths found to mention its names or show its people, and the paths and bytes that it holds. Nothing that the catalog's links or equal checksums join to those is left out, however long the chain, and every file that could be a copy is read. That nothing more is taken in is only tested.
+- Each request in force is traced from its own works, the rows and paths found to mention its names or show its people, and the paths and bytes that it holds. No crop, poster or copy that the catalog's links or equal checksums lead to from those is left out, however long the chain, and every file that could be a copy is read. That nothing more is taken in is only tested.
 - A shared file is planned for withdrawal exactly when a request in force reaches it and affects its audience. So no plan leaves a restricted work, or a crop, poster or copy of a withheld file, with that audience.
 
 **What comes back**
 - `apply` takes a file out of the store only if its plan says so, no request in force covers it, and every request that holds it from its audience has been lifted, whatever the catalog says.
 - Every file that a plan covers is saved as held before `apply` moves any, and every stored one before `preview` prints. That `record` does the same is only tested.
-- No command saves a register that drops or rewords a request, or lets go of a file. A request ends only if the command line lifts it by number, in the name of a person whom it lists, so no date ends one. The register accepts every such lift of a request in force. A request is recorded with the scope, audiences and lifters that were typed.
+- No command saves a register that drops or rewords a request that it read, or lets go of a file. `init` starts a new one only if the store has no folder of withdrawn files. A request ends only if the command line lifts it by number, in the name of a person whom it lists, so no date ends one. The register accepts every such lift of a request in force. A request is recorded with the scope, audiences and lifters that were typed.
 
 **What `apply` does**
 - It runs only if its plan's code was typed. Every move, placeholder, folder to remove and leftover draft in the plan goes into that code, and every move has a line in the plan's preview. That different plans give the hash different text is only tested. The code has eight digits, so a changed plan has one chance in 100 million of keeping it.
@@ -94,10 +94,11 @@ The proofs start from the register, the catalog and the list of files as they we
 - Each new placeholder's path and words are checked for those requests' names, and an old one that has such a name is planned for removal.
 
 ## What's only tested
-- Recognizing a name, and comparing names, ids, paths and audiences. The claims use the same functions as the code, so a name that isn't recognized is neither traced nor masked.
+- Recognizing a name, and comparing names, ids, paths and audiences. The claims use the same functions as the code, so a name that isn't recognized is neither traced nor masked. Tests draw a name's case, punctuation and word order, and try each common Latin letter.
 - That nothing is quoted before the register has been read.
 - Reading the catalog and the folders, handing them to the planner, checksums, and which path each small step of `apply` gives to the disk.
+- That the preview's lines and `apply`'s failures are printed, and the exit codes.
 - That a file returns once it may, where placeholders go, and what gets an `attention:` line.
 - That `apply` makes every move that the preview showed, leaves nothing to apply, and loses nothing. Its changes are compared with the preview on generated folders. Whole histories are compared with a model, while files are added, changed, deleted and put back. Simulations try crashes, power cuts, failing disks, two commands at once and a file that's saved over during a move.
 
-One loss can't be ruled out. If the store is on another disk, and someone saves over a file in the instant between `apply`'s last look at it and its removal, that new version is lost.
+One loss can't be ruled out. If the store is on another disk, `apply` copies a file, looks at it again and removes it. Whatever is written to it after that last look is lost, with no warning. That can be a save in that instant, or a later write by a program that still has the file open, such as a paused upload.
