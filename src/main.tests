@@ -641,6 +641,39 @@ test "a placeholder leaves a folder whose name comes to be withheld" with scenar
   })
 }
 
+const elders = 70
+
+fn set_group_and_mode(folder: Str, group: Int, mode: Int) {
+  main_host().run_function(() => {
+    file_details.set_metadata(io.Folder.open_to_edit("c/shared"), folder, mode: mode, group: group)
+  })
+}
+
+fn group_and_mode(folder: Str) -> (Int, Int)? {
+  main_host()
+    .run_function(() => file_details.metadata_in(io.Folder.open_to_read("c/shared"), folder))
+    .map(details => (details.group, details.mode))
+}
+
+const marys_folder = "members/Mary Napa"
+
+fn withdraw_folder_for_elders() {
+  write_file("c/shared/{marys_folder}/1.jpg", "portrait")
+  set_group_and_mode(marys_folder, elders, 0o770)
+  _ = succeed("record --name 'Mary Napa' --audience members --lifter Ruby")
+  _ = apply_preview()
+  expect group_and_mode(marys_folder) is none
+}
+
+test "a folder for elders comes back with its group and mode" with scenarios {
+  with_center(() => {
+    withdraw_folder_for_elders()
+    _ = succeed("lift 1 --by Ruby")
+    expect apply_preview() == "Withdrew 0 files, and returned 1.\n"
+    expect group_and_mode(marys_folder) == (elders, 0o770)
+  })
+}
+
 test "someone's own WITHHELD.txt is left alone" with scenarios {
   with_center(() => {
     own_words = each("our own words", placeholders.notice.replace("Some", "Many"))
