@@ -674,6 +674,86 @@ test "a folder for elders comes back with its group and mode" with scenarios {
   })
 }
 
+type Mode = Int where 0 <= it <= 0o7777
+data Permissions { group: Early, mode: Mode }
+
+// How two folders, one inside the other, come to be gone while their file is in the store.
+type Departure =
+  | with_the_file
+  | after_the_file(Permissions)  // they had these when the file was withdrawn
+  | deleted_by_staff
+
+const nested_folders: List<Text> = ["public/MaryNapa", "public/MaryNapa/old"]
+
+fn set_nested_folders(permissions: [Permissions; 2]) {
+  for index, folder in nested_folders {
+    set_group_and_mode(folder, permissions[index].group, permissions[index].mode)
+  }
+}
+
+// Returns how many requests it took.
+fn send_folders_away(permissions: [Permissions; 2], departure: Departure) -> Int {
+  write_file("c/shared/public/MaryNapa/old/1.jpg", "opening")
+  set_nested_folders(
+    if departure is :after_the_file(earlier) { [earlier, earlier] } else { permissions }
+  )
+  if departure is not :with_the_file {
+    _ = succeed("record --work F1 --everyone --lifter Tom")
+    _ = apply_preview()
+  }
+
+  if departure is :deleted_by_staff {
+    remove_shared(nested_folders[0])
+    return 1
+  }
+
+  set_nested_folders(permissions)
+  _ = succeed("record --name 'Mary Napa' --everyone --lifter Tom")
+  _ = apply_preview()
+  if departure is :with_the_file { 1 } else { 2 }
+}
+
+// Only root may give a folder to a group that isn't its own.
+test "a folder comes back as it was, or else open to its owner alone" (
+  permissions: [Permissions; 2],
+  departure: Departure,
+  is_root: Bool,
+  own_group: Early,
+  umask: Mode,
+  is_on_another_disk: Bool,
+) with scenarios {
+  set_time_limit(120s)
+  with_center(() => {
+    main_host().edit_disk(disk => {
+      disk.ignores_modes = true
+      disk.default_umask = umask & 0o077
+      if is_on_another_disk { disk.mount("c/shared") }
+    })
+
+    lift_requests(1, send_folders_away(permissions, departure))
+    expect group_and_mode(nested_folders[0]) is none
+    main_host().edit_disk(disk => {
+      disk.user = if is_root { 0 } else { 1000 }
+      disk.group = own_group
+    })
+
+    result = run_command("c apply {previewed_code()}")
+    var lines: List<Text> = ["Withdrew 0 files, and returned 3."]
+    for index, folder in nested_folders {
+      was = permissions[index]
+      if is_root or was.group == own_group {
+        expect group_and_mode(folder) == (was.group, was.mode)
+      } else {
+        expect group_and_mode(folder) is some((_, mode)) and mode == 0o700
+        lines.push("attention: couldn't keep who may open {folder}")
+      }
+    }
+
+    expect result.stdout == lines.join("\n") + "\n"
+    expect result.exit_code == if lines.size == 1 { 0 } else { 3 }
+  })
+}
+
 test "someone's own WITHHELD.txt is left alone" with scenarios {
   with_center(() => {
     own_words = each("our own words", placeholders.notice.replace("Some", "Many"))
