@@ -2,7 +2,7 @@
 ## Open questions about the spec
 - Should a request for one audience remember the files that it reaches in another's folder? It doesn't. So if members/Mary Napa/1.jpg has no row and is moved to public/1.jpg, a request for the public misses it, with no warning.
 - Should a held file that's nowhere be pointed out? It is only if the catalog lists it and its request is in force. So if the store's disk isn't mounted, a preview can say "covers 0 files" and remove the placeholders, and a lift returns nothing until the disk is back.
-- Should a folder that was removed for its name come back with its owner and group? It doesn't. One that only the group `elders` could open comes back with the group of whoever ran `apply`, so other people may be able to read it. An empty folder doesn't come back.
+- Should a file wait in the store if someone has made a new folder, with other readers, where its own was removed? It doesn't. It returns into that folder, whose group and mode are left alone.
 
 ## Rules that must always hold
 1. A file comes back only when every request that covers it has been lifted, whatever has happened to the catalog since.
@@ -12,6 +12,7 @@
 5. No artwork is ever lost or overwritten, even if the power fails during a move.
 6. Nothing moves unless it was in a preview.
 7. When the disk is sound and nothing has changed since the preview, `apply` makes every move that the preview showed, wherever in shared/ the file is, and leaves nothing to apply.
+8. A folder never comes back open to a group that couldn't open it before.
 
 ## Other rules
 - A withheld name also withdraws that person's artworks. It covers every item whose id, title, artist, shows or files mention it, and every file whose path does. Other columns aren't searched.
@@ -36,7 +37,9 @@
 - Symbolic links are neither followed nor moved. They're pointed out while any request is in force.
 - A file stays in the store if something else has taken its place, or its audience's folder is gone. If the same bytes are already in its place, the stored copy is deleted. Of two stored versions of one path, the later returns.
 - Each folder that has lost files gets one WITHHELD.txt, or the nearest folder above it does if its path has a withheld name. There's none if the notice's own words are a withheld name. shared/ itself gets one only for a file that was directly in it.
-- A folder below an audience's is removed if it has a name that's withheld from that audience. It comes back with its files, and with its old mode less the umask, but not its old owner or group. If a link or a special file is in it, it stays and is pointed out.
+- A folder below an audience's is removed if it has a name that's withheld from that audience. If a link or a special file is in it, it stays and is pointed out.
+- A folder that's gone comes back with its files, so an empty one doesn't. It has the group, mode and POSIX access control list that the last `apply` saw, and belongs to whoever brings it back.
+- If `apply` can't keep those, or two folders that differed in them were removed from one path, it leaves the folder open to its owner alone, returns the files, points it out and exits with 3. If the disk won't even allow that, the files stay in the store until staff make the folder, and `apply` exits with 1.
 - The store may be on another disk, with the small risk to rule 5 that README.md ends with.
 - If one file won't move, `apply` reports it, moves the others and exits with 1.
 - The only leftovers that `apply` deletes are an unfinished apply's own drafts, which the preview lists as `discard`. Their name is .artkeep-draft and then the text in private/unfinished, which is random, or empty if an older version wrote it.

@@ -67,6 +67,10 @@ To do this, run: apply 77991069
 ```
 Only `apply` moves files, and it refuses a code if what the preview showed has changed. Run `preview` again when files are added. `record` and `preview` save which requests cover the files that are already in the store, so that editing the catalog can't return one. `requests` lists the requests and their review dates for staff, and `report` prints counts that can be made public.
 
+A folder that was removed comes back with its old group, mode and POSIX access control list. If `apply` can't keep them, as when you aren't in that group, it leaves the folder open to its owner alone and says so. Other kinds of access control list, such as a Mac's, aren't kept.
+
+**Older versions didn't record a folder's group.** For a folder that one of them removed, all that's known is the mode of its twin in the store, which is its old mode less the umask. If that gives its group the same rights as everyone else, as 755 does, it comes back with that mode and your group. Otherwise it comes back open to its owner alone, and `apply` says so.
+
 The exit code is 0 when all is well, 1 if something was refused or failed, 2 for a wrong command line, and 3 if a line beginning `attention:` needs someone to look.
 
 **It doesn't look inside pictures or documents.** A resized or edited copy is found only through the catalog, and a name only in the columns above or a path. A name is found only if all of its words are there, so record each form of it, such as with and without a middle name. It takes staff's word for who lifted a request.
@@ -85,7 +89,7 @@ The proofs start from the register, the catalog and the list of files as they we
 
 **What `apply` does**
 - It runs only if its plan's code was typed. Every move, placeholder, folder to remove and leftover draft in the plan goes into that code, and every move has a line in the plan's preview. That different plans give the hash different text is only tested. The code has eight digits, so a changed plan has one chance in 100 million of keeping it.
-- It does nothing else, apart from saving holds, making the folders and drafts that its steps need, keeping private/unfinished and removing the store's empty folders. The other commands write only the register and what `init` makes.
+- It does nothing else, apart from saving holds and who may open each folder, making the folders and drafts that its steps need, keeping private/unfinished and removing the store's empty folders. The other commands write only the register and what `init` makes.
 - If it runs to the end, it has tried every planned move, and has noted a failure if any failed.
 - A move never replaces a file. On the way to another disk, the original is removed only after a synced copy is in place. A spare is deleted only after the file that stays has been read again, found equal and synced.
 
@@ -98,6 +102,7 @@ The proofs start from the register, the catalog and the list of files as they we
 - That nothing is quoted before the register has been read.
 - Reading the catalog and the folders, handing them to the planner, checksums, and which path each small step of `apply` gives to the disk.
 - That the preview's lines and `apply`'s failures are printed, and the exit codes.
+- That a folder comes back with its old group and mode. Tests draw those, the umask and who runs `apply`. A recorded folder's access is read back, and checked on every return, before the folder takes its name.
 - That a file returns once it may, where placeholders go, and what gets an `attention:` line.
 - That `apply` makes every move that the preview showed, leaves nothing to apply, and loses nothing. Its changes are compared with the preview on generated folders. Whole histories are compared with a model, while files are added, changed, deleted and put back. Simulations try crashes, power cuts, failing disks, two commands at once and a file that's saved over during a move.
 

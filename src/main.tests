@@ -674,6 +674,89 @@ test "a folder for elders comes back with its group and mode" with scenarios {
   })
 }
 
+test "a folder is closed if another, with other readers, was removed from its path" with scenarios {
+  with_center(() => {
+    withdraw_folder_for_elders()
+    is_alike = each(false, true)
+    write_file("c/shared/{marys_folder}/2.jpg", "another portrait")
+    if is_alike { set_group_and_mode(marys_folder, elders, 0o770) }
+    _ = apply_preview()
+    _ = succeed("lift 1 --by Ruby")
+    expect run_command("c apply {previewed_code()}") == after_return(2, is_kept: is_alike)
+    expect group_and_mode(marys_folder) == if is_alike { (elders, 0o770) } else { (0, 0o700) }
+  })
+}
+
+fn after_return(count: Int, is_kept: Bool) -> CommandResult {
+  summary = "Withdrew 0 files, and returned {count}.\n"
+  if is_kept { return CommandResult { exit_code: 0, stdout: summary } }
+  CommandResult {
+    exit_code: 3,
+    stdout: "{summary}attention: couldn't keep who may open {marys_folder}\n",
+  }
+}
+
+test "a folder that an older version removed is closed if its group mattered" with scenarios {
+  with_center(() => {
+    write_file("c/private/store/1/{marys_folder}/1.jpg", "portrait")
+    mode = each(0o750, 0o705, 0o755)
+    main_host().run_function(() => file_details.chmod("c/private/store/1/members/Mary Napa", mode))
+    write_file(
+      "c/private/requests.json",
+      """
+        \{"requests": [\{
+          "terms": \{"scope": \{"names": ["Mary Napa"]}, "audiences": "everyone",
+            "lifters": ["Ruby"], "recorded": "2026-03-01"},
+          "held": \{"places": ["members/mary napa/1.jpg"]}
+        }]}
+        """,
+    )
+    _ = succeed("lift 1 --by Ruby")
+    expect run_command("c apply {previewed_code()}") == after_return(1, is_kept: mode == 0o755)
+    expect group_and_mode(marys_folder) == (0, if mode == 0o755 { mode } else { 0o700 })
+  })
+}
+
+test "files come back into a folder that its owner can't write to" with scenarios {
+  with_center(() => {
+    write_file("c/shared/{marys_folder}/1.jpg", "portrait")
+    set_group_and_mode(marys_folder, elders, 0o550)
+    main_host().edit_disk(disk => disk.ignores_modes = true)
+    _ = succeed("record --name 'Mary Napa' --audience members --lifter Ruby")
+    _ = apply_preview()
+    main_host().edit_disk(disk => disk.ignores_modes = false)
+    _ = succeed("lift 1 --by Ruby")
+    expect apply_preview() == "Withdrew 0 files, and returned 1.\n"
+    expect group_and_mode(marys_folder) == (elders, 0o550)
+  })
+}
+
+test "a file stays in the store if its folder can't even be closed" with scenarios {
+  with_center(() => {
+    withdraw_folder_for_elders()
+    _ = succeed("lift 1 --by Ruby")
+    main_host().edit_disk(disk => disk.fixed_mode = 0o755)
+    expect run_command("c apply {previewed_code()}").exit_code == 1
+    expect group_and_mode(marys_folder) is none and stored_paths() == ["1/{marys_folder}/1.jpg"]
+  })
+}
+
+test "whatever fails, a folder comes back only with its group and mode" with scenarios {
+  set_time_limit(120s)
+  with_center(() => {
+    withdraw_folder_for_elders()
+    _ = succeed("lift 1 --by Ruby")
+    code = previewed_code()
+    simulate(() => { _ = run_command("c apply {code}") })
+    if group_and_mode(marys_folder) is some(found) { expect found == (elders, 0o770) }
+    finish()
+    power_loss()
+    expect group_and_mode(marys_folder) == (elders, 0o770)
+    expect shared_folders().filter(folder => folder.starts_with("members/"))
+      == ["members/", "{marys_folder}/"]
+  })
+}
+
 type Mode = Int where 0 <= it <= 0o7777
 data Permissions { group: Early, mode: Mode }
 

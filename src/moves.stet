@@ -3,6 +3,7 @@
 import codec
 import file_details
 import io
+import ./access { Access, access_of, give_or_close }
 import ./centers { Center }
 import ./decisions { Action, Decision, has_consent }
 import ./files { File, folders_above, shared_folder, store_folder, unfinished_marker }
@@ -11,7 +12,15 @@ import ./plans { Plan }
 import ./screen
 import ./survey
 
-pub data Progress { withdrawn: Int = 0, returned: Int = 0, failures: List<Text> = [] }
+// A folder that a return has made again. With no `access`, it's open to its owner alone.
+pub data Remade { path: Text, access: Access? }
+
+pub data Progress {
+  withdrawn: Int = 0,
+  returned: Int = 0,
+  remade: List<Remade> = [],
+  failures: List<Text> = [],
+}
 
 // Returns whether the step worked. A file that won't move mustn't leave the others on show.
 fn Progress.attempt(edit self, task: Str, step: fn() fails io.Error) -> Bool {
@@ -35,13 +44,14 @@ spec fn has_tried_withdrawals(decisions: [Decision]) -> Bool {
 
 spec fn has_tried_returns(decisions: [Decision]) -> Bool {
   every decision in decisions {
-    (if decision.action is :restore { move(_, decision.file, _) called })
+    (if decision.action is :restore { restore(_, decision.file, _) called })
       and if decision.action is :drop_spare { drop_spare(_, decision.file) called }
   }
 }
 
 spec fn owns_up(progress: Progress) -> Bool {
-  not progress.failures.is_empty() or (move never failed and drop_spare never failed)
+  not progress.failures.is_empty()
+    or (move never failed and restore never failed and drop_spare never failed)
 }
 
 pub fn carry_out(take center: Center, plan: Plan) -> Progress {
@@ -68,6 +78,8 @@ pub fn carry_out(take center: Center, plan: Plan) -> Progress {
     Center.change_register,
     mark_unfinished,
     mark_finished,
+    remake_folders,
+    finish_folder,
     move,
     drop_spare,
     remove_draft,
@@ -91,7 +103,11 @@ pub fn carry_out(take center: Center, plan: Plan) -> Progress {
 
   claim before drop_spare(_, file) { has_consent(file, plan.register.requests) }
 
-  center.change_register((edit register) => plan.remember_holds(edit register, :all_files))
+  folders = survey.access_to_folders(center, plan.folders_to_remember())
+  center.change_register((edit register) => {
+    plan.remember_folders(edit register, folders)
+    plan.remember_holds(edit register, :all_files)
+  })
 
   // While a crash's drafts are still there, the marker has to keep their name.
   if plan.drafts.is_empty() { mark_unfinished(center) }
@@ -116,6 +132,10 @@ pub fn carry_out(take center: Center, plan: Plan) -> Progress {
     _ = progress.attempt("add {path}", () => add_placeholder(center, path))
   }
 
+  for folder in progress.remade.reversed() {
+    _ = progress.attempt("finish {folder.path}/", () => finish_folder(center, folder))
+  }
+
   _ = progress.attempt("tidy the store", () => remove_empty_store_folders(center))
   if progress.failures.is_empty() { mark_finished(center) }
   progress
@@ -136,6 +156,7 @@ fn Progress.bring_back(edit self, center: Center, decisions: [Decision]) {
   claim has_tried_returns(decisions)
   claim owns_up(self) and @failures.size >= (old @failures).size
 
+  var remade = List<Remade>()
   for decision in decisions {
     if not decision.action.leaves_store() { continue }
     file = decision.file
@@ -143,12 +164,21 @@ fn Progress.bring_back(edit self, center: Center, decisions: [Decision]) {
       if decision.action is :drop_spare {
         drop_spare(center, file)
       } else {
-        move(center, file, shared_folder)
+        restore(center, file, edit remade)
       }
     })
 
     if is_back { @returned += 1 }
   }
+
+  @remade = remade
+}
+
+fn restore(center: Center, file: File, edit remade: List<Remade>) {
+  claim if succeeds { move(_, file, shared_folder) returned _ }
+
+  remake_folders(center, file, edit remade)
+  move(center, file, shared_folder)
 }
 
 // Drafts get a random name, so that nobody's file is taken for one.
@@ -163,7 +193,7 @@ fn remove_draft(center: Center, location: Str) { center.folder.remove(location) 
 fn move(center: Center, file: File, root: Str) {
   claim never uses files except [
     files.read,
-    make_folders_for,
+    make_store_folders,
     io.Folder.rename_new,
     io.Folder.remove,
     write_new,
@@ -187,7 +217,7 @@ fn move(center: Center, file: File, root: Str) {
         and write_new(_, file.location_in(root)) returned _)
   }
 
-  make_folders_for(center, file, root)
+  if not file.is_stored() { make_store_folders(center, file, root) }
   from = file.location()
   to = file.location_in(root)
   center.folder.rename_new(from, to) catch io.Error { reason: :cross_device, .. } {
@@ -243,9 +273,8 @@ fn copy_into(draft: io.File, original: io.File) {
   } {}
 }
 
-// A new folder takes the mode of the one that the file is in, so that a file never comes back into
-// a folder that more people can read.
-fn make_folders_for(center: Center, file: File, root: Str) {
+// A new folder takes the mode of the one that the file is in, less the umask.
+fn make_store_folders(center: Center, file: File, root: Str) {
   claim never uses files except [files.read, io.Folder.make_folders]
 
   make_folder_like(center, root, source: file.root())
@@ -259,6 +288,59 @@ fn make_folder_like(center: Center, folder: Str, source: Str) {
   details =
     file_details.metadata_in(center.folder, source) else fail center.folder.error(source, :missing)
   center.folder.make_folders(folder, mode: (details.mode & 0o777) | 0o700)
+}
+
+// Makes the folders that a returning file needs, where they're gone.
+fn remake_folders(center: Center, file: File, edit remade: List<Remade>) {
+  claim never uses files except [files.read, make_folder_like, remake_folder]
+
+  for path in reverse folders_above(file.path) {
+    location = "{shared_folder}/{path}"
+    if center.folder.exists(location) { continue }
+
+    // Older versions kept no record of a folder, except the mode of its twin in the store.
+    known = center.register.folders.get(path)
+    twin = "{file.root()}/{path}"
+    if known is none and access_of(center.folder.subfolder(twin)).treats_groups_alike() {
+      make_folder_like(center, location, source: twin)
+    } else {
+      wanted = if known is some(folder) { folder.access } else { none }
+      is_kept = remake_folder(center, location, wanted)
+      remade.push(Remade { path, access: if is_kept { wanted } else { none } })
+    }
+  }
+}
+
+// Returns whether the folder has the access that's wanted. It's made as a draft, so that no crash
+// can leave it in place with any other.
+fn remake_folder(center: Center, location: Str, wanted: Access?) -> Bool {
+  claim before io.Folder.remove(_, path) { is_own_draft(path) }
+  claim before io.Folder.make_folders(_, path) { is_own_draft(path) }
+  claim before io.Folder.rename_new(_, _, _) {
+    any give_or_close(_, given) returned _ { given == wanted } and io.Folder.sync returned _
+  }
+
+  draft_location = draft_beside(center, location)
+  center.folder.remove(draft_location, durable: false)
+  center.folder.make_folders(draft_location, mode: 0o700, durable: false)
+  draft = center.folder.subfolder(draft_location)
+  is_kept = give_or_close(draft, wanted)
+  if is_kept and wanted is some(access) and access.holds_back_owner() {
+    file_details.set_metadata(draft, mode: access.mode | 0o700)
+  }
+
+  draft.sync()
+  center.folder.rename_new(draft_location, location)
+  is_kept
+}
+
+// Until its files are in it, a folder's owner has every right to it.
+fn finish_folder(center: Center, remade: Remade) {
+  if remade.access is some(access) and access.holds_back_owner() {
+    folder = center.folder.subfolder("{shared_folder}/{remade.path}")
+    file_details.set_metadata(folder, mode: access.mode)
+    folder.sync()
+  }
 }
 
 // This is the only way that an artwork's file is deleted, so it looks again at the one that stays.

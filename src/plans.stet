@@ -2,12 +2,13 @@
 part harms
 
 import sha256
+import ./access { Access }
 import ./catalogs { Catalog }
 import ./decisions { Decision, are_holders, decide, follows_requests, has_consent }
-import ./files { File, Inventory, place_key }
+import ./files { File, Inventory, folders_above, place_key }
 import ./names { Names }
 import ./placeholders
-import ./requests { Label, Register, is_same_name, only_adds_holds }
+import ./requests { KnownFolder, Label, Register, is_same_name, only_adds_holds }
 import ./screen { Refusal }
 import ./tracing { Trace, are_same_files, is_trace_of, item_node }
 
@@ -102,6 +103,39 @@ pub fn Plan.remember_holds(self, edit register: Register, holding: Holding) {
       register.remember(holder, decision.file)
     }
   }
+}
+
+// The folders that a return may have to make again.
+pub fn Plan.folders_to_remember(self) -> Set<Text> {
+  var folders = Set.of(@placeholders.folders_to_remove)
+  for decision in @decisions {
+    if decision.action is not :leave { folders.extend(folders_above(decision.file.path)) }
+  }
+
+  folders
+}
+
+pub fn Plan.remember_folders(self, edit register: Register, found: Map<Text, Access>) {
+  claim identical(register.requests, (old register).requests)
+
+  to_remove = Set.of(@placeholders.folders_to_remove)
+  for path, access in found {
+    was_removed = to_remove.has(path)
+    is_disputed = was_removed and @has_files_of_another_folder(path, access)
+    known = KnownFolder { access: if is_disputed { none } else { access }, was_removed }
+    register.remember_folder(path, known)
+  }
+}
+
+// Someone may have made a new folder where one was removed, and its readers mustn't get the old
+// one's files.
+fn Plan.has_files_of_another_folder(self, path: Str, access: Access) -> Bool {
+  earlier = @register.folders.get(path) else return false
+  earlier.was_removed
+    and earlier.access != access
+    and @decisions.any(
+      decision => decision.file.is_stored() and decision.file.path.starts_with("{path}/")
+    )
 }
 
 pub fn Plan.has_new_holds_in_store(self) -> Bool {

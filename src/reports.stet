@@ -98,7 +98,7 @@ pub fn preview(plan: Plan) -> Report {
   for path in plan.placeholders.to_add { lines.push("add       {path}") }
   for path in plan.placeholders.to_remove { lines.push("remove    {path}") }
   for folder in plan.placeholders.folders_to_remove { lines.push("remove    {folder}/") }
-  var report = with_concerns(lines, plan)
+  var report = with_concerns(lines, plan.concerns)
   report.lines.push(
     if plan.has_work() {
       "To do this, run: apply {plan.code()}"
@@ -111,7 +111,10 @@ pub fn preview(plan: Plan) -> Report {
 
 pub fn applied(plan: Plan, progress: Progress) -> Report {
   summary = "Withdrew {progress.withdrawn.with_noun("file", "files")}, and returned {progress.returned.with_commas()}."
-  var report = with_concerns([summary] + progress.failures, plan)
+  closed = progress.remade
+    .filter(folder => folder.access is none)
+    .map(folder => "couldn't keep who may open {folder.path}")
+  var report = with_concerns([summary] + progress.failures, closed + plan.concerns)
   if not progress.failures.is_empty() { report.outcome = :failed }
   report
 }
@@ -140,9 +143,9 @@ fn describe_holders(holders: [Size]) -> Text {
   "{noun} {holders.map(index => "{index + 1}").join(", ")}"
 }
 
-fn with_concerns(take lines: List<Text>, plan: Plan) -> Report {
+fn with_concerns(take lines: List<Text>, concerns: [Text]) -> Report {
   claim every line in old lines { result.lines.has(line) }
 
-  for concern in plan.concerns { lines.push("attention: {concern}") }
-  Report { lines, outcome: if plan.concerns.is_empty() { :done } else { :needs_attention } }
+  for concern in concerns { lines.push("attention: {concern}") }
+  Report { lines, outcome: if concerns.is_empty() { :done } else { :needs_attention } }
 }

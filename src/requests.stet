@@ -2,6 +2,7 @@
 import json { Json }
 import time
 import unicode
+import ./access { Access }
 import ./files { Content, File }
 import ./names { Name }
 
@@ -57,8 +58,14 @@ pub fn Request.affects(self, audience: Str?) -> Bool {
 
 pub fn Request.has_held(self, file: File) -> Bool { @held.places.has(file.place) }
 
-// Staff number the requests from 1, in the order of this list.
-pub type Register { pub readonly requests: List<Request> = [] }
+// A shared folder that has lost files, as the last apply saw it. It has no `access` if two folders
+// with different readers have been removed from its path.
+pub data KnownFolder { access: Access?, was_removed: Bool }
+
+pub type Register {
+  pub readonly requests: List<Request> = [],  // staff number them from 1
+  pub readonly folders: Map<Text, KnownFolder> = Map(),
+}
   // No request is dropped or reworded, and none stops being in force except by `lift`.
   claim every method { keeps_terms(old self, self) }
   claim every method except [lift] { lifts_nothing(old self, self) }
@@ -114,6 +121,12 @@ pub fn Register.remember(edit self, index: Size, file: File) {
   edit held = @requests[index].held
   held.places.add(file.place)
   if file.content() is some(content) { held.contents.add(content) }
+}
+
+pub fn Register.remember_folder(edit self, path: Str, take folder: KnownFolder) {
+  claim identical(@requests, old @requests)
+
+  @folders[path] = folder
 }
 
 pub table LiftRefusal | reason: Str {

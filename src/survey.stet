@@ -6,6 +6,7 @@ import codec
 import file_details
 import io
 import sha256
+import ./access { Access, access_of }
 import ./centers { Center }
 import ./files {
   File, Inventory, batch_number, file_name_of, private_folder, shared_folder, store_folder,
@@ -27,6 +28,8 @@ pub fn take_inventory(center: Center) -> Inventory {
       :file if is_draft(entry, draft_name) => inventory.drafts.push("{shared_folder}/{entry.name}")
       :file if is_placeholder(center, entry) => { inventory.placeholders.add(entry.name) }
       :file => inventory.files.push(File(entry.name, entry.stat.size))
+      :folder if is_draft_folder(center, entry, draft_name) =>
+        inventory.drafts.push("{shared_folder}/{entry.name}")
       :folder => { inventory.folders.add(entry.name) }
       else => { inventory.links.add(entry.name) }
     }
@@ -72,11 +75,33 @@ fn is_draft(entry: io.Entry, draft_name: Str?) -> Bool {
   entry.stat.kind is :file and file_name_of(entry.name) == draft_name
 }
 
+fn is_draft_folder(center: Center, entry: io.Entry, draft_name: Str?) -> Bool {
+  file_name_of(entry.name) == draft_name
+    and center.folder.list_names("{shared_folder}/{entry.name}").is_empty()
+}
+
 // Someone's own file of the same name is an ordinary file, so it's never replaced or removed.
 fn is_placeholder(center: Center, entry: io.Entry) -> Bool {
   file_name_of(entry.name) == placeholders.file_name
     and entry.stat.size == placeholders.notice.size
     and center.folder.read("{shared_folder}/{entry.name}") == placeholders.notice.bytes
+}
+
+// Leaves out the paths that have no folder in the shared folder.
+pub fn access_to_folders(center: Center, paths: Set<Text>) -> Map<Text, Access> {
+  var found = Map<Text, Access>()
+  for path in paths {
+    folder = center.folder.subfolder("{shared_folder}/{path}") catch io.Error {
+      reason: :missing | :not_folder | :link,
+      ..,
+    } {
+      continue
+    }
+
+    found[path] = access_of(folder)
+  }
+
+  found
 }
 
 pub fn is_store_empty(center: Center) -> Bool { center.folder.list_names(store_folder).is_empty() }
