@@ -403,6 +403,31 @@ test "editing the catalog returns nothing, and a new copy is still caught" with 
   })
 }
 
+test "a picture that's moved out of a named folder, to the public, is withdrawn" with scenarios {
+  scenarios.run(main, autostart: false, () => {
+    write_file("c/shared/members/Mary Napa/1.jpg", "portrait\n")
+    write_file("c/shared/public/mary-napa.jpg", "photo\n")
+    _ = succeed("init")
+    _ = succeed("record --name 'Mary Napa' --audience public --lifter 'Ruby Lane'")
+    expect succeed("apply 76770502") == "Withdrew 1 file, and returned 0.\n"
+
+    if each(false, true) {
+      write_file("c/shared/members/Mary Napa/1.jpg", "another picture\n")
+    } else {
+      remove_file("c/shared/members/Mary Napa/1.jpg")
+    }
+
+    write_file("c/shared/public/1.jpg", "portrait\n")
+    expect succeed("preview") == """
+      Request 1 covers 2 files.
+      withdraw  public/1.jpg  (request 1)
+      keep      public/***-***.jpg  (request 1)
+      To do this, run: apply 38422897
+
+      """
+  })
+}
+
 fn set_poster_parts(parts: Str) {
   write_file("c/catalog.csv", catalog.replace("C1;W2;F1", parts))
 }
