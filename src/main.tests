@@ -1145,6 +1145,7 @@ type Step =
   | unlink_all
   | put(Version)  // adds a file, or changes one
   | delete(Picture)
+  | rename(from: Picture, to: Picture)
   | change_stored(index: Early, Contents)  // puts a file at the path of one that's in the store
   | put_back(index: Early, keeps_stored_copy: Bool)
   | preview
@@ -1156,6 +1157,11 @@ type Steps = List<Step> where it.size <= 24
 fn put(file: Version, edit center: Model) {
   center.put(file)
   write_file("c/shared/{file.picture.path}", file.contents.text)
+}
+
+fn delete(picture: Picture, edit center: Model) {
+  center.delete(picture)
+  remove_file("c/shared/{picture.path}")
 }
 
 // The newest stored version of some picture, if the store has any.
@@ -1176,6 +1182,7 @@ fn unstore(picture: Picture, edit center: Model) {
 }
 
 fn apply_and_look(edit center: Model) {
+  if run_command("c preview").stdout.contains("run: apply") { center.remember() }
   center.apply()
   expect_apply_to_match_preview()
   after = run_command("c preview")
@@ -1201,9 +1208,11 @@ fn take_step(step: Step, edit center: Model) {
     :link(link) => center.links.push(link)
     :unlink_all => center.links.clear()
     :put(file) => put(file, edit center)
-    :delete(picture) => {
-      center.delete(picture)
-      remove_file("c/shared/{picture.path}")
+    :delete(picture) => delete(picture, edit center)
+    :rename(from, to) => if center.shown.find_where(file => file.picture == from) is some(at) {
+      moved = Version { picture: to, contents: center.shown[at].contents }
+      delete(from, edit center)
+      put(moved, edit center)
     }
     :change_stored(index, contents) => if pick_stored(center, index) is some(file) {
       put(Version { ..file, contents }, edit center)
@@ -1256,6 +1265,24 @@ test "the folders match a model once files are in the store" (
 ) with scenarios {
   set_time_limit(120s)
   follow_history(links, [Step.record(subject, reach), :apply] + steps)
+}
+
+// The flyer gives the first apply something to do.
+test "the folders match a model when a file leaves a withheld name behind" (
+  contents: Contents,
+  reach: Reach,
+  to: Picture,
+  steps: [Step; 4],
+) with scenarios {
+  set_time_limit(120s)
+  start: List<Step> = [
+    :put(Version { picture: :named, contents }),
+    :record(:named, reach),
+    :record(:flyer, :everyone),
+    :apply,
+    :rename(:named, to),
+  ]
+  follow_history([], start + steps)
 }
 
 // Any of these may be a file's name or a folder's.

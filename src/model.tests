@@ -44,7 +44,13 @@ pub data Link { made: Picture, relation: Relation, source: Picture }
 
 pub data Version { picture: Picture, contents: Contents }
 
-data Ask { subject: Subject, reach: Reach, is_lifted: Bool = false, held: List<Version> = [] }
+data Ask {
+  subject: Subject,
+  reach: Reach,
+  is_lifted: Bool = false,
+  held: List<Version> = [],
+  remembered: List<Contents> = [],
+}
 
 pub type Model {
   pub links: List<Link> = [],
@@ -125,7 +131,8 @@ fn Model.restricted(self, ask: Ask) -> List<Picture> {
   files = @shown + @stored + ask.held
   var restricted = ask.held.map(file => file.picture) + [picture_of(ask.subject)]
   for _ in Picture.all {
-    contents = files.filter(file => restricted.has(file.picture)).map(file => file.contents)
+    contents =
+      files.filter(file => restricted.has(file.picture)).map(file => file.contents) + ask.remembered
     for file in files {
       if file.contents is not :empty and contents.has(file.contents) {
         restricted.push_unique(file.picture)
@@ -158,6 +165,14 @@ fn Model.hold(edit self, files: [Version]) {
 }
 
 pub fn Model.preview(edit self) { @hold(@stored) }
+
+// An apply that really runs notes the bytes under a withheld name, whichever audience has them.
+pub fn Model.remember(edit self) {
+  named = (@shown + @stored).filter(file => file.picture.path.contains("MaryNapa"))
+  for edit ask in @asks {
+    if ask.subject is :named { ask.remembered.extend(named.map(file => file.contents)) }
+  }
+}
 
 pub fn Model.apply(edit self) {
   covered = @asks.flat_map(ask => @covered(ask))

@@ -62,6 +62,10 @@ pub fn carry_out(take center: Center, plan: Plan) -> Progress {
     Center.change_register returned _ and plans.are_held(plan.decisions, :all_files, saved.register)
   }
 
+  // A picture can't shed a withheld name by being moved after this.
+  claim before centers.encode(saved) { plans.are_remembered(plan.decisions, saved) }
+  claim if succeeds { Center.change_register returned _ }
+
   // It does only what was planned.
   claim before move(_, file, root) {
     (root == shared_folder and is_planned(plan, file, :restore))

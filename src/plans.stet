@@ -87,6 +87,20 @@ pub spec fn are_held(decisions: [Decision], holding: Holding, register: Register
   }
 }
 
+// Each request in force has the bytes of every file whose path mentions one of its names, whichever
+// audience has the file.
+pub spec fn are_remembered(decisions: [Decision], register: Register) -> Bool {
+  every decision in decisions {
+    every request in register.requests {
+      if request.is_in_force()
+          and Names.of(request.terms.scope.names).appear_in(decision.file.path)
+          and decision.file.content() is some(content) {
+        request.held.contents.has(content)
+      }
+    }
+  }
+}
+
 pub fn Plan.remember_holds(self, edit register: Register, holding: Holding) {
   claim are_held(@decisions, holding, register)
   claim only_adds_holds(old register, register)
