@@ -1,8 +1,8 @@
 # Notes
 ## Open questions about the spec
-- Should a request for one audience remember the files that it reaches in another's folder? It doesn't. So if members/Mary Napa/1.jpg has no row and is moved to public/1.jpg, a request for the public misses it, with no warning.
 - Should a held file that's nowhere be pointed out? It is only if the catalog lists it and its request is in force. So if the store's disk isn't mounted, a preview can say "covers 0 files" and remove the placeholders, and a lift returns nothing until the disk is back.
 - Should a file wait in the store if someone has made a new folder, with other readers, where its own was removed? It doesn't. It returns into that folder, whose group and mode are left alone.
+- Should a preview offer an `apply` whose only work is to remember bytes? It doesn't, since remembering prints nothing. So if a name is withheld from the public and all of its files are in members/, none is remembered until some `apply` has other work.
 
 ## Rules that must always hold
 1. A file comes back only when every request that covers it has been lifted, whatever has happened to the catalog since.
@@ -26,6 +26,7 @@
 - After its own lines, `record` points out each `--portrait` that no row shows, and then each `--name` that no row and no file's path mentions, in any audience or the store. It gives the option's number, and not the name, and exits with 3. The request stands. It points out none if the catalog or the folders can't be read, and previews don't repeat them.
 - A restricted poster doesn't restrict the other images in it. A crop of that poster is restricted.
 - A request holds a shared file from the `apply` that withdraws it, and a file that's already in the store from the first `record`, `preview` or `apply` that finds it covered. It then covers that path and those bytes until it's lifted. A new file at that path is withdrawn too, in case it's an edited copy. To undo a mistake, lift the request and record another.
+- At each `apply`, a request in force remembers the bytes of every file whose path mentions one of its names, in any audience or the store. Until it's lifted, it covers those bytes in the audiences that it affects. Remembering moves nothing, prints nothing and holds no path.
 - A preview doesn't hold a shared file, so that staff can mend a wrong link that it shows them. If the link is taken out before the `apply`, that request never covers the file.
 - A request is recorded even if no preview could be made, as when the catalog needs mending. If the store has files, `record` then says that it holds none of them yet. A `--work` is refused until the catalog is mended, since its id can't be checked.
 - If private/requests.json is lost while files are withdrawn, `init` refuses to start a new one. With no backup, move private/store somewhere private, run `init` and record every request again before putting it back. Each file then stays there until a request has covered it and been lifted.

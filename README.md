@@ -67,6 +67,8 @@ To do this, run: apply 77991069
 ```
 Only `apply` moves files, and it refuses a code if what the preview showed has changed. Run `preview` again when files are added. `record` and `preview` save which requests cover the files that are already in the store, so that editing the catalog can't return one. `requests` lists the requests and their review dates for staff, and `report` prints counts that can be made public.
 
+A request for some audiences also remembers the bytes of the files that have its names in their paths, in every other audience. So a picture that's moved from members/Mary Napa/1.jpg to public/1.jpg is still withdrawn. **Remembering takes an `apply`** while the file is at its old path. `record` and `preview` don't do it, even if there's nothing to apply.
+
 A folder that was removed comes back with its old group, mode and POSIX access control list. If `apply` can't keep them, as when you aren't in that group, it leaves the folder open to its owner alone and says so. Other kinds of access control list, such as a Mac's, aren't kept.
 
 **Older versions didn't record a folder's group.** For a folder that one of them removed, all that's known is the mode of its twin in the store, which is its old mode less the umask. If that gives its group the same rights as everyone else, as 755 does, it comes back with that mode and your group. Otherwise it comes back open to its owner alone, and `apply` says so.
@@ -81,6 +83,7 @@ The proofs start from the register, the catalog and the list of files as they we
 **What's restricted**
 - Each request in force is traced from its own works, the rows and paths found to mention its names or show its people, and the paths and bytes that it holds. No crop, poster or copy that the catalog's links or equal checksums lead to from those is left out, however long the chain, and every file that could be a copy is read. That nothing more is taken in is only tested.
 - A shared file is planned for withdrawal exactly when a request in force reaches it and affects its audience. So no plan leaves a restricted work, or a crop, poster or copy of a withheld file, with that audience.
+- `apply` saves, for each request in force, the bytes of every file whose path is found to mention its names, unless the file is empty. No later plan leaves those bytes with an audience that the request affects, while it's in force.
 
 **What comes back**
 - `apply` takes a file out of the store only if its plan says so, no request in force covers it, and every request that holds it from its audience has been lifted, whatever the catalog says.
@@ -104,6 +107,6 @@ The proofs start from the register, the catalog and the list of files as they we
 - That the preview's lines and `apply`'s failures are printed, and the exit codes.
 - That a folder comes back with its old group and mode. Tests draw those, the umask and who runs `apply`. A recorded folder's access is read back, and checked on every return, before the folder takes its name.
 - That a file returns once it may, where placeholders go, and what gets an `attention:` line.
-- That `apply` makes every move that the preview showed, leaves nothing to apply, and loses nothing. Its changes are compared with the preview on generated folders. Whole histories are compared with a model, while files are added, changed, deleted and put back. Simulations try crashes, power cuts, failing disks, two commands at once and a file that's saved over during a move.
+- That `apply` makes every move that the preview showed, leaves nothing to apply, and loses nothing. Its changes are compared with the preview on generated folders. Whole histories are compared with a model, while files are added, changed, renamed, deleted and put back. Simulations try crashes, power cuts, failing disks, two commands at once and a file that's saved over during a move.
 
 One loss can't be ruled out. If the store is on another disk, `apply` copies a file, looks at it again and removes it. Whatever is written to it after that last look is lost, with no warning. That can be a save in that instant, or a later write by a program that still has the file open, such as a paused upload.

@@ -85,6 +85,42 @@ pub proof fn no_crop_or_poster_is_shown(
   prove reached.has(:place(decision.file.place))
 }
 
+// So there are bytes for `apply` to remember, whichever audience has the file.
+pub proof fn no_named_file_is_unread(
+  plan: Plan,
+  catalog: Catalog,
+  index: Size,
+  decision: Decision,
+) {
+  require plan.is_traced_in(catalog), plan.decisions.has(decision)
+  require index < plan.register.requests.size, plan.register.requests[index].is_in_force()
+  require Names.of(plan.register.requests[index].terms.scope.names).appear_in(decision.file.path)
+  claim decision.file.digest is not none
+
+  prove is_trace_of(plan.traces[index], plan.register.requests[index], catalog, plan.files())
+}
+
+// Wherever they've been moved to.
+pub proof fn no_remembered_bytes_are_shown(
+  plan: Plan,
+  catalog: Catalog,
+  index: Size,
+  content: Content,
+  decision: Decision,
+) {
+  require plan.is_traced_in(catalog), plan.decisions.has(decision)
+  require index < plan.register.requests.size, plan.register.requests[index].is_in_force()
+  require plan.register.requests[index].held.contents.has(content)
+  require decision.file.size == content.size, content.size != 0
+  require decision.file.digest is none or decision.file.digest == content.digest
+  claim plan.withholds(index, decision)
+
+  reached = plan.traces[index]
+  prove is_trace_of(reached, plan.register.requests[index], catalog, plan.files())
+  prove reached.has(:content(content))
+  prove reached.has(:place(decision.file.place))
+}
+
 // This one holds whatever the catalog says.
 pub proof fn no_held_file_comes_back(plan: Plan, index: Size, decision: Decision) {
   require plan.decisions.has(decision)

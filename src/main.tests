@@ -428,6 +428,21 @@ test "a picture that's moved out of a named folder, to the public, is withdrawn"
   })
 }
 
+test "remembered bytes hold no path, and are let go with their request" with scenarios {
+  with_center(() => {
+    write_file("c/shared/members/Mary Napa/1.jpg", "portrait")
+    _ = succeed("record --name 'Mary Napa' --audience public --lifter Ruby")
+    _ = apply_preview()
+    remove_shared("members/Mary Napa")
+    write_file("c/shared/members/1.jpg", "portrait")
+    expect succeed("preview").ends_with("There's nothing to apply.\n")
+
+    _ = succeed("lift 1 --by Ruby")
+    write_file("c/shared/public/1.jpg", "portrait")
+    expect apply_preview() == "Withdrew 0 files, and returned 2.\n"
+  })
+}
+
 fn set_poster_parts(parts: Str) {
   write_file("c/catalog.csv", catalog.replace("C1;W2;F1", parts))
 }

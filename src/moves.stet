@@ -111,6 +111,7 @@ pub fn carry_out(take center: Center, plan: Plan) -> Progress {
   center.change_register((edit register) => {
     plan.remember_folders(edit register, folders)
     plan.remember_holds(edit register, :all_files)
+    plan.remember_named_bytes(edit register)
   })
 
   // While a crash's drafts are still there, the marker has to keep their name.

@@ -5,10 +5,10 @@ import sha256
 import ./access { Access }
 import ./catalogs { Catalog }
 import ./decisions { Decision, are_holders, decide, follows_requests, has_consent }
-import ./files { File, Inventory, folders_above, place_key }
-import ./names { Names }
+import ./files { Content, File, Inventory, folders_above, place_key }
+import ./names { Names, Searchable }
 import ./placeholders
-import ./requests { KnownFolder, Label, Register, is_same_name, only_adds_holds }
+import ./requests { KnownFolder, Label, Register, Request, is_same_name, only_adds_holds }
 import ./screen { Refusal }
 import ./tracing { Trace, are_same_files, is_trace_of, item_node }
 
@@ -87,20 +87,6 @@ pub spec fn are_held(decisions: [Decision], holding: Holding, register: Register
   }
 }
 
-// Each request in force has the bytes of every file whose path mentions one of its names, whichever
-// audience has the file.
-pub spec fn are_remembered(decisions: [Decision], register: Register) -> Bool {
-  every decision in decisions {
-    every request in register.requests {
-      if request.is_in_force()
-          and Names.of(request.terms.scope.names).appear_in(decision.file.path)
-          and decision.file.content() is some(content) {
-        request.held.contents.has(content)
-      }
-    }
-  }
-}
-
 pub fn Plan.remember_holds(self, edit register: Register, holding: Holding) {
   claim are_held(@decisions, holding, register)
   claim only_adds_holds(old register, register)
@@ -116,6 +102,57 @@ pub fn Plan.remember_holds(self, edit register: Register, holding: Holding) {
 
       register.remember(holder, decision.file)
     }
+  }
+}
+
+pub spec fn are_remembered(decisions: [Decision], register: Register) -> Bool {
+  every request in register.requests { remembers(request, decisions) }
+}
+
+// A request in force has the bytes of every file whose path mentions one of its names, whichever
+// audience has the file.
+spec fn remembers(request: Request, decisions: [Decision]) -> Bool {
+  every decision in decisions {
+    if request.is_in_force()
+        and Names.of(request.terms.scope.names).appear_in(decision.file.path)
+        and decision.file.content() is some(content) {
+      request.held.contents.has(content)
+    }
+  }
+}
+
+// A file that has been read, and a path that it's at.
+data Sighting { path: Searchable, content: Content }
+
+fn sightings_in(decisions: [Decision]) -> List<Sighting> {
+  claim every decision in decisions {
+    if decision.file.content() is some(content) {
+      any seen in result {
+        seen.content == content and identical(seen.path, Searchable(decision.file.path))
+      }
+    }
+  }
+
+  decisions.filter_map(decision => {
+    content = try decision.file.content()
+    Sighting { path: Searchable(decision.file.path), content }
+  })
+}
+
+pub fn Plan.remember_named_bytes(self, edit register: Register) {
+  claim are_remembered(@decisions, register)
+  claim only_adds_holds(old register, register)
+
+  sightings = sightings_in(@decisions)
+  for index in 0..register.requests.size {
+    invariant only_adds_holds(old register, register)
+    invariant register.requests.size == (old register).requests.size
+    invariant every earlier in 0..index { remembers(register.requests[earlier], @decisions) }
+
+    if not register.requests[index].is_in_force() { continue }
+    names = Names.of(register.requests[index].terms.scope.names)
+    named = sightings.filter_map(seen => if names.are_in(seen.path) { seen.content } else { none })
+    register.remember_contents(index, named)
   }
 }
 

@@ -30,7 +30,8 @@ pub data Terms {
 pub data Lifting { by: Name, on: time.Date }
 
 // The files that a request has covered. It goes on covering them if the catalog changes, or else
-// deleting a row would return a file that nobody had agreed to.
+// deleting a row would return a file that nobody had agreed to. `contents` also has the bytes that
+// it has seen under one of its names, in any audience.
 pub data Held { places: Set<Text> = Set(), contents: Set<Content> = Set() }
 
 pub data Request { terms: Terms, lifting: Lifting? = none, held: Held = Held {} }
@@ -121,6 +122,14 @@ pub fn Register.remember(edit self, index: Size, file: File) {
   edit held = @requests[index].held
   held.places.add(file.place)
   if file.content() is some(content) { held.contents.add(content) }
+}
+
+pub fn Register.remember_contents(edit self, index: Size, contents: [Content]) {
+  require index < @requests.size
+  claim @requests.size == (old @requests).size
+  claim every content in contents { @requests[index].held.contents.has(content) }
+
+  @requests[index].held.contents.extend(contents)
 }
 
 pub fn Register.remember_folder(edit self, path: Str, take folder: KnownFolder) {
