@@ -295,6 +295,74 @@ test "what can't be accounted for is pointed out" with scenarios {
   })
 }
 
+// These are as an earlier version saved them.
+const three_requests = """
+  \{"requests": [
+    \{
+      "terms": \{"scope": \{"works": [], "portraits": [], "names": ["Mary Napa"]},
+        "audiences": "everyone", "lifters": ["Ruby Lane"], "recorded": "2026-03-01"},
+      "held": \{"places": ["public/mary-napa.jpg", "public/mary-napa-2.jpg"], "contents": [
+        \{"size": 4, "digest": "2c8b08da5ce60398e1f19af0e5dccc744df274b826abe585eaba68c525434806"},
+        \{"size": 4, "digest": "27dd8ed44a83ff94d557f9fd0412ed5a8cbca69ea04922d88c01184a07300a5a"}
+      ]}
+    },
+    \{
+      "terms": \{"scope": \{"works": [], "portraits": [], "names": ["Joe West"]},
+        "audiences": "everyone", "lifters": ["Ruby Lane"], "recorded": "2026-03-01"},
+      "held": \{"places": ["public/joe-west.jpg", "public/joe-west-2.jpg"], "contents": [
+        \{"size": 6, "digest": "f6936912184481f5edd4c304ce27c5a1a827804fc7f329f43d273b8621870776"},
+        \{"size": 5, "digest": "ab929fcd5594037960792ea0b98caf5fdaf6b60645e4ef248c28db74260f393e"}
+      ]}
+    },
+    \{
+      "terms": \{"scope": \{"works": [], "portraits": [], "names": ["Mary K. Napa"]},
+        "audiences": "everyone", "lifters": ["Ruby Lane"], "recorded": "2026-03-01"},
+      "lifting": \{"by": "Ruby Lane", "on": "2026-09-01"},
+      "held": \{"places": ["public/old.jpg"], "contents": [
+        \{"size": 5, "digest": "ac169f9fb7cb48d431466d7b3bf2dc3e1d2e7ad6630f6b767a1ac1801c496b35"}
+      ]}
+    }
+  ]}
+  """
+
+// Of the five files that they hold, the store has one.
+fn with_files_gone_from_the_store(scene: fn()) {
+  scenarios.run(main, autostart: false, () => {
+    write_file("c/shared/public/hills.jpg", "hills\n")
+    _ = succeed("init")
+    write_file("c/private/requests.json", three_requests)
+    write_file("c/private/store/1/public/joe-west.jpg", "three\n")
+    write_file("c/shared/public/WITHHELD.txt", placeholders.notice)
+    scene()
+  })
+}
+
+test "files that have gone from the store are pointed out by preview and lift" with scenarios {
+  with_files_gone_from_the_store(() => {
+    expect run_command("c preview") == CommandResult {
+      exit_code: 3,
+      stdout: """
+        Request 1 covers 0 files.
+        Request 2 covers 1 file.
+        keep      public/***-***.jpg  (request 2)
+        attention: request 1 holds 2 files that aren't in the store
+        attention: request 2 holds 1 file that isn't in the store
+        There's nothing to apply.
+
+        """,
+    }
+
+    expect run_command("c lift 1 --by 'Ruby Lane'") == CommandResult {
+      exit_code: 3,
+      stdout: """
+        Lifted request 1. Nothing has moved yet: run preview.
+        attention: request 1 holds 2 files that aren't in the store
+
+        """,
+    }
+  })
+}
+
 test "nothing is planned while a restricted work is missing from the catalog" with scenarios {
   with_center(() => {
     _ = succeed("record --work W1 --everyone --lifter Tom")
