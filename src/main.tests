@@ -1231,6 +1231,7 @@ type Step =
   | rename(from: Picture, to: Picture)
   | change_stored(index: Early, Contents)  // puts a file at the path of one that's in the store
   | put_back(index: Early, keeps_stored_copy: Bool)
+  | lose(index: Early)  // a file goes from the store
   | preview
   | apply
 
@@ -1264,11 +1265,21 @@ fn unstore(picture: Picture, edit center: Model) {
   remove_file("c/private/store/{newest}")
 }
 
+// Their lines come after any others that need attention.
+fn expect_missing_files_to_be_named(preview: CommandResult, center: Model) {
+  expect preview.stderr == ""
+  lines = preview.stdout.lines().filter(line => line.starts_with("attention: "))
+  missing = center.missing_lines()
+  expect lines.count(line => line.contains(" holds ")) == missing.size
+  expect lines.last_items(missing.size).join("\n") == missing.join("\n")
+}
+
 fn apply_and_look(edit center: Model) {
   if run_command("c preview").stdout.contains("run: apply") { center.remember() }
   center.apply()
   expect_apply_to_match_preview()
   after = run_command("c preview")
+  expect_missing_files_to_be_named(after, center)
   expect after.exit_code == if center.needs_attention() { 3 } else { 0 }
   printed = after.stdout + succeed("requests") + succeed("report")
   expect printed.contains("There's nothing to apply.")
@@ -1286,7 +1297,13 @@ fn take_step(step: Step, edit center: Model) {
     }
     :lift(index, is_permitted) => {
       result = run_command("c lift {index + 1} --by {if is_permitted { "Ruby" } else { "Tom" }}")
-      expect result.exit_code == if is_permitted and center.lift(index) { 0 } else { 1 }
+      missing = center.missing_line(index)
+      if is_permitted and center.lift(index) {
+        expect result.stdout.lines().get(1).map(line => copy line) == missing
+        expect result.exit_code == if missing is none { 0 } else { 3 }
+      } else {
+        expect result.exit_code == 1
+      }
     }
     :link(link) => center.links.push(link)
     :unlink_all => center.links.clear()
@@ -1304,9 +1321,12 @@ fn take_step(step: Step, edit center: Model) {
       put(file, edit center)
       if not keeps_stored_copy { unstore(file.picture, edit center) }
     }
+    :lose(index) => if pick_stored(center, index) is some(file) {
+      unstore(file.picture, edit center)
+    }
     :preview => {
       center.preview()
-      expect run_command("c preview").stderr == ""
+      expect_missing_files_to_be_named(run_command("c preview"), center)
     }
     :apply => apply_and_look(edit center)
   }

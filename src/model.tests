@@ -191,13 +191,32 @@ pub fn Model.apply(edit self) {
   @stored = stored
 }
 
-// After an apply: whether a restricted item's file is nowhere, or a stored file can't return.
+// The line for a request in force that holds paths which have no file, if it does.
+pub fn Model.missing_line(self, index: Int) -> Text? {
+  ask = try @asks.get(index)
+  count = Picture.all.count(picture => {
+    ask.held.any(file => file.picture == picture)
+      and not (@shown + @stored).any(file => file.picture == picture)
+  })
+
+  if ask.is_lifted or count == 0 { return none }
+  files = if count == 1 { "1 file that isn't" } else { "{count} files that aren't" }
+  "attention: request {index + 1} holds {files} in the store"
+}
+
+pub fn Model.missing_lines(self) -> List<Text> {
+  List.filled_by(@asks.size, index => @missing_line(index)).filter_map(line => line)
+}
+
+// After an apply: whether a restricted item's file or a held one is nowhere, or a stored file can't
+// return.
 pub fn Model.needs_attention(self) -> Bool {
   present = (@shown + @stored).map(file => file.picture)
   restricted = @asks.flat_map(ask => @restricted(ask))
   covered = @asks.flat_map(ask => @covered(ask))
   restricted.any(picture => picture.id is not none and not present.has(picture))
     or @stored.any(file => not covered.has(file.picture))
+    or not @missing_lines().is_empty()
 }
 
 pub fn paths_and_contents(files: [Version]) -> List<(Text, Text)> {
