@@ -1,8 +1,8 @@
 # Notes
 ## Open questions about the spec
-- Should a held file that's nowhere be pointed out? It is only if the catalog lists it and its request is in force. So if the store's disk isn't mounted, a preview can say "covers 0 files" and remove the placeholders, and a lift returns nothing until the disk is back.
 - Should a file wait in the store if someone has made a new folder, with other readers, where its own was removed? It doesn't. It returns into that folder, whose group and mode are left alone.
 - Should a preview offer an `apply` whose only work is to remember bytes? It doesn't, since remembering prints nothing. So if a name is withheld from the public and all of its files are in members/, none is remembered until some `apply` has other work.
+- Should a lost file be pointed out while another file has its path? It isn't, since rule 9 counts paths. So if two versions of poster.pdf were withdrawn and one goes from the store, nothing says so.
 
 ## Rules that must always hold
 1. A file comes back only when every request that covers it has been lifted, whatever has happened to the catalog since.
@@ -13,6 +13,7 @@
 6. Nothing moves unless it was in a preview.
 7. When the disk is sound and nothing has changed since the preview, `apply` makes every move that the preview showed, wherever in shared/ the file is, and leaves nothing to apply.
 8. A folder never comes back open to a group that couldn't open it before.
+9. A file that a request in force holds never goes missing without the next preview saying so. It's missing if its path has a file in neither the store nor shared/.
 
 ## Other rules
 - A withheld name also withdraws that person's artworks. It covers every item whose id, title, artist, shows or files mention it, and every file whose path does. Other columns aren't searched.
@@ -35,6 +36,7 @@
 - `--everyone` includes audiences that are added later. A file that's directly in shared/ counts as seen by every audience.
 - Empty files aren't copies of each other.
 - A catalog with a broken link or a repeated id, a restricted work with no row, or a folder that can't be read stops `preview` and `apply`.
+- `preview` and `apply` count each request's missing files in an `attention:` line. Those lines come after the others, in order of request, and change neither the plan nor its code. `lift` prints its request's line and exits with 3. The lift stands, and if the folders can't be read it prints no such line.
 - Symbolic links are neither followed nor moved. They're pointed out while any request is in force.
 - A file stays in the store if something else has taken its place, or its audience's folder is gone. If the same bytes are already in its place, the stored copy is deleted. Of two stored versions of one path, the later returns.
 - Each folder that has lost files gets one WITHHELD.txt, or the nearest folder above it does if its path has a withheld name. There's none if the notice's own words are a withheld name. shared/ itself gets one only for a file that was directly in it.

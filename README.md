@@ -89,6 +89,7 @@ The proofs start from the register, the catalog and the list of files as they we
 - `apply` takes a file out of the store only if its plan says so, no request in force covers it, and every request that holds it from its audience has been lifted, whatever the catalog says.
 - Every file that a plan covers is saved as held before `apply` moves any, and every stored one before `preview` prints. That `record` does the same is only tested.
 - No command saves a register that drops or rewords a request that it read, or lets go of a file. `init` starts a new one only if the store has no folder of withdrawn files. A request ends only if the command line lifts it by number, in the name of a person whom it lists, so no date ends one. The register accepts every such lift of a request in force. A request is recorded with the scope, audiences and lifters that were typed.
+- If a request in force holds a path that has no file, shared or stored, the preview has an `attention:` line for that request. The count in it is only tested, and so are the same lines from `apply` and `lift`.
 
 **What `apply` does**
 - It runs only if its plan's code was typed. Every move, placeholder, folder to remove and leftover draft in the plan goes into that code, and every move has a line in the plan's preview. That different plans give the hash different text is only tested. The code has eight digits, so a changed plan has one chance in 100 million of keeping it.
@@ -106,7 +107,7 @@ The proofs start from the register, the catalog and the list of files as they we
 - Reading the catalog and the folders, handing them to the planner, checksums, and which path each small step of `apply` gives to the disk.
 - That the preview's lines and `apply`'s failures are printed, and the exit codes.
 - That a folder comes back with its old group and mode. Tests draw those, the umask and who runs `apply`. A recorded folder's access is read back, and checked on every return, before the folder takes its name.
-- That a file returns once it may, where placeholders go, and what gets an `attention:` line.
-- That `apply` makes every move that the preview showed, leaves nothing to apply, and loses nothing. Its changes are compared with the preview on generated folders. Whole histories are compared with a model, while files are added, changed, renamed, deleted and put back. Simulations try crashes, power cuts, failing disks, two commands at once and a file that's saved over during a move.
+- That a file returns once it may, where placeholders go, and what else gets an `attention:` line.
+- That `apply` makes every move that the preview showed, leaves nothing to apply, and loses nothing. Its changes are compared with the preview on generated folders. Whole histories are compared with a model, while files are added, changed, renamed, deleted, lost from the store and put back. Simulations try crashes, power cuts, failing disks, two commands at once and a file that's saved over during a move.
 
 One loss can't be ruled out. If the store is on another disk, `apply` copies a file, looks at it again and removes it. Whatever is written to it after that last look is lost, with no warning. That can be a save in that instant, or a later write by a program that still has the file open, such as a paused upload.

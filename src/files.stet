@@ -42,6 +42,15 @@ pub data Inventory {
   is_store_exposed: Bool = false,
 }
 
+// The keys of the paths that have a file, in the shared folder or the store.
+pub fn Inventory.places(self) -> Set<Text> {
+  claim every place in result {
+    any file in @files { file.place == place }
+  }
+
+  Set.of(@files.map(file => file.place))
+}
+
 // Links are never moved, so these folders can't be emptied.
 pub fn Inventory.folders_with_links(self) -> Set<Text> {
   Set.of(@links.keys().flat_map(link => folders_above(link)))

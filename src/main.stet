@@ -187,7 +187,11 @@ fn lift(take center: Center, number: Int, person: Name) -> Report {
     fail refusal("can't lift request {number}: {why.reason}")
   }
 
-  reports.message("Lifted request {number}. Nothing has moved yet: run preview.")
+  // The lift stands even if the folders can't be read.
+  lines: List<Text> = ["Lifted request {number}. Nothing has moved yet: run preview."]
+  inventory = survey.take_inventory(center) catch _ { return Report { lines } }
+  missing = plans.missing_from(number, center.register.requests[number - 1], inventory.places())
+  reports.with_concerns(lines, if missing is some(concern) { [concern] } else { [] })
 }
 
 fn make_plan(center: Center) -> plans.Plan {

@@ -363,6 +363,32 @@ test "files that have gone from the store are pointed out by preview and lift" w
   })
 }
 
+test "a file that's gone from the store doesn't stop an apply, which points it out" with scenarios {
+  with_files_gone_from_the_store(() => {
+    write_file("c/shared/public/mary-napa.jpg", "one\n")
+    expect run_command("c apply {previewed_code()}") == CommandResult {
+      exit_code: 3,
+      stdout: """
+        Withdrew 1 file, and returned 0.
+        attention: request 1 holds 1 file that isn't in the store
+        attention: request 2 holds 1 file that isn't in the store
+
+        """,
+    }
+  })
+}
+
+test "a lift needs no catalog to count files, and stands if it can't count" with scenarios {
+  with_files_gone_from_the_store(() => {
+    write_file("c/catalog.csv", "broken")
+    expect run_command("c lift 1 --by 'Ruby Lane'").exit_code == 3
+    main_host().edit_disk(disk => disk.denied = [each("c/shared/public", "c/private/store/1")])
+    expect succeed("lift 2 --by 'Ruby Lane'")
+      == "Lifted request 2. Nothing has moved yet: run preview.\n"
+    expect not succeed("requests").contains("in force")
+  })
+}
+
 test "nothing is planned while a restricted work is missing from the catalog" with scenarios {
   with_center(() => {
     _ = succeed("record --work W1 --everyone --lifter Tom")

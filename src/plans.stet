@@ -49,6 +49,10 @@ pub fn Plan.new<E>(
     identical(result.register, register) and result.is_traced_in(catalog)
   }
 
+  claim if succeeds {
+    points_out_missing(result.concerns, register, result.files())
+  }
+
   claim if succeeds { are_same_files((old inventory).files, result.files()) }
   claim if succeeds {
     every path in result.placeholders.to_add {
@@ -59,11 +63,13 @@ pub fn Plan.new<E>(
   check_works(register, catalog)
   traces = tracing.trace_requests(register.requests, catalog, edit inventory.files, digest_of)
   decisions = decide(register.requests, traces, inventory)
-  concerns = missing_files(catalog, traces, inventory)
+  places = inventory.places()
+  concerns = missing_files(catalog, traces, places)
     + missing_audiences(register, inventory)
     + lasting_named_folders(register, inventory)
     + unchecked_links(register, inventory)
     + store_concerns(decisions, inventory)
+    + missing_holds(register, places)
   Plan {
     register,
     decisions,
@@ -265,8 +271,7 @@ fn check_works(register: Register, catalog: Catalog) {
 }
 
 // A restricted file that isn't where the catalog says may still be on show under another name.
-fn missing_files(catalog: Catalog, traces: [Trace], inventory: Inventory) -> List<Text> {
-  places = Set.of(inventory.files.map(file => file.place))
+fn missing_files(catalog: Catalog, traces: [Trace], places: Set<Text>) -> List<Text> {
   var concerns = List<Text>()
   for item in catalog.items {
     node = item_node(item.id)
@@ -279,6 +284,49 @@ fn missing_files(catalog: Catalog, traces: [Trace], inventory: Inventory) -> Lis
   }
 
   concerns
+}
+
+// Each request in force that holds a path with no file has a line of its own.
+spec fn points_out_missing(concerns: [Text], register: Register, files: [File]) -> Bool {
+  every index, request in register.requests {
+    every place in request.held.places {
+      if request.is_in_force() and not any file in files { file.place == place } {
+        has_line_for(index + 1, concerns)
+      }
+    }
+  }
+}
+
+spec fn has_line_for(number: Int, concerns: [Text]) -> Bool {
+  any concern in concerns { concern.starts_with("request {number} holds ") }
+}
+
+fn missing_holds(register: Register, places: Set<Text>) -> List<Text> {
+  claim every index, request in register.requests {
+    every place in request.held.places {
+      if request.is_in_force() and not places.has(place) { has_line_for(index + 1, result) }
+    }
+  }
+
+  var concerns = List<Text>()
+  for index, request in register.requests {
+    if request.is_in_force() and missing_from(index + 1, request, places) is some(concern) {
+      concerns.push(concern)
+    }
+  }
+
+  concerns
+}
+
+// Says how many of the files that a request holds are gone, if any are.
+pub fn missing_from(number: Int, request: Request, places: Set<Text>) -> Text? {
+  claim (result is none) == every place in request.held.places { places.has(place) }
+  claim if result is some(concern) { concern.starts_with("request {number} holds ") }
+
+  count = request.held.places.keys().count(place => not places.has(place))
+  if count == 0 { return none }
+  files = count.with_noun("file that isn't", "files that aren't")
+  "request {number} holds {files} in the store"
 }
 
 fn missing_audiences(register: Register, inventory: Inventory) -> List<Text> {

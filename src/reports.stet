@@ -81,8 +81,15 @@ spec fn lists_moves(lines: [Text], decisions: [Decision]) -> Bool {
   }
 }
 
+spec fn points_out(report: Report, concerns: [Text]) -> Bool {
+  every concern in concerns {
+    report.lines.has(attention(concern)) and report.outcome is :needs_attention
+  }
+}
+
 pub fn preview(plan: Plan) -> Report {
   claim lists_moves(result.lines, plan.decisions)
+  claim points_out(result, plan.concerns)
 
   var lines = List<Text>()
   if plan.has_unfinished_apply { lines.push("The last apply didn't finish.") }
@@ -143,9 +150,12 @@ fn describe_holders(holders: [Size]) -> Text {
   "{noun} {holders.map(index => "{index + 1}").join(", ")}"
 }
 
-fn with_concerns(take lines: List<Text>, concerns: [Text]) -> Report {
-  claim every line in old lines { result.lines.has(line) }
+fn attention(concern: Str) -> Text { "attention: {concern}" }
 
-  for concern in concerns { lines.push("attention: {concern}") }
+pub fn with_concerns(take lines: List<Text>, concerns: [Text]) -> Report {
+  claim every line in old lines { result.lines.has(line) }
+  claim points_out(result, concerns)
+
+  for concern in concerns { lines.push(attention(concern)) }
   Report { lines, outcome: if concerns.is_empty() { :done } else { :needs_attention } }
 }
