@@ -821,6 +821,33 @@ test "a folder is closed if another, with other readers, was removed from its pa
   })
 }
 
+test "a folder is closed though its first files were away when the other went" with scenarios {
+  with_center(() => {
+    withdraw_folder_for_elders()
+    main_host().run_function(() => io.rename("c/private/store/1", "c/private/away"))
+    write_file("c/shared/{marys_folder}/2.jpg", "another portrait")
+    expect run_command("c apply {previewed_code()}").exit_code == 3
+    main_host().run_function(() => io.rename("c/private/away", "c/private/store/2"))
+    _ = succeed("lift 1 --by Ruby")
+    expect run_command("c apply {previewed_code()}") == after_return(2, is_kept: false)
+  })
+}
+
+test "a folder that has come back can be changed, and comes back that way next time"
+    with scenarios {
+  with_center(() => {
+    withdraw_folder_for_elders()
+    _ = succeed("lift 1 --by Ruby")
+    _ = apply_preview()
+    set_group_and_mode(marys_folder, 0, 0o775)
+    _ = succeed("record --name 'Mary Napa' --audience members --lifter Ruby")
+    _ = apply_preview()
+    _ = succeed("lift 2 --by Ruby")
+    _ = apply_preview()
+    expect group_and_mode(marys_folder) == (0, 0o775)
+  })
+}
+
 fn after_return(count: Int, is_kept: Bool) -> CommandResult {
   summary = "Withdrew 0 files, and returned {count}.\n"
   if is_kept { return CommandResult { exit_code: 0, stdout: summary } }

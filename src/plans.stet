@@ -188,11 +188,12 @@ pub fn Plan.remember_folders(self, edit register: Register, found: Map<Text, Acc
 // one's files.
 fn Plan.has_files_of_another_folder(self, path: Str, access: Access) -> Bool {
   earlier = @register.folders.get(path) else return false
-  earlier.was_removed
-    and earlier.access != access
-    and @decisions.any(
-      decision => decision.file.is_stored() and decision.file.path.starts_with("{path}/")
-    )
+  if not earlier.was_removed or earlier.access == access { return false }
+
+  // Files that are missing may be on a disk that isn't mounted.
+  files = @decisions.map(decision => decision.file)
+  files.any(file => file.is_stored() and file.path.starts_with("{path}/"))
+    or not missing_holds(@register, Set.of(files.map(file => file.place))).is_empty()
 }
 
 pub fn Plan.has_new_holds_in_store(self) -> Bool {
