@@ -29,7 +29,7 @@
 - A request holds a shared file from the `apply` that withdraws it, and a file that's already in the store from the first `record`, `preview` or `apply` that finds it covered. It then covers that path and those bytes until it's lifted. A new file at that path is withdrawn too, in case it's an edited copy. To undo a mistake, lift the request and record another.
 - At each `apply`, a request in force remembers the bytes of every file whose path mentions one of its names, in any audience or the store. Until it's lifted, it covers those bytes in the audiences that it affects. Remembering moves nothing, prints nothing and holds no path.
 - A preview doesn't hold a shared file, so that staff can mend a wrong link that it shows them. If the link is taken out before the `apply`, that request never covers the file.
-- A request is recorded even if no preview could be made, as when the catalog needs mending. If the store has files, `record` then says that it holds none of them yet. A `--work` is refused until the catalog is mended, since its id can't be checked.
+- A request is recorded even if no preview could be made, as when the catalog needs mending. If the store has files, `record` then says that it holds none of them yet. A `--work` is refused until the catalog is mended, since its id can't be checked, and any request is while shared/ itself can't be listed.
 - If private/requests.json is lost while files are withdrawn, `init` refuses to start a new one. With no backup, move private/store somewhere private, run `init` and record every request again before putting it back. Each file then stays there until a request has covered it and been lifted.
 - A request can't be edited or deleted, and a lift can't be undone.
 - Ids, paths, audiences and lifters are compared without regard to case.

@@ -17,6 +17,7 @@ import ./requests {
 }
 import ./screen { Refusal, refusal }
 import ./survey
+import ./tracing { Captions }
 
 // Only the command lift ends a request.
 claim never uses Register.lift except [lift]
@@ -169,16 +170,33 @@ fn record(take center: Center, options: RecordOptions) -> Report {
   }
 
   number = center.change_register((edit register) => register.record(terms))
-  var report = reports.message("Recorded request {number}. Nothing has moved yet: run preview.")
+  var lines: List<Text> = ["Recorded request {number}. Nothing has moved yet: run preview."]
 
   // The request stands even if no plan can be made. The preview will say what's wrong.
   {
     if not survey.is_store_empty(center) { hold_stored_files(edit center, make_plan(center)) }
   } catch _ {
-    report.lines.push("It holds no file in the store until a preview succeeds.")
+    lines.push("It holds no file in the store until a preview succeeds.")
   }
 
-  report
+  reports.with_concerns(lines, unmatched_people(center, options) catch _ { [] })
+}
+
+// A mistyped person would look like success. These give each one's position, since a name can't be
+// shown.
+fn unmatched_people(center: Center, options: RecordOptions) -> List<Text> {
+  if options.portraits.is_empty() and options.names.is_empty() { return [] }
+  captions = Captions.of(center.catalog(), survey.take_inventory(center).files)
+  var unmatched = List<Text>()
+  for index, person in options.portraits {
+    if not captions.show(person) { unmatched.push("--portrait {index + 1}") }
+  }
+
+  for index, name in options.names {
+    if not captions.mention(name) { unmatched.push("--name {index + 1}") }
+  }
+
+  unmatched.map(option => "{option} matches nothing, so check its spelling")
 }
 
 fn lift(take center: Center, number: Int, person: Name) -> Report {

@@ -75,7 +75,7 @@ test "requests are recorded, listed and lifted" with scenarios {
     expect succeed("requests") == "No requests have been recorded.\n"
     expect succeed("record --name 'Mary Napa' --portrait 'Mary Napa' --everyone --lifter Ruby")
       == "Recorded request 1. Nothing has moved yet: run preview.\n"
-    _ = succeed("record --portrait Joe --audience public --lifter Tom --lifter Ann")
+    record_unmatched("--portrait", "Joe --audience public --lifter Tom --lifter Ann")
     expect run_command("c lift 2 --by Ruby")
       == refused("can't lift request 2: that person isn't one of those who may lift it")
     expect succeed("lift 2 --by ann") == "Lifted request 2. Nothing has moved yet: run preview.\n"
@@ -97,9 +97,101 @@ test "requests are recorded, listed and lifted" with scenarios {
   })
 }
 
+fn after_record(number: Int, unmatched: [Text]) -> CommandResult {
+  lines = unmatched.map(option => "attention: {option} matches nothing, so check its spelling\n")
+  CommandResult {
+    exit_code: if unmatched.is_empty() { 0 } else { 3 },
+    stdout: "Recorded request {number}. Nothing has moved yet: run preview.\n{lines.join("")}",
+  }
+}
+
+// Records a request whose first option's person is nowhere to be found.
+fn record_unmatched(option: Str, arguments: Str) {
+  number = succeed("requests").count("  recorded: ") + 1
+  expect run_command("c record {option} {arguments}") == after_record(number, ["{option} 1"])
+}
+
+test "a person who matches nothing is pointed out once, and the request stands" with scenarios {
+  scenarios.run(main, autostart: false, () => {
+    header = catalog.lines()[0]
+    write_file("c/catalog.csv", "{header}\nF1,At the opening,,Joe West,,,members/opening.jpg\n")
+    write_file("c/shared/members/opening.jpg", "opening\n")
+    write_file("c/shared/members/Mary Napa/1.jpg", "portrait\n")
+    write_file("c/shared/public/mary-napa.jpg", "photo\n")
+    _ = succeed("init")
+    names = "--name 'Mary Napa' --name 'Mary Nappa'"
+    portraits = "--portrait 'Joe K. West' --portrait 'Joe West'"
+    expect run_command("c record {names} {portraits} --audience public --lifter 'Ruby Lane'")
+      == CommandResult {
+        exit_code: 3,
+        stdout: """
+          Recorded request 1. Nothing has moved yet: run preview.
+          attention: --portrait 1 matches nothing, so check its spelling
+          attention: --name 2 matches nothing, so check its spelling
+
+          """,
+      }
+
+    expect not succeed("preview").contains("attention")
+    expect succeed("apply 76770502") == "Withdrew 1 file, and returned 0.\n"
+  })
+}
+
+// Where the name Zed is written, and whether --name finds it there.
+table Mention | row: Str                 | path: Str                 | as_name: Bool {
+  id          | "Zed,,,,,,,"             | "shared/a"                | true
+  title       | "A,For Zed,,,,,,"        | "shared/a"                | true
+  artist      | "A,,Zed,,,,,"            | "shared/a"                | true
+  shows       | "A,,,Ann;Zed,,,,"        | "shared/a"                | true
+  files       | "A,,,,,,gone/zed.jpg,"   | "shared/a"                | true
+  story       | "A,,,,,,,Painted by Zed" | "shared/a"                | false
+  unaffected  | "A,,,,,,,"               | "shared/members/Zed/a"    | true
+  stored      | "A,,,,,,,"               | "private/store/1/zed.jpg" | true
+  center      | "A,,,,,,,"               | "zed.jpg"                 | false
+}
+
+test "a name matches wherever it's searched for, and a portrait only in shows" with scenarios {
+  with_center(() => {
+    mention = each(Mention.all)
+    write_file("c/catalog.csv", "{catalog.lines()[0]},story\n{mention.row}\n")
+    write_file("c/{mention.path}", "a")
+    var unmatched = List<Text>()
+    if mention is not :shows { unmatched.push("--portrait 1") }
+    if not mention.as_name { unmatched.push("--name 1") }
+    expect run_command("c record --name Zed --portrait Zed --audience public --lifter Tom")
+      == after_record(1, unmatched)
+  })
+}
+
+test "nobody is pointed out if the catalog or the folders can't be read" with scenarios {
+  with_center(() => {
+    if each(false, true) {
+      set_poster_parts("W9")
+    } else {
+      main_host().edit_disk(disk => disk.denied = ["c/shared/public/web"])
+    }
+
+    expect run_command("c record {each("--name", "--portrait")} Zed --everyone --lifter Tom")
+      == after_record(1, [])
+  })
+}
+
+test "a person is pointed out after record's own lines, though no plan can be made" with scenarios {
+  with_center(() => {
+    store_poster_for_the_river()
+    write_file("c/catalog.csv", catalog.replace("W1", "W5"))
+    expect run_command("c record --name Zed --everyone --lifter Tom").stdout == """
+      Recorded request 2. Nothing has moved yet: run preview.
+      It holds no file in the store until a preview succeeds.
+      attention: --name 1 matches nothing, so check its spelling
+
+      """
+  })
+}
+
 test "a review date falls due, and lifts nothing" with scenarios {
   with_center(() => {
-    _ = succeed("record --portrait Joe --everyone --lifter Tom --review 2027-03-02")
+    record_unmatched("--portrait", "Joe --everyone --lifter Tom --review 2027-03-02")
     expect succeed("requests").starts_with("Request 1: in force, review on 2027-03-02\n")
     move_clock(day * each(1, 36_500))
     expect succeed("requests").starts_with("Request 1: in force, review due since 2027-03-02\n")
@@ -244,7 +336,7 @@ test "a preview lists the moves, with names masked, and makes none" with scenari
   with_center(() => {
     _ = succeed("record --work W1 --everyone --lifter Tom")
     _ = succeed("record --name 'Mary Napa' --audience public --lifter Ruby")
-    _ = succeed("record --portrait Nobody --everyone --lifter Ruby")
+    record_unmatched("--portrait", "Nobody --everyone --lifter Ruby")
     before = main_host().edit_disk(disk => copy disk.files)
     expect without_code(succeed("preview")) == """
       Request 1 covers 4 files.
@@ -651,7 +743,7 @@ test "nothing moves that the preview didn't show" with scenarios {
   with_center(() => {
     _ = succeed("record --work W2 --everyone --lifter Tom")
     _ = apply_preview()
-    _ = succeed("record --work W1 --name Zed --everyone --lifter Tom")
+    record_unmatched("--name", "Zed --work W1 --everyone --lifter Tom")
     _ = succeed("lift 1 --by Tom")
     code = previewed_code()
     spring(each(Surprise.all))
@@ -1044,7 +1136,9 @@ test "a draft is removed if the unfinished apply gave its name no ending" with s
 
 test "there's no placeholder if its own words are a withheld name" with scenarios {
   with_center(() => {
-    _ = succeed("record --work P1 --name {each("Request", "Withheld")} --everyone --lifter Tom")
+    result =
+      run_command("c record --work P1 --name {each("Request", "Withheld")} --everyone --lifter Tom")
+    expect result.exit_code == 3 and result.stdout.contains("--name 1 matches nothing")
     _ = apply_preview()
     expect stored_paths() == ["1/public/poster.pdf"] and placeholder_paths() == []
   })
@@ -1345,8 +1439,10 @@ fn apply_and_look(edit center: Model) {
 fn take_step(step: Step, edit center: Model) {
   match step {
     :record(subject, reach) => {
-      center.record(subject, reach)
-      _ = succeed("record {subject.option} {reach.option} --lifter Ruby --review 2020-01-01")
+      arguments = "{subject.option} {reach.option} --lifter Ruby --review 2020-01-01"
+      unmatched: List<Text> = if center.matches(subject) { [] } else { ["--name 1"] }
+      number = center.record(subject, reach)
+      expect run_command("c record {arguments}") == after_record(number, unmatched)
     }
     :lift(index, is_permitted) => {
       result = run_command("c lift {index + 1} --by {if is_permitted { "Ruby" } else { "Tom" }}")
@@ -1572,7 +1668,15 @@ fn play(rounds: [Round], is_on_another_disk: Bool) {
       rows.add("W{index},,,,,,{paths.join(";")}\n")
       write_file("c/catalog.csv", rows)
       name = if round.withholds_name { "--name Napa" } else { "" }
-      _ = succeed("record --work W{index} {name} --everyone --lifter Tom")
+      is_mentioned = rows.contains("Napa") or artworks().any(((path, _)) => path.contains("Napa"))
+      unmatched: List<Text> = if round.withholds_name and not is_mentioned {
+        ["--name 1"]
+      } else {
+        []
+      }
+
+      expect run_command("c record --work W{index} {name} --everyone --lifter Tom")
+        == after_record(index + 1, unmatched)
       if round.lifts_earlier {
         lift_requests(lifted + 1, index)
         lifted = index

@@ -92,9 +92,16 @@ pub fn Model.unstore(edit self, picture: Picture) {
   @stored.remove(@stored.find_where(file => file.picture == picture) else panic("it's stored"))
 }
 
-pub fn Model.record(edit self, subject: Subject, reach: Reach) {
+// Returns the request's number.
+pub fn Model.record(edit self, subject: Subject, reach: Reach) -> Int {
   @asks.push(Ask { subject, reach })
   @preview()
+  @asks.size
+}
+
+// Only a file's path has the name, while every other subject has a row.
+pub fn Model.matches(self, subject: Subject) -> Bool {
+  subject is not :named or (@shown + @stored).any(file => file.picture is :named)
 }
 
 // Returns whether there was such a request to lift.

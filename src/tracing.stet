@@ -104,9 +104,9 @@ fn spread(starts: [Node], next: Successors) -> Trace {
 data Caption { node: Node, text: Searchable, is_sitter: Bool = false }
 
 // Captions are the same for every request, and slow to make.
-type Captions { all: List<Caption> }
+pub type Captions { all: List<Caption> }
 
-fn Captions.of(catalog: Catalog, files: [File]) -> Captions {
+pub fn Captions.of(catalog: Catalog, files: [File]) -> Captions {
   claim every item in catalog.items { describe_item(result.all, item) }
   claim every file in files {
     has_caption(result.all, :place(file.place), file.path, false)
@@ -121,6 +121,16 @@ fn Captions.of(catalog: Catalog, files: [File]) -> Captions {
 
   all.append(files.map(file => Caption { node: :place(file.place), text: Searchable(file.path) }))
   Captions { all }
+}
+
+pub fn Captions.mention(self, name: Name) -> Bool {
+  names = Names.of([name])
+  @all.any(caption => names.are_in(caption.text))
+}
+
+pub fn Captions.show(self, person: Name) -> Bool {
+  sitters = Names.of([person])
+  @all.any(caption => caption.is_sitter and sitters.are_in(caption.text))
 }
 
 fn captions_of(item: Item) -> List<Caption> {
