@@ -97,7 +97,7 @@ type Command =
   | preview                          // show what would be withdrawn and returned
   | apply(code: Text)                // do what the preview with this code showed
   | lift(request: Int, LiftOptions)  // record that a request has been lifted
-  | requests                         // list the requests, for staff
+  | requests(RequestsOptions)        // list the requests, for staff
   | report                           // print a summary that can be made public
 
 data RecordOptions {
@@ -117,6 +117,10 @@ data LiftOptions {
   by: Name,  // the person who lifted it
 }
 
+data RequestsOptions {
+  name: Name?,  // list only the requests that were recorded with this name
+}
+
 Options is cli.Cli { center as "CENTER", command as "COMMAND" }
 
 RecordOptions is cli.Cli {
@@ -128,6 +132,7 @@ RecordOptions is cli.Cli {
 }
 
 LiftOptions is cli.Cli { by as "--by PERSON" }
+RequestsOptions is cli.Cli { name as "--name NAME" }
 
 fn today() -> time.Date {
   local = zone.local(system.time_zone()) catch _ { fail refusal("the time zone isn't known") }
@@ -281,7 +286,8 @@ fn run(path: Path, command: Command, edit withheld: List<Name>) -> Report {
       center = open(path, edit withheld)
       reports.public_report(center.register, survey.take_inventory(center), today())
     }
-    :requests => reports.list_requests(open(path, edit withheld).register, today())
+    :requests(options) =>
+      reports.list_requests(open(path, edit withheld).register, options.name, today())
   }
 }
 

@@ -243,6 +243,7 @@ test "a withheld name isn't printed, wherever it's typed" with scenarios {
       "c init",
       "c apply 1",
       "c lift 1 --by Tom",
+      "c requests --name Mary",
       "c record --work W1 --audience public --lifter Tom --review 2028-01-01",
     )
     name = each("'Mary Napa'", "-MaryNapa", "--mary-napa", "--everyone=MaryNapa", "c/MaryNapa")
@@ -426,6 +427,48 @@ fn with_files_gone_from_the_store(scene: fn()) {
     write_file("c/private/store/1/public/joe-west.jpg", "three\n")
     write_file("c/shared/public/WITHHELD.txt", placeholders.notice)
     scene()
+  })
+}
+
+test "requests are found by a name, which stays masked" with scenarios {
+  with_files_gone_from_the_store(() => {
+    expect succeed("requests --name 'napa, mary'") == """
+      Request 1: in force
+        recorded: 2026-03-01
+        name: *** ***
+        withheld from: everyone
+        may be lifted by: Ruby Lane
+      Request 3: lifted on 2026-09-01 by Ruby Lane
+        recorded: 2026-03-01
+        name: *** K. ***
+        withheld from: everyone
+        may be lifted by: Ruby Lane
+
+      """
+  })
+}
+
+fn numbers_found(name: Str) -> Text {
+  headings = succeed("requests --name '{name}'")
+    .lines()
+    .filter_map(line => { copy (try line.strip_prefix("Request ")).cut(':').0 })
+  headings.join(" ")
+}
+
+test "a search finds the recorded names that mention it, and nothing else" with scenarios {
+  with_files_gone_from_the_store(() => {
+    record_unmatched("--portrait", "'Ann Hill' --everyone --lifter 'Ruby Lane'")
+    expect numbers_found("Napa") == "1 3"
+    expect numbers_found("Mary K. Napa") == "3"
+    expect numbers_found("JOE-WEST") == "2"
+    expect succeed("requests --name '{each("Ann Hill", "Ruby Lane", "Mary West", "Nap")}'")
+      == "No request has that name.\n"
+  })
+}
+
+test "a search of an empty register finds no request with that name" with scenarios {
+  with_center(() => {
+    expect succeed("requests --name Joe") == "No request has that name.\n"
   })
 }
 

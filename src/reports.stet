@@ -3,6 +3,7 @@ import time
 import ./decisions { Decision }
 import ./files { Inventory }
 import ./moves { Progress }
+import ./names { Name }
 import ./plans { Plan }
 import ./requests { Audiences, Register, Request }
 
@@ -17,10 +18,10 @@ pub data Report { lines: List<Text>, outcome: Outcome = :done }
 
 pub fn message(line: Str) -> Report { Report { lines: [line] } }
 
-pub fn list_requests(register: Register, today: time.Date) -> Report {
-  if register.requests.is_empty() { return message("No requests have been recorded.") }
+pub fn list_requests(register: Register, sought: Name?, today: time.Date) -> Report {
   var lines = List<Text>()
   for index, request in register.requests {
+    if sought is some(name) and not request.mentions(name) { continue }
     terms = request.terms
     lines.push("Request {index + 1}: {standing(request, today)}")
     lines.push("  recorded: {terms.recorded}")
@@ -31,7 +32,10 @@ pub fn list_requests(register: Register, today: time.Date) -> Report {
     for lifter in terms.lifters { lines.push("  may be lifted by: {lifter}") }
   }
 
-  Report { lines }
+  if not lines.is_empty() { return Report { lines } }
+  message(
+    if sought is none { "No requests have been recorded." } else { "No request has that name." }
+  )
 }
 
 fn standing(request: Request, today: time.Date) -> Text {

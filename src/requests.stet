@@ -4,7 +4,7 @@ import time
 import unicode
 import ./access { Access }
 import ./files { Content, File }
-import ./names { Name }
+import ./names { Name, Names }
 
 pub type Label = Text where not it.is_blank(), "can't be blank"
 pub type Lifters = List<Name> where it.size > 0, "is needed"
@@ -44,6 +44,11 @@ pub fn is_same_name(first: Str, second: Str) -> Bool {
 
 pub fn Request.may_be_lifted_by(self, person: Str) -> Bool {
   @terms.lifters.any(lifter => is_same_name(lifter, person))
+}
+
+pub fn Request.mentions(self, name: Name) -> Bool {
+  sought = Names.of([name])
+  @terms.scope.names.any(recorded => sought.appear_in(recorded))
 }
 
 pub fn Request.affects(self, audience: Str?) -> Bool {

@@ -60,6 +60,7 @@ for request in range(REQUESTS):
 assert apply_preview() == f"Withdrew {REQUESTS * 16:,} files, and returned 0.\n"
 assert f"Withdrawn from members: {REQUESTS * 5} files" in run("report")
 assert "Name" not in run("requests")
+assert run("requests", "--name", artist(10)).startswith("Request 2: in force\n")
 
 for request in range(REQUESTS):
     run("lift", str(request + 1), "--by", "Ruby Lane")
