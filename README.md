@@ -67,11 +67,11 @@ To do this, run: apply 77991069
 ```
 Only `apply` moves files, and it refuses a code if what the preview showed has changed. Run `preview` again when files are added. `record` and `preview` save which requests cover the files that are already in the store, so that editing the catalog can't return one. `record` points out a `--portrait` or a `--name` that matches nothing. `requests` lists the requests and their review dates for staff, and `requests --name 'Mary Napa'` only those with that name, which stays masked. Use it to check a request's number before you lift it. `report` prints counts that can be made public.
 
-A request for some audiences also remembers the bytes of the files that have its names in their paths, in every other audience. So a picture that's moved from members/Mary Napa/1.jpg to public/1.jpg is still withdrawn. **Remembering takes an `apply`** while the file is at its old path. `record` and `preview` don't do it, even if there's nothing to apply.
+A request for some audiences also remembers the bytes of the files that have its names in their paths, in every other audience. So a picture that's moved from members/Mary Napa/1.jpg to public/1.jpg is still withdrawn. **Remembering takes an `apply`** while the file is at its old path. `record` and `preview` don't do it, and a preview with nothing to apply offers no `apply` for it.
 
 A folder that was removed comes back with its old group, mode and POSIX access control list. If `apply` can't keep them, as when you aren't in that group, it leaves the folder open to its owner alone and says so. Other kinds of access control list, such as a Mac's, aren't kept.
 
-**Older versions didn't record a folder's group.** For a folder that one of them removed, all that's known is the mode of its twin in the store, which is its old mode less the umask. If that gives its group the same rights as everyone else, as 755 does, it comes back with that mode and your group. Otherwise it comes back open to its owner alone, and `apply` says so.
+**Older versions didn't record a folder's group.** For a folder that one of them removed, all that's known is the mode of its twin in the store, which is its old mode less the umask. If that gives its group the same rights as everyone else, as 755 does, it comes back with that mode, less the umask, and your group. Otherwise it comes back open to its owner alone, and `apply` says so.
 
 The exit code is 0 when all is well, 1 if something was refused or failed, 2 for a wrong command line, and 3 if a line beginning `attention:` needs someone to look.
 
@@ -106,7 +106,7 @@ The proofs start from the register, the catalog and the list of files as they we
 - That nothing is quoted before the register has been read.
 - Reading the catalog and the folders, handing them to the planner, checksums, and which path each small step of `apply` gives to the disk.
 - That the preview's lines and `apply`'s failures are printed, and the exit codes.
-- That a folder comes back with its old group and mode. Tests draw those, the umask and who runs `apply`. A recorded folder's access is read back, and checked on every return, before the folder takes its name.
+- That a folder comes back with its old group and mode. Tests draw those, the umask and who runs `apply`. Where they were recorded, they're read back and checked on every return, before the folder takes its name.
 - That a file returns once it may, where placeholders go, and what else gets an `attention:` line.
 - That `apply` makes every move that the preview showed, leaves nothing to apply, and loses nothing. Its changes are compared with the preview on generated folders. Whole histories are compared with a model, while files are added, changed, renamed, deleted, lost from the store and put back. Simulations try crashes, power cuts, failing disks, two commands at once and a file that's saved over during a move.
 

@@ -34,6 +34,8 @@ pub fn access_of(folder: io.Folder) -> Access {
 
 // Returns false if the folder is left open to its owner alone instead.
 pub fn give_or_close(folder: io.Folder, wanted: Access?) -> Bool {
+  claim never uses files except [files.read, file_details.set_metadata, FileControl.set_attribute]
+
   // A disk can ignore a change, and a new folder can inherit an access control list.
   claim if succeeds {
     any access_of returned found {

@@ -319,10 +319,22 @@ fn remake_folders(center: Center, file: File, edit remade: List<Remade>) {
 // Returns whether the folder has the access that's wanted. It's made as a draft, so that no crash
 // can leave it in place with any other.
 fn remake_folder(center: Center, location: Str, wanted: Access?) -> Bool {
+  claim never uses files except [
+    files.read,
+    io.Folder.remove,
+    io.Folder.make_folders,
+    give_or_close,
+    file_details.set_metadata,
+    io.Folder.sync,
+    io.Folder.rename_new,
+  ]
   claim before io.Folder.remove(_, path) { is_own_draft(path) }
   claim before io.Folder.make_folders(_, path) { is_own_draft(path) }
-  claim before io.Folder.rename_new(_, _, _) {
-    any give_or_close(_, given) returned _ { given == wanted } and io.Folder.sync returned _
+  claim before io.Folder.rename_new(_, from, to) {
+    is_own_draft(from)
+      and to == location
+      and io.Folder.sync returned _
+      and any give_or_close(_, given) returned _ { given == wanted }
   }
 
   draft_location = draft_beside(center, location)
@@ -341,6 +353,8 @@ fn remake_folder(center: Center, location: Str, wanted: Access?) -> Bool {
 
 // Until its files are in it, a folder's owner has every right to it.
 fn finish_folder(center: Center, remade: Remade) {
+  claim never uses files except [files.read, file_details.set_metadata, io.Folder.sync]
+
   if remade.access is some(access) and access.holds_back_owner() {
     folder = center.folder.subfolder("{shared_folder}/{remade.path}")
     file_details.set_metadata(folder, mode: access.mode)
