@@ -96,11 +96,9 @@ pub proof fn no_named_file_is_unread(
   require index < plan.register.requests.size, plan.register.requests[index].is_in_force()
   require Names.of(plan.register.requests[index].terms.scope.names).appear_in(decision.file.path)
   claim decision.file.digest is not none
-
-  prove is_trace_of(plan.traces[index], plan.register.requests[index], catalog, plan.files())
 }
 
-// Wherever they've been moved to.
+// Bytes that a request has remembered are withheld wherever they've been moved to.
 pub proof fn no_remembered_bytes_are_shown(
   plan: Plan,
   catalog: Catalog,
@@ -114,11 +112,6 @@ pub proof fn no_remembered_bytes_are_shown(
   require decision.file.size == content.size, content.size != 0
   require decision.file.digest is none or decision.file.digest == content.digest
   claim plan.withholds(index, decision)
-
-  reached = plan.traces[index]
-  prove is_trace_of(reached, plan.register.requests[index], catalog, plan.files())
-  prove reached.has(:content(content))
-  prove reached.has(:place(decision.file.place))
 }
 
 // This one holds whatever the catalog says.

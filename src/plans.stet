@@ -152,7 +152,6 @@ pub fn Plan.remember_named_bytes(self, edit register: Register) {
   sightings = sightings_in(@decisions)
   for index in 0..register.requests.size {
     invariant only_adds_holds(old register, register)
-    invariant register.requests.size == (old register).requests.size
     invariant every earlier in 0..index { remembers(register.requests[earlier], @decisions) }
 
     if not register.requests[index].is_in_force() { continue }
