@@ -1,8 +1,7 @@
 # Notes
 ## Open questions about the spec
-- Should a file wait in the store if someone has made a new folder, with other readers, where its own was removed? It doesn't. It returns into that folder, whose group and mode are left alone.
-- Should a preview offer an `apply` whose only work is to remember bytes? It doesn't, since remembering prints nothing. So if a name is withheld from the public and all of its files are in members/, none is remembered until some `apply` has other work.
-- Should a lost file be pointed out while another file has its path? It isn't, since rule 9 counts paths. So if two versions of poster.pdf were withdrawn and one goes from the store, nothing says so.
+- Should a name that's recorded surname first be turned round to find its initial? It isn't, since the ticket says its first initial and its last word. So "M. Napa" hints at `--name 'Mary Napa'`, but not at `--name 'Napa, Mary'`.
+- Should `clear` take a folder, as `include` does? It doesn't, since it refuses anything but a suspect. So each false alarm has to be named.
 
 ## Rules that must always hold
 1. A file comes back only when every request that covers it has been lifted, whatever has happened to the catalog since.
@@ -14,6 +13,9 @@
 7. When the disk is sound and nothing has changed since the preview, `apply` makes every move that the preview showed, wherever in shared/ the file is, and leaves nothing to apply.
 8. A folder never comes back open to a group that couldn't open it before.
 9. A file that a request in force holds never goes missing without the next preview saying so. It's missing if its path has a file in neither the store nor shared/.
+10. Clearing never keeps a covered file on show, and never returns one.
+11. A suspect that nobody has cleared, with its present path and bytes, is counted by every preview.
+12. An included file comes back only when its request, and every other that covers it, is lifted.
 
 ## Other rules
 - A withheld name also withdraws that person's artworks. It covers every item whose id, title, artist, shows or files mention it, and every file whose path does. Other columns aren't searched.
@@ -26,24 +28,35 @@
 - `--portrait` covers the items whose `shows` has that person. It doesn't withhold the name.
 - After its own lines, `record` points out each `--portrait` that no row shows, and then each `--name` that no row and no file's path mentions, in any audience or the store. It gives the option's number, and not the name, and exits with 3. The request stands. It points out none if the catalog or the folders can't be read, and previews don't repeat them.
 - A restricted poster doesn't restrict the other images in it. A crop of that poster is restricted.
-- A request holds a shared file from the `apply` that withdraws it, and a file that's already in the store from the first `record`, `preview` or `apply` that finds it covered. It then covers that path and those bytes until it's lifted. A new file at that path is withdrawn too, in case it's an edited copy. To undo a mistake, lift the request and record another.
-- At each `apply`, a request in force remembers the bytes of every file whose path mentions one of its names, in any audience or the store. Until it's lifted, it covers those bytes in the audiences that it affects. Remembering moves nothing, prints nothing and holds no path.
+- A request holds a shared file from the `apply` that withdraws it, and a file that's already in the store from the first `record`, `include`, `preview` or `apply` that finds it covered. It then covers that path and those bytes until it's lifted. A new file at that path is withdrawn too, in case it's an edited copy. To undo a mistake, lift the request and record another.
+- At each `apply`, a request in force remembers the bytes of every file whose path mentions one of its names, in any audience or the store. Until it's lifted, it covers those bytes in the audiences that it affects. Remembering moves nothing and holds no path. If an `apply` would do nothing but remember new bytes, the preview prints `remember  named files` before any attention lines, and offers a code.
 - A preview doesn't hold a shared file, so that staff can mend a wrong link that it shows them. If the link is taken out before the `apply`, that request never covers the file.
 - A request is recorded even if no preview could be made, as when the catalog needs mending. If the store has files, `record` then says that it holds none of them yet. A `--work` is refused until the catalog is mended, since its id can't be checked, and any request is while shared/ itself can't be listed.
 - If private/requests.json is lost while files are withdrawn, `init` refuses to start a new one. With no backup, move private/store somewhere private, run `init` and record every request again before putting it back. Each file then stays there until a request has covered it and been lifted.
-- A request can't be edited or deleted, and a lift can't be undone.
+- A request's terms can't be edited, and it can't be deleted. Neither a lift nor an `include` can be undone.
 - Ids, paths, audiences and lifters are compared without regard to case.
 - `--everyone` includes audiences that are added later. A file that's directly in shared/ counts as seen by every audience.
 - Empty files aren't copies of each other.
-- A catalog with a broken link or a repeated id, a restricted work with no row, or a folder that can't be read stops `preview` and `apply`.
-- `preview` and `apply` count each request's missing files in an `attention:` line. Those lines come after the others, in order of request, and change neither the plan nor its code. `lift` prints its request's line and exits with 3. The lift stands, and if the folders can't be read it prints no such line.
+- A catalog with a broken link or a repeated id, a restricted work with no row, or a folder that can't be read stops `preview`, `apply`, `suspects`, `include` and `clear`.
+- `preview` and `apply` count each request's missing files in an `attention:` line. Those lines come after all others but the suspects', in order of request, and change neither the plan nor its code. `lift` prints its request's line and exits with 3. The lift stands, and if the folders can't be read it prints no such line.
+- Missing files are counted by path. So if two versions of poster.pdf were withdrawn and one goes from the store, nothing says so.
 - Symbolic links are neither followed nor moved. They're pointed out while any request is in force.
 - A file stays in the store if something else has taken its place, or its audience's folder is gone. If the same bytes are already in its place, the stored copy is deleted. Of two stored versions of one path, the later returns.
 - Each folder that has lost files gets one WITHHELD.txt, or the nearest folder above it does if its path has a withheld name. There's none if the notice's own words are a withheld name. shared/ itself gets one only for a file that was directly in it.
 - A folder below an audience's is removed if it has a name that's withheld from that audience. If a link or a special file is in it, it stays and is pointed out.
 - A folder that's gone comes back with its files, so an empty one doesn't. It has the group, mode and POSIX access control list that the last `apply` saw, and belongs to whoever brings it back.
-- If `apply` can't keep those, or two folders that differed in them were removed from one path, it leaves the folder open to its owner alone, returns the files, points it out and exits with 3. If the disk won't even allow that, the files stay in the store until staff make the folder, and `apply` exits with 1.
+- If someone has made a new folder where one was removed, the files return into it, and its group and mode are left alone.
+- If `apply` can't keep a folder's group, mode and list, or two folders that differed in them were removed from one path, it leaves the folder open to its owner alone, returns the files, points it out and exits with 3. If the disk won't even allow that, the files stay in the store until staff make the folder, and `apply` exits with 1.
 - The store may be on another disk, with the small risk to rule 5 that README.md ends with.
 - If one file won't move, `apply` reports it, moves the others and exits with 1.
 - The only leftovers that `apply` deletes are an unfinished apply's own drafts, which the preview lists as `discard`. Their name is .artkeep-draft and then the text in private/unfinished, which is random, or empty if an older version wrote it.
 - The help, a mistake in the command line, `init`, a register that can't be read and a wait of over 10 seconds for another command get the program's own fixed words, unmasked, since the requests haven't been read. They quote nothing that was typed or found, so an unknown command or option is pointed out by its position.
+- A suspect of a request in force is a file, shared or stored, in an audience that the request affects, which it doesn't cover and hasn't cleared, and which has one of the four reasons in README.md. Suspicion moves nothing and delays no return.
+- A text hints at a person if it mentions their name, any two of its words, or its first initial with its last word. The words are those of a mention, so Napa-Jones and McDonald are two each, and a name with no space or comma in it is one.
+- A name with no dot is all stem. Only a file that exists, shared or stored, gives a stem that others can be like.
+- `suspects` lists a path once for each request, with the first reason that any uncleared file there has. Paths that differ only in case are listed and counted apart, but a PATH means them all.
+- `preview` counts each request's suspects in its last attention lines, which change neither the plan nor its code. `apply` doesn't print them.
+- `include` makes a request cover the paths and bytes that it's given, and all that's traced from them, until it's lifted. It holds a shared one only from the `apply` that withdraws it, so one that's deleted before then isn't counted as missing.
+- A folder that's given to `include` stands for the suspects that are listed below it at that moment, so not for cleared files. shared/ itself can't be given.
+- `clear` is for one request, one path and the bytes that are there now, whatever reason comes up later. A cleared file can be included, but not cleared again. It's a suspect again while it can't be read.
+- `include` and `clear` change nothing if they refuse any PATH. `include` also refuses if it can't read a file that could be a copy of one that it's given.
