@@ -672,6 +672,36 @@ test "remembered bytes hold no path, and are let go with their request" with sce
   })
 }
 
+test "a preview offers an apply that would only remember new bytes" with scenarios {
+  with_center(() => {
+    write_file("c/shared/members/Zed/1.jpg", "portrait")
+    write_file("c/private/store/stray", "")
+    _ = succeed("record --name Zed --audience public --lifter Ruby")
+    covers = "Request 1 covers 0 files.\n"
+    stray = "attention: private/store/stray doesn't belong in the store\n"
+    expect without_code(run_command("c preview").stdout)
+      == "{covers}remember  named files\n{stray}To do this, run: apply"
+    remove_file("c/private/store/stray")
+    expect apply_preview() == "Withdrew 0 files, and returned 0.\n"
+    expect succeed("preview") == "{covers}There's nothing to apply.\n"
+
+    remove_shared("members/Zed")
+    write_file("c/shared/public/1.jpg", "portrait")
+    write_file("c/shared/members/Zed/2.jpg", "another portrait")
+    expect not succeed("preview").contains("remember")
+    expect apply_preview() == "Withdrew 1 file, and returned 0.\n"
+  })
+}
+
+test "bytes that a preview has just held aren't new to remember" with scenarios {
+  with_center(() => {
+    store_poster_for_the_river()
+    record_unmatched("--name", "Zed --everyone --lifter Ruby")
+    write_file("c/private/store/1/public/zed.jpg", "portrait")
+    expect succeed("preview").ends_with("(request 2)\nThere's nothing to apply.\n")
+  })
+}
+
 fn set_poster_parts(parts: Str) {
   write_file("c/catalog.csv", catalog.replace("C1;W2;F1", parts))
 }
@@ -1465,7 +1495,10 @@ fn expect_missing_files_to_be_named(preview: CommandResult, center: Model) {
 }
 
 fn apply_and_look(edit center: Model) {
-  if run_command("c preview").stdout.contains("run: apply") { center.remember() }
+  center.preview()
+  verbs = run_command("c preview").stdout.lines().map(line => copy line.cut(' ').0)
+  has_work = verbs.any(verb => verb is "withdraw" | "return" | "add" | "remove")
+  expect verbs.has("remember") == (not has_work and center.has_new_named_bytes())
   center.apply()
   expect_apply_to_match_preview()
   after = run_command("c preview")
@@ -1562,18 +1595,19 @@ test "the folders match a model once files are in the store" (
   follow_history(links, [Step.record(subject, reach), :apply] + steps)
 }
 
-// The flyer gives the first apply something to do.
+// Without the flyer, the first apply may have nothing to do but remember.
 test "the folders match a model when a file leaves a withheld name behind" (
   contents: Contents,
   reach: Reach,
   to: Picture,
+  has_other_work: Bool,
   steps: [Step; 4],
 ) with scenarios {
   set_time_limit(120s)
   start: List<Step> = [
     :put(Version { picture: :named, contents }),
     :record(:named, reach),
-    :record(:flyer, :everyone),
+    if has_other_work { :record(:flyer, :everyone) } else { :preview },
     :apply,
     :rename(:named, to),
   ]

@@ -173,15 +173,28 @@ fn Model.hold(edit self, files: [Version]) {
 
 pub fn Model.preview(edit self) { @hold(@stored) }
 
-// An apply that really runs notes the bytes under a withheld name, whichever audience has them.
-pub fn Model.remember(edit self) {
-  named = (@shown + @stored).filter(file => file.picture.path.contains("MaryNapa"))
-  for edit ask in @asks {
-    if ask.subject is :named { ask.remembered.extend(named.map(file => file.contents)) }
-  }
+fn Model.named_contents(self) -> List<Contents> {
+  (@shown + @stored)
+    .filter(file => file.picture.path.contains("MaryNapa") and file.contents is not :empty)
+    .map(file => file.contents)
+}
+
+pub fn Model.has_new_named_bytes(self) -> Bool {
+  @asks.any(ask => {
+    known = ask.remembered + ask.held.map(file => file.contents)
+    ask.subject is :named
+      and not ask.is_lifted
+      and @named_contents().any(contents => not known.has(contents))
+  })
 }
 
 pub fn Model.apply(edit self) {
+  // It notes the bytes under a withheld name, whichever audience has them.
+  named = @named_contents()
+  for edit ask in @asks {
+    if ask.subject is :named { ask.remembered.extend(named) }
+  }
+
   covered = @asks.flat_map(ask => @covered(ask))
   @hold(@shown + @stored)
   var stored = @shown.filter(file => covered.has(file.picture))

@@ -203,6 +203,16 @@ pub fn Plan.has_new_holds_in_store(self) -> Bool {
   remembered != @register
 }
 
+// Whether an apply would remember any bytes that a preview doesn't save by holding a stored file.
+pub fn Plan.has_new_named_bytes(self) -> Bool {
+  var previewed = copy @register
+  @remember_holds(edit previewed, :stored_files)
+  var applied = copy previewed
+  @remember_named_bytes(edit applied)
+  applied != previewed
+}
+
+// Whether an apply would do anything but save the register.
 pub fn Plan.has_work(self) -> Bool {
   @has_unfinished_apply
     or not @placeholders.is_empty()

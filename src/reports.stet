@@ -109,9 +109,11 @@ pub fn preview(plan: Plan) -> Report {
   for path in plan.placeholders.to_add { lines.push("add       {path}") }
   for path in plan.placeholders.to_remove { lines.push("remove    {path}") }
   for folder in plan.placeholders.folders_to_remove { lines.push("remove    {folder}/") }
+  only_remembers = not plan.has_work() and plan.has_new_named_bytes()
+  if only_remembers { lines.push("remember  named files") }
   var report = with_concerns(lines, plan.concerns)
   report.lines.push(
-    if plan.has_work() {
+    if plan.has_work() or only_remembers {
       "To do this, run: apply {plan.code()}"
     } else {
       "There's nothing to apply."
