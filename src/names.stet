@@ -103,6 +103,30 @@ fn Pattern.of(name: Str) -> Pattern {
   }
 }
 
+fn Pattern.of_two(first: Str, second: Str) -> Pattern {
+  Pattern { parts: [first, second], run_together: ["{first}{second}", "{second}{first}"] }
+}
+
+// The name itself, any two of its words, and its first initial with its last word.
+fn hints_at(name: Name) -> List<Pattern> {
+  whole = Pattern.of(name)
+  words = whole.parts
+  var hints: List<Pattern> = [whole]
+  if words.size < 2 { return hints }
+  for index, word in words {
+    for later in words[index + 1..] { hints.push_unique(Pattern.of_two(word, later)) }
+  }
+
+  // Ŋalya is also spelled Ngalya, so her initial may be Ŋ or N.
+  for spelling in [name, words[0]] {
+    initial =
+      spelling.char_list().first_where(c => has_letter("{c}")) else panic("a name has a letter")
+    hints.push_unique(Pattern.of_two(Letters.of("{initial}").folded, words[words.size - 1]))
+  }
+
+  hints
+}
+
 // Where some of a name's parts are in a text, and their indexes.
 data Spelling { source: Span, parts: List<Size> }
 
@@ -177,6 +201,11 @@ pub fn Names.of(names: [Name]) -> Names {
   claim every index, name in names { result.patterns[index] == Pattern.of(name) }
 
   Names { patterns: names.map(name => Pattern.of(name)) }
+}
+
+// These are in any text that hints at one of the people.
+pub fn Names.hinting_at(people: [Name]) -> Names {
+  Names { patterns: people.flat_map(person => hints_at(person)) }
 }
 
 pub fn Names.are_in(self, text: Searchable) -> Bool {

@@ -149,3 +149,44 @@ test "a text that lacks one of a name's words doesn't mention it" (
   words = each(names_in_words)
   expect not mentions(written.of(words[..words.size - 1]), as_recorded(words, recorded))
 }
+
+fn hints(text: Str, person: Name) -> Bool { Names.hinting_at([person]).appear_in(text) }
+
+test "two words of a name hint at a person, and so does an initial with the last word" {
+  text = each(
+    "Mary Kame Napa",
+    "Napa, Mary",
+    "kame/mary.jpg",
+    "KameNapa2.jpg",
+    "marynapaportrait.jpg",
+    "M_Napa_2019.jpg",
+    "Napa, M.",
+    "mnapa.tif",
+  )
+  expect hints(text, "Mary Kame Napa")
+}
+
+test "one word doesn't hint at a person, and nor does any other initial" {
+  text = each("Mary Hill", "Ann Napa", "Kame", "K. Napa", "M. Kame", "Mary N.", "Mia Napa", "")
+  expect not hints(text, "Mary Kame Napa")
+}
+
+test "a hint has the same words as a mention" {
+  expect hints("mary-jones.jpg", "Mary Napa-Jones")
+  expect hints("Napa Jones", "Napa-Jones") and not hints("N. Jones", "Napa-Jones")
+  expect hints(each("Ŋ. Napa", "n_napa.jpg"), "Ŋalya Napa")
+  expect hints("E. Napa", "'Élise' Napa")
+}
+
+test "any mention is a hint" (name: Name, before: Text, after: Text) {
+  expect hints("{before} {name} {after}", name)
+}
+
+test "case and punctuation never hide two words of a name" (recorded: Writing, written: Writing) {
+  words = each(names_in_words)
+  for index, word in words {
+    for later in words[index + 1..] {
+      expect hints("web/{written.of([word, later])}-2.jpg", as_recorded(words, recorded))
+    }
+  }
+}
