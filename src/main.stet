@@ -7,6 +7,7 @@ import io
 import system
 import time
 import zone
+import ./catalogs { Catalog }
 import ./centers { Center }
 import ./moves
 import ./names { Name }
@@ -17,6 +18,7 @@ import ./requests {
 }
 import ./screen { Refusal, refusal }
 import ./survey
+import ./suspects
 import ./tracing { Captions }
 
 // Only the command lift ends a request.
@@ -96,6 +98,7 @@ type Command =
   | record(RecordOptions)            // record a request
   | preview                          // show what would be withdrawn and returned
   | apply(code: Text)                // do what the preview with this code showed
+  | suspects                         // list the files that a request may have missed
   | lift(request: Int, LiftOptions)  // record that a request has been lifted
   | requests(RequestsOptions)        // list the requests, for staff
   | report                           // print a summary that can be made public
@@ -179,7 +182,9 @@ fn record(take center: Center, options: RecordOptions) -> Report {
 
   // The request stands even if no plan can be made. The preview will say what's wrong.
   {
-    if not survey.is_store_empty(center) { hold_stored_files(edit center, make_plan(center)) }
+    if not survey.is_store_empty(center) {
+      hold_stored_files(edit center, make_plan(center, center.catalog()))
+    }
   } catch _ {
     lines.push("It holds no file in the store until a preview succeeds.")
   }
@@ -217,12 +222,12 @@ fn lift(take center: Center, number: Int, person: Name) -> Report {
   reports.with_concerns(lines, if missing is some(concern) { [concern] } else { [] })
 }
 
-fn make_plan(center: Center) -> plans.Plan {
+fn make_plan(center: Center, catalog: Catalog) -> plans.Plan {
   claim if succeeds { identical(result.register, center.register) }
 
   plans.Plan(
     center.register,
-    center.catalog(),
+    catalog,
     survey.take_inventory(center),
     file => survey.digest_of(center, file),
   )
@@ -248,18 +253,25 @@ fn preview(take center: Center) -> Report {
     any hold_stored_files(_, plan) returned _ { identical(plan, shown) }
   }
 
-  plan = make_plan(center)
+  plan = make_plan(center, center.catalog())
   hold_stored_files(edit center, plan)
   reports.preview(plan)
 }
 
 fn apply(take center: Center, code: Str) -> Report {
-  plan = make_plan(center)
+  plan = make_plan(center, center.catalog())
   if plan.code() != code {
     fail refusal("that isn't the code of a preview as things stand now. Run preview again")
   }
 
   reports.applied(plan, moves.carry_out(center, plan))
+}
+
+fn list_suspects(center: Center) -> Report {
+  claim never uses files except [files.read, survey.sync_folders]
+
+  catalog = center.catalog()
+  reports.list_suspects(suspects.find(make_plan(center, catalog), catalog))
 }
 
 fn open(path: Path, edit withheld: List<Name>) -> Center {
@@ -281,6 +293,7 @@ fn run(path: Path, command: Command, edit withheld: List<Name>) -> Report {
     }
     :preview => preview(open(path, edit withheld))
     :apply(code) => apply(open(path, edit withheld), code)
+    :suspects => list_suspects(open(path, edit withheld))
     :lift(number, options) => lift(open(path, edit withheld), number, options.by)
     :report => {
       center = open(path, edit withheld)

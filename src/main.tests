@@ -1799,3 +1799,137 @@ test "apply does all that was previewed, however two paths overlap" with scenari
 
   play([first, second], is_on_another_disk: false)
 }
+
+const trial_catalog = """
+  id,title,artist,shows,crop_of,contains,files
+  W1,Water,Mary Kame Napa,,,,members/water.tif
+  W2,Hills,Mary Napa,,,,public/hills.jpg
+  W3,Rain,Ann Napa,,,,public/rain.jpg
+  W4,Dunes,Joe West,,,,public/dunes.jpg
+  P1,Spring show,,,,W2,public/poster.pdf
+  F1,At work,,Joe West,,,public/thumb_water.jpg
+
+  """
+
+const trial_files: List<(Text, Text)> = [
+  ("members/water.tif", "water master\n"),
+  ("members/water-150.jpg", "water 150\n"),
+  ("members/joe-west.jpg", "joe\n"),
+  ("public/Water-300x200.jpg", "water 300\n"),
+  ("public/water-tank.jpg", "tank\n"),
+  ("public/waterhole.jpg", "waterhole\n"),
+  ("public/M_Napa_2019.jpg", "portrait\n"),
+  ("public/prices.csv", "Ann Napa,900\nMary Hill,700\nJoe West,800\n"),
+  ("public/hills.jpg", "hills\n"),
+  ("public/img_7.jpg", "hills\n"),
+  ("public/hills-150x150.jpg", "hills 150\n"),
+  ("public/rain.jpg", "rain\n"),
+  ("public/dunes.jpg", "dunes\n"),
+  ("public/poster.pdf", "poster\n"),
+]
+
+// These are as an earlier version saved them.
+const trial_requests = """
+  \{"requests": [
+    \{
+      "terms": \{"scope": \{"works": [], "portraits": [], "names": ["Mary Kame Napa"]},
+        "audiences": \{"only": ["public"]}, "lifters": ["Ruby Lane"], "recorded": "2026-03-01"},
+      "held": \{"places": [], "contents": []}
+    },
+    \{
+      "terms": \{"scope": \{"works": [], "portraits": ["Joe West"], "names": []},
+        "audiences": "everyone", "lifters": ["Ruby Lane"], "recorded": "2026-03-01"},
+      "held": \{"places": ["public/thumb_water.jpg"], "contents": [
+        \{"size": 12, "digest": "fcdcaf35f2c9ec360a4591f26f251be73c9eeb597666d0201aeac9954a7e158d"}
+      ]}
+    }
+  ]}
+  """
+
+// A name is withheld from the public, but none of that artist's files there has all of it.
+fn with_trial(scene: fn()) {
+  scenarios.run(main, autostart: false, () => {
+    write_file("c/catalog.csv", trial_catalog)
+    for (path, contents) in trial_files { write_file("c/shared/{path}", contents) }
+    _ = succeed("init")
+    write_file("c/private/requests.json", trial_requests)
+    write_file("c/private/store/1/public/thumb_water.jpg", "joe at work\n")
+    write_file("c/shared/public/WITHHELD.txt", placeholders.notice)
+    scene()
+  })
+}
+
+fn without_changes(arguments: Str) -> CommandResult {
+  before = main_host().edit_disk(disk => copy disk.files)
+  result = run_command("c {arguments}")
+  expect main_host().edit_disk(disk => copy disk.files) == before
+  result
+}
+
+// What `suspects` lists, each as "PATH  (request N: REASON)".
+fn listed_suspects() -> List<Text> {
+  result = without_changes("suspects")
+  listed = result.stdout.lines().filter_map(line => copy try line.strip_prefix("suspect   "))
+  expect (result.exit_code, result.stderr) == (if listed.is_empty() { 0 } else { 3 }, "")
+  listed
+}
+
+test "the files that a request may have missed are listed" with scenarios {
+  with_trial(() => {
+    expect without_changes("suspects") == CommandResult {
+      exit_code: 3,
+      stdout: """
+        suspect   public/M_Napa_2019.jpg  (request 1: may name the person)
+        suspect   public/Water-300x200.jpg  (request 1: like a covered file)
+        suspect   public/hills.jpg  (request 1: may name the person)
+        suspect   public/thumb_water.jpg  (request 1: like a covered file)
+        suspect   public/water-tank.jpg  (request 1: like a covered file)
+        suspect   members/joe-west.jpg  (request 2: may name the person)
+        attention: request 1 has 5 suspects to include or clear
+        attention: request 2 has 1 suspect to include or clear
+
+        """,
+    }
+
+    _ = succeed("lift 1 --by 'Ruby Lane'")
+    _ = succeed("lift 2 --by 'Ruby Lane'")
+    expect succeed("suspects") == "There are no suspects.\n"
+  })
+}
+
+// Where a hint is written, and whether it makes a suspect for --name and for --portrait.
+table Hint | row: Str                        | path: Str   | as_name: Bool | as_portrait: Bool {
+  folder   | "A,,,,,,"                       | "Z/Ray.jpg" | true          | true
+  artist   | "A,,Ann;Z. Ray,,,,PUBLIC/a.jpg" | "a.jpg"     | true          | false
+  shows    | "A,,,Ann;Z. Ray,,,public/a.jpg" | "a.jpg"     | true          | true
+  title    | "A,Z. Ray,,,,,public/a.jpg"     | "a.jpg"     | false         | false
+  split    | "A,,Zed;Ray,,,,public/a.jpg"    | "a.jpg"     | false         | false
+}
+
+test "a hint counts in a path and in shows, and in artist for a name" with scenarios {
+  with_center(() => {
+    hint = each(Hint.all)
+    write_file("c/catalog.csv", "{catalog.lines()[0]}\n{hint.row}\n")
+    write_file("c/shared/public/{hint.path}", "a")
+    is_name = each(false, true)
+    option = if is_name { "--name" } else { "--portrait" }
+    record_unmatched(option, "'Zed Ray' --everyone --lifter Tom")
+    is_suspect = if is_name { hint.as_name } else { hint.as_portrait }
+    line = "public/{hint.path}  (request 1: may name the person)"
+    expect listed_suspects() == if is_suspect { [line] } else { [] }
+  })
+}
+
+test "a suspect is listed once for each request, masked, with its first reason" with scenarios {
+  with_center(() => {
+    write_file("c/shared/public/Joe-West/river-150.jpg", "small river")
+    write_file("c/private/store/1/public/Joe-West/river-150.jpg", "older small river")
+    record_unmatched("--portrait", "'Joe West' --work W1 --everyone --lifter Tom")
+    _ = succeed("record --work W1 --audience public --lifter Tom")
+    _ = succeed("record --name West --audience members --lifter Tom")
+    expect listed_suspects() == [
+      "public/Joe-***/river-150.jpg  (request 1: like a covered file)",
+      "public/Joe-***/river-150.jpg  (request 2: like a covered file)",
+    ]
+  })
+}

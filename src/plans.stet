@@ -19,7 +19,7 @@ pub type Plan {
   pub readonly concerns: List<Text>,
   pub readonly drafts: List<Text>,
   pub readonly has_unfinished_apply: Bool,
-  pub readonly traces: ProofOnly<List<Trace>>,
+  pub readonly traces: List<Trace>,
 }
   claim @traces.size == @register.requests.size
   claim every decision in @decisions {
@@ -77,7 +77,7 @@ pub fn Plan.new<E>(
     concerns,
     drafts: inventory.drafts,
     has_unfinished_apply: inventory.has_unfinished_apply,
-    traces: proof_only(traces),
+    traces,
   }
 }
 

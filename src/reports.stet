@@ -6,6 +6,7 @@ import ./moves { Progress }
 import ./names { Name }
 import ./plans { Plan }
 import ./requests { Audiences, Register, Request }
+import ./suspects { Suspects }
 
 // A wrong command line exits with 2.
 pub table Outcome | exit_code: u8 {
@@ -120,6 +121,31 @@ pub fn preview(plan: Plan) -> Report {
     }
   )
   report
+}
+
+pub fn list_suspects(found: [Suspects]) -> Report {
+  var lines = List<Text>()
+  for index, suspects in found {
+    for path in suspects.keys().sorted() {
+      lines.push("suspect   {path}  (request {index + 1}: {suspects[path].words})")
+    }
+  }
+
+  if lines.is_empty() { return message("There are no suspects.") }
+  with_concerns(lines, suspect_counts(found))
+}
+
+fn suspect_counts(found: [Suspects]) -> List<Text> {
+  var concerns = List<Text>()
+  for index, suspects in found {
+    if not suspects.is_empty() { concerns.push(suspect_count(index, suspects)) }
+  }
+
+  concerns
+}
+
+fn suspect_count(index: Size, suspects: Suspects) -> Text {
+  "request {index + 1} has {suspects.size.with_noun("suspect", "suspects")} to include or clear"
 }
 
 pub fn applied(plan: Plan, progress: Progress) -> Report {

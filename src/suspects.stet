@@ -1,0 +1,149 @@
+// Finds the files that a request may have missed. It starts from a finished plan, so nothing here
+// can change what moves.
+import ./catalogs { Catalog }
+import ./decisions { Decision }
+import ./files { File, place_key }
+import ./names { Names, Searchable }
+import ./plans { Plan }
+import ./requests { Request }
+import ./stems { Stems }
+
+// The first that applies is the one that counts.
+pub table Reason | words: Str {
+  like_covered   | "like a covered file"
+  may_name       | "may name the person"
+}
+
+// One request's suspects, by their paths.
+pub type Suspects = Map<Text, Reason>
+
+// What a request in force looks for. `people` has its portraits as well as its names.
+data Search { request: Size, names: Names, people: Names }
+
+fn searches_for(requests: [Request]) -> List<Search> {
+  var searches = List<Search>()
+  for index, request in requests {
+    if not request.is_in_force() { continue }
+    scope = request.terms.scope
+    searches.push(Search {
+      request: index,
+      names: Names.hinting_at(scope.names),
+      people: Names.hinting_at(scope.names + scope.portraits),
+    })
+  }
+
+  searches
+}
+
+// The indexes of some requests, for each path's key.
+type RequestsByPlace = Map<Text, Set<Size>>
+
+// A trace has all that its request would cover if it affected everyone.
+fn covered_stems(plan: Plan) -> Stems {
+  var reached = RequestsByPlace(), stems = Stems.new()
+  for index, trace in plan.traces {
+    for node in trace {
+      if node is :place(place) { reached.get_or_insert(place, Set()).add(index) }
+    }
+  }
+
+  for decision in plan.decisions {
+    requests = reached.get(decision.file.place) else continue
+    for index in requests { stems.add(decision.file.path, index) }
+  }
+
+  stems
+}
+
+// The files of the rows whose artist or shows has a hint.
+fn hinted_by_rows(catalog: Catalog, searches: [Search]) -> RequestsByPlace {
+  var hinted = RequestsByPlace()
+  for item in catalog.items {
+    artists = item.artists.map(artist => Searchable(artist))
+    sitters = item.shows.map(sitter => Searchable(sitter))
+    for search in searches {
+      if artists.any(artist => search.names.are_in(artist))
+          or sitters.any(sitter => search.people.are_in(sitter)) {
+        for path in item.files {
+          hinted.get_or_insert(place_key(path), Set()).add(search.request)
+        }
+      }
+    }
+  }
+
+  hinted
+}
+
+// What was found out about a file: the first reason that each request has to look at it.
+data Evidence { reasons: Map<Size, Reason> }
+
+// Returns the evidence on each of the plan's files.
+fn gather(plan: Plan, catalog: Catalog) -> List<Evidence> {
+  claim result.size == plan.decisions.size
+
+  searches = searches_for(plan.register.requests)
+  stems = covered_stems(plan)
+  hinted = hinted_by_rows(catalog, searches)
+  plan.decisions.map(decision => {
+    Evidence { reasons: reasons_by_name(decision.file, searches, stems, hinted) }
+  })
+}
+
+fn reasons_by_name(
+  file: File,
+  searches: [Search],
+  stems: Stems,
+  hinted: RequestsByPlace,
+) -> Map<Size, Reason> {
+  var reasons = Map<Size, Reason>()
+  if searches.is_empty() { return reasons }
+  path = Searchable(file.path)
+  for search in searches {
+    if search.people.are_in(path) { reasons[search.request] = :may_name }
+  }
+
+  if hinted.get(file.place) is some(requests) {
+    for index in requests { reasons[index] = :may_name }
+  }
+
+  for index in stems.requests_like(file.path) { reasons[index] = :like_covered }
+  reasons
+}
+
+fn could_have_missed(index: Size, request: Request, decision: Decision) -> Bool {
+  request.is_in_force()
+    and not decision.holders.has(index)
+    and request.affects(decision.file.audience())
+}
+
+fn suspects_of(
+  index: Size,
+  request: Request,
+  decisions: [Decision],
+  evidence: [Evidence],
+) -> Suspects {
+  require evidence.size == decisions.size
+
+  var suspects = Suspects()
+  for at, decision in decisions {
+    reason = evidence[at].reasons.get(index) else continue
+    if not could_have_missed(index, request, decision) { continue }
+
+    // The shared folder and the store may have several files at one path.
+    edit listed = suspects.get_or_insert(decision.file.path, reason)
+    if Int(reason) < Int(listed) { listed = reason }
+  }
+
+  suspects
+}
+
+// Returns the suspects of each request. The catalog is the one that the plan was made from.
+pub fn find(plan: Plan, catalog: Catalog) -> List<Suspects> {
+  evidence = gather(plan, catalog)
+  var found = List<Suspects>()
+  for index, request in plan.register.requests {
+    found.push(suspects_of(index, request, plan.decisions, evidence))
+  }
+
+  found
+}
