@@ -271,7 +271,7 @@ fn list_suspects(center: Center) -> Report {
   claim never uses files except [files.read, survey.sync_folders]
 
   catalog = center.catalog()
-  reports.list_suspects(suspects.find(make_plan(center, catalog), catalog))
+  reports.list_suspects(suspects.find(center, make_plan(center, catalog), catalog))
 }
 
 fn open(path: Path, edit withheld: List<Name>) -> Center {

@@ -1819,6 +1819,7 @@ const trial_files: List<(Text, Text)> = [
   ("public/water-tank.jpg", "tank\n"),
   ("public/waterhole.jpg", "waterhole\n"),
   ("public/M_Napa_2019.jpg", "portrait\n"),
+  ("public/artists.html", "<li>Ann Napa</li>\n<li>Mary Kame Napa</li>\n"),
   ("public/prices.csv", "Ann Napa,900\nMary Hill,700\nJoe West,800\n"),
   ("public/hills.jpg", "hills\n"),
   ("public/img_7.jpg", "hills\n"),
@@ -1881,11 +1882,12 @@ test "the files that a request may have missed are listed" with scenarios {
       stdout: """
         suspect   public/M_Napa_2019.jpg  (request 1: may name the person)
         suspect   public/Water-300x200.jpg  (request 1: like a covered file)
+        suspect   public/artists.html  (request 1: name in its text)
         suspect   public/hills.jpg  (request 1: may name the person)
         suspect   public/thumb_water.jpg  (request 1: like a covered file)
         suspect   public/water-tank.jpg  (request 1: like a covered file)
         suspect   members/joe-west.jpg  (request 2: may name the person)
-        attention: request 1 has 5 suspects to include or clear
+        attention: request 1 has 6 suspects to include or clear
         attention: request 2 has 1 suspect to include or clear
 
         """,
@@ -1931,5 +1933,62 @@ test "a suspect is listed once for each request, masked, with its first reason" 
       "public/Joe-***/river-150.jpg  (request 1: like a covered file)",
       "public/Joe-***/river-150.jpg  (request 2: like a covered file)",
     ]
+  })
+}
+
+fn withhold_zed() {
+  record_unmatched("--name", "'Zed Ray' --audience public --lifter Tom")
+}
+
+test "a text is searched for a name, by its ending" with scenarios {
+  with_center(() => {
+    texts: List<Text> = ["a.CSV", "a.Json", "a.htm", "a.html", "a.md", "a.svg", "a.txt", "a.xml"]
+    for name in texts + ["a.pdf", "a.txt.bak", "txt", "b.md/a"] {
+      write_file("c/shared/public/{name}", "{name}\r\nby Ray, Z.")
+    }
+
+    write_file("c/shared/members/a.txt", "Zed Ray")
+    withhold_zed()
+    record_unmatched("--portrait", "'Zed Ray' --everyone --lifter Tom")
+    expect listed_suspects() == texts.map(name => "public/{name}  (request 1: name in its text)")
+  })
+}
+
+test "a hint has to be on one line, where bytes that aren't UTF-8 are spaces" with scenarios {
+  with_center(() => {
+    write_file("c/shared/public/apart.txt", "Zed\nRay\n")
+    write_file("c/shared/public/empty.txt", "")
+    write_file("c/private/store/1/public/latin.txt", concat(["ray", [0xe9], "and", [0xc3], "zed"]))
+    write_file("c/shared/public/long.txt", "{"é ".repeat(30_000)}Zed Ray")
+    withhold_zed()
+    expect listed_suspects() == [
+      "public/latin.txt  (request 1: name in its text)",
+      "public/long.txt  (request 1: name in its text)",
+    ]
+  })
+}
+
+// Unlike one that the disk denies, it can still be listed.
+fn make_unreadable(path: Str) {
+  main_host().run_function(() => {
+    file_details.set_metadata(io.Folder.open_to_edit("c/shared"), path, mode: 0o200)
+  })
+}
+
+test "a text that can't be read is a suspect of a request that has a name" with scenarios {
+  with_center(() => {
+    paths: List<Text> = ["public/a.txt", "public/a.pdf", "public/z-ray.txt", "members/a.txt"]
+    for path in paths { write_file("c/shared/{path}", "a") }
+    withhold_zed()
+    _ = succeed("record --portrait 'Mary Napa' --everyone --lifter Tom")
+    for path in paths { make_unreadable(path) }
+    expect listed_suspects() == [
+      "public/a.txt  (request 1: couldn't be read)",
+      "public/z-ray.txt  (request 1: may name the person)",
+    ]
+
+    // Of the files at one path, the one with the earliest reason counts.
+    write_file("c/private/store/1/public/a.txt", "Zed Ray?!")
+    expect listed_suspects()[0] == "public/a.txt  (request 1: name in its text)"
   })
 }

@@ -115,3 +115,7 @@ pub fn digest_of(center: Center, file: File) -> Text {
   center.folder.open(file.location()).read_with(chunk => hash.add(chunk))
   codec.hex(hash.digest())
 }
+
+pub fn each_line(center: Center, file: File, visit: fn([u8])) {
+  center.folder.open(file.location()).each_line(line => visit(line))
+}

@@ -1,17 +1,23 @@
 // Finds the files that a request may have missed. It starts from a finished plan, so nothing here
 // can change what moves.
 import ./catalogs { Catalog }
+import ./centers { Center }
 import ./decisions { Decision }
 import ./files { File, place_key }
 import ./names { Names, Searchable }
 import ./plans { Plan }
 import ./requests { Request }
 import ./stems { Stems }
+import ./survey
+
+const text_endings: List<Text> = [".txt", ".md", ".csv", ".html", ".htm", ".xml", ".svg", ".json"]
 
 // The first that applies is the one that counts.
 pub table Reason | words: Str {
   like_covered   | "like a covered file"
   may_name       | "may name the person"
+  name_in_text   | "name in its text"
+  unreadable     | "couldn't be read"
 }
 
 // One request's suspects, by their paths.
@@ -78,15 +84,47 @@ fn hinted_by_rows(catalog: Catalog, searches: [Search]) -> RequestsByPlace {
 data Evidence { reasons: Map<Size, Reason> }
 
 // Returns the evidence on each of the plan's files.
-fn gather(plan: Plan, catalog: Catalog) -> List<Evidence> {
+fn gather(center: Center, plan: Plan, catalog: Catalog) -> List<Evidence> {
   claim result.size == plan.decisions.size
 
   searches = searches_for(plan.register.requests)
   stems = covered_stems(plan)
   hinted = hinted_by_rows(catalog, searches)
   plan.decisions.map(decision => {
-    Evidence { reasons: reasons_by_name(decision.file, searches, stems, hinted) }
+    var reasons = reasons_by_name(decision.file, searches, stems, hinted)
+    if is_text(decision.file) {
+      // A text is read only if that could make it a suspect.
+      open = searches.filter(search => {
+        request = plan.register.requests[search.request]
+        not request.terms.scope.names.is_empty()
+          and not reasons.has(search.request)
+          and could_have_missed(search.request, request, decision)
+      })
+
+      if not open.is_empty() { search_text(center, decision.file, open, edit reasons) }
+    }
+
+    Evidence { reasons }
   })
+}
+
+fn is_text(file: File) -> Bool {
+  path = file.path.lower_ascii()
+  text_endings.any(ending => path.ends_with(ending))
+}
+
+fn search_text(center: Center, file: File, searches: [Search], edit reasons: Map<Size, Reason>) {
+  survey.each_line(center, file, line => {
+    // Bytes that aren't UTF-8 become U+FFFD, which parts words as a space does.
+    text = Searchable(line.utf8_lossy())
+    for search in searches {
+      if search.names.are_in(text) { reasons[search.request] = :name_in_text }
+    }
+  }) catch _ {
+    for search in searches {
+      if not reasons.has(search.request) { reasons[search.request] = :unreadable }
+    }
+  }
 }
 
 fn reasons_by_name(
@@ -138,8 +176,8 @@ fn suspects_of(
 }
 
 // Returns the suspects of each request. The catalog is the one that the plan was made from.
-pub fn find(plan: Plan, catalog: Catalog) -> List<Suspects> {
-  evidence = gather(plan, catalog)
+pub fn find(center: Center, plan: Plan, catalog: Catalog) -> List<Suspects> {
+  evidence = gather(center, plan, catalog)
   var found = List<Suspects>()
   for index, request in plan.register.requests {
     found.push(suspects_of(index, request, plan.decisions, evidence))
