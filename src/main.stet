@@ -249,13 +249,14 @@ fn hold_stored_files(edit center: Center, plan: plans.Plan) {
 
 fn preview(take center: Center) -> Report {
   // What it says that it keeps is held first.
-  claim before reports.preview(shown) {
+  claim before reports.preview(shown, _) {
     any hold_stored_files(_, plan) returned _ { identical(plan, shown) }
   }
 
-  plan = make_plan(center, center.catalog())
+  catalog = center.catalog()
+  plan = make_plan(center, catalog)
   hold_stored_files(edit center, plan)
-  reports.preview(plan)
+  reports.preview(plan, suspects.find(center, plan, catalog))
 }
 
 fn apply(take center: Center, code: Str) -> Report {

@@ -1992,3 +1992,31 @@ test "a text that can't be read is a suspect of a request that has a name" with 
     expect listed_suspects()[0] == "public/a.txt  (request 1: name in its text)"
   })
 }
+
+test "a preview counts suspects last, and they change neither its code nor apply" with scenarios {
+  with_center(() => {
+    _ = succeed("record --work W1 --everyone --lifter Tom")
+    code = previewed_code()
+    write_file("c/shared/public/river-150.jpg", "small river")
+    write_file("c/private/store/stray", "")
+    result = run_command("c preview")
+    expect result.exit_code == 3
+    expect result.stdout.lines().last_items(3) == [
+      "attention: private/store/stray doesn't belong in the store",
+      "attention: request 1 has 1 suspect to include or clear",
+      "To do this, run: apply {code}",
+    ]
+
+    remove_file("c/private/store/stray")
+    expect succeed("apply {code}") == "Withdrew 4 files, and returned 0.\n"
+    expect concerns() == ["request 1 has 1 suspect to include or clear"]
+  })
+}
+
+test "suspicion delays no return" with scenarios {
+  with_trial(() => {
+    _ = succeed("lift 2 --by 'Ruby Lane'")
+    expect listed_suspects().has("public/thumb_water.jpg  (request 1: like a covered file)")
+    expect apply_preview() == "Withdrew 0 files, and returned 1.\n"
+  })
+}

@@ -92,7 +92,7 @@ spec fn points_out(report: Report, concerns: [Text]) -> Bool {
   }
 }
 
-pub fn preview(plan: Plan) -> Report {
+pub fn preview(plan: Plan, found: [Suspects]) -> Report {
   claim lists_moves(result.lines, plan.decisions)
   claim points_out(result, plan.concerns)
 
@@ -112,7 +112,7 @@ pub fn preview(plan: Plan) -> Report {
   for folder in plan.placeholders.folders_to_remove { lines.push("remove    {folder}/") }
   only_remembers = not plan.has_work() and plan.has_new_named_bytes()
   if only_remembers { lines.push("remember  named files") }
-  var report = with_concerns(lines, plan.concerns)
+  var report = with_concerns(lines, plan.concerns + suspect_counts(found))
   report.lines.push(
     if plan.has_work() or only_remembers {
       "To do this, run: apply {plan.code()}"
