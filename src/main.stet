@@ -9,6 +9,7 @@ import time
 import zone
 import ./catalogs { Catalog }
 import ./centers { Center }
+import ./judging
 import ./moves
 import ./names { Name }
 import ./plans
@@ -94,14 +95,17 @@ data Options {
 }
 
 type Command =
-  | init                             // set up the center's folder
-  | record(RecordOptions)            // record a request
-  | preview                          // show what would be withdrawn and returned
-  | apply(code: Text)                // do what the preview with this code showed
-  | suspects                         // list the files that a request may have missed
-  | lift(request: Int, LiftOptions)  // record that a request has been lifted
-  | requests(RequestsOptions)        // list the requests, for staff
-  | report                           // print a summary that can be made public
+  | init                               // set up the center's folder
+  | record(RecordOptions)              // record a request
+  | preview                            // show what would be withdrawn and returned
+  | apply(code: Text)                  // do what the preview with this code showed
+  | suspects                           // list the files that a request may have missed
+  | clear(request: Int, paths: Paths)  // record that these suspects are fine
+  | lift(request: Int, LiftOptions)    // record that a request has been lifted
+  | requests(RequestsOptions)          // list the requests, for staff
+  | report                             // print a summary that can be made public
+
+type Paths = List<Text> where it.size > 0, "is needed"
 
 data RecordOptions {
   works: List<Label>,      // withdraw the catalog item with this id
@@ -275,6 +279,16 @@ fn list_suspects(center: Center) -> Report {
   reports.list_suspects(suspects.find(center, make_plan(center, catalog), catalog))
 }
 
+fn clear(take center: Center, number: Int, paths: [Text]) -> Report {
+  index = judging.request_in_force(center.register, number)
+  catalog = center.catalog()
+  plan = make_plan(center, catalog)
+  found = suspects.find(center, plan, catalog)
+  files = survey.with_digests(center, judging.files_to_clear(paths, plan, index, found[index]))
+  center.change_register((edit register) => register.clear(index, files))
+  reports.cleared(files, number)
+}
+
 fn open(path: Path, edit withheld: List<Name>) -> Center {
   center = Center.open(path)
   withheld.extend(center.register.withheld_names())
@@ -295,6 +309,7 @@ fn run(path: Path, command: Command, edit withheld: List<Name>) -> Report {
     :preview => preview(open(path, edit withheld))
     :apply(code) => apply(open(path, edit withheld), code)
     :suspects => list_suspects(open(path, edit withheld))
+    :clear(number, paths) => clear(open(path, edit withheld), number, paths)
     :lift(number, options) => lift(open(path, edit withheld), number, options.by)
     :report => {
       center = open(path, edit withheld)

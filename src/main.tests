@@ -242,6 +242,8 @@ test "a withheld name isn't printed, wherever it's typed" with scenarios {
       "c help preview",
       "c init",
       "c apply 1",
+      "c suspects",
+      "c clear 1 public/river.jpg",
       "c lift 1 --by Tom",
       "c requests --name Mary",
       "c record --work W1 --audience public --lifter Tom --review 2028-01-01",
@@ -2018,5 +2020,79 @@ test "suspicion delays no return" with scenarios {
     _ = succeed("lift 2 --by 'Ruby Lane'")
     expect listed_suspects().has("public/thumb_water.jpg  (request 1: like a covered file)")
     expect apply_preview() == "Withdrew 0 files, and returned 1.\n"
+  })
+}
+
+const tank = "public/water-tank.jpg"
+
+fn is_suspected(path: Str, number: Int = 1) -> Bool {
+  listed_suspects().any(line => line.starts_with("{path}  (request {number}: "))
+}
+
+test "a suspect is cleared for one request, at one path, with the bytes that it has"
+    with scenarios {
+  with_trial(() => {
+    contents = each("tank\n", "")
+    write_file("c/shared/{tank}", contents)
+    _ = succeed("record --work W1 --everyone --lifter Tom")
+    expect succeed("clear 1 {tank} ./PUBLIC//Water-Tank.jpg") == "Cleared 1 file for request 1.\n"
+    power_loss()
+    expect not is_suspected(tank) and is_suspected(tank, 3)
+
+    write_file("c/shared/public/water-tank-2.jpg", contents)
+    expect is_suspected("public/water-tank-2.jpg")
+    write_file("c/shared/{tank}", "TANK\n")
+    expect is_suspected(tank)
+    write_file("c/shared/{tank}", contents)
+    expect not is_suspected(tank)
+  })
+}
+
+test "clearing a path clears its shared and stored files, and no later one" with scenarios {
+  with_trial(() => {
+    thumbnail = "public/thumb_water.jpg"
+    write_file("c/shared/{thumbnail}", "newer")
+    expect succeed("clear 1 {thumbnail} {tank}") == "Cleared 2 files for request 1.\n"
+    expect not is_suspected(thumbnail)
+    expect apply_preview() == "Withdrew 1 file, and returned 0.\n"
+    expect not is_suspected(thumbnail)
+    write_file("c/shared/{thumbnail}", "newest")
+    expect is_suspected(thumbnail)
+  })
+}
+
+test "a cleared file that can't be read is a suspect again, and can't be cleared" with scenarios {
+  with_trial(() => {
+    path = each(tank, "public/artists.html")
+    _ = succeed("clear 1 {path}")
+    make_unreadable(path)
+    expect is_suspected(path)
+    expect without_changes("clear 1 public/hills.jpg {path}")
+      == refused("c/shared/{path}: access is denied")
+  })
+}
+
+test "nothing is cleared unless every path is a suspect of a request in force" with scenarios {
+  with_trial(() => {
+    _ = succeed("clear 1 {tank}")
+    path = each(tank, "public/poster.pdf", "public/gone.jpg", "public", "members/joe-west.jpg")
+    expect without_changes("clear 1 public/artists.html {path}")
+      == refused("{path} isn't a suspect of request 1")
+    number = each(0, 3)
+    expect without_changes("clear {number} {tank}") == refused("there's no request {number}")
+    expect without_changes("clear 1").exit_code == 2
+    _ = succeed("lift 1 --by 'Ruby Lane'")
+    expect without_changes("clear 1 public/artists.html") == refused("request 1 has been lifted")
+  })
+}
+
+test "a cleared file is withdrawn, and stays so, once its request covers it" with scenarios {
+  with_trial(() => {
+    _ = succeed("clear 1 {tank}")
+    write_file("c/catalog.csv", "{trial_catalog}C1,,,,W1,,{tank}\n")
+    expect apply_preview() == "Withdrew 1 file, and returned 0.\n"
+    write_file("c/catalog.csv", trial_catalog)
+    expect without_changes("clear 1 {tank}") == refused("{tank} isn't a suspect of request 1")
+    expect run_command("c preview").stdout.contains("keep      {tank}  (request 1)\n")
   })
 }

@@ -1,7 +1,7 @@
 // The wording of what the commands print.
 import time
 import ./decisions { Decision }
-import ./files { Inventory }
+import ./files { File, Inventory }
 import ./moves { Progress }
 import ./names { Name }
 import ./plans { Plan }
@@ -146,6 +146,14 @@ fn suspect_counts(found: [Suspects]) -> List<Text> {
 
 fn suspect_count(index: Size, suspects: Suspects) -> Text {
   "request {index + 1} has {suspects.size.with_noun("suspect", "suspects")} to include or clear"
+}
+
+pub fn cleared(files: [File], number: Int) -> Report {
+  message("Cleared {count_paths(files)} for request {number}.")
+}
+
+fn count_paths(files: [File]) -> Text {
+  Set.of(files.map(file => file.path)).size.with_noun("file", "files")
 }
 
 pub fn applied(plan: Plan, progress: Progress) -> Report {

@@ -34,7 +34,12 @@ pub data Lifting { by: Name, on: time.Date }
 // it has seen under one of its names, in any audience.
 pub data Held { places: Set<Text> = Set(), contents: Set<Content> = Set() }
 
-pub data Request { terms: Terms, lifting: Lifting? = none, held: Held = Held {} }
+pub data Request {
+  terms: Terms,
+  lifting: Lifting? = none,
+  held: Held = Held {},
+  cleared: Map<Text, Set<Text>> = Map(),  // for each path's key, the digests that staff found fine
+}
 
 pub fn Request.is_in_force(self) -> Bool { @lifting is none }
 
@@ -63,6 +68,11 @@ pub fn Request.affects(self, audience: Str?) -> Bool {
 }
 
 pub fn Request.has_held(self, file: File) -> Bool { @held.places.has(file.place) }
+
+// A file that hasn't been read has no digest, and so isn't known to be what staff saw.
+pub fn Request.has_cleared(self, place: Str, digest: Str?) -> Bool {
+  digest is some(now) and @cleared.get(place) is some(seen) and seen.has(now)
+}
 
 // A shared folder that has lost files, as the last apply saw it. It has no `access` if two folders
 // with different readers have been removed from its path.
@@ -135,6 +145,15 @@ pub fn Register.remember_contents(edit self, index: Size, contents: [Content]) {
   claim every content in contents { @requests[index].held.contents.has(content) }
 
   @requests[index].held.contents.extend(contents)
+}
+
+pub fn Register.clear(edit self, index: Size, files: [File]) {
+  require index < @requests.size
+
+  for file in files {
+    digest = file.digest else panic("a file is read before it's cleared")
+    @requests[index].cleared.get_or_insert(file.place, Set()).add(digest)
+  }
 }
 
 pub fn Register.remember_folder(edit self, path: Str, take folder: KnownFolder) {

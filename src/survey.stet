@@ -116,6 +116,14 @@ pub fn digest_of(center: Center, file: File) -> Text {
   codec.hex(hash.digest())
 }
 
+pub fn with_digests(center: Center, take files: List<File>) -> List<File> {
+  for edit file in files {
+    if file.digest is none { file.digest = digest_of(center, file) }
+  }
+
+  files
+}
+
 pub fn each_line(center: Center, file: File, visit: fn([u8])) {
   center.folder.open(file.location()).each_line(line => visit(line))
 }

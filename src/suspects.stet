@@ -80,8 +80,9 @@ fn hinted_by_rows(catalog: Catalog, searches: [Search]) -> RequestsByPlace {
   hinted
 }
 
-// What was found out about a file: the first reason that each request has to look at it.
-data Evidence { reasons: Map<Size, Reason> }
+// What was found out about a file: the first reason that each request has to look at it, and its
+// digest if one of them has cleared its path.
+data Evidence { reasons: Map<Size, Reason>, digest: Text? }
 
 // Returns the evidence on each of the plan's files.
 fn gather(center: Center, plan: Plan, catalog: Catalog) -> List<Evidence> {
@@ -104,8 +105,16 @@ fn gather(center: Center, plan: Plan, catalog: Catalog) -> List<Evidence> {
       if not open.is_empty() { search_text(center, decision.file, open, edit reasons) }
     }
 
-    Evidence { reasons }
+    was_cleared = reasons.any((index, _) => {
+      plan.register.requests[index].cleared.has(decision.file.place)
+    })
+
+    Evidence { reasons, digest: if was_cleared { try_digest(center, decision.file) } else { none } }
   })
+}
+
+fn try_digest(center: Center, file: File) -> Text? {
+  file.digest else (survey.digest_of(center, file) catch _ { return none })
 }
 
 fn is_text(file: File) -> Bool {
@@ -166,6 +175,7 @@ fn suspects_of(
   for at, decision in decisions {
     reason = evidence[at].reasons.get(index) else continue
     if not could_have_missed(index, request, decision) { continue }
+    if request.has_cleared(decision.file.place, evidence[at].digest) { continue }
 
     // The shared folder and the store may have several files at one path.
     edit listed = suspects.get_or_insert(decision.file.path, reason)

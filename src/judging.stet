@@ -1,0 +1,34 @@
+// Works out which files staff mean when they include or clear some paths.
+import ./files { File, place_key }
+import ./plans { Plan }
+import ./requests { Register }
+import ./screen { refusal }
+import ./suspects { Suspects }
+
+// Returns the index of the request with this number.
+pub fn request_in_force(register: Register, number: Int) -> Size {
+  claim succeeds
+    == (1 <= number <= register.requests.size and register.requests[number - 1].is_in_force())
+  claim if succeeds { result == number - 1 }
+
+  if not (1 <= number <= register.requests.size) { fail refusal("there's no request {number}") }
+  if not register.requests[number - 1].is_in_force() {
+    fail refusal("request {number} has been lifted")
+  }
+
+  number - 1
+}
+
+// Every file at these places, shared or stored.
+fn files_at(places: Set<Text>, plan: Plan) -> List<File> {
+  plan.decisions.filter(decision => places.has(decision.file.place)).map(decision => decision.file)
+}
+
+pub fn files_to_clear(paths: [Text], plan: Plan, index: Size, suspects: Suspects) -> List<File> {
+  suspected = Set.of(suspects.keys().map(path => place_key(path)))
+  if paths.first_where(path => not suspected.has(place_key(path))) is some(path) {
+    fail refusal("{path} isn't a suspect of request {index + 1}")
+  }
+
+  files_at(Set.of(paths.map(path => place_key(path))), plan)
+}
