@@ -1,5 +1,5 @@
 // Works out which files staff mean when they include or clear some paths.
-import ./files { File, place_key }
+import ./files { File, folders_above, place_key }
 import ./plans { Plan }
 import ./requests { Register }
 import ./screen { refusal }
@@ -31,4 +31,30 @@ pub fn files_to_clear(paths: [Text], plan: Plan, index: Size, suspects: Suspects
   }
 
   files_at(Set.of(paths.map(path => place_key(path))), plan)
+}
+
+// A folder stands for the request's suspects below it.
+pub fn files_to_include(paths: [Text], plan: Plan, index: Size, suspects: Suspects) -> List<File> {
+  var meanings = Map<Text, List<Text>>()
+  for decision in plan.decisions { meanings[decision.file.place] = [decision.file.place] }
+  for path, _ in suspects {
+    place = place_key(path)
+    for folder in folders_above(place) { meanings.get_or_insert(folder, []).push(place) }
+  }
+
+  var places = Set<Text>()
+  for path in paths {
+    meant = meanings.get(place_key(path))
+      else fail refusal("{path} isn't a file, or a folder with suspects of request {index + 1}")
+    places.extend(meant)
+  }
+
+  files = files_at(places, plan)
+  for file in files {
+    if not plan.register.requests[index].affects(file.audience()) {
+      fail refusal("request {index + 1} doesn't affect the audience of {file.path}")
+    }
+  }
+
+  files
 }

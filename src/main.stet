@@ -95,15 +95,16 @@ data Options {
 }
 
 type Command =
-  | init                               // set up the center's folder
-  | record(RecordOptions)              // record a request
-  | preview                            // show what would be withdrawn and returned
-  | apply(code: Text)                  // do what the preview with this code showed
-  | suspects                           // list the files that a request may have missed
-  | clear(request: Int, paths: Paths)  // record that these suspects are fine
-  | lift(request: Int, LiftOptions)    // record that a request has been lifted
-  | requests(RequestsOptions)          // list the requests, for staff
-  | report                             // print a summary that can be made public
+  | init                                 // set up the center's folder
+  | record(RecordOptions)                // record a request
+  | preview                              // show what would be withdrawn and returned
+  | apply(code: Text)                    // do what the preview with this code showed
+  | suspects                             // list the files that a request may have missed
+  | include(request: Int, paths: Paths)  // add files, or a folder's suspects, to a request
+  | clear(request: Int, paths: Paths)    // record that these suspects are fine
+  | lift(request: Int, LiftOptions)      // record that a request has been lifted
+  | requests(RequestsOptions)            // list the requests, for staff
+  | report                               // print a summary that can be made public
 
 type Paths = List<Text> where it.size > 0, "is needed"
 
@@ -279,6 +280,26 @@ fn list_suspects(center: Center) -> Report {
   reports.list_suspects(suspects.find(center, make_plan(center, catalog), catalog))
 }
 
+fn include(take center: Center, number: Int, paths: [Text]) -> Report {
+  index = judging.request_in_force(center.register, number)
+  catalog = center.catalog()
+  plan = make_plan(center, catalog)
+  found = suspects.find(center, plan, catalog)
+  files = survey.with_digests(center, judging.files_to_include(paths, plan, index, found[index]))
+
+  // The files may have crops or copies in the store. Those are held in the same save.
+  var widened = copy center.register
+  widened.include(index, files)
+  inventory = survey.take_inventory(center)
+  next = plans.Plan(widened, catalog, inventory, file => survey.digest_of(center, file))
+  center.change_register((edit register) => {
+    register.include(index, files)
+    next.remember_holds(edit register, :stored_files)
+  })
+
+  reports.included(files, number)
+}
+
 fn clear(take center: Center, number: Int, paths: [Text]) -> Report {
   index = judging.request_in_force(center.register, number)
   catalog = center.catalog()
@@ -309,6 +330,7 @@ fn run(path: Path, command: Command, edit withheld: List<Name>) -> Report {
     :preview => preview(open(path, edit withheld))
     :apply(code) => apply(open(path, edit withheld), code)
     :suspects => list_suspects(open(path, edit withheld))
+    :include(number, paths) => include(open(path, edit withheld), number, paths)
     :clear(number, paths) => clear(open(path, edit withheld), number, paths)
     :lift(number, options) => lift(open(path, edit withheld), number, options.by)
     :report => {

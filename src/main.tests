@@ -243,6 +243,7 @@ test "a withheld name isn't printed, wherever it's typed" with scenarios {
       "c init",
       "c apply 1",
       "c suspects",
+      "c include 1 public/gone.jpg",
       "c clear 1 public/river.jpg",
       "c lift 1 --by Tom",
       "c requests --name Mary",
@@ -2094,5 +2095,147 @@ test "a cleared file is withdrawn, and stays so, once its request covers it" wit
     write_file("c/catalog.csv", trial_catalog)
     expect without_changes("clear 1 {tank}") == refused("{tank} isn't a suspect of request 1")
     expect run_command("c preview").stdout.contains("keep      {tank}  (request 1)\n")
+  })
+}
+
+fn after_include(count: Str, number: Int) -> Text {
+  "Included {count} in request {number}. Nothing has moved yet: run preview.\n"
+}
+
+test "staff judge each suspect once" with scenarios {
+  with_trial(() => {
+    expect succeed("clear 1 {tank}") == "Cleared 1 file for request 1.\n"
+    expect succeed("include 1 public/hills.jpg") == after_include("1 file", 1)
+    expect run_command("c preview") == CommandResult {
+      exit_code: 3,
+      stdout: """
+        Request 1 covers 3 files.
+        Request 2 covers 1 file.
+        withdraw  public/hills.jpg  (request 1)
+        withdraw  public/img_7.jpg  (request 1)
+        withdraw  public/poster.pdf  (request 1)
+        keep      public/thumb_water.jpg  (request 2)
+        attention: request 1 has 5 suspects to include or clear
+        attention: request 2 has 1 suspect to include or clear
+        To do this, run: apply 03966738
+
+        """,
+    }
+
+    expect without_changes("clear 1 public/artists.html public/poster.pdf")
+      == refused("public/poster.pdf isn't a suspect of request 1")
+    write_file("c/shared/{tank}", "new picture\n")
+    expect without_changes("suspects") == CommandResult {
+      exit_code: 3,
+      stdout: """
+        suspect   public/M_Napa_2019.jpg  (request 1: may name the person)
+        suspect   public/Water-300x200.jpg  (request 1: like a covered file)
+        suspect   public/artists.html  (request 1: name in its text)
+        suspect   public/hills-150x150.jpg  (request 1: like a covered file)
+        suspect   public/thumb_water.jpg  (request 1: like a covered file)
+        suspect   public/water-tank.jpg  (request 1: like a covered file)
+        suspect   members/joe-west.jpg  (request 2: may name the person)
+        attention: request 1 has 6 suspects to include or clear
+        attention: request 2 has 1 suspect to include or clear
+
+        """,
+    }
+
+    expect succeed("include 1 public") == after_include("6 files", 1)
+    expect listed_suspects() == ["members/joe-west.jpg  (request 2: may name the person)"]
+  })
+}
+
+test "a folder stands for the suspects that are listed below it" with scenarios {
+  with_trial(() => {
+    for path in ["a/water-1.jpg", "a/water-2.jpg", "a/other.jpg", "ab/water-3.jpg"] {
+      write_file("c/shared/public/{path}", path)
+    }
+
+    write_file("c/private/store/1/public/a/gone/water-4.jpg", "4")
+    _ = succeed("clear 1 public/a/water-2.jpg")
+    expect succeed("include 1 Public/A/ public/a/gone public/a/water-1.jpg")
+      == after_include("2 files", 1)
+    _ = apply_preview()
+    expect stored_paths()
+      == ["1/public/a/gone/water-4.jpg", "1/public/thumb_water.jpg", "2/public/a/water-1.jpg"]
+  })
+}
+
+test "an included file is followed by its path and its bytes, and held at apply" with scenarios {
+  with_trial(() => {
+    _ = succeed("include 1 public/waterhole.jpg")
+    remove_file("c/shared/public/waterhole.jpg")
+    expect not concerns().any(concern => concern.contains(" holds "))
+    write_file("c/shared/public/waterhole.jpg", "edited")
+    write_file("c/shared/public/moved.jpg", "waterhole\n")
+    write_file("c/shared/members/moved.jpg", "waterhole\n")
+    expect apply_preview() == "Withdrew 2 files, and returned 0.\n"
+    _ = succeed("lift 1 --by 'Ruby Lane'")
+    expect apply_preview() == "Withdrew 0 files, and returned 2.\n"
+  })
+}
+
+test "a stored file is held as soon as it, or an image in it, is included" with scenarios {
+  with_center(() => {
+    set_poster_parts("C1;W2")
+    store_poster_for_the_river()
+    record_unmatched("--portrait", "Nobody --everyone --lifter Ruby")
+    _ = succeed("include 2 members/hills.jpg {each("", "public/poster.pdf")}")
+    power_loss()
+    expect_poster_to_wait_for_the_hills()
+  })
+}
+
+test "nothing is included unless every path stands for files that can be" with scenarios {
+  with_trial(() => {
+    path = each("public/gone.jpg", "public/WITHHELD.txt", "members", ".", "../catalog.csv")
+    expect without_changes("include 1 {tank} {path}")
+      == refused("{path} isn't a file, or a folder with suspects of request 1")
+    expect without_changes("include 1 {tank} members/water-150.jpg")
+      == refused("request 1 doesn't affect the audience of members/water-150.jpg")
+    expect without_changes("include 3 {tank}") == refused("there's no request 3")
+    expect without_changes("include 1").exit_code == 2
+
+    // The second could be a copy of the first.
+    write_file("c/shared/public/twin.jpg", "TANK\n")
+    unreadable = each(tank, "public/twin.jpg")
+    make_unreadable(unreadable)
+    expect without_changes("include 1 {tank}") == refused("c/shared/{unreadable}: access is denied")
+    _ = succeed("lift 1 --by 'Ruby Lane'")
+    expect without_changes("include 1 public/rain.jpg") == refused("request 1 has been lifted")
+  })
+}
+
+test "whatever stops a preview stops suspects, include and clear" with scenarios {
+  with_trial(() => {
+    _ = succeed("record --work W3 --everyone --lifter Tom")
+    match each(0..4) {
+      0 => write_file("c/catalog.csv", trial_catalog.replace(",W2,", ",W9,"))
+      1 => write_file("c/catalog.csv", trial_catalog.replace("W3", "W9"))
+      2 => main_host().edit_disk(disk => disk.denied = ["c/shared/members"])
+      else => make_unreadable("members/water.tif")
+    }
+
+    stopped = run_command("c preview")
+    expect stopped.exit_code == 1
+    for command in ["suspects", "include 1 public/hills.jpg", "clear 1 public/hills.jpg"] {
+      expect without_changes(command) == stopped
+    }
+  })
+}
+
+const judgments: List<Text> = ["c include 1 public", "c clear 1 public/hills.jpg {tank}"]
+
+test "including and clearing happen wholly or not at all" with scenarios {
+  set_time_limit(120s)
+  with_trial(() => check_all_or_nothing(each(judgments), reads: ["c suspects"]))
+}
+
+test "two staff who judge at once act as if one ran after the other" with scenarios {
+  set_time_limit(120s)
+  with_trial(() => {
+    other = each("c clear 1 public/artists.html", "c lift 1 --by 'Ruby Lane'")
+    check_concurrent(each(judgments), other, reads: ["c suspects", "c preview"])
   })
 }

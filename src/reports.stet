@@ -148,6 +148,10 @@ fn suspect_count(index: Size, suspects: Suspects) -> Text {
   "request {index + 1} has {suspects.size.with_noun("suspect", "suspects")} to include or clear"
 }
 
+pub fn included(files: [File], number: Int) -> Report {
+  message("Included {count_paths(files)} in request {number}. Nothing has moved yet: run preview.")
+}
+
 pub fn cleared(files: [File], number: Int) -> Report {
   message("Cleared {count_paths(files)} for request {number}.")
 }

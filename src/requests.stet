@@ -34,10 +34,16 @@ pub data Lifting { by: Name, on: time.Date }
 // it has seen under one of its names, in any audience.
 pub data Held { places: Set<Text> = Set(), contents: Set<Content> = Set() }
 
+fn Held.add(edit self, file: File) {
+  @places.add(file.place)
+  if file.content() is some(content) { @contents.add(content) }
+}
+
 pub data Request {
   terms: Terms,
   lifting: Lifting? = none,
   held: Held = Held {},
+  included: Held = Held {},  // staff added these, which it covers even before it holds them
   cleared: Map<Text, Set<Text>> = Map(),  // for each path's key, the digests that staff found fine
 }
 
@@ -134,9 +140,7 @@ pub fn Register.remember(edit self, index: Size, file: File) {
   require index < @requests.size
   claim @holds(index, file) and @requests.size == (old @requests).size
 
-  edit held = @requests[index].held
-  held.places.add(file.place)
-  if file.content() is some(content) { held.contents.add(content) }
+  @requests[index].held.add(file)
 }
 
 pub fn Register.remember_contents(edit self, index: Size, contents: [Content]) {
@@ -145,6 +149,12 @@ pub fn Register.remember_contents(edit self, index: Size, contents: [Content]) {
   claim every content in contents { @requests[index].held.contents.has(content) }
 
   @requests[index].held.contents.extend(contents)
+}
+
+pub fn Register.include(edit self, index: Size, files: [File]) {
+  require index < @requests.size
+
+  for file in files { @requests[index].included.add(file) }
 }
 
 pub fn Register.clear(edit self, index: Size, files: [File]) {

@@ -183,6 +183,8 @@ fn starts_of(request: Request, captions: Captions) -> List<Node> {
   var starts = scope.works.map(work => item_node(work))
   for place in request.held.places { starts.push(:place(place)) }
   for content in request.held.contents { starts.push(:content(content)) }
+  for place in request.included.places { starts.push(:place(place)) }
+  for content in request.included.contents { starts.push(:content(content)) }
   for caption in captions.all {
     if withheld.are_in(caption.text) or (caption.is_sitter and sitters.are_in(caption.text)) {
       starts.push(caption.node)
