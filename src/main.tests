@@ -1455,8 +1455,11 @@ type Step =
   | change_stored(index: Early, Contents)  // puts a file at the path of one that's in the store
   | put_back(index: Early, keeps_stored_copy: Bool)
   | lose(index: Early)  // a file goes from the store
+  | judge(index: Early, Judgment)
   | preview
   | apply
+
+type Judgment = include(Picture) | include_public | clear(Picture) | clear_first_suspect
 
 type Early = Int where 0 <= it <= 3
 type Steps = List<Step> where it.size <= 24
@@ -1489,12 +1492,48 @@ fn unstore(picture: Picture, edit center: Model) {
 }
 
 // Their lines come after any others that need attention.
-fn expect_missing_files_to_be_named(preview: CommandResult, center: Model) {
+fn expect_missing_files_and_suspects(preview: CommandResult, center: Model) {
   expect preview.stderr == ""
   lines = preview.stdout.lines().filter(line => line.starts_with("attention: "))
   missing = center.missing_lines()
   expect lines.count(line => line.contains(" holds ")) == missing.size
-  expect lines.last_items(missing.size).join("\n") == missing.join("\n")
+  counts = center.suspect_counts()
+  expect lines.count(line => line.contains(" suspect")) == counts.size
+  expect lines.last_items(missing.size + counts.size).join("\n") == (missing + counts).join("\n")
+}
+
+fn judge(index: Early, judgment: Judgment, edit center: Model) {
+  number = index + 1
+  match judgment {
+    :include(picture) => {
+      printed = if center.include(index, [picture]) { after_include("1 file", number) } else { "" }
+      expect_output_or_refusal("include {number} {picture.path}", printed)
+    }
+    :include_public => {
+      below = center.suspects(index).filter(picture => picture.path.starts_with("public/"))
+      count = below.size.with_noun("file", "files")
+      printed = if center.include(index, below) { after_include(count, number) } else { "" }
+      expect_output_or_refusal("include {number} public", printed)
+    }
+    :clear(picture) => clear_picture(index, picture, edit center)
+    :clear_first_suspect => if center.suspects(index).first() is some(picture) {
+      clear_picture(index, picture, edit center)
+    }
+  }
+}
+
+fn clear_picture(index: Early, picture: Picture, edit center: Model) {
+  is_cleared = center.clear(index, picture)
+  printed = if is_cleared { "Cleared 1 file for request {index + 1}.\n" } else { "" }
+  expect_output_or_refusal("clear {index + 1} {picture.path}", printed)
+}
+
+fn expect_output_or_refusal(arguments: Str, printed: Str) {
+  if printed.is_empty() {
+    expect without_changes(arguments).exit_code == 1
+  } else {
+    expect succeed(arguments) == printed
+  }
 }
 
 fn apply_and_look(edit center: Model) {
@@ -1505,7 +1544,7 @@ fn apply_and_look(edit center: Model) {
   center.apply()
   expect_apply_to_match_preview()
   after = run_command("c preview")
-  expect_missing_files_to_be_named(after, center)
+  expect_missing_files_and_suspects(after, center)
   expect after.exit_code == if center.needs_attention() { 3 } else { 0 }
   printed = after.stdout + succeed("requests") + succeed("report")
   expect printed.contains("There's nothing to apply.")
@@ -1552,14 +1591,16 @@ fn take_step(step: Step, edit center: Model) {
     :lose(index) => if pick_stored(center, index) is some(file) {
       unstore(file.picture, edit center)
     }
+    :judge(index, judgment) => judge(index, judgment, edit center)
     :preview => {
       center.preview()
-      expect_missing_files_to_be_named(run_command("c preview"), center)
+      expect_missing_files_and_suspects(run_command("c preview"), center)
     }
     :apply => apply_and_look(edit center)
   }
 
   write_file("c/catalog.csv", center.catalog())
+  expect run_command("c suspects").stdout == center.suspects_output()
   shown = shown_artworks().map((path, contents) => (copy path, copy contents))
   expect shown.sorted() == paths_and_contents(center.shown)
   stored = files_in("private/store").map((path, contents) => (without_batch(path), copy contents))
@@ -1615,6 +1656,26 @@ test "the folders match a model when a file leaves a withheld name behind" (
     :rename(:named, to),
   ]
   follow_history([], start + steps)
+}
+
+// Most drawn judgments are refused, so here there are two requests to make them for.
+test "the folders and the suspects match a model as staff judge files" (
+  subjects: [Subject; 2],
+  reach: Reach,
+  rounds: [(Bool, Judgment, Step); 4],
+) with scenarios {
+  set_time_limit(120s)
+  var steps: List<Step> = [
+    :put(Version { picture: :poster, contents: :hint }),
+    :put(Version { picture: :rescan, contents: :six }),
+    :record(subjects[0], :everyone),
+    :record(subjects[1], reach),
+  ]
+  for (is_first, judgment, step) in rounds {
+    steps.extend([Step.judge(if is_first { 0 } else { 1 }, judgment), step])
+  }
+
+  follow_history([], steps)
 }
 
 // Any of these may be a file's name or a folder's.
@@ -1723,9 +1784,13 @@ fn expect_apply_to_match_preview() {
     .filter(line => line.cut(' ').0 is "withdraw" | "return" | "add" | "remove")
     .map(line => copy line.cut_text("  (").0)
 
+  // Only the preview counts suspects.
+  needs_attention = preview.stdout.lines()
+    .any(line => line.starts_with("attention: ") and not line.ends_with(" to include or clear"))
+  expect preview.exit_code == if preview.stdout.contains("attention: ") { 3 } else { 0 }
   before = artworks()
   made = changes_made_by(() => {
-    expect run_command("c apply {code}").exit_code == preview.exit_code
+    expect run_command("c apply {code}").exit_code == if needs_attention { 3 } else { 0 }
   })
 
   expect masked_and_sorted(made) == masked_and_sorted(promised)

@@ -9,19 +9,20 @@ pub table Contents | text: Str {
   four             | "44"
   five             | "555"
   six              | "6"
+  hint             | "M. Napa"
 }
 
 // A path in shared/. One that isn't in the catalog has no id.
-pub table Picture | id: Str? | path: Str                 | at_first: Contents | shows: Str {
-  river           | "A"      | "public/river.jpg"        | :one               | ""
-  hills           | "B"      | "members/hills.jpg"       | :two               | ""
-  sitting         | "C"      | "public/sitting.jpg"      | :three             | "Joe West"
-  poster          | "D"      | "public/print/poster.pdf" | :four              | ""
-  rescan          | "E"      | "members/rescan.jpg"      | :one               | ""
-  named           | none     | "public/MaryNapa/1.jpg"   | :two               | ""
-  loose           | none     | "members/loose.pdf"       | :four              | ""
-  flyer           | "F"      | "flyer.pdf"               | :five              | ""
-  unfiled         | none     | "unfiled.jpg"             | :three             | ""
+pub table Picture | id: Str? | path: Str                  | at_first: Contents | shows: Str {
+  river           | "A"      | "public/river.jpg"         | :one               | ""
+  hills           | "B"      | "members/hills.jpg"        | :two               | ""
+  sitting         | "C"      | "public/Hills_sitting.jpg" | :three             | "Joe West"
+  poster          | "D"      | "public/print/poster.svg"  | :four              | ""
+  rescan          | "E"      | "members/river-2.jpg"      | :one               | ""
+  named           | none     | "public/MaryNapa/1.jpg"    | :two               | ""
+  loose           | none     | "members/loose.txt"        | :four              | ""
+  flyer           | "F"      | "flyer.pdf"                | :five              | ""
+  unfiled         | none     | "j-west-flyer.jpg"         | :three             | ""
 }
 
 pub table Subject | option: Str {
@@ -50,6 +51,8 @@ data Ask {
   is_lifted: Bool = false,
   held: List<Version> = [],
   remembered: List<Contents> = [],
+  included: List<Version> = [],
+  cleared: List<Version> = [],
 }
 
 pub type Model {
@@ -135,8 +138,8 @@ table picture_of(subject: Subject) -> Picture {
 // The pictures that a request restricts, whichever audience has them.
 fn Model.restricted(self, ask: Ask) -> List<Picture> {
   if ask.is_lifted { return [] }
-  files = @shown + @stored + ask.held
-  var restricted = ask.held.map(file => file.picture) + [picture_of(ask.subject)]
+  files = @shown + @stored + ask.held + ask.included
+  var restricted = (ask.held + ask.included).map(file => file.picture) + [picture_of(ask.subject)]
   for _ in Picture.all {
     contents =
       files.filter(file => restricted.has(file.picture)).map(file => file.contents) + ask.remembered
@@ -154,12 +157,93 @@ fn Model.restricted(self, ask: Ask) -> List<Picture> {
   restricted
 }
 
+fn Ask.affects(self, picture: Picture) -> Bool {
+  @reach is :everyone or picture.path.starts_with(@reach.name) or not picture.path.has('/')
+}
+
 fn Model.covered(self, ask: Ask) -> List<Picture> {
-  @restricted(ask).filter(
-    picture => ask.reach is :everyone
-      or picture.path.starts_with(ask.reach.name)
-      or not picture.path.has('/')
-  )
+  @restricted(ask).filter(picture => ask.affects(picture))
+}
+
+// The picture whose stem is in this one's.
+table original_of(picture: Picture) -> Picture? {
+  :sitting => :hills
+  :rescan  => :river
+  :unfiled => :flyer
+  else     => none
+}
+
+fn Model.versions_of(self, picture: Picture) -> List<Version> {
+  (@shown + @stored).filter(file => file.picture == picture)
+}
+
+fn Model.reason_to_suspect(self, ask: Ask, picture: Picture) -> Text? {
+  restricted = @restricted(ask)
+  files = @versions_of(picture).filter(file => not ask.cleared.has(file))
+  if ask.is_lifted or not ask.affects(picture) or restricted.has(picture) or files.is_empty() {
+    return none
+  }
+
+  if original_of(picture) is some(original)
+      and restricted.has(original)
+      and not @versions_of(original).is_empty() {
+    return "like a covered file"
+  }
+
+  if ask.subject is :portrait and picture is :unfiled { return "may name the person" }
+  has_hint = picture is :poster | :loose and files.any(file => file.contents is :hint)
+  if ask.subject is :named and has_hint { "name in its text" } else { none }
+}
+
+pub fn Model.suspects(self, index: Int) -> List<Picture> {
+  ask = @asks.get(index) else return []
+  Picture.all
+    .filter(picture => @reason_to_suspect(ask, picture) is not none)
+    .sorted_by(picture => picture.path)
+}
+
+pub fn Model.suspect_counts(self) -> List<Text> {
+  List.filled_by(@asks.size, index => index).filter_map(index => {
+    count = @suspects(index).size
+    if count == 0 { return none }
+    noun = if count == 1 { "suspect" } else { "suspects" }
+    "attention: request {index + 1} has {count} {noun} to include or clear"
+  })
+}
+
+pub fn Model.suspects_output(self) -> Text {
+  var lines = List<Text>()
+  for index, ask in @asks {
+    for picture in @suspects(index) {
+      reason = @reason_to_suspect(ask, picture) else panic("it's a suspect")
+      lines.push("suspect   {picture.path}  (request {index + 1}: {reason})")
+    }
+  }
+
+  if lines.is_empty() { return "There are no suspects.\n" }
+  (lines + @suspect_counts()).join("\n") + "\n"
+}
+
+// Returns whether the pictures could be included.
+pub fn Model.include(edit self, index: Int, pictures: [Picture]) -> Bool {
+  ask = @asks.get(index) else return false
+  if ask.is_lifted or pictures.is_empty() { return false }
+  if pictures.any(picture => @versions_of(picture).is_empty() or not ask.affects(picture)) {
+    return false
+  }
+
+  files = pictures.flat_map(picture => @versions_of(picture))
+  @asks[index].included.append(files)
+  @preview()
+  true
+}
+
+// Returns whether the picture could be cleared.
+pub fn Model.clear(edit self, index: Int, picture: Picture) -> Bool {
+  if not @suspects(index).has(picture) { return false }
+  files = @versions_of(picture)
+  @asks[index].cleared.append(files)
+  true
 }
 
 fn Model.hold(edit self, files: [Version]) {
@@ -228,8 +312,8 @@ pub fn Model.missing_lines(self) -> List<Text> {
   List.filled_by(@asks.size, index => @missing_line(index)).filter_map(line => line)
 }
 
-// After an apply: whether a restricted item's file or a held one is nowhere, or a stored file can't
-// return.
+// After an apply: whether a restricted item's file or a held one is nowhere, a stored file can't
+// return, or there's a suspect.
 pub fn Model.needs_attention(self) -> Bool {
   present = (@shown + @stored).map(file => file.picture)
   restricted = @asks.flat_map(ask => @restricted(ask))
@@ -237,6 +321,7 @@ pub fn Model.needs_attention(self) -> Bool {
   restricted.any(picture => picture.id is not none and not present.has(picture))
     or @stored.any(file => not covered.has(file.picture))
     or not @missing_lines().is_empty()
+    or not @suspect_counts().is_empty()
 }
 
 pub fn paths_and_contents(files: [Version]) -> List<(Text, Text)> {
