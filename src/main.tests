@@ -2027,7 +2027,7 @@ test "a hint has to be on one line, where bytes that aren't UTF-8 are spaces" wi
     write_file("c/shared/public/apart.txt", "Zed\nRay\n")
     write_file("c/shared/public/empty.txt", "")
     write_file("c/private/store/1/public/latin.txt", concat(["ray", [0xe9], "and", [0xc3], "zed"]))
-    write_file("c/shared/public/long.txt", "{"é ".repeat(30_000)}Zed Ray")
+    write_file("c/shared/public/long.txt", "Zed {"é ".repeat(30_000)}Ray")
     withhold_zed()
     expect listed_suspects() == [
       "public/latin.txt  (request 1: name in its text)",

@@ -154,13 +154,18 @@ fn Pattern.spellings(self, text: Letters, first_word: Size, first_part: Size) ->
   found
 }
 
-// Finds the name if whole words spell all of its parts, in any order.
-fn Pattern.find_as_words(self, text: Letters) -> List<Span> {
+fn Pattern.all_spellings(self, text: Letters) -> List<Spelling> {
   var found = List<Spelling>()
   for word in 0..text.words.size {
     for part in 0..@parts.size { found.append(@spellings(text, word, part)) }
   }
 
+  found
+}
+
+// Finds the name if whole words spell all of its parts, in any order.
+fn Pattern.find_as_words(self, text: Letters) -> List<Span> {
+  found = @all_spellings(text)
   spelled = Set.of(found.flat_map(spelling => copy spelling.parts))
   if spelled.size == @parts.size { found.map(spelling => spelling.source) } else { [] }
 }
@@ -237,4 +242,55 @@ fn with_masks(text: Str, spans: [Span]) -> Text {
   }
 
   masked + text[done..]
+}
+
+// Says whether each of `sought` appears in the text. A Searchable takes some 30 times its text's
+// memory, and an SVG may have a whole picture on one line, so a long text is searched in pieces.
+pub fn each_appears_in(sought: [Names], text: Str, piece_bytes: Size = 65_536) -> List<Bool> {
+  if text.size <= piece_bytes {
+    whole = Searchable(text)
+    return sought.map(names => names.are_in(whole))
+  }
+
+  var unseen = sought.map(names => names.patterns.map(pattern => pattern.part_indexes()))
+  longest =
+    sought.flat_map(names => names.patterns.map(pattern => pattern.parts.join("").size)).max()
+  each_piece(text, piece_bytes, overlap: (longest else 0) + "s".size, piece => {
+    for index, names in sought {
+      for at, pattern in names.patterns { pattern.cross_off(edit unseen[index][at], piece) }
+    }
+  })
+
+  unseen.map(patterns => patterns.any(parts => parts.is_empty()))
+}
+
+fn Pattern.part_indexes(self) -> List<Size> { List.filled_by(@parts.size, index => index) }
+
+// Removes the indexes of the parts that the piece has.
+fn Pattern.cross_off(self, edit unseen: List<Size>, piece: Letters) {
+  if not unseen.any(index => piece.folded.contains(@parts[index])) { return }
+  for spelling in @all_spellings(piece) { unseen.retain(index => not spelling.parts.has(index)) }
+  if @run_together.any(joined => piece.folded.contains(joined))
+      and not @find_run_together(piece).is_empty() {
+    unseen.clear()
+  }
+}
+
+const between_words = ascii_set_where(c => not c.is_letter())
+
+// No word is cut, and each piece begins with at least `overlap` letters from before it.
+fn each_piece(text: Str, piece_bytes: Size, overlap: Int, visit: fn(Letters)) {
+  var carried = "", start: Size = 0
+  while start < text.size {
+    earliest = min(start + max(piece_bytes, carried.size) + 1, text.size)
+    end = text.bytes[earliest..].find_in(between_words).map(at => earliest + at) else text.size
+    piece = carried + text[start..end]
+    letters = Letters.of(piece)
+    visit(letters)
+    carried = letters.runs()
+      .filter(run => run[run.size - 1].folded.end >= letters.folded.size - overlap)
+      .map(run => copy piece[run[0].source.start..run[run.size - 1].source.end])
+      .join(" ")
+    start = end
+  }
 }

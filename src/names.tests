@@ -190,3 +190,42 @@ test "case and punctuation never hide two words of a name" (recorded: Writing, w
     }
   }
 }
+
+const fragments: List<Text> = [
+  "mary",
+  "Mary",
+  "M",
+  "a",
+  "ry",
+  "anne",
+  "NAPA",
+  "na",
+  "pa",
+  "s",
+  "é",
+  "\u{301}",
+  " ",
+  " ",
+  ", ",
+  "12",
+]
+
+type Fragment = Int where 0 <= it < 16
+
+test "a text that's searched in pieces has the same names as it does whole" (
+  drawn: [Fragment; 14],
+) {
+  text = drawn.map(index => fragments[index]).join("")
+  sought = [Names.of(["Mary Napa"]), Names.hinting_at(["Mary Anne Napa"]), Names.of(["Mary"])]
+  expect each_appears_in(sought, text, piece_bytes: each(0, 3, 9))
+    == sought.map(names => names.appear_in(text))
+}
+
+test "a name is found wherever the pieces are cut" {
+  sought = [Names.of(["Mary Napa"]), Names.of(["Mary Hill"])]
+  text =
+    each("m a r y n a p a s", "Na-{"1".repeat(40)}-pa, and {"then ".repeat(9)}Mary", "xmarynapax")
+  for piece_bytes in 0..30 {
+    expect each_appears_in(sought, "some words {text} more", piece_bytes) == [true, false]
+  }
+}

@@ -4,7 +4,7 @@ import ./catalogs { Catalog }
 import ./centers { Center }
 import ./decisions { Decision }
 import ./files { File, place_key }
-import ./names { Names, Searchable }
+import ./names { Names, Searchable, each_appears_in }
 import ./plans { Plan }
 import ./requests { Request }
 import ./stems { Stems }
@@ -123,11 +123,11 @@ fn is_text(file: File) -> Bool {
 }
 
 fn search_text(center: Center, file: File, searches: [Search], edit reasons: Map<Size, Reason>) {
+  sought = searches.map(search => search.names)
   survey.each_line(center, file, line => {
     // Bytes that aren't UTF-8 become U+FFFD, which parts words as a space does.
-    text = Searchable(line.utf8_lossy())
-    for search in searches {
-      if search.names.are_in(text) { reasons[search.request] = :name_in_text }
+    for at, appears in each_appears_in(sought, line.utf8_lossy()) {
+      if appears { reasons[searches[at].request] = :name_in_text }
     }
   }) catch _ {
     for search in searches {
