@@ -114,6 +114,22 @@ pub proof fn no_remembered_bytes_are_shown(
   claim plan.withholds(index, decision)
 }
 
+// A file that staff have included is withheld at its path, and wherever its bytes have been moved
+// to.
+pub proof fn no_included_file_is_shown(
+  plan: Plan,
+  catalog: Catalog,
+  index: Size,
+  original: File,
+  decision: Decision,
+) {
+  require plan.is_traced_in(catalog), plan.decisions.has(decision)
+  require plan.register.includes(index, [original]), plan.register.requests[index].is_in_force()
+  require decision.file.place == original.place
+    or (original.digest is not none and could_be_copy(decision.file, original))
+  claim plan.withholds(index, decision)
+}
+
 // This one holds whatever the catalog says.
 pub proof fn no_held_file_comes_back(plan: Plan, index: Size, decision: Decision) {
   require plan.decisions.has(decision)

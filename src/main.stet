@@ -25,8 +25,12 @@ import ./tracing { Captions }
 // Only the command lift ends a request.
 claim never uses Register.lift except [lift]
 
-// Whatever a command saves keeps every request that it read, and all that they hold. One ends only
-// if the command line lifts it by number, in the name of a person whom it lists.
+// Only staff include or clear a file.
+claim never uses Register.include except [include]
+claim never uses Register.clear except [clear]
+
+// Whatever a command saves keeps every request that it read, and all that they hold or include. One
+// ends only if the command line lifts it by number, in the name of a person whom it lists.
 claim before centers.encode(now) {
   every Center.open returned center {
     was = center.register
@@ -258,6 +262,13 @@ fn preview(take center: Center) -> Report {
     any hold_stored_files(_, plan) returned _ { identical(plan, shown) }
   }
 
+  // The suspects that it counts are that plan's.
+  claim before reports.preview(shown, counted) {
+    any suspects.find(_, plan, _) returned found {
+      identical(plan, shown) and identical(found, counted)
+    }
+  }
+
   catalog = center.catalog()
   plan = make_plan(center, catalog)
   hold_stored_files(edit center, plan)
@@ -281,6 +292,18 @@ fn list_suspects(center: Center) -> Report {
 }
 
 fn include(take center: Center, number: Int, paths: [Text]) -> Report {
+  // One save has the files, and holds all that the requests then cover in the store.
+  claim before centers.encode(saved) {
+    any survey.with_digests returned chosen {
+      saved.includes(number - 1, chosen) and any plans.Plan.new returned planned {
+        planned.register.includes(number - 1, chosen)
+          and plans.are_held(planned.decisions, :stored_files, saved)
+      }
+    }
+  }
+
+  claim if succeeds { Center.change_register returned _ }
+
   index = judging.request_in_force(center.register, number)
   catalog = center.catalog()
   plan = make_plan(center, catalog)
@@ -301,6 +324,8 @@ fn include(take center: Center, number: Int, paths: [Text]) -> Report {
 }
 
 fn clear(take center: Center, number: Int, paths: [Text]) -> Report {
+  claim before centers.encode(saved) { requests.only_clears((old center).register, saved) }
+
   index = judging.request_in_force(center.register, number)
   catalog = center.catalog()
   plan = make_plan(center, catalog)

@@ -70,6 +70,7 @@ pub fn Plan.new<E>(
     + unchecked_links(register, inventory)
     + store_concerns(decisions, inventory)
     + missing_holds(register, places)
+  prove points_out_missing(concerns, register, inventory.files)
   Plan {
     register,
     decisions,

@@ -95,6 +95,9 @@ spec fn points_out(report: Report, concerns: [Text]) -> Bool {
 pub fn preview(plan: Plan, found: [Suspects]) -> Report {
   claim lists_moves(result.lines, plan.decisions)
   claim points_out(result, plan.concerns)
+  claim every index, suspects in found {
+    if not suspects.is_empty() { points_out(result, [suspect_count(index, suspects)]) }
+  }
 
   var lines = List<Text>()
   if plan.has_unfinished_apply { lines.push("The last apply didn't finish.") }
@@ -136,6 +139,10 @@ pub fn list_suspects(found: [Suspects]) -> Report {
 }
 
 fn suspect_counts(found: [Suspects]) -> List<Text> {
+  claim every index, suspects in found {
+    if not suspects.is_empty() { result.has(suspect_count(index, suspects)) }
+  }
+
   var concerns = List<Text>()
   for index, suspects in found {
     if not suspects.is_empty() { concerns.push(suspect_count(index, suspects)) }

@@ -34,6 +34,16 @@ pub data Lifting { by: Name, on: time.Date }
 // it has seen under one of its names, in any audience.
 pub data Held { places: Set<Text> = Set(), contents: Set<Content> = Set() }
 
+spec fn Held.has_all(self, other: Held) -> Bool {
+  (every place in other.places { @places.has(place) })
+    and every content in other.contents { @contents.has(content) }
+}
+
+// It has both the file's path and its bytes.
+spec fn Held.has(self, file: File) -> Bool {
+  @places.has(file.place) and if file.content() is some(content) { @contents.has(content) }
+}
+
 fn Held.add(edit self, file: File) {
   @places.add(file.place)
   if file.content() is some(content) { @contents.add(content) }
@@ -93,6 +103,8 @@ pub type Register {
   claim every method except [lift] { lifts_nothing(old self, self) }
   // No request ever lets go of a file.
   claim every method { keeps_holds(old self, self) }
+  // Only `clear` clears a file.
+  claim every method except [clear] { clears_nothing(old self, self) }
 
 pub Register is Json { is_saved = true }
 
@@ -108,21 +120,44 @@ pub spec fn lifts_nothing(was: Register, now: Register) -> Bool {
 
 pub spec fn keeps_holds(was: Register, now: Register) -> Bool {
   was.requests.size <= now.requests.size and every index, request in was.requests {
-    held = now.requests[index].held
-    (every place in request.held.places { held.places.has(place) })
-      and every content in request.held.contents { held.contents.has(content) }
+    now.requests[index].held.has_all(request.held)
+      and now.requests[index].included.has_all(request.included)
   }
+}
+
+spec fn clears_nothing(was: Register, now: Register) -> Bool {
+  every index, request in now.requests {
+    if index < was.requests.size {
+      identical(request.cleared, was.requests[index].cleared)
+    } else {
+      request.cleared.is_empty()
+    }
+  }
+}
+
+// All that a plan is made from is as it was.
+pub spec fn only_clears(was: Register, now: Register) -> Bool {
+  identical(now.folders, was.folders)
+    and now.requests.size == was.requests.size
+    and every index, request in was.requests {
+      later = now.requests[index]
+      later.terms == request.terms
+        and later.lifting == request.lifting
+        and identical(later.held, request.held)
+        and identical(later.included, request.included)
+    }
 }
 
 pub spec fn only_adds_holds(was: Register, now: Register) -> Bool {
   keeps_terms(was, now) and lifts_nothing(was, now) and keeps_holds(was, now)
 }
 
-// The request at `index` holds both the file's path and its bytes.
 pub spec fn Register.holds(self, index: Int, file: File) -> Bool {
-  0 <= index < @requests.size
-    and @requests[index].held.places.has(file.place)
-    and if file.content() is some(content) { @requests[index].held.contents.has(content) }
+  0 <= index < @requests.size and @requests[index].held.has(file)
+}
+
+pub spec fn Register.includes(self, index: Int, files: [File]) -> Bool {
+  0 <= index < @requests.size and every file in files { @requests[index].included.has(file) }
 }
 
 pub fn Register.new() -> Register { Register {} }
@@ -153,12 +188,24 @@ pub fn Register.remember_contents(edit self, index: Size, contents: [Content]) {
 
 pub fn Register.include(edit self, index: Size, files: [File]) {
   require index < @requests.size
+  claim @includes(index, files) and @requests.size == (old @requests).size
 
   for file in files { @requests[index].included.add(file) }
 }
 
 pub fn Register.clear(edit self, index: Size, files: [File]) {
   require index < @requests.size
+  claim only_clears(old self, self)
+
+  // It clears these files, and no other path or bytes, and for no other request.
+  claim every file in files { @requests[index].has_cleared(file.place, file.digest) }
+  claim every at, request in @requests {
+    every place: Text, digest: Text {
+      if request.has_cleared(place, digest) and not (old @requests)[at].has_cleared(place, digest) {
+        at == index and any file in files { file.place == place and file.digest == digest }
+      }
+    }
+  }
 
   for file in files {
     digest = file.digest else panic("a file is read before it's cleared")

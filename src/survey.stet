@@ -117,6 +117,12 @@ pub fn digest_of(center: Center, file: File) -> Text {
 }
 
 pub fn with_digests(center: Center, take files: List<File>) -> List<File> {
+  claim if succeeds {
+    result.size == (old files).size and every index, file in result {
+      file.place == (old files)[index].place and file.digest is not none
+    }
+  }
+
   for edit file in files {
     if file.digest is none { file.digest = digest_of(center, file) }
   }

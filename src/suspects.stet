@@ -163,6 +163,37 @@ fn could_have_missed(index: Size, request: Request, decision: Decision) -> Bool 
     and request.affects(decision.file.audience())
 }
 
+// The request has a reason to look at the file, and nobody has cleared it as it is now.
+spec fn is_suspect(index: Int, request: Request, decision: Decision, evidence: Evidence) -> Bool {
+  file = decision.file
+  request.lifting is none
+    and request.affects(file.audience())
+    and (every holder in decision.holders { holder != index })
+    and (any with_reason, _ in evidence.reasons { with_reason == index })
+    and not any place, digests in request.cleared {
+      place == file.place and evidence.digest is some(digest) and digests.has(digest)
+    }
+}
+
+// Every suspect's path is listed, and no other.
+spec fn lists(
+  suspects: Suspects,
+  index: Int,
+  request: Request,
+  decisions: [Decision],
+  evidence: [Evidence],
+) -> Bool {
+  evidence.size == decisions.size
+    and (every at, decision in decisions {
+      if is_suspect(index, request, decision, evidence[at]) { suspects.has(decision.file.path) }
+    })
+    and every path, _ in suspects {
+      any at, decision in decisions {
+        decision.file.path == path and is_suspect(index, request, decision, evidence[at])
+      }
+    }
+}
+
 fn suspects_of(
   index: Size,
   request: Request,
@@ -170,9 +201,12 @@ fn suspects_of(
   evidence: [Evidence],
 ) -> Suspects {
   require evidence.size == decisions.size
+  claim lists(result, index, request, decisions, evidence)
 
   var suspects = Suspects()
   for at, decision in decisions {
+    invariant lists(suspects, index, request, decisions[..at], evidence[..at])
+
     reason = evidence[at].reasons.get(index) else continue
     if not could_have_missed(index, request, decision) { continue }
     if request.has_cleared(decision.file.place, evidence[at].digest) { continue }
@@ -187,6 +221,14 @@ fn suspects_of(
 
 // Returns the suspects of each request. The catalog is the one that the plan was made from.
 pub fn find(center: Center, plan: Plan, catalog: Catalog) -> List<Suspects> {
+  claim never uses files except [files.read]
+  claim result.size == plan.register.requests.size
+  claim any gather returned gathered {
+    every index, request in plan.register.requests {
+      lists(result[index], index, request, plan.decisions, gathered)
+    }
+  }
+
   evidence = gather(center, plan, catalog)
   var found = List<Suspects>()
   for index, request in plan.register.requests {

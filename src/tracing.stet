@@ -164,7 +164,9 @@ fn starts_of(request: Request, captions: Captions) -> List<Node> {
   claim if request.is_in_force() {
     (every work in request.terms.scope.works { result.has(item_node(work)) })
       and (every place in request.held.places { result.has(:place(place)) })
-      and every content in request.held.contents { result.has(:content(content)) }
+      and (every content in request.held.contents { result.has(:content(content)) })
+      and (every place in request.included.places { result.has(:place(place)) })
+      and every content in request.included.contents { result.has(:content(content)) }
   }
 
   claim if request.is_in_force() {
@@ -314,12 +316,15 @@ spec fn is_about(item: Item, scope: Scope) -> Bool {
     }
 }
 
-// The trace has all that the request asks for or holds, and all that has one of those images in it.
+// The trace has all that the request asks for, holds or includes, and all that has one of those
+// images in it.
 pub spec fn is_trace_of(reached: Trace, request: Request, catalog: Catalog, files: [File]) -> Bool {
   scope = request.terms.scope
   (every work in scope.works { reached.has(item_node(work)) })
     and (every place in request.held.places { reached.has(:place(place)) })
     and (every content in request.held.contents { reached.has(:content(content)) })
+    and (every place in request.included.places { reached.has(:place(place)) })
+    and (every content in request.included.contents { reached.has(:content(content)) })
     and (every item in catalog.items {
       if is_about(item, scope) { reached.has(item_node(item.id)) }
     })
