@@ -12,13 +12,14 @@ REQUESTS = 40
 SHARED = Path("center/shared")
 
 
-def run(*arguments):
+def run(*arguments, code=0):
     started = time.monotonic()
     command = [os.environ["PROGRAM"], "center", *arguments]
-    output = subprocess.run(command, check=True, stdout=subprocess.PIPE, text=True).stdout
+    result = subprocess.run(command, stdout=subprocess.PIPE, text=True)
+    assert result.returncode == code, (arguments[0], result.returncode)
     if arguments[0] not in ("record", "lift"):
         print(f"{arguments[0]}: {time.monotonic() - started:.1f} s")
-    return output
+    return result.stdout
 
 
 def apply_preview():
@@ -51,18 +52,32 @@ for first in range(0, WORKS, 10):
     poster = write(f"public/posters/{first}.pdf", f"poster {first}")
     parts = ";".join(f"C{work}" for work in range(first, first + 10))
     rows.append(f"P{first},Poster,,,,{parts},{poster}")
+
+# Each work also has a page that names its artist, and one picture is all on one line.
+for work in range(WORKS):
+    story = "<p>The painting shows the country where the family was born.</p>\n" * 20
+    write(f"public/pages/{work // 100}/page{work}.html", f"{story}<p>{work}, by {artist(work)}</p>\n")
+write("public/map.svg", f"Artist {'iVBORw0KGgo+' * WORKS * 100} {artist(0).split()[1]}")
 Path("center/catalog.csv").write_text("\n".join(rows) + "\n")
 before = shared_files()
 
 # An artist has five works, so a request covers fifteen files and a poster.
 for request in range(REQUESTS):
     run("record", "--name", artist(request * 10), "--everyone", "--lifter", "Ruby Lane")
-assert apply_preview() == f"Withdrew {REQUESTS * 16:,} files, and returned 0.\n"
+preview = run("preview", code=3)
+assert run("apply", preview.split()[-1]) == f"Withdrew {REQUESTS * 16:,} files, and returned 0.\n"
 assert f"Withdrawn from members: {REQUESTS * 5} files" in run("report")
 assert "Name" not in run("requests")
 assert run("requests", "--name", artist(10)).startswith("Request 2: in force\n")
 
+assert run("suspects", code=3).count(": name in its text)") == REQUESTS * 5 + 1
+assert run("clear", "1", "public/map.svg") == "Cleared 1 file for request 1.\n"
+assert run("include", "1", "public").startswith("Included 5 files in request 1.")
+preview = run("preview", code=3)
+assert preview.count("has 5 suspects") == REQUESTS - 1 and "request 1 has" not in preview
+assert run("apply", preview.split()[-1]) == "Withdrew 5 files, and returned 0.\n"
+
 for request in range(REQUESTS):
     run("lift", str(request + 1), "--by", "Ruby Lane")
-assert apply_preview() == f"Withdrew 0 files, and returned {REQUESTS * 16:,}.\n"
+assert apply_preview() == f"Withdrew 0 files, and returned {REQUESTS * 16 + 5:,}.\n"
 assert shared_files() == before
