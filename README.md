@@ -65,7 +65,7 @@ return    public/river.jpg
 remove    members/WITHHELD.txt
 To do this, run: apply 77991069
 ```
-Only `apply` moves files, and it refuses a code if what the preview showed has changed. Run `preview` again when files are added. `record` and `preview` save which requests cover the files that are already in the store, so that editing the catalog can't return one. `record` points out a `--portrait` or a `--name` that matches nothing. `requests` lists the requests and their review dates for staff, and `requests --name 'Mary Napa'` only those with that name, which stays masked. Use it to check a request's number before you lift it. `report` prints counts that can be made public.
+Only `apply` moves files, and it refuses a code if what the preview showed has changed. Run `preview` again when files are added. `record`, `include` and `preview` save which requests cover the files that are already in the store, so that editing the catalog can't return one. `record` points out a `--portrait` or a `--name` that matches nothing. `requests` lists the requests and their review dates for staff, and `requests --name 'Mary Napa'` only those with that name, which stays masked. Use it to check a request's number before you lift it. `report` prints counts that can be made public.
 
 A request for some audiences also remembers the bytes of the files that have its names in their paths, in every other audience. So a picture that's moved from members/Mary Napa/1.jpg to public/1.jpg is still withdrawn. **Remembering takes an `apply`** while the file is at its old path. `record` and `preview` don't do it. If there's nothing else to apply, the preview says `remember  named files` and offers a code for that.
 
@@ -75,21 +75,61 @@ A folder that was removed comes back with its old group, mode and POSIX access c
 
 The exit code is 0 when all is well, 1 if something was refused or failed, 2 for a wrong command line, and 3 if a line beginning `attention:` needs someone to look.
 
-**It doesn't look inside pictures or documents.** A resized or edited copy is found only through the catalog, and a name only in the columns above or a path. A name is found only if all of its words are there, so record each form of it, such as with and without a middle name. It takes staff's word for who lifted a request.
+It takes staff's word for who lifted a request.
+
+## Files that a request may have missed
+By itself, a request covers a resized or edited copy only through the catalog, and a name only where all of its words are in the columns above or a path. `suspects` lists the other files that it may be about, shared or stored, in the audiences that it affects. `preview` counts them, but **`apply` leaves them on show and doesn't mention them**. Each has the first of these reasons that applies.
+
+| Reason | What it means |
+|-|-|
+| like a covered file | Its stem has the stem of a file that the request covers, or would cover if it affected everyone, with no letter or digit touching it. A stem is a file's name before its last dot, in any case, and one under four characters doesn't count. |
+| may name the person | Its path, or `artist` or `shows` in a row that lists it, hints at a `--name`. So too for a `--portrait`, except in `artist`. |
+| name in its text | It ends in .txt, .md, .csv, .html, .htm, .xml, .svg or .json, and one of its lines hints at a `--name`. |
+| couldn't be read | It's such a text, the request has a `--name`, and reading failed. |
+
+A text hints at Mary Kame Napa if it has any two of those words, or M and Napa. Record a name with its surname last, or that initial isn't looked for.
+
+```sh
+echo thumbnail > center/shared/public/poster-150x150.jpg
+echo neighbor > center/shared/public/m-napa.jpg
+artkeep center suspects
+```
+```
+suspect   public/m-napa.jpg  (request 2: may name the person)
+suspect   public/poster-150x150.jpg  (request 2: like a covered file)
+attention: request 2 has 2 suspects to include or clear
+```
+```sh
+artkeep center clear 2 public/m-napa.jpg
+artkeep center include 2 public/poster-150x150.jpg
+```
+A path is below shared/, and means every file there, shared or stored. `clear` says that a suspect is fine for that request, until its path or its bytes change. `include` adds any file to a request, or all of a folder's suspects, and the next `apply` withdraws them with their copies, rows, crops and posters. **It can't be undone,** except by lifting the request. An included file may bring up new suspects, so run `suspects` again.
+
+**What still isn't searched**
+- The inside of pictures, their metadata, PDFs, office documents, archives, and any other file without one of those endings. A resized copy under an unrelated name is found only through the catalog.
+- A name that's split over two lines, or written in escapes such as `&eacute;`, or whose accented letters aren't in UTF-8.
+- A first name, a surname, a nickname or another spelling by itself. Record each with its own `--name`.
+- Texts for a `--portrait` or a `--work`, titles for anything but a whole name, and the catalog's other columns.
+- Whatever a symbolic link leads to, and anything outside shared/ and the store.
 
 ## What's proved
 The proofs start from the register, the catalog and the list of files as they were read, and end at the calls that write or print. They cover runs that don't panic or hang.
 
 **What's restricted**
-- Each request in force is traced from its own works, the rows and paths found to mention its names or show its people, and the paths and bytes that it holds. No crop, poster or copy that the catalog's links or equal checksums lead to from those is left out, however long the chain, and every file that could be a copy is read. That nothing more is taken in is only tested.
+- Each request in force is traced from its own works, the rows and paths found to mention its names or show its people, and the paths and bytes that it holds or includes. No crop, poster or copy that the catalog's links or equal checksums lead to from those is left out, however long the chain, and every file that could be a copy is read. That nothing more is taken in is only tested.
 - A shared file is planned for withdrawal exactly when a request in force reaches it and affects its audience. So no plan leaves a restricted work, or a crop, poster or copy of a withheld file, with that audience.
 - `apply` saves, for each request in force, the bytes of every file whose path is found to mention its names, unless the file is empty. No later plan leaves those bytes with an audience that the request affects, while it's in force.
 
 **What comes back**
 - `apply` takes a file out of the store only if its plan says so, no request in force covers it, and every request that holds it from its audience has been lifted, whatever the catalog says.
 - Every file that a plan covers is saved as held before `apply` moves any, and every stored one before `preview` prints. That `record` does the same is only tested.
-- No command saves a register that drops or rewords a request that it read, or lets go of a file. `init` starts a new one only if the store has no folder of withdrawn files. A request ends only if the command line lifts it by number, in the name of a person whom it lists, so no date ends one. The register accepts every such lift of a request in force. A request is recorded with the scope, audiences and lifters that were typed.
+- No command saves a register that drops or rewords a request that it read, or lets go of a file that's held or included. `init` starts a new one only if the store has no folder of withdrawn files. A request ends only if the command line lifts it by number, in the name of a person whom it lists, so no date ends one. The register accepts every such lift of a request in force. A request is recorded with the scope, audiences and lifters that were typed.
 - If a request in force holds a path that has no file, shared or stored, the preview has an `attention:` line for that request. The count in it is only tested, and so are the same lines from `apply` and `lift`.
+
+**Suspects**
+- If a file was found to have a reason, and a request in force affects it, doesn't cover it and hasn't cleared its path with the checksum that was read, then its path is among that request's suspects. No other path is. The preview has an `attention:` line for each request that has any. Finding the reasons, reading the checksum and the number in that line are only tested.
+- `clear` saves nothing but clearances, and the rules above hold whatever has been cleared. So it keeps no covered file on show, and returns none. The register clears only the paths and checksums that it's given, for one request, and no other command clears any.
+- `include` saves its files' paths and bytes in the request that was typed, and in the same save holds every stored file that the requests then cover. While that request is in force, no plan returns a file with one of those paths or bytes to an audience that it affects, or leaves one there. Empty files go by their paths alone.
 
 **What `apply` does**
 - It runs only if its plan's code was typed. Every move, placeholder, folder to remove and leftover draft in the plan goes into that code, and every move has a line in the plan's preview. That different plans give the hash different text is only tested. The code has eight digits, so a changed plan has one chance in 100 million of keeping it.
@@ -107,7 +147,8 @@ The proofs start from the register, the catalog and the list of files as they we
 - Reading the catalog and the folders, handing them to the planner, checksums, and which path each small step of `apply` gives to the disk.
 - That the preview's lines and `apply`'s failures are printed, and the exit codes.
 - That a folder comes back with its old group and mode. Tests draw those, the umask and who runs `apply`. Where they were recorded, they're read back and checked on every return, before the folder takes its name.
+- Which files a PATH stands for, when `include` and `clear` refuse, what `suspects` prints, and when a preview says `remember`.
 - That a file returns once it may, where placeholders go, and what else gets an `attention:` line.
-- That `apply` makes every move that the preview showed, leaves nothing to apply, and loses nothing. Its changes are compared with the preview on generated folders. Whole histories are compared with a model, while files are added, changed, renamed, deleted, lost from the store and put back. Simulations try crashes, power cuts, failing disks, two commands at once and a file that's saved over during a move.
+- That `apply` makes every move that the preview showed, leaves nothing to apply, and loses nothing. Its changes are compared with the preview on generated folders. Whole histories are compared with a model, while files are added, changed, renamed, deleted, lost from the store, put back, included and cleared. Simulations try crashes, power cuts, failing disks, two commands at once and a file that's saved over during a move.
 
 One loss can't be ruled out. If the store is on another disk, `apply` copies a file, looks at it again and removes it. Whatever is written to it after that last look is lost, with no warning. That can be a save in that instant, or a later write by a program that still has the file open, such as a paused upload.
