@@ -80,7 +80,6 @@ pub proof fn no_crop_or_poster_is_shown(
   reached = plan.traces[index]
   prove is_trace_of(reached, plan.register.requests[index], catalog, plan.files())
   prove reached.has(:place(original.file.place))
-  prove reached.has(item_node(source.id))
   prove reached.has(item_node(item.id))
   prove reached.has(:place(decision.file.place))
 }
