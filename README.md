@@ -129,7 +129,7 @@ The proofs start from the register, the catalog and the list of files as they we
 **Suspects**
 - If a file was found to have a reason, and a request in force affects it, doesn't cover it and hasn't cleared its path with the checksum that was read, then its path is among that request's suspects. No other path is. The preview has an `attention:` line for each request that has any. Finding the reasons, reading the checksum and the number in that line are only tested.
 - `clear` saves nothing but clearances, and the rules above hold whatever has been cleared. So it keeps no covered file on show, and returns none. The register clears only the paths and checksums that it's given, for one request, and no other command clears any.
-- `include` saves its files' paths and bytes in the request that was typed, and in the same save holds every stored file that the requests then cover. While that request is in force, no plan returns a file with one of those paths or bytes to an audience that it affects, or leaves one there. Empty files go by their paths alone.
+- `include` saves its files' paths and bytes in the request that it's given, and in the same save holds every stored file that the requests then cover. While that request is in force, no plan returns a file with one of those paths or bytes to an audience that it affects, or leaves one there. Empty files go by their paths alone.
 
 **What `apply` does**
 - It runs only if its plan's code was typed. Every move, placeholder, folder to remove and leftover draft in the plan goes into that code, and every move has a line in the plan's preview. That different plans give the hash different text is only tested. The code has eight digits, so a changed plan has one chance in 100 million of keeping it.
