@@ -1,7 +1,6 @@
 # Notes
 ## Open questions about the spec
-- Should a name that's recorded surname first be turned round to find its initial? It isn't, since the ticket says its first initial and its last word. So "M. Napa" hints at `--name 'Mary Napa'`, but not at `--name 'Napa, Mary'`.
-- Should `clear` take a folder, as `include` does? It doesn't, since it refuses anything but a suspect. So each false alarm has to be named.
+- Should a notice that has a withheld name be left out, or refused? It's shown with the name masked, as in "Please ring *** ***'s family", since rule 4 outranks the family's words and a name may be withheld after the notice is given.
 
 ## Rules that must always hold
 1. A file comes back only when every request that covers it has been lifted, whatever has happened to the catalog since.
@@ -16,6 +15,8 @@
 10. Clearing never keeps a covered file on show, and never returns one.
 11. A suspect that nobody has cleared, with its present path and bytes, is counted by every preview.
 12. An included file comes back only when its request, and every other that covers it, is lifted.
+13. A notice never changes which files are withdrawn or returned.
+14. After an `apply`, no placeholder has the notice of a request that's been lifted, or that covers none of its files.
 
 ## Other rules
 - A withheld name also withdraws that person's artworks. It covers every item whose id, title, artist, shows or files mention it, and every file whose path does. Other columns aren't searched.
@@ -42,7 +43,7 @@
 - Missing files are counted by path. So if two versions of poster.pdf were withdrawn and one goes from the store, nothing says so.
 - Symbolic links are neither followed nor moved. They're pointed out while any request is in force.
 - A file stays in the store if something else has taken its place, or its audience's folder is gone. If the same bytes are already in its place, the stored copy is deleted. Of two stored versions of one path, the later returns.
-- Each folder that has lost files gets one WITHHELD.txt, or the nearest folder above it does if its path has a withheld name. There's none if the notice's own words are a withheld name. shared/ itself gets one only for a file that was directly in it.
+- Each folder that has lost files gets one WITHHELD.txt, or the nearest folder above it does if its path has a withheld name. There's none if its standard sentence has a withheld name. shared/ itself gets one only for a file that was directly in it.
 - A folder below an audience's is removed if it has a name that's withheld from that audience. If a link or a special file is in it, it stays and is pointed out.
 - A folder that's gone comes back with its files, so an empty one doesn't. It has the group, mode and POSIX access control list that the last `apply` saw, and belongs to whoever brings it back.
 - If someone has made a new folder where one was removed, the files return into it, and its group and mode are left alone.
@@ -53,10 +54,18 @@
 - The help, a mistake in the command line, `init`, a register that can't be read and a wait of over 10 seconds for another command get the program's own fixed words, unmasked, since the requests haven't been read. They quote nothing that was typed or found, so an unknown command or option is pointed out by its position.
 - A suspect of a request in force is a file, shared or stored, in an audience that the request affects, which it doesn't cover and hasn't cleared, and which has one of the four reasons in README.md. Suspicion moves nothing and delays no return.
 - A text hints at a person if it mentions their name, any two of its words, or its first initial with its last word. The words are those of a mention, so Napa-Jones and McDonald are two each, and a name with no space or comma in it is one.
+- A name that's recorded surname first isn't turned round to find its initial. So "M. Napa" hints at `--name 'Mary Napa'`, but not at `--name 'Napa, Mary'`.
 - A name with no dot is all stem. Only a file that exists, shared or stored, gives a stem that others can be like.
 - `suspects` lists a path once for each request, with the first reason that any uncleared file there has. Paths that differ only in case are listed and counted apart, but a PATH means them all.
 - `preview` counts each request's suspects in its last attention lines, which change neither the plan nor its code. `apply` doesn't print them.
 - `include` makes a request cover the paths and bytes that it's given, and all that's traced from them, until it's lifted. It holds a shared one only from the `apply` that withdraws it, so one that's deleted before then isn't counted as missing.
 - A folder that's given to `include` stands for the suspects that are listed below it at that moment, so not for cleared files. shared/ itself can't be given.
 - `clear` is for one request, one path and the bytes that are there now, whatever reason comes up later. A cleared file can be included, but not cleared again. It's a suspect again while it can't be read.
+- `clear` takes no folders, so each false alarm has to be named.
 - `include` and `clear` change nothing if they refuse any PATH. `include` also refuses if it can't read a file that could be a copy of one that it's given.
+- A notice's TEXT is checked as it's typed, before its spaces are dropped. Its 300 characters are Unicode code points, and U+2028 and U+2029 count as line breaks. `notice` needs neither the catalog nor the folders.
+- A lifted request keeps its notice in `requests`, and it can't be changed.
+- A placeholder stands for the withheld files whose nearest placeholder it is. It has the standard sentence, and then the notices of the requests in force that cover those files, one to a line, in order of request. A line that's the same as an earlier one is left out.
+- Every name that a request in force withholds is masked in a placeholder, whichever audience has it, even if the name's words are on different lines. So recording or lifting a name can update a placeholder.
+- A code is refused once the words that its `add` or `update` would write have changed. If a placeholder is edited while `apply` runs, its update fails, and the edit stays.
+- A WITHHELD.txt is a placeholder if it's just the standard sentence, or has exactly the words of one that an `apply` wrote at that path. Where the last `apply` left no WITHHELD.txt, words that one wrote anywhere count too, so a placeholder that's moved or copied with its folder is still one. Any other is staff's own, and keeps whatever notices are in it. So are those with notices if private/requests.json is lost.
