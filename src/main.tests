@@ -428,7 +428,7 @@ fn with_files_gone_from_the_store(scene: fn()) {
     _ = succeed("init")
     write_file("c/private/requests.json", three_requests)
     write_file("c/private/store/1/public/joe-west.jpg", "three\n")
-    write_file("c/shared/public/WITHHELD.txt", placeholders.notice)
+    write_file("c/shared/public/WITHHELD.txt", placeholders.sentence)
     scene()
   })
 }
@@ -611,7 +611,7 @@ test "an unfinished apply that left a copy directly in shared/ is finished" with
     _ = succeed("record --work P1 --everyone --lifter Tom")
     _ = apply_preview()
     write_file("c/shared/copy.pdf", "poster")
-    write_file("c/shared/WITHHELD.txt", placeholders.notice)
+    write_file("c/shared/WITHHELD.txt", placeholders.sentence)
     write_file("c/private/unfinished", "")
     expect succeed("preview").starts_with("The last apply didn't finish.\n")
     expect apply_preview() == "Withdrew 1 file, and returned 0.\n"
@@ -806,7 +806,7 @@ fn spring(surprise: Surprise) {
     :place_taken => write_file("c/shared/members/hills.jpg", "newer")
     :spare => write_file("c/shared/members/hills.jpg", "hills")
     :placeholder_to_add => remove_file("c/shared/public/WITHHELD.txt")
-    :placeholder_to_remove => write_file("c/shared/WITHHELD.txt", placeholders.notice)
+    :placeholder_to_remove => write_file("c/shared/WITHHELD.txt", placeholders.sentence)
     :named_folder => main_host().run_function(() => io.make_folders("c/shared/public/Zed"))
     :draft => {
       write_file("c/private/unfinished", "")
@@ -917,7 +917,11 @@ test "a file that won't move is reported, and the others are withdrawn" with sce
 
 fn placeholder_paths() -> List<Text> {
   files_in("shared")
-    .filter_map((path, contents) => if contents == placeholders.notice { copy path } else { none })
+    .filter_map((path, contents) => if contents == placeholders.sentence {
+      copy path
+    } else {
+      none
+    })
     .sorted()
 }
 
@@ -1168,7 +1172,7 @@ test "a folder comes back as it was, or else open to its owner alone" (
 
 test "someone's own WITHHELD.txt is left alone" with scenarios {
   with_center(() => {
-    own_words = each("our own words", placeholders.notice.replace("Some", "Many"))
+    own_words = each("our own words", placeholders.sentence.replace("Some", "Many"))
     write_file("c/shared/public/WITHHELD.txt", own_words)
     before = files_in("shared")
     _ = succeed("record --work P1 --everyone --lifter Tom")
@@ -1683,7 +1687,7 @@ table PathPart | word: Str {
   public       | "public"
   number       | "1"
   withheld     | "Napa"
-  notice       | "WITHHELD.txt"
+  placeholder  | "WITHHELD.txt"
   draft        | ".artkeep-draft"
 }
 
@@ -1730,7 +1734,7 @@ fn Upload.put(self) {
 
 fn shown_artworks() -> Map<Text, Text> {
   var shown = files_in("shared")
-  shown.retain((_, contents) => contents != placeholders.notice)
+  shown.retain((_, contents) => contents != placeholders.sentence)
   shown
 }
 
@@ -1760,15 +1764,15 @@ fn lines_for(verb: Str, these: [Text], those: [Text]) -> List<Text> {
 fn changes_made_by(work: fn()) -> List<Text> {
   shown = shown_artworks().keys()
   stored = stored_paths()
-  notices = placeholder_paths()
+  placed = placeholder_paths()
   folders = shared_folders()
   work()
   still_stored = stored_paths()
   returned = stored.filter(path => not still_stored.has(path)).map(path => without_batch(path))
   lines_for("withdraw", shown, shown_artworks().keys())
     + lines_for("return", returned, [])
-    + lines_for("add", placeholder_paths(), notices)
-    + lines_for("remove", notices, placeholder_paths())
+    + lines_for("add", placeholder_paths(), placed)
+    + lines_for("remove", placed, placeholder_paths())
     + lines_for("remove", folders, shared_folders())
 }
 
@@ -1855,8 +1859,8 @@ test "apply does all that was previewed, however two paths overlap" with scenari
     [:public],
     [:public, :withheld],
     [:public, :withheld, :number],
-    [:public, :notice],
-    [:public, :notice, :number],
+    [:public, :placeholder],
+    [:public, :placeholder, :number],
   ]
   first = Round { uploads: [Upload { parts: each(paths) }] }
   second = Round {
@@ -1923,7 +1927,7 @@ fn with_trial(scene: fn()) {
     _ = succeed("init")
     write_file("c/private/requests.json", trial_requests)
     write_file("c/private/store/1/public/thumb_water.jpg", "joe at work\n")
-    write_file("c/shared/public/WITHHELD.txt", placeholders.notice)
+    write_file("c/shared/public/WITHHELD.txt", placeholders.sentence)
     scene()
   })
 }

@@ -384,7 +384,7 @@ fn drop_spare(center: Center, spare: File) {
 
 fn add_placeholder(center: Center, path: Str) {
   location = "{shared_folder}/{path}"
-  write_new(center, location, original: none, draft => draft.add(placeholders.notice))
+  write_new(center, location, original: none, draft => draft.add(placeholders.sentence))
 }
 
 fn remove_placeholder(center: Center, path: Str) { center.folder.remove("{shared_folder}/{path}") }

@@ -1,4 +1,5 @@
-// What the public sees where files were withdrawn: a notice, and no folder with a withheld name.
+// What the public sees where files were withdrawn: a placeholder, and no folder with a withheld
+// name.
 import ./decisions { Decision }
 import ./files { Inventory, audience_of, folders_above }
 import ./names { Names, Searchable }
@@ -6,7 +7,7 @@ import ./requests { Register }
 
 // Every placeholder is the same, so it says nothing about what was there or who asked.
 pub const file_name = "WITHHELD.txt"
-pub const notice = "Some files have been withdrawn from this folder at the community's request.\n"
+pub const sentence = "Some files have been withdrawn from this folder at the community's request.\n"
 
 pub data Changes { to_add: List<Text>, to_remove: List<Text>, folders_to_remove: List<Text> }
 
@@ -18,12 +19,12 @@ pub fn plan(register: Register, decisions: [Decision], inventory: Inventory) -> 
   // No placeholder is added or left where its path or its words have a withheld name.
   claim every path in result.to_add {
     withheld = Names.of(register.withheld_names())
-    not withheld.appear_in(path) and not withheld.appear_in(notice)
+    not withheld.appear_in(path) and not withheld.appear_in(sentence)
   }
 
   claim every path in inventory.placeholders {
     withheld = Names.of(register.withheld_names())
-    if withheld.appear_in(path) or withheld.appear_in(notice) { result.to_remove.has(path) }
+    if withheld.appear_in(path) or withheld.appear_in(sentence) { result.to_remove.has(path) }
   }
 
   wanted = wanted_paths(decisions, inventory, Names.of(register.withheld_names()))
@@ -55,11 +56,11 @@ pub fn named_folders(register: Register, inventory: Inventory) -> List<Text> {
 // A withheld file's placeholder goes in the nearest folder that has no withheld name in its path.
 fn wanted_paths(decisions: [Decision], inventory: Inventory, withheld: Names) -> Set<Text> {
   claim every path in result {
-    not withheld.appear_in(path) and not withheld.appear_in(notice)
+    not withheld.appear_in(path) and not withheld.appear_in(sentence)
   }
 
   var wanted = Set<Text>()
-  if withheld.appear_in(notice) { return wanted }
+  if withheld.appear_in(sentence) { return wanted }
 
   var folders = copy inventory.folders, taken = copy inventory.links
   for decision in decisions {

@@ -83,8 +83,8 @@ fn is_draft_folder(center: Center, entry: io.Entry, draft_name: Str?) -> Bool {
 // Someone's own file of the same name is an ordinary file, so it's never replaced or removed.
 fn is_placeholder(center: Center, entry: io.Entry) -> Bool {
   file_name_of(entry.name) == placeholders.file_name
-    and entry.stat.size == placeholders.notice.size
-    and center.folder.read("{shared_folder}/{entry.name}") == placeholders.notice.bytes
+    and entry.stat.size == placeholders.sentence.size
+    and center.folder.read("{shared_folder}/{entry.name}") == placeholders.sentence.bytes
 }
 
 // Leaves out the paths that have no folder in the shared folder.
