@@ -6,6 +6,7 @@ import cli
 import io
 import system
 import time
+import unicode
 import zone
 import ./catalogs { Catalog }
 import ./centers { Center }
@@ -15,7 +16,8 @@ import ./names { Name }
 import ./plans
 import ./reports { Report }
 import ./requests {
-  Label, LiftRefusal, Lifters, Lifting, Register, Request, Scope, Terms, keeps_holds, keeps_terms,
+  Label, LiftRefusal, Lifters, Lifting, Notice, Register, Request, Scope, Terms, keeps_holds,
+  keeps_terms,
 }
 import ./screen { Refusal, refusal }
 import ./survey
@@ -28,6 +30,9 @@ claim never uses Register.lift except [lift]
 // Only staff include or clear a file.
 claim never uses Register.include except [include]
 claim never uses Register.clear except [clear]
+
+// Only staff give a request its notice.
+claim never uses Register.set_notice except [set_notice]
 
 // Whatever a command saves keeps every request that it read, and all that they hold or include. One
 // ends only if the command line lifts it by number, in the name of a person whom it lists.
@@ -106,6 +111,7 @@ type Command =
   | suspects                             // list the files that a request may have missed
   | include(request: Int, paths: Paths)  // add files, or a folder's suspects, to a request
   | clear(request: Int, paths: Paths)    // record that these suspects are fine
+  | notice(request: Int, text: Notice)   // show a family's words in a request's placeholders
   | lift(request: Int, LiftOptions)      // record that a request has been lifted
   | requests(RequestsOptions)            // list the requests, for staff
   | report                               // print a summary that can be made public
@@ -335,6 +341,19 @@ fn clear(take center: Center, number: Int, paths: [Text]) -> Report {
   reports.cleared(files, number)
 }
 
+fn set_notice(take center: Center, number: Int, text: Notice) -> Report {
+  // The requests are all of the register that `trace_requests` and `decide` are given.
+  claim before centers.encode(saved) { identical(saved.requests, (old center).register.requests) }
+
+  _ = judging.request_in_force(center.register, number)
+  words = unicode.trim(text)
+  center.change_register((edit register) => register.set_notice(number, words))
+  verb = if words.is_empty() { "Removed" } else { "Saved" }
+  reports.message(
+    "{verb} the notice for request {number}. No placeholder has changed yet: run preview."
+  )
+}
+
 fn open(path: Path, edit withheld: List<Name>) -> Center {
   center = Center.open(path)
   withheld.extend(center.register.withheld_names())
@@ -357,6 +376,7 @@ fn run(path: Path, command: Command, edit withheld: List<Name>) -> Report {
     :suspects => list_suspects(open(path, edit withheld))
     :include(number, paths) => include(open(path, edit withheld), number, paths)
     :clear(number, paths) => clear(open(path, edit withheld), number, paths)
+    :notice(number, text) => set_notice(open(path, edit withheld), number, text)
     :lift(number, options) => lift(open(path, edit withheld), number, options.by)
     :report => {
       center = open(path, edit withheld)

@@ -245,6 +245,7 @@ test "a withheld name isn't printed, wherever it's typed" with scenarios {
       "c suspects",
       "c include 1 public/gone.jpg",
       "c clear 1 public/river.jpg",
+      "c notice 1 Hello",
       "c lift 1 --by Tom",
       "c requests --name Mary",
       "c record --work W1 --audience public --lifter Tom --review 2028-01-01",
@@ -2306,5 +2307,106 @@ test "two staff who judge at once act as if one ran after the other" with scenar
   with_trial(() => {
     other = each("c clear 1 public/artists.html", "c lift 1 --by 'Ruby Lane'")
     check_concurrent(each(judgments), other, reads: ["c suspects", "c preview"])
+  })
+}
+
+// These are as an earlier version saved them.
+const river_and_hills = """
+  \{"requests": [
+    \{
+      "terms": \{"scope": \{"works": ["W1"], "portraits": [], "names": []},
+        "audiences": "everyone", "lifters": ["Ann Hill"], "recorded": "2026-03-01"},
+      "held": \{"places": [], "contents": []}
+    },
+    \{
+      "terms": \{"scope": \{"works": ["W2"], "portraits": [], "names": []},
+        "audiences": \{"only": ["public"]}, "lifters": ["Joe West"], "recorded": "2026-03-01"},
+      "lifting": \{"by": "Joe West", "on": "2026-09-01"},
+      "held": \{"places": [], "contents": []}
+    }
+  ]}
+  """
+
+fn with_river_to_withdraw(scene: fn()) {
+  scenarios.run(main, autostart: false, () => {
+    rows = "W1,River,Ann Hill,,,,public/river.jpg\nW2,Hills,Joe West,,,,public/hills.jpg\n"
+    write_file("c/catalog.csv", "{catalog.lines()[0]}\n{rows}")
+    write_file("c/shared/public/river.jpg", "river\n")
+    write_file("c/shared/public/hills.jpg", "hills\n")
+    _ = succeed("init")
+    write_file("c/private/requests.json", river_and_hills)
+    scene()
+  })
+}
+
+fn after_notice(verb: Str, number: Int) -> Text {
+  "{verb} the notice for request {number}. No placeholder has changed yet: run preview.\n"
+}
+
+fn give_notice(number: Int, text: Str) {
+  expect succeed("notice {number} '{text}'") == after_notice("Saved", number)
+}
+
+test "a notice is saved, listed and removed" with scenarios {
+  with_river_to_withdraw(() => {
+    give_notice(1, "  The family asks that this painting rest for now. Please ring the office. ")
+    expect without_changes("notice 2 'Please ring the office.'")
+      == refused("request 2 has been lifted")
+    expect without_changes("notice 3 'Please ring the office.'") == refused("there's no request 3")
+    expect without_changes("notice 1 'One line.\nAnother line.'").exit_code == 2
+    expect succeed("requests") == """
+      Request 1: in force
+        recorded: 2026-03-01
+        work: W1
+        withheld from: everyone
+        may be lifted by: Ann Hill
+        notice: The family asks that this painting rest for now. Please ring the office.
+      Request 2: lifted on 2026-09-01 by Joe West
+        recorded: 2026-03-01
+        work: W2
+        withheld from: public
+        may be lifted by: Joe West
+
+      """
+    expect succeed("notice 1 '{each(" ", "", "\u{a0} ")}'") == after_notice("Removed", 1)
+    expect not succeed("requests").contains("notice")
+    expect succeed("apply 62041758") == "Withdrew 1 file, and returned 0.\n"
+  })
+}
+
+test "a notice replaces the last, outlasts a lift, and isn't in the report" with scenarios {
+  with_center(() => {
+    _ = succeed("record --name 'Mary Napa' --everyone --lifter Ruby")
+    report = succeed("report")
+    write_file("c/catalog.csv", "broken")
+    give_notice(1, "Ring us.")
+    give_notice(1, "Ring the family of Mary Napa.")
+    expect succeed("requests").ends_with("by: Ruby\n  notice: Ring the family of *** ***.\n")
+    expect succeed("report") == report
+    _ = succeed("lift 1 --by Ruby")
+    expect succeed("requests").ends_with("by: Ruby\n  notice: Ring the family of Mary Napa.\n")
+  })
+}
+
+test "a notice is one line of up to 300 characters, and a wrong one isn't quoted" with scenarios {
+  with_river_to_withdraw(() => {
+    give_notice(1, "ŋ".repeat(300))
+    too_long = "ŋ".repeat(297)
+    ending = each(too_long, "\n", "\r", "\t", "\u{1b}", "\u{7f}", "\u{85}", "\u{2028}", "\u{2029}")
+    result = without_changes("notice 1 'Napa{ending}'")
+    expect (result.exit_code, result.stdout) == (2, "") and not result.stderr.contains("Napa")
+  })
+}
+
+test "a notice is saved wholly or not at all, and takes its turn" with scenarios {
+  set_time_limit(120s)
+  with_river_to_withdraw(() => {
+    give_notice(1, "First.")
+    if each(false, true) {
+      check_all_or_nothing("c notice 1 Second.", reads: ["c requests"])
+    } else {
+      other = each("c notice 1 Third.", "c lift 1 --by 'Ann Hill'", "c apply {previewed_code()}")
+      check_concurrent("c notice 1 Second.", other, reads: ["c requests", "c preview"])
+    }
   })
 }

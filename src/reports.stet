@@ -31,6 +31,7 @@ pub fn list_requests(register: Register, sought: Name?, today: time.Date) -> Rep
     for name in terms.scope.names { lines.push("  name: {name}") }
     lines.push("  withheld from: {describe_audiences(terms.audiences)}")
     for lifter in terms.lifters { lines.push("  may be lifted by: {lifter}") }
+    if register.notices.get(index + 1) is some(notice) { lines.push("  notice: {notice}") }
   }
 
   if not lines.is_empty() { return Report { lines } }

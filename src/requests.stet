@@ -9,6 +9,15 @@ import ./names { Name, Names }
 pub type Label = Text where not it.is_blank(), "can't be blank"
 pub type Lifters = List<Name> where it.size > 0, "is needed"
 
+// A family's own words, for the placeholders of their request's files.
+pub type Notice = Text
+  where is_one_line(it), "can't have a line break or a control character",
+    it.char_count() <= 300, "can't have over 300 characters"
+
+fn is_one_line(text: Str) -> Bool {
+  not text.has_controls() and not text.contains("\u{2028}") and not text.contains("\u{2029}")
+}
+
 pub data Scope {
   works: List<Label> = [],     // ids in the catalog
   portraits: List<Name> = [],  // people who mustn't be shown
@@ -97,6 +106,8 @@ pub data KnownFolder { access: Access?, was_removed: Bool }
 pub type Register {
   pub readonly requests: List<Request> = [],  // staff number them from 1
   pub readonly folders: Map<Text, KnownFolder> = Map(),
+  // By request number. They're apart from the requests, so that what decides a move can't see them.
+  pub readonly notices: Map<Int, Text> = Map(),
 }
   // No request is dropped or reworded, and none stops being in force except by `lift`.
   claim every method { keeps_terms(old self, self) }
@@ -138,6 +149,7 @@ spec fn clears_nothing(was: Register, now: Register) -> Bool {
 // All that a plan is made from is as it was.
 pub spec fn only_clears(was: Register, now: Register) -> Bool {
   identical(now.folders, was.folders)
+    and identical(now.notices, was.notices)
     and now.requests.size == was.requests.size
     and every index, request in was.requests {
       later = now.requests[index]
@@ -211,6 +223,17 @@ pub fn Register.clear(edit self, index: Size, files: [File]) {
     digest = file.digest else panic("a file is read before it's cleared")
     @requests[index].cleared.get_or_insert(file.place, Set()).add(digest)
   }
+}
+
+// With no words, the request has no notice.
+pub fn Register.set_notice(edit self, number: Int, words: Str) {
+  claim identical(self, Register { ..old self, notices: @notices })
+  claim if words.is_empty() { not @notices.has(number) } else { @notices.get(number) == words }
+  claim every other: Int {
+    if other != number { @notices.get(other) == (old @notices).get(other) }
+  }
+
+  if words.is_empty() { _ = @notices.swap_remove(number) } else { @notices[number] = words }
 }
 
 pub fn Register.remember_folder(edit self, path: Str, take folder: KnownFolder) {
