@@ -1,4 +1,6 @@
 // The files in a center's shared folder and its store, as plain values.
+import codec
+import sha256
 import unicode
 
 pub const shared_folder = "shared"
@@ -34,7 +36,7 @@ pub fn File.new(path: Str, size: Int, batch: Int? = none) -> File {
 pub data Inventory {
   files: List<File> = [],  // shared ones first, and then the store's, from the newest batch
   folders: Set<Text> = Set(),  // in the shared folder
-  placeholders: Set<Text> = Set(),  // these aren't among the files
+  placeholders: Map<Text, Text> = Map(),  // with their words. These aren't among the files
   links: Set<Text> = Set(),  // all else there that's neither a file nor a folder
   strays: List<Text> = [],  // what's in the store, but isn't a file in a batch
   drafts: List<Text> = [],  // where a crash has left them, in the center's folder
@@ -58,6 +60,10 @@ pub fn Inventory.folders_with_links(self) -> Set<Text> {
 
 // What identical files have in common.
 pub data Content { size: Int, digest: Text }
+
+pub fn Content.of(bytes: [u8]) -> Content {
+  Content { size: bytes.size, digest: codec.hex(sha256.sha256(bytes)) }
+}
 
 // Empty files are all alike, but they aren't copies of each other.
 pub fn File.content(self) -> Content? {

@@ -2410,3 +2410,100 @@ test "a notice is saved wholly or not at all, and takes its turn" with scenarios
     }
   })
 }
+
+fn with_notices(notices: [Str]) -> Text {
+  placeholders.sentence + notices.map(notice => "{notice}\n").join("")
+}
+
+fn words_in(folder: Str) -> Text? { read_file("c/shared/{folder}/WITHHELD.txt") }
+
+test "a placeholder has the notices of its own files' requests, and goes with them" with scenarios {
+  with_center(() => {
+    before = files_in("shared")
+    _ = succeed("record --work W2 --audience public --lifter Tom")
+    _ = succeed("record --work W1 --everyone --lifter Tom")
+    _ = succeed("record --name 'Mary Napa' --everyone --lifter Tom")
+    _ = succeed("record --work P1 --everyone --lifter Tom")
+    give_notice(4, " River. ")
+    give_notice(3, "Opening.")
+    give_notice(2, "River.")
+    give_notice(1, "Hills.")
+    _ = apply_preview()
+    expect words_in("public") == with_notices(["Hills.", "River.", "Opening."])
+    expect words_in("public/web") == with_notices(["River."])
+    expect words_in("members") == with_notices(["River."])
+    expect succeed("preview").ends_with("There's nothing to apply.\n")
+    lift_requests(1, 4)
+    _ = apply_preview()
+    expect files_in("shared") == before
+  })
+}
+
+test "a code is refused once the words that it would add have changed" with scenarios {
+  with_river_to_withdraw(() => {
+    give_notice(1, "Ring us.")
+    expect without_changes("apply 62041758").exit_code == 1
+    code = previewed_code()
+    _ = succeed("notice 1 '{each("Ring Us.", "")}'")
+    expect without_changes("apply {code}").exit_code == 1
+    give_notice(1, "Ring us. ")
+    expect succeed("apply {code}") == "Withdrew 1 file, and returned 0.\n"
+  })
+}
+
+// Two requests' notices, and the lines that are shown for them while Zed Ray is withheld.
+table Pair   | first: Str     | second: Str     | shown: Str {
+  named      | "Ask Zed Ray." | "Thanks."       | "Ask *** ***.\nThanks."
+  split      | "Ask for Zed." | "Mr Ray knows." | "Ask for ***.\nMr *** knows."
+  both_named | "Ask Zed Ray." | "Ask Ray Zed."  | "Ask *** ***."
+  half_named | "Ask for Zed." | "Thanks."       | "Ask for Zed.\nThanks."
+}
+
+test "a withheld name is masked in a placeholder, even across its lines" with scenarios {
+  with_center(() => {
+    pair = each(Pair.all)
+    for _ in 0..2 { _ = succeed("record --work P1 --everyone --lifter Tom") }
+    record_unmatched("--name", "'Zed Ray' --audience members --lifter Tom")
+    give_notice(1, pair.first)
+    give_notice(2, pair.second)
+    _ = apply_preview()
+    expect words_in("public") == with_notices([pair.shown])
+  })
+}
+
+test "a notice doesn't repeat the standard sentence" with scenarios {
+  with_river_to_withdraw(() => {
+    _ = succeed("notice 1 \"{placeholders.sentence.trim()}\"")
+    _ = succeed("apply 62041758")
+    expect words_in("public") == placeholders.sentence
+  })
+}
+
+test "a WITHHELD.txt that staff wrote or edited stays theirs, whatever it says" with scenarios {
+  with_center(() => {
+    own_words = with_notices(each([["River."], ["Rover."], ["River.", "Hills."]]))
+    _ = succeed("record --work W1 --audience public --lifter Tom")
+    _ = succeed("record --work W2 --audience members --lifter Tom")
+    give_notice(1, "River.")
+    if each(false, true) { give_notice(2, "Hills.") }
+    if each(false, true) { _ = apply_preview() }
+    write_file("c/shared/members/WITHHELD.txt", own_words)
+    finish()
+    expect succeed("preview").ends_with("There's nothing to apply.\n")
+    lift_requests(1, 2)
+    _ = apply_preview()
+    expect words_in("members") == own_words and words_in("public") is none
+  })
+}
+
+test "a placeholder that's moved with its folder is still a placeholder" with scenarios {
+  with_center(() => {
+    _ = succeed("record --work W1 --everyone --lifter Tom")
+    give_notice(1, "River.")
+    _ = apply_preview()
+    main_host().run_function(() => io.rename("c/shared/public/web", "c/shared/public/site"))
+    expect succeed("preview").contains("remove    public/site/WITHHELD.txt\n")
+    _ = apply_preview()
+    expect words_in("public/site") is none
+  })
+}

@@ -7,7 +7,7 @@ import ./access { Access, access_of, give_or_close }
 import ./centers { Center }
 import ./decisions { Action, Decision, has_consent }
 import ./files { File, folders_above, shared_folder, store_folder, unfinished_marker }
-import ./placeholders
+import ./placeholders { Placeholder }
 import ./plans { Plan }
 import ./screen
 import ./survey
@@ -74,7 +74,7 @@ pub fn carry_out(take center: Center, plan: Plan) -> Progress {
 
   claim before drop_spare(_, file) { is_planned(plan, file, :drop_spare) }
   claim before remove_draft(_, draft) { plan.drafts.has(draft) }
-  claim before add_placeholder(_, path) { plan.placeholders.to_add.has(path) }
+  claim before add_placeholder(_, added) { plan.placeholders.to_add().has(added) }
   claim before remove_placeholder(_, path) { plan.placeholders.to_remove.has(path) }
   claim before remove_empty_folder(_, path) { plan.placeholders.folders_to_remove.has(path) }
   claim never uses files except [
@@ -110,6 +110,7 @@ pub fn carry_out(take center: Center, plan: Plan) -> Progress {
   folders = survey.access_to_folders(center, plan.folders_to_remember())
   center.change_register((edit register) => {
     plan.remember_folders(edit register, folders)
+    plan.remember_placeholders(edit register)
     plan.remember_holds(edit register, :all_files)
     plan.remember_named_bytes(edit register)
   })
@@ -133,8 +134,8 @@ pub fn carry_out(take center: Center, plan: Plan) -> Progress {
   }
 
   progress.bring_back(center, plan.decisions)
-  for path in plan.placeholders.to_add {
-    _ = progress.attempt("add {path}", () => add_placeholder(center, path))
+  for placeholder in plan.placeholders.to_add() {
+    _ = progress.attempt("add {placeholder.path}", () => add_placeholder(center, placeholder))
   }
 
   for folder in progress.remade.reversed() {
@@ -382,9 +383,9 @@ fn drop_spare(center: Center, spare: File) {
   center.folder.remove(spare.location())
 }
 
-fn add_placeholder(center: Center, path: Str) {
-  location = "{shared_folder}/{path}"
-  write_new(center, location, original: none, draft => draft.add(placeholders.sentence))
+fn add_placeholder(center: Center, placeholder: Placeholder) {
+  location = "{shared_folder}/{placeholder.path}"
+  write_new(center, location, original: none, draft => draft.add(placeholder.words))
 }
 
 fn remove_placeholder(center: Center, path: Str) { center.folder.remove("{shared_folder}/{path}") }

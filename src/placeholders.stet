@@ -1,42 +1,95 @@
 // What the public sees where files were withdrawn: a placeholder, and no folder with a withheld
 // name.
 import ./decisions { Decision }
-import ./files { Inventory, audience_of, folders_above }
+import ./files { Inventory, audience_of, file_name_of, folders_above }
 import ./names { Names, Searchable }
-import ./requests { Register }
+import ./requests { Register, Written }
 
-// Every placeholder is the same, so it says nothing about what was there or who asked.
+// Every placeholder begins with this, which says nothing about what was there or who asked.
 pub const file_name = "WITHHELD.txt"
 pub const sentence = "Some files have been withdrawn from this folder at the community's request.\n"
 
-pub data Changes { to_add: List<Text>, to_remove: List<Text>, folders_to_remove: List<Text> }
+// One that has to be there after an apply.
+pub data Placeholder {
+  path: Text,
+  words: Text,
+  was: Text?,  // the words that it has now, if it's there already
+}
+
+pub data Changes { wanted: List<Placeholder>, to_remove: List<Text>, folders_to_remove: List<Text> }
+
+pub fn Changes.to_add(self) -> List<Placeholder> {
+  @wanted.filter(placeholder => placeholder.was is none)
+}
 
 pub fn Changes.is_empty(self) -> Bool {
-  @to_add.is_empty() and @to_remove.is_empty() and @folders_to_remove.is_empty()
+  @to_add().is_empty() and @to_remove.is_empty() and @folders_to_remove.is_empty()
 }
 
 pub fn plan(register: Register, decisions: [Decision], inventory: Inventory) -> Changes {
   // No placeholder is added or left where its path or its words have a withheld name.
-  claim every path in result.to_add {
+  claim every placeholder in result.wanted {
     withheld = Names.of(register.withheld_names())
-    not withheld.appear_in(path) and not withheld.appear_in(sentence)
+    not withheld.appear_in(placeholder.path)
+      and not withheld.appear_in(sentence)
+      and not withheld.appear_in(placeholder.words)
   }
 
-  claim every path in inventory.placeholders {
+  claim every path, _ in inventory.placeholders {
     withheld = Names.of(register.withheld_names())
     if withheld.appear_in(path) or withheld.appear_in(sentence) { result.to_remove.has(path) }
   }
 
-  wanted = wanted_paths(decisions, inventory, Names.of(register.withheld_names()))
+  withheld = Names.of(register.withheld_names())
+  holders_at = holders_by_path(decisions, inventory, withheld)
+  wanted = holders_at.map((path, holders) => {
+    words = wording(notices_of(holders, register), withheld)
+    Placeholder { path, words, was: inventory.placeholders.get(path) }
+  })
+
   with_links = inventory.folders_with_links()
   Changes {
-    to_add: wanted.keys().filter(path => not inventory.placeholders.has(path)),
-    to_remove: inventory.placeholders.keys().filter(path => not wanted.has(path)),
+    wanted,
+    to_remove: inventory.placeholders.keys().filter(path => not holders_at.has(path)),
     // An audience's own folder stays, since a return never makes one.
     folders_to_remove: named_folders(register, inventory)
       .filter(folder => folder.has('/') and not with_links.has(folder))
       .reversed(),
   }
+}
+
+// In order of request.
+fn notices_of(holders: [Size], register: Register) -> List<Text> {
+  holders.sorted().filter_map(holder => copy try register.notices.get(holder + 1))
+}
+
+fn wording(notices: [Text], withheld: Names) -> Text {
+  claim not withheld.appear_in(result)
+
+  var lines = Set.of<Text>([sentence])
+  for notice in notices { lines.add("{withheld.mask(notice)}\n") }
+
+  // A name's words may also be on different lines.
+  withheld.mask(lines.keys().join(""))
+}
+
+// This is saved before any placeholder changes, so it has both their old words and their new ones.
+pub fn written_after(take written: Written, changes: Changes, decisions: [Decision]) -> Written {
+  var left = Set<Text>()
+
+  // Staff's own files stay theirs, even if a placeholder comes to have the same words.
+  for decision in decisions {
+    if file_name_of(decision.file.path) == file_name { left.add(decision.file.path) }
+  }
+
+  for placeholder in changes.wanted { left.add(placeholder.path) }
+  written.by_path = Map.of(left.keys(), path => (copy path, written.by_path.get(path) else Set()))
+  for placeholder in changes.wanted {
+    if placeholder.was is some(words) { written.add(placeholder.path, words) }
+    written.add(placeholder.path, placeholder.words)
+  }
+
+  written
 }
 
 // The folders whose paths have a name that's withheld from their audience, parents first.
@@ -54,12 +107,17 @@ pub fn named_folders(register: Register, inventory: Inventory) -> List<Text> {
 }
 
 // A withheld file's placeholder goes in the nearest folder that has no withheld name in its path.
-fn wanted_paths(decisions: [Decision], inventory: Inventory, withheld: Names) -> Set<Text> {
-  claim every path in result {
+// Returns each one's path, and the requests that cover the files that it stands for.
+fn holders_by_path(
+  decisions: [Decision],
+  inventory: Inventory,
+  withheld: Names,
+) -> Map<Text, List<Size>> {
+  claim every path, _ in result {
     not withheld.appear_in(path) and not withheld.appear_in(sentence)
   }
 
-  var wanted = Set<Text>()
+  var wanted = Map<Text, List<Size>>()
   if withheld.appear_in(sentence) { return wanted }
 
   var folders = copy inventory.folders, taken = copy inventory.links
@@ -73,7 +131,8 @@ fn wanted_paths(decisions: [Decision], inventory: Inventory, withheld: Names) ->
     if decision.holders.is_empty() { continue }
     for path in candidates(decision.file.path, folders) {
       if wanted.has(path) or not (taken.has(path) or withheld.appear_in(path)) {
-        wanted.add(path)
+        edit holders = wanted.get_or_insert(path, [])
+        for holder in decision.holders { holders.push_unique(holder) }
         break
       }
     }

@@ -7,7 +7,7 @@ import ./catalogs { Catalog }
 import ./decisions { Decision, are_holders, decide, follows_requests, has_consent }
 import ./files { Content, File, Inventory, folders_above, place_key }
 import ./names { Names, Searchable }
-import ./placeholders
+import ./placeholders { Placeholder }
 import ./requests { KnownFolder, Label, Register, Request, is_same_name, only_adds_holds }
 import ./screen { Refusal }
 import ./tracing { Trace, are_same_files, is_trace_of, item_node }
@@ -55,8 +55,9 @@ pub fn Plan.new<E>(
 
   claim if succeeds { are_same_files((old inventory).files, result.files()) }
   claim if succeeds {
-    every path in result.placeholders.to_add {
-      not Names.of(register.withheld_names()).appear_in(path)
+    every placeholder in result.placeholders.wanted {
+      withheld = Names.of(register.withheld_names())
+      not withheld.appear_in(placeholder.path) and not withheld.appear_in(placeholder.words)
     }
   }
 
@@ -162,6 +163,12 @@ pub fn Plan.remember_named_bytes(self, edit register: Register) {
   }
 }
 
+pub fn Plan.remember_placeholders(self, edit register: Register) {
+  claim identical(register.requests, (old register).requests)
+
+  register.remember_written(placeholders.written_after(register.written, @placeholders, @decisions))
+}
+
 // The folders that a return may have to make again.
 pub fn Plan.folders_to_remember(self) -> Set<Text> {
   var folders = Set.of(@placeholders.folders_to_remove)
@@ -242,6 +249,9 @@ spec fn spells_out(
   drafts: [Text],
 ) -> Bool {
   entries.has(changes_entry(changes))
+    and (every placeholder in changes.to_add() {
+      placeholder.words == placeholders.sentence or entries.has(words_entry(placeholder))
+    })
     and (every decision in decisions {
       decision.action is :leave or entries.has(decision_entry(decision))
     })
@@ -253,6 +263,10 @@ fn agenda(decisions: [Decision], changes: placeholders.Changes, drafts: [Text]) 
   claim spells_out(result, decisions, changes, drafts)
 
   var entries: List<Text> = [changes_entry(changes)]
+  for placeholder in changes.to_add() {
+    if placeholder.words != placeholders.sentence { entries.push(words_entry(placeholder)) }
+  }
+
   for decision in decisions {
     if decision.action is not :leave { entries.push(decision_entry(decision)) }
   }
@@ -261,12 +275,21 @@ fn agenda(decisions: [Decision], changes: placeholders.Changes, drafts: [Text]) 
   entries
 }
 
-fn changes_entry(changes: placeholders.Changes) -> Text { "{changes}" }
+// It's worded as it always was, so that a plan with no notices keeps its code.
+fn changes_entry(changes: placeholders.Changes) -> Text {
+  added = changes.to_add().map(placeholder => placeholder.path)
+  removed = "to_remove: {changes.to_remove}, folders_to_remove: {changes.folders_to_remove}"
+  "Changes \{ to_add: {added}, {removed} }"
+}
 
 // No path has a NUL in it, so entries can't run together.
 fn decision_entry(decision: Decision) -> Text {
   file = decision.file
   "{decision.action} {decision.holders} {file.digest else ""} {file.location()}\0"
+}
+
+fn words_entry(placeholder: Placeholder) -> Text {
+  "write {placeholder.path}\0{placeholder.words}\0"
 }
 
 fn draft_entry(draft: Str) -> Text { "discard {draft}\0" }

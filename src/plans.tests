@@ -38,7 +38,8 @@ test "no two sets of placeholders, folders and drafts have the same agenda" {
   for to_add in path_lists {
     for to_remove in path_lists {
       for folders_to_remove in path_lists {
-        changes = Changes { to_add, to_remove, folders_to_remove }
+        wanted = to_add.map(path => Placeholder { path, words: placeholders.sentence, was: none })
+        changes = Changes { wanted, to_remove, folders_to_remove }
         for drafts in path_lists { expect seen.add(agenda([], changes, drafts).join("")) }
       }
     }
@@ -46,7 +47,7 @@ test "no two sets of placeholders, folders and drafts have the same agenda" {
 }
 
 test "no two sets of moves have the same agenda" {
-  nothing = Changes { to_add: [], to_remove: [], folders_to_remove: [] }
+  nothing = Changes { wanted: [], to_remove: [], folders_to_remove: [] }
   possible = possible_decisions()
   var seen = Set<Text>()
   for first in possible {

@@ -103,11 +103,29 @@ pub fn Request.has_cleared(self, place: Str, digest: Str?) -> Bool {
 // with different readers have been removed from its path.
 pub data KnownFolder { access: Access?, was_removed: Bool }
 
+// What applies have put in placeholders. It's how one with notices is told from staff's own file.
+pub data Written {
+  anywhere: Set<Content> = Set(),
+  by_path: Map<Text, Set<Content>> = Map(),  // for each WITHHELD.txt that the last apply left
+}
+
+// A placeholder may have come to a new path with its folder, so there any of them counts.
+pub fn Written.possible_at(self, path: Str) -> read Set<Content> {
+  if @by_path.get(path) is some(contents) { contents } else { @anywhere }
+}
+
+pub fn Written.add(edit self, path: Str, words: Str) {
+  content = Content.of(words)
+  @anywhere.add(content)
+  @by_path.get_or_insert(path, Set()).add(content)
+}
+
 pub type Register {
   pub readonly requests: List<Request> = [],  // staff number them from 1
   pub readonly folders: Map<Text, KnownFolder> = Map(),
   // By request number. They're apart from the requests, so that what decides a move can't see them.
   pub readonly notices: Map<Int, Text> = Map(),
+  pub readonly written: Written = Written {},
 }
   // No request is dropped or reworded, and none stops being in force except by `lift`.
   claim every method { keeps_terms(old self, self) }
@@ -150,6 +168,7 @@ spec fn clears_nothing(was: Register, now: Register) -> Bool {
 pub spec fn only_clears(was: Register, now: Register) -> Bool {
   identical(now.folders, was.folders)
     and identical(now.notices, was.notices)
+    and identical(now.written, was.written)
     and now.requests.size == was.requests.size
     and every index, request in was.requests {
       later = now.requests[index]
@@ -240,6 +259,12 @@ pub fn Register.remember_folder(edit self, path: Str, take folder: KnownFolder) 
   claim identical(@requests, old @requests)
 
   @folders[path] = folder
+}
+
+pub fn Register.remember_written(edit self, take written: Written) {
+  claim identical(self, Register { ..old self, written: old written })
+
+  @written = written
 }
 
 pub table LiftRefusal | reason: Str {

@@ -9,7 +9,7 @@ import sha256
 import ./access { Access, access_of }
 import ./centers { Center }
 import ./files {
-  File, Inventory, batch_number, file_name_of, private_folder, shared_folder, store_folder,
+  Content, File, Inventory, batch_number, file_name_of, private_folder, shared_folder, store_folder,
   unfinished_marker,
 }
 import ./placeholders
@@ -26,7 +26,8 @@ pub fn take_inventory(center: Center) -> Inventory {
   for entry in center.folder.walk(shared_folder, _ => true) {
     match entry.stat.kind {
       :file if is_draft(entry, draft_name) => inventory.drafts.push("{shared_folder}/{entry.name}")
-      :file if is_placeholder(center, entry) => { inventory.placeholders.add(entry.name) }
+      :file if placeholder_words(center, entry) is some(words) =>
+        inventory.placeholders[entry.name] = words
       :file => inventory.files.push(File(entry.name, entry.stat.size))
       :folder if is_draft_folder(center, entry, draft_name) =>
         inventory.drafts.push("{shared_folder}/{entry.name}")
@@ -81,10 +82,16 @@ fn is_draft_folder(center: Center, entry: io.Entry, draft_name: Str?) -> Bool {
 }
 
 // Someone's own file of the same name is an ordinary file, so it's never replaced or removed.
-fn is_placeholder(center: Center, entry: io.Entry) -> Bool {
-  file_name_of(entry.name) == placeholders.file_name
-    and entry.stat.size == placeholders.sentence.size
-    and center.folder.read("{shared_folder}/{entry.name}") == placeholders.sentence.bytes
+fn placeholder_words(center: Center, entry: io.Entry) -> Text? {
+  if file_name_of(entry.name) != placeholders.file_name { return none }
+  possible = center.register.written.possible_at(entry.name)
+  size = entry.stat.size
+  if size != placeholders.sentence.size and not possible.any(content => content.size == size) {
+    return none
+  }
+
+  words = try center.folder.read("{shared_folder}/{entry.name}").into_text()
+  if words == placeholders.sentence or possible.has(Content.of(words)) { words } else { none }
 }
 
 // Leaves out the paths that have no folder in the shared folder.
