@@ -2507,3 +2507,134 @@ test "a placeholder that's moved with its folder is still a placeholder" with sc
     expect words_in("public/site") is none
   })
 }
+
+test "a preview lists updates between its adds and its removals" with scenarios {
+  with_center(() => {
+    _ = succeed("record --work W2 --everyone --lifter Tom")
+    _ = apply_preview()
+    _ = succeed("record --work W1 --audience public --lifter Tom")
+    _ = succeed("lift 1 --by Tom")
+    give_notice(2, "River.")
+    expect words_in("public") == placeholders.sentence
+    expect without_code(succeed("preview")).ends_with("""
+      add       public/web/WITHHELD.txt
+      update    public/WITHHELD.txt
+      remove    members/WITHHELD.txt
+      To do this, run: apply
+      """)
+    expect apply_preview() == "Withdrew 2 files, and returned 1.\n"
+    expect words_in("public") == with_notices(["River."])
+  })
+}
+
+// Two requests cover the poster, and its placeholder has both of their notices.
+fn store_poster_with_notices() {
+  for _ in 0..2 { _ = succeed("record --work P1 --everyone --lifter Tom") }
+  give_notice(1, "Ask Zed Ray.")
+  give_notice(2, "Ring us.")
+  _ = apply_preview()
+}
+
+fn expect_update_to(notices: [Str]) {
+  expect succeed("preview").contains("\nupdate    public/WITHHELD.txt\nTo do this, run: apply ")
+  expect apply_preview() == "Withdrew 0 files, and returned 0.\n"
+  expect words_in("public") == with_notices(notices)
+  expect succeed("preview").ends_with("There's nothing to apply.\n")
+}
+
+test "a placeholder follows its notices, lifts and withheld names, and keeps its mode"
+    with scenarios {
+  with_center(() => {
+    store_poster_with_notices()
+    set_group_and_mode("public/WITHHELD.txt", elders, 0o440)
+    withhold_zed()
+    expect_update_to(["Ask *** ***.", "Ring us."])
+    give_notice(2, "Write to us.")
+    lift_requests(3, 3)
+    expect_update_to(["Ask Zed Ray.", "Write to us."])
+    lift_requests(1, 1)
+    expect_update_to(["Write to us."])
+    _ = succeed("notice 2 ''")
+    expect_update_to([])
+    expect group_and_mode("public/WITHHELD.txt") == (elders, 0o440)
+  })
+}
+
+test "a code is refused once the words of an update have changed, and only then" with scenarios {
+  with_center(() => {
+    store_poster_with_notices()
+    record_unmatched("--portrait", "Nobody --everyone --lifter Tom")
+    give_notice(2, "Write to us.")
+    code = previewed_code()
+    _ = succeed("notice 2 '{each("Ring us.", "Visit us.", "")}'")
+    expect without_changes("apply {code}").exit_code == 1
+    give_notice(2, "Write to us.")
+    give_notice(3, "This request covers no file.")
+    _ = succeed("apply {code}")
+  })
+}
+
+test "a placeholder that's put back from a backup is brought up to date" with scenarios {
+  with_center(() => {
+    store_poster_with_notices()
+    lift_requests(1, 1)
+    _ = apply_preview()
+    write_file("c/shared/public/WITHHELD.txt", with_notices(["Ask Zed Ray.", "Ring us."]))
+    expect_update_to(["Ring us."])
+  })
+}
+
+test "a placeholder that staff take a line out of is theirs, and isn't updated" with scenarios {
+  with_center(() => {
+    store_poster_with_notices()
+    write_file("c/shared/public/WITHHELD.txt", with_notices(["Ring us."]))
+    give_notice(2, "Write to us.")
+    expect succeed("preview").ends_with("There's nothing to apply.\n")
+  })
+}
+
+test "whatever fails during an update, the placeholder is whole, and still one" with scenarios {
+  set_time_limit(120s)
+  with_center(() => {
+    before = files_in("shared")
+    store_poster_with_notices()
+    lift_requests(1, 1)
+    code = previewed_code()
+    simulate(() => { _ = run_command("c apply {code}") })
+    words = words_in("public")
+    expect words == with_notices(["Ask Zed Ray.", "Ring us."])
+      or words == with_notices(["Ring us."])
+    give_notice(2, "Write to us.")
+    finish()
+    power_loss()
+    expect words_in("public") == with_notices(["Write to us."])
+    lift_requests(2, 2)
+    finish()
+    expect files_in("shared") == before
+  })
+}
+
+test "an edit to a placeholder during apply stays, until apply's last look" with scenarios {
+  set_time_limit(120s)
+  var losses = 0, times_noticed = 0
+  at_each_operation(operation => {
+    store_poster_with_notices()
+    lift_requests(1, 1)
+    code = previewed_code()
+    (result, saved) = sim.pause_at_file_operation(
+      operation,
+      1m,
+      () => run_command("c apply {code}"),
+      _ => write_file("c/shared/public/WITHHELD.txt", "our own words"),
+    )
+    if saved is none { return false }
+    if words_in("public") != "our own words" { losses += 1 }
+    if result.stdout.contains("couldn't update public/WITHHELD.txt") { times_noticed += 1 }
+    finish()
+    expect not files_in("shared").any((path, _) => path.contains(".artkeep-draft"))
+    true
+  })
+
+  // No call replaces a file only if it's unchanged. That leaves the rename itself.
+  expect times_noticed > 0 and losses == 1
+}

@@ -75,6 +75,7 @@ pub fn carry_out(take center: Center, plan: Plan) -> Progress {
   claim before drop_spare(_, file) { is_planned(plan, file, :drop_spare) }
   claim before remove_draft(_, draft) { plan.drafts.has(draft) }
   claim before add_placeholder(_, added) { plan.placeholders.to_add().has(added) }
+  claim before update_placeholder(_, updated) { plan.placeholders.to_update().has(updated) }
   claim before remove_placeholder(_, path) { plan.placeholders.to_remove.has(path) }
   claim before remove_empty_folder(_, path) { plan.placeholders.folders_to_remove.has(path) }
   claim never uses files except [
@@ -88,6 +89,7 @@ pub fn carry_out(take center: Center, plan: Plan) -> Progress {
     drop_spare,
     remove_draft,
     add_placeholder,
+    update_placeholder,
     remove_placeholder,
     remove_empty_folder,
     remove_empty_store_folders,
@@ -136,6 +138,10 @@ pub fn carry_out(take center: Center, plan: Plan) -> Progress {
   progress.bring_back(center, plan.decisions)
   for placeholder in plan.placeholders.to_add() {
     _ = progress.attempt("add {placeholder.path}", () => add_placeholder(center, placeholder))
+  }
+
+  for updated in plan.placeholders.to_update() {
+    _ = progress.attempt("update {updated.path}", () => update_placeholder(center, updated))
   }
 
   for folder in progress.remade.reversed() {
@@ -253,12 +259,22 @@ fn write_new(center: Center, location: Str, original: Str?, fill: fn(io.File) fa
     to == location and io.Folder.create_new(_, from) returned _ and io.File.sync returned _
   }
 
+  center.folder.rename_new(write_draft(center, location, original, fill), location)
+}
+
+// Returns the draft's location.
+fn write_draft(
+  center: Center,
+  location: Str,
+  original: Str?,
+  fill: fn(io.File) fails io.Error,
+) -> Text {
   draft_location = draft_beside(center, location)
   center.folder.remove(draft_location, durable: false)
   draft = center.folder.create_new(draft_location, replacing: original)
   fill(draft)
   draft.sync()
-  center.folder.rename_new(draft_location, location)
+  draft_location
 }
 
 fn draft_beside(center: Center, location: Str) -> Text {
@@ -386,6 +402,18 @@ fn drop_spare(center: Center, spare: File) {
 fn add_placeholder(center: Center, placeholder: Placeholder) {
   location = "{shared_folder}/{placeholder.path}"
   write_new(center, location, original: none, draft => draft.add(placeholder.words))
+}
+
+// This is the only way that a shared file is replaced, so it looks again for an edit by staff.
+fn update_placeholder(center: Center, placeholder: Placeholder) {
+  location = "{shared_folder}/{placeholder.path}"
+  was = placeholder.was else panic("only a placeholder that's there is updated")
+  written = write_draft(center, location, original: location, draft => draft.add(placeholder.words))
+  if center.folder.read(location) != was.bytes { fail center.folder.error(location, :changed) }
+
+  // A durable rename would sync the draft again first, and leave more time for an edit.
+  center.folder.rename(written, location, durable: false)
+  center.folder.sync(location.cut_last('/').0)
 }
 
 fn remove_placeholder(center: Center, path: Str) { center.folder.remove("{shared_folder}/{path}") }

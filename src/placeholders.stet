@@ -22,8 +22,15 @@ pub fn Changes.to_add(self) -> List<Placeholder> {
   @wanted.filter(placeholder => placeholder.was is none)
 }
 
+pub fn Changes.to_update(self) -> List<Placeholder> {
+  @wanted.filter(placeholder => placeholder.was is some(words) and words != placeholder.words)
+}
+
 pub fn Changes.is_empty(self) -> Bool {
-  @to_add().is_empty() and @to_remove.is_empty() and @folders_to_remove.is_empty()
+  @to_add().is_empty()
+    and @to_update().is_empty()
+    and @to_remove.is_empty()
+    and @folders_to_remove.is_empty()
 }
 
 pub fn plan(register: Register, decisions: [Decision], inventory: Inventory) -> Changes {

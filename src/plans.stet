@@ -252,6 +252,7 @@ spec fn spells_out(
     and (every placeholder in changes.to_add() {
       placeholder.words == placeholders.sentence or entries.has(words_entry(placeholder))
     })
+    and (every placeholder in changes.to_update() { entries.has(words_entry(placeholder)) })
     and (every decision in decisions {
       decision.action is :leave or entries.has(decision_entry(decision))
     })
@@ -267,6 +268,7 @@ fn agenda(decisions: [Decision], changes: placeholders.Changes, drafts: [Text]) 
     if placeholder.words != placeholders.sentence { entries.push(words_entry(placeholder)) }
   }
 
+  for placeholder in changes.to_update() { entries.push(words_entry(placeholder)) }
   for decision in decisions {
     if decision.action is not :leave { entries.push(decision_entry(decision)) }
   }

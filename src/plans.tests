@@ -46,6 +46,24 @@ test "no two sets of placeholders, folders and drafts have the same agenda" {
   }
 }
 
+test "no two sets of words to write have the same agenda" {
+  var possible: List<List<Placeholder>> = [[]]
+  for was in [none, some("old")] {
+    for words in [placeholders.sentence, "a\n", "b\n", "a\nwrite b\n"] {
+      possible.push([Placeholder { path: "a", words, was }])
+    }
+  }
+
+  var seen = Set<Text>()
+  for first in possible {
+    for second in possible {
+      wanted = first + second.map(placeholder => Placeholder { ..placeholder, path: "b" })
+      changes = Changes { wanted, to_remove: [], folders_to_remove: [] }
+      expect seen.add(agenda([], changes, []).join(""))
+    }
+  }
+}
+
 test "no two sets of moves have the same agenda" {
   nothing = Changes { wanted: [], to_remove: [], folders_to_remove: [] }
   possible = possible_decisions()

@@ -112,6 +112,7 @@ pub fn preview(plan: Plan, found: [Suspects]) -> Report {
   lines.append(plan.decisions.filter_map(decision => describe_decision(decision)))
   prove lists_moves(lines, plan.decisions)  // This keeps the proof quick.
   for added in plan.placeholders.to_add() { lines.push("add       {added.path}") }
+  for updated in plan.placeholders.to_update() { lines.push("update    {updated.path}") }
   for path in plan.placeholders.to_remove { lines.push("remove    {path}") }
   for folder in plan.placeholders.folders_to_remove { lines.push("remove    {folder}/") }
   only_remembers = not plan.has_work() and plan.has_new_named_bytes()
