@@ -2,7 +2,9 @@
 import file_details
 import sim
 import tasks
-import ./model { Contents, Link, Model, Picture, Reach, Subject, Version, paths_and_contents }
+import ./model {
+  Contents, Link, Model, Picture, Reach, Saying, Subject, Version, paths_and_contents,
+}
 import ./placeholders
 import server/scenarios {
   check_all_or_nothing, check_concurrent, power_loss, CommandResult, day, main_host, move_clock,
@@ -916,15 +918,13 @@ test "a file that won't move is reported, and the others are withdrawn" with sce
   })
 }
 
-fn placeholder_paths() -> List<Text> {
-  files_in("shared")
-    .filter_map((path, contents) => if contents == placeholders.sentence {
-      copy path
-    } else {
-      none
-    })
-    .sorted()
+fn shown_placeholders() -> Map<Text, Text> {
+  var shown = files_in("shared")
+  shown.retain((_, contents) => contents.starts_with(placeholders.sentence))
+  shown
 }
+
+fn placeholder_paths() -> List<Text> { shown_placeholders().keys().sorted() }
 
 test "a placeholder leaves a folder whose name comes to be withheld" with scenarios {
   with_center(() => {
@@ -1461,6 +1461,7 @@ type Step =
   | put_back(index: Early, keeps_stored_copy: Bool)
   | lose(index: Early)  // a file goes from the store
   | judge(index: Early, Judgment)
+  | notice(index: Early, Saying)
   | preview
   | apply
 
@@ -1544,10 +1545,11 @@ fn expect_output_or_refusal(arguments: Str, printed: Str) {
 fn apply_and_look(edit center: Model) {
   center.preview()
   verbs = run_command("c preview").stdout.lines().map(line => copy line.cut(' ').0)
-  has_work = verbs.any(verb => verb is "withdraw" | "return" | "add" | "remove")
+  has_work = verbs.any(verb => verb is "withdraw" | "return" | "add" | "update" | "remove")
   expect verbs.has("remember") == (not has_work and center.has_new_named_bytes())
   center.apply()
   expect_apply_to_match_preview()
+  expect shown_placeholders() == center.placeholders(shared_folders())
   after = run_command("c preview")
   expect_missing_files_and_suspects(after, center)
   expect after.exit_code == if center.needs_attention() { 3 } else { 0 }
@@ -1597,6 +1599,11 @@ fn take_step(step: Step, edit center: Model) {
       unstore(file.picture, edit center)
     }
     :judge(index, judgment) => judge(index, judgment, edit center)
+    :notice(index, saying) => {
+      done = after_notice(if saying is :blank { "Removed" } else { "Saved" }, index + 1)
+      printed = if center.give_notice(index, saying) { done } else { "" }
+      expect_output_or_refusal("notice {index + 1} '{saying.typed}'", printed)
+    }
     :preview => {
       center.preview()
       expect_missing_files_and_suspects(run_command("c preview"), center)
@@ -1683,6 +1690,22 @@ test "the folders and the suspects match a model as staff judge files" (
   follow_history([], steps)
 }
 
+// Most drawn notices are refused or never shown, so here three requests have them from the start.
+test "the folders and the placeholders match a model as notices change" (
+  links: [Link; 2],
+  asks: [(Subject, Reach, Saying); 3],
+  rounds: [(Early, Saying, Step); 2],
+) with scenarios {
+  set_time_limit(120s)
+  var steps = List<Step>()
+  for index, (subject, reach, saying) in asks {
+    steps.extend([Step.record(subject, reach), :notice(index, saying)])
+  }
+
+  for (index, saying, step) in rounds { steps.extend([Step.apply, :notice(index, saying), step]) }
+  follow_history(links, steps)
+}
+
 // Any of these may be a file's name or a folder's.
 table PathPart | word: Str {
   public       | "public"
@@ -1710,6 +1733,7 @@ data Round {
   withholds_name: Bool = false,
   lifts_earlier: Bool = false,
   clears_folders: Bool = true,
+  has_notice: Bool = false,
 }
 
 type Rounds = List<Round> where it.size <= 3
@@ -1735,7 +1759,7 @@ fn Upload.put(self) {
 
 fn shown_artworks() -> Map<Text, Text> {
   var shown = files_in("shared")
-  shown.retain((_, contents) => contents != placeholders.sentence)
+  shown.retain((_, contents) => not contents.starts_with(placeholders.sentence))
   shown
 }
 
@@ -1765,15 +1789,20 @@ fn lines_for(verb: Str, these: [Text], those: [Text]) -> List<Text> {
 fn changes_made_by(work: fn()) -> List<Text> {
   shown = shown_artworks().keys()
   stored = stored_paths()
-  placed = placeholder_paths()
+  placed = shown_placeholders()
   folders = shared_folders()
   work()
   still_stored = stored_paths()
   returned = stored.filter(path => not still_stored.has(path)).map(path => without_batch(path))
+  reworded = shown_placeholders().filter_map((path, words) => {
+    if placed.get(path) is some(was) and was != words { copy path } else { none }
+  })
+
   lines_for("withdraw", shown, shown_artworks().keys())
     + lines_for("return", returned, [])
-    + lines_for("add", placeholder_paths(), placed)
-    + lines_for("remove", placed, placeholder_paths())
+    + lines_for("add", placeholder_paths(), placed.keys())
+    + lines_for("update", reworded, [])
+    + lines_for("remove", placed.keys(), placeholder_paths())
     + lines_for("remove", folders, shared_folders())
 }
 
@@ -1786,7 +1815,7 @@ fn expect_apply_to_match_preview() {
   expect preview.stderr == ""
   code = preview.stdout.cut_text("run: apply ").1?.trim() else return
   promised = preview.stdout.lines()
-    .filter(line => line.cut(' ').0 is "withdraw" | "return" | "add" | "remove")
+    .filter(line => line.cut(' ').0 is "withdraw" | "return" | "add" | "update" | "remove")
     .map(line => copy line.cut_text("  (").0)
 
   // Only the preview counts suspects.
@@ -1827,6 +1856,7 @@ fn play(rounds: [Round], is_on_another_disk: Bool) {
 
       expect run_command("c record --work W{index} {name} --everyone --lifter Tom")
         == after_record(index + 1, unmatched)
+      if round.has_notice { give_notice(index + 1, "Round {index}.") }
       if round.lifts_earlier {
         lift_requests(lifted + 1, index)
         lifted = index

@@ -40,6 +40,15 @@ pub table Reach | option: Str {
   members       | "--audience members"
 }
 
+// What staff type as a notice, and what's shown while Mary Napa is withheld.
+pub table Saying | typed: Str       | masked: Str {
+  blank          | " "              | ""
+  rest           | "Let it rest."   | "Let it rest."
+  spaced         | " Let it rest. " | "Let it rest."
+  ring           | "Ring us."       | "Ring us."
+  naming         | "Ask Mary Napa." | "Ask *** ***."
+}
+
 pub type Relation = crop_of | contains
 pub data Link { made: Picture, relation: Relation, source: Picture }
 
@@ -53,6 +62,7 @@ data Ask {
   remembered: List<Contents> = [],
   included: List<Version> = [],
   cleared: List<Version> = [],
+  notice: Saying = :blank,
 }
 
 pub type Model {
@@ -111,6 +121,13 @@ pub fn Model.matches(self, subject: Subject) -> Bool {
 pub fn Model.lift(edit self, index: Int) -> Bool {
   if index >= @asks.size or @asks[index].is_lifted { return false }
   @asks[index].is_lifted = true
+  true
+}
+
+// Returns whether there was such a request in force.
+pub fn Model.give_notice(edit self, index: Int, notice: Saying) -> Bool {
+  if index >= @asks.size or @asks[index].is_lifted { return false }
+  @asks[index].notice = notice
   true
 }
 
@@ -293,6 +310,28 @@ pub fn Model.apply(edit self) {
   }
 
   @stored = stored
+}
+
+// After an apply: each placeholder's path and words. `folders` are those in shared/, as in "a/b/".
+pub fn Model.placeholders(self, folders: [Text]) -> Map<Text, Text> {
+  var placeholders = Map<Text, Text>()
+  for ask in @asks {
+    for picture in @covered(ask) {
+      if @versions_of(picture).is_empty() { continue }
+      nearest = folders
+          .filter(folder => picture.path.starts_with(folder))
+          .filter(folder => not (@withholds_name() and folder.contains("MaryNapa")))
+          .max_by(folder => folder.size)
+          .map(folder => copy folder)
+        else ""
+      line = if @withholds_name() { ask.notice.masked } else { ask.notice.typed.trim() }
+      sentence = "Some files have been withdrawn from this folder at the community's request.\n"
+      edit words = placeholders.get_or_insert("{nearest}WITHHELD.txt", sentence)
+      if not line.is_empty() and not words.contains("\n{line}\n") { words.add("{line}\n") }
+    }
+  }
+
+  placeholders
 }
 
 // The line for a request in force that holds paths which have no file, if it does.
