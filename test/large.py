@@ -17,7 +17,7 @@ def run(*arguments, code=0):
     command = [os.environ["PROGRAM"], "center", *arguments]
     result = subprocess.run(command, stdout=subprocess.PIPE, text=True)
     assert result.returncode == code, (arguments[0], result.returncode)
-    if arguments[0] not in ("record", "lift"):
+    if arguments[0] not in ("record", "notice", "lift"):
         print(f"{arguments[0]}: {time.monotonic() - started:.1f} s")
     return result.stdout
 
@@ -76,6 +76,13 @@ assert run("include", "1", "public").startswith("Included 5 files in request 1."
 preview = run("preview", code=3)
 assert preview.count("has 5 suspects") == REQUESTS - 1 and "request 1 has" not in preview
 assert run("apply", preview.split()[-1]) == "Withdrew 5 files, and returned 0.\n"
+
+# Every request has a copy in public/uploads, and each notice is as long as it can be.
+for request in range(REQUESTS):
+    run("notice", str(request + 1), f"{request}: ask {artist(request * 10)} ".ljust(300, "ŋ"))
+assert run("apply", run("preview", code=3).split()[-1]) == "Withdrew 0 files, and returned 0.\n"
+notices = (SHARED / "public/uploads/WITHHELD.txt").read_text().splitlines()[1:]
+assert [line.rstrip("ŋ") for line in notices] == [f"{n}: ask *** *** " for n in range(REQUESTS)]
 
 for request in range(REQUESTS):
     run("lift", str(request + 1), "--by", "Ruby Lane")
