@@ -136,3 +136,17 @@ pub proof fn no_held_file_comes_back(plan: Plan, index: Size, decision: Decision
   require plan.register.requests[index].held.places.has(decision.file.place)
   claim plan.withholds(index, decision)
 }
+
+// A placeholder's notices are those of its holders, so a family's words go when they lift their
+// request, and stay out of the audiences that it doesn't affect.
+pub proof fn no_stray_notice_is_shown(plan: Plan, placeholder: Placeholder, index: Size) {
+  require plan.placeholders.wanted.has(placeholder), placeholder.holders.has(index)
+  claim index < plan.register.requests.size and plan.register.requests[index].lifting is none
+  claim cover_files_below(placeholder.holders, placeholder.path, plan.decisions)
+  claim every decision in plan.decisions {
+    if decision.holders.has(index) {
+      plan.register.requests[index].affects(decision.file.audience())
+        and decision.action is :withdraw | :keep
+    }
+  }
+}

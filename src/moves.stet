@@ -9,6 +9,7 @@ import ./decisions { Action, Decision, has_consent }
 import ./files { File, folders_above, shared_folder, store_folder, unfinished_marker }
 import ./placeholders { Placeholder }
 import ./plans { Plan }
+import ./requests { only_adds_holds }
 import ./screen
 import ./survey
 
@@ -62,6 +63,8 @@ pub fn carry_out(take center: Center, plan: Plan) -> Progress {
     Center.change_register returned _ and plans.are_held(plan.decisions, :all_files, saved.register)
   }
 
+  claim before centers.encode(saved) { only_adds_holds(plan.register, saved) }
+
   // A picture can't shed a withheld name by being moved after this.
   claim before centers.encode(saved) { plans.are_remembered(plan.decisions, saved) }
   claim if succeeds { Center.change_register returned _ }
@@ -101,6 +104,16 @@ pub fn carry_out(take center: Center, plan: Plan) -> Progress {
   }
 
   claim if succeeds { owns_up(result) }
+
+  // So too for the placeholders whose words have to go.
+  claim if succeeds {
+    (every path in plan.placeholders.to_remove { remove_placeholder(_, path) called })
+      and every updated in plan.placeholders.to_update() { update_placeholder(_, updated) called }
+  }
+
+  claim if succeeds and result.failures.is_empty() {
+    remove_placeholder never failed and update_placeholder never failed
+  }
 
   // A file leaves the store only with the consent of every request that held it.
   claim before move(_, file, _) {
@@ -406,6 +419,19 @@ fn add_placeholder(center: Center, placeholder: Placeholder) {
 
 // This is the only way that a shared file is replaced, so it looks again for an edit by staff.
 fn update_placeholder(center: Center, placeholder: Placeholder) {
+  claim never uses files except [
+    files.read,
+    write_draft,
+    io.File.add,
+    io.Folder.rename,
+    io.Folder.sync,
+  ]
+  claim before io.Folder.rename(_, from, to) {
+    is_own_draft(from) and io.File.sync returned _ and any io.Folder.read(_, path) returned bytes {
+      path == to and placeholder.was is some(words) and bytes == words.bytes
+    }
+  }
+
   location = "{shared_folder}/{placeholder.path}"
   was = placeholder.was else panic("only a placeholder that's there is updated")
   written = write_draft(center, location, original: location, draft => draft.add(placeholder.words))

@@ -12,6 +12,7 @@ pub const sentence = "Some files have been withdrawn from this folder at the com
 // One that has to be there after an apply.
 pub data Placeholder {
   path: Text,
+  holders: List<Size>,  // the indexes of the requests that cover the files that it stands for
   words: Text,
   was: Text?,  // the words that it has now, if it's there already
 }
@@ -23,6 +24,10 @@ pub fn Changes.to_add(self) -> List<Placeholder> {
 }
 
 pub fn Changes.to_update(self) -> List<Placeholder> {
+  claim every placeholder in @wanted {
+    if placeholder.was is some(words) { words == placeholder.words or result.has(placeholder) }
+  }
+
   @wanted.filter(placeholder => placeholder.was is some(words) and words != placeholder.words)
 }
 
@@ -31,6 +36,23 @@ pub fn Changes.is_empty(self) -> Bool {
     and @to_update().is_empty()
     and @to_remove.is_empty()
     and @folders_to_remove.is_empty()
+}
+
+spec fn is_above(path: Str, file_path: Str) -> Bool {
+  if file_path.has('/') {
+    any folder in folders_above(file_path) { path == path_in(folder) }
+  } else {
+    path == file_name
+  }
+}
+
+// Each of these requests covers a file in the placeholder's folder, or below it.
+pub spec fn cover_files_below(holders: [Size], path: Str, decisions: [Decision]) -> Bool {
+  every holder in holders {
+    any decision in decisions {
+      decision.holders.has(holder) and is_above(path, decision.file.path)
+    }
+  }
 }
 
 pub fn plan(register: Register, decisions: [Decision], inventory: Inventory) -> Changes {
@@ -47,11 +69,24 @@ pub fn plan(register: Register, decisions: [Decision], inventory: Inventory) -> 
     if withheld.appear_in(path) or withheld.appear_in(sentence) { result.to_remove.has(path) }
   }
 
+  // Its words are made from the notices of its own files' requests, and no others.
+  claim every placeholder in result.wanted {
+    withheld = Names.of(register.withheld_names())
+    placeholder.words == wording(notices_of(placeholder.holders, register), withheld)
+      and cover_files_below(placeholder.holders, placeholder.path, decisions)
+  }
+
+  // None is overlooked, so one with other words is updated.
+  claim every path, words in inventory.placeholders {
+    result.to_remove.has(path)
+      or any placeholder in result.wanted { placeholder.path == path and placeholder.was == words }
+  }
+
   withheld = Names.of(register.withheld_names())
   holders_at = holders_by_path(decisions, inventory, withheld)
   wanted = holders_at.map((path, holders) => {
     words = wording(notices_of(holders, register), withheld)
-    Placeholder { path, words, was: inventory.placeholders.get(path) }
+    Placeholder { path, holders, words, was: inventory.placeholders.get(path) }
   })
 
   with_links = inventory.folders_with_links()
@@ -67,6 +102,14 @@ pub fn plan(register: Register, decisions: [Decision], inventory: Inventory) -> 
 
 // In order of request.
 fn notices_of(holders: [Size], register: Register) -> List<Text> {
+  claim every notice in result {
+    any holder in holders { register.notices.get(holder + 1) == notice }
+  }
+
+  claim every holder in holders {
+    if register.notices.get(holder + 1) is some(notice) { result.has(notice) }
+  }
+
   holders.sorted().filter_map(holder => copy try register.notices.get(holder + 1))
 }
 
@@ -124,6 +167,8 @@ fn holders_by_path(
     not withheld.appear_in(path) and not withheld.appear_in(sentence)
   }
 
+  claim every path, holders in result { cover_files_below(holders, path, decisions) }
+
   var wanted = Map<Text, List<Size>>()
   if withheld.appear_in(sentence) { return wanted }
 
@@ -149,6 +194,10 @@ fn holders_by_path(
 }
 
 fn candidates(path: Str, folders: Set<Text>) -> List<Text> {
+  claim every candidate in result { is_above(candidate, path) }
+
   if not path.has('/') { return [file_name] }
-  folders_above(path).filter(folder => folders.has(folder)).map(folder => "{folder}/{file_name}")
+  folders_above(path).filter(folder => folders.has(folder)).map(folder => path_in(folder))
 }
+
+fn path_in(folder: Str) -> Text { "{folder}/{file_name}" }

@@ -7,7 +7,7 @@ import ./catalogs { Catalog }
 import ./decisions { Decision, are_holders, decide, follows_requests, has_consent }
 import ./files { Content, File, Inventory, folders_above, place_key }
 import ./names { Names, Searchable }
-import ./placeholders { Placeholder }
+import ./placeholders { Placeholder, cover_files_below }
 import ./requests { KnownFolder, Label, Register, Request, is_same_name, only_adds_holds }
 import ./screen { Refusal }
 import ./tracing { Trace, are_same_files, is_trace_of, item_node }
@@ -28,6 +28,9 @@ pub type Plan {
   }
   claim every decision in @decisions {
     if decision.action.leaves_store() { has_consent(decision.file, @register.requests) }
+  }
+  claim every placeholder in @placeholders.wanted {
+    cover_files_below(placeholder.holders, placeholder.path, @decisions)
   }
 
 pub spec fn Plan.files(self) -> [File] { @decisions.map(decision => decision.file) }

@@ -38,7 +38,13 @@ test "no two sets of placeholders, folders and drafts have the same agenda" {
   for to_add in path_lists {
     for to_remove in path_lists {
       for folders_to_remove in path_lists {
-        wanted = to_add.map(path => Placeholder { path, words: placeholders.sentence, was: none })
+        wanted = to_add.map(path => Placeholder {
+          path,
+          holders: [0],
+          words: placeholders.sentence,
+          was: none,
+        })
+
         changes = Changes { wanted, to_remove, folders_to_remove }
         for drafts in path_lists { expect seen.add(agenda([], changes, drafts).join("")) }
       }
@@ -50,7 +56,7 @@ test "no two sets of words to write have the same agenda" {
   var possible: List<List<Placeholder>> = [[]]
   for was in [none, some("old")] {
     for words in [placeholders.sentence, "a\n", "b\n", "a\nwrite b\n"] {
-      possible.push([Placeholder { path: "a", words, was }])
+      possible.push([Placeholder { path: "a", holders: [0], words, was }])
     }
   }
 
