@@ -134,6 +134,7 @@ pub type Register {
   claim every method { keeps_holds(old self, self) }
   // Only `clear` clears a file.
   claim every method except [clear] { clears_nothing(old self, self) }
+  claim every method except [set_notice] { identical(@notices, old @notices) }
 
 pub Register is Json { is_saved = true }
 
