@@ -67,5 +67,5 @@
 - A lifted request keeps its notice in `requests`, and it can't be changed.
 - A placeholder stands for the withheld files whose nearest placeholder it is. It has the standard sentence, and then the notices of the requests in force that cover those files, one to a line, in order of request. A line that's the same as an earlier one is left out.
 - Every name that a request in force withholds is masked in a placeholder, whichever audience has it, even if the name's words are on different lines. So recording or lifting a name can update a placeholder.
-- A code is refused once the words that its `add` or `update` would write have changed. If a placeholder is edited while `apply` runs, its update fails, and the edit stays.
+- A code is refused once the words that its `add` or `update` would write have changed. If staff edit a placeholder while `apply` runs, before its last look, the update fails and the edit stays.
 - A WITHHELD.txt is a placeholder if it's just the standard sentence, or has exactly the words of one that an `apply` wrote at that path. Where the last `apply` left no WITHHELD.txt, words that one wrote anywhere count too, so a placeholder that's moved or copied with its folder is still one. Any other is staff's own, and keeps whatever notices are in it. So are those with notices if private/requests.json is lost.

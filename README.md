@@ -77,6 +77,25 @@ The exit code is 0 when all is well, 1 if something was refused or failed, 2 for
 
 It takes staff's word for who lifted a request.
 
+## A family's own words
+Each folder that has lost files gets a placeholder, WITHHELD.txt, with one standard sentence. `notice` gives a request a line of up to 300 characters to go below that, in the placeholders of the files that it covers.
+
+```sh
+artkeep center apply 77991069
+artkeep center notice 2 'Please ring the office, and ask for Ruby Lane.'
+artkeep center preview
+```
+```
+Request 2 covers 2 files.
+keep      public/***-***.jpg  (request 2)
+keep      public/poster.pdf  (request 2)
+update    public/WITHHELD.txt
+To do this, run: apply 15016204
+```
+A new notice replaces the last, and a blank one removes it. Put `--` before one that begins with a dash. `requests` shows each request's notice, and the `apply` after a lift takes it out of the placeholders. **Anyone who can open the folder can read it.** A withheld name is masked there, but a part of one, such as a first name by itself, isn't.
+
+A WITHHELD.txt that staff write or edit is theirs. It's never updated or removed as a placeholder, so **a notice in it stays after a lift**. An edit that leaves just the standard sentence, or words that `apply` once wrote there, can't be told from a placeholder.
+
 ## Files that a request may have missed
 By itself, a request covers a resized or edited copy only through the catalog, and a name only where all of its words are in the columns above or a path. `suspects` lists the other files that it may be about, shared or stored, in the audiences that it affects. `preview` counts them, but **`apply` leaves them on show and doesn't mention them**. Each has the first of these reasons that applies.
 
@@ -131,15 +150,21 @@ The proofs start from the register, the catalog and the list of files as they we
 - `clear` saves nothing but clearances, and the rules above hold whatever has been cleared. So it keeps no covered file on show, and returns none. The register clears only the paths and checksums that it's given, for one request, and no other command clears any.
 - `include` saves its files' paths and bytes in the request that it's given, and in the same save holds every stored file that the requests then cover. While that request is in force, no plan returns a file with one of those paths or bytes to an audience that it affects, or leaves one there. Empty files go by their paths alone.
 
+**Notices**
+- `notice` saves the requests exactly as it read them, and no other command sets a notice. The notices are kept apart from the requests, and aren't given to the code that traces files and decides their moves. That a placeholder with notices is never taken for one of those files is only tested.
+- A plan makes each placeholder's words only from the standard sentence and the notices of requests in force that cover a file in its folder or below it, and affect that file's audience. That those are exactly the files that it stands for, and the order and form of its lines, are only tested.
+- Each placeholder that was found is planned for removal, planned for an update, or has those words already. If `apply` runs to the end, it has tried each of those removals and updates, and has noted a failure if any failed.
+- An update replaces a file only with a synced draft, and only after reading it again and finding the words that the plan saw.
+
 **What `apply` does**
-- It runs only if its plan's code was typed. Every move, placeholder, folder to remove and leftover draft in the plan goes into that code, and every move has a line in the plan's preview. That different plans give the hash different text is only tested. The code has eight digits, so a changed plan has one chance in 100 million of keeping it.
-- It does nothing else, apart from saving holds and who may open each folder, making the folders and drafts that its steps need, keeping private/unfinished and removing the store's empty folders. The other commands write only the register and what `init` makes.
+- It runs only if its plan's code was typed. Every move, placeholder to change, folder to remove and leftover draft in the plan goes into that code, as do the words of each update and of each new placeholder with notices, and every move has a line in the plan's preview. That different plans give the hash different text is only tested. The code has eight digits, so a changed plan has one chance in 100 million of keeping it.
+- It does nothing else, apart from saving holds, who may open each folder and what it writes in placeholders, making the folders and drafts that its steps need, keeping private/unfinished and removing the store's empty folders. The other commands write only the register and what `init` makes.
 - If it runs to the end, it has tried every planned move, and has noted a failure if any failed.
 - A move never replaces a file. On the way to another disk, the original is removed only after a synced copy is in place. A spare is deleted only after the file that stays has been read again, found equal and synced.
 
 **Names**
 - Every printed line is checked for names and masked until none is found. The mask gets every name that a request in force withholds, and those about to be recorded. The help, mistakes in the command line and a note of waiting aren't masked.
-- Each new placeholder's path and words are checked for those requests' names, and an old one that has such a name is planned for removal.
+- No plan adds or keeps a placeholder with one of those requests' names in its path or its words. The words are checked, and masked until none is found.
 
 ## What's only tested
 - Recognizing a name, and comparing names, ids, paths and audiences. The claims use the same functions as the code, so a name that isn't recognized is neither traced nor masked. Tests draw a name's case, punctuation and word order, and try each common Latin letter.
@@ -148,7 +173,10 @@ The proofs start from the register, the catalog and the list of files as they we
 - That the preview's lines and `apply`'s failures are printed, and the exit codes.
 - That a folder comes back with its old group and mode. Tests draw those, the umask and who runs `apply`. Where they were recorded, they're read back and checked on every return, before the folder takes its name.
 - Which files a PATH stands for, when `include` and `clear` refuse, what `suspects` prints, and when a preview says `remember`.
+- Telling a placeholder from staff's own WITHHELD.txt, and what `notice` accepts and prints.
 - That a file returns once it may, where placeholders go, and what else gets an `attention:` line.
-- That `apply` makes every move that the preview showed, leaves nothing to apply, and loses nothing. Its changes are compared with the preview on generated folders. Whole histories are compared with a model, while files are added, changed, renamed, deleted, lost from the store, put back, included and cleared. Simulations try crashes, power cuts, failing disks, two commands at once and a file that's saved over during a move.
+- That `apply` makes every move that the preview showed, leaves nothing to apply, and loses nothing. Its changes are compared with the preview on generated folders. Whole histories are compared with a model, while files are added, changed, renamed, deleted, lost from the store, put back, included and cleared, and notices are given. Simulations try crashes, power cuts, failing disks, two commands at once and a file that's saved over during a move.
 
-One loss can't be ruled out. If the store is on another disk, `apply` copies a file, looks at it again and removes it. Whatever is written to it after that last look is lost, with no warning. That can be a save in that instant, or a later write by a program that still has the file open, such as a paused upload.
+An edit to a placeholder in the instant between `apply`'s last look at it and its update is lost.
+
+One loss of an artwork can't be ruled out. If the store is on another disk, `apply` copies a file, looks at it again and removes it. Whatever is written to it after that last look is lost, with no warning. That can be a save in that instant, or a later write by a program that still has the file open, such as a paused upload.
