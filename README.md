@@ -132,39 +132,44 @@ A path is below shared/, and means every file there, shared or stored. `clear` s
 - Whatever a symbolic link leads to, and anything outside shared/ and the store.
 
 ## What's proved
-The proofs start from the register, the catalog and the list of files as they were read, and end at the calls that write or print. They cover runs that don't panic or hang.
+The proofs start from the register (private/requests.json), the catalog and the list of files as they were read, and end at the calls that write or print. They cover runs that don't panic or hang. They take as given which texts mention a name, and which WITHHELD.txt files are placeholders. Both are only tested, and REVIEWS.md has cases where they're wrong.
+
+A *plan* is the changes that `preview` shows and `apply` makes. A request *holds* a file once the register says that it covers it, so that no edit of the catalog can return it. A file's bytes are remembered by their checksum, which isn't a backup. A *draft* is a new file under a temporary name, and *synced* means written through to the disk.
 
 **What's restricted**
-- Each request in force is traced from its own works, the rows and paths found to mention its names or show its people, and the paths and bytes that it holds or includes. No crop, poster or copy that the catalog's links or equal checksums lead to from those is left out, however long the chain, and every file that could be a copy is read. That nothing more is taken in is only tested.
+- A request in force reaches its own works, the rows and paths found to mention its names or show its people, and the paths and bytes that it holds or includes. From those it reaches every crop, poster and copy that the catalog's links or equal checksums lead to, however long the chain. Every file that could be a copy is read. That it reaches nothing more is only tested.
 - A shared file is planned for withdrawal exactly when a request in force reaches it and affects its audience. So no plan leaves a restricted work, or a crop, poster or copy of a withheld file, with that audience.
-- `apply` saves, for each request in force, the bytes of every file whose path is found to mention its names, unless the file is empty. No later plan leaves those bytes with an audience that the request affects, while it's in force.
+- For each request in force, `apply` remembers the bytes of every file whose path is found to mention its names, unless the file is empty. No later plan leaves those bytes with an audience that the request affects, while it's in force.
 
 **What comes back**
 - `apply` takes a file out of the store only if its plan says so, no request in force covers it, and every request that holds it from its audience has been lifted, whatever the catalog says.
 - Every file that a plan covers is saved as held before `apply` moves any, and every stored one before `preview` prints. That `record` does the same is only tested.
-- No command saves a register that drops or rewords a request that it read, or lets go of a file that's held or included. `init` starts a new one only if the store has no folder of withdrawn files. A request ends only if the command line lifts it by number, in the name of a person whom it lists, so no date ends one. The register accepts every such lift of a request in force. A request is recorded with the scope, audiences and lifters that were typed.
+- No command saves a register that drops or rewords a request that it read, or lets go of a file that's held or included. `init` starts a new one only if the store has no folder of withdrawn files.
+- A request is recorded with the scope, audiences and lifters that were typed. It ends only if the command line lifts it by number, in the name of a person whom it lists, so no date ends one. The register accepts every such lift of a request in force.
 - If a request in force holds a path that has no file, shared or stored, the preview has an `attention:` line for that request. The count in it is only tested, and so are the same lines from `apply` and `lift`.
 
 **Suspects**
-- If a file was found to have a reason, and a request in force affects it, doesn't cover it and hasn't cleared its path with the checksum that was read, then its path is among that request's suspects. No other path is. The preview has an `attention:` line for each request that has any. Finding the reasons, reading the checksum and the number in that line are only tested.
+- A request in force has as its suspects exactly the files in its audiences for which a reason was found, apart from those that it covers, or has cleared with their present path and bytes. The preview has an `attention:` line for each request that has any. Finding the reasons, reading the checksum and the number in that line are only tested.
 - `clear` saves nothing but clearances, and the rules above hold whatever has been cleared. So it keeps no covered file on show, and returns none. The register clears only the paths and checksums that it's given, for one request, and no other command clears any.
-- `include` saves its files' paths and bytes in the request that it's given, and in the same save holds every stored file that the requests then cover. While that request is in force, no plan returns a file with one of those paths or bytes to an audience that it affects, or leaves one there. Empty files go by their paths alone.
+- `include` adds its files' paths and bytes to the request that it's given. In the same save, the requests hold every stored file that they then cover. While that request is in force, no plan returns a file with one of those paths or bytes to an audience that it affects, or leaves one there. Empty files go by their paths alone.
 
 **Notices**
-- `notice` saves the requests exactly as it read them, and no other command sets a notice. The notices are kept apart from the requests, and aren't given to the code that traces files and decides their moves. That a placeholder with notices is never taken for one of those files is only tested.
-- A plan makes each placeholder's words only from the standard sentence and the notices of requests in force that cover a file in its folder or below it, and affect that file's audience. That those are exactly the files that it stands for, and the order and form of its lines, are only tested.
-- Each placeholder that was found is planned for removal, planned for an update, or has those words already. If `apply` runs to the end, it has tried each of those removals and updates, and has noted a failure if any failed.
-- An update replaces a file only with a synced draft, and only after reading it again and finding the words that the plan saw.
+- `notice` saves the requests exactly as it read them, and no other command sets a notice. The rules above hold whatever the notices say. That a notice changes no move at all is only tested.
+- A plan gives a placeholder a request's notice only if that request is in force, and withholds a file in the placeholder's folder or below it. That each notice is shown where it should be and in no folder above that, in order and as typed, is only tested.
+- Every placeholder that was found has its planned words already, or is planned for an update or for removal. If `apply` runs to the end, it has tried each of those, and has noted a failure if any failed. That it writes the planned words is only tested.
+- An update replaces a placeholder only with a synced draft, and only after reading it again and finding it unedited. A removal has no such check.
 
 **What `apply` does**
-- It runs only if its plan's code was typed. Every move, placeholder to change, folder to remove and leftover draft in the plan goes into that code, as do the words of each update and of each new placeholder with notices, and every move has a line in the plan's preview. That different plans give the hash different text is only tested. The code has eight digits, so a changed plan has one chance in 100 million of keeping it.
-- It does nothing else, apart from saving holds, who may open each folder and what it writes in placeholders, making the folders and drafts that its steps need, keeping private/unfinished and removing the store's empty folders. The other commands write only the register and what `init` makes.
+- It runs only if its plan's code was typed, and every move has a line in that plan's preview.
+- The code is made from the plan's moves, its changes to placeholders and their notices, and the folders and leftover drafts to remove. That the code changes when they do is only tested. It has eight digits, so a changed plan has one chance in 100 million of keeping it.
+- It does nothing outside the plan, except to save the register, make the folders and drafts that its steps need, keep private/unfinished and remove the store's empty folders. The other commands write only the register and what `init` makes.
 - If it runs to the end, it has tried every planned move, and has noted a failure if any failed.
-- A move never replaces a file. On the way to another disk, the original is removed only after a synced copy is in place. A spare is deleted only after the file that stays has been read again, found equal and synced.
+- A move never replaces a file. On the way to another disk, the original is removed only after a synced copy is in place. That the copy has the same bytes is only tested.
+- If a returning file's bytes are already in its place, the stored copy is deleted only after the shared one has been read again, found equal and synced.
 
 **Names**
 - Every printed line is checked for names and masked until none is found. The mask gets every name that a request in force withholds, and those about to be recorded. The help, mistakes in the command line and a note of waiting aren't masked.
-- No plan adds or keeps a placeholder with one of those requests' names in its path or its words. The words are checked, and masked until none is found.
+- No plan adds or keeps a placeholder whose path or words have a name that a request in force withholds. The words are checked, and masked until none is found.
 
 ## What's only tested
 - Recognizing a name, and comparing names, ids, paths and audiences. The claims use the same functions as the code, so a name that isn't recognized is neither traced nor masked. Tests draw a name's case, punctuation and word order, and try each common Latin letter.
@@ -177,6 +182,6 @@ The proofs start from the register, the catalog and the list of files as they we
 - That a file returns once it may, where placeholders go, and what else gets an `attention:` line.
 - That `apply` makes every move that the preview showed, leaves nothing to apply, and loses nothing. Its changes are compared with the preview on generated folders. Whole histories are compared with a model, while files are added, changed, renamed, deleted, lost from the store, put back, included and cleared, and notices are given. Simulations try crashes, power cuts, failing disks, two commands at once and a file that's saved over during a move.
 
-An edit to a placeholder in the instant between `apply`'s last look at it and its update is lost.
+An edit to a placeholder is lost if it's saved in the instant between `apply`'s last look at it and its update. If the plan removes that placeholder, an edit at any time while `apply` runs may be lost.
 
 One loss of an artwork can't be ruled out. If the store is on another disk, `apply` copies a file, looks at it again and removes it. Whatever is written to it after that last look is lost, with no warning. That can be a save in that instant, or a later write by a program that still has the file open, such as a paused upload.
