@@ -41,3 +41,42 @@ I saw each of these. They follow README.md or NOTES.md, but could hurt someone.
 - **Restoring an older requests.json strands notices.** A placeholder whose notice was written after the backup becomes staff's file, and stays after the lift.
 - **A stored file can go missing unnoticed,** if it goes between `lift` and `apply`, or is one of two versions of a path. `preview` exits with 0 in both cases.
 - **`apply` exits with 0 while suspects are on show,** such as river-150.jpg beside a withdrawn river.jpg. Only `preview` and `suspects` mention them.
+
+## 2027-01-07, a second review, at ee8937f
+The code hasn't changed since the review above, so I looked where it didn't. I ran the built program on:
+- a withdrawal and a return to a second disk, imitated by making the rename fail as it would there. In 426 runs, one call to the system failed or killed `apply`. No bytes were lost, and the next `apply` finished the job.
+- folders and files that it may not read or write, imitated by taking away root's privileges, and folders with default access control lists
+- paths that are used again, a renamed audience, an older register, a center inside another or reached through a link, a path of 6,000 characters, and `suspects` piped into `clear`
+- names whose words are alike, catalogs as spreadsheets save them, and the edges of dates and time zones
+- 94 MB of web pages with 100 names withheld, where `preview` takes 10 s, texts with one line of 20 MB, and 10 GB of scans
+
+I didn't try a real second disk, a real second user or a power cut.
+
+### Bugs, worst first
+Each starts from a new center, and "apply" means what it does above. The numbers go on from the last review's.
+
+**5. A request withdraws another artist's unrelated work, because a path once had a copy of it.**
+- Input: Ann's W1 has public/river.jpg, a crop and a poster. Joe's W2 has public/hills.jpg. public/banner.jpg is a copy of river.jpg, and is in no row. Record `--work W1 --everyone`, apply and lift it. Copy hills.jpg to public/banner.jpg, and apply. Ann's files return, except for the old banner, whose place is taken. Now record `--work W2 --everyone`, and apply.
+- Right: only hills.jpg and the new banner are withdrawn. README.md says that a request reaches its works' crops, posters and copies, and "nothing more". None of Ann's files has Joe's image, and her request has been lifted.
+- Seen: river.jpg, its crop and its poster are withdrawn too, for request 2, and `apply` exits with 0. Deleting the old banner from the store doesn't free them. They're held until Joe's request is lifted.
+
+**6. A name whose two words are alike withholds everyone who has one of them.**
+- Input: the rows `W1,River,Ann Williams,,,,public/a.jpg` and `W2,Hills,William Williams,,,,public/b.jpg`. Record `--name 'William Williams' --everyone`, and apply.
+- Right: only b.jpg is withdrawn. NOTES.md says that a text has to have all of a name's words, and that a first name or a surname "isn't withheld by itself".
+- Seen: a.jpg is withdrawn too, and "Ann Williams" in a notice becomes "Ann ***". Likewise `--portrait 'William Williams'` withdraws a picture that shows Ann Williams, and `--name 'Tommy Tommy'` the works of Tommy West.
+
+**7. A folder comes back without its default access control list, so files that are added later are open to everyone.**
+- Input: members/Mary Napa has mode 755 and the default list `u::rwx,g::---,g:71:rwx,o::---`, so only its owner and group 71 can read a file that's made there. Record `--name 'Mary Napa' --everyone`, apply, lift it and apply. Make a new file in the folder, with a umask of 022.
+- Right: the new file is as closed as one that was made before, or else `apply` closes the folder and says so. README.md says that a folder comes back with its "POSIX access control list", and excepts only other kinds of list.
+- Seen: the default list is gone, the new file has mode 644, and `apply` exited with 0 and no `attention:` line. If members/ has a default list for another group, the folder silently takes that one in place of its own.
+
+### For the owner to decide
+I saw each of these. README.md and NOTES.md allow them or don't say, but they could hurt someone.
+- **Restoring an older requests.json can return a restricted file.** Withdraw W1, lift it, apply and back up the register. Withdraw W1 again under request 2, and restore the backup, as the program advises for a damaged register. `preview` offers the return and exits with 0, and `apply` makes it, though nobody lifted request 2. A file that no earlier request held would stay in the store.
+- **A name request can take away a folder's password.** If members/Mary Napa/.htaccess has the same bytes as members/.htaccess, both are withdrawn as copies. The preview lists them, but has no `attention:` line, and staff can't exempt a file.
+- **A thumbnail is missed if its name has hyphens for spaces.** With "Big River.jpg" withdrawn, Big-River-150x150.jpg and Big_River_web.jpg stay public, and `suspects` says "There are no suspects." Websites commonly rename uploads in this way.
+- **Some portraits aren't even suspects.** With `--portrait 'Mary Napa'`, a photograph called "Mary Napa at the opening" stays public if its `shows` is empty. So does one whose `shows` has a line break between Mary and Napa. Nothing says so if another row matches.
+- **A new picture at a held path takes its original with it.** If the banner in bug 5 is replaced while request 1 is in force, Joe's hills.jpg is withdrawn for Ann's request. NOTES.md mentions only the new file.
+- **A store that's a whole disk stops every preview,** if it has the usual lost+found that only root can read. The refusal names that folder. `report` is refused too.
+- **A file can lose its group on the way to another disk,** if whoever runs `apply` isn't in that group. One of mode 664 came back as 644, in that person's group. The withdrawal exits with 0, and its warning names no file.
+- **Scans of one size are all read in full by every preview.** With 100 uncompressed scans of 100 MB, which differ in their first bytes, restricting one makes `preview` take 14 s with no disk to wait for. A whole archive of them would take many minutes.
