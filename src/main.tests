@@ -2668,3 +2668,43 @@ test "an edit to a placeholder during apply stays, until apply's last look" with
   // No call replaces a file only if it's unchanged. That leaves the rename itself.
   expect times_noticed > 0 and losses == 1
 }
+
+const register_path = "c/private/requests.json"
+
+fn backup() -> Text {
+  read_file(register_path) else panic("the center has a register")
+}
+
+fn refused_as_older(requests_had: Int) -> CommandResult {
+  refused(
+    "private/requests.json is older than this center, whose last request was {requests_had}. "
+      + "Restore a newer backup, or see README.md"
+  )
+}
+
+test "restoring a backup doesn't return a file that a later request holds" with scenarios {
+  with_center(() => {
+    store_poster_for_the_river()
+    lift_requests(1, 1)
+    _ = apply_preview()
+    older = backup()
+    store_poster_for_the_river()
+    newer = backup()
+    write_file(register_path, older)
+    command = each(
+      "preview",
+      "apply 1",
+      "record --work W1 --everyone --lifter Tom",
+      "suspects",
+      "include 1 public",
+      "clear 1 public/river.jpg",
+      "notice 1 Hello",
+      "lift 1 --by Tom",
+      "requests",
+      "report",
+    )
+    expect without_changes(command) == refused_as_older(2)
+    write_file(register_path, newer)
+    expect succeed("preview").ends_with("(request 2)\nThere's nothing to apply.\n")
+  })
+}
