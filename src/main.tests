@@ -2708,3 +2708,84 @@ test "restoring a backup doesn't return a file that a later request holds" with 
     expect succeed("preview").ends_with("(request 2)\nThere's nothing to apply.\n")
   })
 }
+
+// What staff do with a register. Each state that it has been in is a backup that they may restore.
+type Keeping = record | lift(index: Early) | apply | restore(age: Early) | start_afresh
+
+// With no backup, as NOTES.md says.
+fn start_afresh() {
+  remove_file(register_path)
+  main_host().run_function(() => io.remove_tree("c/private/store"))
+  _ = succeed("init")
+}
+
+test "a register is refused exactly when its center has had more requests" (steps: [Keeping; 8])
+    with scenarios {
+  set_time_limit(120s)
+  with_center(() => {
+    var backups: List<(Text, Int)> = [(backup(), 0)], in_register = 0, had = 0
+    for step in [Keeping.record] + steps[..] {
+      match step {
+        :record => if run_command("c record --work W1 --everyone --lifter Tom").exit_code == 0 {
+          in_register += 1
+          had += 1
+        }
+        :lift(index) => { _ = run_command("c lift {index + 1} --by Tom") }
+        :apply => if run_command("c preview").stdout.contains("run: apply ") {
+          _ = run_command("c apply {previewed_code()}")
+        }
+        :restore(age) => {
+          (register, count) = backups[max(backups.size - 1 - age, 0)]
+          write_file(register_path, register)
+          in_register = count
+        }
+        :start_afresh => {
+          start_afresh()
+          backups.clear()
+          in_register = 0
+          had = 0
+        }
+      }
+
+      backups.push((backup(), in_register))
+      if in_register < had {
+        expect without_changes("preview") == refused_as_older(had)
+      } else {
+        expect succeed("requests").count("  recorded: ") == in_register
+      }
+    }
+  })
+}
+
+test "no crash makes a register look older, and a request that's been shown is counted"
+    with scenarios {
+  set_time_limit(120s)
+  with_center(() => {
+    if each(false, true) { _ = succeed("record --work W2 --everyone --lifter Tom") }
+    older = backup()
+    var shown = ""
+    simulate(() => {
+      shown = run_command("c record --work W1 --everyone --lifter Tom").stdout
+      if shown.is_empty() { shown = run_command("c preview").stdout }
+    })
+
+    power_loss()
+    count = succeed("requests").count("  recorded: ")
+    if shown.contains("Recorded") or shown.contains("public/river.jpg") {
+      write_file(register_path, older)
+      expect run_command("c requests") == refused_as_older(count)
+    }
+  })
+}
+
+test "whatever fails as staff start afresh, the new register isn't refused" with scenarios {
+  set_time_limit(120s)
+  with_center(() => {
+    _ = succeed("record --work W1 --everyone --lifter Tom")
+    main_host().run_function(() => io.remove("c/private/requests.json"))
+    simulate(() => { _ = run_command("c init") })
+    power_loss()
+    if read_file(register_path) is none { _ = succeed("init") }
+    expect succeed("requests") == "No requests have been recorded.\n"
+  })
+}
