@@ -17,6 +17,7 @@
 12. An included file comes back only when its request, and every other that covers it, is lifted.
 13. A notice never changes which files are withdrawn or returned.
 14. After an `apply`, no placeholder has the notice of a request that's been lifted, or that covers none of its files.
+15. No file returns through a register that has fewer requests than its center has had, and no crash makes a register look like one.
 
 ## Other rules
 - A withheld name also withdraws that person's artworks. It covers every item whose id, title, artist, shows or files mention it, and every file whose path does. Other columns aren't searched.
@@ -33,7 +34,8 @@
 - At each `apply`, a request in force remembers the bytes of every file whose path mentions one of its names, in any audience or the store. Until it's lifted, it covers those bytes in the audiences that it affects. Remembering moves nothing and holds no path. If an `apply` would do nothing but remember new bytes, the preview prints `remember  named files` before any attention lines, and offers a code.
 - A preview doesn't hold a shared file, so that staff can mend a wrong link that it shows them. If the link is taken out before the `apply`, that request never covers the file.
 - A request is recorded even if no preview could be made, as when the catalog needs mending. If the store has files, `record` then says that it holds none of them yet. A `--work` is refused until the catalog is mended, since its id can't be checked, and any request is while shared/ itself can't be listed.
-- If private/requests.json is lost while files are withdrawn, `init` refuses to start a new one. With no backup, move private/store somewhere private, run `init` and record every request again before putting it back. Each file then stays there until a request has covered it and been lifted.
+- If private/requests.json is lost while files are withdrawn, `init` refuses to start a new one. With no backup, move private/store somewhere private, run `init` and record every request again before putting it back. Each file then stays there until a request has covered it and been lifted. `init` starts the tally of requests again too.
+- `suspects`, `requests`, `report` and a command that's refused write nothing, so they don't bring the tally up to date. If the tally can't be raised, the command exits with 1, though the register has been saved.
 - A request's terms can't be edited, and it can't be deleted. Neither a lift nor an `include` can be undone.
 - Ids, paths, audiences and lifters are compared without regard to case.
 - `--everyone` includes audiences that are added later. A file that's directly in shared/ counts as seen by every audience.
@@ -51,7 +53,7 @@
 - The store may be on another disk, with the small risk to rule 5 that README.md ends with.
 - If one file won't move, `apply` reports it, moves the others and exits with 1.
 - The only leftovers that `apply` deletes are an unfinished apply's own drafts, which the preview lists as `discard`. Their name is .artkeep-draft and then the text in private/unfinished, which is random, or empty if an older version wrote it.
-- The help, a mistake in the command line, `init`, a register that can't be read and a wait of over 10 seconds for another command get the program's own fixed words, unmasked, since the requests haven't been read. They quote nothing that was typed or found, so an unknown command or option is pointed out by its position.
+- The help, a mistake in the command line, `init`, a register that can't be read or is older than its center, and a wait of over 10 seconds for another command get the program's own fixed words, unmasked, since the requests haven't been read. They quote nothing that was typed or found, so an unknown command or option is pointed out by its position.
 - A suspect of a request in force is a file, shared or stored, in an audience that the request affects, which it doesn't cover and hasn't cleared, and which has one of the four reasons in README.md. Suspicion moves nothing and delays no return.
 - A text hints at a person if it mentions their name, any two of its words, or its first initial with its last word. The words are those of a mention, so Napa-Jones and McDonald are two each, and a name with no space or comma in it is one.
 - A name that's recorded surname first isn't turned round to find its initial. So "M. Napa" hints at `--name 'Mary Napa'`, but not at `--name 'Napa, Mary'`.

@@ -131,6 +131,19 @@ A path is below shared/, and means every file there, shared or stored. `clear` s
 - Texts for a `--portrait` or a `--work`, titles for anything but a whole name, and the catalog's other columns.
 - Whatever a symbolic link leads to, and anything outside shared/ and the store.
 
+## Restoring a backup
+If the register, private/requests.json, is damaged or lost, restore its newest backup. An empty file such as private/last-request-7 is a tally of the center's requests. Every command that reads the register refuses one with fewer, and says that it's `older` than the center.
+
+**To go on when there's no newer backup,** have nobody run `apply` until the last step.
+1. Note the number in the refusal, and delete every file in private/ whose name begins with `last-request-`.
+2. Run `requests`, and `record` each lost request again, in order, until you reach that number. Then repeat any `lift`, `include`, `clear` and `notice` since the backup.
+3. Run `preview`, and check each `return` line. If a lost request covered that file, `include` it in that request.
+
+**These restores can't be noticed**
+- A backup with as many requests. It forgets the lifts, includes, clearances, notices and held files since it was made, so a file that a request had only come to cover since then may return. Do step 3.
+- One that takes the tally away too, as when private/ or the whole center is replaced. Copying an older private/ over the present one is noticed.
+- One that lacks only requests which were never tallied. An older version kept no tally, and a `record` that's cut short may leave it behind. The next `preview`, or any command that saves the register, brings it up to date. So run `preview` after an upgrade.
+
 ## What's proved
 The proofs start from the register (private/requests.json), the catalog and the list of files as they were read, and end at the calls that write or print. They cover runs that don't panic or hang. They take as given which texts mention a name, and which WITHHELD.txt files are placeholders. Both are only tested, and REVIEWS.md has cases where they're wrong.
 
@@ -144,6 +157,7 @@ A *plan* is the changes that `preview` shows and `apply` makes. A request *holds
 **What comes back**
 - `apply` takes a file out of the store only if its plan says so, no request in force covers it, and every request that holds it from its audience has been lifted, whatever the catalog says.
 - Every file that a plan covers is saved as held before `apply` moves any, and every stored one before `preview` prints. That `record` does the same is only tested.
+- No command gets to use a register with fewer requests than a tally that's listed in private/. The tally is raised only after the register has been saved or synced. That it then has the right number, and that no crash makes a register look older, are only tested.
 - No command saves a register that drops or rewords a request that it read, or lets go of a file that's held or included. `init` starts a new one only if the store has no folder of withdrawn files.
 - A request is recorded with the scope, audiences and lifters that were typed. It ends only if the command line lifts it by number, in the name of a person whom it lists, so no date ends one. The register accepts every such lift of a request in force.
 - If a request in force holds a path that has no file, shared or stored, the preview has an `attention:` line for that request. The count in it is only tested, and so are the same lines from `apply` and `lift`.
@@ -162,7 +176,7 @@ A *plan* is the changes that `preview` shows and `apply` makes. A request *holds
 **What `apply` does**
 - It runs only if its plan's code was typed, and every move has a line in that plan's preview.
 - The code is made from the plan's moves, its changes to placeholders and their notices, and the folders and leftover drafts to remove. That the code changes when they do is only tested. It has eight digits, so a changed plan has one chance in 100 million of keeping it.
-- It does nothing outside the plan, except to save the register, make the folders and drafts that its steps need, keep private/unfinished and remove the store's empty folders. The other commands write only the register and what `init` makes.
+- It does nothing outside the plan, except to save the register and its tally, make the folders and drafts that its steps need, keep private/unfinished and remove the store's empty folders. The other commands write only the register, its tally and what `init` makes.
 - If it runs to the end, it has tried every planned move, and has noted a failure if any failed.
 - A move never replaces a file. On the way to another disk, the original is removed only after a synced copy is in place. That the copy has the same bytes is only tested.
 - If a returning file's bytes are already in its place, the stored copy is deleted only after the shared one has been read again, found equal and synced.

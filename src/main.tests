@@ -2329,7 +2329,7 @@ const judgments: List<Text> = ["c include 1 public", "c clear 1 public/hills.jpg
 
 test "including and clearing happen wholly or not at all" with scenarios {
   set_time_limit(120s)
-  with_trial(() => check_all_or_nothing(each(judgments), reads: ["c suspects"]))
+  with_trial(() => check_all_or_nothing(each(judgments), reads: ["c suspects", "c preview"]))
 }
 
 test "two staff who judge at once act as if one ran after the other" with scenarios {
@@ -2787,5 +2787,50 @@ test "whatever fails as staff start afresh, the new register isn't refused" with
     power_loss()
     if read_file(register_path) is none { _ = succeed("init") }
     expect succeed("requests") == "No requests have been recorded.\n"
+  })
+}
+
+test "a center that an older version set up is guarded once its register is saved or previewed"
+    with scenarios {
+  with_river_to_withdraw(() => {
+    _ = succeed(each("preview", "notice 1 Hello", "lift 1 --by 'Ann Hill'", "apply 62041758"))
+    write_file(register_path, `{"requests": []}`)
+    expect without_changes("preview") == refused_as_older(2)
+  })
+}
+
+test "a register is refused though all of an older private/ was copied over the new"
+    with scenarios {
+  with_center(() => {
+    store_poster_for_the_river()
+    older = files_in("private")
+    _ = succeed("record --work W2 --everyone --lifter Tom")
+    for path, contents in older { write_file("c/private/{path}", contents) }
+    expect without_changes("preview") == refused_as_older(2)
+  })
+}
+
+test "an init that's refused doesn't let an older register in" with scenarios {
+  with_center(() => {
+    older = backup()
+    store_poster_for_the_river()
+    if each(false, true) { remove_file(register_path) }
+    expect run_command("c init").exit_code == 1
+    write_file(register_path, older)
+    expect without_changes("preview") == refused_as_older(1)
+  })
+}
+
+test "staff can go on with an older register, and record the lost request again" with scenarios {
+  with_center(() => {
+    store_poster_for_the_river()
+    lift_requests(1, 1)
+    _ = apply_preview()
+    older = backup()
+    store_poster_for_the_river()
+    write_file(register_path, older)
+    remove_file("c/private/last-request-2")
+    expect run_command("c record --work W1 --everyone --lifter Tom") == after_record(2, [])
+    expect succeed("preview").ends_with("(request 2)\nThere's nothing to apply.\n")
   })
 }
