@@ -2834,3 +2834,39 @@ test "staff can go on with an older register, and record the lost request again"
     expect succeed("preview").ends_with("(request 2)\nThere's nothing to apply.\n")
   })
 }
+
+const members_notice = "Members may ring Ruby at home."
+
+fn store_with_a_notice_for_members() {
+  _ = succeed("record --work P1 --everyone --lifter Tom")
+  _ = succeed("record --work W2 --audience members --lifter Tom")
+  give_notice(2, members_notice)
+  _ = apply_preview()
+}
+
+test "a placeholder that's copied over another is updated, or goes when its files return"
+    with scenarios {
+  with_center(() => {
+    before = files_in("shared")
+    store_with_a_notice_for_members()
+    write_file("c/shared/public/WITHHELD.txt", with_notices([members_notice]))
+    if each(false, true) { expect_update_to([]) }
+    lift_requests(1, 2)
+    _ = apply_preview()
+    expect files_in("shared") == before
+  })
+}
+
+test "a placeholder whose folder takes another's old name is still a placeholder" with scenarios {
+  with_center(() => {
+    store_with_a_notice_for_members()
+    main_host().run_function(() => {
+      io.rename("c/shared/public", "c/shared/2026")
+      io.rename("c/shared/members", "c/shared/public")
+    })
+
+    record_unmatched("--name", "Ruby --everyone --lifter Tom")
+    expect_apply_to_match_preview()
+    expect shown_placeholders() == Map.of_pairs([("public/WITHHELD.txt", placeholders.sentence)])
+  })
+}
