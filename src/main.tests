@@ -1462,6 +1462,7 @@ type Step =
   | lose(index: Early)  // a file goes from the store
   | judge(index: Early, Judgment)
   | notice(index: Early, Saying)
+  | copy_placeholder(index: Early, beside: Picture)  // it may be one that's long gone
   | preview
   | apply
 
@@ -1550,6 +1551,7 @@ fn apply_and_look(edit center: Model) {
   center.apply()
   expect_apply_to_match_preview()
   expect shown_placeholders() == center.placeholders(shared_folders())
+  for _, words in shown_placeholders() { center.written.push_unique(words) }
   after = run_command("c preview")
   expect_missing_files_and_suspects(after, center)
   expect after.exit_code == if center.needs_attention() { 3 } else { 0 }
@@ -1603,6 +1605,10 @@ fn take_step(step: Step, edit center: Model) {
       done = after_notice(if saying is :blank { "Removed" } else { "Saved" }, index + 1)
       printed = if center.give_notice(index, saying) { done } else { "" }
       expect_output_or_refusal("notice {index + 1} '{saying.typed}'", printed)
+    }
+    :copy_placeholder(index, beside) => if not center.written.is_empty() {
+      folder = if beside.path.has('/') { "{beside.path.cut_last('/').0}/" } else { "" }
+      write_file("c/shared/{folder}WITHHELD.txt", center.written[index % center.written.size])
     }
     :preview => {
       center.preview()
@@ -1704,6 +1710,25 @@ test "the folders and the placeholders match a model as notices change" (
 
   for (index, saying, step) in rounds { steps.extend([Step.apply, :notice(index, saying), step]) }
   follow_history(links, steps)
+}
+
+// Most drawn histories have no two placeholders that differ, so here each audience has a notice.
+test "the placeholders match a model wherever old ones are copied" (
+  subjects: [Subject; 2],
+  rounds: [(Early, Picture, Step); 2],
+) with scenarios {
+  set_time_limit(120s)
+  var steps: List<Step> = [
+    :record(subjects[0], :public),
+    :record(subjects[1], :members),
+    :notice(0, :naming),
+    :notice(1, :ring),
+  ]
+  for (index, beside, step) in rounds {
+    steps.extend([Step.apply, :copy_placeholder(index, beside), step])
+  }
+
+  follow_history([], steps)
 }
 
 // Any of these may be a file's name or a folder's.

@@ -67,6 +67,7 @@ data Ask {
 
 pub type Model {
   pub links: List<Link> = [],
+  pub written: List<Text> = [],  // the words of every placeholder so far. A copy of one is one too
   asks: List<Ask> = [],
   pub readonly shown: List<Version>,
   pub readonly stored: List<Version> = [],  // from the newest
