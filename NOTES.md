@@ -16,7 +16,7 @@
 11. A suspect that nobody has cleared, with its present path and bytes, is counted by every preview.
 12. An included file comes back only when its request, and every other that covers it, is lifted.
 13. A notice never changes which files are withdrawn or returned.
-14. After an `apply`, no placeholder has the notice of a request that's been lifted, or that covers none of its files.
+14. After an `apply`, no placeholder has the notice of a request that's been lifted, or that covers none of its files, however it was moved or copied.
 15. No file returns through a register that has fewer requests than its center has had, and no crash makes a register look like one.
 
 ## Other rules
@@ -70,4 +70,4 @@
 - A placeholder stands for the withheld files whose nearest placeholder it is. It has the standard sentence, and then the notices of the requests in force that cover those files, one to a line, in order of request. A line that's the same as an earlier one is left out.
 - Every name that a request in force withholds is masked in a placeholder, whichever audience has it, even if the name's words are on different lines. So recording or lifting a name can update a placeholder.
 - A code is refused once the words that its `add` or `update` would write have changed. If staff edit a placeholder while `apply` runs, before its last look, the update fails and the edit stays.
-- A WITHHELD.txt is a placeholder if it's just the standard sentence, or has exactly the words of one that an `apply` wrote at that path. Where the last `apply` left no WITHHELD.txt, words that one wrote anywhere count too, so a placeholder that's moved or copied with its folder is still one. Any other is staff's own, and keeps whatever notices are in it. So are those with notices if private/requests.json is lost.
+- A WITHHELD.txt is a placeholder if it's just the standard sentence, or has exactly the words that any `apply` wrote, at any path. The words that a plan would write count already, or else rule 7 couldn't hold. Any other is staff's own, and keeps whatever notices are in it.

@@ -94,7 +94,7 @@ To do this, run: apply 15016204
 ```
 A new notice replaces the last, and a blank one removes it. Put `--` before one that begins with a dash. `requests` shows each request's notice, and the `apply` after a lift takes it out of the placeholders. **Anyone who can open the folder can read it.** A withheld name is masked there, but a part of one, such as a first name by itself, isn't.
 
-A WITHHELD.txt that staff write or edit is theirs. It's never updated or removed as a placeholder, so **a notice in it stays after a lift**. An edit that leaves just the standard sentence, or words that `apply` once wrote there, can't be told from a placeholder.
+A WITHHELD.txt is a placeholder if it has just the standard sentence, or exactly the words that any `apply` wrote, at any path. So it's still one wherever it's moved or copied. **Staff's own file with such words is taken for one,** starting with the `apply` that first plans them, and is updated or removed. Any other that staff write or edit is theirs, so **a notice in it stays after a lift**. The register is what knows the words. If it's lost or restored, delete by hand the placeholders whose notices it hasn't seen.
 
 ## Files that a request may have missed
 By itself, a request covers a resized or edited copy only through the catalog, and a name only where all of its words are in the columns above or a path. `suspects` lists the other files that it may be about, shared or stored, in the audiences that it affects. `preview` counts them, but **`apply` leaves them on show and doesn't mention them**. Each has the first of these reasons that applies.

@@ -240,12 +240,16 @@ fn lift(take center: Center, number: Int, person: Name) -> Report {
 fn make_plan(center: Center, catalog: Catalog) -> plans.Plan {
   claim if succeeds { identical(result.register, center.register) }
 
-  plans.Plan(
-    center.register,
-    catalog,
-    survey.take_inventory(center),
-    file => survey.digest_of(center, file),
-  )
+  // Staff's own file is a placeholder once its words are written anywhere. A plan that writes them
+  // has to take it for one, or it would leave something to apply.
+  var upcoming = List<Text>()
+  loop {
+    inventory = survey.take_inventory(center, upcoming)
+    plan = plans.Plan(center.register, catalog, inventory, file => survey.digest_of(center, file))
+    unchecked = plan.words_that_staff_may_have().filter(words => not upcoming.has(words))
+    if unchecked.is_empty() { return plan }
+    upcoming.extend(unchecked)
+  }
 }
 
 // Saves which requests cover each stored file, so that no later edit of the catalog can return it.

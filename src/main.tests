@@ -2534,7 +2534,8 @@ test "a notice doesn't repeat the standard sentence" with scenarios {
   })
 }
 
-test "a WITHHELD.txt that staff wrote or edited stays theirs, whatever it says" with scenarios {
+test "a WITHHELD.txt that staff wrote or edited stays theirs, unless apply writes its words"
+    with scenarios {
   with_center(() => {
     own_words = with_notices(each([["River."], ["Rover."], ["River.", "Hills."]]))
     _ = succeed("record --work W1 --audience public --lifter Tom")
@@ -2547,7 +2548,9 @@ test "a WITHHELD.txt that staff wrote or edited stays theirs, whatever it says" 
     expect succeed("preview").ends_with("There's nothing to apply.\n")
     lift_requests(1, 2)
     _ = apply_preview()
-    expect words_in("members") == own_words and words_in("public") is none
+    is_taken = own_words == with_notices(["River."])
+    expect words_in("members") == (if is_taken { none } else { some(own_words) })
+    expect words_in("public") is none
   })
 }
 
@@ -2893,5 +2896,15 @@ test "a placeholder whose folder takes another's old name is still a placeholder
     record_unmatched("--name", "Ruby --everyone --lifter Tom")
     expect_apply_to_match_preview()
     expect shown_placeholders() == Map.of_pairs([("public/WITHHELD.txt", placeholders.sentence)])
+  })
+}
+
+test "placeholders that the last version knew by their paths are known at any" with scenarios {
+  with_center(() => {
+    store_with_a_notice_for_members()
+    by_path = `"by_path": {"public/WITHHELD.txt": []}, "anywhere"`
+    write_file(register_path, backup().replace(`"anywhere"`, by_path))
+    write_file("c/shared/public/WITHHELD.txt", with_notices([members_notice]))
+    expect_update_to([])
   })
 }

@@ -1,7 +1,7 @@
 // What the public sees where files were withdrawn: a placeholder, and no folder with a withheld
 // name.
 import ./decisions { Decision }
-import ./files { Inventory, audience_of, file_name_of, folders_above }
+import ./files { Content, Inventory, audience_of, folders_above }
 import ./names { Names, Searchable }
 import ./requests { Register, Written }
 
@@ -123,22 +123,9 @@ fn wording(notices: [Text], withheld: Names) -> Text {
   withheld.mask(lines.keys().join(""))
 }
 
-// This is saved before any placeholder changes, so it has both their old words and their new ones.
-pub fn written_after(take written: Written, changes: Changes, decisions: [Decision]) -> Written {
-  var left = Set<Text>()
-
-  // Staff's own files stay theirs, even if a placeholder comes to have the same words.
-  for decision in decisions {
-    if file_name_of(decision.file.path) == file_name { left.add(decision.file.path) }
-  }
-
-  for placeholder in changes.wanted { left.add(placeholder.path) }
-  written.by_path = Map.of(left.keys(), path => (copy path, written.by_path.get(path) else Set()))
-  for placeholder in changes.wanted {
-    if placeholder.was is some(words) { written.add(placeholder.path, words) }
-    written.add(placeholder.path, placeholder.words)
-  }
-
+// This is saved before any placeholder changes, so that a crash leaves none unknown.
+pub fn written_after(take written: Written, changes: Changes) -> Written {
+  for placeholder in changes.wanted { written.anywhere.add(Content.of(placeholder.words)) }
   written
 }
 

@@ -104,21 +104,10 @@ pub fn Request.has_cleared(self, place: Str, digest: Str?) -> Bool {
 pub data KnownFolder { access: Access?, was_removed: Bool }
 
 // What applies have put in placeholders. It's how one with notices is told from staff's own file.
-pub data Written {
-  anywhere: Set<Content> = Set(),
-  by_path: Map<Text, Set<Content>> = Map(),  // for each WITHHELD.txt that the last apply left
-}
+// It has no paths, since a placeholder may be moved or copied to any.
+pub data Written { anywhere: Set<Content> = Set() }
 
-// A placeholder may have come to a new path with its folder, so there any of them counts.
-pub fn Written.possible_at(self, path: Str) -> read Set<Content> {
-  if @by_path.get(path) is some(contents) { contents } else { @anywhere }
-}
-
-pub fn Written.add(edit self, path: Str, words: Str) {
-  content = Content.of(words)
-  @anywhere.add(content)
-  @by_path.get_or_insert(path, Set()).add(content)
-}
+Written is Json { removed = ["by_path"] }
 
 pub type Register {
   pub readonly requests: List<Request> = [],  // staff number them from 1

@@ -15,7 +15,10 @@ import ./files {
 import ./placeholders
 
 // A folder that can't be read fails the survey, since it might hold a restricted image.
-pub fn take_inventory(center: Center) -> Inventory {
+// `upcoming` has words that count as a placeholder's, though no apply has written them yet.
+pub fn take_inventory(center: Center, upcoming: [Text] = []) -> Inventory {
+  var written = copy center.register.written.anywhere
+  for words in upcoming { written.add(Content.of(words)) }
   var inventory = Inventory {
     has_unfinished_apply: center.folder.exists(unfinished_marker),
     is_store_exposed: is_store_exposed(center),
@@ -26,7 +29,7 @@ pub fn take_inventory(center: Center) -> Inventory {
   for entry in center.folder.walk(shared_folder, _ => true) {
     match entry.stat.kind {
       :file if is_draft(entry, draft_name) => inventory.drafts.push("{shared_folder}/{entry.name}")
-      :file if placeholder_words(center, entry) is some(words) =>
+      :file if placeholder_words(center, entry, written) is some(words) =>
         inventory.placeholders[entry.name] = words
       :file => inventory.files.push(File(entry.name, entry.stat.size))
       :folder if is_draft_folder(center, entry, draft_name) =>
@@ -81,17 +84,16 @@ fn is_draft_folder(center: Center, entry: io.Entry, draft_name: Str?) -> Bool {
     and center.folder.list_names("{shared_folder}/{entry.name}").is_empty()
 }
 
-// Someone's own file of the same name is an ordinary file, so it's never replaced or removed.
-fn placeholder_words(center: Center, entry: io.Entry) -> Text? {
+// With any other words it's someone's own file, so it's never replaced or removed.
+fn placeholder_words(center: Center, entry: io.Entry, written: Set<Content>) -> Text? {
   if file_name_of(entry.name) != placeholders.file_name { return none }
-  possible = center.register.written.possible_at(entry.name)
   size = entry.stat.size
-  if size != placeholders.sentence.size and not possible.any(content => content.size == size) {
+  if size != placeholders.sentence.size and not written.any(content => content.size == size) {
     return none
   }
 
   words = try center.folder.read("{shared_folder}/{entry.name}").into_text()
-  if words == placeholders.sentence or possible.has(Content.of(words)) { words } else { none }
+  if words == placeholders.sentence or written.has(Content.of(words)) { words } else { none }
 }
 
 // Leaves out the paths that have no folder in the shared folder.
