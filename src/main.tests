@@ -2908,3 +2908,18 @@ test "placeholders that the last version knew by their paths are known at any" w
     expect_update_to([])
   })
 }
+
+// The last version took one that had been copied for staff's own file, and could withdraw it.
+test "a placeholder that's in the store doesn't return with a lifted notice" with scenarios {
+  with_center(() => {
+    before = files_in("shared")
+    write_file("c/shared/public/web/WITHHELD.txt", "poster")
+    store_with_a_notice_for_members()
+    stored = "private/store/1/public/web/WITHHELD.txt"
+    write_file("c/{stored}", with_notices([members_notice]))
+    lift_requests(1, 2)
+    expect_apply_to_match_preview()
+    expect files_in("shared") == before
+    expect concerns() == ["{stored} can't return: it has a placeholder's words, so delete it"]
+  })
+}
