@@ -71,3 +71,4 @@
 - Every name that a request in force withholds is masked in a placeholder, whichever audience has it, even if the name's words are on different lines. So recording or lifting a name can update a placeholder.
 - A code is refused once the words that its `add` or `update` would write have changed. If staff edit a placeholder while `apply` runs, before its last look, the update fails and the edit stays.
 - A WITHHELD.txt is a placeholder if it's just the standard sentence, or has exactly the words that any `apply` wrote, at any path. The words that a plan would write count already, or else rule 7 couldn't hold. Any other is staff's own, and keeps whatever notices are in it.
+- A WITHHELD.txt in the store that has a placeholder's words never returns. Once its requests are lifted, it's pointed out for staff to delete.

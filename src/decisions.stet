@@ -8,6 +8,7 @@ pub table Obstacle | reason: Str {
   unexplained      | "no request is known to have put it there"
   place_taken      | "something else is now in its place"
   audience_gone    | "its audience's folder is gone"
+  placeholder      | "it has a placeholder's words, so delete it"
 }
 
 pub type Action =
@@ -88,6 +89,9 @@ fn holders_of(file: File, requests: [Request], traces: [Trace]) -> List<Size> {
 data Occupants { files: Map<Text, File> = Map(), folders: Set<Text> = Set() }
 
 fn way_back(file: File, inventory: Inventory, occupants: Occupants) -> Action {
+  // It could put a lifted request's notice back on show.
+  if inventory.stored_placeholders.has(file.location()) { return :stuck(:placeholder) }
+
   if occupants.files.get(file.path) is some(occupant) {
     is_same = file.digest is not none and occupant.digest == file.digest
     return if is_same { :drop_spare } else { :stuck(:place_taken) }

@@ -38,6 +38,8 @@ pub data Inventory {
   folders: Set<Text> = Set(),  // in the shared folder
   placeholders: Map<Text, Text> = Map(),  // with their words. These aren't among the files
   links: Set<Text> = Set(),  // all else there that's neither a file nor a folder
+  // the locations of stored files with a placeholder's words
+  stored_placeholders: Set<Text> = Set(),
   strays: List<Text> = [],  // what's in the store, but isn't a file in a batch
   drafts: List<Text> = [],  // where a crash has left them, in the center's folder
   has_unfinished_apply: Bool = false,

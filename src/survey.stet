@@ -29,7 +29,7 @@ pub fn take_inventory(center: Center, upcoming: [Text] = []) -> Inventory {
   for entry in center.folder.walk(shared_folder, _ => true) {
     match entry.stat.kind {
       :file if is_draft(entry, draft_name) => inventory.drafts.push("{shared_folder}/{entry.name}")
-      :file if placeholder_words(center, entry, written) is some(words) =>
+      :file if placeholder_words(center, shared_folder, entry, written) is some(words) =>
         inventory.placeholders[entry.name] = words
       :file => inventory.files.push(File(entry.name, entry.stat.size))
       :folder if is_draft_folder(center, entry, draft_name) =>
@@ -48,6 +48,9 @@ pub fn take_inventory(center: Center, upcoming: [Text] = []) -> Inventory {
         and entry.name.cut('/') is (top, some(path))
         and batch_number(top) is some(batch) {
       stored.push(File(path, entry.stat.size, batch))
+      if placeholder_words(center, store_folder, entry, written) is not none {
+        inventory.stored_placeholders.add("{store_folder}/{entry.name}")
+      }
     } else {
       inventory.strays.push("{store_folder}/{entry.name}")
     }
@@ -85,14 +88,14 @@ fn is_draft_folder(center: Center, entry: io.Entry, draft_name: Str?) -> Bool {
 }
 
 // With any other words it's someone's own file, so it's never replaced or removed.
-fn placeholder_words(center: Center, entry: io.Entry, written: Set<Content>) -> Text? {
+fn placeholder_words(center: Center, root: Str, entry: io.Entry, written: Set<Content>) -> Text? {
   if file_name_of(entry.name) != placeholders.file_name { return none }
   size = entry.stat.size
   if size != placeholders.sentence.size and not written.any(content => content.size == size) {
     return none
   }
 
-  words = try center.folder.read("{shared_folder}/{entry.name}").into_text()
+  words = try center.folder.read("{root}/{entry.name}").into_text()
   if words == placeholders.sentence or written.has(Content.of(words)) { words } else { none }
 }
 
