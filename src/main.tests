@@ -2923,3 +2923,22 @@ test "a placeholder that's in the store doesn't return with a lifted notice" wit
     expect concerns() == ["{stored} can't return: it has a placeholder's words, so delete it"]
   })
 }
+
+test "a thumbnail is a suspect though a website has renamed it" with scenarios {
+  with_center(() => {
+    write_file("c/catalog.csv", "{catalog.lines()[0]}\nW1,,Ann Hill,,,,public/Big River.jpg\n")
+    alike: List<Text> = [
+      "Big-River-150x150.jpg",
+      "Big_River_web.jpg",
+      "bigriver.jpg",
+      "old Big River.png",
+    ]
+    for name in alike + ["Big River.jpg", "Big-Rivers.jpg", "river-big.jpg"] {
+      write_file("c/shared/public/{name}", name)
+    }
+
+    _ = succeed("record --work W1 --everyone --lifter Tom")
+    _ = apply_preview()
+    expect listed_suspects() == alike.map(name => "public/{name}  (request 1: like a covered file)")
+  })
+}
