@@ -28,26 +28,37 @@ table Piece | text: Str {
   digit     | "1"
   hyphen    | "-"
   dot       | "."
+  space     | " "
 }
 
 fn text_of(pieces: [Piece]) -> Text { pieces.map(piece => piece.text).join("") }
 
-test "names are alike exactly when a plain search says so" (
-  before: [Piece; 2],
-  covered: [Piece; 3],
-  after: [Piece; 2],
-) {
-  sought = text_of(covered).lower_ascii()
-  name = text_of(before[..each(0..=2)]) + text_of(covered) + text_of(after[..each(0..=2)])
+fn letters_and_digits(text: Str) -> Text { text.replace("-", "").replace(".", "").replace(" ", "") }
+
+// Tries every stretch of the name that has no letter or digit touching it.
+fn plain_search(name: Str, stem: Str) -> Bool {
+  sought = stem.lower_ascii()
   padded = "-{name.lower_ascii()}-"
-  var is_found = false
-  for at in 1..padded.size - sought.size {
-    if padded[at..].starts_with(sought)
-        and padded[at - 1] is '-' | '.'
-        and padded[at + sought.size] is '-' | '.' {
-      is_found = true
+  for start in 1..padded.size {
+    for end in start..padded.size {
+      if padded[start - 1] is not '-' | '.' | ' ' or padded[end] is not '-' | '.' | ' ' { continue }
+      stretch = padded[start..end]
+      if sought.size >= 4 and stretch == sought { return true }
+      bare = letters_and_digits(sought)
+      if bare.size >= 4 and letters_and_digits(stretch) == bare { return true }
     }
   }
 
-  expect is_like("{name}.jpg", "{text_of(covered)}.tif") == (is_found and sought.size >= 4)
+  false
+}
+
+test "names are alike exactly when a plain search says so" (
+  before: [Piece; 2],
+  covered: [Piece; 4],
+  after: [Piece; 2],
+) {
+  stem = text_of(covered[..each(3, 4)])
+  upload = each(stem, letters_and_digits(stem), stem.replace(" ", "-"), stem.replace("b", "-b"))
+  name = text_of(before[..each(0..=2)]) + upload + text_of(after[..each(0..=2)])
+  expect is_like("{name}.jpg", "{stem}.tif") == plain_search(name, stem)
 }
