@@ -101,7 +101,7 @@ By itself, a request covers a resized or edited copy only through the catalog, a
 
 | Reason | What it means |
 |-|-|
-| like a covered file | Its stem has the stem of a file that the request covers, or would cover if it affected everyone, with no letter or digit touching it. A stem is a file's name before its last dot, in any case, and one under four characters doesn't count. |
+| like a covered file | Its stem has the stem of a file that the request covers, or would cover if it affected everyone, with no letter or digit touching it. A stem is a file's name before its last dot, in any case, and one under four characters doesn't count. If the covered stem has four or more letters and digits, only those are compared, so Big-River-150x150.jpg and bigriver.jpg are like Big River.jpg. |
 | may name the person | Its path, or `artist` or `shows` in a row that lists it, hints at a `--name`. So too for a `--portrait`, except in `artist`. |
 | name in its text | It ends in .txt, .md, .csv, .html, .htm, .xml, .svg or .json, and one of its lines hints at a `--name`. |
 | couldn't be read | It's such a text, the request has a `--name`, and reading failed. |

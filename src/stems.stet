@@ -19,24 +19,39 @@ pub type Stems { requests: Map<Text, List<Size>> }
 
 pub fn Stems.new() -> Stems { Stems { requests: Map() } }
 
+// Websites change the spaces and punctuation in an upload's name, so those count only in a stem
+// that would be too short without them.
 pub fn Stems.add(edit self, path: Str, request: Size) {
   stem = stem_of(path)
-  if unicode.nfc(stem).char_count() >= min_characters {
-    @requests.get_or_insert(key_of(stem), []).push_unique(request)
+  chars = unicode.nfc(stem).char_list()
+  if chars.size < min_characters { return }
+  is_long = chars.count(c => is_letter_or_digit(c)) >= min_characters
+  var key = ""
+  for c in key_of(stem).chars {
+    if is_letter_or_digit(c) or not is_long { key.push_char(c) }
   }
+
+  @requests.get_or_insert(key, []).push_unique(request)
 }
 
 // The requests with a stem that's in this file's, with no letter or digit touching it.
 pub fn Stems.requests_like(self, path: Str) -> Set<Size> {
   key = key_of(stem_of(path))
-  var starts: List<Size> = [0], found = Set<Size>()
+
+  // `bare` has just the letters and digits so far. Each start is a place in the key and in that.
+  var bare = "", starts: List<(Size, Size)> = [(0, 0)], found = Set<Size>()
   for (at, c) in unicode.char_indices("{key} ") {
-    if is_letter_or_digit(c) { continue }
-    for start in starts {
-      if @requests.get(key[start..at]) is some(requests) { found.extend(requests) }
+    if is_letter_or_digit(c) {
+      bare.push_char(c)
+      continue
     }
 
-    starts.push(at + c.utf8_size())
+    for (start, bare_start) in starts {
+      if @requests.get(key[start..at]) is some(requests) { found.extend(requests) }
+      if @requests.get(bare[bare_start..]) is some(requests) { found.extend(requests) }
+    }
+
+    starts.push((at + c.utf8_size(), bare.size))
   }
 
   found

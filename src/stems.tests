@@ -22,6 +22,16 @@ test "a stem under four characters doesn't count" {
   expect is_like("1998-150.jpg", "1998.tif")
 }
 
+test "spaces and punctuation count only in a stem with under four letters and digits" {
+  expect is_like(
+    each("Big River 2.jpg", "b.i.g–river.jpg"),
+    each("bigriver.tif", "(Big_River).tif"),
+  )
+  expect is_like("ETE\u{301}1-150.jpg", "eté 1.tif")
+  expect is_like("a.b.c-150.jpg", "a.b.c.tif") and not is_like("a-b-c-150.jpg", "a.b.c.tif")
+  expect not is_like("mass.jpg", "maß!.tif")
+}
+
 table Piece | text: Str {
   word      | "ab"
   capital   | "AB"
