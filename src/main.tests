@@ -2942,3 +2942,47 @@ test "a thumbnail is a suspect though a website has renamed it" with scenarios {
     expect listed_suspects() == alike.map(name => "public/{name}  (request 1: like a covered file)")
   })
 }
+
+const short_names_rows = """
+  W3,Bird in a tree,Joe West,,,,public/bird.jpg
+  W4,Fire,Ina Hill,,,,public/fire.jpg
+  W5,Rain,Mary Anne Lane,,,,public/rain.jpg
+  W6,Dunes,Pat O'Dea,,,,public/dunes.jpg
+  """
+
+fn add_works_for_short_names() {
+  write_file("c/catalog.csv", catalog + short_names_rows)
+  write_file("c/shared/public/about.txt", "We work in a shed.\n")
+  for name in ["bird", "fire", "rain", "dunes", "panels-x-and-y"] {
+    write_file("c/shared/public/{name}.jpg", name)
+  }
+}
+
+test "a short name isn't found in ordinary words that spell it" with scenarios {
+  with_center(() => {
+    add_works_for_short_names()
+    names = "--name Ina --name Andy --name Maryanne --name Odea"
+    recorded = run_command("c record {names} --everyone --lifter Tom")
+    give_notice(1, "Ring again in a month.")
+    _ = apply_preview()
+    expect stored_paths() == ["1/public/dunes.jpg", "1/public/fire.jpg", "1/public/rain.jpg"]
+    expect words_in("public") == with_notices(["Ring again in a month."])
+    expect listed_suspects() == [] and recorded == after_record(1, ["--name 2"])
+  })
+}
+
+test "a file that a short name already holds stays held" with scenarios {
+  with_center(() => {
+    add_works_for_short_names()
+    write_file(register_path, """
+      \{"requests": [\{
+        "terms": \{"scope": \{"names": ["Ina"]}, "audiences": "everyone",
+          "lifters": ["Tom"], "recorded": "2026-03-01"},
+        "held": \{"places": ["public/bird.jpg"]}
+      }]}
+      """)
+    remove_file("c/shared/public/bird.jpg")
+    write_file("c/private/store/1/public/bird.jpg", "bird")
+    expect run_command("c preview").stdout.contains("keep      public/bird.jpg  (request 1)\n")
+  })
+}
