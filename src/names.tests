@@ -150,6 +150,41 @@ test "a text that lacks one of a name's words doesn't mention it" (
   expect not mentions(written.of(words[..words.size - 1]), as_recorded(words, recorded))
 }
 
+// What a text has between two letters, and whether a reader takes them for one word all the same.
+table Joint  | text: Str  | is_one_word: Bool {
+  nothing    | ""         | true
+  apostrophe | "'"        | true
+  curly      | "\u{2019}" | true
+  modifier   | "\u{2bc}"  | true
+  space      | " "        | false
+  hyphen     | "-"        | false
+  slash      | "/"        | false
+  quote      | " '"       | false
+  digit      | "2"        | false
+}
+
+const spelled_with: List<Text> = ["o", "d", "ŋ", "я", "l", "é"]
+
+test "a word of a name is found in pieces only if it's long, or was recorded in those pieces" (
+  joints: [Joint; 5],
+  is_divided: [Bool; 5],
+) {
+  size = each(2..=6)
+  var word = copy spelled_with[0], text = copy spelled_with[0], is_whole = true
+
+  // A name with a space in it has a new word wherever it's divided.
+  has_surname = each(false, true)
+  for at in 1..size {
+    is_recorded_apart = is_divided[at - 1] and not has_surname
+    word.add("{if is_recorded_apart { "-" } else { "" }}{spelled_with[at]}")
+    text.add("{joints[at - 1].text}{spelled_with[at]}")
+    if not (joints[at - 1].is_one_word or is_recorded_apart) { is_whole = false }
+  }
+
+  name: Name = if has_surname { "{word} Napa" } else { word }
+  expect mentions("Napa, by {text} and me", name) == (is_whole or size > 4)
+}
+
 fn hints(text: Str, person: Name) -> Bool { Names.hinting_at([person]).appear_in(text) }
 
 test "two words of a name hint at a person, and so does an initial with the last word" {
