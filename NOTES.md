@@ -26,6 +26,7 @@
 - Staff never see a withheld name. It's masked in their output too, whichever audiences its request affects.
 - `requests --name NAME` lists only the requests, in force or lifted, with a recorded `--name` that mentions NAME. They keep their numbers, their form and their masks. If there are none, it says so and exits with 0.
 - A text mentions a name if it has all of the name's words, in any order. Words that are next to each other in the name may be run together, and so may its last and first. If they all are, other letters may touch them. Case, accents and punctuation don't matter, ŋ is the same as ng, and an s may follow a word. A name with no space or comma in it has to be a whole word. Nothing looser counts, so "M. Napa" and mary_napaportrait.jpg don't mention Mary Napa.
+- A word of a name that has four letters or fewer, as it was typed, isn't found across anything but apostrophes, unless the recorded name is divided there too, by a mark or by its case as in JoJo. So a digit parts it as a space does. ` and ´ count as apostrophes. This goes for `--portrait`, hints and masks too.
 - A first name, a surname or a nickname isn't withheld by itself unless it's recorded with its own `--name`.
 - `--portrait` covers the items whose `shows` has that person. It doesn't withhold the name.
 - After its own lines, `record` points out each `--portrait` that no row shows, and then each `--name` that no row and no file's path mentions, in any audience or the store. It gives the option's number, and not the name, and exits with 3. The request stands. It points out none if the catalog or the folders can't be read, and previews don't repeat them.

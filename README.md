@@ -67,6 +67,8 @@ To do this, run: apply 77991069
 ```
 Only `apply` moves files, and it refuses a code if what the preview showed has changed. Run `preview` again when files are added. `record`, `include` and `preview` save which requests cover the files that are already in the store, so that editing the catalog can't return one. `record` points out a `--portrait` or a `--name` that matches nothing. `requests` lists the requests and their review dates for staff, and `requests --name 'Mary Napa'` only those with that name, which stays masked. Use it to check a request's number before you lift it. `report` prints counts that can be made public.
 
+**A short name is found in fewer places.** A word of a name that has four letters or fewer isn't found across a space, a digit or any mark but an apostrophe, unless the recorded name is divided there too. So Ina isn't in "Bird in a tree", and Odea finds O'Dea but **not o-dea.jpg**. Record it as O'Dea to find both. A longer word is found across anything, so Maryanne finds Mary Anne, and Alison finds "Ali's on the left" too. So is a short one across a change of case, as in BirdInATree.jpg. Check the preview for such accidents. A file that's already held stays held until its request is lifted.
+
 A request for some audiences also remembers the bytes of the files that have its names in their paths, in every other audience. So a picture that's moved from members/Mary Napa/1.jpg to public/1.jpg is still withdrawn. **Remembering takes an `apply`** while the file is at its old path. `record` and `preview` don't do it. If there's nothing else to apply, the preview says `remember  named files` and offers a code for that.
 
 A folder that was removed comes back with its old group, mode and POSIX access control list. If `apply` can't keep them, as when you aren't in that group, it leaves the folder open to its owner alone and says so. Other kinds of access control list, such as a Mac's, aren't kept.

@@ -7,13 +7,29 @@ pub type Name = Text where has_letter(it), "has to have a letter in it"
 // A mask has no letters, so it can't itself spell a name.
 const mask = "***"
 
+// Ordinary words often spell one this short, as "in a" spells Ina.
+const max_short_letters = 4
+
 pub fn has_letter(text: Str) -> Bool { not Letters.of(text).folded.is_empty() }
 
 // The bytes from `start` up to `end`.
 data Span { start: Size, end: Size }
 
+// What parts a word from the next. Where there's more than one kind, the last in this table counts.
+table Break  | sample: Str {
+  nothing    | ""
+  apostrophe | "'"
+  other      | " "
+}
+
+table break_of(c: Char) -> Break {
+  '\'' or '`' or '´' or '‘' or '’' or '′' or '＇' => :apostrophe
+  '\u{2b9}'..='\u{2bf}' => :apostrophe
+  else                  => :other
+}
+
 // A word's place among the folded letters, and in the text that they came from.
-data Word { folded: Span, source: Span }
+data Word { folded: Span, source: Span, break_after: Break = :nothing }
 
 // A text's letters, without case or accents, and where its words are. A word ends at anything that
 // isn't a letter, and where the case shows that another begins, as in MaryNapa or IMGMary.
@@ -67,6 +83,9 @@ fn Letters.of(text: Str) -> Letters {
       edit word = words[words.size - 1]
       word.folded.end = folded.size
       word.source.end = next.map(((next_at, _)) => next_at) else text.size
+    } else if not words.is_empty() {
+      edit word = words[words.size - 1]
+      if Int(break_of(c)) > Int(word.break_after) { word.break_after = break_of(c) }
     }
 
     previous = c
@@ -79,32 +98,58 @@ fn Letters.of(text: Str) -> Letters {
 fn Letters.runs(self) -> List<List<Word>> {
   var runs = List<List<Word>>()
   for index, word in @words {
-    if index == 0 or @words[index - 1].source.end != word.source.start { runs.push([]) }
+    if index == 0 or @words[index - 1].break_after is not :nothing { runs.push([]) }
     runs[runs.size - 1].push(word)
   }
 
   runs
 }
 
-// A name's folded parts, which are taken as a ring, since a surname may come first or last. If it
+// One word of a name. `breaks` has the places in `folded` where the recorded name is divided.
+data Part { folded: Text, is_short: Bool, breaks: List<Int> }
+
+// The part that's made of these words of the name.
+fn Part.of(name: Str, letters: Letters, words: [Word]) -> Part {
+  first = words[0]
+  last = words[words.size - 1]
+  typed = name[first.source.start..last.source.end].char_list()
+  Part {
+    folded: letters.folded[first.folded.start..last.folded.end],
+    is_short: typed.count(c => is_letter(c) and not is_silent(c)) <= max_short_letters,
+    breaks: words[1..].map(word => word.folded.start - first.folded.start),
+  }
+}
+
+// Whether the part, where it begins at `start` in a text, can be read on past the end of this word.
+fn Part.reads_past(self, word: Word, start: Size) -> Bool {
+  at = word.folded.end - start
+  not @is_short or at <= 0 or word.break_after is :nothing | :apostrophe or @breaks.has(at)
+}
+
+// A name's parts, which are taken as a ring, since a surname may come first or last. If it
 // has several, `run_together` has them all joined, starting from each in turn.
-type Pattern { parts: List<Text>, run_together: List<Text> }
+type Pattern { parts: List<Part>, run_together: List<Text> }
 
 fn Pattern.of(name: Str) -> Pattern {
   letters = Letters.of(name)
   spaced = unicode.split_where(name, c => c.is_space() or c == ',').filter(part => has_letter(part))
-  if spaced.size < 2 { return Pattern { parts: [letters.folded], run_together: [] } }
+  if spaced.size < 2 {
+    return Pattern { parts: [Part.of(name, letters, letters.words)], run_together: [] }
+  }
 
   folded = letters.folded
-  spans = letters.words.map(word => word.folded).filter(span => span.start < span.end)
+  words = letters.words.filter(word => word.folded.start < word.folded.end)
   Pattern {
-    parts: spans.map(span => copy folded[span.start..span.end]),
-    run_together: spans.map(span => "{folded[span.start..]}{folded[..span.start]}"),
+    parts: words.map(word => Part.of(name, letters, [word])),
+    run_together: words.map(word => "{folded[word.folded.start..]}{folded[..word.folded.start]}"),
   }
 }
 
-fn Pattern.of_two(first: Str, second: Str) -> Pattern {
-  Pattern { parts: [first, second], run_together: ["{first}{second}", "{second}{first}"] }
+fn Pattern.of_two(first: Part, second: Part) -> Pattern {
+  Pattern {
+    parts: [first, second],
+    run_together: [first.folded + second.folded, second.folded + first.folded],
+  }
 }
 
 // The name itself, any two of its words, and its first initial with its last word.
@@ -118,10 +163,11 @@ fn hints_at(name: Name) -> List<Pattern> {
   }
 
   // Ŋalya is also spelled Ngalya, so her initial may be Ŋ or N.
-  for spelling in [name, words[0]] {
-    initial =
+  for spelling in [name, words[0].folded] {
+    letter =
       spelling.char_list().first_where(c => has_letter("{c}")) else panic("a name has a letter")
-    hints.push_unique(Pattern.of_two(Letters.of("{initial}").folded, words[words.size - 1]))
+    initial = Pattern.of("{letter}").parts[0]
+    hints.push_unique(Pattern.of_two(initial, words[words.size - 1]))
   }
 
   hints
@@ -138,10 +184,14 @@ fn Pattern.spellings(self, text: Letters, first_word: Size, first_part: Size) ->
   var found = List<Spelling>(), parts = List<Size>(), end = words[0].folded.start
   for step in 0..@parts.size {
     index = (first_part + step) % @parts.size
-    if not text.folded[end..].starts_with(@parts[index]) { break }
+    part = @parts[index]
+    start = end
+    if not text.folded[start..].starts_with(part.folded) { break }
+    end += part.folded.size
+    at = words.find_where(word => word.folded.end >= end) else panic("each letter is in a word")
+    if not words[..at].all(word => part.reads_past(word, start)) { break }
     parts.push(index)
-    end += @parts[index].size
-    last = words.first_where(word => word.folded.end >= end) else panic("each letter is in a word")
+    last = words[at]
     rest = text.folded[end..last.folded.end]
     if rest is "" | "s" {
       source = Span { start: words[0].source.start, end: last.source.end }
@@ -189,7 +239,7 @@ fn Pattern.find_run_together(self, text: Letters) -> List<Span> {
 }
 
 fn Pattern.find(self, text: Letters) -> List<Span> {
-  if not @parts.all(part => text.folded.contains(part)) { return [] }
+  if not @parts.all(part => text.folded.contains(part.folded)) { return [] }
   @find_as_words(text) + @find_run_together(text)
 }
 
@@ -253,8 +303,9 @@ pub fn each_appears_in(sought: [Names], text: Str, piece_bytes: Size = 65_536) -
   }
 
   var unseen = sought.map(names => names.patterns.map(pattern => pattern.part_indexes()))
-  longest =
-    sought.flat_map(names => names.patterns.map(pattern => pattern.parts.join("").size)).max()
+  longest = sought
+    .flat_map(names => names.patterns.map(pattern => pattern.parts.sum(part => part.folded.size)))
+    .max()
   each_piece(text, piece_bytes, overlap: (longest else 0) + "s".size, piece => {
     for index, names in sought {
       for at, pattern in names.patterns { pattern.cross_off(edit unseen[index][at], piece) }
@@ -268,7 +319,7 @@ fn Pattern.part_indexes(self) -> List<Size> { List.filled_by(@parts.size, index 
 
 // Removes the indexes of the parts that the piece has.
 fn Pattern.cross_off(self, edit unseen: List<Size>, piece: Letters) {
-  if not unseen.any(index => piece.folded.contains(@parts[index])) { return }
+  if not unseen.any(index => piece.folded.contains(@parts[index].folded)) { return }
   for spelling in @all_spellings(piece) { unseen.retain(index => not spelling.parts.has(index)) }
   if @run_together.any(joined => piece.folded.contains(joined))
       and not @find_run_together(piece).is_empty() {
@@ -289,8 +340,10 @@ fn each_piece(text: Str, piece_bytes: Size, overlap: Int, visit: fn(Letters)) {
     visit(letters)
     carried = letters.runs()
       .filter(run => run[run.size - 1].folded.end >= letters.folded.size - overlap)
-      .map(run => copy piece[run[0].source.start..run[run.size - 1].source.end])
-      .join(" ")
+      .flat_map(
+        run => run.map(word => piece[word.source.start..word.source.end] + word.break_after.sample)
+      )
+      .join("")
     start = end
   }
 }

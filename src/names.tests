@@ -54,7 +54,7 @@ test "only the name is masked" {
 }
 
 test "a name that masking another brings together is masked too" {
-  expect Names.of(["Bo", "Lena"]).mask("le bo na") == "***"
+  expect Names.of(["Bo", "Helena"]).mask("hele bo na") == "***"
 }
 
 test "a name needs a letter" { expect Name.of(each("", " ", "12", "***")) is none }
@@ -243,9 +243,11 @@ const fragments: List<Text> = [
   " ",
   ", ",
   "12",
+  "'",
+  "’",
 ]
 
-type Fragment = Int where 0 <= it < 16
+type Fragment = Int where 0 <= it < 18
 
 test "a text that's searched in pieces has the same names as it does whole" (
   drawn: [Fragment; 14],
@@ -257,9 +259,14 @@ test "a text that's searched in pieces has the same names as it does whole" (
 }
 
 test "a name is found wherever the pieces are cut" {
-  sought = [Names.of(["Mary Napa"]), Names.of(["Mary Hill"])]
-  text =
-    each("m a r y n a p a s", "Na-{"1".repeat(40)}-pa, and {"then ".repeat(9)}Mary", "xmarynapax")
+  sought = [Names.of(["Mary Napa", "Maree Napan"]), Names.of(["Mary Hill"])]
+  text = each(
+    "m a r e e n a p a n s",
+    "Na-{"1".repeat(40)}-pan, and {"then ".repeat(9)}Maree",
+    "m'a'r'y n'a’p''a's",
+    "Mary Napa, h 'i'l'l h'i' l'l h'i'l 'l",
+    "xmarynapax",
+  )
   for piece_bytes in 0..30 {
     expect each_appears_in(sought, "some words {text} more", piece_bytes) == [true, false]
   }
