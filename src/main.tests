@@ -2986,3 +2986,24 @@ test "a file that a short name already holds stays held" with scenarios {
     expect run_command("c preview").stdout.contains("keep      public/bird.jpg  (request 1)\n")
   })
 }
+
+fn listed_notices() -> List<Text> {
+  succeed("requests").lines().filter_map(line => copy try line.strip_prefix("  notice: "))
+}
+
+test "two words of a withheld name are masked in a notice, and so is an initial with the last"
+    with scenarios {
+  with_center(() => {
+    typed = ["For Mary Napa, ring the office.", "Ring Joe Napa.", "For M. Napa."]
+    for index, notice in typed {
+      _ = succeed("record --work P1 --everyone --lifter Tom")
+      give_notice(index + 1, notice)
+    }
+
+    _ = apply_preview()
+    record_unmatched("--name", "'Mary Kame Napa' --audience members --lifter Tom")
+    masked = ["For *** ***, ring the office.", "Ring Joe Napa.", "For ***. ***."]
+    expect listed_notices() == masked.map(notice => copy notice)
+    expect_update_to(masked)
+  })
+}
