@@ -3007,3 +3007,51 @@ test "two words of a withheld name are masked in a notice, and so is an initial 
     expect_update_to(masked)
   })
 }
+
+table NoticeWord | text: Str {
+  first          | "Mary"
+  middle         | "KAME"
+  last           | "napa"
+  initial        | "M"
+  other_initial  | "K"
+  title          | "Ms"
+  other          | "Joe"
+  number         | "12"
+}
+
+table Spacing | text: Str {
+  space       | " "
+  stop        | ". "
+  comma       | ", "
+  hyphen      | "-"
+}
+
+// The ticket's rule, for Mary Kame Napa.
+fn gives_her_away(words: [NoticeWord], at: Size) -> Bool {
+  name: List<NoticeWord> = [:first, :middle, :last]
+  if name.has(words[at]) and name.count(word => words.has(word)) >= 2 { return true }
+  beside = [words.get(at - 1), words.get(at + 1)]
+  (words[at] is :initial and beside.any(word => word is some(:last)))
+    or (words[at] is :last and beside.any(word => word is some(:initial)))
+}
+
+test "just the words that give a withheld name away are masked, wherever a notice is shown" (
+  words: [NoticeWord; 5],
+  spacings: [Spacing; 5],
+  is_withheld_later: Bool,
+) with scenarios {
+  var typed = "For", masked = "For"
+  for at, word in words {
+    typed.add("{spacings[at].text}{word.text}")
+    masked.add("{spacings[at].text}{if gives_her_away(words, at) { "***" } else { word.text }}")
+  }
+
+  with_center(() => {
+    _ = succeed("record --work P1 --everyone --lifter Tom")
+    give_notice(1, typed)
+    if is_withheld_later { _ = apply_preview() }
+    record_unmatched("--name", "'Mary Kame Napa' --audience members --lifter Tom")
+    finish()
+    expect words_in("public") == with_notices([masked]) and listed_notices() == [masked]
+  })
+}

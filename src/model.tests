@@ -47,6 +47,7 @@ pub table Saying | typed: Str       | masked: Str {
   spaced         | " Let it rest. " | "Let it rest."
   ring           | "Ring us."       | "Ring us."
   naming         | "Ask Mary Napa." | "Ask *** ***."
+  initialing     | "Ask M. Napa."   | "Ask ***. ***."
 }
 
 pub type Relation = crop_of | contains
