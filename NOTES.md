@@ -1,6 +1,6 @@
 # Notes
 ## Open questions about the spec
-- Should a notice that has a withheld name be left out, or refused? It's shown with the name masked, as in "Please ring *** ***'s family", since rule 4 outranks the family's words and a name may be withheld after the notice is given.
+None.
 
 ## Rules that must always hold
 1. A file comes back only when every request that covers it has been lifted, whatever has happened to the catalog since.
@@ -18,6 +18,7 @@
 13. A notice never changes which files are withdrawn or returned.
 14. After an `apply`, no placeholder has the notice of a request that's been lifted, or that covers none of its files, however it was moved or copied.
 15. No file returns through a register that has fewer requests than its center has had, and no crash makes a register look like one.
+16. No notice is published with two words of a withheld name.
 
 ## Other rules
 - A withheld name also withdraws that person's artworks. It covers every item whose id, title, artist, shows or files mention it, and every file whose path does. Other columns aren't searched.
@@ -69,7 +70,9 @@
 - A notice's TEXT is checked as it's typed, before its spaces are dropped. Its 300 characters are Unicode code points, and U+2028 and U+2029 count as line breaks. `notice` needs neither the catalog nor the folders.
 - A lifted request keeps its notice in `requests`, and it can't be changed.
 - A placeholder stands for the withheld files whose nearest placeholder it is. It has the standard sentence, and then the notices of the requests in force that cover those files, one to a line, in order of request. A line that's the same as an earlier one is left out.
-- Every name that a request in force withholds is masked in a placeholder, whichever audience has it, even if the name's words are on different lines. So recording or lifting a name can update a placeholder.
+- Every name that a request in force withholds is masked in a placeholder, whichever audience has it, even if the name's words are on different lines. So recording or lifting a name can update a placeholder. A notice is masked, and never left out or refused.
+- Within one notice, any two words of such a name are masked, however far apart. The words are those of a hint, so "Joe O'Brien" loses its surname while Pat O'Brien is withheld. Two that are run together are masked among other letters too, unless one is a single letter.
+- The first initial and last word are those of a hint too. They're masked in either order, if they make one word or have no word or digit between them. The end of "I'm", "Napa's" or "Napas" isn't an initial, and nor is Ms.
 - A code is refused once the words that its `add` or `update` would write have changed. If staff edit a placeholder while `apply` runs, before its last look, the update fails and the edit stays.
 - A WITHHELD.txt is a placeholder if it's just the standard sentence, or has exactly the words that any `apply` wrote, at any path. The words that a plan would write count already, or else rule 7 couldn't hold. Any other is staff's own, and keeps whatever notices are in it.
 - A WITHHELD.txt in the store that has a placeholder's words never returns. Once its requests are lifted, it's pointed out for staff to delete.

@@ -94,7 +94,7 @@ keep      public/poster.pdf  (request 2)
 update    public/WITHHELD.txt
 To do this, run: apply 15016204
 ```
-A new notice replaces the last, and a blank one removes it. Put `--` before one that begins with a dash. `requests` shows each request's notice, and the `apply` after a lift takes it out of the placeholders. **Anyone who can open the folder can read it.** A withheld name is masked there, but a part of one, such as a first name by itself, isn't.
+A new notice replaces the last, and a blank one removes it. Put `--` before one that begins with a dash. `requests` shows each request's notice, and the `apply` after a lift takes it out of the placeholders. **Anyone who can open the folder can read it.** A withheld name is masked there and in `requests`, even if it's withheld later. So are any two of its words in one notice, and its first initial next to its last word. For Mary Kame Napa, "Mary Napa" and "M. Napa" are masked, but one word by itself, as in "Joe Napa", isn't.
 
 A WITHHELD.txt is a placeholder if it has just the standard sentence, or exactly the words that any `apply` wrote, at any path. So it's still one wherever it's moved or copied. **Staff's own file with such words is taken for one,** starting with the `apply` that first plans them, and is updated or removed. Any other that staff write or edit is theirs, so **a notice in it stays after a lift**. The register is what knows the words. If it's lost or restored, delete by hand the placeholders whose notices it hasn't seen.
 

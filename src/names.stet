@@ -20,12 +20,12 @@ table Break  | sample: Str {
   nothing    | ""
   apostrophe | "'"
   other      | " "
+  number     | "0"
 }
 
-table break_of(c: Char) -> Break {
-  '\'' or '`' or '´' or '‘' or '’' or '′' or '＇' => :apostrophe
-  '\u{2b9}'..='\u{2bf}' => :apostrophe
-  else                  => :other
+fn break_of(c: Char) -> Break {
+  if c is '\'' | '`' | '´' | '‘' | '’' | '′' | '＇' | '\u{2b9}'..='\u{2bf}' { return :apostrophe }
+  if unicode.is_digit(c) { :number } else { :other }
 }
 
 // A word's place among the folded letters, and in the text that they came from.
@@ -126,9 +126,13 @@ fn Part.reads_past(self, word: Word, start: Size) -> Bool {
   not @is_short or at <= 0 or word.break_after is :nothing | :apostrophe or @breaks.has(at)
 }
 
-// A name's parts, which are taken as a ring, since a surname may come first or last. If it
-// has several, `run_together` has them all joined, starting from each in turn.
-type Pattern { parts: List<Part>, run_together: List<Text> }
+// A name's parts, which are taken as a ring, since a surname may come first or last. If it has
+// several, `run_together` has them all joined, starting from each in turn.
+type Pattern {
+  parts: List<Part>,
+  run_together: List<Text>,
+  is_signature: Bool = false,  // the parts are an initial and a last word, side by side
+}
 
 fn Pattern.of(name: Str) -> Pattern {
   letters = Letters.of(name)
@@ -152,29 +156,54 @@ fn Pattern.of_two(first: Part, second: Part) -> Pattern {
   }
 }
 
+// Any two of a name's words.
+fn Pattern.pairs(self) -> List<Pattern> {
+  var pairs = List<Pattern>()
+  for index, word in @parts {
+    for later in @parts[index + 1..] { pairs.push(Pattern.of_two(word, later)) }
+  }
+
+  pairs
+}
+
+// A name's first initial with its last word. Ŋalya is also spelled Ngalya, so hers may be Ŋ or N.
+fn initialed(name: Name) -> List<Pattern> {
+  words = Pattern.of(name).parts
+  if words.size < 2 { return [] }
+  [name, words[0].folded].map(spelling => {
+    letter =
+      spelling.char_list().first_where(c => has_letter("{c}")) else panic("a name has a letter")
+    Pattern.of_two(Pattern.of("{letter}").parts[0], words[words.size - 1])
+  })
+}
+
 // The name itself, any two of its words, and its first initial with its last word.
 fn hints_at(name: Name) -> List<Pattern> {
   whole = Pattern.of(name)
-  words = whole.parts
   var hints: List<Pattern> = [whole]
-  if words.size < 2 { return hints }
-  for index, word in words {
-    for later in words[index + 1..] { hints.push_unique(Pattern.of_two(word, later)) }
-  }
-
-  // Ŋalya is also spelled Ngalya, so her initial may be Ŋ or N.
-  for spelling in [name, words[0].folded] {
-    letter =
-      spelling.char_list().first_where(c => has_letter("{c}")) else panic("a name has a letter")
-    initial = Pattern.of("{letter}").parts[0]
-    hints.push_unique(Pattern.of_two(initial, words[words.size - 1]))
-  }
-
+  for hint in whole.pairs() + initialed(name) { hints.push_unique(hint) }
   hints
 }
 
-// Where some of a name's parts are in a text, and their indexes.
-data Spelling { source: Span, parts: List<Size> }
+// These are narrower than hints. Staff can clear a false alarm, but a mask spoils a family's words.
+fn giveaways_of(name: Name) -> List<Pattern> {
+  whole = Pattern.of(name)
+  var giveaways: List<Pattern> = [whole]
+  for pair in whole.pairs() {
+    // Among other letters, Ann O'Neil's first two words would be found in "cannot".
+    has_lone_letter = pair.parts.any(part => part.folded.char_count() == 1)
+    giveaways.push_unique(if has_lone_letter { Pattern { ..pair, run_together: [] } } else { pair })
+  }
+
+  for pair in initialed(name) {
+    giveaways.push_unique(Pattern { ..pair, is_signature: true })
+  }
+
+  giveaways
+}
+
+// Where some of a name's parts are in a text, their indexes, and that of the word that they end in.
+data Spelling { source: Span, parts: List<Size>, last_word: Size }
 
 // Reads the parts in turn from `first_part`, until one ends where a word does. So "O'Brien" and
 // "OBRIEN" both spell "obrien", and "maryanne" spells "mary" and "anne". An s may follow, since
@@ -195,7 +224,7 @@ fn Pattern.spellings(self, text: Letters, first_word: Size, first_part: Size) ->
     rest = text.folded[end..last.folded.end]
     if rest is "" | "s" {
       source = Span { start: words[0].source.start, end: last.source.end }
-      found.push(Spelling { source, parts })
+      found.push(Spelling { source, parts, last_word: first_word + at })
     }
 
     if rest == "" { break }
@@ -238,8 +267,43 @@ fn Pattern.find_run_together(self, text: Letters) -> List<Span> {
   found
 }
 
+// Whether this word is the initial by itself. The end of "I'm" or "Napa's" is no initial.
+fn Letters.is_initial(self, at: Int, initial: Part) -> Bool {
+  word = @words.get(at) else return false
+  @folded[word.folded.start..word.folded.end] == initial.folded
+    and (at == 0 or @words[at - 1].break_after is not :apostrophe)
+}
+
+// Finds the initial and the last word where one directly follows the other.
+fn Pattern.find_signature(self, text: Letters) -> List<Span> {
+  initial = @parts[0]
+  var found = List<Span>()
+  for at in 0..text.words.size {
+    // They may be one word, as in an e-mail address. But an s at its end makes a possessive.
+    joined = @spellings(text, at, 0)
+      + if initial.folded == "s" { [] } else { @spellings(text, at, 1) }
+    for both in joined {
+      if both.parts.size == 2 { found.push(both.source) }
+    }
+
+    for last in @spellings(text, at, 1) {
+      if text.is_initial(at - 1, initial) and text.words[at - 1].break_after is not :number {
+        found.extend([text.words[at - 1].source, last.source])
+      }
+
+      end = last.last_word
+      if text.is_initial(end + 1, initial) and text.words[end].break_after is not :number {
+        found.extend([last.source, text.words[end + 1].source])
+      }
+    }
+  }
+
+  found
+}
+
 fn Pattern.find(self, text: Letters) -> List<Span> {
   if not @parts.all(part => text.folded.contains(part.folded)) { return [] }
+  if @is_signature { return @find_signature(text) }
   @find_as_words(text) + @find_run_together(text)
 }
 
@@ -261,6 +325,11 @@ pub fn Names.of(names: [Name]) -> Names {
 // These are in any text that hints at one of the people.
 pub fn Names.hinting_at(people: [Name]) -> Names {
   Names { patterns: people.flat_map(person => hints_at(person)) }
+}
+
+// What's masked in a notice: any two words of a name, or its first initial next to its last word.
+pub fn Names.giving_away(names: [Name]) -> Names {
+  Names { patterns: names.flat_map(name => giveaways_of(name)) }
 }
 
 pub fn Names.are_in(self, text: Searchable) -> Bool {
@@ -296,6 +365,7 @@ fn with_masks(text: Str, spans: [Span]) -> Text {
 
 // Says whether each of `sought` appears in the text. A Searchable takes some 30 times its text's
 // memory, and an SVG may have a whole picture on one line, so a long text is searched in pieces.
+// A piece doesn't tell which words were side by side, so this isn't for `Names.giving_away`.
 pub fn each_appears_in(sought: [Names], text: Str, piece_bytes: Size = 65_536) -> List<Bool> {
   if text.size <= piece_bytes {
     whole = Searchable(text)

@@ -72,7 +72,8 @@ pub fn plan(register: Register, decisions: [Decision], inventory: Inventory) -> 
   // Its words are made from the notices of its own files' requests, and no others.
   claim every placeholder in result.wanted {
     withheld = Names.of(register.withheld_names())
-    placeholder.words == wording(notices_of(placeholder.holders, register), withheld)
+    giveaways = Names.giving_away(register.withheld_names())
+    placeholder.words == wording(notices_of(placeholder.holders, register), withheld, giveaways)
       and cover_files_below(placeholder.holders, placeholder.path, decisions)
   }
 
@@ -83,9 +84,10 @@ pub fn plan(register: Register, decisions: [Decision], inventory: Inventory) -> 
   }
 
   withheld = Names.of(register.withheld_names())
+  giveaways = Names.giving_away(register.withheld_names())
   holders_at = holders_by_path(decisions, inventory, withheld)
   wanted = holders_at.map((path, holders) => {
-    words = wording(notices_of(holders, register), withheld)
+    words = wording(notices_of(holders, register), withheld, giveaways)
     Placeholder { path, holders, words, was: inventory.placeholders.get(path) }
   })
 
@@ -113,11 +115,11 @@ fn notices_of(holders: [Size], register: Register) -> List<Text> {
   holders.sorted().filter_map(holder => copy try register.notices.get(holder + 1))
 }
 
-fn wording(notices: [Text], withheld: Names) -> Text {
+fn wording(notices: [Text], withheld: Names, giveaways: Names) -> Text {
   claim not withheld.appear_in(result)
 
   var lines = Set.of<Text>([sentence])
-  for notice in notices { lines.add("{withheld.mask(notice)}\n") }
+  for notice in notices { lines.add("{giveaways.mask(notice)}\n") }
 
   // A name's words may also be on different lines.
   withheld.mask(lines.keys().join(""))

@@ -3,9 +3,10 @@ import time
 import ./decisions { Decision }
 import ./files { File, Inventory }
 import ./moves { Progress }
-import ./names { Name }
+import ./names { Name, Names }
 import ./plans { Plan }
 import ./requests { Audiences, Register, Request }
+import ./screen
 import ./suspects { Suspects }
 
 // A wrong command line exits with 2.
@@ -20,6 +21,7 @@ pub data Report { lines: List<Text>, outcome: Outcome = :done }
 pub fn message(line: Str) -> Report { Report { lines: [line] } }
 
 pub fn list_requests(register: Register, sought: Name?, today: time.Date) -> Report {
+  giveaways = Names.giving_away(register.withheld_names())
   var lines = List<Text>()
   for index, request in register.requests {
     if sought is some(name) and not request.mentions(name) { continue }
@@ -31,7 +33,9 @@ pub fn list_requests(register: Register, sought: Name?, today: time.Date) -> Rep
     for name in terms.scope.names { lines.push("  name: {name}") }
     lines.push("  withheld from: {describe_audiences(terms.audiences)}")
     for lifter in terms.lifters { lines.push("  may be lifted by: {lifter}") }
-    if register.notices.get(index + 1) is some(notice) { lines.push("  notice: {notice}") }
+    if register.notices.get(index + 1) is some(notice) {
+      lines.push("  notice: {screen.safe_to_show(notice, giveaways)}")
+    }
   }
 
   if not lines.is_empty() { return Report { lines } }

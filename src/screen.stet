@@ -18,7 +18,7 @@ pub fn print_errors(lines: [Text], withheld: [Name]) {
 }
 
 // Making an invisible character visible splits a word, which can disguise a name or bring one out.
-fn safe_to_show(line: Str, names: Names) -> Text {
+pub fn safe_to_show(line: Str, names: Names) -> Text {
   claim before printf.replace_control_chars(text) { not names.appear_in(text) }
 
   names.mask(printf.replace_control_chars(names.mask(line)))
