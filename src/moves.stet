@@ -140,10 +140,7 @@ pub fn carry_out(take center: Center, plan: Plan) -> Progress {
 
   batch = "{store_folder}/{survey.next_batch(center)}"
   progress.withdraw(center, plan.decisions, batch)
-  for path in plan.placeholders.to_remove {
-    _ = progress.attempt("remove {path}", () => remove_placeholder(center, path))
-  }
-
+  progress.remove_placeholders(center, plan.placeholders.to_remove)
   for folder in plan.placeholders.folders_to_remove {
     _ = progress.attempt("remove {folder}/", () => remove_empty_folder(center, folder))
   }
@@ -153,10 +150,7 @@ pub fn carry_out(take center: Center, plan: Plan) -> Progress {
     _ = progress.attempt("add {placeholder.path}", () => add_placeholder(center, placeholder))
   }
 
-  for updated in plan.placeholders.to_update() {
-    _ = progress.attempt("update {updated.path}", () => update_placeholder(center, updated))
-  }
-
+  progress.update_placeholders(center, plan.placeholders.to_update())
   for folder in progress.remade.reversed() {
     _ = progress.attempt("finish {folder.path}/", () => finish_folder(center, folder))
   }
@@ -197,6 +191,26 @@ fn Progress.bring_back(edit self, center: Center, decisions: [Decision]) {
   }
 
   @remade = remade
+}
+
+fn Progress.remove_placeholders(edit self, center: Center, paths: [Text]) {
+  claim every path in paths { remove_placeholder(_, path) called }
+  claim not @failures.is_empty() or remove_placeholder never failed
+  claim @failures.size >= (old @failures).size
+
+  for path in paths {
+    _ = @attempt("remove {path}", () => remove_placeholder(center, path))
+  }
+}
+
+fn Progress.update_placeholders(edit self, center: Center, updates: [Placeholder]) {
+  claim every updated in updates { update_placeholder(_, updated) called }
+  claim not @failures.is_empty() or update_placeholder never failed
+  claim @failures.size >= (old @failures).size
+
+  for updated in updates {
+    _ = @attempt("update {updated.path}", () => update_placeholder(center, updated))
+  }
 }
 
 fn restore(center: Center, file: File, edit remade: List<Remade>) {
