@@ -10,6 +10,7 @@ from pathlib import Path
 WORKS = int(sys.argv[1]) if len(sys.argv) > 1 else 10_000
 REQUESTS = 40
 SHARED = Path("center/shared")
+REGISTER = Path("center/private/requests.json")
 
 
 def run(*arguments, code=0):
@@ -60,6 +61,7 @@ for work in range(WORKS):
 write("public/map.svg", f"Artist {'iVBORw0KGgo+' * WORKS * 100} {artist(0).split()[1]}")
 Path("center/catalog.csv").write_text("\n".join(rows) + "\n")
 before = shared_files()
+first_backup = REGISTER.read_text()
 
 # An artist has five works, so a request covers fifteen files and a poster.
 for request in range(REQUESTS):
@@ -83,6 +85,16 @@ for request in range(REQUESTS):
 assert run("apply", run("preview", code=3).split()[-1]) == "Withdrew 0 files, and returned 0.\n"
 notices = (SHARED / "public/uploads/WITHHELD.txt").read_text().splitlines()[1:]
 assert [line.rstrip("ŋ") for line in notices] == [f"{n}: ask *** *** " for n in range(REQUESTS)]
+
+# That placeholder is copied into every folder of crops, over any that's there.
+for folder in (SHARED / "public/crops").iterdir():
+    (folder / "WITHHELD.txt").write_text((SHARED / "public/uploads/WITHHELD.txt").read_text())
+assert run("apply", run("preview", code=3).split()[-1]) == "Withdrew 0 files, and returned 0.\n"
+
+last_backup = REGISTER.read_text()
+REGISTER.write_text(first_backup)
+assert run("preview", code=1) == ""
+REGISTER.write_text(last_backup)
 
 for request in range(REQUESTS):
     run("lift", str(request + 1), "--by", "Ruby Lane")
