@@ -147,7 +147,7 @@ If the register, private/requests.json, is damaged or lost, restore its newest b
 - One that lacks only requests which were never tallied. An older version kept no tally, and a `record` that's cut short may leave it behind. The next `preview`, or any command that saves the register, brings it up to date. So run `preview` after an upgrade.
 
 ## What's proved
-The proofs start from the register (private/requests.json), the catalog and the list of files as they were read, and end at the calls that write or print. They cover runs that don't panic or hang. They take as given which texts mention a name, and which WITHHELD.txt files are placeholders. Both are only tested, and REVIEWS.md has cases where they're wrong.
+The proofs start from the register (private/requests.json), the catalog and the list of files as they were read, and end at the calls that write or print. They cover runs that don't panic or hang. They take as given which texts mention a name, and which WITHHELD.txt files are placeholders. Both are only tested. One case is known to be wrong: a name whose words are alike, such as William Williams, is found in just one of them (bug 6 in REVIEWS.md).
 
 A *plan* is the changes that `preview` shows and `apply` makes. A request *holds* a file once the register says that it covers it, so that no edit of the catalog can return it. A file's bytes are remembered by their checksum, which isn't a backup. A *draft* is a new file under a temporary name, and *synced* means written through to the disk.
 
@@ -195,8 +195,9 @@ A *plan* is the changes that `preview` shows and `apply` makes. A request *holds
 - That a folder comes back with its old group and mode. Tests draw those, the umask and who runs `apply`. Where they were recorded, they're read back and checked on every return, before the folder takes its name.
 - Which files a PATH stands for, when `include` and `clear` refuse, what `suspects` prints, and when a preview says `remember`.
 - Telling a placeholder from staff's own WITHHELD.txt, and what `notice` accepts and prints.
+- That two words of a withheld name, or its initial beside its last word, are masked in a notice. The claims only cover the whole name.
 - That a file returns once it may, where placeholders go, and what else gets an `attention:` line.
-- That `apply` makes every move that the preview showed, leaves nothing to apply, and loses nothing. Its changes are compared with the preview on generated folders. Whole histories are compared with a model, while files are added, changed, renamed, deleted, lost from the store, put back, included and cleared, and notices are given. Simulations try crashes, power cuts, failing disks, two commands at once and a file that's saved over during a move.
+- That `apply` makes every move that the preview showed, leaves nothing to apply, and loses nothing. Its changes are compared with the preview on generated folders. Whole histories are compared with a model, while files are added, changed, renamed, deleted, lost from the store, put back, included and cleared, notices are given and placeholders are copied. Simulations try crashes, power cuts, failing disks, two commands at once and a file that's saved over during a move.
 
 An edit to a placeholder is lost if it's saved in the instant between `apply`'s last look at it and its update. If the plan removes that placeholder, an edit at any time while `apply` runs may be lost.
 
