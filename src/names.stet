@@ -20,12 +20,13 @@ table Break  | sample: Str {
   nothing    | ""
   apostrophe | "'"
   other      | " "
-  number     | "0"
+  word       | "0"  // a number or a mask, which a reader takes for a word
 }
 
-fn break_of(c: Char) -> Break {
+// `rest` is the text from this character on.
+fn break_of(c: Char, rest: Str) -> Break {
   if c is '\'' | '`' | '´' | '‘' | '’' | '′' | '＇' | '\u{2b9}'..='\u{2bf}' { return :apostrophe }
-  if unicode.is_digit(c) { :number } else { :other }
+  if unicode.is_digit(c) or rest.starts_with(mask) { :word } else { :other }
 }
 
 // A word's place among the folded letters, and in the text that they came from.
@@ -85,7 +86,8 @@ fn Letters.of(text: Str) -> Letters {
       word.source.end = next.map(((next_at, _)) => next_at) else text.size
     } else if not words.is_empty() {
       edit word = words[words.size - 1]
-      if Int(break_of(c)) > Int(word.break_after) { word.break_after = break_of(c) }
+      kind = break_of(c, text[at..])
+      if Int(kind) > Int(word.break_after) { word.break_after = kind }
     }
 
     previous = c
@@ -287,12 +289,12 @@ fn Pattern.find_signature(self, text: Letters) -> List<Span> {
     }
 
     for last in @spellings(text, at, 1) {
-      if text.is_initial(at - 1, initial) and text.words[at - 1].break_after is not :number {
+      if text.is_initial(at - 1, initial) and text.words[at - 1].break_after is not :word {
         found.extend([text.words[at - 1].source, last.source])
       }
 
       end = last.last_word
-      if text.is_initial(end + 1, initial) and text.words[end].break_after is not :number {
+      if text.is_initial(end + 1, initial) and text.words[end].break_after is not :word {
         found.extend([last.source, text.words[end + 1].source])
       }
     }

@@ -249,6 +249,10 @@ test "an initial and the last word are masked in either order, apart or run toge
   expect as_notice("marynapaportrait", "Mary Kame Napa") == "***"
 }
 
+test "a mask doesn't bring an initial next to the last word" {
+  expect as_notice("For napa napa napa M M", "Mary Kame Napa") == "For napa napa *** *** M"
+}
+
 test "a family's other words aren't taken for part of a name" {
   (text, name) = each(
     ("Ring Joe Napa. I'm sorry.", "Mary Napa"),
