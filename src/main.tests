@@ -2357,6 +2357,16 @@ test "including and clearing happen wholly or not at all" with scenarios {
   with_trial(() => check_all_or_nothing(each(judgments), reads: ["c suspects", "c preview"]))
 }
 
+test "whatever fails, including a folder takes no file that's fine" with scenarios {
+  set_time_limit(120s)
+  with_trial(() => {
+    _ = succeed("clear 1 {tank}")
+    simulate(() => { _ = run_command("c include 1 public") })
+    preview = run_command("c preview").stdout
+    expect not preview.contains("prices.csv") and not preview.contains(tank)
+  })
+}
+
 test "two staff who judge at once act as if one ran after the other" with scenarios {
   set_time_limit(120s)
   with_trial(() => {
