@@ -66,7 +66,7 @@ None.
 - A folder that's given to `include` stands for the suspects that are listed below it at that moment, so not for cleared files. shared/ itself can't be given.
 - `clear` is for one request, one path and the bytes that are there now, whatever reason comes up later. A cleared file can be included, but not cleared again. It's a suspect again while it can't be read.
 - `clear` takes no folders, so each false alarm has to be named.
-- `include` and `clear` change nothing if they refuse any PATH. `include` also refuses if it can't read a file that could be a copy of one that it's given.
+- `include` and `clear` change nothing if they refuse any PATH. `include` also refuses if it can't read a file that could be a copy of one that it's given, or if one is a suspect only because a read failed.
 - A notice's TEXT is checked as it's typed, before its spaces are dropped. Its 300 characters are Unicode code points, and U+2028 and U+2029 count as line breaks. `notice` needs neither the catalog nor the folders.
 - A lifted request keeps its notice in `requests`, and it can't be changed.
 - A placeholder stands for the withheld files whose nearest placeholder it is. It has the standard sentence, and then the notices of the requests in force that cover those files, one to a line, in order of request. A line that's the same as an earlier one is left out.

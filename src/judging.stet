@@ -1,7 +1,7 @@
 // Works out which files staff mean when they include or clear some paths.
 import ./files { File, folders_above, place_key }
 import ./plans { Plan }
-import ./requests { Register }
+import ./requests { Register, Request }
 import ./screen { refusal }
 import ./suspects { Suspects }
 
@@ -57,4 +57,18 @@ pub fn files_to_include(paths: [Text], plan: Plan, index: Size, suspects: Suspec
   }
 
   files
+}
+
+// One failed read makes a suspect of a text or a cleared file, and an include can't be undone.
+// `files` have all been read since.
+pub fn check_still_suspected(files: [File], request: Request, suspects: Suspects) {
+  uncleared = Set.of(
+    files.filter(file => not request.has_cleared(file.place, file.digest)).map(file => file.path)
+  )
+  for file in files {
+    if suspects.get(file.path) is some(reason)
+        and (reason is :unreadable or not uncleared.has(file.path)) {
+      fail refusal("{file.path} couldn't be read at first, so try again")
+    }
+  }
 }

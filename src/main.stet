@@ -319,6 +319,7 @@ fn include(take center: Center, number: Int, paths: [Text]) -> Report {
   plan = make_plan(center, catalog)
   found = suspects.find(center, plan, catalog)
   files = survey.with_digests(center, judging.files_to_include(paths, plan, index, found[index]))
+  judging.check_still_suspected(files, center.register.requests[index], found[index])
 
   // The files may have crops or copies in the store. Those are held in the same save.
   var widened = copy center.register
