@@ -11,7 +11,9 @@ import server/scenarios {
   read_file, remove_file, run_command, write_file,
 }
 
-const catalog = """
+const catalog_header = "id,title,artist,shows,crop_of,contains,files"
+
+const sample_catalog = """
   id,title,artist,shows,crop_of,contains,files
   W1,River,Ann Hill,,,,public/river.jpg
   W2,Hills,Joe West,,,,members/hills.jpg
@@ -21,8 +23,8 @@ const catalog = """
 
   """
 
-const files: List<(Text, Text)> = [
-  ("catalog.csv", catalog),
+const sample_files: List<(Text, Text)> = [
+  ("catalog.csv", sample_catalog),
   ("shared/members/IMG_1.jpg", "river"),
   ("shared/members/hills.jpg", "hills"),
   ("shared/public/MaryNapa/opening.jpg", "opening"),
@@ -31,13 +33,17 @@ const files: List<(Text, Text)> = [
   ("shared/public/web/detail.jpg", "detail"),
 ]
 
-fn with_center(scene: fn()) {
+// Runs a scene on a new machine, in a center that had these files before `init`. Its folder is c.
+fn with_center_of(files: [(Text, Text)], scene: fn()) {
   scenarios.run(main, autostart: false, () => {
     for (path, contents) in files { write_file("c/{path}", contents) }
-    _ = succeed("init")
+    expect succeed("init")
+      == "Done. Make a folder in shared/ for each audience, and fill in catalog.csv.\n"
     scene()
   })
 }
+
+fn with_center(scene: fn()) { with_center_of(sample_files, scene) }
 
 fn succeed(arguments: Str) -> Text {
   result = run_command("c {arguments}")
@@ -114,13 +120,13 @@ fn record_unmatched(option: Str, arguments: Str) {
 }
 
 test "a person who matches nothing is pointed out once, and the request stands" with scenarios {
-  scenarios.run(main, autostart: false, () => {
-    header = catalog.lines()[0]
-    write_file("c/catalog.csv", "{header}\nF1,At the opening,,Joe West,,,members/opening.jpg\n")
-    write_file("c/shared/members/opening.jpg", "opening\n")
-    write_file("c/shared/members/Mary Napa/1.jpg", "portrait\n")
-    write_file("c/shared/public/mary-napa.jpg", "photo\n")
-    _ = succeed("init")
+  files: List<(Text, Text)> = [
+    ("catalog.csv", "{catalog_header}\nF1,At the opening,,Joe West,,,members/opening.jpg\n"),
+    ("shared/members/opening.jpg", "opening\n"),
+    ("shared/members/Mary Napa/1.jpg", "portrait\n"),
+    ("shared/public/mary-napa.jpg", "photo\n"),
+  ]
+  with_center_of(files, () => {
     names = "--name 'Mary Napa' --name 'Mary Nappa'"
     portraits = "--portrait 'Joe K. West' --portrait 'Joe West'"
     expect run_command("c record {names} {portraits} --audience public --lifter 'Ruby Lane'")
@@ -155,7 +161,7 @@ table Mention | row: Str                 | path: Str                 | as_name: 
 test "a name matches wherever it's searched for, and a portrait only in shows" with scenarios {
   with_center(() => {
     mention = each(Mention.all)
-    write_file("c/catalog.csv", "{catalog.lines()[0]},story\n{mention.row}\n")
+    write_file("c/catalog.csv", "{catalog_header},story\n{mention.row}\n")
     write_file("c/{mention.path}", "a")
     var unmatched = List<Text>()
     if mention is not :shows { unmatched.push("--portrait 1") }
@@ -181,7 +187,7 @@ test "nobody is pointed out if the catalog or the folders can't be read" with sc
 test "a person is pointed out after record's own lines, though no plan can be made" with scenarios {
   with_center(() => {
     store_poster_for_the_river()
-    write_file("c/catalog.csv", catalog.replace("W1", "W5"))
+    write_file("c/catalog.csv", sample_catalog.replace("W1", "W5"))
     expect run_command("c record --name Zed --everyone --lifter Tom").stdout == """
       Recorded request 2. Nothing has moved yet: run preview.
       It holds no file in the store until a preview succeeds.
@@ -333,7 +339,7 @@ test "a work has to be in the catalog" with scenarios {
 
 test "init starts a catalog only where there's none" with scenarios {
   with_center(() => {
-    expect read_file("c/catalog.csv") == catalog
+    expect read_file("c/catalog.csv") == sample_catalog
     expect run_command("new init").exit_code == 0
     expect read_file("new/catalog.csv") == "id,title,artist,shows,crop_of,contains,files\n"
   })
@@ -426,9 +432,7 @@ const three_requests = """
 
 // Of the five files that they hold, the store has one.
 fn with_files_gone_from_the_store(scene: fn()) {
-  scenarios.run(main, autostart: false, () => {
-    write_file("c/shared/public/hills.jpg", "hills\n")
-    _ = succeed("init")
+  with_center_of([("shared/public/hills.jpg", "hills\n")], () => {
     write_file("c/private/requests.json", three_requests)
     write_file("c/private/store/1/public/joe-west.jpg", "three\n")
     write_file("c/shared/public/WITHHELD.txt", placeholders.sentence)
@@ -533,7 +537,7 @@ test "a lift needs no catalog to count files, and stands if it can't count" with
 test "nothing is planned while a restricted work is missing from the catalog" with scenarios {
   with_center(() => {
     _ = succeed("record --work W1 --everyone --lifter Tom")
-    write_file("c/catalog.csv", catalog.replace("W1", "W5"))
+    write_file("c/catalog.csv", sample_catalog.replace("W1", "W5"))
     expect run_command("c preview")
       == refused("a request covers W1, so catalog.csv needs a row with that id")
   })
@@ -570,22 +574,21 @@ test "a poster returns only when both of its requests are lifted" with scenarios
 }
 
 test "a file that's directly in shared/ is withdrawn and returned" with scenarios {
-  scenarios.run(main, autostart: false, () => {
-    write_file("c/shared/poster.pdf", "poster\n")
-    write_file("c/shared/public/hills.jpg", "hills\n")
-    write_file(
-      "c/catalog.csv",
-      """
-        id,title,artist,shows,crop_of,contains,files
-        W1,River,Ann Hill,,,,
-        W2,Hills,Joe West,,,,public/hills.jpg
-        P1,Spring show,,,,W1;W2,poster.pdf
+  catalog = """
+    id,title,artist,shows,crop_of,contains,files
+    W1,River,Ann Hill,,,,
+    W2,Hills,Joe West,,,,public/hills.jpg
+    P1,Spring show,,,,W1;W2,poster.pdf
 
-        """,
-    )
+    """
+  files: List<(Text, Text)> = [
+    ("shared/poster.pdf", "poster\n"),
+    ("shared/public/hills.jpg", "hills\n"),
+    ("catalog.csv", catalog),
+  ]
+  with_center_of(files, () => {
     before = files_in("shared")
-    expect succeed("init")
-      == "Done. Make a folder in shared/ for each audience, and fill in catalog.csv.\n"
+    expect before == Map.of_pairs([("poster.pdf", "poster\n"), ("public/hills.jpg", "hills\n")])
     expect succeed("record --work W1 --audience public --lifter 'Ann Hill'")
       == "Recorded request 1. Nothing has moved yet: run preview.\n"
     expect succeed("preview") == """
@@ -630,7 +633,7 @@ test "editing the catalog returns nothing, and a new copy is still caught" with 
     _ = succeed("record --work P1 --everyone --lifter Tom")
     expect succeed("preview").ends_with("There's nothing to apply.\n")
     _ = succeed("lift 2 --by Tom")
-    write_file("c/catalog.csv", catalog.lines()[0])
+    write_file("c/catalog.csv", catalog_header)
     write_file("c/shared/members/new.pdf", "poster")
     expect apply_preview() == "Withdrew 1 file, and returned 0.\n"
     expect stored_paths()
@@ -639,10 +642,11 @@ test "editing the catalog returns nothing, and a new copy is still caught" with 
 }
 
 test "a picture that's moved out of a named folder, to the public, is withdrawn" with scenarios {
-  scenarios.run(main, autostart: false, () => {
-    write_file("c/shared/members/Mary Napa/1.jpg", "portrait\n")
-    write_file("c/shared/public/mary-napa.jpg", "photo\n")
-    _ = succeed("init")
+  files: List<(Text, Text)> = [
+    ("shared/members/Mary Napa/1.jpg", "portrait\n"),
+    ("shared/public/mary-napa.jpg", "photo\n"),
+  ]
+  with_center_of(files, () => {
     _ = succeed("record --name 'Mary Napa' --audience public --lifter 'Ruby Lane'")
     expect succeed("apply 76770502") == "Withdrew 1 file, and returned 0.\n"
 
@@ -709,7 +713,7 @@ test "bytes that a preview has just held aren't new to remember" with scenarios 
 }
 
 fn set_poster_parts(parts: Str) {
-  write_file("c/catalog.csv", catalog.replace("C1;W2;F1", parts))
+  write_file("c/catalog.csv", sample_catalog.replace("C1;W2;F1", parts))
 }
 
 fn store_poster_for_the_river() {
@@ -1626,12 +1630,11 @@ fn take_step(step: Step, edit center: Model) {
 }
 
 fn follow_history(links: [Link], steps: [Step]) {
-  scenarios.run(main, autostart: false, () => {
-    var center = Model.new()
-    center.links.extend(links)
-    for picture in Picture.all { write_file("c/shared/{picture.path}", picture.at_first.text) }
-    write_file("c/catalog.csv", center.catalog())
-    _ = succeed("init")
+  var center = Model.new()
+  center.links.extend(links)
+  var files = Picture.all.map(picture => ("shared/{picture.path}", copy picture.at_first.text))
+  files.push(("catalog.csv", center.catalog()))
+  with_center_of(files, () => {
     for step in steps + [:apply] { take_step(step, edit center) }
 
     // Each request in turn is then lifted, so that every run tries the returns.
@@ -1862,8 +1865,7 @@ fn lift_requests(first: Int, last: Int) {
 }
 
 fn play(rounds: [Round], is_on_another_disk: Bool) {
-  scenarios.run(main, autostart: false, () => {
-    _ = succeed("init")
+  with_center_of([], () => {
     if is_on_another_disk { main_host().edit_disk(disk => disk.mount("c/shared")) }
     var rows = "id,title,artist,shows,crop_of,contains,files\n", lifted = 0
     for index, round in rounds {
@@ -1940,21 +1942,22 @@ const trial_catalog = """
   """
 
 const trial_files: List<(Text, Text)> = [
-  ("members/water.tif", "water master\n"),
-  ("members/water-150.jpg", "water 150\n"),
-  ("members/joe-west.jpg", "joe\n"),
-  ("public/Water-300x200.jpg", "water 300\n"),
-  ("public/water-tank.jpg", "tank\n"),
-  ("public/waterhole.jpg", "waterhole\n"),
-  ("public/M_Napa_2019.jpg", "portrait\n"),
-  ("public/artists.html", "<li>Ann Napa</li>\n<li>Mary Kame Napa</li>\n"),
-  ("public/prices.csv", "Ann Napa,900\nMary Hill,700\nJoe West,800\n"),
-  ("public/hills.jpg", "hills\n"),
-  ("public/img_7.jpg", "hills\n"),
-  ("public/hills-150x150.jpg", "hills 150\n"),
-  ("public/rain.jpg", "rain\n"),
-  ("public/dunes.jpg", "dunes\n"),
-  ("public/poster.pdf", "poster\n"),
+  ("catalog.csv", trial_catalog),
+  ("shared/members/water.tif", "water master\n"),
+  ("shared/members/water-150.jpg", "water 150\n"),
+  ("shared/members/joe-west.jpg", "joe\n"),
+  ("shared/public/Water-300x200.jpg", "water 300\n"),
+  ("shared/public/water-tank.jpg", "tank\n"),
+  ("shared/public/waterhole.jpg", "waterhole\n"),
+  ("shared/public/M_Napa_2019.jpg", "portrait\n"),
+  ("shared/public/artists.html", "<li>Ann Napa</li>\n<li>Mary Kame Napa</li>\n"),
+  ("shared/public/prices.csv", "Ann Napa,900\nMary Hill,700\nJoe West,800\n"),
+  ("shared/public/hills.jpg", "hills\n"),
+  ("shared/public/img_7.jpg", "hills\n"),
+  ("shared/public/hills-150x150.jpg", "hills 150\n"),
+  ("shared/public/rain.jpg", "rain\n"),
+  ("shared/public/dunes.jpg", "dunes\n"),
+  ("shared/public/poster.pdf", "poster\n"),
 ]
 
 // These are as an earlier version saved them.
@@ -1977,10 +1980,7 @@ const trial_requests = """
 
 // A name is withheld from the public, but none of that artist's files there has all of it.
 fn with_trial(scene: fn()) {
-  scenarios.run(main, autostart: false, () => {
-    write_file("c/catalog.csv", trial_catalog)
-    for (path, contents) in trial_files { write_file("c/shared/{path}", contents) }
-    _ = succeed("init")
+  with_center_of(trial_files, () => {
     write_file("c/private/requests.json", trial_requests)
     write_file("c/private/store/1/public/thumb_water.jpg", "joe at work\n")
     write_file("c/shared/public/WITHHELD.txt", placeholders.sentence)
@@ -2039,7 +2039,7 @@ table Hint | row: Str                        | path: Str   | as_name: Bool | as_
 test "a hint counts in a path and in shows, and in artist for a name" with scenarios {
   with_center(() => {
     hint = each(Hint.all)
-    write_file("c/catalog.csv", "{catalog.lines()[0]}\n{hint.row}\n")
+    write_file("c/catalog.csv", "{catalog_header}\n{hint.row}\n")
     write_file("c/shared/public/{hint.path}", "a")
     is_name = each(false, true)
     option = if is_name { "--name" } else { "--portrait" }
@@ -2393,12 +2393,13 @@ const river_and_hills = """
   """
 
 fn with_river_to_withdraw(scene: fn()) {
-  scenarios.run(main, autostart: false, () => {
-    rows = "W1,River,Ann Hill,,,,public/river.jpg\nW2,Hills,Joe West,,,,public/hills.jpg\n"
-    write_file("c/catalog.csv", "{catalog.lines()[0]}\n{rows}")
-    write_file("c/shared/public/river.jpg", "river\n")
-    write_file("c/shared/public/hills.jpg", "hills\n")
-    _ = succeed("init")
+  rows = "W1,River,Ann Hill,,,,public/river.jpg\nW2,Hills,Joe West,,,,public/hills.jpg\n"
+  files: List<(Text, Text)> = [
+    ("catalog.csv", "{catalog_header}\n{rows}"),
+    ("shared/public/river.jpg", "river\n"),
+    ("shared/public/hills.jpg", "hills\n"),
+  ]
+  with_center_of(files, () => {
     write_file("c/private/requests.json", river_and_hills)
     scene()
   })
@@ -2936,7 +2937,7 @@ test "a placeholder that's in the store doesn't return with a lifted notice" wit
 
 test "a thumbnail is a suspect though a website has renamed it" with scenarios {
   with_center(() => {
-    write_file("c/catalog.csv", "{catalog.lines()[0]}\nW1,,Ann Hill,,,,public/Big River.jpg\n")
+    write_file("c/catalog.csv", "{catalog_header}\nW1,,Ann Hill,,,,public/Big River.jpg\n")
     alike: List<Text> = [
       "Big-River-150x150.jpg",
       "Big_River_web.jpg",
@@ -2961,7 +2962,7 @@ const short_names_rows = """
   """
 
 fn add_works_for_short_names() {
-  write_file("c/catalog.csv", catalog + short_names_rows)
+  write_file("c/catalog.csv", sample_catalog + short_names_rows)
   write_file("c/shared/public/about.txt", "We work in a shed.\n")
   for name in ["bird", "fire", "rain", "dunes", "panels-x-and-y"] {
     write_file("c/shared/public/{name}.jpg", name)
