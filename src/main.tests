@@ -45,11 +45,12 @@ fn with_center_of(files: [(Text, Text)], scene: fn()) {
 
 fn with_center(scene: fn()) { with_center_of(sample_files, scene) }
 
-fn succeed(arguments: Str) -> Text {
-  result = run_command("c {arguments}")
+fn output_of_success(result: CommandResult) -> Text {
   expect (result.exit_code, result.stderr) == (0, "")
   result.stdout
 }
+
+fn succeed(arguments: Str) -> Text { output_of_success(run_command("c {arguments}")) }
 
 fn without_code(preview: Str) -> Str { preview.trim().cut_last(' ').0 }
 
@@ -58,7 +59,28 @@ fn previewed_code() -> Text {
     else panic("the preview has a code")
 }
 
-fn apply_preview() -> Text { succeed("apply {previewed_code()}") }
+fn apply_command() -> Text { "c apply {previewed_code()}" }
+fn try_apply_preview() -> CommandResult { run_command(apply_command()) }
+fn apply_preview() -> Text { output_of_success(try_apply_preview()) }
+
+// The preview goes well, but the apply may be killed, lose its power or meet a failing disk.
+fn apply_with_faults() {
+  command = apply_command()
+  simulate(() => { _ = run_command(command) })
+}
+
+// Someone saves a file in shared/ just before one of apply's file operations. Returns none if
+// apply had no such operation.
+fn save_during_apply(operation: Int, path: Str, contents: Str) -> CommandResult? {
+  command = apply_command()
+  (result, saved) = sim.pause_at_file_operation(
+    operation,
+    1m,
+    () => run_command(command),
+    _ => write_file("c/shared/{path}", contents),
+  )
+  if saved is none { none } else { result }
+}
 
 // The files below one of the center's folders, with their contents.
 fn files_in(folder: Str) -> Map<Text, Text> {
@@ -511,7 +533,7 @@ test "files that have gone from the store are pointed out by preview and lift" w
 test "a file that's gone from the store doesn't stop an apply, which points it out" with scenarios {
   with_files_gone_from_the_store(() => {
     write_file("c/shared/public/mary-napa.jpg", "one\n")
-    expect run_command("c apply {previewed_code()}") == CommandResult {
+    expect try_apply_preview() == CommandResult {
       exit_code: 3,
       stdout: """
         Withdrew 1 file, and returned 0.
@@ -830,10 +852,8 @@ test "nothing moves that the preview didn't show" with scenarios {
     _ = succeed("lift 1 --by Tom")
     code = previewed_code()
     spring(each(Surprise.all))
-    before = main_host().edit_disk(disk => copy disk.files)
-    expect run_command("c apply {code}")
+    expect without_changes("apply {code}")
       == refused("that isn't the code of a preview as things stand now. Run preview again")
-    expect main_host().edit_disk(disk => copy disk.files) == before
   })
 }
 
@@ -886,7 +906,7 @@ test "a file doesn't return to where another return makes a folder" with scenari
     _ = apply_preview()
     remove_shared("public/poster.pdf")
     _ = succeed("lift 1 --by Tom")
-    result = run_command("c apply {previewed_code()}")
+    result = try_apply_preview()
     expect result.exit_code == 3
     expect result.stdout == """
       Withdrew 0 files, and returned 1.
@@ -914,7 +934,7 @@ test "a file that won't move is reported, and the others are withdrawn" with sce
   with_center(() => {
     _ = succeed("record --work W1 --everyone --lifter Tom")
     main_host().run_function(() => file_details.chmod("c/shared/members", 0o555))
-    result = run_command("c apply {previewed_code()}")
+    result = try_apply_preview()
     expect result.exit_code == 1
     expect result.stdout.starts_with(
       "Withdrew 3 files, and returned 0.\ncouldn't withdraw members/IMG_1.jpg: "
@@ -993,7 +1013,7 @@ test "a folder is closed if another, with other readers, was removed from its pa
     if is_alike { set_group_and_mode(marys_folder, elders, 0o770) }
     _ = apply_preview()
     _ = succeed("lift 1 --by Ruby")
-    expect run_command("c apply {previewed_code()}") == after_return(2, is_kept: is_alike)
+    expect try_apply_preview() == after_return(2, is_kept: is_alike)
     expect group_and_mode(marys_folder) == if is_alike { (elders, 0o770) } else { (0, 0o700) }
   })
 }
@@ -1003,10 +1023,10 @@ test "a folder is closed though its first files were away when the other went" w
     withdraw_folder_for_elders()
     main_host().run_function(() => io.rename("c/private/store/1", "c/private/away"))
     write_file("c/shared/{marys_folder}/2.jpg", "another portrait")
-    expect run_command("c apply {previewed_code()}").exit_code == 3
+    expect try_apply_preview().exit_code == 3
     main_host().run_function(() => io.rename("c/private/away", "c/private/store/2"))
     _ = succeed("lift 1 --by Ruby")
-    expect run_command("c apply {previewed_code()}") == after_return(2, is_kept: false)
+    expect try_apply_preview() == after_return(2, is_kept: false)
   })
 }
 
@@ -1050,7 +1070,7 @@ test "a folder that an older version removed is closed if its group mattered" wi
         """,
     )
     _ = succeed("lift 1 --by Ruby")
-    expect run_command("c apply {previewed_code()}") == after_return(1, is_kept: mode == 0o755)
+    expect try_apply_preview() == after_return(1, is_kept: mode == 0o755)
     expect group_and_mode(marys_folder) == (0, if mode == 0o755 { mode } else { 0o700 })
   })
 }
@@ -1074,7 +1094,7 @@ test "a file stays in the store if its folder can't even be closed" with scenari
     withdraw_folder_for_elders()
     _ = succeed("lift 1 --by Ruby")
     main_host().edit_disk(disk => disk.fixed_mode = 0o755)
-    expect run_command("c apply {previewed_code()}").exit_code == 1
+    expect try_apply_preview().exit_code == 1
     expect group_and_mode(marys_folder) is none and stored_paths() == ["1/{marys_folder}/1.jpg"]
   })
 }
@@ -1084,8 +1104,7 @@ test "whatever fails, a folder comes back only with its group and mode" with sce
   with_center(() => {
     withdraw_folder_for_elders()
     _ = succeed("lift 1 --by Ruby")
-    code = previewed_code()
-    simulate(() => { _ = run_command("c apply {code}") })
+    apply_with_faults()
     if group_and_mode(marys_folder) is some(found) { expect found == (elders, 0o770) }
     finish()
     power_loss()
@@ -1158,7 +1177,7 @@ test "a folder comes back as it was, or else open to its owner alone" (
       disk.group = own_group
     })
 
-    result = run_command("c apply {previewed_code()}")
+    result = try_apply_preview()
     var lines: List<Text> = ["Withdrew 0 files, and returned 3."]
     for index, folder in nested_folders {
       was = permissions[index]
@@ -1235,7 +1254,7 @@ test "an audience's folder that has a withheld name is pointed out" with scenari
     _ = succeed("record --name Napa --audience napa-family --lifter Tom")
     expect concerns()
       == ["the audience's folder ***-family has a withheld name, so stop sharing it"]
-    expect run_command("c apply {previewed_code()}").exit_code == 3
+    expect try_apply_preview().exit_code == 3
     expect stored_paths() == ["1/napa-family/a.jpg"] and placeholder_paths() == []
   })
 }
@@ -1244,7 +1263,7 @@ test "a folder with a withheld name is pointed out if a link keeps it there" wit
   with_center(() => {
     main_host().run_function(() => file_details.make_symlink("..", "c/shared/public/MaryNapa/up"))
     _ = succeed("record --name 'Mary Napa' --everyone --lifter Ruby")
-    expect run_command("c apply {previewed_code()}").exit_code == 3
+    expect try_apply_preview().exit_code == 3
     expect run_command("c preview").stdout.ends_with("There's nothing to apply.\n")
     expect concerns() == [
       "the folder public/****** has a withheld name, but a link or a special file keeps it there",
@@ -1291,7 +1310,7 @@ test "the public report has only counts" with scenarios {
     _ = succeed("record --work W1 --name 'Mary Napa' --everyone --lifter Tom")
     _ = succeed("record --work W2 --everyone --lifter Tom")
     _ = succeed("lift 2 --by Tom")
-    _ = run_command("c apply {previewed_code()}")
+    _ = try_apply_preview()
     expect succeed("report") == """
       Community requests as of 2027-03-01
       In force: 1
@@ -1322,7 +1341,7 @@ test "two commands at once act as if one ran after the other" with scenarios {
     _ = succeed("record --work W2 --everyone --lifter Ruby")
     _ = succeed("lift 1 --by Tom")
     commands: List<Text> = [
-      "c apply {previewed_code()}",
+      apply_command(),
       "c record --name Joe --everyone --lifter Tom",
       "c lift 2 --by Ruby",
     ]
@@ -1348,8 +1367,7 @@ test "whatever fails during a move, nothing is lost or returned early" with scen
     _ = succeed("lift 1 --by Tom")
 
     // This returns the hills, withdraws the opening, and keeps the poster that has both.
-    code = previewed_code()
-    simulate(() => { _ = run_command("c apply {code}") })
+    apply_with_faults()
     expect has_no_copy_of("poster")
     finish()
     power_loss()
@@ -1369,8 +1387,7 @@ test "whatever fails, a file that's directly in shared/ isn't lost" with scenari
     write_file("c/shared/Napa.jpg", "photo")
     before = files_in("shared")
     _ = succeed("record --name Napa --audience members --lifter Tom")
-    code = previewed_code()
-    simulate(() => { _ = run_command("c apply {code}") })
+    apply_with_faults()
     finish()
     power_loss()
     expect has_no_copy_of("photo")
@@ -1379,19 +1396,6 @@ test "whatever fails, a file that's directly in shared/ isn't lost" with scenari
     finish()
     expect files_in("shared") == before and stored_paths() == []
   })
-}
-
-// Someone saves a new poster just before one of apply's file operations. Returns none if apply
-// had no such operation.
-fn save_poster_during_apply(operation: Int) -> CommandResult? {
-  code = previewed_code()
-  (result, saved) = sim.pause_at_file_operation(
-    operation,
-    1m,
-    () => run_command("c apply {code}"),
-    _ => write_file("c/shared/public/poster.pdf", "POSTER"),
-  )
-  if saved is none { none } else { result }
 }
 
 // Runs a scene for the first operation, the second and so on, until it returns false.
@@ -1410,7 +1414,7 @@ test "a file that's saved over while it's withdrawn isn't lost" with scenarios {
   at_each_operation(operation => {
     if is_on_another_disk { main_host().edit_disk(disk => disk.mount("c/shared")) }
     _ = succeed("record --work P1 --everyone --lifter Tom")
-    _ = save_poster_during_apply(operation) else return false
+    _ = save_during_apply(operation, "public/poster.pdf", "POSTER") else return false
     if not artworks().has(("public/poster.pdf", "POSTER")) { losses += 1 }
     true
   })
@@ -1428,7 +1432,7 @@ test "a spare stays, and apply says so, if its twin has been saved over" with sc
     _ = apply_preview()
     _ = succeed("lift 1 --by Tom")
     write_file("c/shared/public/poster.pdf", "poster")
-    result = save_poster_during_apply(operation) else return false
+    result = save_during_apply(operation, "public/poster.pdf", "POSTER") else return false
     expect result.exit_code == if stored_paths().is_empty() { 0 } else { 1 }
     if result.stdout.contains("couldn't return public/poster.pdf") { times_noticed += 1 }
     true
@@ -2471,7 +2475,7 @@ test "a notice is saved wholly or not at all, and takes its turn" with scenarios
     if each(false, true) {
       check_all_or_nothing("c notice 1 Second.", reads: ["c requests"])
     } else {
-      other = each("c notice 1 Third.", "c lift 1 --by 'Ann Hill'", "c apply {previewed_code()}")
+      other = each("c notice 1 Third.", "c lift 1 --by 'Ann Hill'", apply_command())
       check_concurrent("c notice 1 Second.", other, reads: ["c requests", "c preview"])
     }
   })
@@ -2668,8 +2672,7 @@ test "whatever fails during an update, the placeholder is whole, and still one" 
     before = files_in("shared")
     store_poster_with_notices()
     lift_requests(1, 1)
-    code = previewed_code()
-    simulate(() => { _ = run_command("c apply {code}") })
+    apply_with_faults()
     words = words_in("public")
     expect words == with_notices(["Ask Zed Ray.", "Ring us."])
       or words == with_notices(["Ring us."])
@@ -2689,14 +2692,7 @@ test "an edit to a placeholder during apply stays, until apply's last look" with
   at_each_operation(operation => {
     store_poster_with_notices()
     lift_requests(1, 1)
-    code = previewed_code()
-    (result, saved) = sim.pause_at_file_operation(
-      operation,
-      1m,
-      () => run_command("c apply {code}"),
-      _ => write_file("c/shared/public/WITHHELD.txt", "our own words"),
-    )
-    if saved is none { return false }
+    result = save_during_apply(operation, "public/WITHHELD.txt", "our own words") else return false
     if words_in("public") != "our own words" { losses += 1 }
     if result.stdout.contains("couldn't update public/WITHHELD.txt") { times_noticed += 1 }
     finish()
@@ -2771,7 +2767,7 @@ test "a register is refused exactly when its center has had more requests" (step
         }
         :lift(index) => { _ = run_command("c lift {index + 1} --by Tom") }
         :apply => if run_command("c preview").stdout.contains("run: apply ") {
-          _ = run_command("c apply {previewed_code()}")
+          _ = try_apply_preview()
         }
         :restore(age) => {
           (register, count) = backups[max(backups.size - 1 - age, 0)]
