@@ -422,8 +422,8 @@ test "what can't be accounted for is pointed out" with scenarios {
   })
 }
 
-// These are as an earlier version saved them.
-const three_requests = """
+// A register that was saved before there were includes, clearances or notices has to open too.
+const register_holding_five_files = """
   \{"requests": [
     \{
       "terms": \{"scope": \{"works": [], "portraits": [], "names": ["Mary Napa"]},
@@ -455,7 +455,7 @@ const three_requests = """
 // Of the five files that they hold, the store has one.
 fn with_files_gone_from_the_store(scene: fn()) {
   with_center_of([("shared/public/hills.jpg", "hills\n")], () => {
-    write_file("c/private/requests.json", three_requests)
+    write_file("c/private/requests.json", register_holding_five_files)
     write_file("c/private/store/1/public/joe-west.jpg", "three\n")
     write_file("c/shared/public/WITHHELD.txt", placeholders.sentence)
     scene()
@@ -852,7 +852,7 @@ test "nothing moves that the preview didn't show" with scenarios {
     _ = succeed("lift 1 --by Tom")
     code = previewed_code()
     spring(each(Surprise.all))
-    expect without_changes("apply {code}")
+    expect run_without_changes("apply {code}")
       == refused("that isn't the code of a preview as things stand now. Run preview again")
   })
 }
@@ -1106,7 +1106,7 @@ test "whatever fails, a folder comes back only with its group and mode" with sce
     _ = succeed("lift 1 --by Ruby")
     apply_with_faults()
     if group_and_mode(marys_folder) is some(found) { expect found == (elders, 0o770) }
-    finish()
+    apply_whatever_is_left()
     power_loss()
     expect group_and_mode(marys_folder) == (elders, 0o770)
     expect shared_folders().filter(folder => folder.starts_with("members/"))
@@ -1115,7 +1115,8 @@ test "whatever fails, a folder comes back only with its group and mode" with sce
 }
 
 type Mode = Int where 0 <= it <= 0o7777
-data Permissions { group: Early, mode: Mode }
+type Group = Int where 0 <= it <= 3
+data Permissions { group: Group, mode: Mode }
 
 // How two folders, one inside the other, come to be gone while their file is in the store.
 type Departure =
@@ -1158,7 +1159,7 @@ test "a folder comes back as it was, or else open to its owner alone" (
   permissions: [Permissions; 2],
   departure: Departure,
   is_root: Bool,
-  own_group: Early,
+  own_group: Group,
   umask: Mode,
   is_on_another_disk: Bool,
 ) with scenarios {
@@ -1350,7 +1351,7 @@ test "two commands at once act as if one ran after the other" with scenarios {
 }
 
 // Finishes an apply that was cut short, as staff would.
-fn finish() {
+fn apply_whatever_is_left() {
   if not succeed("preview").ends_with("There's nothing to apply.\n") { _ = apply_preview() }
 }
 
@@ -1369,13 +1370,13 @@ test "whatever fails during a move, nothing is lost or returned early" with scen
     // This returns the hills, withdraws the opening, and keeps the poster that has both.
     apply_with_faults()
     expect has_no_copy_of("poster")
-    finish()
+    apply_whatever_is_left()
     power_loss()
     expect has_no_copy_of("poster") and has_no_copy_of("opening")
     expect files_in("shared").get("members/hills.jpg") == "hills"
 
     _ = succeed("lift 2 --by Ruby")
-    finish()
+    apply_whatever_is_left()
     expect files_in("shared") == before and stored_paths() == []
   })
 }
@@ -1388,12 +1389,12 @@ test "whatever fails, a file that's directly in shared/ isn't lost" with scenari
     before = files_in("shared")
     _ = succeed("record --name Napa --audience members --lifter Tom")
     apply_with_faults()
-    finish()
+    apply_whatever_is_left()
     power_loss()
     expect has_no_copy_of("photo")
 
     _ = succeed("lift 1 --by Tom")
-    finish()
+    apply_whatever_is_left()
     expect files_in("shared") == before and stored_paths() == []
   })
 }
@@ -1459,24 +1460,26 @@ test "a read-only file keeps its mode and time on another disk" with scenarios {
 
 type Step =
   | record(Subject, Reach)
-  | lift(index: Early, is_permitted: Bool)
+  | lift(index: SmallIndex, is_permitted: Bool)
   | link(Link)
   | unlink_all
   | put(Version)  // adds a file, or changes one
   | delete(Picture)
   | rename(from: Picture, to: Picture)
-  | change_stored(index: Early, Contents)  // puts a file at the path of one that's in the store
-  | put_back(index: Early, keeps_stored_copy: Bool)
-  | lose(index: Early)  // a file goes from the store
-  | judge(index: Early, Judgment)
-  | notice(index: Early, Saying)
-  | copy_placeholder(index: Early, beside: Picture)  // it may be one that's long gone
+  // puts a file at the path of one that's in the store
+  | change_stored(index: SmallIndex, Contents)
+  | put_back(index: SmallIndex, keeps_stored_copy: Bool)
+  | lose(index: SmallIndex)  // a file goes from the store
+  | judge(index: SmallIndex, Judgment)
+  | notice(index: SmallIndex, Saying)
+  | copy_placeholder(index: SmallIndex, beside: Picture)  // it may be one that's long gone
   | preview
   | apply
 
 type Judgment = include(Picture) | include_public | clear(Picture) | clear_first_suspect
 
-type Early = Int where 0 <= it <= 3
+// With so few values, drawn steps often meet at the same request or file.
+type SmallIndex = Int where 0 <= it <= 3
 type Steps = List<Step> where it.size <= 24
 
 fn put(file: Version, edit center: Model) {
@@ -1490,7 +1493,7 @@ fn delete(picture: Picture, edit center: Model) {
 }
 
 // The newest stored version of some picture, if the store has any.
-fn pick_stored(center: Model, index: Early) -> Version? {
+fn pick_stored(center: Model, index: SmallIndex) -> Version? {
   if center.stored.is_empty() { return none }
   picture = center.stored[index % center.stored.size].picture
   center.stored.first_where(file => file.picture == picture)
@@ -1517,7 +1520,7 @@ fn expect_missing_files_and_suspects(preview: CommandResult, center: Model) {
   expect lines.last_items(missing.size + counts.size).join("\n") == (missing + counts).join("\n")
 }
 
-fn judge(index: Early, judgment: Judgment, edit center: Model) {
+fn judge(index: SmallIndex, judgment: Judgment, edit center: Model) {
   number = index + 1
   match judgment {
     :include(picture) => {
@@ -1537,7 +1540,7 @@ fn judge(index: Early, judgment: Judgment, edit center: Model) {
   }
 }
 
-fn clear_picture(index: Early, picture: Picture, edit center: Model) {
+fn clear_picture(index: SmallIndex, picture: Picture, edit center: Model) {
   is_cleared = center.clear(index, picture)
   printed = if is_cleared { "Cleared 1 file for request {index + 1}.\n" } else { "" }
   expect_output_or_refusal("clear {index + 1} {picture.path}", printed)
@@ -1545,7 +1548,7 @@ fn clear_picture(index: Early, picture: Picture, edit center: Model) {
 
 fn expect_output_or_refusal(arguments: Str, printed: Str) {
   if printed.is_empty() {
-    expect without_changes(arguments).exit_code == 1
+    expect run_without_changes(arguments).exit_code == 1
   } else {
     expect succeed(arguments) == printed
   }
@@ -1707,7 +1710,7 @@ test "the folders and the suspects match a model as staff judge files" (
 test "the folders and the placeholders match a model as notices change" (
   links: [Link; 2],
   asks: [(Subject, Reach, Saying); 3],
-  rounds: [(Early, Saying, Step); 2],
+  rounds: [(SmallIndex, Saying, Step); 2],
 ) with scenarios {
   set_time_limit(120s)
   var steps = List<Step>()
@@ -1722,7 +1725,7 @@ test "the folders and the placeholders match a model as notices change" (
 // Most drawn histories have no two placeholders that differ, so here each audience has a notice.
 test "the placeholders match a model wherever old ones are copied" (
   subjects: [Subject; 2],
-  rounds: [(Early, Picture, Step); 2],
+  rounds: [(SmallIndex, Picture, Step); 2],
 ) with scenarios {
   set_time_limit(120s)
   var steps: List<Step> = [
@@ -1748,10 +1751,11 @@ table PathPart | word: Str {
 }
 
 type PathParts = List<PathPart> where 1 <= it.size <= 3
+type UploadSize = Int where 0 <= it <= 3
 
 data Upload {
   parts: PathParts,
-  contents: Early = 1,
+  size: UploadSize = 1,
   is_link: Bool = false,
   is_restricted: Bool = true,
 }
@@ -1780,7 +1784,7 @@ fn Upload.put(self) {
     if depth == @parts.size or not shared_folders().has("{above}/") { remove_shared(above) }
   }
 
-  write_file("c/shared/{@path()}", "x".repeat(@contents))
+  write_file("c/shared/{@path()}", "x".repeat(@size))
   if @is_link {
     remove_shared(@path())
     shared: Path = "c/shared"
@@ -1868,7 +1872,7 @@ fn lift_requests(first: Int, last: Int) {
   for number in first..=last { _ = succeed("lift {number} --by Tom") }
 }
 
-fn play(rounds: [Round], is_on_another_disk: Bool) {
+fn play_rounds(rounds: [Round], is_on_another_disk: Bool) {
   with_center_of([], () => {
     if is_on_another_disk { main_host().edit_disk(disk => disk.mount("c/shared")) }
     var rows = "id,title,artist,shows,crop_of,contains,files\n", lifted = 0
@@ -1911,7 +1915,7 @@ test "apply does all that was previewed, wherever the files are" (
   is_on_another_disk: Bool,
 ) with scenarios {
   set_time_limit(120s)
-  play(rounds, is_on_another_disk)
+  play_rounds(rounds, is_on_another_disk)
 }
 
 // Drawn paths seldom meet, so this tries every pair of some that do.
@@ -1926,15 +1930,15 @@ test "apply does all that was previewed, however two paths overlap" with scenari
   ]
   first = Round { uploads: [Upload { parts: each(paths) }] }
   second = Round {
-    uploads: [Upload { parts: each(paths), contents: 2, is_link: each(false, true) }],
+    uploads: [Upload { parts: each(paths), size: 2, is_link: each(false, true) }],
     withholds_name: each(false, true),
     lifts_earlier: each(false, true),
   }
 
-  play([first, second], is_on_another_disk: false)
+  play_rounds([first, second], is_on_another_disk: false)
 }
 
-const trial_catalog = """
+const suspects_catalog = """
   id,title,artist,shows,crop_of,contains,files
   W1,Water,Mary Kame Napa,,,,members/water.tif
   W2,Hills,Mary Napa,,,,public/hills.jpg
@@ -1945,8 +1949,8 @@ const trial_catalog = """
 
   """
 
-const trial_files: List<(Text, Text)> = [
-  ("catalog.csv", trial_catalog),
+const suspects_files: List<(Text, Text)> = [
+  ("catalog.csv", suspects_catalog),
   ("shared/members/water.tif", "water master\n"),
   ("shared/members/water-150.jpg", "water 150\n"),
   ("shared/members/joe-west.jpg", "joe\n"),
@@ -1964,8 +1968,8 @@ const trial_files: List<(Text, Text)> = [
   ("shared/public/poster.pdf", "poster\n"),
 ]
 
-// These are as an earlier version saved them.
-const trial_requests = """
+// A register that was saved before there were includes, clearances or notices has to open too.
+const suspects_register = """
   \{"requests": [
     \{
       "terms": \{"scope": \{"works": [], "portraits": [], "names": ["Mary Kame Napa"]},
@@ -1983,16 +1987,16 @@ const trial_requests = """
   """
 
 // A name is withheld from the public, but none of that artist's files there has all of it.
-fn with_trial(scene: fn()) {
-  with_center_of(trial_files, () => {
-    write_file("c/private/requests.json", trial_requests)
+fn with_suspects(scene: fn()) {
+  with_center_of(suspects_files, () => {
+    write_file("c/private/requests.json", suspects_register)
     write_file("c/private/store/1/public/thumb_water.jpg", "joe at work\n")
     write_file("c/shared/public/WITHHELD.txt", placeholders.sentence)
     scene()
   })
 }
 
-fn without_changes(arguments: Str) -> CommandResult {
+fn run_without_changes(arguments: Str) -> CommandResult {
   before = main_host().edit_disk(disk => copy disk.files)
   result = run_command("c {arguments}")
   expect main_host().edit_disk(disk => copy disk.files) == before
@@ -2001,15 +2005,15 @@ fn without_changes(arguments: Str) -> CommandResult {
 
 // What `suspects` lists, each as "PATH  (request N: REASON)".
 fn listed_suspects() -> List<Text> {
-  result = without_changes("suspects")
+  result = run_without_changes("suspects")
   listed = result.stdout.lines().filter_map(line => copy try line.strip_prefix("suspect   "))
   expect (result.exit_code, result.stderr) == (if listed.is_empty() { 0 } else { 3 }, "")
   listed
 }
 
 test "the files that a request may have missed are listed" with scenarios {
-  with_trial(() => {
-    expect without_changes("suspects") == CommandResult {
+  with_suspects(() => {
+    expect run_without_changes("suspects") == CommandResult {
       exit_code: 3,
       stdout: """
         suspect   public/M_Napa_2019.jpg  (request 1: may name the person)
@@ -2146,14 +2150,15 @@ test "a preview counts suspects last, and they change neither its code nor apply
 }
 
 test "suspicion delays no return" with scenarios {
-  with_trial(() => {
+  with_suspects(() => {
     _ = succeed("lift 2 --by 'Ruby Lane'")
     expect listed_suspects().has("public/thumb_water.jpg  (request 1: like a covered file)")
     expect apply_preview() == "Withdrew 0 files, and returned 1.\n"
   })
 }
 
-const tank = "public/water-tank.jpg"
+// It's a suspect because its name is like water.tif, but it's a picture of something else.
+const false_alarm = "public/water-tank.jpg"
 
 fn is_suspected(path: Str, number: Int = 1) -> Bool {
   listed_suspects().any(line => line.starts_with("{path}  (request {number}: "))
@@ -2161,28 +2166,29 @@ fn is_suspected(path: Str, number: Int = 1) -> Bool {
 
 test "a suspect is cleared for one request, at one path, with the bytes that it has"
     with scenarios {
-  with_trial(() => {
+  with_suspects(() => {
     contents = each("tank\n", "")
-    write_file("c/shared/{tank}", contents)
+    write_file("c/shared/{false_alarm}", contents)
     _ = succeed("record --work W1 --everyone --lifter Tom")
-    expect succeed("clear 1 {tank} ./PUBLIC//Water-Tank.jpg") == "Cleared 1 file for request 1.\n"
+    expect succeed("clear 1 {false_alarm} ./PUBLIC//Water-Tank.jpg")
+      == "Cleared 1 file for request 1.\n"
     power_loss()
-    expect not is_suspected(tank) and is_suspected(tank, 3)
+    expect not is_suspected(false_alarm) and is_suspected(false_alarm, 3)
 
     write_file("c/shared/public/water-tank-2.jpg", contents)
     expect is_suspected("public/water-tank-2.jpg")
-    write_file("c/shared/{tank}", "TANK\n")
-    expect is_suspected(tank)
-    write_file("c/shared/{tank}", contents)
-    expect not is_suspected(tank)
+    write_file("c/shared/{false_alarm}", "TANK\n")
+    expect is_suspected(false_alarm)
+    write_file("c/shared/{false_alarm}", contents)
+    expect not is_suspected(false_alarm)
   })
 }
 
 test "clearing a path clears its shared and stored files, and no later one" with scenarios {
-  with_trial(() => {
+  with_suspects(() => {
     thumbnail = "public/thumb_water.jpg"
     write_file("c/shared/{thumbnail}", "newer")
-    expect succeed("clear 1 {thumbnail} {tank}") == "Cleared 2 files for request 1.\n"
+    expect succeed("clear 1 {thumbnail} {false_alarm}") == "Cleared 2 files for request 1.\n"
     expect not is_suspected(thumbnail)
     expect apply_preview() == "Withdrew 1 file, and returned 0.\n"
     expect not is_suspected(thumbnail)
@@ -2192,38 +2198,42 @@ test "clearing a path clears its shared and stored files, and no later one" with
 }
 
 test "a cleared file that can't be read is a suspect again, and can't be cleared" with scenarios {
-  with_trial(() => {
-    path = each(tank, "public/artists.html")
+  with_suspects(() => {
+    path = each(false_alarm, "public/artists.html")
     _ = succeed("clear 1 {path}")
     make_unreadable(path)
     expect is_suspected(path)
-    expect without_changes("clear 1 public/hills.jpg {path}")
+    expect run_without_changes("clear 1 public/hills.jpg {path}")
       == refused("c/shared/{path}: access is denied")
   })
 }
 
 test "nothing is cleared unless every path is a suspect of a request in force" with scenarios {
-  with_trial(() => {
-    _ = succeed("clear 1 {tank}")
-    path = each(tank, "public/poster.pdf", "public/gone.jpg", "public", "members/joe-west.jpg")
-    expect without_changes("clear 1 public/artists.html {path}")
+  with_suspects(() => {
+    _ = succeed("clear 1 {false_alarm}")
+    path =
+      each(false_alarm, "public/poster.pdf", "public/gone.jpg", "public", "members/joe-west.jpg")
+    expect run_without_changes("clear 1 public/artists.html {path}")
       == refused("{path} isn't a suspect of request 1")
     number = each(0, 3)
-    expect without_changes("clear {number} {tank}") == refused("there's no request {number}")
-    expect without_changes("clear 1").exit_code == 2
+    expect run_without_changes("clear {number} {false_alarm}")
+      == refused("there's no request {number}")
+    expect run_without_changes("clear 1").exit_code == 2
     _ = succeed("lift 1 --by 'Ruby Lane'")
-    expect without_changes("clear 1 public/artists.html") == refused("request 1 has been lifted")
+    expect run_without_changes("clear 1 public/artists.html")
+      == refused("request 1 has been lifted")
   })
 }
 
 test "a cleared file is withdrawn, and stays so, once its request covers it" with scenarios {
-  with_trial(() => {
-    _ = succeed("clear 1 {tank}")
-    write_file("c/catalog.csv", "{trial_catalog}C1,,,,W1,,{tank}\n")
+  with_suspects(() => {
+    _ = succeed("clear 1 {false_alarm}")
+    write_file("c/catalog.csv", "{suspects_catalog}C1,,,,W1,,{false_alarm}\n")
     expect apply_preview() == "Withdrew 1 file, and returned 0.\n"
-    write_file("c/catalog.csv", trial_catalog)
-    expect without_changes("clear 1 {tank}") == refused("{tank} isn't a suspect of request 1")
-    expect run_command("c preview").stdout.contains("keep      {tank}  (request 1)\n")
+    write_file("c/catalog.csv", suspects_catalog)
+    expect run_without_changes("clear 1 {false_alarm}")
+      == refused("{false_alarm} isn't a suspect of request 1")
+    expect run_command("c preview").stdout.contains("keep      {false_alarm}  (request 1)\n")
   })
 }
 
@@ -2232,8 +2242,8 @@ fn after_include(count: Str, number: Int) -> Text {
 }
 
 test "staff judge each suspect once" with scenarios {
-  with_trial(() => {
-    expect succeed("clear 1 {tank}") == "Cleared 1 file for request 1.\n"
+  with_suspects(() => {
+    expect succeed("clear 1 {false_alarm}") == "Cleared 1 file for request 1.\n"
     expect succeed("include 1 public/hills.jpg") == after_include("1 file", 1)
     expect run_command("c preview") == CommandResult {
       exit_code: 3,
@@ -2251,10 +2261,10 @@ test "staff judge each suspect once" with scenarios {
         """,
     }
 
-    expect without_changes("clear 1 public/artists.html public/poster.pdf")
+    expect run_without_changes("clear 1 public/artists.html public/poster.pdf")
       == refused("public/poster.pdf isn't a suspect of request 1")
-    write_file("c/shared/{tank}", "new picture\n")
-    expect without_changes("suspects") == CommandResult {
+    write_file("c/shared/{false_alarm}", "new picture\n")
+    expect run_without_changes("suspects") == CommandResult {
       exit_code: 3,
       stdout: """
         suspect   public/M_Napa_2019.jpg  (request 1: may name the person)
@@ -2276,7 +2286,7 @@ test "staff judge each suspect once" with scenarios {
 }
 
 test "a folder stands for the suspects that are listed below it" with scenarios {
-  with_trial(() => {
+  with_suspects(() => {
     for path in ["a/water-1.jpg", "a/water-2.jpg", "a/other.jpg", "ab/water-3.jpg"] {
       write_file("c/shared/public/{path}", path)
     }
@@ -2292,7 +2302,7 @@ test "a folder stands for the suspects that are listed below it" with scenarios 
 }
 
 test "an included file is followed by its path and its bytes, and held at apply" with scenarios {
-  with_trial(() => {
+  with_suspects(() => {
     _ = succeed("include 1 public/waterhole.jpg")
     remove_file("c/shared/public/waterhole.jpg")
     expect not concerns().any(concern => concern.contains(" holds "))
@@ -2317,31 +2327,32 @@ test "a stored file is held as soon as it, or an image in it, is included" with 
 }
 
 test "nothing is included unless every path stands for files that can be" with scenarios {
-  with_trial(() => {
+  with_suspects(() => {
     path = each("public/gone.jpg", "public/WITHHELD.txt", "members", ".", "../catalog.csv")
-    expect without_changes("include 1 {tank} {path}")
+    expect run_without_changes("include 1 {false_alarm} {path}")
       == refused("{path} isn't a file, or a folder with suspects of request 1")
-    expect without_changes("include 1 {tank} members/water-150.jpg")
+    expect run_without_changes("include 1 {false_alarm} members/water-150.jpg")
       == refused("request 1 doesn't affect the audience of members/water-150.jpg")
-    expect without_changes("include 3 {tank}") == refused("there's no request 3")
-    expect without_changes("include 1").exit_code == 2
+    expect run_without_changes("include 3 {false_alarm}") == refused("there's no request 3")
+    expect run_without_changes("include 1").exit_code == 2
 
     // The second could be a copy of the first.
     write_file("c/shared/public/twin.jpg", "TANK\n")
-    unreadable = each(tank, "public/twin.jpg")
+    unreadable = each(false_alarm, "public/twin.jpg")
     make_unreadable(unreadable)
-    expect without_changes("include 1 {tank}") == refused("c/shared/{unreadable}: access is denied")
+    expect run_without_changes("include 1 {false_alarm}")
+      == refused("c/shared/{unreadable}: access is denied")
     _ = succeed("lift 1 --by 'Ruby Lane'")
-    expect without_changes("include 1 public/rain.jpg") == refused("request 1 has been lifted")
+    expect run_without_changes("include 1 public/rain.jpg") == refused("request 1 has been lifted")
   })
 }
 
 test "whatever stops a preview stops suspects, include and clear" with scenarios {
-  with_trial(() => {
+  with_suspects(() => {
     _ = succeed("record --work W3 --everyone --lifter Tom")
     match each(0..4) {
-      0 => write_file("c/catalog.csv", trial_catalog.replace(",W2,", ",W9,"))
-      1 => write_file("c/catalog.csv", trial_catalog.replace("W3", "W9"))
+      0 => write_file("c/catalog.csv", suspects_catalog.replace(",W2,", ",W9,"))
+      1 => write_file("c/catalog.csv", suspects_catalog.replace("W3", "W9"))
       2 => main_host().edit_disk(disk => disk.denied = ["c/shared/members"])
       else => make_unreadable("members/water.tif")
     }
@@ -2349,38 +2360,38 @@ test "whatever stops a preview stops suspects, include and clear" with scenarios
     stopped = run_command("c preview")
     expect stopped.exit_code == 1
     for command in ["suspects", "include 1 public/hills.jpg", "clear 1 public/hills.jpg"] {
-      expect without_changes(command) == stopped
+      expect run_without_changes(command) == stopped
     }
   })
 }
 
-const judgments: List<Text> = ["c include 1 public", "c clear 1 public/hills.jpg {tank}"]
+const judgments: List<Text> = ["c include 1 public", "c clear 1 public/hills.jpg {false_alarm}"]
 
 test "including and clearing happen wholly or not at all" with scenarios {
   set_time_limit(120s)
-  with_trial(() => check_all_or_nothing(each(judgments), reads: ["c suspects", "c preview"]))
+  with_suspects(() => check_all_or_nothing(each(judgments), reads: ["c suspects", "c preview"]))
 }
 
 test "whatever fails, including a folder takes no file that's fine" with scenarios {
   set_time_limit(120s)
-  with_trial(() => {
-    _ = succeed("clear 1 {tank}")
+  with_suspects(() => {
+    _ = succeed("clear 1 {false_alarm}")
     simulate(() => { _ = run_command("c include 1 public") })
     preview = run_command("c preview").stdout
-    expect not preview.contains("prices.csv") and not preview.contains(tank)
+    expect not preview.contains("prices.csv") and not preview.contains(false_alarm)
   })
 }
 
 test "two staff who judge at once act as if one ran after the other" with scenarios {
   set_time_limit(120s)
-  with_trial(() => {
+  with_suspects(() => {
     other = each("c clear 1 public/artists.html", "c lift 1 --by 'Ruby Lane'")
     check_concurrent(each(judgments), other, reads: ["c suspects", "c preview"])
   })
 }
 
-// These are as an earlier version saved them.
-const river_and_hills = """
+// A register that was saved before there were includes, clearances or notices has to open too.
+const river_and_hills_register = """
   \{"requests": [
     \{
       "terms": \{"scope": \{"works": ["W1"], "portraits": [], "names": []},
@@ -2396,6 +2407,7 @@ const river_and_hills = """
   ]}
   """
 
+// Request 1 is for the river, which is still shared, and request 2 has been lifted.
 fn with_river_to_withdraw(scene: fn()) {
   rows = "W1,River,Ann Hill,,,,public/river.jpg\nW2,Hills,Joe West,,,,public/hills.jpg\n"
   files: List<(Text, Text)> = [
@@ -2404,7 +2416,7 @@ fn with_river_to_withdraw(scene: fn()) {
     ("shared/public/hills.jpg", "hills\n"),
   ]
   with_center_of(files, () => {
-    write_file("c/private/requests.json", river_and_hills)
+    write_file("c/private/requests.json", river_and_hills_register)
     scene()
   })
 }
@@ -2420,10 +2432,11 @@ fn give_notice(number: Int, text: Str) {
 test "a notice is saved, listed and removed" with scenarios {
   with_river_to_withdraw(() => {
     give_notice(1, "  The family asks that this painting rest for now. Please ring the office. ")
-    expect without_changes("notice 2 'Please ring the office.'")
+    expect run_without_changes("notice 2 'Please ring the office.'")
       == refused("request 2 has been lifted")
-    expect without_changes("notice 3 'Please ring the office.'") == refused("there's no request 3")
-    expect without_changes("notice 1 'One line.\nAnother line.'").exit_code == 2
+    expect run_without_changes("notice 3 'Please ring the office.'")
+      == refused("there's no request 3")
+    expect run_without_changes("notice 1 'One line.\nAnother line.'").exit_code == 2
     expect succeed("requests") == """
       Request 1: in force
         recorded: 2026-03-01
@@ -2463,7 +2476,7 @@ test "a notice is one line of up to 300 characters, and a wrong one isn't quoted
     give_notice(1, "ŋ".repeat(300))
     too_long = "ŋ".repeat(297)
     ending = each(too_long, "\n", "\r", "\t", "\u{1b}", "\u{7f}", "\u{85}", "\u{2028}", "\u{2029}")
-    result = without_changes("notice 1 'Napa{ending}'")
+    result = run_without_changes("notice 1 'Napa{ending}'")
     expect (result.exit_code, result.stdout) == (2, "") and not result.stderr.contains("Napa")
   })
 }
@@ -2512,26 +2525,26 @@ test "a placeholder has the notices of its own files' requests, and goes with th
 test "a code is refused once the words that it would add have changed" with scenarios {
   with_river_to_withdraw(() => {
     give_notice(1, "Ring us.")
-    expect without_changes("apply 62041758").exit_code == 1
+    expect run_without_changes("apply 62041758").exit_code == 1
     code = previewed_code()
     _ = succeed("notice 1 '{each("Ring Us.", "")}'")
-    expect without_changes("apply {code}").exit_code == 1
+    expect run_without_changes("apply {code}").exit_code == 1
     give_notice(1, "Ring us. ")
     expect succeed("apply {code}") == "Withdrew 1 file, and returned 0.\n"
   })
 }
 
 // Two requests' notices, and the lines that are shown for them while Zed Ray is withheld.
-table Pair   | first: Str     | second: Str     | shown: Str {
-  named      | "Ask Zed Ray." | "Thanks."       | "Ask *** ***.\nThanks."
-  split      | "Ask for Zed." | "Mr Ray knows." | "Ask for ***.\nMr *** knows."
-  both_named | "Ask Zed Ray." | "Ask Ray Zed."  | "Ask *** ***."
-  half_named | "Ask for Zed." | "Thanks."       | "Ask for Zed.\nThanks."
+table NoticePair | first: Str     | second: Str     | shown: Str {
+  named          | "Ask Zed Ray." | "Thanks."       | "Ask *** ***.\nThanks."
+  split          | "Ask for Zed." | "Mr Ray knows." | "Ask for ***.\nMr *** knows."
+  both_named     | "Ask Zed Ray." | "Ask Ray Zed."  | "Ask *** ***."
+  half_named     | "Ask for Zed." | "Thanks."       | "Ask for Zed.\nThanks."
 }
 
 test "a withheld name is masked in a placeholder, even across its lines" with scenarios {
   with_center(() => {
-    pair = each(Pair.all)
+    pair = each(NoticePair.all)
     for _ in 0..2 { _ = succeed("record --work P1 --everyone --lifter Tom") }
     record_unmatched("--name", "'Zed Ray' --audience members --lifter Tom")
     give_notice(1, pair.first)
@@ -2559,7 +2572,7 @@ test "a WITHHELD.txt that staff wrote or edited stays theirs, unless apply write
     if each(false, true) { give_notice(2, "Hills.") }
     if each(false, true) { _ = apply_preview() }
     write_file("c/shared/members/WITHHELD.txt", own_words)
-    finish()
+    apply_whatever_is_left()
     expect succeed("preview").ends_with("There's nothing to apply.\n")
     lift_requests(1, 2)
     _ = apply_preview()
@@ -2640,7 +2653,7 @@ test "a code is refused once the words of an update have changed, and only then"
     give_notice(2, "Write to us.")
     code = previewed_code()
     _ = succeed("notice 2 '{each("Ring us.", "Visit us.", "")}'")
-    expect without_changes("apply {code}").exit_code == 1
+    expect run_without_changes("apply {code}").exit_code == 1
     give_notice(2, "Write to us.")
     give_notice(3, "This request covers no file.")
     _ = succeed("apply {code}")
@@ -2677,11 +2690,11 @@ test "whatever fails during an update, the placeholder is whole, and still one" 
     expect words == with_notices(["Ask Zed Ray.", "Ring us."])
       or words == with_notices(["Ring us."])
     give_notice(2, "Write to us.")
-    finish()
+    apply_whatever_is_left()
     power_loss()
     expect words_in("public") == with_notices(["Write to us."])
     lift_requests(2, 2)
-    finish()
+    apply_whatever_is_left()
     expect files_in("shared") == before
   })
 }
@@ -2695,7 +2708,7 @@ test "an edit to a placeholder during apply stays, until apply's last look" with
     result = save_during_apply(operation, "public/WITHHELD.txt", "our own words") else return false
     if words_in("public") != "our own words" { losses += 1 }
     if result.stdout.contains("couldn't update public/WITHHELD.txt") { times_noticed += 1 }
-    finish()
+    apply_whatever_is_left()
     expect not files_in("shared").any((path, _) => path.contains(".artkeep-draft"))
     true
   })
@@ -2738,28 +2751,34 @@ test "restoring a backup doesn't return a file that a later request holds" with 
       "requests",
       "report",
     )
-    expect without_changes(command) == refused_as_older(2)
+    expect run_without_changes(command) == refused_as_older(2)
     write_file(register_path, newer)
     expect succeed("preview").ends_with("(request 2)\nThere's nothing to apply.\n")
   })
 }
 
 // What staff do with a register. Each state that it has been in is a backup that they may restore.
-type Keeping = record | lift(index: Early) | apply | restore(age: Early) | start_afresh
+type RegisterStep =
+  | record
+  | lift(index: SmallIndex)
+  | apply
+  | restore(age: SmallIndex)
+  | start_afresh
 
-// With no backup, as NOTES.md says.
+// The register is lost, and there's no backup.
 fn start_afresh() {
   remove_file(register_path)
   main_host().run_function(() => io.remove_tree("c/private/store"))
   _ = succeed("init")
 }
 
-test "a register is refused exactly when its center has had more requests" (steps: [Keeping; 8])
-    with scenarios {
+test "a register is refused exactly when its center has had more requests" (
+  steps: [RegisterStep; 8],
+) with scenarios {
   set_time_limit(120s)
   with_center(() => {
     var backups: List<(Text, Int)> = [(backup(), 0)], in_register = 0, had = 0
-    for step in [Keeping.record] + steps[..] {
+    for step in [RegisterStep.record] + steps[..] {
       match step {
         :record => if run_command("c record --work W1 --everyone --lifter Tom").exit_code == 0 {
           in_register += 1
@@ -2784,7 +2803,7 @@ test "a register is refused exactly when its center has had more requests" (step
 
       backups.push((backup(), in_register))
       if in_register < had {
-        expect without_changes("preview") == refused_as_older(had)
+        expect run_without_changes("preview") == refused_as_older(had)
       } else {
         expect succeed("requests").count("  recorded: ") == in_register
       }
@@ -2830,7 +2849,7 @@ test "a center that an older version set up is guarded once its register is save
   with_river_to_withdraw(() => {
     _ = succeed(each("preview", "notice 1 Hello", "lift 1 --by 'Ann Hill'", "apply 62041758"))
     write_file(register_path, `{"requests": []}`)
-    expect without_changes("preview") == refused_as_older(2)
+    expect run_without_changes("preview") == refused_as_older(2)
   })
 }
 
@@ -2841,7 +2860,7 @@ test "a register is refused though all of an older private/ was copied over the 
     older = files_in("private")
     _ = succeed("record --work W2 --everyone --lifter Tom")
     for path, contents in older { write_file("c/private/{path}", contents) }
-    expect without_changes("preview") == refused_as_older(2)
+    expect run_without_changes("preview") == refused_as_older(2)
   })
 }
 
@@ -2852,7 +2871,7 @@ test "an init that's refused doesn't let an older register in" with scenarios {
     if each(false, true) { remove_file(register_path) }
     expect run_command("c init").exit_code == 1
     write_file(register_path, older)
-    expect without_changes("preview") == refused_as_older(1)
+    expect run_without_changes("preview") == refused_as_older(1)
   })
 }
 
@@ -2906,7 +2925,8 @@ test "a placeholder whose folder takes another's old name is still a placeholder
   })
 }
 
-test "placeholders that the last version knew by their paths are known at any" with scenarios {
+// Registers once listed the words of placeholders by path as well.
+test "a register with placeholders listed by path opens, and knows them at any" with scenarios {
   with_center(() => {
     store_with_a_notice_for_members()
     by_path = `"by_path": {"public/WITHHELD.txt": []}, "anywhere"`
@@ -2916,7 +2936,8 @@ test "placeholders that the last version knew by their paths are known at any" w
   })
 }
 
-// The last version took one that had been copied for staff's own file, and could withdraw it.
+// While placeholders were known by path, a copied one passed for staff's own file and could be
+// withdrawn. So a center's store may have one.
 test "a placeholder that's in the store doesn't return with a lifted notice" with scenarios {
   with_center(() => {
     before = files_in("shared")
@@ -3033,8 +3054,9 @@ table Spacing | text: Str {
   hyphen      | "-"
 }
 
-// The ticket's rule, for Mary Kame Napa.
-fn gives_her_away(words: [NoticeWord], at: Size) -> Bool {
+// Whether this word is one of two words of Mary Kame Napa, or is her first initial or her last word
+// with the other beside it.
+fn gives_name_away(words: [NoticeWord], at: Size) -> Bool {
   name: List<NoticeWord> = [:first, :middle, :last]
   if name.has(words[at]) and name.count(word => words.has(word)) >= 2 { return true }
   beside = [words.get(at - 1), words.get(at + 1)]
@@ -3050,7 +3072,7 @@ test "just the words that give a withheld name away are masked, wherever a notic
   var typed = "For", masked = "For"
   for at, word in words {
     typed.add("{spacings[at].text}{word.text}")
-    masked.add("{spacings[at].text}{if gives_her_away(words, at) { "***" } else { word.text }}")
+    masked.add("{spacings[at].text}{if gives_name_away(words, at) { "***" } else { word.text }}")
   }
 
   with_center(() => {
@@ -3058,7 +3080,7 @@ test "just the words that give a withheld name away are masked, wherever a notic
     give_notice(1, typed)
     if is_withheld_later { _ = apply_preview() }
     record_unmatched("--name", "'Mary Kame Napa' --audience members --lifter Tom")
-    finish()
+    apply_whatever_is_left()
     expect words_in("public") == with_notices([masked]) and listed_notices() == [masked]
   })
 }
