@@ -1,103 +1,28 @@
 // These tests run the real main on a simulated machine.
 import file_details
-import sim
 import tasks
+import server/scenarios {
+  CommandResult, check_all_or_nothing, check_concurrent, day, main_host, move_clock, power_loss,
+  read_file, remove_file, run_command, write_file,
+}
 import ./model {
   Contents, Link, Model, Picture, Reach, Saying, Subject, Version, paths_and_contents,
 }
 import ./placeholders
-import server/scenarios {
-  check_all_or_nothing, check_concurrent, power_loss, CommandResult, day, main_host, move_clock,
-  read_file, remove_file, run_command, write_file,
+import ./scenes/helpers/commands {
+  after_include, after_notice, after_record, apply_command, apply_preview, apply_whatever_is_left,
+  apply_with_faults, concerns, give_notice, lift_requests, listed_suspects, previewed_code,
+  record_unmatched, refused, run_without_changes, save_during_apply, succeed, try_apply_preview,
+  without_code,
 }
-
-const catalog_header = "id,title,artist,shows,crop_of,contains,files"
-
-const sample_catalog = """
-  id,title,artist,shows,crop_of,contains,files
-  W1,River,Ann Hill,,,,public/river.jpg
-  W2,Hills,Joe West,,,,members/hills.jpg
-  C1,River (detail),,,W1,,public/web/detail.jpg
-  F1,At the opening,,Mary Napa,,,public/MaryNapa/opening.jpg
-  P1,Poster,,,,C1;W2;F1,public/poster.pdf
-
-  """
-
-const sample_files: List<(Text, Text)> = [
-  ("catalog.csv", sample_catalog),
-  ("shared/members/IMG_1.jpg", "river"),
-  ("shared/members/hills.jpg", "hills"),
-  ("shared/public/MaryNapa/opening.jpg", "opening"),
-  ("shared/public/poster.pdf", "poster"),
-  ("shared/public/river.jpg", "river"),
-  ("shared/public/web/detail.jpg", "detail"),
-]
-
-// Runs a scene on a new machine, in a center that had these files before `init`. Its folder is c.
-fn with_center_of(files: [(Text, Text)], scene: fn()) {
-  scenarios.run(main, autostart: false, () => {
-    for (path, contents) in files { write_file("c/{path}", contents) }
-    expect succeed("init")
-      == "Done. Make a folder in shared/ for each audience, and fill in catalog.csv.\n"
-    scene()
-  })
+import ./scenes/helpers/disks {
+  artworks, backup, elders, files_in, group_and_mode, make_unreadable, placeholder_paths,
+  register_path, remove_shared, set_group_and_mode, shared_folders, shown_artworks,
+  shown_placeholders, stored_paths, with_notices, without_batch, words_in,
 }
-
-fn with_center(scene: fn()) { with_center_of(sample_files, scene) }
-
-fn output_of_success(result: CommandResult) -> Text {
-  expect (result.exit_code, result.stderr) == (0, "")
-  result.stdout
-}
-
-fn succeed(arguments: Str) -> Text { output_of_success(run_command("c {arguments}")) }
-
-fn without_code(preview: Str) -> Str { preview.trim().cut_last(' ').0 }
-
-fn previewed_code() -> Text {
-  run_command("c preview").stdout.cut_text("run: apply ").1?.trim()
-    else panic("the preview has a code")
-}
-
-fn apply_command() -> Text { "c apply {previewed_code()}" }
-fn try_apply_preview() -> CommandResult { run_command(apply_command()) }
-fn apply_preview() -> Text { output_of_success(try_apply_preview()) }
-
-// The preview goes well, but the apply may be killed, lose its power or meet a failing disk.
-fn apply_with_faults() {
-  command = apply_command()
-  simulate(() => { _ = run_command(command) })
-}
-
-// Someone saves a file in shared/ just before one of apply's file operations. Returns none if
-// apply had no such operation.
-fn save_during_apply(operation: Int, path: Str, contents: Str) -> CommandResult? {
-  command = apply_command()
-  (result, saved) = sim.pause_at_file_operation(
-    operation,
-    1m,
-    () => run_command(command),
-    _ => write_file("c/shared/{path}", contents),
-  )
-  if saved is none { none } else { result }
-}
-
-// The files below one of the center's folders, with their contents.
-fn files_in(folder: Str) -> Map<Text, Text> {
-  main_host().edit_disk(disk => {
-    var found = Map<Text, Text>()
-    for path, contents in disk.files {
-      if path.strip_prefix("c/{folder}/") is some(below) { found[below] = contents.utf8_lossy() }
-    }
-
-    found
-  })
-}
-
-fn stored_paths() -> List<Text> { files_in("private/store").keys().sorted() }
-
-fn refused(message: Str) -> CommandResult {
-  CommandResult { exit_code: 1, stderr: "artkeep: {message}\n" }
+import ./scenes/helpers/setups {
+  at_each_operation, catalog_header, expect_poster_to_wait_for_the_hills, sample_catalog,
+  set_poster_parts, store_poster_for_the_river, with_center, with_center_of, withhold_zed,
 }
 
 test "requests are recorded, listed and lifted" with scenarios {
@@ -125,20 +50,6 @@ test "requests are recorded, listed and lifted" with scenarios {
 
       """
   })
-}
-
-fn after_record(number: Int, unmatched: [Text]) -> CommandResult {
-  lines = unmatched.map(option => "attention: {option} matches nothing, so check its spelling\n")
-  CommandResult {
-    exit_code: if unmatched.is_empty() { 0 } else { 3 },
-    stdout: "Recorded request {number}. Nothing has moved yet: run preview.\n{lines.join("")}",
-  }
-}
-
-// Records a request whose first option's person is nowhere to be found.
-fn record_unmatched(option: Str, arguments: Str) {
-  number = succeed("requests").count("  recorded: ") + 1
-  expect run_command("c record {option} {arguments}") == after_record(number, ["{option} 1"])
 }
 
 test "a person who matches nothing is pointed out once, and the request stands" with scenarios {
@@ -390,12 +301,6 @@ test "a preview lists the moves, with names masked, and makes none" with scenari
       """
     expect main_host().edit_disk(disk => copy disk.files) == before
   })
-}
-
-fn concerns() -> List<Text> {
-  result = run_command("c preview")
-  expect result.exit_code == 3
-  result.stdout.lines().filter_map(line => line.strip_prefix("attention: ").map(rest => copy rest))
 }
 
 test "what can't be accounted for is pointed out" with scenarios {
@@ -734,26 +639,6 @@ test "bytes that a preview has just held aren't new to remember" with scenarios 
   })
 }
 
-fn set_poster_parts(parts: Str) {
-  write_file("c/catalog.csv", sample_catalog.replace("C1;W2;F1", parts))
-}
-
-fn store_poster_for_the_river() {
-  _ = succeed("record --work W1 --everyone --lifter Tom")
-  _ = apply_preview()
-}
-
-// The poster's row loses the hills, and the river's request is lifted.
-fn expect_poster_to_wait_for_the_hills() {
-  set_poster_parts("C1")
-  _ = succeed("lift 1 --by Tom")
-  expect succeed("preview").contains("keep      public/poster.pdf  (request 2)\n")
-  _ = apply_preview()
-  expect stored_paths() == ["1/public/poster.pdf", "2/members/hills.jpg"]
-  _ = succeed("lift 2 --by Ruby")
-  expect apply_preview() == "Withdrew 0 files, and returned 2.\n"
-}
-
 test "a stored file that a preview kept for a request waits for that request" with scenarios {
   with_center(() => {
     set_poster_parts(each("C1;W2", "C1"))
@@ -894,10 +779,6 @@ test "a newer file in its place isn't overwritten" with scenarios {
   })
 }
 
-fn remove_shared(path: Str) {
-  main_host().run_function(() => io.Folder.open_to_edit("c/shared").remove_tree(path))
-}
-
 test "a file doesn't return to where another return makes a folder" with scenarios {
   with_center(() => {
     _ = succeed("record --work P1 --everyone --lifter Tom")
@@ -942,14 +823,6 @@ test "a file that won't move is reported, and the others are withdrawn" with sce
   })
 }
 
-fn shown_placeholders() -> Map<Text, Text> {
-  var shown = files_in("shared")
-  shown.retain((_, contents) => contents.starts_with(placeholders.sentence))
-  shown
-}
-
-fn placeholder_paths() -> List<Text> { shown_placeholders().keys().sorted() }
-
 test "a placeholder leaves a folder whose name comes to be withheld" with scenarios {
   with_center(() => {
     folder: Path = "c/shared/public/MaryNapa"
@@ -970,20 +843,6 @@ test "a placeholder leaves a folder whose name comes to be withheld" with scenar
     expect main_host().run_function(() => file_details.metadata(folder, follow: false))?.mode
       == 0o750
   })
-}
-
-const elders = 70
-
-fn set_group_and_mode(folder: Str, group: Int, mode: Int) {
-  main_host().run_function(() => {
-    file_details.set_metadata(io.Folder.open_to_edit("c/shared"), folder, mode: mode, group: group)
-  })
-}
-
-fn group_and_mode(folder: Str) -> (Int, Int)? {
-  main_host()
-    .run_function(() => file_details.metadata_in(io.Folder.open_to_read("c/shared"), folder))
-    .map(details => (details.group, details.mode))
 }
 
 const marys_folder = "members/Mary Napa"
@@ -1350,11 +1209,6 @@ test "two commands at once act as if one ran after the other" with scenarios {
   })
 }
 
-// Finishes an apply that was cut short, as staff would.
-fn apply_whatever_is_left() {
-  if not succeed("preview").ends_with("There's nothing to apply.\n") { _ = apply_preview() }
-}
-
 fn has_no_copy_of(contents: Str) -> Bool { files_in("shared").all((_, found) => found != contents) }
 
 test "whatever fails during a move, nothing is lost or returned early" with scenarios {
@@ -1397,15 +1251,6 @@ test "whatever fails, a file that's directly in shared/ isn't lost" with scenari
     apply_whatever_is_left()
     expect files_in("shared") == before and stored_paths() == []
   })
-}
-
-// Runs a scene for the first operation, the second and so on, until it returns false.
-fn at_each_operation(scene: fn(Int) -> Bool) {
-  var operation = 0, has_more = true
-  while has_more {
-    operation += 1
-    with_center(() => { has_more = scene(operation) })
-  }
 }
 
 test "a file that's saved over while it's withdrawn isn't lost" with scenarios {
@@ -1793,29 +1638,6 @@ fn Upload.put(self) {
   }
 }
 
-fn shown_artworks() -> Map<Text, Text> {
-  var shown = files_in("shared")
-  shown.retain((_, contents) => not contents.starts_with(placeholders.sentence))
-  shown
-}
-
-fn without_batch(stored_path: Str) -> Text { stored_path.cut('/').1 else panic("it's in a batch") }
-
-// Each artwork's path and contents, whether it's shared or stored.
-fn artworks() -> Set<(Text, Text)> {
-  Set.of(
-    shown_artworks().map((path, contents) => (copy path, copy contents))
-      + files_in("private/store").map((path, contents) => (without_batch(path), copy contents))
-  )
-}
-
-fn shared_folders() -> List<Text> {
-  main_host()
-    .run_function(() => io.walk("c/shared", _ => true))
-    .filter(entry => entry.stat.kind is :folder)
-    .map(entry => "{entry.name}/")
-}
-
 // A preview's lines for the paths that are only in `these`.
 fn lines_for(verb: Str, these: [Text], those: [Text]) -> List<Text> {
   these.filter(path => not those.has(path)).map(path => "{verb.pad_end(10)}{path}")
@@ -1866,10 +1688,6 @@ fn expect_apply_to_match_preview() {
   expect masked_and_sorted(made) == masked_and_sorted(promised)
   expect artworks() == before
   expect run_command("c preview").stdout.ends_with("There's nothing to apply.\n")
-}
-
-fn lift_requests(first: Int, last: Int) {
-  for number in first..=last { _ = succeed("lift {number} --by Tom") }
 }
 
 fn play_rounds(rounds: [Round], is_on_another_disk: Bool) {
@@ -1996,21 +1814,6 @@ fn with_suspects(scene: fn()) {
   })
 }
 
-fn run_without_changes(arguments: Str) -> CommandResult {
-  before = main_host().edit_disk(disk => copy disk.files)
-  result = run_command("c {arguments}")
-  expect main_host().edit_disk(disk => copy disk.files) == before
-  result
-}
-
-// What `suspects` lists, each as "PATH  (request N: REASON)".
-fn listed_suspects() -> List<Text> {
-  result = run_without_changes("suspects")
-  listed = result.stdout.lines().filter_map(line => copy try line.strip_prefix("suspect   "))
-  expect (result.exit_code, result.stderr) == (if listed.is_empty() { 0 } else { 3 }, "")
-  listed
-}
-
 test "the files that a request may have missed are listed" with scenarios {
   with_suspects(() => {
     expect run_without_changes("suspects") == CommandResult {
@@ -2072,10 +1875,6 @@ test "a suspect is listed once for each request, masked, with its first reason" 
   })
 }
 
-fn withhold_zed() {
-  record_unmatched("--name", "'Zed Ray' --audience public --lifter Tom")
-}
-
 test "a text is searched for a name, by its ending" with scenarios {
   with_center(() => {
     texts: List<Text> = ["a.CSV", "a.Json", "a.htm", "a.html", "a.md", "a.svg", "a.txt", "a.xml"]
@@ -2101,13 +1900,6 @@ test "a hint has to be on one line, where bytes that aren't UTF-8 are spaces" wi
       "public/latin.txt  (request 1: name in its text)",
       "public/long.txt  (request 1: name in its text)",
     ]
-  })
-}
-
-// Unlike one that the disk denies, it can still be listed.
-fn make_unreadable(path: Str) {
-  main_host().run_function(() => {
-    file_details.set_metadata(io.Folder.open_to_edit("c/shared"), path, mode: 0o200)
   })
 }
 
@@ -2235,10 +2027,6 @@ test "a cleared file is withdrawn, and stays so, once its request covers it" wit
       == refused("{false_alarm} isn't a suspect of request 1")
     expect run_command("c preview").stdout.contains("keep      {false_alarm}  (request 1)\n")
   })
-}
-
-fn after_include(count: Str, number: Int) -> Text {
-  "Included {count} in request {number}. Nothing has moved yet: run preview.\n"
 }
 
 test "staff judge each suspect once" with scenarios {
@@ -2421,14 +2209,6 @@ fn with_river_to_withdraw(scene: fn()) {
   })
 }
 
-fn after_notice(verb: Str, number: Int) -> Text {
-  "{verb} the notice for request {number}. No placeholder has changed yet: run preview.\n"
-}
-
-fn give_notice(number: Int, text: Str) {
-  expect succeed("notice {number} '{text}'") == after_notice("Saved", number)
-}
-
 test "a notice is saved, listed and removed" with scenarios {
   with_river_to_withdraw(() => {
     give_notice(1, "  The family asks that this painting rest for now. Please ring the office. ")
@@ -2493,12 +2273,6 @@ test "a notice is saved wholly or not at all, and takes its turn" with scenarios
     }
   })
 }
-
-fn with_notices(notices: [Str]) -> Text {
-  placeholders.sentence + notices.map(notice => "{notice}\n").join("")
-}
-
-fn words_in(folder: Str) -> Text? { read_file("c/shared/{folder}/WITHHELD.txt") }
 
 test "a placeholder has the notices of its own files' requests, and goes with them" with scenarios {
   with_center(() => {
@@ -2715,12 +2489,6 @@ test "an edit to a placeholder during apply stays, until apply's last look" with
 
   // No call replaces a file only if it's unchanged. That leaves the rename itself.
   expect times_noticed > 0 and losses == 1
-}
-
-const register_path = "c/private/requests.json"
-
-fn backup() -> Text {
-  read_file(register_path) else panic("the center has a register")
 }
 
 fn refused_as_older(requests_had: Int) -> CommandResult {
@@ -3084,3 +2852,5 @@ test "just the words that give a withheld name away are masked, wherever a notic
     expect words_in("public") == with_notices([masked]) and listed_notices() == [masked]
   })
 }
+
+pub fn with_machine(scene: fn()) { scenarios.run(main, autostart: false, scene) }
