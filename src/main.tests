@@ -20,9 +20,12 @@ import ./scenes/helpers/disks {
   register_path, remove_shared, set_group_and_mode, shared_folders, shown_artworks,
   shown_placeholders, stored_paths, with_notices, without_batch, words_in,
 }
+import ./scenes/helpers/promises { expect_apply_to_match_preview, expect_update_to }
 import ./scenes/helpers/setups {
   at_each_operation, catalog_header, expect_poster_to_wait_for_the_hills, sample_catalog,
-  set_poster_parts, store_poster_for_the_river, with_center, with_center_of, withhold_zed,
+  set_poster_parts, store_poster_for_the_river, store_poster_with_notices, suspects_catalog,
+  with_center, with_center_of, with_files_gone_from_the_store, with_river_to_withdraw,
+  with_suspects, withhold_zed,
 }
 
 test "requests are recorded, listed and lifted" with scenarios {
@@ -324,46 +327,6 @@ test "what can't be accounted for is pointed out" with scenarios {
       "private/ is open to every user of this machine",
       "private/store/1/public/b.jpg can't return: no request is known to have put it there",
     ]
-  })
-}
-
-// A register that was saved before there were includes, clearances or notices has to open too.
-const register_holding_five_files = """
-  \{"requests": [
-    \{
-      "terms": \{"scope": \{"works": [], "portraits": [], "names": ["Mary Napa"]},
-        "audiences": "everyone", "lifters": ["Ruby Lane"], "recorded": "2026-03-01"},
-      "held": \{"places": ["public/mary-napa.jpg", "public/mary-napa-2.jpg"], "contents": [
-        \{"size": 4, "digest": "2c8b08da5ce60398e1f19af0e5dccc744df274b826abe585eaba68c525434806"},
-        \{"size": 4, "digest": "27dd8ed44a83ff94d557f9fd0412ed5a8cbca69ea04922d88c01184a07300a5a"}
-      ]}
-    },
-    \{
-      "terms": \{"scope": \{"works": [], "portraits": [], "names": ["Joe West"]},
-        "audiences": "everyone", "lifters": ["Ruby Lane"], "recorded": "2026-03-01"},
-      "held": \{"places": ["public/joe-west.jpg", "public/joe-west-2.jpg"], "contents": [
-        \{"size": 6, "digest": "f6936912184481f5edd4c304ce27c5a1a827804fc7f329f43d273b8621870776"},
-        \{"size": 5, "digest": "ab929fcd5594037960792ea0b98caf5fdaf6b60645e4ef248c28db74260f393e"}
-      ]}
-    },
-    \{
-      "terms": \{"scope": \{"works": [], "portraits": [], "names": ["Mary K. Napa"]},
-        "audiences": "everyone", "lifters": ["Ruby Lane"], "recorded": "2026-03-01"},
-      "lifting": \{"by": "Ruby Lane", "on": "2026-09-01"},
-      "held": \{"places": ["public/old.jpg"], "contents": [
-        \{"size": 5, "digest": "ac169f9fb7cb48d431466d7b3bf2dc3e1d2e7ad6630f6b767a1ac1801c496b35"}
-      ]}
-    }
-  ]}
-  """
-
-// Of the five files that they hold, the store has one.
-fn with_files_gone_from_the_store(scene: fn()) {
-  with_center_of([("shared/public/hills.jpg", "hills\n")], () => {
-    write_file("c/private/requests.json", register_holding_five_files)
-    write_file("c/private/store/1/public/joe-west.jpg", "three\n")
-    write_file("c/shared/public/WITHHELD.txt", placeholders.sentence)
-    scene()
   })
 }
 
@@ -1638,58 +1601,6 @@ fn Upload.put(self) {
   }
 }
 
-// A preview's lines for the paths that are only in `these`.
-fn lines_for(verb: Str, these: [Text], those: [Text]) -> List<Text> {
-  these.filter(path => not those.has(path)).map(path => "{verb.pad_end(10)}{path}")
-}
-
-// Runs `work`, and describes what it did to the disk in a preview's words.
-fn changes_made_by(work: fn()) -> List<Text> {
-  shown = shown_artworks().keys()
-  stored = stored_paths()
-  placed = shown_placeholders()
-  folders = shared_folders()
-  work()
-  still_stored = stored_paths()
-  returned = stored.filter(path => not still_stored.has(path)).map(path => without_batch(path))
-  reworded = shown_placeholders().filter_map((path, words) => {
-    if placed.get(path) is some(was) and was != words { copy path } else { none }
-  })
-
-  lines_for("withdraw", shown, shown_artworks().keys())
-    + lines_for("return", returned, [])
-    + lines_for("add", placeholder_paths(), placed.keys())
-    + lines_for("update", reworded, [])
-    + lines_for("remove", placed.keys(), placeholder_paths())
-    + lines_for("remove", folders, shared_folders())
-}
-
-fn masked_and_sorted(lines: [Text]) -> List<Text> {
-  lines.map(line => line.replace("MaryNapa", "******").replace("Napa", "***")).sorted()
-}
-
-fn expect_apply_to_match_preview() {
-  preview = run_command("c preview")
-  expect preview.stderr == ""
-  code = preview.stdout.cut_text("run: apply ").1?.trim() else return
-  promised = preview.stdout.lines()
-    .filter(line => line.cut(' ').0 is "withdraw" | "return" | "add" | "update" | "remove")
-    .map(line => copy line.cut_text("  (").0)
-
-  // Only the preview counts suspects.
-  needs_attention = preview.stdout.lines()
-    .any(line => line.starts_with("attention: ") and not line.ends_with(" to include or clear"))
-  expect preview.exit_code == if preview.stdout.contains("attention: ") { 3 } else { 0 }
-  before = artworks()
-  made = changes_made_by(() => {
-    expect run_command("c apply {code}").exit_code == if needs_attention { 3 } else { 0 }
-  })
-
-  expect masked_and_sorted(made) == masked_and_sorted(promised)
-  expect artworks() == before
-  expect run_command("c preview").stdout.ends_with("There's nothing to apply.\n")
-}
-
 fn play_rounds(rounds: [Round], is_on_another_disk: Bool) {
   with_center_of([], () => {
     if is_on_another_disk { main_host().edit_disk(disk => disk.mount("c/shared")) }
@@ -1754,64 +1665,6 @@ test "apply does all that was previewed, however two paths overlap" with scenari
   }
 
   play_rounds([first, second], is_on_another_disk: false)
-}
-
-const suspects_catalog = """
-  id,title,artist,shows,crop_of,contains,files
-  W1,Water,Mary Kame Napa,,,,members/water.tif
-  W2,Hills,Mary Napa,,,,public/hills.jpg
-  W3,Rain,Ann Napa,,,,public/rain.jpg
-  W4,Dunes,Joe West,,,,public/dunes.jpg
-  P1,Spring show,,,,W2,public/poster.pdf
-  F1,At work,,Joe West,,,public/thumb_water.jpg
-
-  """
-
-const suspects_files: List<(Text, Text)> = [
-  ("catalog.csv", suspects_catalog),
-  ("shared/members/water.tif", "water master\n"),
-  ("shared/members/water-150.jpg", "water 150\n"),
-  ("shared/members/joe-west.jpg", "joe\n"),
-  ("shared/public/Water-300x200.jpg", "water 300\n"),
-  ("shared/public/water-tank.jpg", "tank\n"),
-  ("shared/public/waterhole.jpg", "waterhole\n"),
-  ("shared/public/M_Napa_2019.jpg", "portrait\n"),
-  ("shared/public/artists.html", "<li>Ann Napa</li>\n<li>Mary Kame Napa</li>\n"),
-  ("shared/public/prices.csv", "Ann Napa,900\nMary Hill,700\nJoe West,800\n"),
-  ("shared/public/hills.jpg", "hills\n"),
-  ("shared/public/img_7.jpg", "hills\n"),
-  ("shared/public/hills-150x150.jpg", "hills 150\n"),
-  ("shared/public/rain.jpg", "rain\n"),
-  ("shared/public/dunes.jpg", "dunes\n"),
-  ("shared/public/poster.pdf", "poster\n"),
-]
-
-// A register that was saved before there were includes, clearances or notices has to open too.
-const suspects_register = """
-  \{"requests": [
-    \{
-      "terms": \{"scope": \{"works": [], "portraits": [], "names": ["Mary Kame Napa"]},
-        "audiences": \{"only": ["public"]}, "lifters": ["Ruby Lane"], "recorded": "2026-03-01"},
-      "held": \{"places": [], "contents": []}
-    },
-    \{
-      "terms": \{"scope": \{"works": [], "portraits": ["Joe West"], "names": []},
-        "audiences": "everyone", "lifters": ["Ruby Lane"], "recorded": "2026-03-01"},
-      "held": \{"places": ["public/thumb_water.jpg"], "contents": [
-        \{"size": 12, "digest": "fcdcaf35f2c9ec360a4591f26f251be73c9eeb597666d0201aeac9954a7e158d"}
-      ]}
-    }
-  ]}
-  """
-
-// A name is withheld from the public, but none of that artist's files there has all of it.
-fn with_suspects(scene: fn()) {
-  with_center_of(suspects_files, () => {
-    write_file("c/private/requests.json", suspects_register)
-    write_file("c/private/store/1/public/thumb_water.jpg", "joe at work\n")
-    write_file("c/shared/public/WITHHELD.txt", placeholders.sentence)
-    scene()
-  })
 }
 
 test "the files that a request may have missed are listed" with scenarios {
@@ -2178,37 +2031,6 @@ test "two staff who judge at once act as if one ran after the other" with scenar
   })
 }
 
-// A register that was saved before there were includes, clearances or notices has to open too.
-const river_and_hills_register = """
-  \{"requests": [
-    \{
-      "terms": \{"scope": \{"works": ["W1"], "portraits": [], "names": []},
-        "audiences": "everyone", "lifters": ["Ann Hill"], "recorded": "2026-03-01"},
-      "held": \{"places": [], "contents": []}
-    },
-    \{
-      "terms": \{"scope": \{"works": ["W2"], "portraits": [], "names": []},
-        "audiences": \{"only": ["public"]}, "lifters": ["Joe West"], "recorded": "2026-03-01"},
-      "lifting": \{"by": "Joe West", "on": "2026-09-01"},
-      "held": \{"places": [], "contents": []}
-    }
-  ]}
-  """
-
-// Request 1 is for the river, which is still shared, and request 2 has been lifted.
-fn with_river_to_withdraw(scene: fn()) {
-  rows = "W1,River,Ann Hill,,,,public/river.jpg\nW2,Hills,Joe West,,,,public/hills.jpg\n"
-  files: List<(Text, Text)> = [
-    ("catalog.csv", "{catalog_header}\n{rows}"),
-    ("shared/public/river.jpg", "river\n"),
-    ("shared/public/hills.jpg", "hills\n"),
-  ]
-  with_center_of(files, () => {
-    write_file("c/private/requests.json", river_and_hills_register)
-    scene()
-  })
-}
-
 test "a notice is saved, listed and removed" with scenarios {
   with_river_to_withdraw(() => {
     give_notice(1, "  The family asks that this painting rest for now. Please ring the office. ")
@@ -2385,21 +2207,6 @@ test "a preview lists updates between its adds and its removals" with scenarios 
     expect apply_preview() == "Withdrew 2 files, and returned 1.\n"
     expect words_in("public") == with_notices(["River."])
   })
-}
-
-// Two requests cover the poster, and its placeholder has both of their notices.
-fn store_poster_with_notices() {
-  for _ in 0..2 { _ = succeed("record --work P1 --everyone --lifter Tom") }
-  give_notice(1, "Ask Zed Ray.")
-  give_notice(2, "Ring us.")
-  _ = apply_preview()
-}
-
-fn expect_update_to(notices: [Str]) {
-  expect succeed("preview").contains("\nupdate    public/WITHHELD.txt\nTo do this, run: apply ")
-  expect apply_preview() == "Withdrew 0 files, and returned 0.\n"
-  expect words_in("public") == with_notices(notices)
-  expect succeed("preview").ends_with("There's nothing to apply.\n")
 }
 
 test "a placeholder follows its notices, lifts and withheld names, and keeps its mode"
