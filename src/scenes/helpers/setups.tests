@@ -208,3 +208,6 @@ pub fn with_suspects(scene: fn()) {
     scene()
   })
 }
+
+// With so few values, drawn steps often meet at the same request or file.
+pub type SmallIndex = Int where 0 <= it <= 3
