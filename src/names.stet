@@ -1,111 +1,11 @@
 // Finds a person's name in a text, however it's written there, and masks it.
-import text_search
 import unicode
+import ./letters { Break, Letters, Span, Word, has_letter, is_letter, is_silent, mask }
 
 pub type Name = Text where has_letter(it), "has to have a letter in it"
 
-// A mask has no letters, so it can't itself spell a name.
-const mask = "***"
-
 // Ordinary words often spell one this short, as "in a" spells Ina.
 const max_short_letters = 4
-
-pub fn has_letter(text: Str) -> Bool { not Letters.of(text).folded.is_empty() }
-
-// The bytes from `start` up to `end`.
-data Span { start: Size, end: Size }
-
-// What parts a word from the next. Where there's more than one kind, the last in this table counts.
-table Break  | sample: Str {
-  nothing    | ""
-  apostrophe | "'"
-  other      | " "
-  word       | "0"  // a number or a mask, which a reader takes for a word
-}
-
-// `rest` is the text from this character on.
-fn break_of(c: Char, rest: Str) -> Break {
-  if c is '\'' | '`' | '´' | '‘' | '’' | '′' | '＇' | '\u{2b9}'..='\u{2bf}' { return :apostrophe }
-  if unicode.is_digit(c) or rest.starts_with(mask) { :word } else { :other }
-}
-
-// A word's place among the folded letters, and in the text that they came from.
-data Word { folded: Span, source: Span, break_after: Break = :nothing }
-
-// A text's letters, without case or accents, and where its words are. A word ends at anything that
-// isn't a letter, and where the case shows that another begins, as in MaryNapa or IMGMary.
-type Letters { folded: Text, words: List<Word> }
-
-// Accents and invisible characters neither count as letters nor end a word.
-fn is_silent(c: Char) -> Bool {
-  unicode.category(c) is :nonspacing_mark or unicode.is_default_ignorable(c)
-}
-
-// Some apostrophes are classed as modifier letters.
-fn is_letter(c: Char) -> Bool { unicode.is_letter(c) and c is not '\u{2b9}'..='\u{2bf}' }
-
-// A letter as it's typed on a plain keyboard. text_search would make an n of Yolŋu's ŋ.
-fn plain_spelling(letter: Char) -> Text {
-  claim not result.is_empty()  // Otherwise a name in a saved register could stop being one.
-
-  if letter == 'ŋ' { return "ng" }
-  if letter == 'þ' { return "th" }
-  plain = text_search.fold("{letter}")
-  if plain.is_empty() { "{letter}" } else { plain }
-}
-
-fn add_folded(edit folded: Text, c: Char) {
-  if Int(c) < 128 { return folded.push_char(c.lower_ascii()) }
-  for part in unicode.fold_full(unicode.nfkd("{c}")).chars {
-    if is_letter(part) { folded.add(plain_spelling(part)) }
-  }
-}
-
-fn begins_word(previous: Char, c: Char, next: Char?) -> Bool {
-  if not is_letter(previous) { return true }
-  unicode.is_upper(c)
-    and (unicode.is_lower(previous) or (next is some(following) and unicode.is_lower(following)))
-}
-
-fn Letters.of(text: Str) -> Letters {
-  var folded = "", words = List<Word>(), previous: Char = ' '
-  chars = unicode.char_indices(text).filter(((_, c)) => not is_silent(c))
-  for index, (at, c) in chars {
-    if is_letter(c) {
-      next = chars.get(index + 1)
-      if begins_word(previous, c, next.map(((_, following)) => following)) {
-        words.push(Word {
-          folded: Span { start: folded.size, end: folded.size },
-          source: Span { start: at, end: at },
-        })
-      }
-
-      add_folded(edit folded, c)
-      edit word = words[words.size - 1]
-      word.folded.end = folded.size
-      word.source.end = next.map(((next_at, _)) => next_at) else text.size
-    } else if not words.is_empty() {
-      edit word = words[words.size - 1]
-      kind = break_of(c, text[at..])
-      if Int(kind) > Int(word.break_after) { word.break_after = kind }
-    }
-
-    previous = c
-  }
-
-  Letters { folded, words }
-}
-
-// Words that touch, so that only their case tells them apart.
-fn Letters.runs(self) -> List<List<Word>> {
-  var runs = List<List<Word>>()
-  for index, word in @words {
-    if index == 0 or @words[index - 1].break_after is not :nothing { runs.push([]) }
-    runs[runs.size - 1].push(word)
-  }
-
-  runs
-}
 
 // One word of a name. `breaks` has the places in `folded` where the recorded name is divided.
 data Part { folded: Text, is_short: Bool, breaks: List<Int> }
@@ -270,10 +170,10 @@ fn Pattern.find_run_together(self, text: Letters) -> List<Span> {
 }
 
 // Whether this word is the initial by itself. The end of "I'm" or "Napa's" is no initial.
-fn Letters.is_initial(self, at: Int, initial: Part) -> Bool {
-  word = @words.get(at) else return false
-  @folded[word.folded.start..word.folded.end] == initial.folded
-    and (at == 0 or @words[at - 1].break_after is not :apostrophe)
+fn is_initial(text: Letters, at: Int, initial: Part) -> Bool {
+  word = text.words.get(at) else return false
+  text.folded[word.folded.start..word.folded.end] == initial.folded
+    and (at == 0 or text.words[at - 1].break_after is not :apostrophe)
 }
 
 // Finds the initial and the last word where one directly follows the other.
@@ -289,12 +189,12 @@ fn Pattern.find_signature(self, text: Letters) -> List<Span> {
     }
 
     for last in @spellings(text, at, 1) {
-      if text.is_initial(at - 1, initial) and text.words[at - 1].break_after is not :word {
+      if is_initial(text, at - 1, initial) and text.words[at - 1].break_after is not :word {
         found.extend([text.words[at - 1].source, last.source])
       }
 
       end = last.last_word
-      if text.is_initial(end + 1, initial) and text.words[end].break_after is not :word {
+      if is_initial(text, end + 1, initial) and text.words[end].break_after is not :word {
         found.extend([last.source, text.words[end + 1].source])
       }
     }
@@ -399,6 +299,15 @@ fn Pattern.cross_off(self, edit unseen: List<Size>, piece: Letters) {
   }
 }
 
+// A gap between two words may be any length. So when words are carried into the next piece, each
+// gap is cut down to a text that's read as the same kind of break.
+table stand_in(gap: Break) -> Str {
+  :nothing    => ""
+  :apostrophe => "'"
+  :other      => " "
+  :word       => "0"
+}
+
 const between_words = ascii_set_where(c => not c.is_letter())
 
 // No word is cut, and each piece begins with at least `overlap` letters from before it.
@@ -413,7 +322,9 @@ fn each_piece(text: Str, piece_bytes: Size, overlap: Int, visit: fn(Letters)) {
     carried = letters.runs()
       .filter(run => run[run.size - 1].folded.end >= letters.folded.size - overlap)
       .flat_map(
-        run => run.map(word => piece[word.source.start..word.source.end] + word.break_after.sample)
+        run => run.map(
+          word => piece[word.source.start..word.source.end] + stand_in(word.break_after)
+        )
       )
       .join("")
     start = end
