@@ -1,3 +1,5 @@
+import ./letters { is_letter }
+
 fn mentions(text: Str, name: Name) -> Bool { Names.of([name]).appear_in(text) }
 
 test "a name is found however a file name or a catalog writes it" {
