@@ -1,32 +1,13 @@
 // Finds a person's name in a text, however it's written there, and masks it.
-import ./letters { Break, Letters, Span, has_letter, mask }
-import ./patterns { Pattern, initialed }
+import ./letters { Break, Letters, Span, has_letter }
+import ./masks { Maskable }
+import ./patterns { Forms, Pattern }
 
 pub type Name = Text where has_letter(it), "has to have a letter in it"
 
-// The name itself, any two of its words, and its first initial with its last word.
 fn hints_at(name: Name) -> List<Pattern> {
-  whole = Pattern.of(name)
-  var hints: List<Pattern> = [whole]
-  for hint in whole.pairs() + initialed(name) { hints.push_unique(hint) }
-  hints
-}
-
-// These are narrower than hints. Staff can clear a false alarm, but a mask spoils a family's words.
-fn giveaways_of(name: Name) -> List<Pattern> {
-  whole = Pattern.of(name)
-  var giveaways: List<Pattern> = [whole]
-  for pair in whole.pairs() {
-    // Among other letters, Ann O'Neil's first two words would be found in "cannot".
-    has_lone_letter = pair.parts.any(part => part.folded.char_count() == 1)
-    giveaways.push_unique(if has_lone_letter { Pattern { ..pair, run_together: [] } } else { pair })
-  }
-
-  for pair in initialed(name) {
-    giveaways.push_unique(Pattern { ..pair, is_signature: true })
-  }
-
-  giveaways
+  forms = Forms.of(name)
+  [forms.whole] + forms.pairs + forms.initialed
 }
 
 // A text that's ready to be searched for many names.
@@ -49,45 +30,20 @@ pub fn Names.hinting_at(people: [Name]) -> Names {
   Names { patterns: people.flat_map(person => hints_at(person)) }
 }
 
-// What's masked in a notice: any two words of a name, or its first initial next to its last word.
-pub fn Names.giving_away(names: [Name]) -> Names {
-  Names { patterns: names.flat_map(name => giveaways_of(name)) }
-}
-
 pub fn Names.are_in(self, text: Searchable) -> Bool {
-  @patterns.any(pattern => not pattern.find(text.letters).is_empty())
+  @patterns.any(pattern => pattern.is_in(text.letters))
 }
 
-pub fn Names.appear_in(self, text: Str) -> Bool { @are_in(Searchable.new(text)) }
+pub Names is Maskable {
+  fn appear_in(self, text: Str) -> Bool { @are_in(Searchable.new(text)) }
 
-// Returns the text with a mask in place of each word of a name that it mentions.
-pub fn Names.mask(self, text: Str) -> Text {
-  claim not @appear_in(result)
-  claim if not @appear_in(text) { result == text }
-
-  // Masking one name can bring the pieces of another together. Each round removes some letters.
-  var masked: Text = text
-  while @appear_in(masked) {
-    letters = Letters.of(masked)
-    masked = with_masks(masked, @patterns.flat_map(pattern => pattern.find(letters)))
+  fn spans_in(self, text: Letters) -> List<Span> {
+    @patterns.flat_map(pattern => pattern.find(text))
   }
-
-  masked
-}
-
-fn with_masks(text: Str, spans: [Span]) -> Text {
-  var masked = "", done: Size = 0
-  for span in spans.sorted_by(each_span => each_span.start) {
-    if span.start >= done { masked.add("{text[done..span.start]}{mask}") }
-    done = max(done, span.end)
-  }
-
-  masked + text[done..]
 }
 
 // Says whether each of `sought` appears in the text. A Searchable takes some 30 times its text's
 // memory, and an SVG may have a whole picture on one line, so a long text is searched in pieces.
-// A piece doesn't tell which words were side by side, so this isn't for `Names.giving_away`.
 pub fn each_appears_in(sought: [Names], text: Str, piece_bytes: Size = 65_536) -> List<Bool> {
   if text.size <= piece_bytes {
     whole = Searchable(text)

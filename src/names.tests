@@ -72,26 +72,26 @@ test "every one of several names is masked" (names: List<Name>, between: Text) {
   for name in names { expect not mentions(masked, name) }
 }
 
-const names_in_words: List<List<Text>> = [
+pub const names_in_words: List<List<Text>> = [
   ["mary", "napa"],
   ["mary", "anne", "napa"],
   ["pat", "o", "brien"],
   ["jo", "s", "mc", "donald"],
 ]
 
-table Gap    | text: Str {
-  nothing    | ""
-  space      | " "
-  hyphen     | "-"
-  underscore | "_"
-  apostrophe | "'"
-  comma      | ", "
+pub table Gap | text: Str {
+  nothing     | ""
+  space       | " "
+  hyphen      | "-"
+  underscore  | "_"
+  apostrophe  | "'"
+  comma       | ", "
 }
 
-type Casing = lower | upper | capital
+pub type Casing = lower | upper | capital
 
 // One way to write up to four words: which comes first, each one's case, and what comes before it.
-data Writing { first: u8, casings: [Casing; 4], gaps: [Gap; 4] }
+pub data Writing { first: u8, casings: [Casing; 4], gaps: [Gap; 4] }
 
 fn cased(word: Str, casing: Casing) -> Text {
   match casing {
@@ -101,7 +101,7 @@ fn cased(word: Str, casing: Casing) -> Text {
   }
 }
 
-fn Writing.of(self, words: [Text]) -> Text {
+pub fn Writing.of(self, words: [Text]) -> Text {
   var text = ""
   for index in 0..words.size {
     if index > 0 { text.add(@gaps[index].text) }
@@ -112,7 +112,7 @@ fn Writing.of(self, words: [Text]) -> Text {
 }
 
 // Staff type a name's words apart, with a space somewhere in it.
-fn as_recorded(words: [Text], writing: Writing) -> Name {
+pub fn as_recorded(words: [Text], writing: Writing) -> Name {
   var spaced = writing
   spaced.gaps[1] = :space
   for edit gap in spaced.gaps {
@@ -122,7 +122,7 @@ fn as_recorded(words: [Text], writing: Writing) -> Name {
   spaced.of(words)
 }
 
-fn letters_of(text: Str) -> Text {
+pub fn letters_of(text: Str) -> Text {
   text.lower_ascii().bytes.filter(byte => byte.is_letter()).utf8_lossy()
 }
 
@@ -226,45 +226,6 @@ test "case and punctuation never hide two words of a name" (recorded: Writing, w
       expect hints("web/{written.of([word, later])}-2.jpg", as_recorded(words, recorded))
     }
   }
-}
-
-fn as_notice(text: Str, name: Name) -> Text { Names.giving_away([name]).mask(text) }
-
-test "a notice gives a name away however two of its words are written" (
-  recorded: Writing,
-  written: Writing,
-) {
-  words = each(names_in_words)
-  for index, word in words {
-    for later in words[index + 1..] {
-      masked = as_notice("Ring {written.of([word, later])} now", as_recorded(words, recorded))
-      expect letters_of(masked) == "ringnow"
-    }
-  }
-}
-
-test "an initial and the last word are masked in either order, apart or run together" {
-  text = each("M. Napa", "Napa, M.", "m_napas", "MNapa", "mnapa", "napam", "'M.' Na'pa", "M Napa M")
-  expect letters_of(as_notice("Ring {text} now", "Mary Kame Napa")) == "ringnow"
-  expect as_notice("{each("Ŋ", "N")}. Napa", "Ŋalya Napa") == "***. ***"
-  expect as_notice("S. O'Brien's", "Sam Obrien") == "***. ***'s"
-  expect as_notice("marynapaportrait", "Mary Kame Napa") == "***"
-}
-
-test "a mask doesn't bring an initial next to the last word" {
-  expect as_notice("For napa napa napa M M", "Mary Kame Napa") == "For napa napa *** *** M"
-}
-
-test "a family's other words aren't taken for part of a name" {
-  (text, name) = each(
-    ("Ring Joe Napa. I'm sorry.", "Mary Napa"),
-    ("I'm Napa, from room M, 12 Napa St.", "Mary Napa"),
-    ("Ring Joe Napa's family, or the Napas.", "Sam Napa"),
-    ("We ask a friend of Joe Napa.", "Ann Napa"),
-    ("We cannot show this.", "Ann O'Neil"),
-    ("Ring M. Hill, or K. Napa.", "Mary Kame Napa"),
-  )
-  expect as_notice(text, Name.of(name) else panic("it has a letter")) == text
 }
 
 const fragments: List<Text> = [

@@ -28,11 +28,7 @@ fn Part.reads_past(self, word: Word, start: Size) -> Bool {
 
 // A name's parts, which are taken as a ring, since a surname may come first or last. If it has
 // several, `run_together` has them all joined, starting from each in turn.
-pub data Pattern {
-  parts: List<Part>,
-  run_together: List<Text>,
-  is_signature: Bool = false,  // the parts are an initial and a last word, side by side
-}
+pub data Pattern { parts: List<Part>, run_together: List<Text> }
 
 pub fn Pattern.of(name: Str) -> Pattern {
   letters = Letters.of(name)
@@ -49,41 +45,18 @@ pub fn Pattern.of(name: Str) -> Pattern {
   }
 }
 
-fn Pattern.of_two(first: Part, second: Part) -> Pattern {
-  Pattern {
-    parts: [first, second],
-    run_together: [first.folded + second.folded, second.folded + first.folded],
-  }
-}
-
-// Any two of a name's words.
-pub fn Pattern.pairs(self) -> List<Pattern> {
-  var pairs = List<Pattern>()
-  for index, word in @parts {
-    for later in @parts[index + 1..] { pairs.push(Pattern.of_two(word, later)) }
-  }
-
-  pairs
-}
-
-// A name's first initial with its last word. Ŋalya is also spelled Ngalya, so hers may be Ŋ or N.
-pub fn initialed(name: Str) -> List<Pattern> {
-  words = Pattern.of(name).parts
-  if words.size < 2 { return [] }
-  [name, words[0].folded].map(spelling => {
-    letter =
-      spelling.char_list().first_where(c => has_letter("{c}")) else panic("a name has a letter")
-    Pattern.of_two(Pattern.of("{letter}").parts[0], words[words.size - 1])
-  })
-}
-
 // Where some of a name's parts are in a text, their indexes, and that of the word that they end in.
 pub data Spelling { source: Span, parts: List<Size>, last_word: Size }
 
 // Reads the parts in turn from `first_part`, until one ends where a word does. So "O'Brien" and
 // "OBRIEN" both spell "obrien", and "maryanne" spells "mary" and "anne". An s may follow, since
 // file names drop the apostrophe of a possessive.
-fn Pattern.spellings(self, text: Letters, first_word: Size, first_part: Size) -> List<Spelling> {
+pub fn Pattern.spellings(
+  self,
+  text: Letters,
+  first_word: Size,
+  first_part: Size,
+) -> List<Spelling> {
   words = text.words[first_word..]
   var found = List<Spelling>(), parts = List<Size>(), end = words[0].folded.start
   for step in 0..@parts.size {
@@ -142,42 +115,52 @@ pub fn Pattern.find_run_together(self, text: Letters) -> List<Span> {
   found
 }
 
-// Whether this word is the initial by itself. The end of "I'm" or "Napa's" is no initial.
-fn is_initial(text: Letters, at: Int, initial: Part) -> Bool {
-  word = text.words.get(at) else return false
-  text.folded[word.folded.start..word.folded.end] == initial.folded
-    and (at == 0 or text.words[at - 1].break_after is not :apostrophe)
-}
-
-// Finds the initial and the last word where one directly follows the other.
-fn Pattern.find_signature(self, text: Letters) -> List<Span> {
-  initial = @parts[0]
-  var found = List<Span>()
-  for at in 0..text.words.size {
-    // They may be one word, as in an e-mail address. But an s at its end makes a possessive.
-    joined = @spellings(text, at, 0)
-      + if initial.folded == "s" { [] } else { @spellings(text, at, 1) }
-    for both in joined {
-      if both.parts.size == 2 { found.push(both.source) }
-    }
-
-    for last in @spellings(text, at, 1) {
-      if is_initial(text, at - 1, initial) and text.words[at - 1].break_after is not :word {
-        found.extend([text.words[at - 1].source, last.source])
-      }
-
-      end = last.last_word
-      if is_initial(text, end + 1, initial) and text.words[end].break_after is not :word {
-        found.extend([last.source, text.words[end + 1].source])
-      }
-    }
-  }
-
-  found
+// A quick test that rules out most texts.
+pub fn Pattern.could_be_in(self, text: Letters) -> Bool {
+  @parts.all(part => text.folded.contains(part.folded))
 }
 
 pub fn Pattern.find(self, text: Letters) -> List<Span> {
-  if not @parts.all(part => text.folded.contains(part.folded)) { return [] }
-  if @is_signature { return @find_signature(text) }
-  @find_as_words(text) + @find_run_together(text)
+  if @could_be_in(text) { @find_as_words(text) + @find_run_together(text) } else { [] }
+}
+
+pub fn Pattern.is_in(self, text: Letters) -> Bool { not @find(text).is_empty() }
+
+// A name, and the shorter forms by which a reader might still know it.
+pub data Forms { whole: Pattern, pairs: List<Pattern>, initialed: List<Pattern> }
+
+pub fn Forms.of(name: Str) -> Forms {
+  whole = Pattern.of(name)
+  pairs = whole.pairs().filter(pair => pair != whole)
+  Forms { pairs, initialed: initialed(name, whole.parts), whole }
+}
+
+fn Pattern.of_two(first: Part, second: Part) -> Pattern {
+  Pattern {
+    parts: [first, second],
+    run_together: [first.folded + second.folded, second.folded + first.folded],
+  }
+}
+
+// Any two of a name's words.
+fn Pattern.pairs(self) -> List<Pattern> {
+  var pairs = List<Pattern>()
+  for index, word in @parts {
+    for later in @parts[index + 1..] { pairs.push_unique(Pattern.of_two(word, later)) }
+  }
+
+  pairs
+}
+
+// A name's first initial with its last word. Ŋalya is also spelled Ngalya, so hers may be Ŋ or N.
+fn initialed(name: Str, words: [Part]) -> List<Pattern> {
+  if words.size < 2 { return [] }
+  var pairs = List<Pattern>()
+  for spelling in [name, words[0].folded] {
+    letter =
+      spelling.char_list().first_where(c => has_letter("{c}")) else panic("a name has a letter")
+    pairs.push_unique(Pattern.of_two(Pattern.of("{letter}").parts[0], words[words.size - 1]))
+  }
+
+  pairs
 }

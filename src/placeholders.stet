@@ -2,8 +2,10 @@
 // name.
 import ./decisions { Decision }
 import ./files { Content, Inventory, audience_of, folders_above }
+import ./giveaways { Giveaways }
 import ./names { Names, Searchable }
 import ./requests { Register, Written }
+import ./masks { Maskable }
 
 // Every placeholder begins with this, which says nothing about what was there or who asked.
 pub const file_name = "WITHHELD.txt"
@@ -72,7 +74,7 @@ pub fn plan(register: Register, decisions: [Decision], inventory: Inventory) -> 
   // Its words are made from the notices of its own files' requests, and no others.
   claim every placeholder in result.wanted {
     withheld = Names.of(register.withheld_names())
-    giveaways = Names.giving_away(register.withheld_names())
+    giveaways = Giveaways.of(register.withheld_names())
     placeholder.words == wording(notices_of(placeholder.holders, register), withheld, giveaways)
       and cover_files_below(placeholder.holders, placeholder.path, decisions)
   }
@@ -84,7 +86,7 @@ pub fn plan(register: Register, decisions: [Decision], inventory: Inventory) -> 
   }
 
   withheld = Names.of(register.withheld_names())
-  giveaways = Names.giving_away(register.withheld_names())
+  giveaways = Giveaways.of(register.withheld_names())
   holders_at = holders_by_path(decisions, inventory, withheld)
   wanted = holders_at.map((path, holders) => {
     words = wording(notices_of(holders, register), withheld, giveaways)
@@ -115,7 +117,7 @@ fn notices_of(holders: [Size], register: Register) -> List<Text> {
   holders.sorted().filter_map(holder => copy try register.notices.get(holder + 1))
 }
 
-fn wording(notices: [Text], withheld: Names, giveaways: Names) -> Text {
+fn wording(notices: [Text], withheld: Names, giveaways: Giveaways) -> Text {
   claim not withheld.appear_in(result)
 
   var lines = Set.of<Text>([sentence])

@@ -2,8 +2,9 @@
 import time
 import ./decisions { Decision }
 import ./files { File, Inventory }
+import ./giveaways { Giveaways }
 import ./moves { Progress }
-import ./names { Name, Names }
+import ./names { Name }
 import ./plans { Plan }
 import ./requests { Audiences, Register, Request }
 import ./screen
@@ -21,7 +22,7 @@ pub data Report { lines: List<Text>, outcome: Outcome = :done }
 pub fn message(line: Str) -> Report { Report { lines: [line] } }
 
 pub fn list_requests(register: Register, sought: Name?, today: time.Date) -> Report {
-  giveaways = Names.giving_away(register.withheld_names())
+  giveaways = Giveaways.of(register.withheld_names())
   var lines = List<Text>()
   for index, request in register.requests {
     if sought is some(name) and not request.mentions(name) { continue }

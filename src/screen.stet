@@ -1,6 +1,7 @@
 // All that a command prints goes through here, so that withheld names are masked in one place.
 import io
 import printf
+import ./masks { Maskable }
 import ./names { Name, Names }
 
 pub fn print(lines: [Text], withheld: [Name]) {
@@ -18,7 +19,7 @@ pub fn print_errors(lines: [Text], withheld: [Name]) {
 }
 
 // Making an invisible character visible splits a word, which can disguise a name or bring one out.
-pub fn safe_to_show(line: Str, names: Names) -> Text {
+pub fn safe_to_show(line: Str, names: any Maskable) -> Text {
   claim before printf.replace_control_chars(text) { not names.appear_in(text) }
 
   names.mask(printf.replace_control_chars(names.mask(line)))
