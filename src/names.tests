@@ -186,90 +186,3 @@ test "a word of a name is found in pieces only if it's long, or was recorded in 
   name: Name = if has_surname { "{word} Napa" } else { word }
   expect mentions("Napa, by {text} and me", name) == (is_whole or size > 4)
 }
-
-fn hints(text: Str, person: Name) -> Bool { Names.hinting_at([person]).appear_in(text) }
-
-test "two words of a name hint at a person, and so does an initial with the last word" {
-  text = each(
-    "Mary Kame Napa",
-    "Napa, Mary",
-    "kame/mary.jpg",
-    "KameNapa2.jpg",
-    "marynapaportrait.jpg",
-    "M_Napa_2019.jpg",
-    "Napa, M.",
-    "mnapa.tif",
-  )
-  expect hints(text, "Mary Kame Napa")
-}
-
-test "one word doesn't hint at a person, and nor does any other initial" {
-  text = each("Mary Hill", "Ann Napa", "Kame", "K. Napa", "M. Kame", "Mary N.", "Mia Napa", "")
-  expect not hints(text, "Mary Kame Napa")
-}
-
-test "a hint has the same words as a mention" {
-  expect hints("mary-jones.jpg", "Mary Napa-Jones")
-  expect hints("Napa Jones", "Napa-Jones") and not hints("N. Jones", "Napa-Jones")
-  expect hints(each("Ŋ. Napa", "n_napa.jpg"), "Ŋalya Napa")
-  expect hints("E. Napa", "'Élise' Napa")
-}
-
-test "any mention is a hint" (name: Name, before: Text, after: Text) {
-  expect hints("{before} {name} {after}", name)
-}
-
-test "case and punctuation never hide two words of a name" (recorded: Writing, written: Writing) {
-  words = each(names_in_words)
-  for index, word in words {
-    for later in words[index + 1..] {
-      expect hints("web/{written.of([word, later])}-2.jpg", as_recorded(words, recorded))
-    }
-  }
-}
-
-const fragments: List<Text> = [
-  "mary",
-  "Mary",
-  "M",
-  "a",
-  "ry",
-  "anne",
-  "NAPA",
-  "na",
-  "pa",
-  "s",
-  "é",
-  "\u{301}",
-  " ",
-  " ",
-  ", ",
-  "12",
-  "'",
-  "’",
-]
-
-type Fragment = Int where 0 <= it < 18
-
-test "a text that's searched in pieces has the same names as it does whole" (
-  drawn: [Fragment; 14],
-) {
-  text = drawn.map(index => fragments[index]).join("")
-  sought = [Names.of(["Mary Napa"]), Names.hinting_at(["Mary Anne Napa"]), Names.of(["Mary"])]
-  expect each_appears_in(sought, text, piece_bytes: each(0, 3, 9))
-    == sought.map(names => names.appear_in(text))
-}
-
-test "a name is found wherever the pieces are cut" {
-  sought = [Names.of(["Mary Napa", "Maree Napan"]), Names.of(["Mary Hill"])]
-  text = each(
-    "m a r e e n a p a n s",
-    "Na-{"1".repeat(40)}-pan, and {"then ".repeat(9)}Maree",
-    "m'a'r'y n'a’p''a's",
-    "Mary Napa, h 'i'l'l h'i' l'l h'i'l 'l",
-    "xmarynapax",
-  )
-  for piece_bytes in 0..30 {
-    expect each_appears_in(sought, "some words {text} more", piece_bytes) == [true, false]
-  }
-}

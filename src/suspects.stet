@@ -4,7 +4,9 @@ import ./catalogs { Catalog }
 import ./centers { Center }
 import ./decisions { Decision }
 import ./files { File, place_key }
-import ./names { Names, Searchable, each_appears_in }
+import ./hints { Hints }
+import ./names { Searchable }
+import ./pieces { each_appears_in }
 import ./plans { Plan }
 import ./requests { Request }
 import ./stems { Stems }
@@ -24,7 +26,7 @@ pub table Reason | words: Str {
 pub type Suspects = Map<Text, Reason>
 
 // What a request in force looks for. `people` has its portraits as well as its names.
-data Search { request: Size, names: Names, people: Names }
+data Search { request: Size, names: Hints, people: Hints }
 
 fn searches_for(requests: [Request]) -> List<Search> {
   var searches = List<Search>()
@@ -33,8 +35,8 @@ fn searches_for(requests: [Request]) -> List<Search> {
     scope = request.terms.scope
     searches.push(Search {
       request: index,
-      names: Names.hinting_at(scope.names),
-      people: Names.hinting_at(scope.names + scope.portraits),
+      names: Hints.of(scope.names),
+      people: Hints.of(scope.names + scope.portraits),
     })
   }
 
