@@ -81,3 +81,19 @@ test "no two sets of moves have the same agenda" {
     }
   }
 }
+
+// This has every kind of entry, and a path that's escaped when it's printed in a list.
+test "a code stays the same from one version to the next" {
+  changes = Changes {
+    wanted: [
+      Placeholder { path: "a", holders: [0], words: placeholders.sentence, was: none },
+      Placeholder { path: "ŋ \"b\"\n", holders: [0], words: "Ring us.\n", was: none },
+      Placeholder { path: "c", holders: [0], words: placeholders.sentence, was: "Ring us.\n" },
+    ],
+    to_remove: ["d", "e"],
+    folders_to_remove: ["f"],
+  }
+
+  decisions = possible_decisions().flat_map(possible => copy possible)
+  expect code_of(agenda(decisions, changes, ["g"])) == "40864212"
+}
