@@ -10,6 +10,7 @@ import unicode
 import zone
 import ./catalogs { Catalog }
 import ./centers { Center }
+import ./codes { code_of }
 import ./judging
 import ./moves
 import ./names { Name }
@@ -66,7 +67,9 @@ claim never uses files except [
 
 // A plan is carried out only if its own code was typed.
 claim before moves.carry_out(_, plan) {
-  any cli.read<Options> returned options { options.command is :apply(code) and plan.code() == code }
+  any cli.read<Options> returned options {
+    options.command is :apply(code) and code_of(plan) == code
+  }
 }
 
 // Apart from the help, mistakes in the command line and a note of waiting, all output is masked.
@@ -287,7 +290,7 @@ fn preview(take center: Center) -> Report {
 
 fn apply(take center: Center, code: Str) -> Report {
   plan = make_plan(center, center.catalog())
-  if plan.code() != code {
+  if code_of(plan) != code {
     fail refusal("that isn't the code of a preview as things stand now. Run preview again")
   }
 

@@ -1,7 +1,6 @@
 // All that has to change for the folders to agree with the requests, and what staff should look at.
 part harms
 
-import sha256
 import ./access { Access }
 import ./catalogs { Catalog }
 import ./decisions { Decision, are_holders, decide, follows_requests, has_consent }
@@ -237,75 +236,6 @@ pub fn Plan.has_work(self) -> Bool {
     or not @placeholders.is_empty()
     or @decisions.any(decision => decision.action is :withdraw or decision.action.leaves_store())
 }
-
-// A number that stands for what a preview showed. It has no letters, so that it's never masked.
-pub fn Plan.code(self) -> Text {
-  claim any code_of(entries) returned code {
-    code == result and spells_out(entries, @decisions, @placeholders, @drafts)
-  }
-
-  code_of(agenda(@decisions, @placeholders, @drafts))
-}
-
-fn code_of(entries: [Text]) -> Text {
-  digest = sha256.sha256(entries.join(""))
-  (Int(digest.be32(0) else panic("a digest has 32 bytes")) % 100_000_000).zero_pad(8)
-}
-
-// `carry_out` claims to do nothing but what's in these.
-spec fn spells_out(
-  entries: [Text],
-  decisions: [Decision],
-  changes: placeholders.Changes,
-  drafts: [Text],
-) -> Bool {
-  entries.has(changes_entry(changes))
-    and (every placeholder in changes.to_add() {
-      placeholder.words == placeholders.sentence or entries.has(words_entry(placeholder))
-    })
-    and (every placeholder in changes.to_update() { entries.has(words_entry(placeholder)) })
-    and (every decision in decisions {
-      decision.action is :leave or entries.has(decision_entry(decision))
-    })
-    and every draft in drafts { entries.has(draft_entry(draft)) }
-}
-
-// All that an apply would do.
-fn agenda(decisions: [Decision], changes: placeholders.Changes, drafts: [Text]) -> List<Text> {
-  claim spells_out(result, decisions, changes, drafts)
-
-  var entries: List<Text> = [changes_entry(changes)]
-  for placeholder in changes.to_add() {
-    if placeholder.words != placeholders.sentence { entries.push(words_entry(placeholder)) }
-  }
-
-  for placeholder in changes.to_update() { entries.push(words_entry(placeholder)) }
-  for decision in decisions {
-    if decision.action is not :leave { entries.push(decision_entry(decision)) }
-  }
-
-  for draft in drafts { entries.push(draft_entry(draft)) }
-  entries
-}
-
-// It's worded as it always was, so that a plan with no notices keeps its code.
-fn changes_entry(changes: placeholders.Changes) -> Text {
-  added = changes.to_add().map(placeholder => placeholder.path)
-  removed = "to_remove: {changes.to_remove}, folders_to_remove: {changes.folders_to_remove}"
-  "Changes \{ to_add: {added}, {removed} }"
-}
-
-// No path has a NUL in it, so entries can't run together.
-fn decision_entry(decision: Decision) -> Text {
-  file = decision.file
-  "{decision.action} {decision.holders} {file.digest else ""} {file.location()}\0"
-}
-
-fn words_entry(placeholder: Placeholder) -> Text {
-  "write {placeholder.path}\0{placeholder.words}\0"
-}
-
-fn draft_entry(draft: Str) -> Text { "discard {draft}\0" }
 
 // Without a work's row there's no telling what its request covers, so nothing is safe to return.
 fn check_works(register: Register, catalog: Catalog) {

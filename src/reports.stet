@@ -1,5 +1,6 @@
 // The wording of what the commands print.
 import time
+import ./codes { code_of }
 import ./decisions { Decision }
 import ./files { File, Inventory }
 import ./giveaways { Giveaways }
@@ -125,7 +126,7 @@ pub fn preview(plan: Plan, found: [Suspects]) -> Report {
   var report = with_concerns(lines, plan.concerns + suspect_counts(found))
   report.lines.push(
     if plan.has_work() or only_remembers {
-      "To do this, run: apply {plan.code()}"
+      "To do this, run: apply {code_of(plan)}"
     } else {
       "There's nothing to apply."
     }

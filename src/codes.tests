@@ -1,5 +1,4 @@
 import ./decisions { Action }
-import ./placeholders { Changes }
 import ./samples { file }
 
 // These look like the punctuation of an agenda, so that two of them could pass for one.
@@ -95,5 +94,5 @@ test "a code stays the same from one version to the next" {
   }
 
   decisions = possible_decisions().flat_map(possible => copy possible)
-  expect code_of(agenda(decisions, changes, ["g"])) == "40864212"
+  expect checksum(agenda(decisions, changes, ["g"])) == "40864212"
 }
