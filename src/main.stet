@@ -11,6 +11,7 @@ import zone
 import ./catalogs { Catalog }
 import ./centers { Center }
 import ./codes { code_of }
+import ./concerns { missing_from }
 import ./judging
 import ./moves
 import ./names { Name }
@@ -236,7 +237,7 @@ fn lift(take center: Center, number: Int, person: Name) -> Report {
   // The lift stands even if the folders can't be read.
   lines: List<Text> = ["Lifted request {number}. Nothing has moved yet: run preview."]
   inventory = survey.take_inventory(center) catch _ { return Report { lines } }
-  missing = plans.missing_from(number, center.register.requests[number - 1], inventory.places())
+  missing = missing_from(number, center.register.requests[number - 1], inventory.places())
   reports.with_concerns(lines, if missing is some(concern) { [concern] } else { [] })
 }
 
