@@ -90,7 +90,7 @@ data Occupants { files: Map<Text, File> = Map(), folders: Set<Text> = Set() }
 
 fn way_back(file: File, inventory: Inventory, occupants: Occupants) -> Action {
   // It could put a lifted request's notice back on show.
-  if inventory.stored_placeholders.has(file.location()) { return :stuck(:placeholder) }
+  if file.is_placeholder { return :stuck(:placeholder) }
 
   if occupants.files.get(file.path) is some(occupant) {
     is_same = file.digest is not none and occupant.digest == file.digest

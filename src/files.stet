@@ -24,22 +24,21 @@ pub type File {
   pub readonly place: Text,  // the path's key
   pub readonly batch: Int?,
   pub readonly size: Int,
+  pub readonly is_placeholder: Bool,  // only in the store, since a shared one isn't a File
   pub digest: Text? = none,
 }
   claim @place == place_key(@path)
 
-pub fn File.new(path: Str, size: Int, batch: Int? = none) -> File {
-  File { path, place: place_key(path), batch, size }
+pub fn File.new(path: Str, size: Int, batch: Int? = none, is_placeholder: Bool = false) -> File {
+  File { path, place: place_key(path), batch, size, is_placeholder }
 }
 
 // What's in the shared folder and the store.
 pub data Inventory {
   files: List<File> = [],  // shared ones first, and then the store's, from the newest batch
   folders: Set<Text> = Set(),  // in the shared folder
-  placeholders: Map<Text, Text> = Map(),  // with their words. These aren't among the files
+  placeholders: Map<Text, Text> = Map(),  // the words of those there, which aren't in `files`
   links: Set<Text> = Set(),  // all else there that's neither a file nor a folder
-  // the locations of stored files with a placeholder's words
-  stored_placeholders: Set<Text> = Set(),
   strays: List<Text> = [],  // what's in the store, but isn't a file in a batch
   drafts: List<Text> = [],  // where a crash has left them, in the center's folder
   has_unfinished_apply: Bool = false,

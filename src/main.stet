@@ -16,6 +16,7 @@ import ./judging
 import ./moves
 import ./names { Name }
 import ./plans
+import ./recognition { KnownWords }
 import ./reports { Report }
 import ./requests {
   Label, LiftRefusal, Lifters, Lifting, Notice, Register, Request, Scope, Terms, keeps_holds,
@@ -241,19 +242,19 @@ fn lift(take center: Center, number: Int, person: Name) -> Report {
   reports.with_concerns(lines, if missing is some(concern) { [concern] } else { [] })
 }
 
+// Reads the folders, and plans for a register that needn't have been saved.
+fn plan_for(register: Register, center: Center, catalog: Catalog, known: KnownWords) -> plans.Plan {
+  inventory = survey.take_inventory_with(center, known)
+  plans.Plan(register, catalog, inventory, file => survey.digest_of(center, file))
+}
+
+// The plan that `preview` shows and `apply` carries out.
 fn make_plan(center: Center, catalog: Catalog) -> plans.Plan {
   claim if succeeds { identical(result.register, center.register) }
 
-  // Staff's own file is a placeholder once its words are written anywhere. A plan that writes them
-  // has to take it for one, or it would leave something to apply.
-  var upcoming = List<Text>()
-  loop {
-    inventory = survey.take_inventory(center, upcoming)
-    plan = plans.Plan(center.register, catalog, inventory, file => survey.digest_of(center, file))
-    unchecked = plan.words_that_staff_may_have().filter(words => not upcoming.has(words))
-    if unchecked.is_empty() { return plan }
-    upcoming.extend(unchecked)
-  }
+  recognition.plan_knowing_its_own_words(center.register, known => {
+    plan_for(center.register, center, catalog, known)
+  })
 }
 
 // Saves which requests cover each stored file, so that no later edit of the catalog can return it.
@@ -325,11 +326,11 @@ fn include(take center: Center, number: Int, paths: [Text]) -> Report {
   files = survey.with_digests(center, judging.files_to_include(paths, plan, index, found[index]))
   judging.check_still_suspected(files, center.register.requests[index], found[index])
 
-  // The files may have crops or copies in the store. Those are held in the same save.
+  // The files may have crops or copies in the store. Those are held in the same save, which takes a
+  // second plan. It's never shown or carried out, so it needn't know the words that it would write.
   var widened = copy center.register
   widened.include(index, files)
-  inventory = survey.take_inventory(center)
-  next = plans.Plan(widened, catalog, inventory, file => survey.digest_of(center, file))
+  next = plan_for(widened, center, catalog, KnownWords.of(widened))
   center.change_register((edit register) => {
     register.include(index, files)
     next.remember_holds(edit register, :stored_files)

@@ -9,6 +9,7 @@ import ./decisions { Action, Decision, has_consent }
 import ./files { File, folders_above, shared_folder, store_folder, unfinished_marker }
 import ./placeholders { Placeholder }
 import ./plans { Plan }
+import ./recognition
 import ./requests { only_adds_holds }
 import ./screen
 import ./survey
@@ -125,7 +126,7 @@ pub fn carry_out(take center: Center, plan: Plan) -> Progress {
   folders = survey.access_to_folders(center, plan.folders_to_remember())
   center.change_register((edit register) => {
     plan.remember_folders(edit register, folders)
-    plan.remember_placeholders(edit register)
+    recognition.note_planned_words(plan, edit register)
     plan.remember_holds(edit register, :all_files)
     plan.remember_named_bytes(edit register)
   })

@@ -1,10 +1,10 @@
 // What the public sees where files were withdrawn: a placeholder, and no folder with a withheld
-// name.
+// name. recognition.stet says which of the files that are there already are placeholders.
 import ./decisions { Decision }
-import ./files { Content, Inventory, audience_of, folders_above }
+import ./files { Inventory, audience_of, folders_above }
 import ./giveaways { Giveaways }
 import ./names { Names, Searchable }
-import ./requests { Register, Written }
+import ./requests { Register }
 import ./masks { Maskable }
 
 // Every placeholder begins with this, which says nothing about what was there or who asked.
@@ -125,12 +125,6 @@ fn wording(notices: [Text], withheld: Names, giveaways: Giveaways) -> Text {
 
   // A name's words may also be on different lines.
   withheld.mask(lines.keys().join(""))
-}
-
-// This is saved before any placeholder changes, so that a crash leaves none unknown.
-pub fn written_after(take written: Written, changes: Changes) -> Written {
-  for placeholder in changes.wanted { written.anywhere.add(Content.of(placeholder.words)) }
-  written
 }
 
 // The folders whose paths have a name that's withheld from their audience, parents first.

@@ -5,7 +5,7 @@ import ./access { Access }
 import ./catalogs { Catalog }
 import ./concerns { find_concerns, missing_holds, points_out_missing }
 import ./decisions { Decision, are_holders, decide, follows_requests, has_consent }
-import ./files { Content, File, Inventory, file_name_of, folders_above }
+import ./files { Content, File, Inventory, folders_above }
 import ./names { Names, Searchable }
 import ./placeholders { Placeholder, cover_files_below }
 import ./requests { KnownFolder, Label, Register, Request, only_adds_holds }
@@ -157,20 +157,6 @@ pub fn Plan.remember_named_bytes(self, edit register: Register) {
     named = sightings.filter_map(seen => if names.are_in(seen.path) { seen.content } else { none })
     register.remember_contents(index, named)
   }
-}
-
-pub fn Plan.remember_placeholders(self, edit register: Register) {
-  claim identical(register.requests, (old register).requests)
-
-  register.remember_written(placeholders.written_after(register.written, @placeholders))
-}
-
-// The words of the placeholders that are the size of some WITHHELD.txt that isn't one.
-pub fn Plan.words_that_staff_may_have(self) -> List<Text> {
-  own = @decisions.filter(decision => file_name_of(decision.file.path) == placeholders.file_name)
-  @placeholders.wanted
-    .filter(wanted => own.any(decision => decision.file.size == wanted.words.size))
-    .map(wanted => wanted.words)
 }
 
 // The folders that a return may have to make again.

@@ -103,11 +103,14 @@ pub fn Request.has_cleared(self, place: Str, digest: Str?) -> Bool {
 // with different readers have been removed from its path.
 pub data KnownFolder { access: Access?, was_removed: Bool }
 
-// What applies have put in placeholders. It's how one with notices is told from staff's own file.
-// It has no paths, since a placeholder may be moved or copied to any.
-pub data Written { anywhere: Set<Content> = Set() }
+// All the words that applies have put in placeholders, for recognition.stet.
+pub data Written { contents: Set<Content> = Set() }
 
-Written is Json { removed = ["by_path"] }
+// Existing registers have these names.
+Written is Json {
+  contents as "anywhere"
+  removed = ["by_path"]
+}
 
 pub type Register {
   pub readonly requests: List<Request> = [],  // staff number them from 1
@@ -251,10 +254,14 @@ pub fn Register.remember_folder(edit self, path: Str, take folder: KnownFolder) 
   @folders[path] = folder
 }
 
-pub fn Register.remember_written(edit self, take written: Written) {
-  claim identical(self, Register { ..old self, written: old written })
+pub fn Register.add_written(edit self, contents: [Content]) {
+  claim identical(self, Register { ..old self, written: @written })
+  claim every content: Content {
+    @written.contents.has(content)
+      == ((old @written).contents.has(content) or contents.has(content))
+  }
 
-  @written = written
+  @written.contents.extend(contents)
 }
 
 pub table LiftRefusal | reason: Str {

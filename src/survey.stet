@@ -9,16 +9,17 @@ import sha256
 import ./access { Access, access_of }
 import ./centers { Center }
 import ./files {
-  Content, File, Inventory, batch_number, file_name_of, private_folder, shared_folder, store_folder,
+  File, Inventory, batch_number, file_name_of, private_folder, shared_folder, store_folder,
   unfinished_marker,
 }
-import ./placeholders
+import ./recognition { KnownWords }
+
+pub fn take_inventory(center: Center) -> Inventory {
+  take_inventory_with(center, KnownWords.of(center.register))
+}
 
 // A folder that can't be read fails the survey, since it might hold a restricted image.
-// `upcoming` has words that count as a placeholder's, though no apply has written them yet.
-pub fn take_inventory(center: Center, upcoming: [Text] = []) -> Inventory {
-  var written = copy center.register.written.anywhere
-  for words in upcoming { written.add(Content.of(words)) }
+pub fn take_inventory_with(center: Center, known: KnownWords) -> Inventory {
   var inventory = Inventory {
     has_unfinished_apply: center.folder.exists(unfinished_marker),
     is_store_exposed: is_store_exposed(center),
@@ -29,7 +30,7 @@ pub fn take_inventory(center: Center, upcoming: [Text] = []) -> Inventory {
   for entry in center.folder.walk(shared_folder, _ => true) {
     match entry.stat.kind {
       :file if is_draft(entry, draft_name) => inventory.drafts.push("{shared_folder}/{entry.name}")
-      :file if placeholder_words(center, shared_folder, entry, written) is some(words) =>
+      :file if known.read_placeholder(center.folder, shared_folder, entry) is some(words) =>
         inventory.placeholders[entry.name] = words
       :file => inventory.files.push(File(entry.name, entry.stat.size))
       :folder if is_draft_folder(center, entry, draft_name) =>
@@ -47,10 +48,8 @@ pub fn take_inventory(center: Center, upcoming: [Text] = []) -> Inventory {
     } else if entry.stat.kind is :file
         and entry.name.cut('/') is (top, some(path))
         and batch_number(top) is some(batch) {
-      stored.push(File(path, entry.stat.size, batch))
-      if placeholder_words(center, store_folder, entry, written) is not none {
-        inventory.stored_placeholders.add("{store_folder}/{entry.name}")
-      }
+      is_placeholder = known.read_placeholder(center.folder, store_folder, entry) is not none
+      stored.push(File(path, entry.stat.size, batch, is_placeholder))
     } else {
       inventory.strays.push("{store_folder}/{entry.name}")
     }
@@ -85,18 +84,6 @@ fn is_draft(entry: io.Entry, draft_name: Str?) -> Bool {
 fn is_draft_folder(center: Center, entry: io.Entry, draft_name: Str?) -> Bool {
   file_name_of(entry.name) == draft_name
     and center.folder.list_names("{shared_folder}/{entry.name}").is_empty()
-}
-
-// With any other words it's someone's own file, so it's never replaced or removed.
-fn placeholder_words(center: Center, root: Str, entry: io.Entry, written: Set<Content>) -> Text? {
-  if file_name_of(entry.name) != placeholders.file_name { return none }
-  size = entry.stat.size
-  if size != placeholders.sentence.size and not written.any(content => content.size == size) {
-    return none
-  }
-
-  words = try center.folder.read("{root}/{entry.name}").into_text()
-  if words == placeholders.sentence or written.has(Content.of(words)) { words } else { none }
 }
 
 // Leaves out the paths that have no folder in the shared folder.

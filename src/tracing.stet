@@ -222,6 +222,7 @@ pub spec fn are_same_files(was: [File], now: [File]) -> Bool {
       and file.place == was[index].place
       and file.batch == was[index].batch
       and file.size == was[index].size
+      and file.is_placeholder == was[index].is_placeholder
   }
 }
 
