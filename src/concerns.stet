@@ -55,7 +55,7 @@ spec fn has_line_for(number: Int, concerns: [Text]) -> Bool {
   any concern in concerns { concern.starts_with("request {number} holds ") }
 }
 
-pub fn missing_holds(register: Register, places: Set<Text>) -> List<Text> {
+fn missing_holds(register: Register, places: Set<Text>) -> List<Text> {
   claim every index, request in register.requests {
     every place in request.held.places {
       if request.is_in_force() and not places.has(place) { has_line_for(index + 1, result) }
@@ -77,7 +77,7 @@ pub fn missing_from(number: Int, request: Request, places: Set<Text>) -> Text? {
   claim (result is none) == every place in request.held.places { places.has(place) }
   claim if result is some(concern) { concern.starts_with("request {number} holds ") }
 
-  count = request.held.places.keys().count(place => not places.has(place))
+  count = request.count_missing(places)
   if count == 0 { return none }
   files = count.with_noun("file that isn't", "files that aren't")
   "request {number} holds {files} in the store"

@@ -3,7 +3,10 @@
 part of plans
 
 import ./catalogs { Item }
-import ./tracing { place_node }
+import ./files { Content }
+import ./placeholders { Placeholder }
+import ./requests { Label }
+import ./tracing { item_node, place_node }
 
 // The request keeps the file out of shared/, unless it doesn't affect the file's audience.
 spec fn Plan.withholds(self, index: Int, decision: Decision) -> Bool {

@@ -8,6 +8,7 @@ import system
 import time
 import unicode
 import zone
+import ./bookkeeping
 import ./catalogs { Catalog }
 import ./centers { Center }
 import ./codes { code_of }
@@ -261,11 +262,13 @@ fn make_plan(center: Center, catalog: Catalog) -> plans.Plan {
 fn hold_stored_files(edit center: Center, plan: plans.Plan) {
   proved require identical(plan.register, center.register)
   claim if succeeds {
-    plans.are_held(plan.decisions, :stored_files, center.register)
+    bookkeeping.are_held(plan.decisions, :stored_files, center.register)
   }
 
-  if plan.has_new_holds_in_store() {
-    center.change_register((edit register) => plan.remember_holds(edit register, :stored_files))
+  if bookkeeping.has_new_holds_in_store(plan) {
+    center.change_register(
+      (edit register) => bookkeeping.remember_holds(plan, edit register, :stored_files)
+    )
   } else {
     center.sync_register()
   }
@@ -312,7 +315,7 @@ fn include(take center: Center, number: Int, paths: [Text]) -> Report {
     any survey.with_digests returned chosen {
       saved.includes(number - 1, chosen) and any plans.Plan.new returned planned {
         planned.register.includes(number - 1, chosen)
-          and plans.are_held(planned.decisions, :stored_files, saved)
+          and bookkeeping.are_held(planned.decisions, :stored_files, saved)
       }
     }
   }
@@ -333,7 +336,7 @@ fn include(take center: Center, number: Int, paths: [Text]) -> Report {
   next = plan_for(widened, center, catalog, KnownWords.of(widened))
   center.change_register((edit register) => {
     register.include(index, files)
-    next.remember_holds(edit register, :stored_files)
+    bookkeeping.remember_holds(next, edit register, :stored_files)
   })
 
   reports.included(files, number)

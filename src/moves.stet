@@ -4,6 +4,7 @@ import codec
 import file_details
 import io
 import ./access { Access, access_of, give_or_close }
+import ./bookkeeping
 import ./centers { Center }
 import ./decisions { Action, Decision, has_consent }
 import ./files { File, folders_above, shared_folder, store_folder, unfinished_marker }
@@ -61,13 +62,14 @@ pub fn carry_out(take center: Center, plan: Plan) -> Progress {
 
   // The register says what holds a file before that file goes into the store.
   claim before move(saved, _, _) {
-    Center.change_register returned _ and plans.are_held(plan.decisions, :all_files, saved.register)
+    Center.change_register returned _
+      and bookkeeping.are_held(plan.decisions, :all_files, saved.register)
   }
 
   claim before centers.encode(saved) { only_adds_holds(plan.register, saved) }
 
   // A picture can't shed a withheld name by being moved after this.
-  claim before centers.encode(saved) { plans.are_remembered(plan.decisions, saved) }
+  claim before centers.encode(saved) { bookkeeping.are_remembered(plan.decisions, saved) }
   claim if succeeds { Center.change_register returned _ }
 
   // It does only what was planned.
@@ -123,12 +125,12 @@ pub fn carry_out(take center: Center, plan: Plan) -> Progress {
 
   claim before drop_spare(_, file) { has_consent(file, plan.register.requests) }
 
-  folders = survey.access_to_folders(center, plan.folders_to_remember())
+  folders = survey.access_to_folders(center, bookkeeping.folders_to_remember(plan))
   center.change_register((edit register) => {
-    plan.remember_folders(edit register, folders)
+    bookkeeping.remember_folders(plan, edit register, folders)
     recognition.note_planned_words(plan, edit register)
-    plan.remember_holds(edit register, :all_files)
-    plan.remember_named_bytes(edit register)
+    bookkeeping.remember_holds(plan, edit register, :all_files)
+    bookkeeping.remember_named_bytes(plan, edit register)
   })
 
   // While a crash's drafts are still there, the marker has to keep their name.

@@ -1,5 +1,6 @@
 // The wording of what the commands print.
 import time
+import ./bookkeeping
 import ./codes { code_of }
 import ./decisions { Decision }
 import ./files { File, Inventory }
@@ -121,7 +122,7 @@ pub fn preview(plan: Plan, found: [Suspects]) -> Report {
   for updated in plan.placeholders.to_update() { lines.push("update    {updated.path}") }
   for path in plan.placeholders.to_remove { lines.push("remove    {path}") }
   for folder in plan.placeholders.folders_to_remove { lines.push("remove    {folder}/") }
-  only_remembers = not plan.has_work() and plan.has_new_named_bytes()
+  only_remembers = not plan.has_work() and bookkeeping.has_new_named_bytes(plan)
   if only_remembers { lines.push("remember  named files") }
   var report = with_concerns(lines, plan.concerns + suspect_counts(found))
   report.lines.push(

@@ -94,6 +94,11 @@ pub fn Request.affects(self, audience: Str?) -> Bool {
 
 pub fn Request.has_held(self, file: File) -> Bool { @held.places.has(file.place) }
 
+// How many of the paths that it holds aren't among those that have a file.
+pub fn Request.count_missing(self, places: Set<Text>) -> Int {
+  @held.places.keys().count(place => not places.has(place))
+}
+
 // A file that hasn't been read has no digest, and so isn't known to be what staff saw.
 pub fn Request.has_cleared(self, place: Str, digest: Str?) -> Bool {
   digest is some(now) and @cleared.get(place) is some(seen) and seen.has(now)
