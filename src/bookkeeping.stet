@@ -19,7 +19,7 @@ pub spec fn are_held(decisions: [Decision], holding: Holding, register: Register
   }
 }
 
-pub fn remember_holds(plan: Plan, edit register: Register, holding: Holding) {
+pub fn hold_files(plan: Plan, edit register: Register, holding: Holding) {
   claim are_held(plan.decisions, holding, register)
   claim only_adds_holds(old register, register)
 
@@ -32,7 +32,7 @@ pub fn remember_holds(plan: Plan, edit register: Register, holding: Holding) {
         register.holds(earlier, decision.file)
       }
 
-      register.remember(holder, decision.file)
+      register.hold(holder, decision.file)
     }
   }
 }
@@ -41,7 +41,7 @@ pub fn has_new_holds_in_store(plan: Plan) -> Bool {
   claim result or are_held(plan.decisions, :stored_files, plan.register)
 
   var remembered = copy plan.register
-  remember_holds(plan, edit remembered, :stored_files)
+  hold_files(plan, edit remembered, :stored_files)
   remembered != plan.register
 }
 
@@ -91,21 +91,21 @@ pub fn remember_named_bytes(plan: Plan, edit register: Register) {
     if not register.requests[index].is_in_force() { continue }
     names = Names.of(register.requests[index].terms.scope.names)
     named = sightings.filter_map(seen => if names.are_in(seen.path) { seen.content } else { none })
-    register.remember_contents(index, named)
+    register.remember_bytes(index, named)
   }
 }
 
 // Whether an apply would remember any bytes that a preview doesn't save by holding a stored file.
 pub fn has_new_named_bytes(plan: Plan) -> Bool {
   var previewed = copy plan.register
-  remember_holds(plan, edit previewed, :stored_files)
+  hold_files(plan, edit previewed, :stored_files)
   var applied = copy previewed
   remember_named_bytes(plan, edit applied)
   applied != previewed
 }
 
 // The folders that a return may have to make again.
-pub fn folders_to_remember(plan: Plan) -> Set<Text> {
+pub fn folders_to_note(plan: Plan) -> Set<Text> {
   var folders = Set.of(plan.placeholders.folders_to_remove)
   for decision in plan.decisions {
     if decision.action is not :leave { folders.extend(folders_above(decision.file.path)) }
@@ -114,7 +114,7 @@ pub fn folders_to_remember(plan: Plan) -> Set<Text> {
   folders
 }
 
-pub fn remember_folders(plan: Plan, edit register: Register, found: Map<Text, Access>) {
+pub fn note_folders(plan: Plan, edit register: Register, found: Map<Text, Access>) {
   claim identical(register.requests, (old register).requests)
 
   to_remove = Set.of(plan.placeholders.folders_to_remove)
@@ -122,7 +122,7 @@ pub fn remember_folders(plan: Plan, edit register: Register, found: Map<Text, Ac
     was_removed = to_remove.has(path)
     is_disputed = was_removed and has_files_of_another_folder(plan, path, access)
     known = KnownFolder { access: if is_disputed { none } else { access }, was_removed }
-    register.remember_folder(path, known)
+    register.set_folder(path, known)
   }
 }
 

@@ -1,4 +1,4 @@
-import ./requests { Audiences, Held, Scope }
+import ./requests { Audiences, FileSet, Scope }
 import ./samples { file, lifted_by, terms }
 
 const path = "public/art/a.jpg"
@@ -9,7 +9,7 @@ fn in_force(audiences: Audiences = :everyone) -> Request {
 }
 
 fn holding(request: Request) -> Request {
-  Request { ..request, held: Held { places: Set.of([path]) } }
+  Request { ..request, held: FileSet { places: Set.of([path]) } }
 }
 
 fn lifted() -> Request {

@@ -267,7 +267,7 @@ fn hold_stored_files(edit center: Center, plan: plans.Plan) {
 
   if bookkeeping.has_new_holds_in_store(plan) {
     center.change_register(
-      (edit register) => bookkeeping.remember_holds(plan, edit register, :stored_files)
+      (edit register) => bookkeeping.hold_files(plan, edit register, :stored_files)
     )
   } else {
     center.sync_register()
@@ -336,7 +336,7 @@ fn include(take center: Center, number: Int, paths: [Text]) -> Report {
   next = plan_for(widened, center, catalog, KnownWords.of(widened))
   center.change_register((edit register) => {
     register.include(index, files)
-    bookkeeping.remember_holds(next, edit register, :stored_files)
+    bookkeeping.hold_files(next, edit register, :stored_files)
   })
 
   reports.included(files, number)

@@ -125,11 +125,11 @@ pub fn carry_out(take center: Center, plan: Plan) -> Progress {
 
   claim before drop_spare(_, file) { has_consent(file, plan.register.requests) }
 
-  folders = survey.access_to_folders(center, bookkeeping.folders_to_remember(plan))
+  folders = survey.access_to_folders(center, bookkeeping.folders_to_note(plan))
   center.change_register((edit register) => {
-    bookkeeping.remember_folders(plan, edit register, folders)
+    bookkeeping.note_folders(plan, edit register, folders)
     recognition.note_planned_words(plan, edit register)
-    bookkeeping.remember_holds(plan, edit register, :all_files)
+    bookkeeping.hold_files(plan, edit register, :all_files)
     bookkeeping.remember_named_bytes(plan, edit register)
   })
 

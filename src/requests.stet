@@ -38,31 +38,33 @@ pub data Terms {
 
 pub data Lifting { by: Name, on: time.Date }
 
-// The files that a request has covered. It goes on covering them if the catalog changes, or else
-// deleting a row would return a file that nobody had agreed to. `contents` also has the bytes that
-// it has seen under one of its names, in any audience.
-pub data Held { places: Set<Text> = Set(), contents: Set<Content> = Set() }
+// Some files, each of which is known by its path's key, by its bytes or by both.
+pub data FileSet { places: Set<Text> = Set(), contents: Set<Content> = Set() }
 
-spec fn Held.has_all(self, other: Held) -> Bool {
+spec fn FileSet.has_all(self, other: FileSet) -> Bool {
   (every place in other.places { @places.has(place) })
     and every content in other.contents { @contents.has(content) }
 }
 
 // It has both the file's path and its bytes.
-spec fn Held.has(self, file: File) -> Bool {
+spec fn FileSet.has(self, file: File) -> Bool {
   @places.has(file.place) and if file.content() is some(content) { @contents.has(content) }
 }
 
-fn Held.add(edit self, file: File) {
+fn FileSet.add(edit self, file: File) {
   @places.add(file.place)
   if file.content() is some(content) { @contents.add(content) }
 }
 
+// A request holds the files that it has covered, by their paths and their bytes. So it goes on
+// covering them if the catalog changes, or else deleting a row would return a file that nobody had
+// agreed to. It also remembers the bytes that it has seen under one of its names, in any audience.
+// Those are in `held.contents` too, but they hold no path.
 pub data Request {
   terms: Terms,
   lifting: Lifting? = none,
-  held: Held = Held {},
-  included: Held = Held {},  // staff added these, which it covers even before it holds them
+  held: FileSet = FileSet {},
+  included: FileSet = FileSet {},  // staff added these, which it covers even before it holds them
   cleared: Map<Text, Set<Text>> = Map(),  // for each path's key, the digests that staff found fine
 }
 
@@ -200,14 +202,14 @@ pub fn Register.record(edit self, take terms: Terms) -> Int {
   @requests.size
 }
 
-pub fn Register.remember(edit self, index: Size, file: File) {
+pub fn Register.hold(edit self, index: Size, file: File) {
   require index < @requests.size
   claim @holds(index, file) and @requests.size == (old @requests).size
 
   @requests[index].held.add(file)
 }
 
-pub fn Register.remember_contents(edit self, index: Size, contents: [Content]) {
+pub fn Register.remember_bytes(edit self, index: Size, contents: [Content]) {
   require index < @requests.size
   claim @requests.size == (old @requests).size
   claim every content in contents { @requests[index].held.contents.has(content) }
@@ -253,7 +255,7 @@ pub fn Register.set_notice(edit self, number: Int, words: Str) {
   if words.is_empty() { _ = @notices.swap_remove(number) } else { @notices[number] = words }
 }
 
-pub fn Register.remember_folder(edit self, path: Str, take folder: KnownFolder) {
+pub fn Register.set_folder(edit self, path: Str, take folder: KnownFolder) {
   claim identical(@requests, old @requests)
 
   @folders[path] = folder
