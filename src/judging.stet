@@ -1,23 +1,9 @@
 // Works out which files staff mean when they include or clear some paths.
 import ./files { File, folders_above, place_key }
 import ./plans { Plan }
-import ./requests { Register, Request }
+import ./requests { Request }
 import ./screen { refusal }
 import ./suspects { Suspects }
-
-// Returns the index of the request with this number.
-pub fn request_in_force(register: Register, number: Int) -> Size {
-  claim succeeds
-    == (1 <= number <= register.requests.size and register.requests[number - 1].is_in_force())
-  claim if succeeds { result == number - 1 }
-
-  if not (1 <= number <= register.requests.size) { fail refusal("there's no request {number}") }
-  if not register.requests[number - 1].is_in_force() {
-    fail refusal("request {number} has been lifted")
-  }
-
-  number - 1
-}
 
 // Every file at these places, shared or stored.
 fn files_at(places: Set<Text>, plan: Plan) -> List<File> {

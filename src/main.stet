@@ -18,12 +18,12 @@ import ./moves
 import ./names { Name }
 import ./plans
 import ./recognition { KnownWords }
-import ./reports { Report }
+import ./reports { Report, Unmatched }
 import ./requests {
   Label, LiftRefusal, Lifters, Lifting, Notice, Register, Request, Scope, Terms, keeps_holds,
   keeps_terms,
 }
-import ./screen { Refusal, refusal }
+import ./screen { Refusal }
 import ./survey
 import ./suspects
 import ./tracing { Captions }
@@ -159,8 +159,20 @@ LiftOptions is cli.Cli { by as "--by PERSON" }
 RequestsOptions is cli.Cli { name as "--name NAME" }
 
 fn today() -> time.Date {
-  local = zone.local(system.time_zone()) catch _ { fail refusal("the time zone isn't known") }
+  local = zone.local(system.time_zone()) catch _ { fail reports.unknown_time_zone() }
   local.to_local(Clock.now()).date
+}
+
+// Returns the index of the request with this number.
+fn request_in_force(register: Register, number: Int) -> Size {
+  claim succeeds
+    == (1 <= number <= register.requests.size and register.requests[number - 1].is_in_force())
+  claim if succeeds { result == number - 1 }
+
+  if not (1 <= number <= register.requests.size) { fail reports.unknown_request(number) }
+  if not register.requests[number - 1].is_in_force() { fail reports.not_in_force(number) }
+
+  number - 1
 }
 
 spec fn is_as_asked(terms: Terms, options: RecordOptions) -> Bool {
@@ -180,14 +192,14 @@ fn record(take center: Center, options: RecordOptions) -> Report {
   known = center.audiences()
   for audience in options.audiences {
     if not known.any(folder => requests.is_same_name(folder, audience)) {
-      fail refusal("there's no folder for the audience {audience} in shared/")
+      fail reports.unknown_audience(audience)
     }
   }
 
   // A request about a person can be recorded even while the catalog needs mending.
   if not options.works.is_empty()
       and center.catalog().unknown(options.works).first() is some(work) {
-    fail refusal("no row of catalog.csv has the id {work}")
+    fail reports.unknown_work(work)
   }
 
   terms = Terms {
@@ -199,48 +211,49 @@ fn record(take center: Center, options: RecordOptions) -> Report {
   }
 
   number = center.change_register((edit register) => register.record(terms))
-  var lines: List<Text> = ["Recorded request {number}. Nothing has moved yet: run preview."]
 
   // The request stands even if no plan can be made. The preview will say what's wrong.
+  var has_held_stored_files = true
   {
     if not survey.is_store_empty(center) {
       hold_stored_files(edit center, make_plan(center, center.catalog()))
     }
   } catch _ {
-    lines.push("It holds no file in the store until a preview succeeds.")
+    has_held_stored_files = false
   }
 
-  reports.with_concerns(lines, unmatched_people(center, options) catch _ { [] })
+  unmatched = unmatched_people(center, options) catch _ { Unmatched {} }
+  reports.recorded(number, has_held_stored_files, unmatched)
 }
 
-// A mistyped person would look like success. These give each one's position, since a name can't be
-// shown.
-fn unmatched_people(center: Center, options: RecordOptions) -> List<Text> {
-  if options.portraits.is_empty() and options.names.is_empty() { return [] }
+// A mistyped person would look like success.
+fn unmatched_people(center: Center, options: RecordOptions) -> Unmatched {
+  var unmatched = Unmatched {}
+  if options.portraits.is_empty() and options.names.is_empty() { return unmatched }
   captions = Captions.of(center.catalog(), survey.take_inventory(center).files)
-  var unmatched = List<Text>()
   for index, person in options.portraits {
-    if not captions.show(person) { unmatched.push("--portrait {index + 1}") }
+    if not captions.show(person) { unmatched.portraits.push(index) }
   }
 
   for index, name in options.names {
-    if not captions.mention(name) { unmatched.push("--name {index + 1}") }
+    if not captions.mention(name) { unmatched.names.push(index) }
   }
 
-  unmatched.map(option => "{option} matches nothing, so check its spelling")
+  unmatched
 }
 
 fn lift(take center: Center, number: Int, person: Name) -> Report {
   lifting = Lifting { by: person, on: today() }
   center.change_register((edit register) => register.lift(number, lifting)) catch LiftRefusal(why) {
-    fail refusal("can't lift request {number}: {why.reason}")
+    fail reports.lift_refused(number, why)
   }
 
   // The lift stands even if the folders can't be read.
-  lines: List<Text> = ["Lifted request {number}. Nothing has moved yet: run preview."]
-  inventory = survey.take_inventory(center) catch _ { return Report { lines } }
-  missing = missing_from(number, center.register.requests[number - 1], inventory.places())
-  reports.with_concerns(lines, if missing is some(concern) { [concern] } else { [] })
+  inventory = survey.take_inventory(center) catch _ { return reports.lifted(number, none) }
+  reports.lifted(
+    number,
+    missing_from(number, center.register.requests[number - 1], inventory.places()),
+  )
 }
 
 // Reads the folders, and plans for a register that needn't have been saved.
@@ -295,9 +308,7 @@ fn preview(take center: Center) -> Report {
 
 fn apply(take center: Center, code: Str) -> Report {
   plan = make_plan(center, center.catalog())
-  if code_of(plan) != code {
-    fail refusal("that isn't the code of a preview as things stand now. Run preview again")
-  }
+  if code_of(plan) != code { fail reports.wrong_code() }
 
   reports.applied(plan, moves.carry_out(center, plan))
 }
@@ -322,7 +333,7 @@ fn include(take center: Center, number: Int, paths: [Text]) -> Report {
 
   claim if succeeds { Center.change_register returned _ }
 
-  index = judging.request_in_force(center.register, number)
+  index = request_in_force(center.register, number)
   catalog = center.catalog()
   plan = make_plan(center, catalog)
   found = suspects.find(center, plan, catalog)
@@ -345,7 +356,7 @@ fn include(take center: Center, number: Int, paths: [Text]) -> Report {
 fn clear(take center: Center, number: Int, paths: [Text]) -> Report {
   claim before centers.encode(saved) { requests.only_clears((old center).register, saved) }
 
-  index = judging.request_in_force(center.register, number)
+  index = request_in_force(center.register, number)
   catalog = center.catalog()
   plan = make_plan(center, catalog)
   found = suspects.find(center, plan, catalog)
@@ -358,13 +369,10 @@ fn set_notice(take center: Center, number: Int, text: Notice) -> Report {
   // The requests are all of the register that `trace_requests` and `decide` are given.
   claim before centers.encode(saved) { identical(saved.requests, (old center).register.requests) }
 
-  _ = judging.request_in_force(center.register, number)
+  _ = request_in_force(center.register, number)
   words = unicode.trim(text)
   center.change_register((edit register) => register.set_notice(number, words))
-  verb = if words.is_empty() { "Removed" } else { "Saved" }
-  reports.message(
-    "{verb} the notice for request {number}. No placeholder has changed yet: run preview."
-  )
+  reports.notice_set(number, words)
 }
 
 fn open(path: Path, edit withheld: List<Name>) -> Center {
@@ -378,7 +386,7 @@ fn run(path: Path, command: Command, edit withheld: List<Name>) -> Report {
   match command {
     :init => {
       centers.set_up(path)
-      reports.message("Done. Make a folder in shared/ for each audience, and fill in catalog.csv.")
+      reports.set_up()
     }
     :record(options) => {
       withheld.extend(options.names)

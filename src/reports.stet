@@ -1,4 +1,5 @@
-// The wording of what the commands print.
+// The wording of what the commands print, and of their own refusals. Any other module that refuses
+// words that itself, and so does concerns.stet for a plan's `attention:` lines.
 import time
 import ./bookkeeping
 import ./codes { code_of }
@@ -8,8 +9,8 @@ import ./giveaways { Giveaways }
 import ./moves { Progress }
 import ./names { Name }
 import ./plans { Plan }
-import ./requests { Audiences, Register, Request }
-import ./screen
+import ./requests { Audiences, LiftRefusal, Register, Request }
+import ./screen { Refusal, refusal }
 import ./suspects { Suspects }
 
 // A wrong command line exits with 2.
@@ -21,7 +22,37 @@ pub table Outcome | exit_code: u8 {
 
 pub data Report { lines: List<Text>, outcome: Outcome = :done }
 
-pub fn message(line: Str) -> Report { Report { lines: [line] } }
+fn message(line: Str) -> Report { Report { lines: [line] } }
+
+const nothing_moved = "Nothing has moved yet: run preview."
+
+pub fn set_up() -> Report {
+  message("Done. Make a folder in shared/ for each audience, and fill in catalog.csv.")
+}
+
+// The people in a new request who match nothing, by their indexes, since a name can't be shown.
+pub data Unmatched { portraits: List<Size> = [], names: List<Size> = [] }
+
+pub fn recorded(number: Int, has_held_stored_files: Bool, unmatched: Unmatched) -> Report {
+  var lines: List<Text> = ["Recorded request {number}. {nothing_moved}"]
+  if not has_held_stored_files {
+    lines.push("It holds no file in the store until a preview succeeds.")
+  }
+
+  options = unmatched.portraits.map(at => "--portrait {at + 1}")
+    + unmatched.names.map(at => "--name {at + 1}")
+  with_concerns(lines, options.map(option => "{option} matches nothing, so check its spelling"))
+}
+
+pub fn lifted(number: Int, missing_files: Text?) -> Report {
+  concerns: List<Text> = if missing_files is some(concern) { [concern] } else { [] }
+  with_concerns(["Lifted request {number}. {nothing_moved}"], concerns)
+}
+
+pub fn notice_set(number: Int, words: Str) -> Report {
+  verb = if words.is_empty() { "Removed" } else { "Saved" }
+  message("{verb} the notice for request {number}. No placeholder has changed yet: run preview.")
+}
 
 pub fn list_requests(register: Register, sought: Name?, today: time.Date) -> Report {
   giveaways = Giveaways.of(register.withheld_names())
@@ -165,7 +196,7 @@ fn suspect_count(index: Size, suspects: Suspects) -> Text {
 }
 
 pub fn included(files: [File], number: Int) -> Report {
-  message("Included {count_paths(files)} in request {number}. Nothing has moved yet: run preview.")
+  message("Included {count_paths(files)} in request {number}. {nothing_moved}")
 }
 
 pub fn cleared(files: [File], number: Int) -> Report {
@@ -212,10 +243,30 @@ fn describe_holders(holders: [Size]) -> Text {
 
 fn attention(concern: Str) -> Text { "attention: {concern}" }
 
-pub fn with_concerns(take lines: List<Text>, concerns: [Text]) -> Report {
+fn with_concerns(take lines: List<Text>, concerns: [Text]) -> Report {
   claim every line in old lines { result.lines.has(line) }
   claim points_out(result, concerns)
 
   for concern in concerns { lines.push(attention(concern)) }
   Report { lines, outcome: if concerns.is_empty() { :done } else { :needs_attention } }
+}
+
+pub fn unknown_time_zone() -> Refusal { refusal("the time zone isn't known") }
+
+pub fn unknown_audience(audience: Str) -> Refusal {
+  refusal("there's no folder for the audience {audience} in shared/")
+}
+
+pub fn unknown_work(work: Str) -> Refusal { refusal("no row of catalog.csv has the id {work}") }
+
+pub fn unknown_request(number: Int) -> Refusal { refusal("there's no request {number}") }
+
+pub fn not_in_force(number: Int) -> Refusal { refusal("request {number} has been lifted") }
+
+pub fn lift_refused(number: Int, why: LiftRefusal) -> Refusal {
+  refusal("can't lift request {number}: {why.reason}")
+}
+
+pub fn wrong_code() -> Refusal {
+  refusal("that isn't the code of a preview as things stand now. Run preview again")
 }
