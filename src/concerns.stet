@@ -3,7 +3,7 @@ import ./catalogs { Catalog }
 import ./decisions { Decision }
 import ./files { File, Inventory, place_key }
 import ./placeholders
-import ./requests { Register, Request, is_same_name }
+import ./requests { Register, Request, is_same_name, number_of }
 import ./tracing { Trace, item_node }
 
 pub fn find_concerns(
@@ -45,26 +45,26 @@ pub spec fn points_out_missing(concerns: [Text], register: Register, files: [Fil
   every index, request in register.requests {
     every place in request.held.places {
       if request.is_in_force() and not any file in files { file.place == place } {
-        has_line_for(index + 1, concerns)
+        has_line_for(index, concerns)
       }
     }
   }
 }
 
-spec fn has_line_for(number: Int, concerns: [Text]) -> Bool {
-  any concern in concerns { concern.starts_with("request {number} holds ") }
+spec fn has_line_for(index: Size, concerns: [Text]) -> Bool {
+  any concern in concerns { concern.starts_with("request {number_of(index)} holds ") }
 }
 
 fn missing_holds(register: Register, places: Set<Text>) -> List<Text> {
   claim every index, request in register.requests {
     every place in request.held.places {
-      if request.is_in_force() and not places.has(place) { has_line_for(index + 1, result) }
+      if request.is_in_force() and not places.has(place) { has_line_for(index, result) }
     }
   }
 
   var concerns = List<Text>()
   for index, request in register.requests {
-    if request.is_in_force() and missing_from(index + 1, request, places) is some(concern) {
+    if request.is_in_force() and missing_from(index, request, places) is some(concern) {
       concerns.push(concern)
     }
   }
@@ -73,14 +73,14 @@ fn missing_holds(register: Register, places: Set<Text>) -> List<Text> {
 }
 
 // Says how many of the files that a request holds are gone, if any are.
-pub fn missing_from(number: Int, request: Request, places: Set<Text>) -> Text? {
+pub fn missing_from(index: Size, request: Request, places: Set<Text>) -> Text? {
   claim (result is none) == every place in request.held.places { places.has(place) }
-  claim if result is some(concern) { concern.starts_with("request {number} holds ") }
+  claim if result is some(concern) { concern.starts_with("request {number_of(index)} holds ") }
 
   count = request.count_missing(places)
   if count == 0 { return none }
   files = count.with_noun("file that isn't", "files that aren't")
-  "request {number} holds {files} in the store"
+  "request {number_of(index)} holds {files} in the store"
 }
 
 fn missing_audiences(register: Register, inventory: Inventory) -> List<Text> {
@@ -90,7 +90,9 @@ fn missing_audiences(register: Register, inventory: Inventory) -> List<Text> {
     if request.is_in_force() and request.terms.audiences is :only(listed) {
       for audience in listed {
         if not tops.any(folder => is_same_name(folder, audience)) {
-          concerns.push("request {index + 1} affects {audience}, which has no folder in shared/")
+          concerns.push(
+            "request {number_of(index)} affects {audience}, which has no folder in shared/"
+          )
         }
       }
     }

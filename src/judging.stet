@@ -1,7 +1,7 @@
 // Works out which files staff mean when they include or clear some paths.
 import ./files { File, folders_above, place_key }
 import ./plans { Plan }
-import ./requests { Request }
+import ./requests { Request, number_of }
 import ./screen { refusal }
 import ./suspects { Suspects }
 
@@ -13,7 +13,7 @@ fn files_at(places: Set<Text>, plan: Plan) -> List<File> {
 pub fn files_to_clear(paths: [Text], plan: Plan, index: Size, suspects: Suspects) -> List<File> {
   suspected = Set.of(suspects.keys().map(path => place_key(path)))
   if paths.first_where(path => not suspected.has(place_key(path))) is some(path) {
-    fail refusal("{path} isn't a suspect of request {index + 1}")
+    fail refusal("{path} isn't a suspect of request {number_of(index)}")
   }
 
   files_at(Set.of(paths.map(path => place_key(path))), plan)
@@ -30,15 +30,16 @@ pub fn files_to_include(paths: [Text], plan: Plan, index: Size, suspects: Suspec
 
   var places = Set<Text>()
   for path in paths {
-    meant = meanings.get(place_key(path))
-      else fail refusal("{path} isn't a file, or a folder with suspects of request {index + 1}")
+    meant = meanings.get(place_key(path)) else fail refusal(
+      "{path} isn't a file, or a folder with suspects of request {number_of(index)}"
+    )
     places.extend(meant)
   }
 
   files = files_at(places, plan)
   for file in files {
     if not plan.register.requests[index].affects(file.audience()) {
-      fail refusal("request {index + 1} doesn't affect the audience of {file.path}")
+      fail refusal("request {number_of(index)} doesn't affect the audience of {file.path}")
     }
   }
 

@@ -169,10 +169,9 @@ fn request_in_force(register: Register, number: Int) -> Size {
     == (1 <= number <= register.requests.size and register.requests[number - 1].is_in_force())
   claim if succeeds { result == number - 1 }
 
-  if not (1 <= number <= register.requests.size) { fail reports.unknown_request(number) }
-  if not register.requests[number - 1].is_in_force() { fail reports.not_in_force(number) }
-
-  number - 1
+  index = register.index_of(number) else fail reports.unknown_request(number)
+  if not register.requests[index].is_in_force() { fail reports.not_in_force(number) }
+  index
 }
 
 spec fn is_as_asked(terms: Terms, options: RecordOptions) -> Bool {
@@ -210,7 +209,7 @@ fn record(take center: Center, options: RecordOptions) -> Report {
     review: options.review,
   }
 
-  number = center.change_register((edit register) => register.record(terms))
+  index = center.change_register((edit register) => register.record(terms))
 
   // The request stands even if no plan can be made. The preview will say what's wrong.
   var has_held_stored_files = true
@@ -223,7 +222,7 @@ fn record(take center: Center, options: RecordOptions) -> Report {
   }
 
   unmatched = unmatched_people(center, options) catch _ { Unmatched {} }
-  reports.recorded(number, has_held_stored_files, unmatched)
+  reports.recorded(index, has_held_stored_files, unmatched)
 }
 
 // A mistyped person would look like success.
@@ -244,16 +243,14 @@ fn unmatched_people(center: Center, options: RecordOptions) -> Unmatched {
 
 fn lift(take center: Center, number: Int, person: Name) -> Report {
   lifting = Lifting { by: person, on: today() }
-  center.change_register((edit register) => register.lift(number, lifting)) catch LiftRefusal(why) {
+  index = center.register.index_of(number) else fail reports.lift_refused(number, :no_such_request)
+  center.change_register((edit register) => register.lift(index, lifting)) catch LiftRefusal(why) {
     fail reports.lift_refused(number, why)
   }
 
   // The lift stands even if the folders can't be read.
-  inventory = survey.take_inventory(center) catch _ { return reports.lifted(number, none) }
-  reports.lifted(
-    number,
-    missing_from(number, center.register.requests[number - 1], inventory.places()),
-  )
+  inventory = survey.take_inventory(center) catch _ { return reports.lifted(index, none) }
+  reports.lifted(index, missing_from(index, center.register.requests[index], inventory.places()))
 }
 
 // Reads the folders, and plans for a register that needn't have been saved.
@@ -350,7 +347,7 @@ fn include(take center: Center, number: Int, paths: [Text]) -> Report {
     bookkeeping.hold_files(next, edit register, :stored_files)
   })
 
-  reports.included(files, number)
+  reports.included(index, files)
 }
 
 fn clear(take center: Center, number: Int, paths: [Text]) -> Report {
@@ -362,17 +359,17 @@ fn clear(take center: Center, number: Int, paths: [Text]) -> Report {
   found = suspects.find(center, plan, catalog)
   files = survey.with_digests(center, judging.files_to_clear(paths, plan, index, found[index]))
   center.change_register((edit register) => register.clear(index, files))
-  reports.cleared(files, number)
+  reports.cleared(index, files)
 }
 
 fn set_notice(take center: Center, number: Int, text: Notice) -> Report {
   // The requests are all of the register that `trace_requests` and `decide` are given.
   claim before centers.encode(saved) { identical(saved.requests, (old center).register.requests) }
 
-  _ = request_in_force(center.register, number)
+  index = request_in_force(center.register, number)
   words = unicode.trim(text)
-  center.change_register((edit register) => register.set_notice(number, words))
-  reports.notice_set(number, words)
+  center.change_register((edit register) => register.set_notice(index, words))
+  reports.notice_set(index, words)
 }
 
 fn open(path: Path, edit withheld: List<Name>) -> Center {

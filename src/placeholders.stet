@@ -107,14 +107,14 @@ pub fn plan(register: Register, decisions: [Decision], inventory: Inventory) -> 
 // In order of request.
 fn notices_of(holders: [Size], register: Register) -> List<Text> {
   claim every notice in result {
-    any holder in holders { register.notices.get(holder + 1) == notice }
+    any holder in holders { register.notice_of(holder) == notice }
   }
 
   claim every holder in holders {
-    if register.notices.get(holder + 1) is some(notice) { result.has(notice) }
+    if register.notice_of(holder) is some(notice) { result.has(notice) }
   }
 
-  holders.sorted().filter_map(holder => copy try register.notices.get(holder + 1))
+  holders.sorted().filter_map(holder => register.notice_of(holder))
 }
 
 fn wording(notices: [Text], withheld: Names, giveaways: Giveaways) -> Text {

@@ -9,7 +9,7 @@ import ./giveaways { Giveaways }
 import ./moves { Progress }
 import ./names { Name }
 import ./plans { Plan }
-import ./requests { Audiences, LiftRefusal, Register, Request }
+import ./requests { Audiences, LiftRefusal, Register, Request, number_of }
 import ./screen { Refusal, refusal }
 import ./suspects { Suspects }
 
@@ -33,8 +33,8 @@ pub fn set_up() -> Report {
 // The people in a new request who match nothing, by their indexes, since a name can't be shown.
 pub data Unmatched { portraits: List<Size> = [], names: List<Size> = [] }
 
-pub fn recorded(number: Int, has_held_stored_files: Bool, unmatched: Unmatched) -> Report {
-  var lines: List<Text> = ["Recorded request {number}. {nothing_moved}"]
+pub fn recorded(index: Size, has_held_stored_files: Bool, unmatched: Unmatched) -> Report {
+  var lines: List<Text> = ["Recorded request {number_of(index)}. {nothing_moved}"]
   if not has_held_stored_files {
     lines.push("It holds no file in the store until a preview succeeds.")
   }
@@ -44,14 +44,16 @@ pub fn recorded(number: Int, has_held_stored_files: Bool, unmatched: Unmatched) 
   with_concerns(lines, options.map(option => "{option} matches nothing, so check its spelling"))
 }
 
-pub fn lifted(number: Int, missing_files: Text?) -> Report {
+pub fn lifted(index: Size, missing_files: Text?) -> Report {
   concerns: List<Text> = if missing_files is some(concern) { [concern] } else { [] }
-  with_concerns(["Lifted request {number}. {nothing_moved}"], concerns)
+  with_concerns(["Lifted request {number_of(index)}. {nothing_moved}"], concerns)
 }
 
-pub fn notice_set(number: Int, words: Str) -> Report {
+pub fn notice_set(index: Size, words: Str) -> Report {
   verb = if words.is_empty() { "Removed" } else { "Saved" }
-  message("{verb} the notice for request {number}. No placeholder has changed yet: run preview.")
+  message(
+    "{verb} the notice for request {number_of(index)}. No placeholder has changed yet: run preview."
+  )
 }
 
 pub fn list_requests(register: Register, sought: Name?, today: time.Date) -> Report {
@@ -60,14 +62,14 @@ pub fn list_requests(register: Register, sought: Name?, today: time.Date) -> Rep
   for index, request in register.requests {
     if sought is some(name) and not request.mentions(name) { continue }
     terms = request.terms
-    lines.push("Request {index + 1}: {standing(request, today)}")
+    lines.push("Request {number_of(index)}: {standing(request, today)}")
     lines.push("  recorded: {terms.recorded}")
     for work in terms.scope.works { lines.push("  work: {work}") }
     for person in terms.scope.portraits { lines.push("  portraits of: {person}") }
     for name in terms.scope.names { lines.push("  name: {name}") }
     lines.push("  withheld from: {describe_audiences(terms.audiences)}")
     for lifter in terms.lifters { lines.push("  may be lifted by: {lifter}") }
-    if register.notices.get(index + 1) is some(notice) {
+    if register.notice_of(index) is some(notice) {
       lines.push("  notice: {screen.safe_to_show(notice, giveaways)}")
     }
   }
@@ -144,7 +146,7 @@ pub fn preview(plan: Plan, found: [Suspects]) -> Report {
   for index, request in plan.register.requests {
     if not request.is_in_force() { continue }
     count = plan.decisions.count(decision => decision.holders.has(index))
-    lines.push("Request {index + 1} covers {count.with_noun("file", "files")}.")
+    lines.push("Request {number_of(index)} covers {count.with_noun("file", "files")}.")
   }
 
   lines.append(plan.decisions.filter_map(decision => describe_decision(decision)))
@@ -170,7 +172,7 @@ pub fn list_suspects(found: [Suspects]) -> Report {
   var lines = List<Text>()
   for index, suspects in found {
     for path in suspects.keys().sorted() {
-      lines.push("suspect   {path}  (request {index + 1}: {suspects[path].words})")
+      lines.push("suspect   {path}  (request {number_of(index)}: {suspects[path].words})")
     }
   }
 
@@ -192,15 +194,15 @@ fn suspect_counts(found: [Suspects]) -> List<Text> {
 }
 
 fn suspect_count(index: Size, suspects: Suspects) -> Text {
-  "request {index + 1} has {suspects.size.with_noun("suspect", "suspects")} to include or clear"
+  "request {number_of(index)} has {suspects.size.with_noun("suspect", "suspects")} to include or clear"
 }
 
-pub fn included(files: [File], number: Int) -> Report {
-  message("Included {count_paths(files)} in request {number}. {nothing_moved}")
+pub fn included(index: Size, files: [File]) -> Report {
+  message("Included {count_paths(files)} in request {number_of(index)}. {nothing_moved}")
 }
 
-pub fn cleared(files: [File], number: Int) -> Report {
-  message("Cleared {count_paths(files)} for request {number}.")
+pub fn cleared(index: Size, files: [File]) -> Report {
+  message("Cleared {count_paths(files)} for request {number_of(index)}.")
 }
 
 fn count_paths(files: [File]) -> Text {
@@ -238,7 +240,7 @@ fn describe_decision(decision: Decision) -> Text? {
 
 fn describe_holders(holders: [Size]) -> Text {
   noun = if holders.size == 1 { "request" } else { "requests" }
-  "{noun} {holders.map(index => "{index + 1}").join(", ")}"
+  "{noun} {holders.map(index => "{number_of(index)}").join(", ")}"
 }
 
 fn attention(concern: Str) -> Text { "attention: {concern}" }

@@ -119,11 +119,16 @@ Written is Json {
   removed = ["by_path"]
 }
 
+// Staff number the requests from 1. The code knows one by its index, from `Register.index_of` where
+// a number is typed until here, where one is printed or saved.
+pub fn number_of(index: Size) -> Int { index + 1 }
+
 pub type Register {
-  pub readonly requests: List<Request> = [],  // staff number them from 1
+  pub readonly requests: List<Request> = [],
   pub readonly folders: Map<Text, KnownFolder> = Map(),
-  // By request number. They're apart from the requests, so that what decides a move can't see them.
-  pub readonly notices: Map<Int, Text> = Map(),
+  // They're saved by number, and apart from the requests so that what decides a move can't see
+  // them.
+  notices: Map<Int, Text> = Map(),
   pub readonly written: Written = Written {},
 }
   // No request is dropped or reworded, and none stops being in force except by `lift`.
@@ -193,13 +198,20 @@ pub spec fn Register.includes(self, index: Int, files: [File]) -> Bool {
 
 pub fn Register.new() -> Register { Register {} }
 
-// Returns the new request's number.
-pub fn Register.record(edit self, take terms: Terms) -> Int {
-  claim result == @requests.size and result == (old @requests).size + 1
-  claim @requests[result - 1].terms == old terms and @requests[result - 1].is_in_force()
+pub fn Register.index_of(self, number: Int) -> Size? {
+  claim (result is not none) == (1 <= number <= @requests.size)
+  claim if result is some(index) { index == number - 1 and number_of(index) == number }
+
+  if 1 <= number <= @requests.size { number - 1 } else { none }
+}
+
+// Returns the new request's index.
+pub fn Register.record(edit self, take terms: Terms) -> Size {
+  claim result == (old @requests).size and @requests.size == result + 1
+  claim @requests[result].terms == old terms and @requests[result].is_in_force()
 
   @requests.push(Request { terms })
-  @requests.size
+  @requests.size - 1
 }
 
 pub fn Register.hold(edit self, index: Size, file: File) {
@@ -244,14 +256,17 @@ pub fn Register.clear(edit self, index: Size, files: [File]) {
   }
 }
 
+pub fn Register.notice_of(self, index: Size) -> Text? { @notices.get(number_of(index)) }
+
 // With no words, the request has no notice.
-pub fn Register.set_notice(edit self, number: Int, words: Str) {
+pub fn Register.set_notice(edit self, index: Size, words: Str) {
   claim identical(self, Register { ..old self, notices: @notices })
-  claim if words.is_empty() { not @notices.has(number) } else { @notices.get(number) == words }
+  claim if words.is_empty() { @notice_of(index) is none } else { @notice_of(index) == words }
   claim every other: Int {
-    if other != number { @notices.get(other) == (old @notices).get(other) }
+    if other != number_of(index) { @notices.get(other) == (old @notices).get(other) }
   }
 
+  number = number_of(index)
   if words.is_empty() { _ = @notices.swap_remove(number) } else { @notices[number] = words }
 }
 
@@ -277,19 +292,18 @@ pub table LiftRefusal | reason: Str {
   not_permitted       | "that person isn't one of those who may lift it"
 }
 
-pub fn Register.lift(edit self, number: Int, lifting: Lifting) {
+pub fn Register.lift(edit self, index: Size, lifting: Lifting) {
+  require index < @requests.size
   claim succeeds
-    == (1 <= number <= (old @requests).size
-      and (old @requests)[number - 1].is_in_force()
-      and (old @requests)[number - 1].may_be_lifted_by(lifting.by))
-  claim if succeeds { @requests[number - 1].lifting == lifting }
+    == ((old @requests)[index].is_in_force()
+      and (old @requests)[index].may_be_lifted_by(lifting.by))
+  claim if succeeds { @requests[index].lifting == lifting }
   claim @requests.size == (old @requests).size
-  claim every index, request in old @requests {
-    if fails or index != number - 1 { @requests[index] == request }
+  claim every at, request in old @requests {
+    if fails or at != index { @requests[at] == request }
   }
 
-  if not (1 <= number <= @requests.size) { fail LiftRefusal.no_such_request }
-  edit request = @requests[number - 1]
+  edit request = @requests[index]
   if not request.is_in_force() { fail LiftRefusal.already_lifted }
   if not request.may_be_lifted_by(lifting.by) { fail LiftRefusal.not_permitted }
   request.lifting = lifting

@@ -3,7 +3,8 @@ import server/scenarios {
   CommandResult, check_all_or_nothing, day, main_host, move_clock, run_command, write_file,
 }
 import ./helpers/commands {
-  after_record, apply_preview, record_unmatched, refused, succeed, try_apply_preview,
+  after_record, apply_preview, record_unmatched, refused, run_without_changes, succeed,
+  try_apply_preview,
 }
 import ./helpers/setups {
   catalog_header, sample_catalog, set_poster_parts, store_poster_for_the_river, with_center,
@@ -34,6 +35,15 @@ test "requests are recorded, listed and lifted" with scenarios {
         may be lifted by: Ann
 
       """
+  })
+}
+
+test "a number that no request has can't be lifted" with scenarios {
+  with_center(() => {
+    for _ in 0..2 { _ = succeed("record --work W1 --everyone --lifter Tom") }
+    number = each(-1, 0, 3)
+    expect run_without_changes("lift {number} --by Tom")
+      == refused("can't lift request {number}: there's no such request")
   })
 }
 
