@@ -16,7 +16,7 @@ import ./concerns { missing_from }
 import ./judging
 import ./moves
 import ./names { Name }
-import ./plans
+import ./plans { Plan }
 import ./recognition { KnownWords }
 import ./reports { Report, Unmatched }
 import ./requests {
@@ -25,7 +25,7 @@ import ./requests {
 }
 import ./screen { Refusal }
 import ./survey
-import ./suspects
+import ./suspects { Suspects }
 import ./tracing { Captions }
 
 // Only the command lift ends a request.
@@ -254,13 +254,13 @@ fn lift(take center: Center, number: Int, person: Name) -> Report {
 }
 
 // Reads the folders, and plans for a register that needn't have been saved.
-fn plan_for(register: Register, center: Center, catalog: Catalog, known: KnownWords) -> plans.Plan {
+fn plan_for(register: Register, center: Center, catalog: Catalog, known: KnownWords) -> Plan {
   inventory = survey.take_inventory_with(center, known)
-  plans.Plan(register, catalog, inventory, file => survey.digest_of(center, file))
+  Plan(register, catalog, inventory, file => survey.digest_of(center, file))
 }
 
 // The plan that `preview` shows and `apply` carries out.
-fn make_plan(center: Center, catalog: Catalog) -> plans.Plan {
+fn make_plan(center: Center, catalog: Catalog) -> Plan {
   claim if succeeds { identical(result.register, center.register) }
 
   recognition.plan_knowing_its_own_words(center.register, known => {
@@ -269,7 +269,7 @@ fn make_plan(center: Center, catalog: Catalog) -> plans.Plan {
 }
 
 // Saves which requests cover each stored file, so that no later edit of the catalog can return it.
-fn hold_stored_files(edit center: Center, plan: plans.Plan) {
+fn hold_stored_files(edit center: Center, plan: Plan) {
   proved require identical(plan.register, center.register)
   claim if succeeds {
     bookkeeping.are_held(plan.decisions, :stored_files, center.register)
@@ -310,38 +310,46 @@ fn apply(take center: Center, code: Str) -> Report {
   reports.applied(plan, moves.carry_out(center, plan))
 }
 
+// Each request's suspects, and what they were found from.
+data Findings { catalog: Catalog, plan: Plan, suspects: List<Suspects> }
+
+fn find_suspects(center: Center) -> Findings {
+  catalog = center.catalog()
+  plan = make_plan(center, catalog)
+  Findings { suspects: suspects.find(center, plan, catalog), catalog, plan }
+}
+
 fn list_suspects(center: Center) -> Report {
   claim never uses files except [files.read, survey.sync_folders]
 
-  catalog = center.catalog()
-  reports.list_suspects(suspects.find(center, make_plan(center, catalog), catalog))
+  reports.list_suspects(find_suspects(center).suspects)
 }
 
 fn include(take center: Center, number: Int, paths: [Text]) -> Report {
   // One save has the files, and holds all that the requests then cover in the store.
   claim before centers.encode(saved) {
     any survey.with_digests returned chosen {
-      saved.includes(number - 1, chosen) and any plans.Plan.new returned planned {
-        planned.register.includes(number - 1, chosen)
-          and bookkeeping.are_held(planned.decisions, :stored_files, saved)
-      }
+      saved.includes(number - 1, chosen)
+        and any Plan.new returned planned {
+          planned.register.includes(number - 1, chosen)
+            and bookkeeping.are_held(planned.decisions, :stored_files, saved)
+        }
     }
   }
 
   claim if succeeds { Center.change_register returned _ }
 
   index = request_in_force(center.register, number)
-  catalog = center.catalog()
-  plan = make_plan(center, catalog)
-  found = suspects.find(center, plan, catalog)
-  files = survey.with_digests(center, judging.files_to_include(paths, plan, index, found[index]))
-  judging.check_still_suspected(files, center.register.requests[index], found[index])
+  found = find_suspects(center)
+  suspected = found.suspects[index]
+  files = survey.with_digests(center, judging.files_to_include(paths, found.plan, index, suspected))
+  judging.check_still_suspected(files, center.register.requests[index], suspected)
 
   // The files may have crops or copies in the store. Those are held in the same save, which takes a
   // second plan. It's never shown or carried out, so it needn't know the words that it would write.
   var widened = copy center.register
   widened.include(index, files)
-  next = plan_for(widened, center, catalog, KnownWords.of(widened))
+  next = plan_for(widened, center, found.catalog, KnownWords.of(widened))
   center.change_register((edit register) => {
     register.include(index, files)
     bookkeeping.hold_files(next, edit register, :stored_files)
@@ -354,10 +362,9 @@ fn clear(take center: Center, number: Int, paths: [Text]) -> Report {
   claim before centers.encode(saved) { requests.only_clears((old center).register, saved) }
 
   index = request_in_force(center.register, number)
-  catalog = center.catalog()
-  plan = make_plan(center, catalog)
-  found = suspects.find(center, plan, catalog)
-  files = survey.with_digests(center, judging.files_to_clear(paths, plan, index, found[index]))
+  found = find_suspects(center)
+  suspected = found.suspects[index]
+  files = survey.with_digests(center, judging.files_to_clear(paths, found.plan, index, suspected))
   center.change_register((edit register) => register.clear(index, files))
   reports.cleared(index, files)
 }
