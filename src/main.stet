@@ -306,7 +306,6 @@ fn preview(take center: Center) -> Report {
 fn apply(take center: Center, code: Str) -> Report {
   plan = make_plan(center, center.catalog())
   if code_of(plan) != code { fail reports.wrong_code() }
-
   reports.applied(plan, moves.carry_out(center, plan))
 }
 

@@ -194,7 +194,8 @@ fn suspect_counts(found: [Suspects]) -> List<Text> {
 }
 
 fn suspect_count(index: Size, suspects: Suspects) -> Text {
-  "request {number_of(index)} has {suspects.size.with_noun("suspect", "suspects")} to include or clear"
+  count = suspects.size.with_noun("suspect", "suspects")
+  "request {number_of(index)} has {count} to include or clear"
 }
 
 pub fn included(index: Size, files: [File]) -> Report {

@@ -119,8 +119,8 @@ Written is Json {
   removed = ["by_path"]
 }
 
-// Staff number the requests from 1. The code knows one by its index, from `Register.index_of` where
-// a number is typed until here, where one is printed or saved.
+// The code knows a request by its index, while staff number them from 1. `Register.index_of`
+// converts a number that they type, and this gives the one to print or save.
 pub fn number_of(index: Size) -> Int { index + 1 }
 
 pub type Register {
