@@ -1,17 +1,17 @@
 # artkeep
-Takes an art center's images out of its shared folders at a community's request, along with the crops, posters and duplicate files that have them, and returns each file once every request that covers it has been lifted.
+Artists and families sometimes ask an Aboriginal art center to stop showing certain works, portraits or names. artkeep is a command for the staff who carry out those requests. It moves the files from the center's shared folders into a private store, along with the crops, posters and duplicates that have the same images. It returns each file once every request that covers it has been lifted.
 
-Build it with `stet build -o tmp/artkeep`, and put `artkeep` on your PATH.
+Build it with `stet build -o tmp/artkeep`, and put `artkeep` on your PATH. Read the [known limits](#known-limits) before you rely on it. The last sections say [what's proved](#whats-proved) and [what's only tested](#whats-only-tested).
 
 ## A center's folder
     catalog.csv     kept by staff
     shared/public/  a folder for each audience, under any names that you like
     shared/members/
-    private/        the requests, and the store of withdrawn files
+    private/        the register of requests, and the store of withdrawn files
 
-Share only the folders in shared/. The catalog and private/ have withheld names in them.
+Share only the folders in shared/. The catalog and private/ have withheld names in them. The store, private/store, may be on another disk.
 
-The catalog has a row for each artwork, photograph, crop or poster. It needs these columns, and ignores any others. Separate several entries in a cell with semicolons.
+The catalog has a row for each artwork, photograph, crop or poster. It needs these columns, and artkeep ignores any others. Separate several entries in a cell with semicolons.
 
 | Column | What it has |
 |-|-|
@@ -21,7 +21,40 @@ The catalog has a row for each artwork, photograph, crop or poster. It needs the
 | contains | the ids of the images in it |
 | files | its files in any size or format, as paths below shared/ |
 
+## Commands
+Each is run as `artkeep CENTER COMMAND`, where CENTER is the center's folder. The everyday job is to `record` or `lift` a request, read the `preview`, and then `apply` it.
+
+| Command | What it does |
+|-|-|
+| `init` | It sets up the center's folder. |
+| `record OPTIONS` | It records a request, and gives it a number. |
+| `preview` | It shows what would be withdrawn and returned, and gives a code for that. |
+| `apply CODE` | It does what that preview showed, and refuses if that has since changed. No other command moves files. |
+| `lift NUMBER --by PERSON` | It records that a request has been lifted, and takes staff's word for who did so. |
+| `requests` | It lists the requests and their review dates. With `--name NAME`, it lists only those that were recorded with that name. |
+| `notice NUMBER TEXT` | It saves a family's own words, to be shown where their files were. |
+| `suspects` | It lists the files that a request may have missed. |
+| `include NUMBER PATH...` | It adds files to a request. |
+| `clear NUMBER PATH...` | It records that some suspects are fine. |
+| `report` | It prints counts that can be made public. |
+
+`record` needs to know what to withdraw, from which audiences, and who may lift the request. Repeat an option to give several works, people or audiences.
+
+| Option | What it does |
+|-|-|
+| `--work ID` | It withdraws the item with this id. |
+| `--portrait PERSON` | It withdraws the items whose `shows` has this person, but doesn't withhold the name. |
+| `--name NAME` | It withholds a name, and withdraws whatever mentions it in `id`, `title`, `artist`, `shows`, `files` or a file's path. So it withdraws that person's artworks too. The name is masked even in what staff see, whichever audiences are affected. |
+| `--audience FOLDER` | It affects this folder in shared/. A file that's directly in shared/ counts as seen by every audience. |
+| `--everyone` | It affects every audience, including those that are added later. |
+| `--lifter PERSON` | It names someone who may lift the request. Any one of them is enough, so where two families each have to agree, record a request for each. |
+| `--review DATE` | It notes when to talk about the request again. That date lifts nothing. |
+
+The exit code is 0 when all is well, 1 if something was refused or failed, 2 for a wrong command line, and 3 if a line beginning `attention:` needs someone to look.
+
 ## An example
+This center has a painting, a stray copy of it, a photograph, and a poster that has both pictures. The artist asks for the painting to be withdrawn, and a family asks that Mary Napa's portraits and name be kept from the public.
+
 ```sh
 artkeep center init
 mkdir center/shared/public center/shared/members
@@ -41,6 +74,9 @@ artkeep center record --portrait 'Mary Napa' --name 'Mary Napa' \
 artkeep center preview
 ```
 ```
+Done. Make a folder in shared/ for each audience, and fill in catalog.csv.
+Recorded request 1. Nothing has moved yet: run preview.
+Recorded request 2. Nothing has moved yet: run preview.
 Request 1 covers 3 files.
 Request 2 covers 2 files.
 withdraw  members/IMG_0042.jpg  (request 1)
@@ -51,12 +87,16 @@ add       members/WITHHELD.txt
 add       public/WITHHELD.txt
 To do this, run: apply 78664598
 ```
+Each WITHHELD.txt is a *placeholder*, whose one standard sentence says that some files have been withdrawn. Staff apply the preview, and some time later the artist lifts her request.
+
 ```sh
 artkeep center apply 78664598
 artkeep center lift 1 --by 'Ann Hill'
 artkeep center preview
 ```
 ```
+Withdrew 4 files, and returned 0.
+Lifted request 1. Nothing has moved yet: run preview.
 Request 2 covers 2 files.
 return    members/IMG_0042.jpg
 keep      public/***-***.jpg  (request 2)
@@ -65,41 +105,102 @@ return    public/river.jpg
 remove    members/WITHHELD.txt
 To do this, run: apply 77991069
 ```
-Only `apply` moves files, and it refuses a code if what the preview showed has changed. Run `preview` again when files are added. `record`, `include` and `preview` save which requests cover the files that are already in the store, so that editing the catalog can't return one. `record` points out a `--portrait` or a `--name` that matches nothing. `requests` lists the requests and their review dates for staff, and `requests --name 'Mary Napa'` only those with that name, which stays masked. Use it to check a request's number before you lift it. `report` prints counts that can be made public.
-
-**A short name is found in fewer places.** A word of a name that has four letters or fewer isn't found across a space, a digit or any mark but an apostrophe, unless the recorded name is divided there too. So Ina isn't in "Bird in a tree", and Odea finds O'Dea but **not o-dea.jpg**. Record it as O'Dea to find both. A longer word is found across anything, so Maryanne finds Mary Anne, and Alison finds "Ali's on the left" too. So is a short one across a change of case, as in BirdInATree.jpg. Check the preview for such accidents. A file that's already held stays held until its request is lifted.
-
-A request for some audiences also remembers the bytes of the files that have its names in their paths, in every other audience. So a picture that's moved from members/Mary Napa/1.jpg to public/1.jpg is still withdrawn. **Remembering takes an `apply`** while the file is at its old path. `record` and `preview` don't do it. If there's nothing else to apply, the preview says `remember  named files` and offers a code for that.
-
-A folder that was removed comes back with its old group, mode and POSIX access control list. If `apply` can't keep them, as when you aren't in that group, it leaves the folder open to its owner alone and says so. Other kinds of access control list, such as a Mac's, aren't kept.
-
-**Older versions didn't record a folder's group.** For a folder that one of them removed, all that's known is the mode of its twin in the store, which is its old mode less the umask. If that gives its group the same rights as everyone else, as 755 does, it comes back with that mode, less the umask, and your group. Otherwise it comes back open to its owner alone, and `apply` says so.
-
-The exit code is 0 when all is well, 1 if something was refused or failed, 2 for a wrong command line, and 3 if a line beginning `attention:` needs someone to look.
-
-It takes staff's word for who lifted a request.
-
-## A family's own words
-Each folder that has lost files gets a placeholder, WITHHELD.txt, with one standard sentence. `notice` gives a request a line of up to 300 characters to go below that, in the placeholders of the files that it covers.
+The painting can return, but the poster has to wait until the family's request is lifted too.
 
 ```sh
 artkeep center apply 77991069
-artkeep center notice 2 'Please ring the office, and ask for Ruby Lane.'
+artkeep center lift 2 --by 'Ruby Lane'
 artkeep center preview
 ```
 ```
-Request 2 covers 2 files.
-keep      public/***-***.jpg  (request 2)
-keep      public/poster.pdf  (request 2)
-update    public/WITHHELD.txt
-To do this, run: apply 15016204
+Withdrew 0 files, and returned 2.
+Lifted request 2. Nothing has moved yet: run preview.
+return    public/mary-napa.jpg
+return    public/poster.pdf
+remove    public/WITHHELD.txt
+To do this, run: apply 72669600
 ```
-A new notice replaces the last, and a blank one removes it. Put `--` before one that begins with a dash. `requests` shows each request's notice, and the `apply` after a lift takes it out of the placeholders. **Anyone who can open the folder can read it.** A withheld name is masked there and in `requests`, even if it's withheld later. So are any two of its words in one notice, and its first initial next to its last word. For Mary Kame Napa, "Mary Napa" and "M. Napa" are masked, but one word by itself, as in "Joe Napa", isn't.
+After that `apply`, every file is back and the placeholders are gone.
 
-A WITHHELD.txt is a placeholder if it has just the standard sentence, or exactly the words that any `apply` wrote, at any path. So it's still one wherever it's moved or copied. **Staff's own file with such words is taken for one,** starting with the `apply` that first plans them, and is updated or removed. Any other that staff write or edit is theirs, so **a notice in it stays after a lift**. The register is what knows the words. If it's lost or restored, delete by hand the placeholders whose notices it hasn't seen.
+```sh
+artkeep center apply 72669600
+ls center/shared/*/*
+```
+```
+Withdrew 0 files, and returned 2.
+center/shared/members/IMG_0042.jpg
+center/shared/public/mary-napa.jpg
+center/shared/public/poster.pdf
+center/shared/public/river.jpg
+```
 
-## Files that a request may have missed
-By itself, a request covers a resized or edited copy only through the catalog, and a name only where all of its words are in the columns above or a path. `suspects` lists the other files that it may be about, shared or stored, in the audiences that it affects. `preview` counts them, but **`apply` leaves them on show and doesn't mention them**. Each has the first of these reasons that applies.
+## Everyday use
+Run `preview` again whenever files are added, and read it before you apply it. If it shows a file that's linked by mistake, mend the catalog first, because a file that has been withdrawn stays so until its request is lifted.
+
+`record` points out a `--portrait` or a `--name` that matches nothing, so that you can check its spelling. A request can't be edited or deleted. To undo a mistake, lift it and record another. A lift can't be undone, so check the number with `requests` first.
+
+### Files that a request may have missed
+By itself, a request covers a resized or edited copy only through the catalog, and a name only where all of its words are in one entry of the catalog or in a path. `suspects` lists the other files that it may be about, shared or stored, in the audiences that it affects. `preview` counts them, but **they stay on show until you include them**.
+
+Here the same center has a new request, and two files that aren't in its catalog.
+
+```sh
+echo thumbnail > center/shared/public/poster-150x150.jpg
+echo neighbor > center/shared/public/m-napa.jpg
+artkeep center record --name 'Mary Napa' --audience public --lifter 'Ruby Lane'
+artkeep center suspects
+```
+```
+Recorded request 3. Nothing has moved yet: run preview.
+suspect   public/m-napa.jpg  (request 3: may name the person)
+suspect   public/poster-150x150.jpg  (request 3: like a covered file)
+attention: request 3 has 2 suspects to include or clear
+```
+The first turns out to be a picture of someone else, and the second is a small copy of the poster.
+
+```sh
+artkeep center clear 3 public/m-napa.jpg
+artkeep center include 3 public/poster-150x150.jpg
+```
+```
+Cleared 1 file for request 3.
+Included 1 file in request 3. Nothing has moved yet: run preview.
+```
+A path is below shared/, and means every file there, shared or stored. `clear` says that a suspect is fine for that request, until its path or its bytes change. `include` adds any file to a request, or all of a folder's suspects, and the next `apply` withdraws them with their copies, rows, crops and posters. **It can't be undone,** except by lifting the request. An included file may bring up new suspects, so run `suspects` again.
+
+### A family's own words
+`notice` gives a request a line of up to 300 characters. The next `apply` puts it below the standard sentence, in the placeholders of the files that the request covers.
+
+```sh
+artkeep center notice 3 'Please ring the office, and ask for Ruby Lane.'
+artkeep center preview
+artkeep center apply 86782934
+cat center/shared/public/WITHHELD.txt
+```
+```
+Saved the notice for request 3. No placeholder has changed yet: run preview.
+Request 3 covers 3 files.
+withdraw  public/***-***.jpg  (request 3)
+withdraw  public/poster-150x150.jpg  (request 3)
+withdraw  public/poster.pdf  (request 3)
+add       public/WITHHELD.txt
+To do this, run: apply 86782934
+Withdrew 3 files, and returned 0.
+Some files have been withdrawn from this folder at the community's request.
+Please ring the office, and ask for Ruby Lane.
+```
+**Anyone who can open the folder can read it.** A new notice replaces the last, and a blank one removes it. Put `--` before one that begins with a dash. `requests` shows each request's notice, and the `apply` after a lift takes it out of the placeholders.
+
+## Fine points
+### How names are found and masked
+A name is found in any order of its words, whatever their case, accents and punctuation. A first name, a surname, a nickname or another spelling isn't looked for by itself, so record each with its own `--name`.
+
+**A short name is found in fewer places.** A word of a name that has four letters or fewer isn't found across a space, a digit or any mark but an apostrophe, unless the recorded name is divided there too. So Ina isn't in "Bird in a tree", and Odea finds O'Dea but **not o-dea.jpg**. Record it as O'Dea to find both. A longer word is found across anything, so Maryanne finds Mary Anne, and Alison finds "Ali's on the left" too. A short one is also found across a change of case, as in BirdInATree.jpg. Check the preview for such accidents.
+
+In a notice, a withheld name is masked both in the placeholders and in `requests`, even if it's withheld later. So are any two of its words in one notice, and its first initial directly next to its last word. For Mary Kame Napa, "Mary Napa" and "M. Napa" are masked, but one word by itself, as in "Joe Napa", isn't.
+
+### Why a file is a suspect
+Each suspect has the first of these reasons that applies.
 
 | Reason | What it means |
 |-|-|
@@ -110,30 +211,20 @@ By itself, a request covers a resized or edited copy only through the catalog, a
 
 A text hints at Mary Kame Napa if it has any two of those words, or M and Napa. Record a name with its surname last, or that initial isn't looked for.
 
-```sh
-echo thumbnail > center/shared/public/poster-150x150.jpg
-echo neighbor > center/shared/public/m-napa.jpg
-artkeep center suspects
-```
-```
-suspect   public/m-napa.jpg  (request 2: may name the person)
-suspect   public/poster-150x150.jpg  (request 2: like a covered file)
-attention: request 2 has 2 suspects to include or clear
-```
-```sh
-artkeep center clear 2 public/m-napa.jpg
-artkeep center include 2 public/poster-150x150.jpg
-```
-A path is below shared/, and means every file there, shared or stored. `clear` says that a suspect is fine for that request, until its path or its bytes change. `include` adds any file to a request, or all of a folder's suspects, and the next `apply` withdraws them with their copies, rows, crops and posters. **It can't be undone,** except by lifting the request. An included file may bring up new suspects, so run `suspects` again.
+### Held files and remembered bytes
+A request *holds* a file once the register says that it covers it. It then covers that path and those bytes until it's lifted, so no edit of the catalog can return the file. A shared file is held from the `apply` that withdraws it. One that's already in the store is held from the first `record`, `include`, `preview` or `apply` that finds it covered. A new file at a held path is withdrawn too, in case it's an edited copy.
 
-**What still isn't searched**
-- The inside of pictures, their metadata, PDFs, office documents, archives, and any other file without one of those endings. A resized copy under an unrelated name is found only through the catalog.
-- A name that's split over two lines, or written in escapes such as `&eacute;`, or whose accented letters aren't in UTF-8.
-- A first name, a surname, a nickname or another spelling by itself. Record each with its own `--name`.
-- Texts for a `--portrait` or a `--work`, titles for anything but a whole name, and the catalog's other columns.
-- Whatever a symbolic link leads to, and anything outside shared/ and the store.
+A request also *remembers* the bytes of every file that has one of its names in its path, in any audience or the store. That moves nothing and holds no path, but the request covers those bytes in the audiences that it affects. So a picture that's moved from members/Mary Napa/1.jpg to public/1.jpg is still withdrawn from the public. **Remembering takes an `apply`** while the file is at its old path. If there's nothing else to apply, the preview says `remember  named files` and offers a code for that.
 
-## Restoring a backup
+Bytes are known by their checksum, which isn't a backup.
+
+### Placeholders and staff's own files
+A WITHHELD.txt is a placeholder if it has just the standard sentence, or exactly the words that any `apply` wrote, at any path. So it's still one wherever it's moved or copied. **Staff's own file with such words is taken for one,** starting with the `apply` that first plans them, and is updated or removed. Any other that staff write or edit counts as their own file.
+
+### Folders that come back
+A folder that was removed comes back with its old group and mode, and with the POSIX access control list that says who may open it. It doesn't keep its default list, or another kind of list, such as a Mac's. If `apply` can't keep the first three, as when you aren't in that group, it leaves the folder open to its owner alone and says so.
+
+### Restoring a backup
 If the register, private/requests.json, is damaged or lost, restore its newest backup. An empty file such as private/last-request-7 is a tally of the center's requests. Every command that reads the register refuses one with fewer, and says that it's `older` than the center.
 
 **To go on when there's no newer backup,** have nobody run `apply` until the last step.
@@ -141,18 +232,60 @@ If the register, private/requests.json, is damaged or lost, restore its newest b
 2. Run `requests`, and `record` each lost request again, in order, until you reach that number. Then repeat any `lift`, `include`, `clear` and `notice` since the backup.
 3. Run `preview`, and check each `return` line. If a lost request covered that file, `include` it in that request.
 
-**These restores can't be noticed**
-- A backup with as many requests. It forgets the lifts, includes, clearances, notices and held files since it was made, so a file that a request had only come to cover since then may return. Do step 3.
-- One that takes the tally away too, as when private/ or the whole center is replaced. Copying an older private/ over the present one is noticed.
-- One that lacks only requests which were never tallied. An older version kept no tally, and a `record` that's cut short may leave it behind. The next `preview`, or any command that saves the register, brings it up to date. So run `preview` after an upgrade.
+**If there's no backup at all,** `init` refuses to start a new register while files are withdrawn. Move private/store somewhere private, run `init`, record every request again, and put the store back. Each file then stays there until a request has covered it and been lifted.
+
+### Centers from older versions
+Older versions kept no tally, so run `preview` after an upgrade to start one.
+
+Nor did they record a folder's group. For a folder that one of them removed, all that's known is the mode of its twin in the store, which is its old mode less the umask. If that gives its group the same rights as everyone else, as 755 does, it comes back with that mode, less the umask, and your group. Otherwise it comes back open to its owner alone, and `apply` says so.
+
+## Known limits
+### Something may stay on show
+- **`apply` exits with 0 while suspects are on show,** and doesn't mention them. Run `suspects`, and include or clear each one.
+- **Some portraits aren't even suspects.** `--portrait 'Mary Napa'` misses a photograph called "Mary Napa at the opening" if its `shows` is empty, and one whose `shows` has a line break between Mary and Napa. Nothing says so if another row matches. Fill in `shows` with each name on one line, and search the titles yourself.
+- **Some places aren't searched,** so look there yourself, and `include` what you find in shared/.
+  - It doesn't look inside pictures, their metadata, PDFs, office documents, archives, or any other file without a text's ending. A resized copy under an unrelated name is found only through the catalog.
+  - It misses a name that's split over two lines, or written in escapes such as `&eacute;`, or whose accented letters aren't in UTF-8.
+  - It doesn't search texts for a `--portrait` or a `--work`, titles for anything but a whole name, or the catalog's other columns.
+  - It doesn't follow symbolic links, or look outside shared/ and the store.
+- **A middle initial gets a name past the mask.** The notice "For M.K. Napa." is published as typed while Mary Kame Napa is withheld. Read the notices in `requests` whenever you add one or record a name, and reword any that give a name away.
+- **A folder comes back without its default access control list,** and nothing says so. It takes its parent's default list if there is one, so files that are added to it later may be open to other groups or to everyone. Note the list with `getfacl` before the folder is removed, and set it again with `setfacl` when it's back.
+
+### Too much may be withdrawn
+- **A request can take an unrelated work, because a path once had a copy of it.** Say that banner.jpg was a copy of Ann's work, and it can't return after her lift because a copy of Joe's is now in its place. A request for Joe's work then withdraws Ann's too, with her crops and posters. To prevent that, move a file out of the store once its requests are lifted and a preview says that something else is in its place. If the withdrawal has been applied, also record Joe's request again and have the first one lifted.
+- **A new picture at a held path takes its original with it.** If that banner is replaced while Ann's request is in force, Joe's work is withdrawn for her request. Give a new picture a new file name. Renaming it before the `apply` is enough.
+- **A name whose two words are alike withholds everyone who has one of them.** William Williams, as a `--name` or a `--portrait`, is found in "Ann Williams", and Tommy Tommy in "Tommy West". Record such a name with a hyphen in place of its space, once in each order, as William-Williams and Williams-William. It's then found only where its words are side by side, and its initial isn't looked for.
+- **A request can take away a folder's password.** If members/Mary Napa/.htaccess has the same bytes as members/.htaccess, both are withdrawn as copies, with no `attention:` line. If a preview lists such a file, add a comment to it before you apply, so that its bytes differ.
+
+### A placeholder may be wrong or missing
+- **A folder gets no placeholder or notice once staff's own WITHHELD.txt has been withdrawn from it.** So edit or rename such a file before you include it. If it has already gone, put the words in a file with another name, and remove that after the lift.
+- **An edited placeholder goes out of date, and nothing says so.** It counts as staff's own file, so a new notice isn't put in it, and the old one stays after the lift. Use `notice` to change its words. If one has been edited, delete it, and then preview and apply.
+- **One family's notice can mask another's.** With Mary Napa withheld, "The Napa family thanks you." and "Ring Mary Hill." each lose a word if they share a placeholder, though `requests` shows both whole. Read the placeholders after the `apply`, and reword one of the notices.
+
+### Something may be lost
+- **An edit to a placeholder can be lost while `apply` runs.** If that placeholder is to be removed, an edit at any time during the run may be deleted with it. If it's to be updated, the risk is only in the instant after `apply`'s last look at it. Don't edit one until `apply` has finished.
+- **If the store is on another disk, a late change to a file can be lost,** with no warning. `apply` copies the file, looks at it again and removes it. What's written after that look is gone, whether it's a save in that instant or a later write by a program that still has the file open. Let uploads finish before you apply.
+- **A file can lose its group on the way to another disk,** and that group's rights with it, if whoever runs `apply` isn't in the group. The warning names no file, and `apply` still exits with 0. Have a member of the group run it, or set the group and mode again after the return.
+- **A stored file can go missing unnoticed,** if it goes between `lift` and `apply`, or is one of two versions of a path. Back up the store, apply soon after a lift, and check the preview's `return` lines.
+- **Some restores of the register aren't noticed, and can let a file return early.** After any restore, follow steps 2 and 3 of [Restoring a backup](#restoring-a-backup).
+  - A backup with as many requests is accepted, though it forgets the lifts, includes, clearances, notices and held files since it was made.
+  - So is one that takes the tally away too, as when private/ or the whole center is replaced. Copying an older private/ over the present one is noticed.
+  - So is one that lacks only requests which were never tallied, as after an upgrade or a `record` that was cut short. The next `preview`, or any command that saves the register, brings the tally up to date.
+- **A restored or new register doesn't know the notices that were written since.** Their placeholders count as staff's own files, and stay after the lift. Delete them by hand.
+
+### A preview may stop or be slow
+- **A store that's a whole disk stops `preview` and `report`,** if it has the usual lost+found that only root can read. Have a folder of that disk mounted as the store instead.
+- **Files of one size are all read in full by every preview,** once one of them is restricted or stored. That took 14 seconds for 100 uncompressed scans of 100 MB, and a whole archive of them would take many minutes. Allow the time, or compress the scans so that their sizes differ.
 
 ## What's proved
-The proofs start from the register (private/requests.json), the catalog and the list of files as they were read, and end at the calls that write or print. They cover runs that don't panic or hang. They take as given which texts mention a name, and which WITHHELD.txt files are placeholders. Both are only tested. One case is known to be wrong: a name whose words are alike, such as William Williams, is found in just one of them (bug 6 in REVIEWS.md).
+In short, it's proved that a restriction follows every link and copy that was found, that no file returns while a request in force covers it, that nothing moves without its preview's code, and that a withheld name is masked wherever it's recognized in a report or a placeholder.
 
-A *plan* is the changes that `preview` shows and `apply` makes. A request *holds* a file once the register says that it covers it, so that no edit of the catalog can return it. A file's bytes are remembered by their checksum, which isn't a backup. A *draft* is a new file under a temporary name, and *synced* means written through to the disk.
+The proofs start from the register (private/requests.json), the catalog and the list of files as they were read, and end at the calls that write or print. They cover runs that don't panic or hang. They take as given which texts mention a name, and which WITHHELD.txt files are placeholders. Both are only tested, and the known limits say where they go wrong.
+
+A *plan* is the changes that `preview` shows and `apply` makes. A *draft* is a new file under a temporary name, and *synced* means written through to the disk.
 
 **What's restricted**
-- A request in force reaches its own works, the rows and paths found to mention its names or show its people, and the paths and bytes that it holds or includes. From those it reaches every crop, poster and copy that the catalog's links or equal checksums lead to, however long the chain. Every file that could be a copy is read. That it reaches nothing more is only tested.
+- A request in force reaches its own works, the rows and paths found to mention its names or show its people, and the paths and bytes that it holds or includes. From those it reaches every crop, poster and copy that the catalog's links or equal checksums lead to, however long the chain. Every file that could be a copy is read. It can also reach unrelated files, as the known limits say.
 - A shared file is planned for withdrawal exactly when a request in force reaches it and affects its audience. So no plan leaves a restricted work, or a crop, poster or copy of a withheld file, with that audience.
 - For each request in force, `apply` remembers the bytes of every file whose path is found to mention its names, unless the file is empty. No later plan leaves those bytes with an audience that the request affects, while it's in force.
 
@@ -188,17 +321,13 @@ A *plan* is the changes that `preview` shows and `apply` makes. A request *holds
 - No plan adds or keeps a placeholder whose path or words have a name that a request in force withholds. The words are checked, and masked until none is found.
 
 ## What's only tested
-- Recognizing a name, and comparing names, ids, paths and audiences. The claims use the same functions as the code, so a name that isn't recognized is neither traced nor masked. Tests draw a name's case, punctuation and word order, and try each common Latin letter.
-- That nothing is quoted before the register has been read.
-- Reading the catalog and the folders, handing them to the planner, checksums, and which path each small step of `apply` gives to the disk.
-- That the preview's lines and `apply`'s failures are printed, and the exit codes.
-- That a folder comes back with its old group and mode. Tests draw those, the umask and who runs `apply`. Where they were recorded, they're read back and checked on every return, before the folder takes its name.
-- Which files a PATH stands for, when `include` and `clear` refuse, what `suspects` prints, and when a preview says `remember`.
-- Telling a placeholder from staff's own WITHHELD.txt, and what `notice` accepts and prints.
-- That two words of a withheld name, or its initial beside its last word, are masked in a notice. The claims only cover the whole name.
-- That a file returns once it may, where placeholders go, and what else gets an `attention:` line.
-- That `apply` makes every move that the preview showed, leaves nothing to apply, and loses nothing. Its changes are compared with the preview on generated folders. Whole histories are compared with a model, while files are added, changed, renamed, deleted, lost from the store, put back, included and cleared, notices are given and placeholders are copied. Simulations try crashes, power cuts, failing disks, two commands at once and a file that's saved over during a move.
+- Recognizing a name is only tested, and so is comparing names, ids, paths and audiences. The proofs use the same functions as the code, so a name that isn't recognized is neither traced nor masked. Tests draw a name's case, punctuation and word order, and try each common Latin letter.
+- The proofs about masks cover only the whole name. Tests check that two of its words, or its initial beside its last word, are masked in a notice, and that nothing is quoted before the register has been read.
+- Tests cover reading the catalog and the folders, handing them to the planner, checksums, and which path each small step of `apply` gives to the disk.
+- Tests check the exit codes, that the preview's lines and `apply`'s failures are printed, and what else gets an `attention:` line.
+- Tests check that a folder comes back with its old group and mode, drawing those, the umask and who runs `apply`. Where they were recorded, the program also reads them back and checks them on every return, before the folder takes its name.
+- Tests cover which files a PATH stands for, when `include` and `clear` refuse, what `suspects` prints, and when a preview says `remember`.
+- Tests cover where placeholders go, telling one from staff's own WITHHELD.txt, and what `notice` accepts and prints.
+- Tests check that a file returns once it may, and that `apply` makes every move that the preview showed, leaves nothing to apply, and loses nothing beyond the known limits. Its changes are compared with the preview on generated folders. Whole histories are compared with a model, while files are added, changed, renamed, deleted, lost from the store, put back, included and cleared, notices are given and placeholders are copied. Simulations try crashes, power cuts, failing disks, two commands at once and a file that's saved over during a move.
 
-An edit to a placeholder is lost if it's saved in the instant between `apply`'s last look at it and its update. If the plan removes that placeholder, an edit at any time while `apply` runs may be lost.
-
-One loss of an artwork can't be ruled out. If the store is on another disk, `apply` copies a file, looks at it again and removes it. Whatever is written to it after that last look is lost, with no warning. That can be a save in that instant, or a later write by a program that still has the file open, such as a paused upload.
+To check all of this, run `stet prove --thorough` and `stet test --thorough --scripts`. A module's tests are beside it in src/, those in src/scenes/ run whole commands on a simulated machine, and the scripts in test/ run the built program. NOTES.md has the rules that a change has to keep.
