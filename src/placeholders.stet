@@ -3,9 +3,9 @@
 import ./decisions { Decision }
 import ./files { Inventory, audience_of, folders_above }
 import ./giveaways { Giveaways }
+import ./masks { Maskable }
 import ./names { Names, Searchable }
 import ./requests { Register }
-import ./masks { Maskable }
 
 // Every placeholder begins with this, which says nothing about what was there or who asked.
 pub const file_name = "WITHHELD.txt"
